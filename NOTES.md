@@ -1,0 +1,18 @@
+# Notes
+
+## Open questions
+SPEC.md calls the format invented and doesn't give it, so these are our answers until the owner gives others.
+
+1. **What does a message look like?** We took the usual shape of such formats: `8=VERSION|9=LENGTH|`, the body's fields, and `10=CHECKSUM|`. README.md has the details.
+2. **Where does reading go on after a damaged message?** A raw field may hold what looks like a whole message, and we'd rather lose a good message, in a rejection that covers it, than deliver one that nobody sent. So a damaged length or raw count that reaches into later messages can take them with it.
+3. **Does a bad price reject its message?** No. The dictionary doesn't say which fields are prices, so a price is refused when it's asked for, and the rest of its message stays readable.
+4. **May a tag occur twice in a message or an entry?** Yes, since the spec doesn't list that as a fault. Looking it up gives the first, and going through the fields gives both.
+
+## Rules that must always hold
+1. A separator inside a counted raw field never ends it, and nothing inside one is handed to me as a field or a message.
+2. A message with a wrong length, checksum or group count is rejected whole: I get a reason, and none of its fields.
+3. A price is never rounded. I get its exact value, or a refusal.
+4. Every field that I get is the one that a plain parser finds.
+5. Nothing goes missing silently. Every byte of my stream is in exactly one message or one rejection, in order.
+6. How my stream is cut into chunks makes no difference to what I get.
+7. No input crashes the reader or hangs it.
