@@ -1,0 +1,149 @@
+// Checks a description of a feed, and turns it into tables that take two loads to look a field up.
+
+import ./format { Count, Tag }
+
+// A field that counts entries, and the tags that an entry may hold. The first member begins each
+// entry. To nest a group, list its count as a member.
+pub data Group { count: Tag, members: List<Tag> }
+
+// A field that counts raw bytes, and the field after it that holds them. Both belong to any group
+// that lists `count` as a member.
+pub data Raw { count: Tag, value: Tag }
+
+pub type DictionaryError =
+  | bad_separator
+  | separator_in_version
+  | framing_tag(Tag)
+  | two_meanings(Tag)
+  | empty_group(Tag)
+  | repeated_member(Tag)
+  | raw_value_first(Tag)
+  | group_in_itself(Tag)
+
+DictionaryError is Shown {
+  fn text(self) -> Text {
+    match self {
+      :bad_separator => "the separator can't be a digit or an equals sign"
+      :separator_in_version => "the version can't contain the separator"
+      :framing_tag(tag) => "tag {tag} is reserved for a message's frame"
+      :two_meanings(tag) => "tag {tag} is given two meanings"
+      :empty_group(tag) => "group {tag} has no members"
+      :repeated_member(tag) => "tag {tag} is listed twice in one group"
+      :raw_value_first(tag) => "raw field {tag} can't begin an entry, since its count comes first"
+      :group_in_itself(tag) => "group {tag} contains itself"
+    }
+  }
+}
+
+// What a tag means wherever it occurs. A scope is 0 for the top level of a message, and otherwise
+// one more than a group's position in the dictionary.
+internal type Kind = plain | framing | group_count(scope: Size) | raw_count(value: Tag) | raw_value
+
+// What a tag is to one scope.
+internal type Role = member | first_member | stranger
+
+pub type Dictionary {
+  pub readonly separator: u8,
+  pub readonly max_body_size: Count,
+
+  // The bytes that every message begins with, up to its length's digits.
+  internal readonly marker: List<u8>,
+
+  // Each tag's column in the tables below. Those that the dictionary doesn't name share column 0.
+  columns: List<u32>,
+  kinds: List<Kind>,
+
+  // A row for each scope.
+  roles: List<Role>,
+}
+
+// A message whose length is over `max_body_size` is rejected without waiting for its body.
+pub fn Dictionary.new(
+  groups: [Group] = [],
+  raws: [Raw] = [],
+  version: Str = "TW1",
+  separator: u8 = 1,
+  max_body_size: Count = format.max_count,
+) -> Dictionary fails DictionaryError {
+  if separator.is_digit() or separator == '=' { fail :bad_separator }
+  if version.bytes.has(separator) { fail :separator_in_version }
+  kind_by_tag = kinds_of(groups, raws)
+  check_nesting(groups)
+
+  var columns = List<u32>(), kinds: List<Kind> = [:plain]
+  for tag, kind in kind_by_tag {
+    columns.grow_to(tag + 1, 0)
+    columns[tag] = u32(kinds.size)
+    kinds.push(kind)
+  }
+
+  // The top level has every tag that no group has.
+  var roles = List.filled(kinds.size, Role.member)
+  for group in groups {
+    row = roles.size
+    roles.grow_by(kinds.size, :stranger)
+    for i, tag in group.members {
+      roles[columns[tag]] = :stranger
+      roles[row + columns[tag]] = if i == 0 { :first_member } else { :member }
+    }
+  }
+
+  marker = concat(["8={version}", [separator], "9="])
+  Dictionary { separator, max_body_size, marker, columns, kinds, roles }
+}
+
+internal fn Dictionary.kind(self, tag: Tag) -> Kind { @kinds[@column(tag)] }
+
+internal fn Dictionary.role(self, scope: Size, tag: Tag) -> Role {
+  @roles[scope * @kinds.size + @column(tag)]
+}
+
+fn Dictionary.column(self, tag: Tag) -> u32 { @columns.get(tag) else 0 }
+
+// Returns the kind of every tag that the format or the dictionary names.
+fn kinds_of(groups: [Group], raws: [Raw]) -> Map<Tag, Kind> fails DictionaryError {
+  var kinds = Map<Tag, Kind>()
+  for tag in format.version_tag..=format.checksum_tag { kinds[tag] = :framing }
+  for i, group in groups { define(edit kinds, group.count, :group_count(i + 1)) }
+  for raw in raws {
+    define(edit kinds, raw.count, :raw_count(raw.value))
+    define(edit kinds, raw.value, :raw_value)
+  }
+
+  for group in groups {
+    first = group.members.first() else fail :empty_group(group.count)
+    if kinds.get(first) is some(:raw_value) { fail :raw_value_first(first) }
+    var seen = Set<Tag>()
+    for tag in group.members {
+      if seen.has(tag) { fail :repeated_member(tag) }
+      if format.is_framing_tag(tag) { fail :framing_tag(tag) }
+      seen.add(tag)
+      if not kinds.has(tag) { kinds[tag] = :plain }
+    }
+  }
+
+  kinds
+}
+
+fn define(edit kinds: Map<Tag, Kind>, tag: Tag, kind: Kind) fails DictionaryError {
+  if format.is_framing_tag(tag) { fail :framing_tag(tag) }
+  if kinds.has(tag) { fail :two_meanings(tag) }
+  kinds[tag] = kind
+}
+
+// In a group that contained itself, there'd be no telling which level an entry belongs to.
+fn check_nesting(groups: [Group]) fails DictionaryError {
+  members_of = Map.of(groups, group => (group.count, group.members))
+  for group in groups {
+    var reached = Set<Tag>(), waiting: List<Tag> = [group.count]
+    while waiting.pop() is some(count) {
+      members = members_of.get(count) else continue
+      for tag in members {
+        if tag == group.count { fail :group_in_itself(tag) }
+        if reached.has(tag) { continue }
+        reached.add(tag)
+        waiting.push(tag)
+      }
+    }
+  }
+}
