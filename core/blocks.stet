@@ -1,0 +1,49 @@
+// Vector work on blocks of 64 bytes.
+
+import hint
+
+pub const block_size = 64
+
+pub type Block = [u8; block_size]
+
+// Returns the block that starts at `at`, with zeros for any part that's past the end.
+pub inline fn block_at(bytes: [u8], at: Size) -> Block {
+  require at <= bytes.size
+
+  if at + block_size > bytes.size { return padded(bytes[at..]) }
+  var block = [u8(0); block_size]
+  for k in 0..block_size { block[k] = bytes[at + k] }
+  block
+}
+
+fn padded(bytes: [u8]) -> Block {
+  require bytes.size < block_size
+
+  hint.no_inline()
+
+  var block = [u8(0); block_size]
+  block[..bytes.size].copy_from(bytes)
+  block
+}
+
+// Returns the sum of the first `size` bytes, modulo 256. It takes the bytes after them too, so that
+// its last block can usually be loaded whole and then masked.
+pub simd fn checksum(bytes: [u8], size: Size) -> u8 {
+  require size <= bytes.size
+
+  var sums = [u8(0); block_size], at: Size = 0
+  while at + block_size <= size {
+    for k in 0..block_size { sums[k] +%= bytes[at + k] }
+    at += block_size
+  }
+
+  last = block_at(bytes, at)
+  left = u8(size - at)
+  for k in 0..block_size {
+    sums[k] +%= if u8(k) < left { last[k] } else { 0 }
+  }
+
+  var total: u8 = 0
+  for k in 0..block_size { total +%= sums[k] }
+  total
+}

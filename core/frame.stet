@@ -1,0 +1,55 @@
+// Checks a message's header, length and checksum.
+
+import ./blocks
+import ./dictionary { Dictionary }
+import ./digits
+import ./format { trailer_size }
+import ./reasons { Reason }
+
+pub type Frame =
+  | sound(body_start: Size, body_end: Size)
+  // The bytes end too soon to tell.
+  | incomplete
+  // `min_size` is how far the message is known to reach, by a length that leads to a checksum.
+  | broken(reason: Reason, min_size: Size)
+
+// Judges the frame of the message that `bytes` should begin with.
+pub inline fn read_frame(dictionary: Dictionary, bytes: [u8]) -> Frame {
+  marker = dictionary.marker[..]
+  separator = dictionary.separator
+  if not bytes.starts_with(marker) {
+    return if marker.starts_with(bytes) { :incomplete } else { :broken(:no_header, 1) }
+  }
+
+  length = digits.leading_number(bytes[marker.size..])
+  body_start = marker.size + length.size + 1
+  if body_start > bytes.size { return :incomplete }
+  if length.size == 0 or bytes[body_start - 1] != separator { return :broken(:bad_length, 1) }
+  if length.value > dictionary.max_body_size { return :broken(:too_long(length.value), 1) }
+
+  body_end = body_start + length.value
+  if body_end + trailer_size > bytes.size { return :incomplete }
+  trailer = bytes[body_end - 1..body_end + trailer_size]
+  if not has_checksum_tag(trailer, separator) { return :broken(:wrong_length(length.value), 1) }
+
+  min_size = body_end + "10=".size
+  stated = stated_checksum(trailer, separator) else return :broken(:bad_checksum, min_size)
+  actual = blocks.checksum(bytes, body_end)
+  if stated != actual { return :broken(:wrong_checksum(stated, actual), min_size) }
+  :sound(body_start, body_end)
+}
+
+// Here and below, `trailer` is "|10=123|", with the separator of the field before it.
+inline fn has_checksum_tag(trailer: [u8], separator: u8) -> Bool {
+  require trailer.size == 8
+
+  trailer[0] == separator and trailer[1..].starts_with("10=")
+}
+
+inline fn stated_checksum(trailer: [u8], separator: u8) -> Int? {
+  require trailer.size == 8
+
+  word = trailer.load_le64(0) >> 32
+  if (digits.non_digits(word) & 0xff_ffff) != 0 or trailer[7] != separator { return none }
+  digits.value_of(word, 3)
+}
