@@ -1,7 +1,8 @@
 // Why a stretch of a stream is rejected.
 
-import ./format { Count }
+import ./format { Count, Tag }
 
+// An `at` is where a field starts, in bytes from the start of its message.
 pub type Reason =
   | no_header
   | bad_length
@@ -9,6 +10,13 @@ pub type Reason =
   | wrong_length(stated: Count)
   | bad_checksum
   | wrong_checksum(stated: Int, actual: Int)
+  | bad_tag(at: Size)
+  | missing_equals(at: Size)
+  | framing_tag_in_body(tag: Tag)
+  | bad_count(tag: Tag)
+  | missing_raw_value(tag: Tag)
+  | uncounted_raw_value(tag: Tag)
+  | wrong_raw_count(tag: Tag, stated: Count)
 
 Reason is Shown {
   fn text(self) -> Text {
@@ -19,6 +27,13 @@ Reason is Shown {
       :wrong_length(stated) => "the length of {stated} doesn't lead to the checksum"
       :bad_checksum => "the checksum isn't three digits"
       :wrong_checksum(stated, actual) => "the checksum says {stated}, but the bytes give {actual}"
+      :bad_tag(at) => "the field at byte {at} doesn't begin with a tag of 1 to 6 digits"
+      :missing_equals(at) => "the field at byte {at} has no equals sign after its tag"
+      :framing_tag_in_body(tag) => "tag {tag} belongs to the frame, but is in the body"
+      :bad_count(tag) => "field {tag} isn't a count of 1 to 8 digits"
+      :missing_raw_value(tag) => "raw field {tag} doesn't follow its count"
+      :uncounted_raw_value(tag) => "raw field {tag} has no count before it"
+      :wrong_raw_count(tag, stated) => "raw field {tag} doesn't end after its {stated} bytes"
     }
   }
 }
