@@ -1,0 +1,93 @@
+// Finds the end of a stretch that has no sound frame.
+//
+// It ends before the next header or after the next trailer. But a raw value may hold either, or a
+// whole message, so a counted run is passed over unread. Only the "=COUNT|TAG=" before the run has
+// to be intact for that, since the damage may be right beside it.
+
+import ./dictionary { Dictionary }
+import ./digits
+import ./format { max_tag_digits }
+
+pub type Progress =
+  | ended(at: Size)
+  // It takes more bytes to tell. In the middle of a raw value, `at` is past the end of these.
+  | paused(at: Size)
+
+type Landmark = header | trailer | raw_run(size: Size) | nothing | undecided
+
+// "|10=123|", in which # is any digit.
+const trailer_pattern = "|10=###|"
+
+// Searches from `from` for an end that's no earlier than `min_end`. `is_last` says that no bytes
+// will follow these.
+pub fn skip_damage(
+  dictionary: Dictionary,
+  bytes: [u8],
+  from: Size,
+  min_end: Int,
+  is_last: Bool,
+) -> Progress {
+  claim if result is :ended(end) { max(from, min_end) <= end <= bytes.size }
+
+  var at = from
+  while at < bytes.size {
+    trailer_end = at + trailer_pattern.size
+    match landmark(dictionary, bytes[at..]) {
+      :header if at >= min_end => return :ended(at)
+      :trailer if trailer_end >= min_end => return :ended(trailer_end)
+      :raw_run(size) => at += size
+      :undecided if not is_last => break
+      :header | :trailer | :nothing | :undecided => at += 1
+    }
+  }
+
+  :paused(at)
+}
+
+inline fn landmark(dictionary: Dictionary, bytes: [u8]) -> Landmark {
+  require bytes.size > 0
+
+  match bytes[0] {
+    '8' => header(dictionary.marker, bytes)
+    '=' => raw_run(dictionary, bytes)
+    byte if byte == dictionary.separator => trailer(bytes)
+    else => :nothing
+  }
+}
+
+fn header(marker: [u8], bytes: [u8]) -> Landmark {
+  if bytes.starts_with(marker) { return :header }
+  if marker.starts_with(bytes) { :undecided } else { :nothing }
+}
+
+// `bytes` begins with the separator.
+fn trailer(bytes: [u8]) -> Landmark {
+  for i, wanted in trailer_pattern.bytes {
+    byte = bytes.get(i) else return :undecided
+    is_match = match wanted {
+      '|' => byte == bytes[0]
+      '#' => byte.is_digit()
+      else => byte == wanted
+    }
+
+    if not is_match { return :nothing }
+  }
+
+  :trailer
+}
+
+// `bytes` begins with an equals sign. The run's size counts from there.
+fn raw_run(dictionary: Dictionary, bytes: [u8]) -> Landmark {
+  require bytes.size > 0
+
+  count = digits.leading_number(bytes[1..])
+  after_count = bytes.get(1 + count.size) else return :undecided
+  if count.size == 0 or after_count != dictionary.separator { return :nothing }
+
+  tag_start = count.size + 2
+  tag = digits.leading_number(bytes[tag_start..])
+  after_tag = bytes.get(tag_start + tag.size) else return :undecided
+  if not (1 <= tag.size <= max_tag_digits) or after_tag != '=' { return :nothing }
+  if dictionary.kind(tag.value) is not :raw_value { return :nothing }
+  :raw_run(tag_start + tag.size + 1 + count.value)
+}
