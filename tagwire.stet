@@ -1,14 +1,32 @@
 // Indexes streams of numbered tag-and-value messages. README.md describes their format.
+//
+// Describe the feed in a Dictionary, and make an Index of its bytes. Each of its items is a view of
+// a valid Message, or a Rejection that says which bytes were refused and why.
 
 pub module
 
 import ./core/dictionary
 import ./core/format
-
-pub type Count = format.Count
+import ./core/reasons
+import ./core/scanner
+import ./core/streams
+import ./core/views
 
 pub type Tag = format.Tag
+pub type Count = format.Count
+
 pub type Dictionary = dictionary.Dictionary
 pub type DictionaryError = dictionary.DictionaryError
 pub type Group = dictionary.Group
 pub type Raw = dictionary.Raw
+
+pub type Index = streams.Index
+pub type Items = scanner.Items
+pub type Item = scanner.Item
+
+pub type Message = views.Message
+pub type Fields = views.Fields
+pub type Field = views.Field
+
+pub type Rejection = reasons.Rejection
+pub type Reason = reasons.Reason

@@ -20,7 +20,7 @@ pub type DictionaryError =
   | raw_value_first(Tag)
   | group_in_itself(Tag)
 
-DictionaryError is Shown {
+pub DictionaryError is Shown {
   fn text(self) -> Text {
     match self {
       :bad_separator => "the separator can't be a digit or an equals sign"

@@ -3,13 +3,13 @@
 import ./blocks
 import ./dictionary { Dictionary }
 import ./digits
-import ./format { trailer_size }
+import ./format { Count, trailer_size }
 import ./reasons { Reason }
 
 pub type Frame =
   | sound(body_start: Size, body_end: Size)
-  // The bytes end too soon to tell.
-  | incomplete
+  // The bytes end too soon to tell. The length is known once the header is whole.
+  | incomplete(length: Count?)
   // `min_size` is how far the message is known to reach, by a length that leads to a checksum.
   | broken(reason: Reason, min_size: Size)
 
@@ -18,17 +18,17 @@ pub inline fn read_frame(dictionary: Dictionary, bytes: [u8]) -> Frame {
   marker = dictionary.marker[..]
   separator = dictionary.separator
   if not bytes.starts_with(marker) {
-    return if marker.starts_with(bytes) { :incomplete } else { :broken(:no_header, 1) }
+    return if marker.starts_with(bytes) { :incomplete(none) } else { :broken(:no_header, 1) }
   }
 
   length = digits.leading_number(bytes[marker.size..])
   body_start = marker.size + length.size + 1
-  if body_start > bytes.size { return :incomplete }
+  if body_start > bytes.size { return :incomplete(none) }
   if length.size == 0 or bytes[body_start - 1] != separator { return :broken(:bad_length, 1) }
   if length.value > dictionary.max_body_size { return :broken(:too_long(length.value), 1) }
 
   body_end = body_start + length.value
-  if body_end + trailer_size > bytes.size { return :incomplete }
+  if body_end + trailer_size > bytes.size { return :incomplete(length.value) }
   trailer = bytes[body_end - 1..body_end + trailer_size]
   if not has_checksum_tag(trailer, separator) { return :broken(:wrong_length(length.value), 1) }
 

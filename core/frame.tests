@@ -11,7 +11,7 @@ test frame {
   "8=TW1|9=|35=A|10=086|"         => :broken(:bad_length, 1)
   "8=TW1|9=-5|35=A|10=086|"       => :broken(:bad_length, 1)
   "8=TW1|9=000000005|35=A|10=086" => :broken(:bad_length, 1)
-  "8=TW1|9=50|"                   => :incomplete
+  "8=TW1|9=50|"                   => :incomplete(50)
   "8=TW1|9=51|"                   => :broken(:too_long(51), 1)
   "8=TW1|9=4|35=A|10=086|"        => :broken(:wrong_length(4), 1)
   "8=TW1|9=6|35=A|10=086|8"       => :broken(:wrong_length(6), 1)
@@ -24,5 +24,6 @@ test frame {
 
 test "every proper start of a sound message is incomplete" {
   text = "8=TW1|9=5|35=A|10=086|"
-  expect frame(text[..each(0..text.size)]) == :incomplete
+  size = each(0..text.size)
+  expect frame(text[..size]) == :incomplete(if size < 10 { none } else { 5 })
 }

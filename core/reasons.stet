@@ -5,6 +5,7 @@ import ./format { Count, Tag }
 // An `at` is where a field starts, in bytes from the start of its message.
 pub type Reason =
   | no_header
+  | truncated
   | bad_length
   | too_long(length: Count)
   | wrong_length(stated: Count)
@@ -18,10 +19,11 @@ pub type Reason =
   | uncounted_raw_value(tag: Tag)
   | wrong_raw_count(tag: Tag, stated: Count)
 
-Reason is Shown {
+pub Reason is Shown {
   fn text(self) -> Text {
     match self {
       :no_header => "no message of this version begins here"
+      :truncated => "the stream ends in the middle of the message"
       :bad_length => "the length isn't a number of 1 to 8 digits"
       :too_long(length) => "the length of {length} is over max_body_size"
       :wrong_length(stated) => "the length of {stated} doesn't lead to the checksum"
@@ -35,5 +37,14 @@ Reason is Shown {
       :uncounted_raw_value(tag) => "raw field {tag} has no count before it"
       :wrong_raw_count(tag, stated) => "raw field {tag} doesn't end after its {stated} bytes"
     }
+  }
+}
+
+// A stretch of the stream that isn't a valid message. `offset` counts from the stream's start.
+pub data Rejection { offset: Int, size: Int, reason: Reason }
+
+pub Rejection is Shown {
+  fn text(self) -> Text {
+    "rejected {@size.with_noun("byte", "bytes")} at {@offset}: {@reason}"
   }
 }

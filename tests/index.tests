@@ -1,0 +1,74 @@
+import tagwire { Index, Reason, Rejection }
+import ./samples { dictionary, framed, raw, with_checksum }
+
+type Seen = message(Text) | rejected(Text, Reason)
+
+// Lists the stream's items, each with the text that it covers.
+fn seen_in(stream: Str) -> List<Seen> {
+  Index(dictionary(), stream).items().map(item => match item {
+    :message(message) => Seen.message(message.bytes.utf8_lossy())
+    :rejected(it) => Seen.rejected(stream[it.offset..it.offset + it.size], it.reason)
+  })
+}
+
+const good = framed("35=A|")
+
+test "a message gives its fields in order, and the first that has a tag" {
+  stream = good + framed("55=ACME|{raw("a|1=b")}55=BOLT|")
+  index = Index(dictionary(), stream)
+  :message(message) = try index.items().last() else panic("it was rejected")
+  expect message.offset == good.size
+  expect message.fields().map(field => "{field.tag} {field.value.utf8_lossy()}")
+    == ["55 ACME", "95 5", "96 a|1=b", "55 BOLT"]
+  expect message.get(55)?.value == "ACME".bytes
+  expect message.get(each(1, 10, 35)) is none
+}
+
+test "an empty stream has no items, and an empty body is a message" {
+  expect seen_in("") == []
+  expect seen_in(framed("")) == [:message(framed(""))]
+}
+
+test "a bad message is rejected whole, and its neighbors are read" {
+  (bad, reason) = each<(Text, Reason)>(
+    ("junk", :no_header),
+    (with_checksum("8=TW2|9=5|35=A|"), :no_header),
+    (with_checksum("8=TW1|9=x|35=A|"), :bad_length),
+    (with_checksum("8=TW1|9=4|35=A|"), :wrong_length(4)),
+    (with_checksum("8=TW1|9=6|35=A|"), :wrong_length(6)),
+    (with_checksum("8=TW1|9=999|35=A|"), :wrong_length(999)),
+    ("8=TW1|9=9|35=A|55", :wrong_length(9)),
+    ("8=TW1|9=5|35=A|10=1x1|", :bad_checksum),
+    ("8=TW1|9=0|10=000|", :wrong_checksum(0, 239)),
+    (framed("35=A|55|"), :missing_equals(15)),
+    (framed("35=A|95=30|96=ab|"), :wrong_raw_count(96, 30)),
+  )
+
+  expect seen_in(good + bad + good) == [:message(good), :rejected(bad, reason), :message(good)]
+}
+
+test "the fields of a rejected message don't reach the next one" {
+  stream = framed("1=a|2=b|x|") + good
+  index = Index(dictionary(), stream)
+  :message(message) = try index.items().last() else panic("it was rejected")
+  expect message.fields().map(field => field.tag) == [35]
+}
+
+test "a stream that stops early ends with a truncated message" {
+  whole = framed(raw(good))
+  start = whole[..each(1..whole.size)]
+  expect seen_in(good + start) == [:message(good), :rejected(start, :truncated)]
+}
+
+test "a wrong length that leads to a trailer in a raw field doesn't let the rest out" {
+  body = raw(good + good)
+  length = "95=44|96=".size + good.size - 7
+  bad = with_checksum("8=TW1|9={length}|{body}")
+  expect seen_in(bad + good) is [:rejected(text, :wrong_checksum(_, _)), :message(_)]
+    and text == bad
+}
+
+test "a rejection says what's wrong in words" {
+  expect "{Rejection { offset: 40, size: 22, reason: :wrong_checksum(7, 9) }}"
+    == "rejected 22 bytes at 40: the checksum says 7, but the bytes give 9"
+}
