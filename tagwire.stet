@@ -25,6 +25,8 @@ pub type Items = scanner.Items
 pub type Item = scanner.Item
 
 pub type Message = views.Message
+pub type Entries = views.Entries
+pub type Entry = views.Entry
 pub type Fields = views.Fields
 pub type Field = views.Field
 

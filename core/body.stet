@@ -10,28 +10,32 @@ import ./blocks { Marks, block_size }
 import ./dictionary { Dictionary }
 import ./digits
 import ./format { Count, Tag, max_tag_digits, trailer_size }
+import ./nesting { Level }
 import ./reasons { Reason }
 
-// A field's tag, and where its value is, in bytes from the start of its message.
-pub data Slot { tag: u32, start: u32, end: u32 }
+// A field's tag, how many groups it's in, and where its value is, in bytes from the start of its
+// message.
+pub data Slot { tag: u32, depth: u32, start: u32, end: u32 }
 
 // The well-formed fields at the start of a window, as a bit for the equals sign and the separator
 // of each. `is_cut_off` says that a malformed field follows them.
 data Window { equals: u64, ends: u64, is_cut_off: Bool }
 
 // Appends a slot for each field in `bytes[start..end]`, the body of a message whose frame is sound.
-// If it fails, some of them may have been appended.
+// If it fails, some of them may have been appended. `outer` is only scratch space.
 pub simd fn read_body(
   dictionary: Dictionary,
   bytes: [u8],
   start: Size,
   end: Size,
   edit slots: List<Slot>,
+  edit outer: List<Level>,
 ) fails Reason {
   require start <= end, end + trailer_size <= bytes.size
 
   separator = dictionary.separator
-  var at: Size = start
+  var at: Size = start, level = nesting.top_level
+  outer.clear()
   while at < end {
     window = window_of(blocks.marks_of(blocks.block_at(bytes, at), separator), end - at)
     var equals = window.equals, ends = window.ends
@@ -52,23 +56,32 @@ pub simd fn read_body(
       ends = masks.clear_first_set_bit(ends)
 
       tag: Tag = digits.value_of(bytes.load_le64(at), value_start - 1 - at)
-      slots.push(Slot { tag: u32(tag), start: u32(value_start), end: u32(value_end) })
+      nesting.place_field(dictionary, tag, edit level, edit outer)
+      depth = u32(outer.size)
+      slots.push(Slot { tag: u32(tag), depth, start: u32(value_start), end: u32(value_end) })
       at = value_end + 1
 
       match dictionary.kind(tag) {
-        :plain | :group_count(_) => {}
+        :plain => {}
+        :group_count(scope) => {
+          stated = count_in(bytes, value_start, value_end) else fail :bad_count(tag)
+          nesting.open(Level { scope, count_tag: tag, stated, found: 0 }, edit level, edit outer)
+        }
         :framing => fail :framing_tag_in_body(tag)
         :raw_value => fail :uncounted_raw_value(tag)
         :raw_count(value_tag) => {
           size = count_in(bytes, value_start, value_end) else fail :bad_count(tag)
-          raw = raw_slot(bytes[..end], at, value_tag, size, separator)
-          slots.push(raw)
-          at = raw.end + 1
+          raw_start = raw_value_start(bytes[..end], at, value_tag, size, separator)
+          raw_end = raw_start + size
+          slots.push(Slot { tag: u32(value_tag), depth, start: u32(raw_start), end: u32(raw_end) })
+          at = raw_end + 1
           break
         }
       }
     }
   }
+
+  nesting.close_all(level, outer)
 }
 
 // `size` is how much of the body is left, from the window's first byte on.
@@ -108,9 +121,10 @@ inline fn count_in(bytes: [u8], start: Size, end: Size) -> Count? {
   if number.size > 0 and start + number.size == end { number.value } else { none }
 }
 
-// Reads the raw field that should be at `at`, in a message that's been cut at the end of its body.
-// Only its size says where it ends.
-fn raw_slot(bytes: [u8], at: Size, tag: Tag, size: Count, separator: u8) -> Slot fails Reason {
+// Checks the raw field that should be at `at`, in a message that's been cut at the end of its body,
+// and returns where its value starts. Only its size says where it ends.
+fn raw_value_start(bytes: [u8], at: Size, tag: Tag, size: Count, separator: u8) -> Size
+    fails Reason {
   require at <= bytes.size
 
   found = digits.leading_number(bytes[at..])
@@ -119,5 +133,5 @@ fn raw_slot(bytes: [u8], at: Size, tag: Tag, size: Count, separator: u8) -> Slot
 
   start = at + found.size + 1
   if bytes.get(start + size) != separator { fail :wrong_raw_count(tag, size) }
-  Slot { tag: u32(tag), start: u32(start), end: u32(start + size) }
+  start
 }

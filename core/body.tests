@@ -4,8 +4,8 @@ import ./dictionary { Raw }
 fn fields(body: Str) -> Text {
   dictionary = Dictionary(raws: [Raw { count: 95, value: 96 }], separator: '|')
   text = "{body}10=000|"
-  var slots = List<Slot>()
-  read_body(dictionary, text, 0, body.size, edit slots)
+  var slots = List<Slot>(), outer = List<Level>()
+  read_body(dictionary, text, 0, body.size, edit slots, edit outer)
   slots.map(slot => "{slot.tag}<{text[slot.start..slot.end]}>").join(" ")
 }
 

@@ -19,6 +19,7 @@ pub type DictionaryError =
   | repeated_member(Tag)
   | raw_value_first(Tag)
   | group_in_itself(Tag)
+  | member_at_two_depths(Tag)
 
 pub DictionaryError is Shown {
   fn text(self) -> Text {
@@ -31,6 +32,7 @@ pub DictionaryError is Shown {
       :repeated_member(tag) => "tag {tag} is listed twice in one group"
       :raw_value_first(tag) => "raw field {tag} can't begin an entry, since its count comes first"
       :group_in_itself(tag) => "group {tag} contains itself"
+      :member_at_two_depths(tag) => "tag {tag} is in a group, and also in a group inside it"
     }
   }
 }
@@ -131,19 +133,35 @@ fn define(edit kinds: Map<Tag, Kind>, tag: Tag, kind: Kind) fails DictionaryErro
   kinds[tag] = kind
 }
 
-// In a group that contained itself, there'd be no telling which level an entry belongs to.
+// If a tag were in a group and in one inside it, there'd be no telling which of the two a field
+// belongs to. Groups that are side by side may share tags, since each begins with its own count.
 fn check_nesting(groups: [Group]) fails DictionaryError {
   members_of = Map.of(groups, group => (group.count, group.members))
   for group in groups {
-    var reached = Set<Tag>(), waiting: List<Tag> = [group.count]
-    while waiting.pop() is some(count) {
-      members = members_of.get(count) else continue
-      for tag in members {
-        if tag == group.count { fail :group_in_itself(tag) }
-        if reached.has(tag) { continue }
-        reached.add(tag)
-        waiting.push(tag)
-      }
+    if tags_inside(members_of, [group.count]).has(group.count) {
+      fail :group_in_itself(group.count)
     }
   }
+
+  for group in groups {
+    deeper = tags_inside(members_of, group.members)
+    for tag in group.members {
+      if deeper.has(tag) { fail :member_at_two_depths(tag) }
+    }
+  }
+}
+
+// Returns the members, at any depth, of the groups whose counts are among `tags`.
+fn tags_inside(members_of: Map<Tag, List<Tag>>, tags: [Tag]) -> Set<Tag> {
+  var inside = Set<Tag>(), waiting = copy tags
+  while waiting.pop() is some(tag) {
+    members = members_of.get(tag) else continue
+    for member in members {
+      if inside.has(member) { continue }
+      inside.add(member)
+      waiting.push(member)
+    }
+  }
+
+  inside
 }

@@ -45,3 +45,11 @@ test "a group can't contain itself, however deep" {
   ]) fails :group_in_itself(1)
   expect Dictionary([group(1, [2, 3]), group(2, [4]), group(3, [4]), group(4, [5])]) succeeds
 }
+
+test "a tag can't be both in a group and deeper inside it" {
+  expect Dictionary([
+    group(1, [5, 2]),
+    group(2, [3]),
+    group(3, [6, 5]),
+  ]) fails :member_at_two_depths(5)
+}

@@ -18,6 +18,9 @@ pub type Reason =
   | missing_raw_value(tag: Tag)
   | uncounted_raw_value(tag: Tag)
   | wrong_raw_count(tag: Tag, stated: Count)
+  | wrong_group_count(group: Tag, stated: Count, found: Size)
+  | bad_entry_start(group: Tag, tag: Tag)
+  | outside_its_group(tag: Tag)
 
 pub Reason is Shown {
   fn text(self) -> Text {
@@ -36,6 +39,9 @@ pub Reason is Shown {
       :missing_raw_value(tag) => "raw field {tag} doesn't follow its count"
       :uncounted_raw_value(tag) => "raw field {tag} has no count before it"
       :wrong_raw_count(tag, stated) => "raw field {tag} doesn't end after its {stated} bytes"
+      :wrong_group_count(group, stated, found) => "group {group} counts {stated}, but has {found}"
+      :bad_entry_start(group, tag) => "an entry of group {group} can't begin with field {tag}"
+      :outside_its_group(tag) => "field {tag} isn't in a group that it belongs to"
     }
   }
 }

@@ -4,6 +4,7 @@ import ./body { Slot }
 import ./dictionary { Dictionary }
 import ./format { Count, trailer_size }
 import ./frame
+import ./nesting { Level }
 import ./reasons { Reason, Rejection }
 import ./recovery
 import ./views { Message }
@@ -16,9 +17,16 @@ type Found = message(start: Size, end: Size, slot_count: Size) | rejected(Reject
 // A rejection whose end hasn't been found yet. Its positions count from the stream's start.
 data Damage { offset: Int, min_end: Int, reason: Reason }
 
-internal type Scanner { found: List<Found>, slots: List<Slot>, damage: Damage? }
+internal type Scanner {
+  found: List<Found>,
+  slots: List<Slot>,
+  damage: Damage?,
 
-internal fn Scanner.new() -> Scanner { Scanner { found: [], slots: [], damage: none } }
+  // Scratch space for reading a body, which is kept so that it isn't allocated each time.
+  levels: List<Level>,
+}
+
+internal fn Scanner.new() -> Scanner { Scanner { found: [], slots: [], damage: none, levels: [] } }
 
 // Scans all of a stream.
 internal fn Scanner.scan(edit self, dictionary: Dictionary, bytes: [u8]) {
@@ -58,7 +66,8 @@ fn Scanner.add_message(
 ) {
   size = body_end + trailer_size
   first_slot = @slots.size
-  body.read_body(dictionary, bytes[at..], body_start, body_end, edit @slots) catch reason {
+  rest = bytes[at..]
+  body.read_body(dictionary, rest, body_start, body_end, edit @slots, edit @levels) catch reason {
     @slots.truncate(first_slot)
     @found.push(:rejected(Rejection { offset: at, size, reason }))
     return
