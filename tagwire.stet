@@ -1,7 +1,8 @@
 // Indexes streams of numbered tag-and-value messages. README.md describes their format.
 //
-// Describe the feed in a Dictionary, and make an Index of its bytes. Each of its items is a view of
-// a valid Message, or a Rejection that says which bytes were refused and why.
+// Describe the feed in a Dictionary. Then make an Index of bytes that are all in memory, or feed a
+// Reader with chunks. Either gives items, each of which is a view of a valid Message, or a
+// Rejection that says which bytes were refused and why.
 
 pub module
 
@@ -21,6 +22,7 @@ pub type Group = dictionary.Group
 pub type Raw = dictionary.Raw
 
 pub type Index = streams.Index
+pub type Reader = streams.Reader
 pub type Items = scanner.Items
 pub type Item = scanner.Item
 

@@ -12,47 +12,68 @@ import ./views { Message }
 pub type Item = message(Message) | rejected(Rejection)
 
 // What an item is before it's joined with the bytes that were scanned.
-type Found = message(start: Size, end: Size, slot_count: Size) | rejected(Rejection)
+type Found = message(offset: Int, size: Size, slot_count: Size) | rejected(Rejection)
 
 // A rejection whose end hasn't been found yet. Its positions count from the stream's start.
 data Damage { offset: Int, min_end: Int, reason: Reason }
 
 internal type Scanner {
+  // The stream's offset of the next byte to look at. Those before it aren't needed again.
+  internal readonly position: Int,
+  damage: Damage?,
+
+  // What the last scan found.
   found: List<Found>,
   slots: List<Slot>,
-  damage: Damage?,
 
   // Scratch space for reading a body, which is kept so that it isn't allocated each time.
   levels: List<Level>,
 }
 
-internal fn Scanner.new() -> Scanner { Scanner { found: [], slots: [], damage: none, levels: [] } }
+internal fn Scanner.new() -> Scanner {
+  Scanner { position: 0, damage: none, found: [], slots: [], levels: [] }
+}
 
-// Scans all of a stream.
-internal fn Scanner.scan(edit self, dictionary: Dictionary, bytes: [u8]) {
-  var at: Size = 0
+// Goes as far as it can in `bytes`, which start at the stream's offset `base`. Unless `is_last`,
+// it stops at anything that more bytes could change its mind about.
+internal fn Scanner.scan(edit self, dictionary: Dictionary, bytes: [u8], base: Int, is_last: Bool) {
+  require 0 <= base <= @position
+
+  @found.clear()
+  @slots.clear()
+  var at = @position - base
   while at < bytes.size {
     if @damage is some(damage) {
-      :ended(end) = recovery.skip_damage(dictionary, bytes, at, damage.min_end, true) else break
-      @end_damage(end)
-      at = end
-      continue
+      match recovery.skip_damage(dictionary, bytes, at, damage.min_end - base, is_last) {
+        :ended(end) => {
+          @end_damage(base + end)
+          at = end
+          continue
+        }
+        :paused(next) => {
+          at = next
+          break
+        }
+      }
     }
 
+    offset = base + at
     match frame.read_frame(dictionary, bytes[at..]) {
       :sound(body_start, body_end) => {
-        @add_message(dictionary, bytes, at, body_start, body_end)
+        @add_message(dictionary, bytes[at..], offset, body_start, body_end)
         at += body_end + trailer_size
       }
-      :broken(reason, min_size) => @damage = Damage { offset: at, min_end: at + min_size, reason }
+      :broken(reason, min_size) => @damage = Damage { offset, min_end: offset + min_size, reason }
       :incomplete(length) => {
+        if not is_last { break }
         reason = unfinished_reason(dictionary, bytes[at..], length)
-        @damage = Damage { offset: at, min_end: at + 1, reason }
+        @damage = Damage { offset, min_end: offset + 1, reason }
       }
     }
   }
 
-  @end_damage(bytes.size)
+  @position = base + if is_last { bytes.size } else { at }
+  if is_last { @end_damage(@position) }
 }
 
 // A fault in the body takes back the fields before it, so that the message is rejected whole.
@@ -60,20 +81,19 @@ fn Scanner.add_message(
   edit self,
   dictionary: Dictionary,
   bytes: [u8],
-  at: Size,
+  offset: Int,
   body_start: Size,
   body_end: Size,
 ) {
   size = body_end + trailer_size
   first_slot = @slots.size
-  rest = bytes[at..]
-  body.read_body(dictionary, rest, body_start, body_end, edit @slots, edit @levels) catch reason {
+  body.read_body(dictionary, bytes, body_start, body_end, edit @slots, edit @levels) catch reason {
     @slots.truncate(first_slot)
-    @found.push(:rejected(Rejection { offset: at, size, reason }))
+    @found.push(:rejected(Rejection { offset, size, reason }))
     return
   }
 
-  @found.push(:message(at, at + size, @slots.size - first_slot))
+  @found.push(:message(offset, size, @slots.size - first_slot))
 }
 
 fn Scanner.end_damage(edit self, end: Int) {
@@ -89,13 +109,13 @@ fn unfinished_reason(dictionary: Dictionary, bytes: [u8], length: Count?) -> Rea
   if has_end { :wrong_length(stated) } else { :truncated }
 }
 
-// Returns what was found in `bytes`, which have to be those that were scanned.
-internal fn Scanner.items(self, bytes: [u8]) -> Items {
-  Items { bytes, found: @found, slots: @slots }
+// Returns what was found in `bytes`, which with `base` have to be those that were last scanned.
+internal fn Scanner.items(self, bytes: [u8], base: Int) -> Items {
+  Items { bytes, base, found: @found, slots: @slots }
 }
 
 // Messages and rejections, in the stream's order.
-pub type Items { bytes: [u8], found: [Found], slots: [Slot] }
+pub type Items { bytes: [u8], base: Int, found: [Found], slots: [Slot] }
 
 pub Items is Iterator {
   fn next(edit self) -> Item? {
@@ -103,10 +123,11 @@ pub Items is Iterator {
     @found = @found[1..]
     match found {
       :rejected(rejection) => :rejected(rejection)
-      :message(start, end, slot_count) => {
+      :message(offset, size, slot_count) => {
+        start = offset - @base
         slots = @slots[..slot_count]
         @slots = @slots[slot_count..]
-        :message(Message(start, @bytes[start..end], slots))
+        :message(Message(offset, @bytes[start..start + size], slots))
       }
     }
   }

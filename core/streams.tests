@@ -1,0 +1,64 @@
+import ./dictionary { Raw }
+
+const message = "8=TW1|9=5|35=A|10=086|"
+
+fn new_reader() -> Reader {
+  Reader(Dictionary(raws: [Raw { count: 95, value: 96 }], separator: '|', max_body_size: 99))
+}
+
+fn place_of(item: Item) -> Text {
+  match item {
+    :message(it) => "message at {it.offset}"
+    :rejected(it) => "{it.size} rejected at {it.offset}"
+  }
+}
+
+fn Reader.fed(edit self, chunk: Str) -> List<Text> {
+  var places = List<Text>()
+  @feed(chunk, item => places.push(place_of(item)))
+  places
+}
+
+fn Reader.finished(edit self) -> List<Text> {
+  var places = List<Text>()
+  @finish(item => places.push(place_of(item)))
+  places
+}
+
+test "an item comes with the chunk that holds its last byte" {
+  var reader = new_reader()
+  expect reader.fed(message[..21]) == []
+  expect reader.fed("|") == ["message at 0"]
+  expect reader.fed("8=TW1|9=5|35=B|10=086|") == ["22 rejected at 22"]
+  expect reader.finished() == []
+}
+
+test "a length that's over the limit doesn't hold up the next message" {
+  var reader = new_reader()
+  expect reader.fed("8=TW1|9=100|{message}") == ["12 rejected at 0", "message at 12"]
+}
+
+test "finishing in a raw run doesn't carry it into the next stream" {
+  var reader = new_reader()
+  expect reader.fed("95=500|96=ab") == []
+  expect reader.finished() == ["12 rejected at 0"]
+  expect reader.finished() == []
+  expect reader.fed(message) == ["message at 12"]
+}
+
+test "the buffer stays small, whatever the stream holds" {
+  chunk = each(message + message[..9], "junk", "8=TW1|9=99|", "95=99999999|96=")
+  var reader = new_reader()
+  for _ in 0..500 {
+    _ = reader.fed(chunk)
+    expect reader.buffer.size < 300
+  }
+}
+
+data Stop {}
+
+test "a visitor's failure is passed on, and the reader keeps its place" {
+  var reader = new_reader()
+  expect reader.feed(message + message + message[..5], _ => fail Stop {}) fails Stop {}
+  expect reader.fed(message[5..]) == ["message at 44"]
+}
