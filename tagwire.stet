@@ -8,6 +8,7 @@ pub module
 
 import ./core/dictionary
 import ./core/format
+import ./core/prices
 import ./core/reasons
 import ./core/scanner
 import ./core/streams
@@ -31,6 +32,9 @@ pub type Entries = views.Entries
 pub type Entry = views.Entry
 pub type Fields = views.Fields
 pub type Field = views.Field
+
+pub type Places = prices.Places
+pub type PriceError = prices.PriceError
 
 pub type Rejection = reasons.Rejection
 pub type Reason = reasons.Reason

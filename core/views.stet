@@ -2,9 +2,16 @@
 
 import ./body { Slot }
 import ./format { Tag }
+import ./prices { Places, PriceError }
 
 // `depth` is how many groups the field is in. A group's count isn't in that group.
 pub data Field { tag: Tag, value: [u8], depth: Size }
+
+// Returns the value times ten to the power of `places`, so "1.5" with 4 places is 15000.
+pub fn Field.scaled(self, places: Places) -> Int fails PriceError { prices.scaled(@value, places) }
+
+// Returns the value as a Decimal type of the caller's, as in `field.price<Usd>()`.
+pub fn Field.price<D: Decimal>(self) -> D fails PriceError { D.units(@scaled(D.places)) }
 
 pub type Message {
   // Where the message starts in the stream.

@@ -1,0 +1,40 @@
+import random { Rng }
+import tagwire { Field, Index }
+import ./plain
+import ./samples { dictionary, framed }
+
+type Usd = Decimal(2)
+
+fn with_field<T: Owned, E>(value: Str, use: fn(Field) -> T fails E) -> T fails E {
+  stream = framed("44={value}|5=5|")
+  index = Index(dictionary(), stream)
+  :message(message) = (index.items().first() else never) else panic("it was rejected")
+  use(message.get(44) else panic("it has no price"))
+}
+
+test "a price can be read as the caller's own Decimal" {
+  expect with_field("-19.9", field => field.price<Usd>()) == -19.90
+  expect with_field("19.999", field => field.price<Usd>()) fails :too_precise
+}
+
+fn any_digits(edit rng: Rng) -> Text {
+  alphabet = ["0123456789", "09", "0", "0123456789.-x/:"][rng.below(4)]
+  var digits = ""
+  for _ in 0..rng.below([6, 10, 22][rng.below(3)]) {
+    digits.push_char(Char(alphabet[rng.below(alphabet.size)]))
+  }
+
+  digits
+}
+
+test "prices and refusals are the plain parser's" (seed: u64) {
+  var rng = random.new(seed)
+  for _ in 0..200 {
+    sign = ["", "-"][rng.below(2)]
+    text = "{sign}{any_digits(edit rng)}{["", ".", "."][rng.below(3)]}{any_digits(edit rng)}"
+    places = rng.below(19)
+    found = with_field(text, field => "{field.scaled(places)}") catch error { "{error}" }
+    expected = ("{plain.scaled(text, places)}") catch error { "{error}" }
+    expect (text, places, found) == (text, places, expected)
+  }
+}
