@@ -1,7 +1,6 @@
 // Vector work on blocks of 64 bytes.
 
 import hint
-import masks
 
 pub const block_size = 64
 
@@ -27,20 +26,9 @@ fn padded(bytes: [u8]) -> Block {
   block
 }
 
-// A bit for each byte of a block, with the first byte's lowest.
-pub data Marks { separators: u64, equals: u64, digits: u64 }
-
-pub inline fn marks_of(block: Block, separator: u8) -> Marks {
-  Marks {
-    separators: masks.bitmask_x64(k => block[k] == separator),
-    equals: masks.bitmask_x64(k => block[k] == '='),
-    digits: masks.bitmask_x64(k => block[k] -% '0' < 10),
-  }
-}
-
 // Returns the sum of the first `size` bytes, modulo 256. It takes the bytes after them too, so that
 // its last block can usually be loaded whole and then masked.
-pub simd fn checksum(bytes: [u8], size: Size) -> u8 {
+pub inline fn checksum(bytes: [u8], size: Size) -> u8 {
   require size <= bytes.size
 
   var sums = [u8(0); block_size], at: Size = 0

@@ -1,137 +1,135 @@
-// Splits a message's body into fields.
+// Parses a message's body from its tokens.
 //
-// It works on a window of 64 bytes that begins at a field. Masks give all of the window's tags and
-// separators at once, and check them, so that a field itself only costs its tag's conversion and a
-// lookup. The next window begins at the first field that didn't fit, or after a raw value.
+// An ordinary field only costs a lookup. Any other, such as a count or the field that ends a group,
+// takes a slower path that applies all the rules.
 
 import hint
-import masks
-import ./blocks { Marks, block_size }
-import ./dictionary { Dictionary }
+import ./dictionary { Dictionary, special }
 import ./digits
 import ./format { Count, Tag, max_tag_digits, trailer_size }
 import ./nesting { Level }
 import ./reasons { Reason }
+import ./tokens { Tokens }
 
-// A field's tag, how many groups it's in, and where its value is, in bytes from the start of its
-// message.
-pub data Slot { tag: u32, depth: u32, start: u32, end: u32 }
+// Where a message and its body are in the stream's bytes.
+pub data Bounds { message_start: Size, start: Size, end: Size }
 
-// The well-formed fields at the start of a window, as a bit for the equals sign and the separator
-// of each. `is_cut_off` says that a malformed field follows them.
-data Window { equals: u64, ends: u64, is_cut_off: Bool }
-
-// Appends a slot for each field in `bytes[start..end]`, the body of a message whose frame is sound.
-// If it fails, some of them may have been appended. `outer` is only scratch space.
-pub simd fn read_body(
+// Checks a body whose frame is sound and whose first token is `first`, and gives each field its
+// depth. Returns the token after its last. `outer` is only scratch space.
+internal inline fn read_body(
   dictionary: Dictionary,
-  bytes: [u8],
-  start: Size,
-  end: Size,
-  edit slots: List<Slot>,
+  stream: [u8],
+  body: Bounds,
+  first: Size,
+  edit table: Tokens,
   edit outer: List<Level>,
-) fails Reason {
-  require start <= end, end + trailer_size <= bytes.size
+) -> Size fails Reason {
+  require 1 <= body.start <= body.end, body.end + trailer_size <= stream.size
+  require stream[body.end - 1] == dictionary.separator, stream[body.end..].starts_with("10=")
 
-  separator = dictionary.separator
-  var at: Size = start, level = nesting.top_level
+  origin = u32.wrap(body.start)
+  var token = first, level = nesting.top_level
   outer.clear()
-  while at < end {
-    window = window_of(blocks.marks_of(blocks.block_at(bytes, at), separator), end - at)
-    var equals = window.equals, ends = window.ends
-    equals_base = at
-    var ends_base: Size = at
-    if ends == 0 {
-      if window.is_cut_off { fail malformed_field(bytes, at) }
-
-      // This field is longer than the window.
-      ends_base = at + bytes[at..end].find_or_end(separator)
-      ends = 1
+  loop {
+    token = pass_ordinary_fields(dictionary, token, u32(outer.size), edit level, edit table)
+    at = body.start + (table.starts[token] -% origin)
+    if at == body.end { break }
+    if token == table.count {
+      table.add_batch(stream, dictionary.separator, body.end)
+      continue
     }
 
-    while ends != 0 {
-      value_start = equals_base + masks.first_set_bit(equals) + 1
-      value_end = ends_base + masks.first_set_bit(ends)
-      equals = masks.clear_first_set_bit(equals)
-      ends = masks.clear_first_set_bit(ends)
+    value_start = body.start + (table.value_starts[token] -% origin)
+    if value_start == at { fail malformed_field(stream[at..], at - body.message_start) }
+    tag: Tag = table.tags[token]
+    nesting.place_field(dictionary, tag, edit level, edit outer)
+    table.depths[token] = u32(outer.size)
+    token += 1
 
-      tag: Tag = digits.value_of(bytes.load_le64(at), value_start - 1 - at)
-      nesting.place_field(dictionary, tag, edit level, edit outer)
-      depth = u32(outer.size)
-      slots.push(Slot { tag: u32(tag), depth, start: u32(value_start), end: u32(value_end) })
-      at = value_end + 1
-
-      match dictionary.kind(tag) {
-        :plain => {}
-        :group_count(scope) => {
-          stated = count_in(bytes, value_start, value_end) else fail :bad_count(tag)
-          nesting.open(Level { scope, count_tag: tag, stated, found: 0 }, edit level, edit outer)
-        }
-        :framing => fail :framing_tag_in_body(tag)
-        :raw_value => fail :uncounted_raw_value(tag)
-        :raw_count(value_tag) => {
-          size = count_in(bytes, value_start, value_end) else fail :bad_count(tag)
-          raw_start = raw_value_start(bytes[..end], at, value_tag, size, separator)
-          raw_end = raw_start + size
-          slots.push(Slot { tag: u32(value_tag), depth, start: u32(raw_start), end: u32(raw_end) })
-          at = raw_end + 1
-          break
-        }
-      }
+    value_end = body.start + (table.starts[token] -% origin) - 1
+    kind = dictionary.kind(tag)
+    if kind is :group_count(scope) {
+      stated = count_in(stream, value_start, value_end) else fail :bad_count(tag)
+      nesting.open(Level { scope, count_tag: tag, stated, found: 0 }, edit level, edit outer)
+    } else if kind is :raw_count(value_tag) {
+      size = count_in(stream, value_start, value_end) else fail :bad_count(tag)
+      token = read_raw(dictionary.separator, stream, body, value_tag, size, token, edit table)
+    } else if kind is :raw_value {
+      fail :uncounted_raw_value(tag)
+    } else if kind is :framing {
+      fail :framing_tag_in_body(tag)
     }
   }
 
   nesting.close_all(level, outer)
+  token
 }
 
-// `size` is how much of the body is left, from the window's first byte on.
-inline fn window_of(marks: Marks, size: Size) -> Window {
-  starts = (marks.separators <<% 1) | 1
+// Returns the first token that isn't a plain member of this level. The trailer's never is, so this
+// needs no test for the end of the body.
+inline fn pass_ordinary_fields(
+  dictionary: Dictionary,
+  from: Size,
+  depth: u32,
+  edit level: Level,
+  edit table: Tokens,
+) -> Size {
+  steps = dictionary.steps_in(level.scope)
+  tags = table.tags[..table.count]
+  edit depths = table.depths[..table.count]
+  var token = from, found = level.found
+  while token < tags.size {
+    step = steps[dictionary.column(tags[token])]
 
-  // A bit that's added at the start of a field carries through its tag, to the byte after it.
-  carried = marks.digits +% starts
-  tags = marks.digits & ~carried
-  after_tags = carried & ~marks.digits
+    // A sum of 0 means a member that comes before any entry has begun. It can't wrap, since a body
+    // has fewer fields than that.
+    if step >= special or found +% step == 0 { break }
+    found +%= step
+    depths[token] = depth
+    token += 1
+  }
 
-  two_digits = tags & (tags >> 1)
-  four_digits = two_digits & (two_digits >> 2)
-  seven_digits = four_digits & (four_digits >> 3)
-  faults = (starts & ~tags) | seven_digits | (after_tags & ~marks.equals)
-
-  before_fault = ~faults & (faults -% 1)
-  in_body = if size >= block_size { u64.max_value() } else { (u64(1) << size) - 1 }
-  ends = marks.separators & before_fault & in_body
-  Window { equals: after_tags, ends, is_cut_off: faults != 0 }
+  level.found = found
+  token
 }
 
+// `bytes` begins with the field, which is at `at` in its message.
 fn malformed_field(bytes: [u8], at: Size) -> Reason {
-  require at <= bytes.size
-
   hint.no_inline()
 
-  size = digits.leading_number(bytes[at..]).size
+  size = digits.leading_number(bytes).size
   if 1 <= size <= max_tag_digits { :missing_equals(at) } else { :bad_tag(at) }
 }
 
 // Returns the count that's in `bytes[start..end]`, or none if anything else is there.
 inline fn count_in(bytes: [u8], start: Size, end: Size) -> Count? {
-  require start <= bytes.size
+  require start < bytes.size
 
+  if end == start + 1 and bytes[start].is_digit() { return bytes[start] - '0' }
   number = digits.leading_number(bytes[start..])
   if number.size > 0 and start + number.size == end { number.value } else { none }
 }
 
-// Checks the raw field that should be at `at`, in a message that's been cut at the end of its body,
-// and returns where its value starts. Only its size says where it ends.
-fn raw_value_start(bytes: [u8], at: Size, tag: Tag, size: Count, separator: u8) -> Size
-    fails Reason {
-  require at <= bytes.size
+// Checks the raw field that should begin with `token`, and returns the token after it. Only its
+// size says where it ends.
+fn read_raw(
+  separator: u8,
+  stream: [u8],
+  body: Bounds,
+  tag: Tag,
+  size: Count,
+  token: Size,
+  edit table: Tokens,
+) -> Size fails Reason {
+  require body.end + trailer_size <= stream.size
 
-  found = digits.leading_number(bytes[at..])
-  has_tag = 1 <= found.size <= max_tag_digits and found.value == tag
-  if not has_tag or bytes.get(at + found.size) != '=' { fail :missing_raw_value(tag) }
+  hint.no_inline()
 
-  start = at + found.size + 1
-  if bytes.get(start + size) != separator { fail :wrong_raw_count(tag, size) }
-  start
+  if token == table.count and table.end < body.end { table.add_batch(stream, separator, body.end) }
+  if token == table.count or table.tags[token] != tag { fail :missing_raw_value(tag) }
+
+  end = body.start + (table.value_starts[token] -% u32.wrap(body.start)) + size
+  if end >= body.end or stream[end] != separator { fail :wrong_raw_count(tag, size) }
+  table.depths[token] = table.depths[token - 1]
+  table.stretch(token, end + 1)
 }

@@ -1,12 +1,18 @@
 import ./dictionary { Raw }
+import ./views
 
 // Reads a body that has a trailer after it but no header, and lists its fields.
 fn fields(body: Str) -> Text {
   dictionary = Dictionary(raws: [Raw { count: 95, value: 96 }], separator: '|')
-  text = "{body}10=000|"
-  var slots = List<Slot>(), outer = List<Level>()
-  read_body(dictionary, text, 0, body.size, edit slots, edit outer)
-  slots.map(slot => "{slot.tag}<{text[slot.start..slot.end]}>").join(" ")
+  text = "|{body}10=000|"
+  var table = Tokens(), outer = List<Level>()
+  first = table.seek(0, 1)
+  bounds = Bounds { message_start: 1, start: 1, end: 1 + body.size }
+  end = read_body(dictionary, text, bounds, first, edit table, edit outer)
+  views.Message(0, text, 0, text.size, table, first, end)
+    .fields()
+    .map(field => "{field.tag}<{field.value.utf8_lossy()}>")
+    .join(" ")
 }
 
 test fields {
@@ -42,10 +48,45 @@ test "a raw field has to match its count" {
   expect fields("95={size}|96=ab|") fails Reason.wrong_raw_count(96, _)
 }
 
-test "a field is read alike wherever it falls in a window" {
+test "a field is read alike wherever it falls in a block" {
   filler = "x".repeat(each(0..140))
   expect fields("1={filler}|123456=ab|2=|") == "1<{filler}> 123456<ab> 2<>"
   expect fields("1={filler}|95=2|96=|||2=b|") == "1<{filler}> 95<2> 96<||> 2<b>"
   expect fields("1={filler}|1234567=ab|") fails :bad_tag(at) and at == filler.size + 3
   expect fields("1={filler}|123456|") fails :missing_equals(at) and at == filler.size + 3
+}
+
+test "a field is read alike wherever it falls in a batch" {
+  // The first batch fills up with tokens, and the second is a single long one.
+  count = each(370..470)
+  (filler, listed) = ("1=abc|".repeat(count), "1<abc> ".repeat(count))
+  long = "x".repeat(9000)
+  expect fields("{filler}95=5|96=|1=a||2={long}|3=|") == "{listed}95<5> 96<|1=a|> 2<{long}> 3<>"
+  expect fields("{filler}95=9000|96={long}|3=|") == "{listed}95<9000> 96<{long}> 3<>"
+  expect fields("{filler}95=1|") fails :missing_raw_value(96)
+  expect fields("{filler}|") fails :bad_tag(at) and at == filler.size
+}
+
+test "a raw value may be all separators, and longer than a batch" {
+  value = "|".repeat(each(63, 64, 65, 383, 384, 447, 448, 2000))
+  expect fields("95={value.size}|96={value}|1=a|") == "95<{value.size}> 96<{value}> 1<a>"
+}
+
+test "only digits and then an equals sign make a tag" {
+  at = each(0..7)
+  for byte in 0..256 {
+    var bytes = copy "111111=a|10=000|".bytes
+    bytes[at] = u8(byte)
+    var table = Tokens()
+    table.add_batch(bytes, '|', 9)
+    expected = if byte == '=' and at > 0 {
+      "1".repeat(at).to_int()
+    } else if '0' <= byte <= '9' and at < 6 {
+      bytes[..6].to_int()
+    } else {
+      none
+    }
+
+    expect table.tags[0] == (expected else tokens.no_tag)
+  }
 }

@@ -44,6 +44,17 @@ internal type Kind = plain | framing | group_count(scope: Size) | raw_count(valu
 // What a tag is to one scope.
 internal type Role = member | first_member | stranger
 
+// A tag's kind and role in one byte, for the parser's loop. For a plain member of the scope, it's
+// how many entries the field begins, 0 or 1. For anything else, it's `special`.
+internal type Step = u8
+internal const special: Step = 2
+
+table step_of(kind: Kind, role: Role) -> Step {
+  :plain | :member       => 0
+  :plain | :first_member => 1
+  _      | _             => special
+}
+
 pub type Dictionary {
   pub readonly separator: u8,
   pub readonly max_body_size: Count,
@@ -51,13 +62,15 @@ pub type Dictionary {
   // The bytes that every message begins with, up to its length's digits.
   internal readonly marker: List<u8>,
 
-  // Each tag's column in the tables below. Those that the dictionary doesn't name share column 0.
+  // Each tag's column in the tables below. Those that the dictionary doesn't name share column 0,
+  // and the last item stands for all of the tags that are too high to have one.
   columns: List<u32>,
   kinds: List<Kind>,
 
-  // A row for each scope.
+  // Each of these has a row for each scope.
   roles: List<Role>,
-}
+  steps: List<Step>,
+} where columns.size >= 1
 
 // A message whose length is over `max_body_size` is rejected without waiting for its body.
 pub fn Dictionary.new(
@@ -90,8 +103,10 @@ pub fn Dictionary.new(
     }
   }
 
+  columns.push(0)
+  steps = List.filled_by(roles.size, i => step_of(kinds[i % kinds.size], roles[i]))
   marker = concat(["8={version}", [separator], "9="])
-  Dictionary { separator, max_body_size, marker, columns, kinds, roles }
+  Dictionary { separator, max_body_size, marker, columns, kinds, roles, steps }
 }
 
 internal fn Dictionary.kind(self, tag: Tag) -> Kind { @kinds[@column(tag)] }
@@ -100,7 +115,13 @@ internal fn Dictionary.role(self, scope: Size, tag: Tag) -> Role {
   @roles[scope * @kinds.size + @column(tag)]
 }
 
-fn Dictionary.column(self, tag: Tag) -> u32 { @columns.get(tag) else 0 }
+internal inline fn Dictionary.steps_in(self, scope: Size) -> [Step] {
+  @steps[scope * @kinds.size..]
+}
+
+internal inline fn Dictionary.column(self, tag: Size) -> u32 {
+  @columns[min(tag, @columns.size - 1)]
+}
 
 // Returns the kind of every tag that the format or the dictionary names.
 fn kinds_of(groups: [Group], raws: [Raw]) -> Map<Tag, Kind> fails DictionaryError {

@@ -5,7 +5,7 @@ import ./format { Count, Tag }
 import ./reasons { Reason }
 
 // A group that's being read, or the top level, which counts as a group of one entry.
-pub data Level { scope: Size, count_tag: Tag, stated: Count, found: Size }
+pub data Level { scope: Size, count_tag: Tag, stated: Count, found: u32 }
 
 pub const top_level = Level { scope: 0, count_tag: 0, stated: 1, found: 1 }
 

@@ -1,18 +1,21 @@
 // Divides a stream into messages and rejections.
 
-import ./body { Slot }
+import ./body { Bounds }
 import ./dictionary { Dictionary }
 import ./format { Count, trailer_size }
 import ./frame
 import ./nesting { Level }
 import ./reasons { Reason, Rejection }
 import ./recovery
+import ./tokens { Tokens }
 import ./views { Message }
 
 pub type Item = message(Message) | rejected(Rejection)
 
 // What an item is before it's joined with the bytes that were scanned.
-type Found = message(offset: Int, size: Size, slot_count: Size) | rejected(Rejection)
+type Found =
+  | message(offset: Int, size: Size, first_token: Size, end_token: Size)
+  | rejected(Rejection)
 
 // A rejection whose end hasn't been found yet. Its positions count from the stream's start.
 data Damage { offset: Int, min_end: Int, reason: Reason }
@@ -24,24 +27,30 @@ internal type Scanner {
 
   // What the last scan found.
   found: List<Found>,
-  slots: List<Slot>,
+  table: Tokens,
 
   // Scratch space for reading a body, which is kept so that it isn't allocated each time.
   levels: List<Level>,
 }
 
 internal fn Scanner.new() -> Scanner {
-  Scanner { position: 0, damage: none, found: [], slots: [], levels: [] }
+  Scanner { position: 0, damage: none, found: [], table: Tokens(), levels: [] }
 }
 
 // Goes as far as it can in `bytes`, which start at the stream's offset `base`. Unless `is_last`,
 // it stops at anything that more bytes could change its mind about.
-internal fn Scanner.scan(edit self, dictionary: Dictionary, bytes: [u8], base: Int, is_last: Bool) {
+internal simd fn Scanner.scan(
+  edit self,
+  dictionary: Dictionary,
+  bytes: [u8],
+  base: Int,
+  is_last: Bool,
+) {
   require 0 <= base <= @position
 
   @found.clear()
-  @slots.clear()
-  var at = @position - base
+  @table.clear()
+  var at = @position - base, token: Size = 0
   while at < bytes.size {
     if @damage is some(damage) {
       match recovery.skip_damage(dictionary, bytes, at, damage.min_end - base, is_last) {
@@ -60,7 +69,8 @@ internal fn Scanner.scan(edit self, dictionary: Dictionary, bytes: [u8], base: I
     offset = base + at
     match frame.read_frame(dictionary, bytes[at..]) {
       :sound(body_start, body_end) => {
-        @add_message(dictionary, bytes[at..], offset, body_start, body_end)
+        bounds = Bounds { message_start: at, start: at + body_start, end: at + body_end }
+        token = @add_message(dictionary, bytes, offset, bounds, token)
         at += body_end + trailer_size
       }
       :broken(reason, min_size) => @damage = Damage { offset, min_end: offset + min_size, reason }
@@ -76,24 +86,25 @@ internal fn Scanner.scan(edit self, dictionary: Dictionary, bytes: [u8], base: I
   if is_last { @end_damage(@position) }
 }
 
-// A fault in the body takes back the fields before it, so that the message is rejected whole.
-fn Scanner.add_message(
+// Adds a message whose frame is sound, or rejects all of it for a fault in its body. Its tokens are
+// searched for from `from`, and the result is where to search for the next message's.
+inline fn Scanner.add_message(
   edit self,
   dictionary: Dictionary,
   bytes: [u8],
   offset: Int,
-  body_start: Size,
-  body_end: Size,
-) {
-  size = body_end + trailer_size
-  first_slot = @slots.size
-  body.read_body(dictionary, bytes, body_start, body_end, edit @slots, edit @levels) catch reason {
-    @slots.truncate(first_slot)
+  bounds: Bounds,
+  from: Size,
+) -> Size {
+  size = bounds.end + trailer_size - bounds.message_start
+  first = @table.seek(from, bounds.start)
+  end = body.read_body(dictionary, bytes, bounds, first, edit @table, edit @levels) catch reason {
     @found.push(:rejected(Rejection { offset, size, reason }))
-    return
+    return first
   }
 
-  @found.push(:message(offset, size, @slots.size - first_slot))
+  @found.push(:message(offset, size, first, end))
+  end
 }
 
 fn Scanner.end_damage(edit self, end: Int) {
@@ -111,11 +122,11 @@ fn unfinished_reason(dictionary: Dictionary, bytes: [u8], length: Count?) -> Rea
 
 // Returns what was found in `bytes`, which with `base` have to be those that were last scanned.
 internal fn Scanner.items(self, bytes: [u8], base: Int) -> Items {
-  Items { bytes, base, found: @found, slots: @slots }
+  Items { bytes, base, found: @found, table: @table }
 }
 
 // Messages and rejections, in the stream's order.
-pub type Items { bytes: [u8], base: Int, found: [Found], slots: [Slot] }
+pub type Items { bytes: [u8], base: Int, found: [Found], table: read Tokens }
 
 pub Items is Iterator {
   fn next(edit self) -> Item? {
@@ -123,11 +134,8 @@ pub Items is Iterator {
     @found = @found[1..]
     match found {
       :rejected(rejection) => :rejected(rejection)
-      :message(offset, size, slot_count) => {
-        start = offset - @base
-        slots = @slots[..slot_count]
-        @slots = @slots[slot_count..]
-        :message(Message(offset, @bytes[start..start + size], slots))
+      :message(offset, size, first_token, end_token) => {
+        :message(Message(offset, @bytes, offset - @base, size, @table, first_token, end_token))
       }
     }
   }

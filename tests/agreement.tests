@@ -1,9 +1,10 @@
 // Compares the package with the plain parser, and with what was written.
 
 import random
-import tagwire { Dictionary, Index, Item, Reader }
+import tagwire { Dictionary, Entry, Group, Index, Item, Reader }
 import ./generate
 import ./plain { Feed }
+import ./samples
 
 fn dictionary_of(feed: Feed) -> Dictionary {
   Dictionary(feed.groups, feed.raws, feed.version, feed.separator, feed.max_body)
@@ -59,4 +60,31 @@ test "chunks of any size give the same items" (seed: u64) {
     reader.finish(item => items.push(copied(item)))
     expect items == expected
   }
+}
+
+// Lists an entry's fields by `get` and `entries` alone. The generator never repeats a member.
+fn looked_up(entry: Entry, group: Group) -> List<plain.Field> {
+  var fields = List<plain.Field>()
+  for tag in group.members {
+    field = entry.get(tag) else continue
+    fields.push(plain.Field { tag, value: copy field.value, depth: field.depth })
+    inner = samples.groups.first_where(each => each.count == tag) else continue
+    for nested in entry.entries(tag) { fields.append(looked_up(nested, inner)) }
+  }
+
+  fields
+}
+
+test "lookups through entries reach each field of a group once" (seed: u64) {
+  var rng = random.new(seed), written = List<plain.Field>()
+  feed = Feed { ..generate.any_feed(edit rng), max_body: 99_999_999 }
+  generate.add_field(edit rng, feed, 100, 0, edit written)
+  expected = written[1..].filter(field => field.tag != 999_999)
+  generate.add_field(edit rng, feed, 200, 0, edit written)
+
+  stream = generate.framed(feed, generate.body_of(feed, written))
+  index = Index(dictionary_of(feed), stream)
+  :message(message) = try index.items().first() else panic("it was rejected")
+  found = message.entries(100).list().flat_map(entry => looked_up(entry, samples.groups[0]))
+  expect found.sorted_by(field => field.tag) == expected.sorted_by(field => field.tag)
 }

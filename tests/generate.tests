@@ -42,7 +42,7 @@ fn any_raw_value(edit rng: Rng, feed: Feed) -> List<u8> {
 }
 
 // Adds a field, along with the entries or the raw value that it counts.
-fn add_field(edit rng: Rng, feed: Feed, tag: Int, depth: Int, edit fields: List<Field>) {
+pub fn add_field(edit rng: Rng, feed: Feed, tag: Int, depth: Int, edit fields: List<Field>) {
   if feed.raws.first_where(raw => raw.count == tag) is some(raw) {
     value = any_raw_value(edit rng, feed)
     fields.push(Field { tag, value: "{value.size}".into_bytes(), depth })
@@ -66,7 +66,9 @@ fn add_field(edit rng: Rng, feed: Feed, tag: Int, depth: Int, edit fields: List<
 pub fn any_fields(edit rng: Rng, feed: Feed) -> List<Field> {
   tags = [0, 7, 35, 555, 5555, 55_555, 999_998, 95, 100, 200]
   var fields = List<Field>()
-  for _ in 0..rng.below(10) {
+
+  // A few messages have more tokens than a batch does.
+  for _ in 0..rng.below(if rng.below(20) == 0 { 200 } else { 10 }) {
     add_field(edit rng, feed, tags[rng.below(tags.size)], 0, edit fields)
   }
 

@@ -55,6 +55,17 @@ test reason_for {
   "100=|"                          => :bad_count(100)
 }
 
+test "what looks like a field inside a raw value doesn't begin an entry or end a group" {
+  note = "|270=9|55=B|354=1|"
+  stream = framed("100=1|270=1|453=1|448=a|802=1|354={note.size}|999999={note}|271=5|55=A|")
+  index = Index(dictionary(), stream)
+  message = only_message(index)
+  expect text_of(message.get(55)) == "A"
+  expect message.entries(100).map(bid => text_of(bid.get(271))) == ["5"]
+  party = try (try message.entries(100).first()).entries(453).first()
+  expect party.entries(802).map(entry => entry.fields().map(f => f.tag)) == [[354, 999_999]]
+}
+
 test "a rejected message leaves no group open for the next" {
   stream = framed("100=1|270=1|453=1|x|") + framed("55=A|")
   index = Index(dictionary(), stream)
