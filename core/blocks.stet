@@ -9,6 +9,7 @@ pub type Block = [u8; block_size]
 // Returns the block that starts at `at`, with zeros for any part that's past the end.
 pub inline fn block_at(bytes: [u8], at: Size) -> Block {
   require at <= bytes.size
+  claim every k in 0..block_size { result[k] == (bytes.get(at + k) else 0) }
 
   if at + block_size > bytes.size { return padded(bytes[at..]) }
   var block = [u8(0); block_size]
@@ -30,20 +31,35 @@ fn padded(bytes: [u8]) -> Block {
 // its last block can usually be loaded whole and then masked.
 pub inline fn checksum(bytes: [u8], size: Size) -> u8 {
   require size <= bytes.size
+  claim result == bytes[..size].sum() % 256
 
   var sums = [u8(0); block_size], at: Size = 0
   while at + block_size <= size {
-    for k in 0..block_size { sums[k] +%= bytes[at + k] }
+    invariant at <= size and sums.sum() % 256 == bytes[..at].sum() % 256
+
+    for k in 0..block_size {
+      invariant sums.sum() % 256 == bytes[..at + k].sum() % 256
+
+      sums[k] +%= bytes[at + k]
+    }
+
     at += block_size
   }
 
   last = block_at(bytes, at)
   left = u8(size - at)
   for k in 0..block_size {
+    invariant sums.sum() % 256 == bytes[..min(at + k, size)].sum() % 256
+
     sums[k] +%= if u8(k) < left { last[k] } else { 0 }
   }
 
   var total: u8 = 0
-  for k in 0..block_size { total +%= sums[k] }
+  for k in 0..block_size {
+    invariant total == sums[..k].sum() % 256
+
+    total +%= sums[k]
+  }
+
   total
 }

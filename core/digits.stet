@@ -11,24 +11,102 @@ pub data Number { value: Count, size: Width }
 
 // Reads the digits that `bytes` begins with, up to eight. If there are none, the size is 0.
 pub inline fn leading_number(bytes: [u8]) -> Number {
+  claim result.size <= bytes.size and every k in 0..result.size { bytes[k].is_digit() }
+  claim result.size == min(8, bytes.size) or not bytes[result.size].is_digit()
+  claim result.value == value_of_digits(bytes[..result.size], 10)
+
   word = if bytes.size >= 8 { bytes.load_le64(0) } else { bytes.load_le64_padded() }
-  size = non_digits(word).trailing_zeros() >> 3
+  prove every k in 0..8 { byte_of(word, k) == (bytes.get(k) else 0) } by { cases k }
+  size = count_digits(word)
+  proof same_value(word, bytes, size)
   Number { value: if size == 0 { 0 } else { value_of(word, size) }, size }
 }
 
-// Sets the top bit of each byte that isn't a digit.
-pub inline fn non_digits(word: u64) -> u64 {
+// Returns how many digits a word begins with.
+pub inline fn count_digits(word: u64) -> Width {
+  claim every k in 0..8 { k >= result or '0' <= byte_of(word, k) <= '9' } by bits
+  claim every k in 0..8 { k != result or not ('0' <= byte_of(word, k) <= '9') } by bits
+
+  // This sets the top bit of each byte that isn't a digit.
   values = word ^ (ones * '0')
-  (((values & (ones * 0x7f)) +% (ones * 0x76)) | values) & (ones * 0x80)
+  non_digits = (((values & (ones * 0x7f)) +% (ones * 0x76)) | values) & (ones * 0x80)
+  non_digits.trailing_zeros() >> 3
 }
 
 // Returns the number in a word's first `size` bytes, which have to be digits.
 pub inline fn value_of(word: u64, size: Width) -> Count {
   require size >= 1
+  proved require every k in 0..8 { k >= size or '0' <= byte_of(word, k) <= '9' }
+  claim result == value_in(word, size) by {
+    cases size
+    unfold value_in(word, size) 9
+  }
 
-  // The shift drops the other bytes and brings in leading zeros. Each product then joins neighbors.
-  singles = (word <<% (64 - 8 * size)) & (ones * 0x0f)
+  joined(digit_values(word, size))
+}
+
+// Moves the digits to the end of the word, behind leading zeros, and takes their values.
+inline fn digit_values(word: u64, size: Width) -> u64 {
+  require size >= 1
+  proved require every k in 0..8 { k >= size or '0' <= byte_of(word, k) <= '9' }
+  claim every k in 0..8 { byte_of(result, k) <= 9 } by bits
+  claim every k in 0..8 {
+    byte_of(result, k) == if k + size < 8 { 0 } else { byte_of(word, k + size - 8) - 48 }
+  } by {
+    cases size
+    cases k
+  }
+
+  (word <<% (64 - 8 * size)) & (ones * 0x0f)
+}
+
+// Returns the number whose eight digits are the bytes of `singles`. Each product joins neighbors.
+inline fn joined(singles: u64) -> Int {
+  proved require every k in 0..8 { byte_of(singles, k) <= 9 }
+  claim result == four_at(singles, 0) * 10_000 + four_at(singles, 4)
+
   pairs = ((singles *% (10 << 8 | 1)) >> 8) & 0x00ff_00ff_00ff_00ff
+  prove every k in 0..4 { byte_of(pairs, 2 * k) == pair_at(singles, 2 * k) } by bits
   fours = ((pairs *% (100 << 16 | 1)) >> 16) & 0x0000_ffff_0000_ffff
-  Int((fours *% (10_000 << 32 | 1)) >> 32)
+  prove (fours & 0xffff) == byte_of(pairs, 0) * 100 + byte_of(pairs, 2) by bits
+  prove (fours >> 32) == byte_of(pairs, 4) * 100 + byte_of(pairs, 6) by bits
+  all = (fours *% (10_000 << 32 | 1)) >> 32
+  prove all == (fours & 0xffff) * 10_000 + (fours >> 32) by bits
+  Int(all)
+}
+
+pub spec fn byte_of(word: u64, k: Int) -> Int {
+  require 0 <= k < 8
+
+  Int(u8.wrap(word >> (8 * k)))
+}
+
+spec fn pair_at(singles: u64, k: Int) -> Int {
+  require 0 <= k <= 6
+
+  byte_of(singles, k) * 10 + byte_of(singles, k + 1)
+}
+
+spec fn four_at(singles: u64, k: Int) -> Int {
+  require 0 <= k <= 4
+
+  pair_at(singles, k) * 100 + pair_at(singles, k + 2)
+}
+
+spec fn value_in(word: u64, size: Int) -> Int {
+  require 0 <= size <= 8
+
+  if size == 0 {
+    0
+  } else {
+    value_in(word, size - 1) * 10 + (byte_of(word, size - 1) - 48)
+  }
+}
+
+proof fn same_value(word: u64, bytes: [u8], size: Int) {
+  require 0 <= size <= min(8, bytes.size)
+  require every k in 0..size { byte_of(word, k) == bytes[k] and '0' <= bytes[k] <= '9' }
+  claim value_in(word, size) == value_of_digits(bytes[..size], 10)
+
+  if size > 0 { same_value(word, bytes, size - 1) }
 }

@@ -13,8 +13,27 @@ pub type Frame =
   // `min_size` is how far the message is known to reach, by a length that leads to a checksum.
   | broken(reason: Reason, min_size: Size)
 
+// Says that the message's length is that of the body `start..end`, and that its checksum is right.
+spec fn is_sound(dictionary: Dictionary, bytes: [u8], start: Int, end: Int) -> Bool {
+  dictionary.marker.size + 1 < start <= end
+    and end + 7 <= bytes.size
+    and bytes.starts_with(dictionary.marker)
+    and spells(bytes[dictionary.marker.size..start - 1], end - start)
+    and bytes[start - 1] == dictionary.separator
+    and bytes[end - 1] == dictionary.separator
+    and bytes[end..].starts_with("10=")
+    and spells(bytes[end + 3..end + 6], bytes[..end].sum() % 256)
+    and bytes[end + 6] == dictionary.separator
+}
+
+spec fn spells(text: [u8], number: Int) -> Bool {
+  (every byte in text { byte.is_digit() }) and value_of_digits(text, 10) == number
+}
+
 // Judges the frame of the message that `bytes` should begin with.
 pub inline fn read_frame(dictionary: Dictionary, bytes: [u8]) -> Frame {
+  claim if result is :sound(start, end) { is_sound(dictionary, bytes, start, end) }
+
   marker = dictionary.marker[..]
   separator = dictionary.separator
   if not bytes.starts_with(marker) {
@@ -49,7 +68,6 @@ inline fn has_checksum_tag(trailer: [u8], separator: u8) -> Bool {
 inline fn stated_checksum(trailer: [u8], separator: u8) -> Int? {
   require trailer.size == 8
 
-  word = trailer.load_le64(0) >> 32
-  if (digits.non_digits(word) & 0xff_ffff) != 0 or trailer[7] != separator { return none }
-  digits.value_of(word, 3)
+  number = digits.leading_number(trailer[4..])
+  if number.size == 3 and trailer[7] == separator { number.value } else { none }
 }

@@ -19,8 +19,28 @@ pub PriceError is Shown {
 
 const powers_of_ten = List.filled_by(19, n => 10.pow(n))
 
+// Says that an unsigned decimal is `units` over ten to the power of `places`. Both sides are
+// multiplied out, so that nothing here could round either.
+spec fn is_exactly(text: [u8], places: Int, units: Int) -> Bool {
+  (whole, after_point) = text.cut('.')
+  fraction = after_point else []
+  denominator = 10.power(fraction.size)
+  numerator = value_of_digits(whole, 10) * denominator + value_of_digits(fraction, 10)
+  whole.size + fraction.size > 0
+    and (every byte in whole + fraction { byte.is_digit() })
+    and units * denominator == numerator * 10.power(places)
+}
+
 // A price is an optional minus sign, and then at least one digit, with at most one point anywhere.
 pub fn scaled(text: [u8], places: Places) -> Int fails PriceError {
+  claim if succeeds {
+    if text.first() == '-' {
+      is_exactly(text[1..], places, -result)
+    } else {
+      is_exactly(text, places, result)
+    }
+  }
+
   is_negative = text.first() == '-'
   unsigned = text[Int(is_negative)..]
   units = short_units(unsigned, places) else any_units(unsigned, places)
@@ -30,6 +50,8 @@ pub fn scaled(text: [u8], places: Places) -> Int fails PriceError {
 // Handles the usual price, which has at most eight digits on each side of its point and can't
 // overflow. It leaves all others, and all refusals, to `any_units`.
 inline fn short_units(text: [u8], places: Places) -> Int? {
+  claim if result is some(units) { is_exactly(text, places, units) }
+
   whole = digits.leading_number(text)
   if whole.size == 0 or whole.size + places > 18 { return none }
   units = whole.value * powers_of_ten[places]
@@ -42,6 +64,8 @@ inline fn short_units(text: [u8], places: Places) -> Int? {
 }
 
 fn any_units(text: [u8], places: Places) -> Int fails PriceError {
+  claim if succeeds { is_exactly(text, places, result) }
+
   (whole, after_point) = text.cut('.')
   fraction = after_point else []
   are_digits = whole.all(byte => byte.is_digit()) and fraction.all(byte => byte.is_digit())
@@ -51,10 +75,39 @@ fn any_units(text: [u8], places: Places) -> Int fails PriceError {
   if fraction[kept.size..].any(byte => byte != '0') { fail :too_precise }
   high = times_ten_to(whole, places) else fail :too_large
   low = times_ten_to(kept, places - kept.size) else fail :too_large
+  proof zeros_multiply(fraction, kept.size)
+  proof scales_exactly(
+    value_of_digits(whole, 10),
+    value_of_digits(kept, 10),
+    kept.size,
+    fraction.size,
+    places,
+  )
   high.checked_add(low) else fail :too_large
 }
 
 fn times_ten_to(number: [u8], exponent: Places) -> Int? {
+  claim if result is some(n) { n == value_of_digits(number, 10) * 10.power(exponent) }
+
   if number.is_empty() { return 0 }
   (try number.parse_digits(10)).checked_mul(powers_of_ten[exponent])
+}
+
+// Each trailing zero multiplies a number by ten.
+proof fn zeros_multiply(number: [u8], kept: Int) {
+  require 0 <= kept <= number.size, every k in kept..number.size { number[k] == '0' }
+  claim value_of_digits(number, 10)
+    == value_of_digits(number[..kept], 10) * 10.power(number.size - kept)
+
+  if kept < number.size { zeros_multiply(number[..number.size - 1], kept) }
+}
+
+// `part` is the first `kept` of a fraction's `size` digits, and the others are zeros.
+proof fn scales_exactly(whole: Int, part: Int, kept: Int, size: Int, places: Int) {
+  require 0 <= kept <= size, kept <= places
+  claim (whole * 10.power(places) + part * 10.power(places - kept)) * 10.power(size)
+    == (whole * 10.power(size) + part * 10.power(size - kept)) * 10.power(places)
+
+  power_of_sum(10, places - kept, size)
+  power_of_sum(10, size - kept, places)
 }
