@@ -16,7 +16,7 @@ pub inline fn leading_number(bytes: [u8]) -> Number {
   claim result.value == value_of_digits(bytes[..result.size], 10)
 
   word = if bytes.size >= 8 { bytes.load_le64(0) } else { bytes.load_le64_padded() }
-  prove every k in 0..8 { byte_of(word, k) == (bytes.get(k) else 0) } by { cases k }
+  prove every k in 0..8 { byte_of(word, k) == (bytes.get(k) else 0) }
   size = count_digits(word)
   proof same_value(word, bytes, size)
   Number { value: if size == 0 { 0 } else { value_of(word, size) }, size }
@@ -37,10 +37,7 @@ pub inline fn count_digits(word: u64) -> Width {
 pub inline fn value_of(word: u64, size: Width) -> Count {
   require size >= 1
   proved require every k in 0..8 { k >= size or '0' <= byte_of(word, k) <= '9' }
-  claim result == value_in(word, size) by {
-    cases size
-    unfold value_in(word, size) 9
-  }
+  claim result == value_in(word, size) by { unfold value_in(word, size) 9 }
 
   joined(digit_values(word, size))
 }
@@ -52,9 +49,6 @@ inline fn digit_values(word: u64, size: Width) -> u64 {
   claim every k in 0..8 { byte_of(result, k) <= 9 } by bits
   claim every k in 0..8 {
     byte_of(result, k) == if k + size < 8 { 0 } else { byte_of(word, k + size - 8) - 48 }
-  } by {
-    cases size
-    cases k
   }
 
   (word <<% (64 - 8 * size)) & (ones * 0x0f)

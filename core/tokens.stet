@@ -143,8 +143,6 @@ inline fn find_starts(
 
   var count: Size = 0, at: Size = 0
   while at < size and count < batch_tokens {
-    invariant count < batch_tokens + block_size
-
     block = blocks.block_at(bytes, at)
     var separators = masks.bitmask_x64(k => block[k] == separator)
     if size - at < block_size {
