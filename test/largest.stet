@@ -1,0 +1,60 @@
+// Runs the largest bodies that the format allows, and long streams that are made to be slow.
+
+import tagwire { Dictionary, Group, Index, Item, Raw, Reader }
+
+const max_body = 99_999_999
+const chunk_size = 64 * 1024
+
+data Totals { messages: Int = 0, fields: Int = 0, entries: Int = 0, rejected_bytes: Int = 0 }
+
+fn Totals.add(edit self, item: Item) {
+  match item {
+    :rejected(rejection) => @rejected_bytes += rejection.size
+    :message(message) => {
+      @messages += 1
+      @fields += message.fields().count()
+      @entries += message.entries(2).count()
+    }
+  }
+}
+
+fn framed(body: Str) -> Text {
+  start = "8=TW1|9={body.size}|{body}"
+  "{start}10={(start.bytes.sum(byte => Int(byte)) % 256).zero_pad(3)}|"
+}
+
+// Reads the stream both whole and in chunks.
+fn check(title: Str, stream: [u8], expected: Totals) {
+  start = Clock.monotonic()
+  groups = [Group { count: 2, members: [3] }]
+  dictionary = Dictionary(groups, [Raw { count: 95, value: 96 }], separator: '|')
+  var whole = Totals {}, chunked = Totals {}, reader = Reader(dictionary)
+  for item in Index(dictionary, stream).items() { whole.add(item) }
+  for chunk in stream.chunks(chunk_size) { reader.feed(chunk, item => chunked.add(item)) }
+  reader.finish(item => chunked.add(item))
+
+  Console.print("{title}: {whole} in {Clock.monotonic() - start}")
+  if whole != expected or chunked != expected { panic("the totals are wrong") }
+}
+
+fn main() {
+  entries = (max_body - "2=33333329|".size) / 3
+  group = "2={entries}|3=x|" + "3=|".repeat(entries - 1)
+  if group.size != max_body { panic("that isn't the largest body") }
+  check("most fields", framed(group), Totals { messages: 1, fields: entries + 1, entries })
+
+  size = max_body - "95=99999983|96=|".size
+  raw = framed("95={size}|96={"|".repeat(size)}|")
+  check("longest raw value", raw, Totals { messages: 1, fields: 2 })
+  plain = framed("1={"x".repeat(max_body - 3)}|")
+  check("longest plain value", plain, Totals { messages: 1, fields: 1 })
+
+  // Each of these headers has the reader wait for a body, which then turns out not to be one.
+  header = "8=TW1|9=50000000|"
+  count = 3_000_000
+  check("false lengths", (header + framed("1=a|")).repeat(count), Totals {
+    messages: count,
+    fields: count,
+    rejected_bytes: count * header.size,
+  })
+}
