@@ -130,6 +130,8 @@ pub type Items { bytes: [u8], base: Int, found: [Found], table: read Tokens }
 
 pub Items is Iterator {
   fn next(edit self) -> Item? {
+    claim result is none or @found.size < old @found.size
+
     found = try @found.first()
     @found = @found[1..]
     match found {

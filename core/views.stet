@@ -80,6 +80,8 @@ pub type Entries { rest: Span, depth: Size }
 
 pub Entries is Iterator {
   inline fn next(edit self) -> Entry? {
+    claim result is none or old @rest.first < @rest.first <= @rest.end
+
     first = @rest.first
     tags = @rest.table.tags[first..@rest.end]
     depths = @rest.table.depths[first..@rest.end]
@@ -101,6 +103,8 @@ pub type Fields { rest: Span }
 
 pub Fields is Iterator {
   inline fn next(edit self) -> Field? {
+    claim result is none or old @rest.first < @rest.first <= @rest.end
+
     while @rest.first < @rest.end {
       token = @rest.first
       @rest.first += 1
