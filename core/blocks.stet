@@ -1,7 +1,5 @@
 // Vector work on blocks of 64 bytes.
 
-import hint
-
 pub const block_size = 64
 
 pub type Block = [u8; block_size]
@@ -19,8 +17,6 @@ pub inline fn block_at(bytes: [u8], at: Size) -> Block {
 
 fn padded(bytes: [u8]) -> Block {
   require bytes.size < block_size
-
-  hint.no_inline()
 
   var block = [u8(0); block_size]
   block[..bytes.size].copy_from(bytes)

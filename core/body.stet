@@ -3,7 +3,6 @@
 // An ordinary field only costs a lookup. Any other, such as a count or the field that ends a group,
 // takes a slower path that applies all the rules.
 
-import hint
 import ./dictionary { Dictionary, special }
 import ./digits
 import ./format { Count, Tag, max_tag_digits, trailer_size }
@@ -95,8 +94,6 @@ inline fn pass_ordinary_fields(
 
 // `bytes` begins with the field, which is at `at` in its message.
 fn malformed_field(bytes: [u8], at: Size) -> Reason {
-  hint.no_inline()
-
   size = digits.leading_number(bytes).size
   if 1 <= size <= max_tag_digits { :missing_equals(at) } else { :bad_tag(at) }
 }
@@ -122,8 +119,6 @@ fn read_raw(
   edit table: Tokens,
 ) -> Size fails Reason {
   require body.end + trailer_size <= stream.size
-
-  hint.no_inline()
 
   if token == table.count and table.end < body.end { table.add_batch(stream, separator, body.end) }
   if token == table.count or table.tags[token] != tag { fail :missing_raw_value(tag) }

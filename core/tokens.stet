@@ -4,7 +4,6 @@
 // branches. So it knows nothing of frames or raw values. The parser then gives a depth to each
 // token that's a field, and the views read the fields from this same table.
 
-import hint
 import masks
 import ./blocks { block_size }
 import ./format { trailer_size }
@@ -66,8 +65,6 @@ internal inline fn Tokens.seek(edit self, from: Size, at: Size) -> Size {
 
 // Leaves a token unused, since its start is where the one before it ends.
 fn Tokens.start_over(edit self, at: Size) -> Size {
-  hint.no_inline()
-
   @count += 1
   @make_room()
   (@starts[@count], @end) = (u32.wrap(at), at)
@@ -100,8 +97,6 @@ fn Tokens.make_room(edit self) {
 // Adds at least one token, from a body that ends at `body_end`, and usually many more after it.
 internal simd fn Tokens.add_batch(edit self, stream: [u8], separator: u8, body_end: Size) {
   require @end < body_end, body_end + trailer_size <= stream.size, stream[body_end - 1] == separator
-
-  hint.no_inline()
 
   @make_room()
   first = @count
@@ -145,10 +140,7 @@ inline fn find_starts(
   while at < size and count < batch_tokens {
     block = blocks.block_at(bytes, at)
     var separators = masks.bitmask_x64(k => block[k] == separator)
-    if size - at < block_size {
-      hint.cold_path()
-      separators &= (u64(1) << (size - at)) - 1
-    }
+    if size - at < block_size { separators &= (u64(1) << (size - at)) - 1 }
 
     total = separators.count_ones()
     after = origin +% u32.wrap(at + 1)
