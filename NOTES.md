@@ -9,10 +9,21 @@ SPEC.md calls the format invented and doesn't give it, so these are our answers 
 4. **May a tag occur twice in a message or an entry?** Yes, since the spec doesn't list that as a fault. Looking it up gives the first, and going through the fields gives both.
 
 ## Rules that must always hold
-1. A separator inside a counted raw field never ends it, and nothing inside one is handed to me as a field or a message.
+1. A separator inside a counted raw field never ends it, and nothing inside one is handed to me as a field or a message. Question 2 gives the limit of this.
 2. A message with a wrong length, checksum or group count is rejected whole: I get a reason, and none of its fields.
 3. A price is never rounded. I get its exact value, or a refusal.
 4. Every field that I get is the one that a plain parser finds.
 5. Nothing goes missing silently. Every byte of my stream is in exactly one message or one rejection, in order.
 6. How my stream is cut into chunks makes no difference to what I get.
 7. No input crashes the reader or hangs it.
+
+## Other rules
+- If a message's length and checksum are right, a fault in its body rejects exactly that message.
+- Any other rejection ends before the next header or after the next trailer. It passes over counted raw bytes, and goes at least as far as a length that leads to `10=`.
+- A rejection gives the first fault that's found: the header, the length, the checksum, and then the fields in order.
+- A stream that ends inside a message gives `truncated`. If a trailer or a header comes first, it gives `wrong_length`.
+- Anything between messages is rejected, even a newline. So is a message of another version.
+- A value may be empty, and so may a body. A tag that the dictionary doesn't name is a plain field of the top level.
+- A member of a group is rejected outside it, since a stray entry would otherwise escape the count.
+- Groups may share members, unless one is inside the other.
+- A price's extra decimal places are accepted if they're all zeros. Its scaled size can be up to 2^63 - 1, with either sign.
