@@ -1,100 +1,108 @@
 // Times the package on a made-up feed, which it replays until it has read a number of fields.
 //
-// The argument is that number in millions, and is 2000 by default.
+// The first argument is that number in millions, and is 2000 by default. The second may be
+// "reader" or "index", to time only that way of reading.
 
-import random { Rng }
-import tagwire { Dictionary, Group, Item, Raw, Reader }
+import tagwire { Field, Index, Item, Message, Reader }
+import ./feed { Feed, dictionary }
 
 const chunk_size = 64 * 1024
+const feed_size = 250_000_000
 
-// Far more than a processor's cache holds, or its branch predictor could learn.
-const feed_size = 256 * 1024 * 1024
+type Price = Decimal(4)
 
-data Feed { bytes: List<u8> = [], fields: Int = 0, messages: Int = 0, price_total: Int = 0 }
-
-fn dictionary() -> Dictionary {
-  groups = [
-    Group { count: 268, members: [269, 270, 271, 1023, 453] },
-    Group { count: 453, members: [448, 452] },
-  ]
-
-  Dictionary(groups, [Raw { count: 95, value: 96 }], separator: '|')
+// What a caller makes of the items. `digest` takes in whatever has no total of its own.
+data Totals {
+  messages: Int = 0,
+  prices: Price = 0,
+  sizes: Int = 0,
+  digest: Int = 0,
+  rejections: Map<Text, Int> = Map(),
 }
 
-// Adds a book update of one to eight quotes. Some quotes have a nested group, and some messages a
-// raw field.
-fn Feed.add_message(edit self, edit rng: Rng) {
-  quotes = rng.between(1, 8)
-  var body = "35=X|49=EXCHANGE|34={@messages}|52=20270107-09:30:00.{rng.below(1_000_000)}|"
-  body.add("55=SYM{rng.below(5000)}|268={quotes}|")
-  @fields += 6 + 4 * quotes
-  for level in 0..quotes {
-    cents = rng.below(500_000)
-    body.add("269={rng.below(2)}|270={cents / 100}.{(cents % 100).zero_pad(2)}|")
-    body.add("271={rng.below(20_000)}|1023={level + 1}|")
-    @price_total += cents * 100
-    if rng.below(16) == 0 {
-      body.add("453=1|448=FIRM{rng.below(100)}|452=3|")
-      @fields += 3
-    }
+fn Totals.add(edit self, item: Item) {
+  match item {
+    :message(message) => @add_message(message)
+    :rejected(rejection) => @rejections.increment(match rejection.reason {
+      :no_header => "header"
+      :wrong_length(_) => "length"
+      :wrong_checksum(_, _) => "checksum"
+      :wrong_group_count(_, _, _) => "group count"
+      else => "field"
+    })
+  }
+}
+
+fn Totals.add_message(edit self, message: Message) {
+  kind = message.get(35) else panic("a message has no type")
+  sequence = message.get(34) else panic("a message has no sequence number")
+  symbol = message.get(55) else panic("a message has no symbol")
+  @digest += Int(kind.value[0]) + sequence.scaled(0) + symbol.value.size
+  for quote in message.entries(268) {
+    side = quote.get(269) else panic("a quote has no side")
+    price = quote.get(270) else panic("a quote has no price")
+    size = quote.get(271) else panic("a quote has no size")
+    @digest += side.value[0]
+    @prices += price.price<Price>()
+    @sizes += size.scaled(0)
   }
 
-  if rng.below(16) == 0 {
-    note = "a|1=b|".repeat(rng.below(20))
-    body.add("95={note.size}|96={note}|")
-    @fields += 2
+  if @messages % 10 == 0 {
+    for field in message.fields() { @digest += field.tag + field.value.size + field.depth }
   }
 
-  start = "8=TW1|9={body.size}|{body}"
-  @bytes.extend("{start}10={(start.bytes.sum(byte => Int(byte)) % 256).zero_pad(3)}|")
   @messages += 1
 }
 
-// Replays the feed, and checks that `measure` adds up to `expected` for each round.
-fn replay(title: Str, feed: Feed, rounds: Int, expected: Int, measure: fn(Item) -> Int) {
-  var reader = Reader(dictionary()), total = 0
-  start = Clock.monotonic()
+fn by_reader(bytes: [u8], rounds: Int) -> Totals {
+  var reader = Reader(dictionary()), totals = Totals {}
   for _ in 0..rounds {
-    for chunk in feed.bytes.chunks(chunk_size) {
-      reader.feed(chunk, item => total += measure(item))
-    }
+    for chunk in bytes.chunks(chunk_size) { reader.feed(chunk, item => totals.add(item)) }
   }
 
-  reader.finish(item => total += measure(item))
-  seconds = (Clock.monotonic() - start).float_seconds()
-  if total != expected * rounds { panic("the total is wrong") }
-
-  fields = (F64(feed.fields * rounds) / seconds / 1e6).to_fixed(0)
-  gigabytes = (F64(feed.bytes.size * rounds) / seconds / 1e9).to_fixed(2)
-  Console.print("{title}: {seconds.to_fixed(2)} s, {fields} million fields/s, {gigabytes} GB/s")
+  reader.finish(item => totals.add(item))
+  totals
 }
 
-fn price_total(item: Item) -> Int {
-  :message(message) = item else panic("a message was rejected")
-  var total = 0
-  for quote in message.entries(268) {
-    field = quote.get(270) else panic("a quote has no price")
-    total += field.scaled(4) catch _ { panic("a price was refused") }
+fn by_index(bytes: [u8], rounds: Int) -> Totals {
+  known = dictionary()
+  var totals = Totals {}
+  for _ in 0..rounds {
+    for item in Index(known, bytes).items() { totals.add(item) }
   }
 
-  total
+  totals
+}
+
+fn time<E>(title: Str, day: Feed, rounds: Int, replay: fn([u8], Int) -> Totals fails E) fails E {
+  start = Clock.monotonic()
+  totals = replay(day.bytes, rounds)
+  seconds = (Clock.monotonic() - start).float_seconds()
+  is_right = totals.messages == day.messages * rounds
+    and totals.prices == Price.units(day.price_total * rounds)
+    and totals.rejections.values().sum() == day.damaged * rounds
+  if not is_right { panic("the totals are wrong") }
+
+  fields = (F64(day.fields * rounds) / seconds / 1e6).to_fixed(0)
+  gigabytes = (F64(day.bytes.size * rounds) / seconds / 1e9).to_fixed(2)
+  Console.print("{title}: {seconds.to_fixed(2)} s, {fields} million fields/s, {gigabytes} GB/s")
+  Console.print("  {totals}")
 }
 
 fn main() -> u8 {
-  millions = if Env.args().first() is some(arg) { arg.to_int() } else { 2000 }
+  args = Env.args()
+  millions = if args.first() is some(arg) { arg.to_int() } else { 2000 }
   if millions is not some(1..=100_000) {
-    Log.line("the argument is a number of millions of fields, from 1 to 100000")
+    Log.line("the first argument is a number of millions of fields, from 1 to 100000")
     return 2
   }
 
-  var feed = Feed {}, rng = random.new(1)
-  while feed.bytes.size < feed_size { feed.add_message(edit rng) }
-  rounds = ((millions else never) * 1_000_000).ceil_div(feed.fields)
+  day = Feed(feed_size)
+  rounds = ((millions else never) * 1_000_000).ceil_div(day.fields)
   Console.print(
-    "{(feed.fields * rounds).with_commas()} fields, {rounds} times {feed.bytes.size} bytes"
+    "{(day.fields * rounds).with_commas()} fields, {rounds} times {day.bytes.size} bytes"
   )
-
-  replay("index", feed, rounds, feed.messages, item => Int(item is :message(_)))
-  replay("index and read every price", feed, rounds, feed.price_total, price_total)
+  if args is not [_, "index"] { time("reader", day, rounds, by_reader) }
+  if args is not [_, "reader"] { time("index", day, rounds, by_index) }
   0
 }
