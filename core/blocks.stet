@@ -1,5 +1,7 @@
 // Vector work on blocks of 64 bytes.
 
+import masks
+
 pub const block_size = 64
 
 pub type Block = [u8; block_size]
@@ -21,6 +23,18 @@ fn padded(bytes: [u8]) -> Block {
   var block = [u8(0); block_size]
   block[..bytes.size].copy_from(bytes)
   block
+}
+
+// Returns where the first `wanted` is from `from` on, or the size if there's none.
+pub inline fn find(bytes: [u8], from: Size, wanted: u8) -> Size {
+  var at = from
+  while at + 32 <= bytes.size {
+    found = masks.bitmask_x32(k => bytes[at + k] == wanted)
+    if found != 0 { return at + found.trailing_zeros() }
+    at += 32
+  }
+
+  at + bytes[at..].find_or_end(wanted)
 }
 
 // Returns the sum of the first `size` bytes, modulo 256. It takes the bytes after them too, so that

@@ -1,18 +1,21 @@
 import ./dictionary { Raw }
-import ./views
+import ./streams { Index }
 
-// Reads a body that has a trailer after it but no header, and lists its fields.
-fn fields(body: Str) -> Text {
-  dictionary = Dictionary(raws: [Raw { count: 95, value: 96 }], separator: '|')
-  text = "|{body}10=000|"
-  var table = Tokens(), outer = List<Level>()
-  first = table.seek(0, 1)
-  bounds = Bounds { message_start: 1, start: 1, end: 1 + body.size }
-  end = read_body(dictionary, text, bounds, first, edit table, edit outer)
-  views.Message(0, text, 0, text.size, table, first, end)
-    .fields()
-    .map(field => "{field.tag}<{field.value.utf8_lossy()}>")
-    .join(" ")
+// Lists a body's fields, or fails with a reason whose positions count from the body's start.
+fn fields(body: [u8]) -> Text fails Reason {
+  dictionary = Dictionary(raws: [Raw { count: 95, value: 96 }], separator: '|') catch _ { never }
+  header = "8=TW1|9={body.size}|"
+  var bytes = concat([header, body])
+  bytes.extend("10={(bytes.sum(byte => Int(byte)) % 256).zero_pad(3)}|")
+  index = Index(dictionary, bytes)
+  match index.items().first() else panic("there's no item") {
+    :message(it) => it.fields().map(field => "{field.tag}<{field.value.utf8_lossy()}>").join(" ")
+    :rejected(it) => fail match it.reason {
+      :bad_tag(at) => Reason.bad_tag(at - header.size)
+      :missing_equals(at) => Reason.missing_equals(at - header.size)
+      else => it.reason
+    }
+  }
 }
 
 test fields {
@@ -75,10 +78,8 @@ test "a raw value may be all separators, and longer than a batch" {
 test "only digits and then an equals sign make a tag" {
   at = each(0..7)
   for byte in 0..256 {
-    var bytes = copy "111111=a|10=000|".bytes
+    var bytes = copy "111111=a|".bytes
     bytes[at] = u8(byte)
-    var table = Tokens()
-    table.add_batch(bytes, '|', 9)
     expected = if byte == '=' and at > 0 {
       "1".repeat(at).to_int()
     } else if '0' <= byte <= '9' and at < 6 {
@@ -87,6 +88,7 @@ test "only digits and then an equals sign make a tag" {
       none
     }
 
-    expect table.tags[0] == (expected else tokens.no_tag)
+    listed = fields(bytes) catch _ { "" }
+    expect listed.cut('<').0.to_int() == expected
   }
 }

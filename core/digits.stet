@@ -22,6 +22,12 @@ pub inline fn leading_number(bytes: [u8]) -> Number {
   Number { value: if size == 0 { 0 } else { value_of(word, size) }, size }
 }
 
+// Returns the count that's in `bytes[start..end]`, or none if anything else is there.
+pub inline fn count_in(bytes: [u8], start: Size, end: Size) -> Count? {
+  number = leading_number(bytes[start..])
+  if number.size > 0 and start + number.size == end { number.value } else { none }
+}
+
 // Returns how many digits a word begins with.
 pub inline fn count_digits(word: u64) -> Width {
   claim every k in 0..8 { k >= result or '0' <= byte_of(word, k) <= '9' } by bits
@@ -29,8 +35,8 @@ pub inline fn count_digits(word: u64) -> Width {
 
   // This sets the top bit of each byte that isn't a digit.
   values = word ^ (ones * '0')
-  non_digits = (((values & (ones * 0x7f)) +% (ones * 0x76)) | values) & (ones * 0x80)
-  non_digits.trailing_zeros() >> 3
+  others = (((values & (ones * 0x7f)) +% (ones * 0x76)) | values) & (ones * 0x80)
+  others.trailing_zeros() >> 3
 }
 
 // Returns the number in a word's first `size` bytes, which have to be digits.
@@ -54,8 +60,29 @@ inline fn digit_values(word: u64, size: Width) -> u64 {
   (word <<% (64 - 8 * size)) & (ones * 0x0f)
 }
 
+// Returns a text's bytes at the end of a word, behind zeros, with each digit turned into its value.
+// Any other byte becomes more than 9. The loads overlap, so that none is outside the text.
+pub inline fn aligned_values(text: [u8]) -> u64 {
+  require 1 <= text.size <= 8
+
+  size = text.size
+  unused = 64 - 8 * size
+  if size < 4 {
+    word = u64(text[0]) | u64(text[size >> 1]) << 8 | u64(text[size - 1]) << 16
+    return (word ^ 0x30_3030) <<% unused
+  }
+
+  u64(text.load_le32(0) ^ 0x3030_3030) <<% unused
+    | u64(text.load_le32(size - 4) ^ 0x3030_3030) << 32
+}
+
+// Sets the top bit of each byte that's more than 9. It may also set that of the byte after one.
+pub inline fn non_digits(values: u64) -> u64 {
+  ((values +% (ones * 0x76)) | values) & (ones * 0x80)
+}
+
 // Returns the number whose eight digits are the bytes of `singles`. Each product joins neighbors.
-inline fn joined(singles: u64) -> Int {
+pub inline fn joined(singles: u64) -> Int {
   proved require every k in 0..8 { byte_of(singles, k) <= 9 }
   claim result == four_at(singles, 0) * 10_000 + four_at(singles, 4)
 

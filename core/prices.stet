@@ -19,6 +19,9 @@ pub PriceError is Shown {
 
 const powers_of_ten = List.filled_by(19, n => 10.pow(n))
 
+// What `digits.aligned_values` makes of a point.
+const point_value = 0x1e
+
 // Says that an unsigned decimal is `units` over ten to the power of `places`. Both sides are
 // multiplied out, so that nothing here could round either.
 spec fn is_exactly(text: [u8], places: Int, units: Int) -> Bool {
@@ -31,15 +34,43 @@ spec fn is_exactly(text: [u8], places: Int, units: Int) -> Bool {
     and units * denominator == numerator * 10.power(places)
 }
 
-// A price is an optional minus sign, and then at least one digit, with at most one point anywhere.
-pub fn scaled(text: [u8], places: Places) -> Int fails PriceError {
-  claim if succeeds {
-    if text.first() == '-' {
-      is_exactly(text[1..], places, -result)
-    } else {
-      is_exactly(text, places, result)
-    }
+spec fn is_signed_exactly(text: [u8], places: Int, units: Int) -> Bool {
+  if text.first() == '-' {
+    is_exactly(text[1..], places, -units)
+  } else {
+    is_exactly(text, places, units)
   }
+}
+
+// A price is an optional minus sign, and then at least one digit, with at most one point anywhere.
+pub inline fn scaled(text: [u8], places: Places) -> Int fails PriceError {
+  tested claim if succeeds { is_signed_exactly(text, places, result) }
+
+  word_units(text, places) else signed_units(text, places)
+}
+
+// Handles an unsigned price that fits in one word and can't overflow. It's small enough to be
+// inlined in the caller's loop, and leaves all others, and all refusals, to `signed_units`.
+inline fn word_units(text: [u8], places: Places) -> Int? {
+  if text.size is not 1..=8 or places > 10 { return none }
+  values = digits.aligned_values(text)
+  others = digits.non_digits(values)
+  if others == 0 { return digits.joined(values) * powers_of_ten[places] }
+
+  shift = others.trailing_zeros() & 56
+  decimals = 7 - (shift >> 3)
+  if others >> shift != 0x80 or u8.wrap(values >> shift) != point_value { return none }
+  if decimals > places or text.size == 1 { return none }
+  digits.joined(without_point(values, others >> 7)) * powers_of_ten[places - decimals]
+}
+
+// Moves the digits that are before the point up into its place. `point` has a 1 in that byte.
+inline fn without_point(values: u64, point: u64) -> u64 {
+  values -% point *% point_value +% (values & (point -% 1)) *% 255
+}
+
+fn signed_units(text: [u8], places: Places) -> Int fails PriceError {
+  claim if succeeds { is_signed_exactly(text, places, result) }
 
   is_negative = text.first() == '-'
   unsigned = text[Int(is_negative)..]
@@ -47,7 +78,7 @@ pub fn scaled(text: [u8], places: Places) -> Int fails PriceError {
   if is_negative { -units } else { units }
 }
 
-// Handles the usual price, which has at most eight digits on each side of its point and can't
+// Handles a price that has at most eight digits on each side of its point and can't
 // overflow. It leaves all others, and all refusals, to `any_units`.
 inline fn short_units(text: [u8], places: Places) -> Int? {
   claim if result is some(units) { is_exactly(text, places, units) }

@@ -23,3 +23,18 @@ test "only plain decimals are prices" {
   text = each("", "-", ".", "-.", "--1", "+1", "1-", "1.2.3", "1e3", " 1", "1 ", "1,5", "1.-5")
   expect scaled(text, 4) fails :not_a_number
 }
+
+test "a price that's read as one word has the long way's value, whatever two bytes are in it" {
+  size = each(1..=8)
+  for at in 0..size {
+    for byte in 0..256 {
+      for other in ".7".bytes {
+        var text = copy "90817263".bytes[..size]
+        text[(at + 1) % size] = other
+        text[at] = u8(byte)
+        expected: Int? = any_units(text, 7) catch _ { none }
+        expect word_units(text, 7) == expected
+      }
+    }
+  }
+}

@@ -1,21 +1,19 @@
 // Divides a stream into messages and rejections.
 
-import ./body { Bounds }
+import ./body
 import ./dictionary { Dictionary }
 import ./format { Count, trailer_size }
 import ./frame
 import ./nesting { Level }
 import ./reasons { Reason, Rejection }
 import ./recovery
-import ./tokens { Tokens }
+import ./table { Table }
 import ./views { Message }
 
 pub type Item = message(Message) | rejected(Rejection)
 
 // What an item is before it's joined with the bytes that were scanned.
-type Found =
-  | message(offset: Int, size: Size, first_token: Size, end_token: Size)
-  | rejected(Rejection)
+type Found = message(offset: Int, size: Size, first: Size, end: Size) | rejected(Rejection)
 
 // A rejection whose end hasn't been found yet. Its positions count from the stream's start.
 data Damage { offset: Int, min_end: Int, reason: Reason }
@@ -27,14 +25,14 @@ internal type Scanner {
 
   // What the last scan found.
   found: List<Found>,
-  table: Tokens,
+  table: Table,
 
   // Scratch space for reading a body, which is kept so that it isn't allocated each time.
   levels: List<Level>,
 }
 
 internal fn Scanner.new() -> Scanner {
-  Scanner { position: 0, damage: none, found: [], table: Tokens(), levels: [] }
+  Scanner { position: 0, damage: none, found: [], table: Table {}, levels: [] }
 }
 
 // Goes as far as it can in `bytes`, which start at the stream's offset `base`. Unless `is_last`,
@@ -50,7 +48,7 @@ internal simd fn Scanner.scan(
 
   @found.clear()
   @table.clear()
-  var at = @position - base, token: Size = 0
+  var at = @position - base
   while at < bytes.size {
     if @damage is some(damage) {
       match recovery.skip_damage(dictionary, bytes, at, damage.min_end - base, is_last) {
@@ -69,8 +67,7 @@ internal simd fn Scanner.scan(
     offset = base + at
     match frame.read_frame(dictionary, bytes[at..]) {
       :sound(body_start, body_end) => {
-        bounds = Bounds { message_start: at, start: at + body_start, end: at + body_end }
-        token = @add_message(dictionary, bytes, offset, bounds, token)
+        @add_message(dictionary, bytes[at..], offset, body_start, body_end)
         at += body_end + trailer_size
       }
       :broken(reason, min_size) => @damage = Damage { offset, min_end: offset + min_size, reason }
@@ -86,25 +83,25 @@ internal simd fn Scanner.scan(
   if is_last { @end_damage(@position) }
 }
 
-// Adds a message whose frame is sound, or rejects all of it for a fault in its body. Its tokens are
-// searched for from `from`, and the result is where to search for the next message's.
-inline fn Scanner.add_message(
+// Adds a message whose frame is sound, or rejects all of it for a fault in its body.
+fn Scanner.add_message(
   edit self,
   dictionary: Dictionary,
   bytes: [u8],
   offset: Int,
-  bounds: Bounds,
-  from: Size,
-) -> Size {
-  size = bounds.end + trailer_size - bounds.message_start
-  first = @table.seek(from, bounds.start)
-  end = body.read_body(dictionary, bytes, bounds, first, edit @table, edit @levels) catch reason {
+  body_start: Size,
+  body_end: Size,
+) {
+  size = body_end + trailer_size
+  edit fields = @table.wide
+  first = fields.size
+  body.read_body(dictionary, bytes, body_start, body_end, edit fields, edit @levels) catch reason {
+    fields.truncate(first)
     @found.push(:rejected(Rejection { offset, size, reason }))
-    return first
+    return
   }
 
-  @found.push(:message(offset, size, first, end))
-  end
+  @found.push(:message(offset, size, first, fields.size))
 }
 
 fn Scanner.end_damage(edit self, end: Int) {
@@ -126,7 +123,7 @@ internal fn Scanner.items(self, bytes: [u8], base: Int) -> Items {
 }
 
 // Messages and rejections, in the stream's order.
-pub type Items { bytes: [u8], base: Int, found: [Found], table: read Tokens }
+pub type Items { bytes: [u8], base: Int, found: [Found], table: read Table }
 
 pub Items is Iterator {
   fn next(edit self) -> Item? {
@@ -136,8 +133,8 @@ pub Items is Iterator {
     @found = @found[1..]
     match found {
       :rejected(rejection) => :rejected(rejection)
-      :message(offset, size, first_token, end_token) => {
-        :message(Message(offset, @bytes, offset - @base, size, @table, first_token, end_token))
+      :message(offset, size, first, end) => {
+        :message(Message(offset, @bytes[offset - @base..][..size], @table, first, end))
       }
     }
   }

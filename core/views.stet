@@ -2,7 +2,7 @@
 
 import ./format { Tag }
 import ./prices { Places, PriceError }
-import ./tokens { Position, Tokens }
+import ./table { Table }
 
 // `depth` is how many groups the field is in. A group's count isn't in that group.
 pub data Field { tag: Tag, value: [u8], depth: Size }
@@ -13,21 +13,16 @@ pub fn Field.scaled(self, places: Places) -> Int fails PriceError { prices.scale
 // Returns the value as a Decimal type of the caller's, as in `field.price<Usd>()`.
 pub fn Field.price<D: Decimal>(self) -> D fails PriceError { D.units(@scaled(D.places)) }
 
-// A range of a message's tokens. `origin` is the position of the first of its `bytes`.
-type Span { bytes: [u8], origin: Position, table: read Tokens, first: Size, end: Size }
+// A range of the table's fields, which are all in the message `bytes`.
+type Span { bytes: [u8], table: read Table, first: Size, end: Size }
 
-inline fn Span.field(self, token: Size) -> Field {
-  start = @table.value_starts[token] -% @origin
-  end = Int(@table.starts[token + 1] -% @origin) - 1
-  Field { tag: @table.tags[token], value: @bytes[start..end], depth: @table.depths[token] }
+inline fn Span.field(self, slot: Size) -> Field {
+  field = @table.wide[slot]
+  Field { tag: field.tag, value: @bytes[field.value_start..field.value_end], depth: field.depth }
 }
 
 inline fn Span.find(self, tag: Tag, depth: Size) -> Size? {
-  for i, found in @table.tags[@first..@end] {
-    if found == tag and @table.depths[@first + i] == depth { return @first + i }
-  }
-
-  none
+  @first + (try @table.wide[@first..@end].find_where(it => it.tag == tag and it.depth == depth))
 }
 
 pub type Message {
@@ -39,19 +34,14 @@ pub type Message {
   top_level: Entry,
 }
 
-// The message is `stream[start..start + size]`, and its body is the tokens `first..end`.
 internal inline fn Message.new(
   offset: Int,
-  stream: [u8],
-  start: Size,
-  size: Size,
-  table: Tokens,
+  bytes: [u8],
+  table: Table,
   first: Size,
   end: Size,
 ) -> Message {
-  bytes = stream[start..start + size]
-  span = Span { bytes, origin: u32.wrap(start), table, first, end }
-  Message { offset, bytes, top_level: Entry { span, depth: 0 } }
+  Message { offset, bytes, top_level: Entry { span: Span { bytes, table, first, end }, depth: 0 } }
 }
 
 // Returns all of the body's fields in order, including those in groups.
@@ -83,14 +73,13 @@ pub Entries is Iterator {
     claim result is none or old @rest.first < @rest.first <= @rest.end
 
     first = @rest.first
-    tags = @rest.table.tags[first..@rest.end]
-    depths = @rest.table.depths[first..@rest.end]
-    if depths.is_empty() or depths[0] < @depth { return none }
+    fields = @rest.table.wide[first..@rest.end]
+    if fields.is_empty() or fields[0].depth < @depth { return none }
 
     // Every entry begins with the same tag.
     var size: Size = 1
-    while size < tags.size and depths[size] >= @depth {
-      if tags[size] == tags[0] and depths[size] == @depth { break }
+    while size < fields.size and fields[size].depth >= @depth {
+      if fields[size].tag == fields[0].tag and fields[size].depth == @depth { break }
       size += 1
     }
 
@@ -105,12 +94,8 @@ pub Fields is Iterator {
   inline fn next(edit self) -> Field? {
     claim result is none or old @rest.first < @rest.first <= @rest.end
 
-    while @rest.first < @rest.end {
-      token = @rest.first
-      @rest.first += 1
-      if @rest.table.depths[token] != tokens.inside_raw { return @rest.field(token) }
-    }
-
-    none
+    if @rest.first >= @rest.end { return none }
+    @rest.first += 1
+    @rest.field(@rest.first - 1)
   }
 }
