@@ -1,6 +1,7 @@
 // Checks a description of a feed, and turns it into tables that take two loads to look a field up.
 
 import ./format { Count, Tag }
+import ./sieves { Members, Named }
 
 // A field that counts entries, and the tags that an entry may hold. The first member begins each
 // entry. To nest a group, list its count as a member.
@@ -70,6 +71,10 @@ pub type Dictionary {
   // Each of these has a row for each scope.
   roles: List<Role>,
   steps: List<Step>,
+
+  // These pass over plain fields by vectors, at the top level and in each group.
+  internal readonly named: Named,
+  internal readonly members: List<Members>,
 } where columns.size >= 1
 
 // A message whose length is over `max_body_size` is rejected without waiting for its body.
@@ -106,7 +111,12 @@ pub fn Dictionary.new(
   columns.push(0)
   steps = List.filled_by(roles.size, i => step_of(kinds[i % kinds.size], roles[i]))
   marker = concat(["8={version}", [separator], "9="])
-  Dictionary { separator, max_body_size, marker, columns, kinds, roles, steps }
+  named = Named(kind_by_tag.keys())
+  members = groups.map(group => {
+    Members(group.members.filter(tag => kinds[columns[tag]] is :plain), group.members[0])
+  })
+
+  Dictionary { separator, max_body_size, marker, columns, kinds, roles, steps, named, members }
 }
 
 internal fn Dictionary.kind(self, tag: Tag) -> Kind { @kinds[@column(tag)] }

@@ -7,13 +7,15 @@ import ./frame
 import ./nesting { Level }
 import ./reasons { Reason, Rejection }
 import ./recovery
-import ./table { Table }
+import ./table { Table, first_wide_slot, max_packed_depth, max_packed_size, not_packed }
+import ./packing
+import ./window { Window }
 import ./views { Message }
 
 pub type Item = message(Message) | rejected(Rejection)
 
-// What an item is before it's joined with the bytes that were scanned.
-type Found = message(offset: Int, size: Size, first: Size, end: Size) | rejected(Rejection)
+// An item that isn't a packed message, before it's joined with the bytes that were scanned.
+type Found = message(size: Size, first: Size, end: Size) | rejected(Rejection)
 
 // A rejection whose end hasn't been found yet. Its positions count from the stream's start.
 data Damage { offset: Int, min_end: Int, reason: Reason }
@@ -24,15 +26,25 @@ internal type Scanner {
   damage: Damage?,
 
   // What the last scan found.
+  first_offset: Int,
   found: List<Found>,
   table: Table,
 
   // Scratch space for reading a body, which is kept so that it isn't allocated each time.
   levels: List<Level>,
+  window: Window,
 }
 
 internal fn Scanner.new() -> Scanner {
-  Scanner { position: 0, damage: none, found: [], table: Table {}, levels: [] }
+  Scanner {
+    position: 0,
+    damage: none,
+    found: [],
+    table: Table {},
+    levels: [],
+    window: Window(),
+    first_offset: 0,
+  }
 }
 
 // Goes as far as it can in `bytes`, which start at the stream's offset `base`. Unless `is_last`,
@@ -48,7 +60,9 @@ internal simd fn Scanner.scan(
 
   @found.clear()
   @table.clear()
-  var at = @position - base
+  @window.clear()
+  @first_offset = @position
+  var at = @position - base, outer = [nesting.top_level; max_packed_depth]
   while at < bytes.size {
     if @damage is some(damage) {
       match recovery.skip_damage(dictionary, bytes, at, damage.min_end - base, is_last) {
@@ -67,8 +81,25 @@ internal simd fn Scanner.scan(
     offset = base + at
     match frame.read_frame(dictionary, bytes[at..]) {
       :sound(body_start, body_end) => {
-        @add_message(dictionary, bytes[at..], offset, body_start, body_end)
-        at += body_end + trailer_size
+        end = at + body_end + trailer_size
+        is_small = end - at <= max_packed_size
+        if is_small and end > @window.end { @window.move(bytes, dictionary.separator, at, end) }
+        is_packed = is_small
+          and packing.pack_message(
+            dictionary,
+            bytes,
+            @window,
+            at,
+            at + body_start,
+            at + body_end,
+            edit @table,
+            edit outer,
+          )
+        if not is_packed {
+          @add_message(dictionary, bytes[at..], offset, body_start, body_end)
+        }
+
+        at = end
       }
       :broken(reason, min_size) => @damage = Damage { offset, min_end: offset + min_size, reason }
       :incomplete(length) => {
@@ -97,16 +128,22 @@ fn Scanner.add_message(
   first = fields.size
   body.read_body(dictionary, bytes, body_start, body_end, edit fields, edit @levels) catch reason {
     fields.truncate(first)
-    @found.push(:rejected(Rejection { offset, size, reason }))
+    @add(:rejected(Rejection { offset, size, reason }))
     return
   }
 
-  @found.push(:message(offset, size, first, fields.size))
+  end = fields.size
+  @add(:message(size, first_wide_slot + first, first_wide_slot + end))
+}
+
+fn Scanner.add(edit self, found: Found) {
+  @table.add_other_item()
+  @found.push(found)
 }
 
 fn Scanner.end_damage(edit self, end: Int) {
   Damage { offset, reason, .. } = @damage.take() else return
-  @found.push(:rejected(Rejection { offset, size: end - offset, reason }))
+  @add(:rejected(Rejection { offset, size: end - offset, reason }))
 }
 
 // Says why the stream's last bytes are fewer than a message needs. If a trailer or another header
@@ -119,23 +156,38 @@ fn unfinished_reason(dictionary: Dictionary, bytes: [u8], length: Count?) -> Rea
 
 // Returns what was found in `bytes`, which with `base` have to be those that were last scanned.
 internal fn Scanner.items(self, bytes: [u8], base: Int) -> Items {
-  Items { bytes, base, found: @found, table: @table }
+  Items { bytes, base, at: @first_offset - base, slot: 0, found: @found, table: @table }
 }
 
 // Messages and rejections, in the stream's order.
-pub type Items { bytes: [u8], base: Int, found: [Found], table: read Table }
+pub type Items { bytes: [u8], base: Int, at: Int, slot: Size, found: [Found], table: read Table }
 
 pub Items is Iterator {
-  fn next(edit self) -> Item? {
-    claim result is none or @found.size < old @found.size
+  inline fn next(edit self) -> Item? {
+    claim result is none or old @slot < @slot
 
-    found = try @found.first()
-    @found = @found[1..]
-    match found {
-      :rejected(rejection) => :rejected(rejection)
-      :message(offset, size, first, end) => {
-        :message(Message(offset, @bytes[offset - @base..][..size], @table, first, end))
+    if @slot >= @table.size { return none }
+    heading = @table.keys[@slot]
+    @slot += 1
+    var first = @slot, end = @slot + heading, size = 0
+    if heading != not_packed {
+      size = @table.ends[end - 1] + 1 + trailer_size
+      @slot = end
+    } else {
+      found = @found[0]
+      @found = @found[1..]
+      match found {
+        :message(wide_size, wide_first, wide_end) =>
+          (size, first, end) = (wide_size, wide_first, wide_end)
+        :rejected(rejection) => {
+          @at = rejection.offset + rejection.size - @base
+          return :rejected(rejection)
+        }
       }
     }
+
+    start = @at
+    @at += size
+    :message(Message(@base + start, @bytes[start..@at], @table, first, end))
   }
 }

@@ -1,28 +1,64 @@
 // Views of a valid message. They borrow the stream's bytes, and copy nothing.
 
+import masks
 import ./format { Tag }
 import ./prices { Places, PriceError }
-import ./table { Table }
+import ./table { Table, depth_unit, first_wide_slot, short_tag_limit, value_offset }
 
 // `depth` is how many groups the field is in. A group's count isn't in that group.
 pub data Field { tag: Tag, value: [u8], depth: Size }
 
 // Returns the value times ten to the power of `places`, so "1.5" with 4 places is 15000.
-pub fn Field.scaled(self, places: Places) -> Int fails PriceError { prices.scaled(@value, places) }
+pub inline fn Field.scaled(self, places: Places) -> Int fails PriceError {
+  prices.scaled(@value, places)
+}
 
 // Returns the value as a Decimal type of the caller's, as in `field.price<Usd>()`.
-pub fn Field.price<D: Decimal>(self) -> D fails PriceError { D.units(@scaled(D.places)) }
+pub inline fn Field.price<D: Decimal>(self) -> D fails PriceError { D.units(@scaled(D.places)) }
 
 // A range of the table's fields, which are all in the message `bytes`.
 type Span { bytes: [u8], table: read Table, first: Size, end: Size }
 
 inline fn Span.field(self, slot: Size) -> Field {
-  field = @table.wide[slot]
+  if slot >= @table.keys.size { return @wide_field(slot) }
+  key = @table.keys[slot]
+  @packed_field(slot, key % depth_unit, key / depth_unit)
+}
+
+inline fn Span.packed_field(self, slot: Size, tag: Tag, depth: Size) -> Field {
+  Field { tag, value: @bytes[@table.ends[slot - 1] + value_offset(tag)..@table.ends[slot]], depth }
+}
+
+inline fn Span.wide_field(self, slot: Size) -> Field {
+  field = @table.wide[slot - first_wide_slot]
   Field { tag: field.tag, value: @bytes[field.value_start..field.value_end], depth: field.depth }
 }
 
 inline fn Span.find(self, tag: Tag, depth: Size) -> Size? {
-  @first + (try @table.wide[@first..@end].find_where(it => it.tag == tag and it.depth == depth))
+  var at = @first
+  while at + 8 <= @table.keys.size {
+    if tag >= short_tag_limit { return none }
+    key = u16.wrap(tag + depth * depth_unit)
+    var hits: u8 = 0
+    for k in 0..8 {
+      hits |= if @table.keys[at + k] == key { u8(1) << k } else { 0 }
+    }
+
+    if hits != 0 {
+      slot = at + hits.trailing_zeros()
+      return if slot < @end { slot } else { none }
+    }
+
+    at += 8
+    if at >= @end { return none }
+  }
+
+  for slot in @first..@end {
+    field = @table.wide[slot - first_wide_slot]
+    if field.tag == tag and field.depth == depth { return slot }
+  }
+
+  none
 }
 
 pub type Message {
@@ -45,20 +81,27 @@ internal inline fn Message.new(
 }
 
 // Returns all of the body's fields in order, including those in groups.
-pub fn Message.fields(self) -> Fields { @top_level.fields() }
+pub inline fn Message.fields(self) -> Fields { @top_level.fields() }
 
 // Returns the first field that has this tag, and isn't in a group.
-pub fn Message.get(self, tag: Tag) -> Field? { @top_level.get(tag) }
+pub inline fn Message.get(self, tag: Tag) -> Field? { @top_level.get(tag) }
 
 // Returns the entries of the first group that this tag counts. If there's none, it has no entries.
-pub fn Message.entries(self, count_tag: Tag) -> Entries { @top_level.entries(count_tag) }
+pub inline fn Message.entries(self, count_tag: Tag) -> Entries { @top_level.entries(count_tag) }
 
 // One entry of a group. Its methods are like a Message's.
 pub type Entry { span: Span, depth: Size }
 
-pub fn Entry.fields(self) -> Fields { Fields { rest: @span } }
+pub inline fn Entry.fields(self) -> Fields { Fields { rest: @span } }
 
-pub inline fn Entry.get(self, tag: Tag) -> Field? { @span.field(try @span.find(tag, @depth)) }
+pub inline fn Entry.get(self, tag: Tag) -> Field? {
+  slot = try @span.find(tag, @depth)
+  if slot < @span.table.keys.size {
+    @span.packed_field(slot, tag, @depth)
+  } else {
+    @span.wide_field(slot)
+  }
+}
 
 pub inline fn Entry.entries(self, count_tag: Tag) -> Entries {
   first = if @span.find(count_tag, @depth) is some(token) { token + 1 } else { @span.end }
@@ -73,14 +116,30 @@ pub Entries is Iterator {
     claim result is none or old @rest.first < @rest.first <= @rest.end
 
     first = @rest.first
-    fields = @rest.table.wide[first..@rest.end]
-    if fields.is_empty() or fields[0].depth < @depth { return none }
-
-    // Every entry begins with the same tag.
+    if first >= @rest.end { return none }
+    keys = @rest.table.keys[..]
     var size: Size = 1
-    while size < fields.size and fields[size].depth >= @depth {
-      if fields[size].tag == fields[0].tag and fields[size].depth == @depth { break }
-      size += 1
+    if first < keys.size {
+      floor = @depth * depth_unit
+      key = keys[first]
+      if key < floor { return none }
+      loop {
+        row = keys[first + size..first + size + 16]
+        stops = masks.bitmask_x16(k => (row[k] == key) | (row[k] < u16.wrap(floor)))
+        size += stops.trailing_zeros()
+        if stops != 0 or first + size >= @rest.end { break }
+      }
+
+      size = min(size, @rest.end - first)
+    } else {
+      fields = @rest.table.wide[first - first_wide_slot..@rest.end - first_wide_slot]
+      if fields[0].depth < @depth { return none }
+
+      // Every entry begins with the same tag.
+      while size < fields.size and fields[size].depth >= @depth {
+        if fields[size].tag == fields[0].tag and fields[size].depth == @depth { break }
+        size += 1
+      }
     }
 
     @rest.first += size

@@ -85,7 +85,7 @@ pub fn framed(feed: Feed, body: [u8]) -> List<u8> {
 }
 
 // Changes, adds or removes a byte, or cuts out a run of them.
-fn damage(edit rng: Rng, feed: Feed, edit bytes: List<u8>) {
+pub fn damage(edit rng: Rng, feed: Feed, edit bytes: List<u8>) {
   if bytes.is_empty() { return }
   at = rng.below(bytes.size)
   byte = [feed.separator, '=', '0', '1', '8', '9', 'x'][rng.below(7)]
