@@ -8,9 +8,9 @@ pub module
 
 import ./core/dictionary
 import ./core/format
+import ./core/items
 import ./core/prices
 import ./core/reasons
-import ./core/scanner
 import ./core/streams
 import ./core/views
 
@@ -24,8 +24,8 @@ pub type Raw = dictionary.Raw
 
 pub type Index = streams.Index
 pub type Reader = streams.Reader
-pub type Items = scanner.Items
-pub type Item = scanner.Item
+pub type Items = items.Items
+pub type Item = items.Item
 
 pub type Message = views.Message
 pub type Entries = views.Entries

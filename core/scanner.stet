@@ -10,12 +10,6 @@ import ./recovery
 import ./table { Table, first_wide_slot, max_packed_depth, max_packed_size, not_packed }
 import ./packing
 import ./window { Window }
-import ./views { Message }
-
-pub type Item = message(Message) | rejected(Rejection)
-
-// An item that isn't a packed message, before it's joined with the bytes that were scanned.
-type Found = message(size: Size, first: Size, end: Size) | rejected(Rejection)
 
 // A rejection whose end hasn't been found yet. Its positions count from the stream's start.
 data Damage { offset: Int, min_end: Int, reason: Reason }
@@ -25,49 +19,35 @@ internal type Scanner {
   internal readonly position: Int,
   damage: Damage?,
 
-  // What the last scan found.
-  first_offset: Int,
-  found: List<Found>,
-  table: Table,
-
   // Scratch space for reading a body, which is kept so that it isn't allocated each time.
   levels: List<Level>,
   window: Window,
 }
 
 internal fn Scanner.new() -> Scanner {
-  Scanner {
-    position: 0,
-    damage: none,
-    found: [],
-    table: Table {},
-    levels: [],
-    window: Window(),
-    first_offset: 0,
-  }
+  Scanner { position: 0, damage: none, levels: [], window: Window() }
 }
 
-// Goes as far as it can in `bytes`, which start at the stream's offset `base`. Unless `is_last`,
-// it stops at anything that more bytes could change its mind about.
+// Adds the items that begin before `stop` in `bytes`, which start at the stream's offset `base`.
+// Unless `is_last`, it also stops at anything that more bytes could change its mind about.
 internal simd fn Scanner.scan(
   edit self,
   dictionary: Dictionary,
   bytes: [u8],
   base: Int,
+  stop: Size,
   is_last: Bool,
+  edit table: Table,
 ) {
-  require 0 <= base <= @position
+  require 0 <= base <= @position, stop <= bytes.size
 
-  @found.clear()
-  @table.clear()
   @window.clear()
-  @first_offset = @position
-  var at = @position - base, outer = [nesting.top_level; max_packed_depth]
-  while at < bytes.size {
+  var at: Size = @position - base, outer = [nesting.top_level; max_packed_depth]
+  while at < stop {
     if @damage is some(damage) {
       match recovery.skip_damage(dictionary, bytes, at, damage.min_end - base, is_last) {
         :ended(end) => {
-          @end_damage(base + end)
+          @end_damage(base + end, edit table)
           at = end
           continue
         }
@@ -83,7 +63,10 @@ internal simd fn Scanner.scan(
       :sound(body_start, body_end) => {
         end = at + body_end + trailer_size
         is_small = end - at <= max_packed_size
-        if is_small and end > @window.end { @window.move(bytes, dictionary.separator, at, end) }
+        if is_small and end > @window.end {
+          @window.move(bytes, dictionary.separator, at, max(end, min(at + window.usual_size, stop)))
+        }
+
         is_packed = is_small
           and packing.pack_message(
             dictionary,
@@ -92,11 +75,11 @@ internal simd fn Scanner.scan(
             at,
             at + body_start,
             at + body_end,
-            edit @table,
+            edit table,
             edit outer,
           )
         if not is_packed {
-          @add_message(dictionary, bytes[at..], offset, body_start, body_end)
+          @add_message(dictionary, bytes[at..], offset, body_start, body_end, edit table)
         }
 
         at = end
@@ -110,8 +93,8 @@ internal simd fn Scanner.scan(
     }
   }
 
-  @position = base + if is_last { bytes.size } else { at }
-  if is_last { @end_damage(@position) }
+  @position = base + if is_last { min(at, bytes.size) } else { at }
+  if is_last { @end_damage(@position, edit table) }
 }
 
 // Adds a message whose frame is sound, or rejects all of it for a fault in its body.
@@ -122,28 +105,24 @@ fn Scanner.add_message(
   offset: Int,
   body_start: Size,
   body_end: Size,
+  edit table: Table,
 ) {
   size = body_end + trailer_size
-  edit fields = @table.wide
+  edit fields = table.wide
   first = fields.size
   body.read_body(dictionary, bytes, body_start, body_end, edit fields, edit @levels) catch reason {
     fields.truncate(first)
-    @add(:rejected(Rejection { offset, size, reason }))
+    table.add(:rejected(Rejection { offset, size, reason }))
     return
   }
 
   end = fields.size
-  @add(:message(size, first_wide_slot + first, first_wide_slot + end))
+  table.add(:wide(size, first_wide_slot + first, first_wide_slot + end))
 }
 
-fn Scanner.add(edit self, found: Found) {
-  @table.add_other_item()
-  @found.push(found)
-}
-
-fn Scanner.end_damage(edit self, end: Int) {
+fn Scanner.end_damage(edit self, end: Int, edit table: Table) {
   Damage { offset, reason, .. } = @damage.take() else return
-  @add(:rejected(Rejection { offset, size: end - offset, reason }))
+  table.add(:rejected(Rejection { offset, size: end - offset, reason }))
 }
 
 // Says why the stream's last bytes are fewer than a message needs. If a trailer or another header
@@ -152,42 +131,4 @@ fn unfinished_reason(dictionary: Dictionary, bytes: [u8], length: Count?) -> Rea
   stated = length else return :truncated
   has_end = recovery.skip_damage(dictionary, bytes, 0, 1, true) is :ended(_)
   if has_end { :wrong_length(stated) } else { :truncated }
-}
-
-// Returns what was found in `bytes`, which with `base` have to be those that were last scanned.
-internal fn Scanner.items(self, bytes: [u8], base: Int) -> Items {
-  Items { bytes, base, at: @first_offset - base, slot: 0, found: @found, table: @table }
-}
-
-// Messages and rejections, in the stream's order.
-pub type Items { bytes: [u8], base: Int, at: Int, slot: Size, found: [Found], table: read Table }
-
-pub Items is Iterator {
-  inline fn next(edit self) -> Item? {
-    claim result is none or old @slot < @slot
-
-    if @slot >= @table.size { return none }
-    heading = @table.keys[@slot]
-    @slot += 1
-    var first = @slot, end = @slot + heading, size = 0
-    if heading != not_packed {
-      size = @table.ends[end - 1] + 1 + trailer_size
-      @slot = end
-    } else {
-      found = @found[0]
-      @found = @found[1..]
-      match found {
-        :message(wide_size, wide_first, wide_end) =>
-          (size, first, end) = (wide_size, wide_first, wide_end)
-        :rejected(rejection) => {
-          @at = rejection.offset + rejection.size - @base
-          return :rejected(rejection)
-        }
-      }
-    }
-
-    start = @at
-    @at += size
-    :message(Message(@base + start, @bytes[start..@at], @table, first, end))
-  }
 }

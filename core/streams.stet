@@ -1,49 +1,91 @@
 // The ways to give a stream to the scanner.
 
 import ./dictionary { Dictionary }
-import ./scanner { Item, Items, Scanner }
+import ./items { Item, Items }
+import ./scanner { Scanner }
+import ./table { Table }
 
 // The index of a stream that's all in memory. It borrows the bytes.
-pub type Index { bytes: [u8], scanner: Scanner }
+pub type Index { bytes: [u8], table: Table }
 
 pub fn Index.new(dictionary: Dictionary, bytes: [u8]) -> Index {
   from bytes
 
-  var scanner = Scanner()
-  scanner.scan(dictionary, bytes, base: 0, is_last: true)
-  Index { bytes, scanner }
+  var scanner = Scanner(), table = Table {}
+  scanner.scan(dictionary, bytes, 0, bytes.size, is_last: true, edit table)
+  Index { bytes, table }
 }
 
-pub fn Index.items(self) -> Items { @scanner.items(@bytes, base: 0) }
+pub fn Index.items(self) -> Items { Items(@table, @bytes, base: 0) }
 
 // Reads a stream of any length, a chunk at a time. It only keeps what's unfinished.
 pub type Reader {
   dictionary: Dictionary,
   scanner: Scanner,
-  buffer: List<u8>,
 
-  // The stream's offset of the buffer's first byte.
+  // It ends with the unfinished bytes, and `base` plus an index of one is its stream's offset.
+  buffer: List<u8>,
   base: Int,
+
+  // The items that began in the buffer, and those that were read where they are in the chunk.
+  buffered: Table,
+  in_chunk: Table,
 }
 
+// This much of a chunk is enough to finish most messages.
+const first_piece_size = 1024
+
 pub fn Reader.new(take dictionary: Dictionary) -> Reader {
-  Reader { dictionary, scanner: Scanner(), buffer: [], base: 0 }
+  Reader {
+    dictionary,
+    scanner: Scanner(),
+    buffer: [],
+    base: 0,
+    buffered: Table {},
+    in_chunk: Table {},
+  }
 }
 
 // Visits the items that this chunk completes. If `visit` fails, the rest of them are passed over,
 // and the reader is ready for the next chunk.
 pub fn Reader.feed<E>(edit self, chunk: [u8], visit: fn(Item) fails E) fails E {
   @drop_finished_bytes()
-  @buffer.extend(chunk)
-  @scanner.scan(@dictionary, @buffer, @base, is_last: false)
-  for item in @scanner.items(@buffer, @base) { visit(item) }
+  (buffer_base, chunk_base) = (@base, @base + @buffer.size)
+  copied = @scan_buffered(chunk)
+  @in_chunk.start_over(max(@scanner.position, chunk_base))
+  if @scanner.position >= chunk_base {
+    @scanner.scan(@dictionary, chunk, chunk_base, chunk.size, is_last: false, edit @in_chunk)
+    unfinished = (@scanner.position - chunk_base).clamp(copied, chunk.size)
+    @buffer.extend(chunk[unfinished..])
+    @base += unfinished - copied
+  }
+
+  for items in [Items(@buffered, @buffer, buffer_base), Items(@in_chunk, chunk, chunk_base)] {
+    for item in items { visit(item) }
+  }
 }
 
 // Ends the stream, and visits the items that were waiting for more of it. Anything that's fed
 // afterward is a new stream, whose offsets carry on from this one's.
 pub fn Reader.finish<E>(edit self, visit: fn(Item) fails E) fails E {
-  @scanner.scan(@dictionary, @buffer, @base, is_last: true)
-  for item in @scanner.items(@buffer, @base) { visit(item) }
+  @buffered.start_over(@scanner.position)
+  @scanner.scan(@dictionary, @buffer, @base, @buffer.size, is_last: true, edit @buffered)
+  for item in Items(@buffered, @buffer, @base) { visit(item) }
+}
+
+// Scans the items that begin in the buffer, and returns how much of the chunk it copied for them.
+fn Reader.scan_buffered(edit self, chunk: [u8]) -> Size {
+  stop = @buffer.size
+  @buffered.start_over(@scanner.position)
+  var copied: Size = 0
+  while @scanner.position < @base + stop and copied < chunk.size {
+    piece = chunk[copied..].first_items(max(copied, first_piece_size))
+    @buffer.extend(piece)
+    copied += piece.size
+    @scanner.scan(@dictionary, @buffer, @base, stop, is_last: false, edit @buffered)
+  }
+
+  copied
 }
 
 // It waits until they're half of the buffer. Otherwise a run of headers that each claim a long body

@@ -55,6 +55,18 @@ test "the buffer stays small, whatever the stream holds" {
   }
 }
 
+test "a long chunk finishes what's buffered, and is then read in place" {
+  body = "1={"x".repeat(each(5, 1000, 1030, 5000))}|"
+  start = "8=TW1|9={body.size}|{body}"
+  long = "{start}10={(start.bytes.sum(byte => Int(byte)) % 256).zero_pad(3)}|"
+  var reader = Reader(Dictionary(separator: '|'))
+  expect reader.fed(long[..12]) == []
+  expect reader.fed(long[12..] + message.repeat(1000) + message[..3])
+    == ["message at 0"] + List.filled_by(1000, i => "message at {long.size + 22 * i}")
+  expect reader.buffer.size < 2 * max(long.size, first_piece_size)
+  expect reader.fed(message[3..]) == ["message at {long.size + 22_000}"]
+}
+
 data Stop {}
 
 test "a visitor's failure is passed on, and the reader keeps its place" {

@@ -1,9 +1,10 @@
-// Where the fields of the valid messages are.
+// The items in a stretch of a stream, and where their fields are.
 //
 // A usual message is packed, in four bytes a field. That takes a message of under 64 KB, whose tags
 // are short and whose groups are at most three deep. Any other has wide fields.
 
 import ./format { Tag }
+import ./reasons { Rejection }
 
 // A short tag is below this, and is written without leading zeros.
 pub const short_tag_limit = 10_000
@@ -23,18 +24,25 @@ pub const not_packed: u16 = 0xffff
 // The value's positions count from the start of its message.
 pub data WideField { tag: u32, depth: u32, value_start: u32, value_end: u32 }
 
+// An item that isn't a packed message. A wide one's fields are the slots `first..end`.
+pub type Other = wide(size: Size, first: Size, end: Size) | rejected(Rejection)
+
 // Each item has a heading in `keys`. A packed message's is its number of fields, and their keys
 // follow. `ends` has where the separator after each is in the message, and beside the heading,
 // where the one before the body is. Past `size`, both have room for whole vectors.
 pub data Table {
+  // Where the first item starts in the stream, if it's a message.
+  offset: Int = 0,
   size: Size = 0,
   keys: List<u16> = [],
   ends: List<u16> = [],
+  others: List<Other> = [],
   wide: List<WideField> = [],
 } where keys.size == ends.size
 
-internal fn Table.clear(edit self) {
-  @size = 0
+internal fn Table.start_over(edit self, offset: Int) {
+  (@offset, @size) = (offset, 0)
+  @others.clear()
   @wide.clear()
 }
 
@@ -48,7 +56,8 @@ fn Table.grow(edit self, size: Size) {
   @ends.grow_to(with_spare, 0)
 }
 
-internal fn Table.add_other_item(edit self) {
+internal fn Table.add(edit self, other: Other) {
+  @others.push(other)
   @make_room(1)
   @keys[@size] = not_packed
   @size += 1

@@ -7,7 +7,7 @@ import masks
 import ./blocks { block_size }
 
 // A window is kept small, so that the parser finds it in the nearest cache.
-const usual_size = 8192
+pub const usual_size = 8192
 
 // A stripe is as many blocks as a vector has lanes for their masks.
 const stripe_blocks = 8
@@ -60,7 +60,7 @@ internal inline fn Window.token_after(self, at: Size) -> Size {
 internal simd fn Window.move(edit self, bytes: [u8], separator: u8, start: Size, min_end: Size) {
   require start <= min_end <= bytes.size
 
-  stripes = (max(min_end, min(start + usual_size, bytes.size)) - start).ceil_div(stripe_size)
+  stripes = (min_end - start).ceil_div(stripe_size)
   (@start, @end) = (start, start + stripes * stripe_size)
   @separators.grow_to(stripes * stripe_blocks, 0)
   @ranks.grow_to(stripes * stripe_blocks, 0)

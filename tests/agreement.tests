@@ -49,7 +49,7 @@ test "chunks of any size give the same items" (seed: u64) {
   feed = generate.any_feed(edit rng)
   stream = generate.any_stream(edit rng, feed)
   expected = plain.parse(feed, stream)
-  for largest in [1, 10, 300] {
+  for largest in [1, 10, 300, 3000] {
     var reader = Reader(dictionary_of(feed)), items = List<plain.Item>(), at = 0
     while at < stream.size {
       end = min(at + rng.between(0, largest), stream.size)
