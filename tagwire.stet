@@ -8,6 +8,7 @@ pub module
 
 import ./core/dictionary
 import ./core/format
+import ./core/index
 import ./core/items
 import ./core/prices
 import ./core/reasons
@@ -22,7 +23,7 @@ pub type DictionaryError = dictionary.DictionaryError
 pub type Group = dictionary.Group
 pub type Raw = dictionary.Raw
 
-pub type Index = streams.Index
+pub type Index = index.Index
 pub type Reader = streams.Reader
 pub type Items = items.Items
 pub type Item = items.Item

@@ -1,5 +1,5 @@
 import ./dictionary { Raw }
-import ./streams { Index }
+import ./index { Index }
 
 // Lists a body's fields, or fails with a reason whose positions count from the body's start.
 fn fields(body: [u8]) -> Text fails Reason {

@@ -9,18 +9,27 @@ pub type Item = message(Message) | rejected(Rejection)
 
 // Messages and rejections, in the stream's order. The next is at `at` in `bytes`, and its heading
 // is at `slot`.
-pub type Items { bytes: [u8], base: Int, at: Size, table: read Table, slot: Size, others: [Other] }
+pub type Items {
+  bytes: [u8],
+  base: Int,
+  at: Size,
+  table: read Table,
+  slot: Size,
+  others: [Other],
+  later: [Table],
+}
 
 // `bytes` and `base` have to be those that were scanned.
-internal fn Items.new(table: Table, bytes: [u8], base: Int) -> Items {
-  Items { bytes, base, at: table.offset - base, table, slot: 0, others: table.others }
+internal fn Items.new(table: Table, bytes: [u8], base: Int, later: [Table] = []) -> Items {
+  Items { bytes, base, at: table.offset - base, table, slot: 0, others: table.others, later }
 }
 
 pub Items is Iterator {
   inline fn next(edit self) -> Item? {
-    claim result is none or old @slot < @slot
+    claim result is none or @later.size < old @later.size or old @slot < @slot
 
-    if @slot >= @table.size { return none }
+    while @slot >= @table.size { self = Items(try @later.first(), @bytes, @base, @later[1..]) }
+
     heading = @table.keys[@slot]
     @slot += 1
     var first = @slot, end = @slot + heading, size = 0

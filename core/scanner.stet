@@ -24,8 +24,14 @@ internal type Scanner {
   window: Window,
 }
 
-internal fn Scanner.new() -> Scanner {
-  Scanner { position: 0, damage: none, levels: [], window: Window() }
+internal fn Scanner.new(position: Int = 0) -> Scanner {
+  Scanner { position, damage: none, levels: [], window: Window() }
+}
+
+internal fn Scanner.free_scratch(edit self) { @window = Window() }
+
+internal fn Scanner.is_between_items_at(self, offset: Int) -> Bool {
+  @position == offset and @damage is none
 }
 
 // Adds the items that begin before `stop` in `bytes`, which start at the stream's offset `base`.
@@ -93,8 +99,9 @@ internal simd fn Scanner.scan(
     }
   }
 
-  @position = base + if is_last { min(at, bytes.size) } else { at }
-  if is_last { @end_damage(@position, edit table) }
+  is_finished = is_last and at >= bytes.size
+  @position = base + if is_finished { bytes.size } else { at }
+  if is_finished { @end_damage(@position, edit table) }
 }
 
 // Adds a message whose frame is sound, or rejects all of it for a fault in its body.

@@ -1,22 +1,9 @@
-// The ways to give a stream to the scanner.
+// Gives a stream to the scanner in chunks.
 
 import ./dictionary { Dictionary }
 import ./items { Item, Items }
 import ./scanner { Scanner }
 import ./table { Table }
-
-// The index of a stream that's all in memory. It borrows the bytes.
-pub type Index { bytes: [u8], table: Table }
-
-pub fn Index.new(dictionary: Dictionary, bytes: [u8]) -> Index {
-  from bytes
-
-  var scanner = Scanner(), table = Table {}
-  scanner.scan(dictionary, bytes, 0, bytes.size, is_last: true, edit table)
-  Index { bytes, table }
-}
-
-pub fn Index.items(self) -> Items { Items(@table, @bytes, base: 0) }
 
 // Reads a stream of any length, a chunk at a time. It only keeps what's unfinished.
 pub type Reader {

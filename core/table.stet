@@ -56,6 +56,18 @@ fn Table.grow(edit self, size: Size) {
   @ends.grow_to(with_spare, 0)
 }
 
+internal fn Table.reserve(edit self, slots: Size) {
+  @keys.reserve_exact(slots)
+  @ends.reserve_exact(slots)
+}
+
+internal fn Table.shrink(edit self) {
+  @keys.truncate(@size + 32)
+  @ends.truncate(@size + 32)
+  @keys.shrink_to_fit()
+  @ends.shrink_to_fit()
+}
+
 internal fn Table.add(edit self, other: Other) {
   @others.push(other)
   @make_room(1)

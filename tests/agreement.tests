@@ -2,22 +2,12 @@
 
 import random
 import tagwire { Dictionary, Entry, Group, Index, Item, Reader }
-import ./generate
+import ./generate { copied }
 import ./plain { Feed }
 import ./samples
 
 fn dictionary_of(feed: Feed) -> Dictionary {
   Dictionary(feed.groups, feed.raws, feed.version, feed.separator, feed.max_body)
-}
-
-fn copied(item: Item) -> plain.Item {
-  match item {
-    :rejected(it) => plain.Item { offset: it.offset, size: it.size, verdict: :rejected(it.reason) }
-    :message(it) => {
-      fields = it.fields().map(f => plain.Field { tag: f.tag, value: copy f.value, depth: f.depth })
-      plain.Item { offset: it.offset, size: it.bytes.size, verdict: :valid(fields) }
-    }
-  }
 }
 
 test "the fields that were written are the ones that are read" (seed: u64) {

@@ -1,0 +1,24 @@
+import random
+import ./dictionary { Raw }
+import ../tests/generate
+import ../tests/plain
+
+test "parts of any size give the plain parser's items" (seed: u64) {
+  var rng = random.new(seed)
+  feed = generate.any_feed(edit rng)
+  dictionary = Dictionary(feed.groups, feed.raws, feed.version, feed.separator, feed.max_body)
+  stream = generate.any_stream(edit rng, feed)
+  expected = plain.parse(feed, stream)
+  for size in [1, 30, 100, 500] {
+    index = Index { bytes: stream, tables: scan_in_parts(dictionary, stream, size) }
+    expect index.items().map(generate.copied) == expected
+  }
+}
+
+test "a part is kept if it starts at a message, and dropped if it starts in a raw value" {
+  dictionary = Dictionary(raws: [Raw { count: 95, value: 96 }], separator: '|')
+  inner = "8=TW1|9=5|35=A|10=086|"
+  outer = "8=TW1|9=32|95=22|96={inner}|10=000|"
+  tables = scan_in_parts(dictionary, inner + outer + inner, 1)
+  expect tables.map(table => table.offset) == [0, inner.size, inner.size + outer.size]
+}
