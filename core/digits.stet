@@ -65,15 +65,26 @@ inline fn digit_values(word: u64, size: Width) -> u64 {
 pub inline fn aligned_values(text: [u8]) -> u64 {
   require 1 <= text.size <= 8
 
+  // A short text and a long one are both loaded, and the one that doesn't apply is all zeros. A
+  // branch on the size would often be mispredicted.
   size = text.size
-  unused = 64 - 8 * size
-  if size < 4 {
-    word = u64(text[0]) | u64(text[size >> 1]) << 8 | u64(text[size - 1]) << 16
-    return (word ^ 0x30_3030) <<% unused
-  }
+  three = u64(text[0]) | u64(text[size >> 1]) << 8 | u64(text[size - 1]) << 16
+  short = (three ^ 0x30_3030) & u64.wrap((size - 4) >> 63)
+  long: [u8] = if size >= 4 { text } else { "0000" }
+  (short | four_values(long, 0)) <<% ((size * -8) & 63) | four_values(long, long.size - 4) << 32
+}
 
-  u64(text.load_le32(0) ^ 0x3030_3030) <<% unused
-    | u64(text.load_le32(size - 4) ^ 0x3030_3030) << 32
+// The same, for a text that's known to be long.
+pub inline fn aligned_halves(text: [u8]) -> u64 {
+  require 4 <= text.size <= 8
+
+  four_values(text, 0) <<% ((text.size * -8) & 63) | four_values(text, text.size - 4) << 32
+}
+
+inline fn four_values(text: [u8], at: Size) -> u64 {
+  require at + 4 <= text.size
+
+  text.load_le32(at) ^ 0x3030_3030
 }
 
 // Sets the top bit of each byte that's more than 9. It may also set that of the byte after one.

@@ -8,7 +8,7 @@ import masks
 import ./dictionary { Dictionary }
 import ./digits
 import ./nesting { Level }
-import ./table { Table, depth_unit, max_packed_depth, value_offset }
+import ./table { Table, depth_unit, max_packed_depth, spare_slots, value_offset }
 import ./window { Window, reach }
 
 // Adds the message that's at `start`, and says whether it could. Its frame has to be sound, and all
@@ -25,7 +25,7 @@ internal inline fn pack_message(
 ) -> Bool {
   var token = window.token_after(body_start - 1)
   trailer = window.token_after(body_end - 1)
-  table.make_room(trailer - token + reach + 1)
+  table.make_room(1 + trailer - token + spare_slots)
 
   origin = u16.wrap(start)
   heading = table.size

@@ -17,7 +17,13 @@ pub PriceError is Shown {
   }
 }
 
-const powers_of_ten = List.filled_by(19, n => 10.pow(n))
+const powers_of_ten = first_powers_of_ten()
+
+fn first_powers_of_ten() -> [Int; 19] {
+  var powers = [1; 19]
+  for n in 0..19 { powers[n] = 10.pow(n) }
+  powers
+}
 
 // What `digits.aligned_values` makes of a point.
 const point_value = 0x1e
@@ -46,30 +52,56 @@ spec fn is_signed_exactly(text: [u8], places: Int, units: Int) -> Bool {
 pub inline fn scaled(text: [u8], places: Places) -> Int fails PriceError {
   tested claim if succeeds { is_signed_exactly(text, places, result) }
 
-  word_units(text, places) else signed_units(text, places)
+  quick = if places == 0 { word_integer(text) } else { word_units(text, places) }
+  quick else signed_units(text, places)
 }
 
-// Handles an unsigned price that fits in one word and can't overflow. It's small enough to be
-// inlined in the caller's loop, and leaves all others, and all refusals, to `signed_units`.
-inline fn word_units(text: [u8], places: Places) -> Int? {
-  if text.size is not 1..=8 or places > 10 { return none }
+// These two handle an unsigned number of up to eight digits. They're small enough to be inlined in
+// the caller's loop, and leave all other numbers, and all refusals, to `signed_units`.
+
+inline fn word_integer(text: [u8]) -> Int? {
+  if text.size < 1 or text.size > 8 { return none }
   values = digits.aligned_values(text)
+  if digits.non_digits(values) != 0 { return none }
+  digits.joined(values)
+}
+
+inline fn word_units(text: [u8], places: Places) -> Int? {
+  size = text.size
+  if places > 10 { return none }
+
+  // With a point, eight digits take nine bytes. The first is then kept aside.
+  var values: u64 = 0, ninth: u64 = 0
+  if size >= 4 and size <= 9 {
+    extra = (size - 1) / 8
+    values = digits.aligned_halves(text[extra..])
+    ninth = u64(text[0] ^ '0') & u64.wrap(-extra)
+  } else if 1 <= size <= 3 and text != ".".bytes {
+    values = digits.aligned_values(text)
+  } else {
+    return none
+  }
+
   others = digits.non_digits(values)
-  if others == 0 { return digits.joined(values) * powers_of_ten[places] }
+  if others == 0 {
+    return if size <= 8 { digits.joined(values) * powers_of_ten[places] } else { none }
+  }
 
-  shift = others.trailing_zeros() & 56
-  decimals = 7 - (shift >> 3)
-  if others >> shift != 0x80 or u8.wrap(values >> shift) != point_value { return none }
-  if decimals > places or text.size == 1 { return none }
-  digits.joined(without_point(values, others >> 7)) * powers_of_ten[places - decimals]
+  decimals = others.leading_zeros() >> 3
+  if others & (others - 1) != 0 or (values <<% others.leading_zeros()) >> 56 != point_value {
+    return none
+  }
+
+  if decimals > places or ninth > 9 { return none }
+
+  // The digits before the point move up into its place.
+  through_point = others ^ (others - 1)
+  closed = ((values <<% 8 | ninth) & through_point) | (values & ~through_point)
+  digits.joined(closed) * powers_of_ten[places - decimals]
 }
 
-// Moves the digits that are before the point up into its place. `point` has a 1 in that byte.
-inline fn without_point(values: u64, point: u64) -> u64 {
-  values -% point *% point_value +% (values & (point -% 1)) *% 255
-}
-
-fn signed_units(text: [u8], places: Places) -> Int fails PriceError {
+// It's `simd` only so that it isn't inlined, which would crowd the caller's loop.
+simd fn signed_units(text: [u8], places: Places) -> Int fails PriceError {
   claim if succeeds { is_signed_exactly(text, places, result) }
 
   is_negative = text.first() == '-'

@@ -25,15 +25,18 @@ test "only plain decimals are prices" {
 }
 
 test "a price that's read as one word has the long way's value, whatever two bytes are in it" {
-  size = each(1..=8)
+  size = each(1..=9)
   for at in 0..size {
     for byte in 0..256 {
       for other in ".7".bytes {
-        var text = copy "90817263".bytes[..size]
+        var text = copy "908172635".bytes[..size]
         text[(at + 1) % size] = other
         text[at] = u8(byte)
-        expected: Int? = any_units(text, 7) catch _ { none }
-        expect word_units(text, 7) == expected
+        expected: Int? = any_units(text, 8) catch _ { none }
+        has_point = text.last_items(8).has('.')
+        expect word_units(text, 8) == if size <= 8 or has_point { expected } else { none }
+        expect word_integer(text).map(whole => whole * 100_000_000)
+          == if size <= 8 and not has_point { expected } else { none }
       }
     }
   }

@@ -3,6 +3,7 @@
 // A usual message is packed, in four bytes a field. That takes a message of under 64 KB, whose tags
 // are short and whose groups are at most three deep. Any other has wide fields.
 
+import masks
 import ./format { Tag }
 import ./reasons { Rejection }
 
@@ -17,6 +18,12 @@ pub const depth_unit = 1 << 14
 // A field's slot is its index in `keys`, or this plus its index in `wide`. No list is that long, so
 // the test that an index is in range also tells the two apart.
 pub const first_wide_slot = 1 << 55
+
+// How many slots are searched at once for the ends of entries.
+pub const lookahead = 64
+
+// The table has this much room after a packed message, so that whole vectors can be used.
+pub const spare_slots = 80
 
 // The heading of an item that isn't a packed message.
 pub const not_packed: u16 = 0xffff
@@ -62,8 +69,8 @@ internal fn Table.reserve(edit self, slots: Size) {
 }
 
 internal fn Table.shrink(edit self) {
-  @keys.truncate(@size + 32)
-  @ends.truncate(@size + 32)
+  @keys.truncate(@size + spare_slots)
+  @ends.truncate(@size + spare_slots)
   @keys.shrink_to_fit()
   @ends.shrink_to_fit()
 }
@@ -78,4 +85,77 @@ internal fn Table.add(edit self, other: Other) {
 // Returns how far a packed field's value is from the separator before the field.
 pub inline fn value_offset(tag: Tag) -> Size {
   3 + Int(tag >= 10) + Int(tag >= 100) + Int(tag >= 1000)
+}
+
+pub inline fn depth_bits(depth: u32) -> u16 { u16.wrap(depth) <<% 14 }
+
+internal inline fn Table.field(self, slot: Size) -> WideField {
+  if slot >= @keys.size { return @wide[slot - first_wide_slot] }
+  key = @keys[slot]
+  tag = key % depth_unit
+  value_start = u32(@ends[slot - 1]) + u32(value_offset(tag))
+  WideField { tag, depth: key / depth_unit, value_start, value_end: @ends[slot] }
+}
+
+// Returns the first of the slots `first..end` that has this tag and depth, or `end`.
+internal simd fn Table.find(self, first: Size, end: Size, tag: Tag, depth: u32) -> Size {
+  if first >= first_wide_slot {
+    fields = @wide[first - first_wide_slot..end - first_wide_slot]
+    return first + (fields.find_where(it => it.tag == tag and it.depth == depth) else fields.size)
+  }
+
+  if tag >= short_tag_limit { return end }
+  key = u16(tag) | depth_bits(depth)
+  for at in first..end by 16 {
+    row = @keys[at..at + 16]
+    hits = masks.bitmask_x16(k => row[k] == key)
+    if hits != 0 { return min(at + hits.trailing_zeros(), end) }
+  }
+
+  end
+}
+
+internal simd fn Table.find_value(
+  self,
+  first: Size,
+  end: Size,
+  tag: Tag,
+  depth: u32,
+) -> (Int, Int)? {
+  slot = @find(first, end, tag, depth)
+  if slot == end { return none }
+  field = @field(slot)
+  (field.value_start, field.value_end)
+}
+
+// Finds the next few entries, from the one that starts at `first`. Returns a slot, a bit for each
+// entry at the distance from there to its last field, and the group's end if that's in sight.
+internal simd fn Table.entries_ahead(self, first: Size, end: Size, depth: u32) -> (Int, u64, Size) {
+  require first < end
+
+  if first + lookahead < @keys.size and depth <= max_packed_depth {
+    (leader, floor) = (@keys[first], depth_bits(depth))
+    later = @keys[first + 1..first + 1 + lookahead]
+    last = min(masks.first_set_bit(masks.bitmask_x64(k => later[k] < floor)), end - first - 1)
+    last_bit = u64(last < lookahead) << (last & 63)
+    lasts = (masks.bitmask_x64(k => later[k] == leader) & (last_bit -% 1)) | last_bit
+    if leader >= floor and lasts != 0 {
+      return (first, lasts, if last < lookahead { first + last + 1 } else { end })
+    }
+  }
+
+  entry_end = @entry_end(first, end, depth)
+  (entry_end - 1, u64(entry_end > first), end)
+}
+
+// Every entry begins with the same tag, and the group ends at a field that's less deep.
+fn Table.entry_end(self, first: Size, end: Size, depth: u32) -> Size {
+  leader = @field(first)
+  if leader.depth < depth { return first }
+  for slot in first + 1..end {
+    field = @field(slot)
+    if field.depth < depth or (field.depth == depth and field.tag == leader.tag) { return slot }
+  }
+
+  end
 }

@@ -3,7 +3,8 @@
 import masks
 import ./format { Tag }
 import ./prices { Places, PriceError }
-import ./table { Table, depth_unit, first_wide_slot, short_tag_limit, value_offset }
+import ./table { Table }
+import ./near { Lookahead, Near, Slots }
 
 // `depth` is how many groups the field is in. A group's count isn't in that group.
 pub data Field { tag: Tag, value: [u8], depth: Size }
@@ -20,45 +21,8 @@ pub inline fn Field.price<D: Decimal>(self) -> D fails PriceError { D.units(@sca
 type Span { bytes: [u8], table: read Table, first: Size, end: Size }
 
 inline fn Span.field(self, slot: Size) -> Field {
-  if slot >= @table.keys.size { return @wide_field(slot) }
-  key = @table.keys[slot]
-  @packed_field(slot, key % depth_unit, key / depth_unit)
-}
-
-inline fn Span.packed_field(self, slot: Size, tag: Tag, depth: Size) -> Field {
-  Field { tag, value: @bytes[@table.ends[slot - 1] + value_offset(tag)..@table.ends[slot]], depth }
-}
-
-inline fn Span.wide_field(self, slot: Size) -> Field {
-  field = @table.wide[slot - first_wide_slot]
+  field = @table.field(slot)
   Field { tag: field.tag, value: @bytes[field.value_start..field.value_end], depth: field.depth }
-}
-
-inline fn Span.find(self, tag: Tag, depth: Size) -> Size? {
-  var at = @first
-  while at + 8 <= @table.keys.size {
-    if tag >= short_tag_limit { return none }
-    key = u16.wrap(tag + depth * depth_unit)
-    var hits: u8 = 0
-    for k in 0..8 {
-      hits |= if @table.keys[at + k] == key { u8(1) << k } else { 0 }
-    }
-
-    if hits != 0 {
-      slot = at + hits.trailing_zeros()
-      return if slot < @end { slot } else { none }
-    }
-
-    at += 8
-    if at >= @end { return none }
-  }
-
-  for slot in @first..@end {
-    field = @table.wide[slot - first_wide_slot]
-    if field.tag == tag and field.depth == depth { return slot }
-  }
-
-  none
 }
 
 pub type Message {
@@ -77,7 +41,12 @@ internal inline fn Message.new(
   first: Size,
   end: Size,
 ) -> Message {
-  Message { offset, bytes, top_level: Entry { span: Span { bytes, table, first, end }, depth: 0 } }
+  span = Span { bytes, table, first, end }
+  Message {
+    offset,
+    bytes,
+    top_level: Entry { span, depth: 0, near: Slots(table, first).near(0, end - first, 0) },
+  }
 }
 
 // Returns all of the body's fields in order, including those in groups.
@@ -90,60 +59,62 @@ pub inline fn Message.get(self, tag: Tag) -> Field? { @top_level.get(tag) }
 pub inline fn Message.entries(self, count_tag: Tag) -> Entries { @top_level.entries(count_tag) }
 
 // One entry of a group. Its methods are like a Message's.
-pub type Entry { span: Span, depth: Size }
+pub type Entry { span: Span, depth: u32, near: Near }
 
 pub inline fn Entry.fields(self) -> Fields { Fields { rest: @span } }
 
 pub inline fn Entry.get(self, tag: Tag) -> Field? {
-  slot = try @span.find(tag, @depth)
-  if slot < @span.table.keys.size {
-    @span.packed_field(slot, tag, @depth)
-  } else {
-    @span.wide_field(slot)
-  }
+  (start, end) =
+    try (@near.find_value(tag) else @span.table.find_value(@span.first, @span.end, tag, @depth))
+  Field { tag, value: @span.bytes[start..end], depth: @depth }
 }
 
 pub inline fn Entry.entries(self, count_tag: Tag) -> Entries {
-  first = if @span.find(count_tag, @depth) is some(token) { token + 1 } else { @span.end }
-  Entries { rest: Span { ..@span, first }, depth: @depth + 1 }
+  count = if @near.find(count_tag) is some(lane) {
+    @span.first + lane
+  } else {
+    @span.table.find(@span.first, @span.end, count_tag, @depth)
+  }
+
+  Entries {
+    rest: Span { ..@span, first: count + 1 },
+    depth: @depth + 1,
+    slots: Slots.absent(),
+    base: 0,
+    lasts: 0,
+    used: 0,
+  }
 }
 
-// `rest` starts at the next entry, and may go on past the group.
-pub type Entries { rest: Span, depth: Size }
+pub type Entries {
+  // It starts at the next entry, and may go on past the group.
+  rest: Span,
+  depth: u32,
+
+  // The entries that have been found ahead. Bit k of `lasts` says that one ends with the slot
+  // `base + k`, and those before the next have used the first `used` of `slots`.
+  slots: Slots,
+  base: Int,
+  lasts: u64,
+  used: Lookahead,
+}
 
 pub Entries is Iterator {
   inline fn next(edit self) -> Entry? {
     claim result is none or old @rest.first < @rest.first <= @rest.end
 
     first = @rest.first
-    if first >= @rest.end { return none }
-    keys = @rest.table.keys[..]
-    var size: Size = 1
-    if first < keys.size {
-      floor = @depth * depth_unit
-      key = keys[first]
-      if key < floor { return none }
-      loop {
-        row = keys[first + size..first + size + 16]
-        stops = masks.bitmask_x16(k => (row[k] == key) | (row[k] < u16.wrap(floor)))
-        size += stops.trailing_zeros()
-        if stops != 0 or first + size >= @rest.end { break }
-      }
-
-      size = min(size, @rest.end - first)
-    } else {
-      fields = @rest.table.wide[first - first_wide_slot..@rest.end - first_wide_slot]
-      if fields[0].depth < @depth { return none }
-
-      // Every entry begins with the same tag.
-      while size < fields.size and fields[size].depth >= @depth {
-        if fields[size].tag == fields[0].tag and fields[size].depth == @depth { break }
-        size += 1
-      }
+    if @lasts == 0 {
+      if first >= @rest.end { return none }
+      (@base, @lasts, @rest.end) = @rest.table.entries_ahead(first, @rest.end, @depth)
+      if @lasts == 0 { return none }
+      (@slots, @used) = (Slots(@rest.table, first), 0)
     }
 
-    @rest.first += size
-    Entry { span: Span { ..@rest, first, end: first + size }, depth: @depth }
+    used = masks.first_set_bit(@lasts) + 1
+    near = @slots.near(@used, used - @used, @depth)
+    (@used, @lasts, @rest.first) = (used, masks.clear_first_set_bit(@lasts), @base + used)
+    Entry { span: Span { ..@rest, first, end: @rest.first }, depth: @depth, near }
   }
 }
 
