@@ -53,9 +53,11 @@ pub inline fn checksum(bytes: [u8], size: Size) -> u8 {
       sums[k] +%= bytes[at + k]
     }
 
+    bytes.prefetch(at + 8192)
     at += block_size
   }
 
+  bytes.prefetch(at + 8192)
   last = block_at(bytes, at)
   left = u8(size - at)
   for k in 0..block_size {

@@ -22,10 +22,13 @@ pub inline fn leading_number(bytes: [u8]) -> Number {
   Number { value: if size == 0 { 0 } else { value_of(word, size) }, size }
 }
 
-// Returns the count that's in `bytes[start..end]`, or none if anything else is there.
-pub inline fn count_in(bytes: [u8], start: Size, end: Size) -> Count? {
-  number = leading_number(bytes[start..])
-  if number.size > 0 and start + number.size == end { number.value } else { none }
+// Returns the count that's in `bytes[start..end]`, or none if anything else is there. It loads the
+// word that ends there, which a message's header leaves room for.
+pub inline fn count_in(bytes: [u8], start: Int, end: Int) -> Count? {
+  size = end - start
+  if size < 1 or size > 8 { return none }
+  values = (bytes.load_le64(end - 8) ^ (ones * '0')) & (u64.max_value() <<% ((size * -8) & 63))
+  if non_digits(values) == 0 { joined(values) } else { none }
 }
 
 // Returns how many digits a word begins with.

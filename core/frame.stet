@@ -62,12 +62,14 @@ pub inline fn read_frame(dictionary: Dictionary, bytes: [u8]) -> Frame {
 inline fn has_checksum_tag(trailer: [u8], separator: u8) -> Bool {
   require trailer.size == 8
 
-  trailer[0] == separator and trailer[1..].starts_with("10=")
+  trailer[0] == separator and trailer[1] == '1' and trailer[2] == '0' and trailer[3] == '='
 }
 
 inline fn stated_checksum(trailer: [u8], separator: u8) -> Int? {
   require trailer.size == 8
 
-  number = digits.leading_number(trailer[4..])
-  if number.size == 3 and trailer[7] == separator { number.value } else { none }
+  (hundreds, tens, ones) = (trailer[4], trailer[5], trailer[6])
+  if not (hundreds.is_digit() and tens.is_digit() and ones.is_digit()) { return none }
+  if trailer[7] != separator { return none }
+  Int(hundreds) * 100 + Int(tens) * 10 + Int(ones) - 111 * Int('0')
 }

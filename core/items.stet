@@ -30,6 +30,12 @@ pub Items is Iterator {
 
     while @slot >= @table.size { self = Items(try @later.first(), @bytes, @base, @later[1..]) }
 
+    for line in 0..10 { @bytes.prefetch(@at + 3072 + 64 * line) }
+    for line in 0..2 {
+      @table.keys.prefetch(@slot + 384 + 32 * line)
+      @table.ends.prefetch(@slot + 384 + 32 * line)
+    }
+
     heading = @table.keys[@slot]
     @slot += 1
     var first = @slot, end = @slot + heading, size = 0

@@ -44,9 +44,10 @@ internal inline fn pack_message(
       for k in 0..reach { keys[k] = tags[k] | u16.wrap(depth * depth_unit) }
       for k in 0..reach { ends[k] = cuts[k] -% origin }
       members = dictionary.members[level.scope - 1]
-      run = masks.first_set_bit(members.others(tags) | 1 << 62)
+      others = members.others(tags)
+      run = masks.first_set_bit(others | 1 << 62)
       firsts = members.firsts(tags) & ((u64(1) << run) - 1)
-      if (level.found == 0) & (run > 0) & (firsts & 1 == 0) { return false }
+      if (u64(level.found) | ((firsts | others) & 1)) == 0 { return false }
       level.found += u32(firsts.count_ones())
     }
 

@@ -10,8 +10,7 @@ import ./blocks { block_size }
 pub const usual_size = 8192
 
 // A stripe is as many blocks as a vector has lanes for their masks.
-const stripe_blocks = 8
-const stripe_size = stripe_blocks * block_size
+const stripe = 8
 
 // A block's tokens are taken this many at a time, and it seldom has more.
 const row_size = 16
@@ -39,12 +38,14 @@ pub type Window {
   separators: List<u64>,
   ranks: List<u32>,
 
-  // Scratch space for the heads. It has all of their first bytes, then their second, and so on.
+  // Scratch space. `places` has a row for each block, of where its first separators are. `heads`
+  // has all of the tokens' first bytes, then their second, and so on.
+  places: List<u8>,
   heads: List<u8>,
 }
 
 internal fn Window.new() -> Window {
-  Window { start: 0, end: 0, tags: [], cuts: [], separators: [], ranks: [], heads: [] }
+  Window { start: 0, end: 0, tags: [], cuts: [], separators: [], ranks: [], places: [], heads: [] }
 }
 
 internal fn Window.clear(edit self) { (@start, @end) = (0, 0) }
@@ -56,109 +57,50 @@ internal inline fn Window.token_after(self, at: Size) -> Size {
   @ranks[block] + (@separators[block] & ((u64(1) << (offset & 63)) - 1)).count_ones()
 }
 
-// Moves the window to `start`. It reaches at least to `min_end`.
-internal simd fn Window.move(edit self, bytes: [u8], separator: u8, start: Size, min_end: Size) {
-  require start <= min_end <= bytes.size
+// Moves the window so that it covers `start..end`.
+internal simd fn Window.move(edit self, bytes: [u8], separator: u8, start: Size, end: Size) {
+  require start <= end <= bytes.size
 
-  stripes = (min_end - start).ceil_div(stripe_size)
-  (@start, @end) = (start, start + stripes * stripe_size)
-  @separators.grow_to(stripes * stripe_blocks, 0)
-  @ranks.grow_to(stripes * stripe_blocks, 0)
-  @heads.grow_to(head_size * plane_size, 0)
+  @start = start - start % block_size
+  block_count = (end - @start).ceil_div(block_size)
+  @end = @start + block_count * block_size
+  text = bytes[@start..]
 
-  var count: Size = 0, waiting: Size = 0
-  var padded = [u8(0); stripe_size + head_size]
-  for stripe in 0..stripes {
-    at = start + stripe * stripe_size
-    if count + waiting + plane_size > @cuts.size {
-      @cuts.grow_to(count + waiting + plane_size, 0)
-      @tags.grow_to(count + waiting + plane_size, 0)
-    }
-
-    is_short = at + padded.size > bytes.size
-    if is_short {
-      padded.fill('0')
-      padded[..bytes.size - at].copy_from(bytes[at..])
-    }
-
-    text = if is_short { padded[..] } else { bytes[at..at + padded.size] }
-    for line in 0..stripe_blocks { bytes.prefetch(at + 4096 + line * block_size) }
-    waiting = cut_stripe(
-      text,
-      separator,
-      u16.wrap(at),
-      u32(count),
-      waiting,
-      edit @separators.chunk(stripe, stripe_blocks),
-      edit @ranks.chunk(stripe, stripe_blocks),
-      edit @cuts[count..count + plane_size],
-      edit @heads[..head_size * plane_size],
-    )
-
-    if waiting > max_waiting or stripe == stripes - 1 {
-      read_tags(@heads[..head_size * plane_size], waiting, edit @tags[count..count + plane_size])
-      count += waiting
-      waiting = 0
-    }
+  whole_stripes = block_count.round_up(stripe)
+  @separators.grow_to(whole_stripes, 0)
+  @ranks.grow_to(whole_stripes, 0)
+  @places.grow_to(whole_stripes * row_size, 0)
+  count =
+    find_separators(text, separator, edit @separators[..block_count], edit @ranks[..block_count])
+  for at in 0..block_count by stripe {
+    find_places(@separators[at..at + stripe], edit @places[at * row_size..][..stripe * row_size])
   }
+
+  room = count.round_up(reach) + reach
+  @tags.grow_to(room, 0)
+  @cuts.grow_to(room, 0)
+  @heads.grow_to(head_size * room, 0)
+  pick_heads(
+    text,
+    u16.wrap(@start),
+    @separators[..block_count],
+    @places[..block_count * row_size],
+    edit @cuts[..room],
+    edit @heads[..head_size * room],
+  )
+  read_tags(@heads[..head_size * room], edit @tags[..room])
 }
 
-const max_waiting = 1024
-const plane_size = max_waiting + stripe_size + 2 * reach
+// Returns how many there are in all.
+inline fn find_separators(text: [u8], separator: u8, edit found: [u64], edit ranks: [u32]) -> Size {
+  require found.size == ranks.size
 
-inline fn cut_stripe(
-  text: [u8],
-  separator: u8,
-  origin: u16,
-  done: u32,
-  waiting: Size,
-  edit separators: [u64],
-  edit ranks: [u32],
-  edit cuts: [u16],
-  edit heads: [u8],
-) -> Size {
-  require text.size == stripe_size + head_size, waiting <= max_waiting
-  require separators.size == stripe_blocks, ranks.size == stripe_blocks
-  require cuts.size == plane_size, heads.size == head_size * plane_size
-
-  for block in 0..stripe_blocks {
-    separators[block] = masks.bitmask_x64(k => text[block * block_size + k] == separator)
-  }
-
-  var places = [u8(0); stripe_blocks * row_size]
-  find_places(separators, edit places)
-
-  var count = waiting
-  for block in 0..stripe_blocks {
-    invariant 0 <= count <= max_waiting + block * block_size
-
-    at = block * block_size
-    total = separators[block].count_ones()
-    ranks[block] = done +% u32(count)
-    var row = [u8(0); row_size]
-    for k in 0..row_size { row[k] = places[block * row_size + k] }
-    for k in 0..row_size { cuts[count + k] = (origin +% u16(at)) +% u16(row[k]) }
-    for plane in 0..head_size {
-      var shifted = [u8(0); block_size], picked = [u8(0); row_size]
-      for k in 0..block_size { shifted[k] = text[at + plane + 1 + k] }
-      for k in 0..row_size { picked[k] = shifted[row[k] & 63] }
-      for k in 0..row_size { heads[plane * plane_size + count + k] = picked[k] }
-    }
-
-    if total > row_size {
-      var rest = separators[block]
-      for k in 0..total {
-        cut = at + (masks.first_set_bit(rest) & 63)
-        cuts[count + k] = origin +% u16(cut)
-        for plane in 0..head_size {
-          heads[plane * plane_size + count + k] = text[cut + plane + 1]
-        }
-
-        rest = masks.clear_first_set_bit(rest)
-      }
-    }
-
-    count += total
+  var count: u32 = 0
+  for i in 0..found.size {
+    block = blocks.block_at(text, i * block_size)
+    found[i] = masks.bitmask_x64(k => block[k] == separator)
+    ranks[i] = count
+    count += u32(found[i].count_ones())
   }
 
   count
@@ -166,30 +108,75 @@ inline fn cut_stripe(
 
 // Lists the positions of each mask's first 16 set bits. The masks are worked on side by side.
 inline fn find_places(separators: [u64], edit places: [u8]) {
-  require separators.size == stripe_blocks, places.size == stripe_blocks * row_size
+  require separators.size == stripe, places.size == stripe * row_size
 
-  var rest = [u64(0); stripe_blocks], halves = [[u64(0); stripe_blocks]; 2]
-  for k in 0..stripe_blocks { rest[k] = separators[k] }
+  var rest = [u64(0); stripe], halves = [[u64(0); stripe]; 2]
+  for k in 0..stripe { rest[k] = separators[k] }
   for step in 0..row_size {
-    for k in 0..stripe_blocks {
+    for k in 0..stripe {
       less = rest[k] -% 1
       halves[step / 8][k] |= u64((less & ~rest[k]).count_ones()) <<% (8 * (step % 8))
       rest[k] &= less
     }
   }
 
-  var words = [u64(0); 2 * stripe_blocks]
-  for k in 0..2 * stripe_blocks { words[k] = halves[k % 2][k / 2] }
-  for k in 0..2 * stripe_blocks { places.store_le64(8 * k, words[k]) }
+  var words = [u64(0); 2 * stripe]
+  for k in 0..2 * stripe { words[k] = halves[k % 2][k / 2] }
+  for k in 0..2 * stripe { places.store_le64(8 * k, words[k]) }
 }
 
-inline fn read_tags(heads: [u8], count: Size, edit tags: [u16]) {
-  require heads.size == head_size * plane_size, tags.size == plane_size
-  require count <= max_waiting + stripe_size
+// Stores each token's cut and head. `origin` is the cut of a separator at the start of `text`.
+simd fn pick_heads(
+  text: [u8],
+  origin: u16,
+  separators: [u64],
+  places: [u8],
+  edit cuts: [u16],
+  edit heads: [u8],
+) {
+  require places.size == separators.size * row_size, heads.size == head_size * cuts.size
 
-  for row in 0..count by 64 {
-    var high = [u8(0); 64], low = [u8(0); 64]
-    for k in 0..64 {
+  var count: Size = 0, origins = [origin; row_size]
+  for block, found in separators {
+    at = block * block_size
+    total = found.count_ones()
+    if total <= row_size
+        and at + block_size + head_size <= text.size
+        and count + row_size <= cuts.size {
+      var row = [u8(0); row_size]
+      for k in 0..row_size { row[k] = places[block * row_size + k] }
+      for k in 0..row_size { cuts[count + k] = origins[k] +% u16(row[k]) }
+      for plane in 0..head_size {
+        var shifted = [u8(0); block_size], picked = [u8(0); row_size]
+        for k in 0..block_size { shifted[k] = text[at + plane + 1 + k] }
+        for k in 0..row_size { picked[k] = shifted[row[k] & 63] }
+        for k in 0..row_size { heads[plane * cuts.size + count + k] = picked[k] }
+      }
+    } else {
+      var rest = found
+      for token in count..count + total {
+        cut = at + masks.first_set_bit(rest)
+        rest = masks.clear_first_set_bit(rest)
+        cuts[token] = origin +% u16.wrap(cut)
+        for plane in 0..head_size {
+          heads[plane * cuts.size + token] = text.get(cut + 1 + plane) else 0
+        }
+      }
+    }
+
+    count += total
+    for k in 0..row_size { origins[k] +%= block_size }
+  }
+}
+
+// It leaves the last `reach` of `tags` alone, since they're only room.
+inline fn read_tags(heads: [u8], edit tags: [u16]) {
+  require heads.size == head_size * tags.size
+
+  plane_size = tags.size
+  for row in 0..tags.size - reach by reach {
+    var high = [u8(0); reach], low = [u8(0); reach]
+    for k in 0..reach {
       at = row + k
       (high[k], low[k]) = tag_in(
         heads[at] -% '0',
@@ -200,7 +187,7 @@ inline fn read_tags(heads: [u8], count: Size, edit tags: [u16]) {
       )
     }
 
-    for k in 0..64 { tags[row + k] = u16(high[k]) * 100 + u16(low[k]) }
+    for k in 0..reach { tags[row + k] = u16(high[k]) * 100 + u16(low[k]) }
   }
 }
 
@@ -224,5 +211,8 @@ inline fn tag_in(a: u8, b: u8, c: u8, d: u8, e: u8) -> (u8, u8) {
   (high, low)
 }
 
+// Vectors can't multiply bytes, but they can look them up.
+const tens: [u8; 16] = [0, 10, 20, 30, 40, 50, 60, 70, 80, 90, 0, 0, 0, 0, 0, 0]
+
 // The lanes that don't hold digits may wrap, and aren't used.
-inline fn pair(tens: u8, ones: u8) -> u8 { tens *% 10 +% ones }
+inline fn pair(first: u8, second: u8) -> u8 { tens[first & 15] +% second }

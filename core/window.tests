@@ -4,7 +4,8 @@ import random
 fn check(bytes: [u8], start: Size) {
   var window = Window(), token = 0
   window.move(bytes, '|', start, bytes.size)
-  for at in start..bytes.size {
+  expect window.start <= start
+  for at in window.start..bytes.size {
     if bytes[at] != '|' { continue }
     (text, value) = bytes[at + 1..].first_items(5).cut('=')
     number = text.parse_digits(10) else no_tag
