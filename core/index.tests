@@ -9,8 +9,12 @@ test "parts of any size give the plain parser's items" (seed: u64) {
   dictionary = Dictionary(feed.groups, feed.raws, feed.version, feed.separator, feed.max_body)
   stream = generate.any_stream(edit rng, feed)
   expected = plain.parse(feed, stream)
-  for size in [1, 30, 100, 500] {
-    index = Index { bytes: stream, tables: scan_in_parts(dictionary, stream, size) }
+  for (size, step) in [(1, 1000), (30, 7), (100, 1000), (500, 100)] {
+    index = Index {
+      bytes: stream,
+      tables: [Table {}] + scan_in_parts(dictionary, stream, size, step),
+    }
+
     expect index.items().map(generate.copied) == expected
   }
 }
@@ -19,6 +23,6 @@ test "a part is kept if it starts at a message, and dropped if it starts in a ra
   dictionary = Dictionary(raws: [Raw { count: 95, value: 96 }], separator: '|')
   inner = "8=TW1|9=5|35=A|10=086|"
   outer = "8=TW1|9=32|95=22|96={inner}|10=000|"
-  tables = scan_in_parts(dictionary, inner + outer + inner, 1)
+  tables = scan_in_parts(dictionary, inner + outer + inner, 1, 1000)
   expect tables.map(table => table.offset) == [0, inner.size, inner.size + outer.size]
 }

@@ -63,16 +63,21 @@ fn Table.grow(edit self, size: Size) {
   @ends.grow_to(with_spare, 0)
 }
 
-internal fn Table.reserve(edit self, slots: Size) {
-  @keys.reserve_exact(slots)
-  @ends.reserve_exact(slots)
-}
+// Returns the items in a table that has no more room than it needs. This one has to start over.
+internal fn Table.take_fitted(edit self) -> Table {
+  slots = min(@size + spare_slots, @keys.size)
+  var fitted = Table {
+    offset: @offset,
+    size: @size,
+    keys: copy @keys[..slots],
+    ends: copy @ends[..slots],
+    others: @others.take(),
+    wide: @wide.take(),
+  }
 
-internal fn Table.shrink(edit self) {
-  @keys.truncate(@size + spare_slots)
-  @ends.truncate(@size + spare_slots)
-  @keys.shrink_to_fit()
-  @ends.shrink_to_fit()
+  fitted.others.shrink_to_fit()
+  fitted.wide.shrink_to_fit()
+  fitted
 }
 
 internal fn Table.add(edit self, other: Other) {
