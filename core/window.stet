@@ -5,18 +5,16 @@
 
 import masks
 import ./blocks { block_size }
+import ./places { eight_places, find_places, row_size, stripe }
 
 // A window is kept small, so that the parser finds it in the nearest cache.
 pub const usual_size = 8192
 
-// A stripe is as many blocks as a vector has lanes for their masks.
-const stripe = 8
-
-// A block's tokens are taken this many at a time, and it seldom has more.
-const row_size = 16
-
 // A token's head is enough of its bytes for a short tag and an equals sign.
 const head_size = 5
+
+// A block, and the bytes after it that its last head may need.
+const span_size = block_size + head_size
 
 // How many tokens can be loaded from any that's in use.
 pub const reach = 64
@@ -95,38 +93,22 @@ internal simd fn Window.move(edit self, bytes: [u8], separator: u8, start: Size,
 inline fn find_separators(text: [u8], separator: u8, edit found: [u64], edit ranks: [u32]) -> Size {
   require found.size == ranks.size
 
+  whole = min(found.size, text.size / block_size)
   var count: u32 = 0
-  for i in 0..found.size {
-    block = blocks.block_at(text, i * block_size)
-    found[i] = masks.bitmask_x64(k => block[k] == separator)
+  for i in 0..whole {
+    found[i] = masks.bitmask_x64(k => text[i * block_size + k] == separator)
     ranks[i] = count
     count += u32(found[i].count_ones())
   }
 
-  count
-}
-
-// Lists the positions of each mask's first 16 set bits. The masks are worked on side by side.
-inline fn find_places(separators: [u64], edit places: [u8]) {
-  require separators.size == stripe, places.size == stripe * row_size
-
-  var rest = [u64(0); stripe], halves = [[u64(0); stripe]; 2]
-  for k in 0..stripe { rest[k] = separators[k] }
-  for step in 0..row_size {
-    for k in 0..stripe {
-      less = rest[k] -% 1
-      halves[step / 8][k] |= u64((less & ~rest[k]).count_ones()) <<% (8 * (step % 8))
-      rest[k] &= less
-    }
-  }
-
-  var words = [u64(0); 2 * stripe]
-  for k in 0..2 * stripe { words[k] = halves[k % 2][k / 2] }
-  for k in 0..2 * stripe { places.store_le64(8 * k, words[k]) }
+  if whole == found.size { return count }
+  last = blocks.block_at(text, whole * block_size)
+  (found[whole], ranks[whole]) = (masks.bitmask_x64(k => last[k] == separator), count)
+  count + found[whole].count_ones()
 }
 
 // Stores each token's cut and head. `origin` is the cut of a separator at the start of `text`.
-simd fn pick_heads(
+inline fn pick_heads(
   text: [u8],
   origin: u16,
   separators: [u64],
@@ -139,33 +121,64 @@ simd fn pick_heads(
   var count: Size = 0, origins = [origin; row_size]
   for block, found in separators {
     at = block * block_size
-    total = found.count_ones()
-    if total <= row_size
-        and at + block_size + head_size <= text.size
-        and count + row_size <= cuts.size {
-      var row = [u8(0); row_size]
-      for k in 0..row_size { row[k] = places[block * row_size + k] }
-      for k in 0..row_size { cuts[count + k] = origins[k] +% u16(row[k]) }
-      for plane in 0..head_size {
-        var shifted = [u8(0); block_size], picked = [u8(0); row_size]
-        for k in 0..block_size { shifted[k] = text[at + plane + 1 + k] }
-        for k in 0..row_size { picked[k] = shifted[row[k] & 63] }
-        for k in 0..row_size { heads[plane * cuts.size + count + k] = picked[k] }
-      }
+    if found.count_ones() <= row_size and at + span_size <= text.size {
+      row = places[block * row_size..][..row_size]
+      pick_row(text[at..at + span_size], origins, row, count, edit cuts, edit heads)
     } else {
-      var rest = found
-      for token in count..count + total {
-        cut = at + masks.first_set_bit(rest)
-        rest = masks.clear_first_set_bit(rest)
-        cuts[token] = origin +% u16.wrap(cut)
-        for plane in 0..head_size {
-          heads[plane * cuts.size + token] = text.get(cut + 1 + plane) else 0
-        }
-      }
+      pick_any_block(text[at..], origins, found, count, edit cuts, edit heads)
     }
 
-    count += total
+    count += found.count_ones()
     for k in 0..row_size { origins[k] +%= block_size }
+  }
+}
+
+// Handles a block that has more than a row of tokens, or is at the end of the stream.
+inline fn pick_any_block(
+  text: [u8],
+  origins: [u16; row_size],
+  separators: u64,
+  first: Size,
+  edit cuts: [u16],
+  edit heads: [u8],
+) {
+  require heads.size == head_size * cuts.size
+
+  var padded = [u8(0); span_size], row = [u8(0); row_size], rest = separators, token = first
+  if text.size < span_size { padded[..text.size].copy_from(text) }
+  span = if text.size < span_size { padded[..] } else { text[..span_size] }
+  while rest != 0 {
+    for half in 0..2 {
+      (places, later) = eight_places(rest)
+      row.store_le64(8 * half, places)
+      rest = later
+    }
+
+    pick_row(span, origins, row, token, edit cuts, edit heads)
+    token += row_size
+  }
+}
+
+// Stores a row of tokens from `first` on. Any that aren't real are overwritten by the next row.
+inline fn pick_row(
+  span: [u8],
+  origins: [u16; row_size],
+  places: [u8],
+  first: Size,
+  edit cuts: [u16],
+  edit heads: [u8],
+) {
+  require span.size == span_size, places.size == row_size
+  require first + row_size <= cuts.size, heads.size == head_size * cuts.size
+
+  var row = [u8(0); row_size]
+  for k in 0..row_size { row[k] = places[k] }
+  for k in 0..row_size { cuts[first + k] = origins[k] +% u16(row[k]) }
+  for plane in 0..head_size {
+    var shifted = [u8(0); block_size], picked = [u8(0); row_size]
+    for k in 0..block_size { shifted[k] = span[plane + 1 + k] }
+    for k in 0..row_size { picked[k] = shifted[row[k] & 63] }
+    for k in 0..row_size { heads[plane * cuts.size + first + k] = picked[k] }
   }
 }
 
