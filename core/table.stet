@@ -1,19 +1,23 @@
 // The items in a stretch of a stream, and where their fields are.
 //
-// A usual message is packed, in four bytes a field. That takes a message of under 64 KB, whose tags
-// are short and whose groups are at most three deep. Any other has wide fields.
+// A usual message is packed, in four bytes a field. That takes a message of under 64 KB, whose
+// groups are at most three deep, and whose tags are short or long. Only a plain field that doesn't
+// begin an entry may have a long one. Any other message has wide fields.
 
 import masks
 import ./format { Tag }
 import ./reasons { Rejection }
+import ./digits
 
-// A short tag is below this, and is written without leading zeros.
+// A short tag is below this, and is written without leading zeros. A long tag is at least this.
 pub const short_tag_limit = 10_000
 pub const max_packed_depth = 3
 pub const max_packed_size = 0xffff
 
-// A key is a short tag plus its depth times this.
-pub const depth_unit = 1 << 14
+// A key has its field's depth above this many bits, which hold a short tag or else `long_tag`. A
+// long tag is read again from the message when it's needed.
+const tag_bits = 14
+pub const long_tag: u16 = (1 << tag_bits) - 1
 
 // A field's slot is its index in `keys`, or this plus its index in `wide`. No list is that long, so
 // the test that an index is in range also tells the two apart.
@@ -92,44 +96,83 @@ pub inline fn value_offset(tag: Tag) -> Size {
   3 + Int(tag >= 10) + Int(tag >= 100) + Int(tag >= 1000)
 }
 
-pub inline fn depth_bits(depth: u32) -> u16 { u16.wrap(depth) <<% 14 }
+// The same, for a tag that isn't known until the program runs.
+pub const value_offsets = all_value_offsets()
 
-internal inline fn Table.field(self, slot: Size) -> WideField {
+fn all_value_offsets() -> [u8; 1 << tag_bits] {
+  var offsets = [u8(0); 1 << tag_bits]
+  for tag in 0..offsets.size { offsets[tag] = u8(value_offset(tag)) }
+  offsets
+}
+
+pub inline fn depth_bits(depth: u32) -> u16 { u16.wrap(depth) <<% tag_bits }
+
+// Here and below, `bytes` is the message that the slots are in.
+internal inline fn Table.field(self, bytes: [u8], slot: Size) -> WideField {
   if slot >= @keys.size { return @wide[slot - first_wide_slot] }
-  key = @keys[slot]
-  tag = key % depth_unit
-  value_start = u32(@ends[slot - 1]) + u32(value_offset(tag))
-  WideField { tag, depth: key / depth_unit, value_start, value_end: @ends[slot] }
+  (key, cut) = (@keys[slot], u32(@ends[slot - 1]))
+  var tag: u32 = key & long_tag, offset: u32 = value_offsets[tag]
+  if tag == long_tag { (tag, offset) = read_long_tag(bytes[cut + 1..]) }
+  WideField { tag, depth: key >> tag_bits, value_start: cut + offset, value_end: @ends[slot] }
+}
+
+// Returns the tag that a field begins with, and its value's offset.
+simd fn read_long_tag(field: [u8]) -> (u32, u8) {
+  tag = digits.leading_number(field)
+  (u32(tag.value), u8(tag.size + 2))
 }
 
 // Returns the first of the slots `first..end` that has this tag and depth, or `end`.
-internal simd fn Table.find(self, first: Size, end: Size, tag: Tag, depth: u32) -> Size {
+//
+// This and the two after it are `simd` partly so that they aren't inlined in a caller's loop.
+internal simd fn Table.find(
+  self,
+  bytes: [u8],
+  first: Size,
+  end: Size,
+  tag: Tag,
+  depth: u32,
+) -> Size {
   if first >= first_wide_slot {
-    fields = @wide[first - first_wide_slot..end - first_wide_slot]
+    fields = @wide_fields(first, end)
     return first + (fields.find_where(it => it.tag == tag and it.depth == depth) else fields.size)
   }
 
-  if tag >= short_tag_limit { return end }
-  key = u16(tag) | depth_bits(depth)
-  for at in first..end by 16 {
+  is_short = tag < short_tag_limit
+  key = (if is_short { u16(tag) } else { long_tag }) | depth_bits(depth)
+  var at = first
+  while at < end {
     row = @keys[at..at + 16]
     hits = masks.bitmask_x16(k => row[k] == key)
-    if hits != 0 { return min(at + hits.trailing_zeros(), end) }
+    at += hits.trailing_zeros()
+    if hits == 0 { continue }
+    if at < end and (is_short or @field(bytes, at).tag == tag) { return at }
+    at += 1
   }
 
   end
 }
 
+// Returns where that field's value starts and ends.
 internal simd fn Table.find_value(
   self,
+  bytes: [u8],
   first: Size,
   end: Size,
   tag: Tag,
   depth: u32,
 ) -> (Int, Int)? {
-  slot = @find(first, end, tag, depth)
+  if first >= first_wide_slot {
+    for field in @wide_fields(first, end) {
+      if field.tag == tag and field.depth == depth { return (field.value_start, field.value_end) }
+    }
+
+    return none
+  }
+
+  slot = @find(bytes, first, end, tag, depth)
   if slot == end { return none }
-  field = @field(slot)
+  field = @field(bytes, slot)
   (field.value_start, field.value_end)
 }
 
@@ -154,13 +197,24 @@ internal simd fn Table.entries_ahead(self, first: Size, end: Size, depth: u32) -
 }
 
 // Every entry begins with the same tag, and the group ends at a field that's less deep.
-fn Table.entry_end(self, first: Size, end: Size, depth: u32) -> Size {
-  leader = @field(first)
-  if leader.depth < depth { return first }
-  for slot in first + 1..end {
-    field = @field(slot)
-    if field.depth < depth or (field.depth == depth and field.tag == leader.tag) { return slot }
+inline fn Table.entry_end(self, first: Size, end: Size, depth: u32) -> Size {
+  if first >= first_wide_slot {
+    fields = @wide_fields(first, end)
+    for i, field in fields {
+      if field.depth < depth or (i > 0 and field.tag == fields[0].tag and field.depth == depth) {
+        return first + i
+      }
+    }
+  } else {
+    keys = @keys[first..end]
+    for i, key in keys {
+      if key >> tag_bits < depth or (i > 0 and key == keys[0]) { return first + i }
+    }
   }
 
   end
+}
+
+inline fn Table.wide_fields(self, first: Size, end: Size) -> [WideField] {
+  @wide[first - first_wide_slot..end - first_wide_slot]
 }

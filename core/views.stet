@@ -21,7 +21,7 @@ pub inline fn Field.price<D: Decimal>(self) -> D fails PriceError { D.units(@sca
 type Span { bytes: [u8], table: read Table, first: Size, end: Size }
 
 inline fn Span.field(self, slot: Size) -> Field {
-  field = @table.field(slot)
+  field = @table.field(@bytes, slot)
   Field { tag: field.tag, value: @bytes[field.value_start..field.value_end], depth: field.depth }
 }
 
@@ -64,8 +64,8 @@ pub type Entry { span: Span, depth: u32, near: Near }
 pub inline fn Entry.fields(self) -> Fields { Fields { rest: @span } }
 
 pub inline fn Entry.get(self, tag: Tag) -> Field? {
-  (start, end) =
-    try (@near.find_value(tag) else @span.table.find_value(@span.first, @span.end, tag, @depth))
+  (start, end) = try (@near.find_value(tag)
+    else @span.table.find_value(@span.bytes, @span.first, @span.end, tag, @depth))
   Field { tag, value: @span.bytes[start..end], depth: @depth }
 }
 
@@ -73,7 +73,7 @@ pub inline fn Entry.entries(self, count_tag: Tag) -> Entries {
   count = if @near.find(count_tag) is some(lane) {
     @span.first + lane
   } else {
-    @span.table.find(@span.first, @span.end, count_tag, @depth)
+    @span.table.find(@span.bytes, @span.first, @span.end, count_tag, @depth)
   }
 
   Entries {

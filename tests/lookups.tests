@@ -33,7 +33,7 @@ fn any_feed(edit rng: Rng) -> Feed {
 fn any_message(edit rng: Rng, feed: Feed) -> List<u8> {
   counts = feed.groups.map(group => group.count)
   outermost = counts.filter(count => not feed.groups.any(group => group.members.has(count)))
-  tags = outermost + outermost + [0, 7, 95, 555, 9000]
+  tags = outermost + outermost + [0, 7, 95, 555, 9000, 16_383, 777_777]
   var fields = List<plain.Field>()
   for _ in 0..rng.below(5) {
     generate.add_field(edit rng, feed, tags[rng.below(tags.size)], 0, edit fields)
@@ -124,7 +124,7 @@ test "fields, reasons and lookups are the plain parser's, under any dictionary" 
 
 fn check_bodies(bodies: [Text]) {
   groups = [
-    Group { count: 1, members: [21, 31, 2] },
+    Group { count: 1, members: [21, 31, 2, 50_001] },
     Group { count: 2, members: [22, 3] },
     Group { count: 3, members: [23, 4] },
     Group { count: 4, members: [24] },
@@ -140,6 +140,7 @@ test "a run of fields may be of any length" {
   check_bodies([
     "{"7=|".repeat(n)}1={n}|{"21=a|".repeat(n)}55=b|",
     "1=2|21=a|{"31=|".repeat(n)}2={n}|{"22=|".repeat(n)}21=b|31=c|",
+    "{"7=|".repeat(n)}70000=a|1=1|21=a|{"31=|".repeat(n)}50001=b|50001=c|",
     "1={n + 1}|{"21=a|".repeat(n)}",
   ])
 }
@@ -148,6 +149,9 @@ test "a message is read alike on each side of the limits of packing" {
   deep = "1=1|21=a|2=1|22=b|3=1|23=c|"
   check_bodies([deep, "{deep}4=0|7=e|", "{deep}4=1|24=d|7=e|"])
   check_bodies(["9999=a|", "10000=a|", "0=a|", "00=a|", "07=a|7=b|", "1=2|21=a|021=b|"])
+
+  check_bodies(["16383=a|010000=b|10000=c|", "1=1|21=a|70000=b|", "1=1|21=a|2=1|22=b|50001=c|"])
+  check_bodies(["50001=a|", "1=0|50001=a|", "1=1|50001=a|21=b|", "1234567=a|", "70000|"])
 
   // With 65,507 bytes in its value, the message has 65,535.
   value = "x".repeat(each(65_507, 65_508, 65_520))
