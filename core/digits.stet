@@ -67,6 +67,7 @@ inline fn digit_values(word: u64, size: Width) -> u64 {
 // Any other byte becomes more than 9. The loads overlap, so that none is outside the text.
 pub inline fn aligned_values(text: [u8]) -> u64 {
   require 1 <= text.size <= 8
+  claim is_aligned(result, text) by { cases text.size }
 
   // A short text and a long one are both loaded, and the one that doesn't apply is all zeros. A
   // branch on the size would often be mispredicted.
@@ -80,6 +81,7 @@ pub inline fn aligned_values(text: [u8]) -> u64 {
 // The same, for a text that's known to be long.
 pub inline fn aligned_halves(text: [u8]) -> u64 {
   require 4 <= text.size <= 8
+  claim is_aligned(result, text) by { cases text.size }
 
   four_values(text, 0) <<% ((text.size * -8) & 63) | four_values(text, text.size - 4) << 32
 }
@@ -92,7 +94,27 @@ inline fn four_values(text: [u8], at: Size) -> u64 {
 
 // Sets the top bit of each byte that's more than 9. It may also set that of the byte after one.
 pub inline fn non_digits(values: u64) -> u64 {
+  claim every k in 0..8 { result != 0 or byte_of(values, k) <= 9 } by bits
+
   ((values +% (ones * 0x76)) | values) & (ones * 0x80)
+}
+
+// What `aligned_values` makes of a point.
+const point_value = 0x1e
+
+// If the only byte that isn't a digit's value is a point, moves those before it up into its place,
+// behind `first`. Returns that word, and how many digits follow the point.
+pub inline fn without_point(values: u64, first: u64) -> (u64, Width)? {
+  require first <= 9, non_digits(values) != 0
+  claim if result is some((singles, decimals)) {
+    is_closed_up(values, first, singles, decimals)
+  } by bits
+
+  others = non_digits(values)
+  bits_after = others.leading_zeros()
+  if others & (others - 1) != 0 or (values <<% bits_after) >> 56 != point_value { return none }
+  through_point = others ^ (others - 1)
+  (((values <<% 8 | first) & through_point) | (values & ~through_point), bits_after >> 3)
 }
 
 // Returns the number whose eight digits are the bytes of `singles`. Each product joins neighbors.
@@ -144,4 +166,71 @@ proof fn same_value(word: u64, bytes: [u8], size: Int) {
   claim value_in(word, size) == value_of_digits(bytes[..size], 10)
 
   if size > 0 { same_value(word, bytes, size - 1) }
+}
+
+pub spec fn is_aligned(values: u64, text: [u8]) -> Bool {
+  text.size <= 8 and every k in 0..8 {
+    byte_of(values, k) == if k + text.size < 8 { 0 } else { text[k + text.size - 8] ^ '0' }
+  }
+}
+
+pub spec fn is_closed_up(values: u64, first: u64, singles: u64, decimals: Int) -> Bool {
+  0 <= decimals < 8 and every k in 0..8 {
+    before = if k == 0 { Int(first) } else { byte_of(values, k - 1) }
+    byte_of(singles, k) <= 9
+      and (k + decimals != 7 or byte_of(values, k) == point_value)
+      and byte_of(singles, k) == if k + decimals > 7 { byte_of(values, k) } else { before }
+  }
+}
+
+// Closing up the values of a text's last eight bytes gives those of the text without its point.
+pub proof fn drops_the_point(text: [u8], values: u64, first: u64, singles: u64, decimals: Int) {
+  require 1 <= text.size <= 9, is_aligned(values, text[max(text.size - 8, 0)..])
+  require first == if text.size == 9 { text[0] ^ '0' } else { 0 }
+  require is_closed_up(values, first, singles, decimals)
+
+  spec point = text.size - 1 - decimals
+
+  claim point >= 0 and text[point] == '.' and is_aligned(singles, text[..point] + text[point + 1..])
+
+  prove byte_of(values, 7 - decimals) == point_value
+  prove point >= 0 and text[point] ^ '0' == point_value
+  digit_value(text[point])
+  prove is_aligned(singles, text[..point] + text[point + 1..]) by { cases text.size }
+}
+
+// A text whose aligned values are all under ten is the number that `joined` makes of them.
+pub proof fn joins_to_its_value(singles: u64, text: [u8]) {
+  require is_aligned(singles, text), every k in 0..8 { byte_of(singles, k) <= 9 }
+  claim every byte in text { byte.is_digit() }
+  claim value_of_digits(text, 10) == four_at(singles, 0) * 10_000 + four_at(singles, 4)
+
+  same_singles(singles, text, 8)
+  prove singles_in(singles, 8) == four_at(singles, 0) * 10_000 + four_at(singles, 4) by {
+    unfold singles_in(singles, 8) 9
+  }
+}
+
+spec fn singles_in(singles: u64, size: Int) -> Int {
+  require 0 <= size <= 8
+
+  if size == 0 {
+    0
+  } else {
+    singles_in(singles, size - 1) * 10 + byte_of(singles, size - 1)
+  }
+}
+
+proof fn same_singles(singles: u64, text: [u8], size: Int) {
+  require 0 <= size <= 8, is_aligned(singles, text), every k in 0..8 { byte_of(singles, k) <= 9 }
+  claim every i in 0..size + text.size - 8 { text[i].is_digit() }
+  claim singles_in(singles, size) == value_of_digits(text[..max(size + text.size - 8, 0)], 10)
+
+  if size > 0 { same_singles(singles, text, size - 1) }
+  if size + text.size > 8 { digit_value(text[size + text.size - 9]) }
+}
+
+proof fn digit_value(byte: u8) {
+  claim if byte ^ '0' <= 9 { byte.is_digit() and byte ^ '0' == Int(byte) - 48 }
+  claim if byte ^ '0' == point_value { byte == '.' }
 }

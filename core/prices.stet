@@ -25,9 +25,6 @@ fn first_powers_of_ten() -> [Int; 19] {
   powers
 }
 
-// What `digits.aligned_values` makes of a point.
-const point_value = 0x1e
-
 // Says that an unsigned decimal is `units` over ten to the power of `places`. Both sides are
 // multiplied out, so that nothing here could round either.
 spec fn is_exactly(text: [u8], places: Int, units: Int) -> Bool {
@@ -50,7 +47,7 @@ spec fn is_signed_exactly(text: [u8], places: Int, units: Int) -> Bool {
 
 // A price is an optional minus sign, and then at least one digit, with at most one point anywhere.
 pub inline fn scaled(text: [u8], places: Places) -> Int fails PriceError {
-  tested claim if succeeds { is_signed_exactly(text, places, result) }
+  claim if succeeds { is_signed_exactly(text, places, result) }
 
   quick = if places == 0 { word_integer(text) } else { word_units(text, places) }
   quick else signed_units(text, places)
@@ -60,13 +57,18 @@ pub inline fn scaled(text: [u8], places: Places) -> Int fails PriceError {
 // the caller's loop, and leave all other numbers, and all refusals, to `signed_units`.
 
 inline fn word_integer(text: [u8]) -> Int? {
+  claim if result is some(units) { is_exactly(text, 0, units) }
+
   if text.size < 1 or text.size > 8 { return none }
   values = digits.aligned_values(text)
   if digits.non_digits(values) != 0 { return none }
+  proof digits.joins_to_its_value(values, text)
   digits.joined(values)
 }
 
 inline fn word_units(text: [u8], places: Places) -> Int? {
+  claim if result is some(units) { is_exactly(text, places, units) }
+
   size = text.size
   if places > 10 { return none }
 
@@ -82,22 +84,21 @@ inline fn word_units(text: [u8], places: Places) -> Int? {
     return none
   }
 
-  others = digits.non_digits(values)
-  if others == 0 {
-    return if size <= 8 { digits.joined(values) * powers_of_ten[places] } else { none }
+  if digits.non_digits(values) == 0 {
+    if size > 8 { return none }
+    proof digits.joins_to_its_value(values, text)
+    return digits.joined(values) * powers_of_ten[places]
   }
 
-  decimals = others.leading_zeros() >> 3
-  if others & (others - 1) != 0 or (values <<% others.leading_zeros()) >> 56 != point_value {
-    return none
-  }
+  if ninth > 9 { return none }
+  (singles, decimals) = try digits.without_point(values, ninth)
+  if decimals > places { return none }
 
-  if decimals > places or ninth > 9 { return none }
-
-  // The digits before the point move up into its place.
-  through_point = others ^ (others - 1)
-  closed = ((values <<% 8 | ninth) & through_point) | (values & ~through_point)
-  digits.joined(closed) * powers_of_ten[places - decimals]
+  spec point = size - 1 - decimals
+  proof digits.drops_the_point(text, values, ninth, singles, decimals)
+  proof digits.joins_to_its_value(singles, text[..point] + text[point + 1..])
+  proof moves_the_point(text, point, places)
+  digits.joined(singles) * powers_of_ten[places - decimals]
 }
 
 // It's `simd` only so that it isn't inlined, which would crowd the caller's loop.
@@ -173,4 +174,32 @@ proof fn scales_exactly(whole: Int, part: Int, kept: Int, size: Int, places: Int
 
   power_of_sum(10, places - kept, size)
   power_of_sum(10, size - kept, places)
+}
+
+// A number's digits without their point are its units, at as many places as it was written with.
+proof fn moves_the_point(text: [u8], point: Int, places: Int) {
+  require 0 <= point < text.size, text.size > 1, text[point] == '.', text.size - 1 - point <= places
+  require every byte in text[..point] + text[point + 1..] { byte.is_digit() }
+  claim is_exactly(
+    text,
+    places,
+    value_of_digits(text[..point] + text[point + 1..], 10)
+      * 10.power(places - (text.size - 1 - point)),
+  )
+
+  (whole, fraction) = (text[..point], text[point + 1..])
+  prove every k in 0..point { text[k] == (whole + fraction)[k] }
+  prove text.cut('.') == (whole, some(fraction))
+  digits_append(whole, fraction)
+  power_of_sum(10, places - fraction.size, fraction.size)
+}
+
+proof fn digits_append(high: [u8], low: [u8]) {
+  claim value_of_digits(high + low, 10)
+    == value_of_digits(high, 10) * 10.power(low.size) + value_of_digits(low, 10)
+
+  if low.size > 0 {
+    digits_append(high, low[..low.size - 1])
+    prove (high + low)[..high.size + low.size - 1] == high + low[..low.size - 1]
+  }
 }

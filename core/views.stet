@@ -112,9 +112,14 @@ pub Entries is Iterator {
     }
 
     used = masks.first_set_bit(@lasts) + 1
+    end = @base + used
+    if end <= first or end > @rest.end {
+      panic("an entry that was found ahead is inside its group")
+    }
+
     near = @slots.near(@used, used - @used, @depth)
-    (@used, @lasts, @rest.first) = (used, masks.clear_first_set_bit(@lasts), @base + used)
-    Entry { span: Span { ..@rest, first, end: @rest.first }, depth: @depth, near }
+    (@used, @lasts, @rest.first) = (used, masks.clear_first_set_bit(@lasts), end)
+    Entry { span: Span { ..@rest, first, end }, depth: @depth, near }
   }
 }
 
