@@ -81,7 +81,7 @@ pub inline fn aligned_values(text: [u8]) -> u64 {
 // The same, for a text that's known to be long.
 pub inline fn aligned_halves(text: [u8]) -> u64 {
   require 4 <= text.size <= 8
-  claim is_aligned(result, text) by { cases text.size }
+  claim is_aligned(result, text)
 
   four_values(text, 0) <<% ((text.size * -8) & 63) | four_values(text, text.size - 4) << 32
 }
@@ -192,11 +192,6 @@ pub proof fn drops_the_point(text: [u8], values: u64, first: u64, singles: u64, 
   spec point = text.size - 1 - decimals
 
   claim point >= 0 and text[point] == '.' and is_aligned(singles, text[..point] + text[point + 1..])
-
-  prove byte_of(values, 7 - decimals) == point_value
-  prove point >= 0 and text[point] ^ '0' == point_value
-  digit_value(text[point])
-  prove is_aligned(singles, text[..point] + text[point + 1..]) by { cases text.size }
 }
 
 // A text whose aligned values are all under ten is the number that `joined` makes of them.
@@ -206,9 +201,6 @@ pub proof fn joins_to_its_value(singles: u64, text: [u8]) {
   claim value_of_digits(text, 10) == four_at(singles, 0) * 10_000 + four_at(singles, 4)
 
   same_singles(singles, text, 8)
-  prove singles_in(singles, 8) == four_at(singles, 0) * 10_000 + four_at(singles, 4) by {
-    unfold singles_in(singles, 8) 9
-  }
 }
 
 spec fn singles_in(singles: u64, size: Int) -> Int {

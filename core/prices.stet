@@ -188,8 +188,6 @@ proof fn moves_the_point(text: [u8], point: Int, places: Int) {
   )
 
   (whole, fraction) = (text[..point], text[point + 1..])
-  prove every k in 0..point { text[k] == (whole + fraction)[k] }
-  prove text.cut('.') == (whole, some(fraction))
   digits_append(whole, fraction)
   power_of_sum(10, places - fraction.size, fraction.size)
 }
@@ -198,8 +196,5 @@ proof fn digits_append(high: [u8], low: [u8]) {
   claim value_of_digits(high + low, 10)
     == value_of_digits(high, 10) * 10.power(low.size) + value_of_digits(low, 10)
 
-  if low.size > 0 {
-    digits_append(high, low[..low.size - 1])
-    prove (high + low)[..high.size + low.size - 1] == high + low[..low.size - 1]
-  }
+  if low.size > 0 { digits_append(high, low[..low.size - 1]) }
 }
