@@ -14,25 +14,28 @@ pub data Feed {
 
 const largest_body = 980
 
-pub fn dictionary() -> Dictionary {
-  groups = [
-    Group { count: 268, members: [269, 270, 271, 1023, 346, 290, 273, 453] },
-    Group { count: 453, members: [448, 447, 452, 802] },
-    Group { count: 802, members: [523, 803] },
-    Group { count: 146, members: [48, 22, 207, 454] },
-    Group { count: 454, members: [455, 456] },
-    Group { count: 555, members: [600, 602, 623, 624, 566] },
-    Group { count: 711, members: [311, 309, 305] },
-    Group { count: 864, members: [865, 866, 1145] },
-    Group { count: 870, members: [871, 872] },
-    Group { count: 1141, members: [1022, 264, 1021] },
-    Group { count: 78, members: [79, 80, 467] },
-    Group { count: 136, members: [137, 138, 139] },
-  ]
+pub const groups = [
+  Group { count: 268, members: [269, 270, 271, 1023, 346, 290, 273, 453] },
+  Group { count: 453, members: [448, 447, 452, 802] },
+  Group { count: 802, members: [523, 803] },
+  Group { count: 146, members: [48, 22, 207, 454] },
+  Group { count: 454, members: [455, 456] },
+  Group { count: 555, members: [600, 602, 623, 624, 566] },
+  Group { count: 711, members: [311, 309, 305] },
+  Group { count: 864, members: [865, 866, 1145] },
+  Group { count: 870, members: [871, 872] },
+  Group { count: 1141, members: [1022, 264, 1021] },
+  Group { count: 78, members: [79, 80, 467] },
+  Group { count: 136, members: [137, 138, 139] },
+]
 
-  raws = [(95, 96), (354, 355), (212, 213)].map(((count, value)) => Raw { count, value })
-  Dictionary(groups, raws, separator: '|')
-}
+pub const raws = [
+  Raw { count: 95, value: 96 },
+  Raw { count: 354, value: 355 },
+  Raw { count: 212, value: 213 },
+]
+
+pub fn dictionary() -> Dictionary { Dictionary(groups, raws, separator: '|') }
 
 pub fn Feed.new(size: Size) -> Feed {
   var feed = Feed {}, rng = random.new(1)

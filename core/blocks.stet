@@ -4,6 +4,10 @@ import masks
 
 pub const block_size = 64
 
+// The checksum passes over every block between other work, so it's where the stream is fetched
+// ahead. This is far enough for the whole of the next window.
+const prefetch_distance = 8192
+
 pub type Block = [u8; block_size]
 
 // Returns the block that starts at `at`, with zeros for any part that's past the end.
@@ -53,11 +57,11 @@ pub inline fn checksum(bytes: [u8], size: Size) -> u8 {
       sums[k] +%= bytes[at + k]
     }
 
-    bytes.prefetch(at + 8192)
+    bytes.prefetch(at + prefetch_distance)
     at += block_size
   }
 
-  bytes.prefetch(at + 8192)
+  bytes.prefetch(at + prefetch_distance)
   last = block_at(bytes, at)
   left = u8(size - at)
   for k in 0..block_size {

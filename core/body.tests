@@ -59,8 +59,8 @@ test "a field is read alike wherever it falls in a block" {
   expect fields("1={filler}|123456|") fails :missing_equals(at) and at == filler.size + 3
 }
 
-test "a field is read alike wherever it falls in a batch" {
-  // The first batch fills up with tokens, and the second is a single long one.
+test "a field is read alike wherever it falls in a long message" {
+  // Many short fields come before one that's longer than a usual window.
   count = each(370..470)
   (filler, listed) = ("1=abc|".repeat(count), "1<abc> ".repeat(count))
   long = "x".repeat(9000)
@@ -70,7 +70,7 @@ test "a field is read alike wherever it falls in a batch" {
   expect fields("{filler}|") fails :bad_tag(at) and at == filler.size
 }
 
-test "a raw value may be all separators, and longer than a batch" {
+test "a raw value may be all separators, in any number of blocks" {
   value = "|".repeat(each(63, 64, 65, 383, 384, 447, 448, 2000))
   expect fields("95={value.size}|96={value}|1=a|") == "95<{value.size}> 96<{value}> 1<a>"
 }

@@ -34,9 +34,10 @@ internal inline fn pack_message(
   trailer = window.token_after(body_end - 1)
   table.make_room(1 + trailer - token + spare_slots)
 
-  // `slot` is the last one that's filled.
   origin = u16.wrap(start)
   heading = table.size
+
+  // `slot` is the last one that's filled.
   var slot = heading, level = nesting.top_level, depth: u32 = 0
   loop {
     tags = window.tags[token..token + reach]

@@ -5,10 +5,10 @@ import ./dictionary { Dictionary }
 import ./format { Count, trailer_size }
 import ./frame
 import ./nesting { Level }
+import ./packing
 import ./reasons { Reason, Rejection }
 import ./recovery
-import ./table { Table, first_wide_slot, max_packed_depth, max_packed_size, not_packed }
-import ./packing
+import ./table { Table, first_wide_slot, max_packed_depth, max_packed_size }
 import ./window { Window }
 
 // A rejection whose end hasn't been found yet. Its positions count from the stream's start.
@@ -104,7 +104,7 @@ internal simd fn Scanner.scan(
   if is_finished { @end_damage(@position, edit table) }
 }
 
-// Adds a message whose frame is sound, or rejects all of it for a fault in its body.
+// Adds a sound message that wasn't packed, or rejects all of it for a fault in its body.
 fn Scanner.add_message(
   edit self,
   dictionary: Dictionary,

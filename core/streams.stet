@@ -42,6 +42,8 @@ pub fn Reader.feed<E>(edit self, chunk: [u8], visit: fn(Item) fails E) fails E {
   @in_chunk.start_over(max(@scanner.position, chunk_base))
   if @scanner.position >= chunk_base {
     @scanner.scan(@dictionary, chunk, chunk_base, chunk.size, is_last: false, edit @in_chunk)
+
+    // The bytes that are finished and weren't copied are left out of the buffer.
     unfinished = (@scanner.position - chunk_base).clamp(copied, chunk.size)
     @buffer.extend(chunk[unfinished..])
     @base += unfinished - copied

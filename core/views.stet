@@ -2,9 +2,9 @@
 
 import masks
 import ./format { Tag }
+import ./near { Lookahead, Near, Slots }
 import ./prices { Places, PriceError }
 import ./table { Table }
-import ./near { Lookahead, Near, Slots }
 
 // `depth` is how many groups the field is in. A group's count isn't in that group.
 pub data Field { tag: Tag, value: [u8], depth: Size }
@@ -79,6 +79,7 @@ pub inline fn Entry.entries(self, count_tag: Tag) -> Entries {
   Entries {
     rest: Span { ..@span, first: count + 1 },
     depth: @depth + 1,
+    limit: @span.end,
     slots: Slots.absent(),
     base: 0,
     lasts: 0,
@@ -90,6 +91,9 @@ pub type Entries {
   // It starts at the next entry, and may go on past the group.
   rest: Span,
   depth: u32,
+
+  // The group's end once that has been seen, and until then the end of `rest`.
+  limit: Size,
 
   // The entries that have been found ahead. Bit k of `lasts` says that one ends with the slot
   // `base + k`, and those before the next have used the first `used` of `slots`.
@@ -105,17 +109,15 @@ pub Entries is Iterator {
 
     first = @rest.first
     if @lasts == 0 {
-      if first >= @rest.end { return none }
-      (@base, @lasts, @rest.end) = @rest.table.entries_ahead(first, @rest.end, @depth)
+      if first >= @limit { return none }
+      (@base, @lasts, @limit) = @rest.table.entries_ahead(first, @rest.end, @depth)
       if @lasts == 0 { return none }
       (@slots, @used) = (Slots(@rest.table, first), 0)
     }
 
     used = masks.first_set_bit(@lasts) + 1
     end = @base + used
-    if end <= first or end > @rest.end {
-      panic("an entry that was found ahead is inside its group")
-    }
+    if end <= first or end > @rest.end { panic("an entry is outside its group") }
 
     near = @slots.near(@used, used - @used, @depth)
     (@used, @lasts, @rest.first) = (used, masks.clear_first_set_bit(@lasts), end)

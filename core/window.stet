@@ -20,7 +20,7 @@ const span_size = block_size + head_size
 pub const reach = 64
 
 // The tag of a token that doesn't begin with a short tag and an equals sign. It's one that no body
-// may have, so that the parser needn't test for it separately.
+// may have, so that every sieve stops at it.
 pub const no_tag: u16 = 9
 
 // Token 0 is the one after the window's first separator.

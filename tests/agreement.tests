@@ -2,6 +2,7 @@
 
 import random
 import tagwire { Dictionary, Entry, Group, Index, Item, Reader }
+import ../bench/feed as market
 import ./generate { copied }
 import ./plain { Feed }
 import ./samples
@@ -32,6 +33,20 @@ test "damaged streams give the plain parser's fields and reasons" (seed: u64) {
     stream = generate.any_stream(edit rng, feed)
     expect Index(dictionary, stream).items().map(copied) == plain.parse(feed, stream)
   }
+}
+
+test "the benchmark's feed gives the plain parser's items" {
+  set_time_limit(120s)
+  feed = Feed {
+    groups: market.groups,
+    raws: market.raws,
+    version: "TW1",
+    separator: '|',
+    max_body: 99_999_999,
+  }
+
+  stream = market.Feed(300_000).bytes
+  expect Index(dictionary_of(feed), stream).items().map(copied) == plain.parse(feed, stream)
 }
 
 test "chunks of any size give the same items" (seed: u64) {

@@ -68,7 +68,7 @@ pub fn any_fields(edit rng: Rng, feed: Feed) -> List<Field> {
   tags = [0, 7, 35, 555, 5555, 55_555, 999_998, 95, 100, 200]
   var fields = List<Field>()
 
-  // A few messages have more tokens than a batch does.
+  // A few messages have hundreds of fields.
   for _ in 0..rng.below(if rng.below(20) == 0 { 200 } else { 10 }) {
     add_field(edit rng, feed, tags[rng.below(tags.size)], 0, edit fields)
   }
