@@ -80,7 +80,9 @@ internal fn Table.take_fitted(edit self) -> Table {
   }
 
   fitted.others.shrink_to_fit()
-  fitted.wide.shrink_to_fit()
+
+  // Shrinking copies a list, so for a huge message it would double the peak.
+  if fitted.wide.size < 1 << 20 { fitted.wide.shrink_to_fit() }
   fitted
 }
 

@@ -59,7 +59,7 @@ fn copied(field: Field) -> plain.Field {
 
 // The last two differ from tags that are there only in their high bits.
 fn tags_to_try(fields: [plain.Field]) -> List<Int> {
-  first = fields.first()?.tag else 0
+  first = (fields.first()?.tag else 0) % (1 << 14)
   Set.of(fields.map(field => field.tag) + [3, 10, first + (1 << 14), first + (1 << 16)]).keys()
 }
 
