@@ -49,9 +49,8 @@ pub fn Reader.feed<E>(edit self, chunk: [u8], visit: fn(Item) fails E) fails E {
     @base += unfinished - copied
   }
 
-  for items in [Items(@buffered, @buffer, buffer_base), Items(@in_chunk, chunk, chunk_base)] {
-    for item in items { visit(item) }
-  }
+  visit_items(@buffered, @buffer, buffer_base, visit)
+  visit_items(@in_chunk, chunk, chunk_base, visit)
 }
 
 // Ends the stream, and visits the items that were waiting for more of it. Anything that's fed
@@ -59,7 +58,12 @@ pub fn Reader.feed<E>(edit self, chunk: [u8], visit: fn(Item) fails E) fails E {
 pub fn Reader.finish<E>(edit self, visit: fn(Item) fails E) fails E {
   @buffered.start_over(@scanner.position)
   @scanner.scan(@dictionary, @buffer, @base, @buffer.size, is_last: true, edit @buffered)
-  for item in Items(@buffered, @buffer, @base) { visit(item) }
+  visit_items(@buffered, @buffer, @base, visit)
+}
+
+fn visit_items<E>(table: Table, bytes: [u8], base: Int, visit: fn(Item) fails E) fails E {
+  if table.size == 0 { return }
+  for item in Items(table, bytes, base) { visit(item) }
 }
 
 // Scans the items that begin in the buffer, and returns how much of the chunk it copied for them.
