@@ -14,7 +14,7 @@ SPEC.md calls the format invented and doesn't give it, so these are our answers 
 3. A price is never rounded. I get its exact value, or a refusal.
 4. Every field that I get is the one that a plain parser finds.
 5. Nothing goes missing silently. Every byte of my stream is in exactly one message or one rejection, in order.
-6. How my stream is cut into chunks makes no difference to what I get.
+6. How my stream is cut into chunks, or how many cores index it, makes no difference to what I get.
 7. No input crashes the reader or hangs it.
 
 ## Other rules
