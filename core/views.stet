@@ -76,48 +76,53 @@ pub inline fn Entry.entries(self, count_tag: Tag) -> Entries {
     @span.table.find(@span.bytes, @span.first, @span.end, count_tag, @depth)
   }
 
-  ahead = Ahead { limit: @span.end, slots: Slots.absent(), base: 0, lasts: 0, used: 0 }
-  Entries { rest: Span { ..@span, first: count + 1 }, depth: @depth + 1, ahead }
+  Entries {
+    rest: Span { ..@span, first: count + 1 },
+    depth: @depth + 1,
+    limit: @span.end,
+    slots: Slots.absent(),
+    base: 0,
+    lasts: 0,
+    used: 0,
+  }
 }
 
-// `rest` starts at the next entry, and may go on past the group.
-pub type Entries { rest: Span, depth: u32, ahead: Ahead }
+pub type Entries {
+  // It starts at the next entry, and may go on past the group.
+  rest: Span,
+  depth: u32,
+
+  // The group's end once that has been seen, and until then the end of `rest`.
+  limit: Size,
+
+  // The entries that have been found ahead. Bit k of `lasts` says that one ends with the slot
+  // `base + k`, and those before the next have used the first `used` of `slots`.
+  slots: Slots,
+  base: Int,
+  lasts: u64,
+  used: Lookahead,
+}
 
 pub Entries is Iterator {
   inline fn next(edit self) -> Entry? {
     claim result is none or old @rest.first < @rest.first <= @rest.end
 
     first = @rest.first
-    (end, near) = try @ahead.next_entry(@rest.table, first, @depth)
+    if @lasts == 0 {
+      if first >= @limit { return none }
+      (@base, @lasts, @limit) = @rest.table.entries_ahead(first, @rest.end, @depth)
+      if @lasts == 0 { return none }
+      (@slots, @used) = (Slots(@rest.table, first), 0)
+    }
+
+    used = masks.first_set_bit(@lasts) + 1
+    end = @base + used
     if end <= first or end > @rest.end { panic("an entry is outside its group") }
-    @rest.first = end
+
+    near = @slots.near(@used, used - @used, @depth)
+    (@used, @lasts, @rest.first) = (used, masks.clear_first_set_bit(@lasts), end)
     Entry { span: Span { ..@rest, first, end }, depth: @depth, near }
   }
-}
-
-// The entries that have been found ahead. Bit k of `lasts` says that one ends with the slot
-// `base + k`, and those before the next have used the first `used` of `slots`. `limit` is the
-// group's end once that has been seen.
-type Ahead { limit: Size, slots: Slots, base: Int, lasts: u64, used: Lookahead }
-
-// Returns the end and the first fields of the entry that starts at `first`, if one does.
-inline fn Ahead.next_entry(
-  edit self,
-  take table: read Table,
-  first: Size,
-  depth: u32,
-) -> (Int, Near)? {
-  if @lasts == 0 {
-    if first >= @limit { return none }
-    (@base, @lasts, @limit) = table.entries_ahead(first, @limit, depth)
-    if @lasts == 0 { return none }
-    (@slots, @used) = (Slots(table, first), 0)
-  }
-
-  used = masks.first_set_bit(@lasts) + 1
-  near = @slots.near(@used, used - @used, depth)
-  (@used, @lasts) = (used, masks.clear_first_set_bit(@lasts))
-  (@base + used, near)
 }
 
 pub type Fields { rest: Span }
