@@ -68,6 +68,16 @@ test "a wrong length that leads to a trailer in a raw field doesn't let the rest
     and text == bad
 }
 
+test "a raw count that leads to a separator in a later message rejects only its own" {
+  later = framed(raw("|".repeat(30_000)))
+
+  // These lead to its own trailer's end, into the window that it's read from, and past that.
+  size = each(9, 15, 100, 8000, 20_000)
+  bad = framed("95={size}|96=ab|")
+  expect (bad + later)[bad.size - "ab|10=000|".size + size] == '|'
+  expect seen_in(bad + later) == [:rejected(bad, :wrong_raw_count(96, size)), :message(later)]
+}
+
 test "a rejection says what's wrong in words" {
   expect "{Rejection { offset: 40, size: 22, reason: :wrong_checksum(7, 9) }}"
     == "rejected 22 bytes at 40: the checksum says 7, but the bytes give 9"
