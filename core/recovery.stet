@@ -1,8 +1,9 @@
 // Finds the end of a stretch that has no sound frame.
 //
 // It ends before the next header or after the next trailer. But a raw value may hold either, or a
-// whole message, so a counted run is passed over unread. Only the "=COUNT|TAG=" before the run has
-// to be intact for that, since the damage may be right beside it.
+// whole message, so nothing in a counted run ends it. Only the "=COUNT|TAG=" before the run has to
+// be intact for that, since the damage may be right beside it. A run is still searched for other
+// counts, since one whose own count is wrong may end in the middle of a later message's raw value.
 
 import ./dictionary { Dictionary }
 import ./digits
@@ -10,38 +11,41 @@ import ./format { max_tag_digits }
 
 pub type Progress =
   | ended(at: Size)
-  // It takes more bytes to tell. In the middle of a raw value, `at` is past the end of these.
-  | paused(at: Size)
+  // It takes more bytes to tell. In the middle of a raw value, `run_end` is past the end of these.
+  | paused(at: Size, run_end: Int)
 
 type Landmark = header | trailer | raw_run(size: Size) | nothing | undecided
 
 // "|10=123|", in which # is any digit.
 const trailer_pattern = "|10=###|"
 
-// Searches from `from` for an end that's no earlier than `min_end`. `is_last` says that no bytes
-// will follow these.
+// Searches from `from` for an end that's no earlier than `min_end`. The counted runs before `from`
+// reach as far as `run_end`. `is_last` says that no bytes will follow these.
 pub fn skip_damage(
   dictionary: Dictionary,
   bytes: [u8],
   from: Size,
   min_end: Int,
+  run_end: Int,
   is_last: Bool,
 ) -> Progress {
   claim if result is :ended(end) { max(from, min_end) <= end <= bytes.size }
 
-  var at = from
+  var at = from, covered = run_end
   while at < bytes.size {
     trailer_end = at + trailer_pattern.size
     match landmark(dictionary, bytes[at..]) {
-      :header if at >= min_end => return :ended(at)
-      :trailer if trailer_end >= min_end => return :ended(trailer_end)
-      :raw_run(size) => at += size
+      :header if at >= covered and at >= min_end => return :ended(at)
+      :trailer if at >= covered and trailer_end >= min_end => return :ended(trailer_end)
+      :raw_run(size) => covered = max(covered, at + size)
       :undecided if not is_last => break
-      :header | :trailer | :nothing | :undecided => at += 1
+      :header | :trailer | :nothing | :undecided => {}
     }
+
+    at += 1
   }
 
-  :paused(at)
+  :paused(at, covered)
 }
 
 inline fn landmark(dictionary: Dictionary, bytes: [u8]) -> Landmark {

@@ -12,7 +12,7 @@ import ./table { Table, first_wide_slot, max_packed_depth, max_packed_size }
 import ./window { Window }
 
 // A rejection whose end hasn't been found yet. Its positions count from the stream's start.
-data Damage { offset: Int, min_end: Int, reason: Reason }
+data Damage { offset: Int, min_end: Int, run_end: Int = 0, reason: Reason }
 
 internal type Scanner {
   // The stream's offset of the next byte to look at. Those before it aren't needed again.
@@ -51,13 +51,15 @@ internal simd fn Scanner.scan(
   var at: Size = @position - base, outer = [nesting.top_level; max_packed_depth]
   while at < stop {
     if @damage is some(damage) {
-      match recovery.skip_damage(dictionary, bytes, at, damage.min_end - base, is_last) {
+      (min_end, run_end) = (damage.min_end - base, damage.run_end - base)
+      match recovery.skip_damage(dictionary, bytes, at, min_end, run_end, is_last) {
         :ended(end) => {
           @end_damage(base + end, edit table)
           at = end
           continue
         }
-        :paused(next) => {
+        :paused(next, covered) => {
+          @damage = Damage { ..damage, run_end: base + covered }
           at = next
           break
         }
@@ -99,9 +101,8 @@ internal simd fn Scanner.scan(
     }
   }
 
-  is_finished = is_last and at >= bytes.size
-  @position = base + if is_finished { bytes.size } else { at }
-  if is_finished { @end_damage(@position, edit table) }
+  @position = base + at
+  if is_last and at == bytes.size { @end_damage(@position, edit table) }
 }
 
 // Adds a sound message that wasn't packed, or rejects all of it for a fault in its body.
@@ -136,6 +137,6 @@ fn Scanner.end_damage(edit self, end: Int, edit table: Table) {
 // is among them, then it's the length that's at fault.
 fn unfinished_reason(dictionary: Dictionary, bytes: [u8], length: Count?) -> Reason {
   stated = length else return :truncated
-  has_end = recovery.skip_damage(dictionary, bytes, 0, 1, true) is :ended(_)
+  has_end = recovery.skip_damage(dictionary, bytes, 0, 1, 0, true) is :ended(_)
   if has_end { :wrong_length(stated) } else { :truncated }
 }

@@ -44,7 +44,7 @@ pub fn Reader.feed<E>(edit self, chunk: [u8], visit: fn(Item) fails E) fails E {
     @scanner.scan(@dictionary, chunk, chunk_base, chunk.size, is_last: false, edit @in_chunk)
 
     // The bytes that are finished and weren't copied are left out of the buffer.
-    unfinished = (@scanner.position - chunk_base).clamp(copied, chunk.size)
+    unfinished = max(@scanner.position - chunk_base, copied)
     @buffer.extend(chunk[unfinished..])
     @base += unfinished - copied
   }
@@ -84,7 +84,7 @@ fn Reader.scan_buffered(edit self, chunk: [u8]) -> Size {
 // It waits until they're half of the buffer. Otherwise a run of headers that each claim a long body
 // would have it move most of a long buffer for every chunk.
 fn Reader.drop_finished_bytes(edit self) {
-  finished = min(@scanner.position - @base, @buffer.size)
+  finished = @scanner.position - @base
   if finished < @buffer.size - finished { return }
   @buffer.remove_range(0, finished)
   @base += finished

@@ -31,10 +31,11 @@ fn any_value(edit rng: Rng, feed: Feed) -> List<u8> {
 fn any_raw_value(edit rng: Rng, feed: Feed) -> List<u8> {
   var value = List<u8>()
   for _ in 0..rng.below(5) {
-    value.append(match rng.below(4) {
+    value.append(match rng.below(5) {
       0 => [feed.separator]
       1 => concat([[feed.separator], "10=123", [feed.separator]])
       2 => framed(feed, concat(["1=inner", [feed.separator]]))
+      3 => concat(["95={rng.below(60)}", [feed.separator], "96="])
       else => any_value(edit rng, feed)
     })
   }

@@ -62,11 +62,12 @@ fn damaged(feed: Feed, bytes: [u8], min_size: Int, reason: Reason) -> (Int, Verd
 
 fn end_of_damage(feed: Feed, bytes: [u8], min_size: Int) -> Int? {
   header = header_of(feed)
-  var at = 0
-  while at < bytes.size {
+  var runs_end = 0
+  for at in 0..bytes.size {
+    runs_end = max(runs_end, end_of_counted_run(feed, bytes, at) else 0)
+    if at < runs_end { continue }
     if at >= min_size and bytes[at..].starts_with(header) { return at }
     if at + 8 >= min_size and is_trailer(feed, bytes, at) { return at + 8 }
-    at = end_of_counted_run(feed, bytes, at) else (at + 1)
   }
 
   none
