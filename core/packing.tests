@@ -8,9 +8,16 @@ fn is_packed(body: Str) -> Bool {
     Group { count: 3, members: [23, 4] },
     Group { count: 4, members: [24] },
     Group { count: 5, members: [50_005] },
+    Group { count: 50_006, members: [26] },
   ]
 
-  dictionary = Dictionary(groups, [Raw { count: 95, value: 96 }], separator: '|')
+  raws = [
+    Raw { count: 95, value: 96 },
+    Raw { count: 97, value: 50_097 },
+    Raw { count: 50_098, value: 99 },
+  ]
+
+  dictionary = Dictionary(groups, raws, separator: '|')
   start = "8=TW1|9={body.size}|{body}"
   message = "{start}10={(start.bytes.sum(byte => Int(byte)) % 256).zero_pad(3)}|"
   var scanner = Scanner(), table = Table {}
@@ -28,6 +35,7 @@ test "usual messages are packed, and don't need the general parser" {
       "1=1|21=a|2=1|22=b|3=1|23=c|31=d|",
       "95=5|96=|1=a||7=b|",
       "777777=a|1=2|21=a|50001=b|21=c|",
+      "1=1|21=a|7=b|70000=c|",
     )
   )
 
@@ -38,4 +46,9 @@ test "usual messages are packed, and don't need the general parser" {
 test "other valid messages have wide fields" {
   expect not is_packed(each("07=a|", "5=1|50005=a|", "1=1|21=a|2=1|22=b|3=1|23=c|4=1|24=d|"))
   expect not is_packed("7={"x".repeat(65_512)}|")
+}
+
+test "a long tag isn't packed on a count, a raw value or the field after a group" {
+  expect not is_packed(each("50006=0|", "50098=1|99=a|", "97=1|50097=a|"))
+  expect not is_packed(each("1=1|21=a|70000=b|", "1=0|70000=b|", "1=1|21=a|2=1|22=b|50001=c|"))
 }

@@ -2,7 +2,7 @@
 //
 // A usual message is packed, in four bytes a field. That takes a message of under 64 KB, whose
 // groups are at most three deep, and whose tags are short or long. Only a plain field that doesn't
-// begin an entry may have a long one. Any other message has wide fields.
+// begin an entry or end a group may have a long one. Any other message has wide fields.
 
 import masks
 import ./format { Tag }
