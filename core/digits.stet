@@ -25,10 +25,31 @@ pub inline fn leading_number(bytes: [u8]) -> Number {
 // Returns the count that's in `bytes[start..end]`, or none if anything else is there. It loads the
 // word that ends there, which a message's header leaves room for.
 pub inline fn count_in(bytes: [u8], start: Int, end: Int) -> Count? {
+  claim if 0 <= start <= end <= bytes.size { result == count_of(bytes[start..end]) }
+
   size = end - start
   if size < 1 or size > 8 { return none }
   values = (bytes.load_le64(end - 8) ^ (ones * '0')) & (u64.max_value() <<% ((size * -8) & 63))
-  if non_digits(values) == 0 { joined(values) } else { none }
+  prove is_aligned(values, bytes[start..end]) by { cases size }
+  if non_digits(values) != 0 { return none }
+  proof joins_to_its_value(values, bytes[start..end])
+  joined(values)
+}
+
+// A count is 1 to 8 digits.
+pub spec fn count_of(text: [u8]) -> Count? {
+  if not (1 <= text.size <= 8 and every byte in text { byte.is_digit() }) { return none }
+  proof fits_its_digits(text)
+  value_of_digits(text, 10)
+}
+
+pub proof fn fits_its_digits(text: [u8]) {
+  require every byte in text { byte.is_digit() }
+  claim value_of_digits(text, 10) < 10.power(text.size)
+  claim if text.size <= 6 { value_of_digits(text, 10) <= 999_999 }
+  claim if text.size <= 8 { value_of_digits(text, 10) <= 99_999_999 }
+
+  if text.size > 0 { fits_its_digits(text[..text.size - 1]) }
 }
 
 // Returns how many digits a word begins with.
@@ -95,6 +116,7 @@ inline fn four_values(text: [u8], at: Size) -> u64 {
 // Sets the top bit of each byte that's more than 9. It may also set that of the byte after one.
 pub inline fn non_digits(values: u64) -> u64 {
   claim every k in 0..8 { result != 0 or byte_of(values, k) <= 9 } by bits
+  claim result == 0 or any k in 0..8 { byte_of(values, k) > 9 } by bits
 
   ((values +% (ones * 0x76)) | values) & (ones * 0x80)
 }

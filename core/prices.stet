@@ -37,7 +37,7 @@ spec fn is_exactly(text: [u8], places: Int, units: Int) -> Bool {
     and units * denominator == numerator * 10.power(places)
 }
 
-spec fn is_signed_exactly(text: [u8], places: Int, units: Int) -> Bool {
+pub spec fn is_signed_exactly(text: [u8], places: Int, units: Int) -> Bool {
   if text.first() == '-' {
     is_exactly(text[1..], places, -units)
   } else {
@@ -45,9 +45,28 @@ spec fn is_signed_exactly(text: [u8], places: Int, units: Int) -> Bool {
   }
 }
 
+// Says that this is what's wrong with an unsigned decimal.
+spec fn has_problem(text: [u8], places: Int, problem: PriceError) -> Bool {
+  (whole, after_point) = text.cut('.')
+  fraction = after_point else []
+  denominator = 10.power(fraction.size)
+  numerator = value_of_digits(whole, 10) * denominator + value_of_digits(fraction, 10)
+  is_number = whole.size + fraction.size > 0 and every byte in whole + fraction { byte.is_digit() }
+  match problem {
+    :not_a_number => not is_number
+    :too_precise => is_number and any k in max(places, 0)..fraction.size { fraction[k] != '0' }
+    :too_large => is_number and numerator * 10.power(places) > Int.max_value() * denominator
+  }
+}
+
+pub spec fn has_signed_problem(text: [u8], places: Int, problem: PriceError) -> Bool {
+  has_problem(if text.first() == '-' { text[1..] } else { text }, places, problem)
+}
+
 // A price is an optional minus sign, and then at least one digit, with at most one point anywhere.
 pub inline fn scaled(text: [u8], places: Places) -> Int fails PriceError {
   claim if succeeds { is_signed_exactly(text, places, result) }
+  claim if fails problem { has_signed_problem(text, places, problem) }
 
   quick = if places == 0 { word_integer(text) } else { word_units(text, places) }
   quick else signed_units(text, places)
@@ -104,6 +123,7 @@ inline fn word_units(text: [u8], places: Places) -> Int? {
 // It's `simd` only so that it isn't inlined, which would crowd the caller's loop.
 simd fn signed_units(text: [u8], places: Places) -> Int fails PriceError {
   claim if succeeds { is_signed_exactly(text, places, result) }
+  claim if fails problem { has_signed_problem(text, places, problem) }
 
   is_negative = text.first() == '-'
   unsigned = text[Int(is_negative)..]
@@ -129,6 +149,7 @@ inline fn short_units(text: [u8], places: Places) -> Int? {
 
 fn any_units(text: [u8], places: Places) -> Int fails PriceError {
   claim if succeeds { is_exactly(text, places, result) }
+  claim if fails problem { has_problem(text, places, problem) }
 
   (whole, after_point) = text.cut('.')
   fraction = after_point else []
@@ -137,8 +158,6 @@ fn any_units(text: [u8], places: Places) -> Int fails PriceError {
 
   kept = fraction.first_items(places)
   if fraction[kept.size..].any(byte => byte != '0') { fail :too_precise }
-  high = times_ten_to(whole, places) else fail :too_large
-  low = times_ten_to(kept, places - kept.size) else fail :too_large
   proof zeros_multiply(fraction, kept.size)
   proof scales_exactly(
     value_of_digits(whole, 10),
@@ -147,11 +166,23 @@ fn any_units(text: [u8], places: Places) -> Int fails PriceError {
     fraction.size,
     places,
   )
+  proof stays_over(
+    value_of_digits(whole, 10) * 10.power(places)
+      + value_of_digits(kept, 10) * 10.power(places - kept.size),
+    Int.max_value(),
+    fraction.size,
+  )
+  high = times_ten_to(whole, places) else fail :too_large
+  low = times_ten_to(kept, places - kept.size) else fail :too_large
   high.checked_add(low) else fail :too_large
 }
 
 fn times_ten_to(number: [u8], exponent: Places) -> Int? {
+  proved require every byte in number { byte.is_digit() }
   claim if result is some(n) { n == value_of_digits(number, 10) * 10.power(exponent) }
+  claim if result is none {
+    value_of_digits(number, 10) * 10.power(exponent) > Int.max_value()
+  }
 
   if number.is_empty() { return 0 }
   (try number.parse_digits(10)).checked_mul(powers_of_ten[exponent])
@@ -174,6 +205,11 @@ proof fn scales_exactly(whole: Int, part: Int, kept: Int, size: Int, places: Int
 
   power_of_sum(10, places - kept, size)
   power_of_sum(10, size - kept, places)
+}
+
+proof fn stays_over(number: Int, limit: Int, exponent: Int) {
+  require exponent >= 0
+  claim if number > limit { number * 10.power(exponent) > limit * 10.power(exponent) }
 }
 
 // A number's digits without their point are its units, at as many places as it was written with.

@@ -11,11 +11,19 @@ pub data Field { tag: Tag, value: [u8], depth: Size }
 
 // Returns the value times ten to the power of `places`, so "1.5" with 4 places is 15000.
 pub inline fn Field.scaled(self, places: Places) -> Int fails PriceError {
+  claim if succeeds { prices.is_signed_exactly(@value, places, result) }
+  claim if fails problem { prices.has_signed_problem(@value, places, problem) }
+
   prices.scaled(@value, places)
 }
 
 // Returns the value as a Decimal type of the caller's, as in `field.price<Usd>()`.
-pub inline fn Field.price<D: Decimal>(self) -> D fails PriceError { D.units(@scaled(D.places)) }
+pub inline fn Field.price<D: Decimal>(self) -> D fails PriceError {
+  claim if succeeds { prices.is_signed_exactly(@value, D.places, result.units) }
+  claim if fails problem { prices.has_signed_problem(@value, D.places, problem) }
+
+  D.units(@scaled(D.places))
+}
 
 // A range of the table's fields, which are all in the message `bytes`.
 type Span { bytes: [u8], table: read Table, first: Size, end: Size }
