@@ -76,6 +76,7 @@ pub type Dictionary {
   internal readonly named: Named,
   internal readonly members: List<Members>,
 } where columns.size >= 1
+  claim not @separator.is_digit() and @separator != '='
 
 // A message whose length is over `max_body_size` is rejected without waiting for its body.
 pub fn Dictionary.new(

@@ -14,12 +14,28 @@ pub inline fn leading_number(bytes: [u8]) -> Number {
   claim result.size <= bytes.size and every k in 0..result.size { bytes[k].is_digit() }
   claim result.size == min(8, bytes.size) or not bytes[result.size].is_digit()
   claim result.value == value_of_digits(bytes[..result.size], 10)
+  claim result == leading(bytes)
 
   word = if bytes.size >= 8 { bytes.load_le64(0) } else { bytes.load_le64_padded() }
   prove every k in 0..8 { byte_of(word, k) == (bytes.get(k) else 0) }
   size = count_digits(word)
   proof same_value(word, bytes, size)
   Number { value: if size == 0 { 0 } else { value_of(word, size) }, size }
+}
+
+// The same, for proofs.
+pub spec fn leading(bytes: [u8]) -> Number {
+  opaque
+
+  claim result.size <= bytes.size and every k in 0..result.size { bytes[k].is_digit() }
+  claim result.size == min(8, bytes.size) or not bytes[result.size].is_digit()
+  claim result.value == value_of_digits(bytes[..result.size], 10)
+  claim if result.size <= 6 { result.value <= 999_999 }
+
+  most = min(8, bytes.size)
+  size = bytes[..most].find_where(byte => not byte.is_digit()) else most
+  proof fits_its_digits(bytes[..size])
+  Number { value: value_of_digits(bytes[..size], 10), size }
 }
 
 // Returns the count that's in `bytes[start..end]`, or none if anything else is there. It loads the

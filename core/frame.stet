@@ -4,6 +4,7 @@ import ./blocks
 import ./dictionary { Dictionary }
 import ./digits
 import ./format { Count, trailer_size }
+import ./grammar
 import ./reasons { Reason }
 
 pub type Frame =
@@ -14,7 +15,7 @@ pub type Frame =
   | broken(reason: Reason, min_size: Size)
 
 // Says that the message's length is that of the body `start..end`, and that its checksum is right.
-spec fn is_sound(dictionary: Dictionary, bytes: [u8], start: Int, end: Int) -> Bool {
+pub spec fn is_sound(dictionary: Dictionary, bytes: [u8], start: Int, end: Int) -> Bool {
   dictionary.marker.size + 1 < start <= end
     and end + 7 <= bytes.size
     and bytes.starts_with(dictionary.marker)
@@ -33,6 +34,16 @@ spec fn spells(text: [u8], number: Int) -> Bool {
 // Judges the frame of the message that `bytes` should begin with.
 pub inline fn read_frame(dictionary: Dictionary, bytes: [u8]) -> Frame {
   claim if result is :sound(start, end) { is_sound(dictionary, bytes, start, end) }
+  claim result == grammar.frame_of(dictionary, bytes) by {
+    unfold grammar.frame_of(dictionary, bytes)
+  }
+
+  // A sound message passes, if its length has at most 8 digits and is within the limit.
+  claim every start in 0..dictionary.marker.size + 10 {
+    every end in start..=start + dictionary.max_body_size {
+      if is_sound(dictionary, bytes, start, end) { result == :sound(start, end) }
+    }
+  }
 
   marker = dictionary.marker[..]
   separator = dictionary.separator
