@@ -1,7 +1,11 @@
 // Checks a description of a feed, and turns it into tables that take two loads to look a field up.
 
+part proofs/dictionary
+
 import ./format { Count, Tag }
+import ./grammar { Feed }
 import ./sieves { Members, Named }
+import ./table { short_tag_limit }
 
 // A field that counts entries, and the tags that an entry may hold. The first member begins each
 // entry. To nest a group, list its count as a member.
@@ -63,6 +67,9 @@ pub type Dictionary {
   // The bytes that every message begins with, up to its length's digits.
   internal readonly marker: List<u8>,
 
+  // The description that the tables were made from.
+  internal readonly feed: ProofOnly<Feed>,
+
   // Each tag's column in the tables below. Those that the dictionary doesn't name share column 0,
   // and the last item stands for all of the tags that are too high to have one.
   columns: List<u32>,
@@ -77,6 +84,12 @@ pub type Dictionary {
   internal readonly members: List<Members>,
 } where columns.size >= 1
   claim not @separator.is_digit() and @separator != '='
+  claim @marker.size >= 5 and @marker[0] == '8'
+  claim @members.size == @feed.groups.size
+  claim has_kinds(@columns, @kinds, @feed)
+  claim has_roles(@columns, @kinds.size, @roles, @feed)
+  claim has_steps(@kinds, @roles, @steps)
+  claim has_sieves(@named, @members, @feed)
 
 // A message whose length is over `max_body_size` is rejected without waiting for its body.
 pub fn Dictionary.new(
@@ -86,69 +99,180 @@ pub fn Dictionary.new(
   separator: u8 = 1,
   max_body_size: Count = format.max_count,
 ) -> Dictionary fails DictionaryError {
+  claim if succeeds {
+    result.feed == Feed { groups, raws }
+      and result.separator == separator
+      and result.max_body_size == max_body_size
+      and result.marker == "8=".bytes + version.bytes + [separator] + "9=".bytes
+  }
+
+  claim terminates
+
   if separator.is_digit() or separator == '=' { fail :bad_separator }
   if version.bytes.has(separator) { fail :separator_in_version }
   kind_by_tag = kinds_of(groups, raws)
   check_nesting(groups)
 
-  var columns = List<u32>(), kinds: List<Kind> = [:plain]
-  for tag, kind in kind_by_tag {
-    columns.grow_to(tag + 1, 0)
-    columns[tag] = u32(kinds.size)
-    kinds.push(kind)
-  }
-
-  // The top level has every tag that no group has.
-  var roles = List.filled(kinds.size, Role.member)
-  for group in groups {
-    row = roles.size
-    roles.grow_by(kinds.size, :stranger)
-    for i, tag in group.members {
-      roles[columns[tag]] = :stranger
-      roles[row + columns[tag]] = if i == 0 { :first_member } else { :member }
-    }
-  }
-
-  columns.push(0)
-  steps = List.filled_by(roles.size, i => step_of(kinds[i % kinds.size], roles[i]))
-  marker = concat(["8={version}", [separator], "9="])
+  (columns, kinds) = columns_of(kind_by_tag)
+  roles = roles_of(groups, columns, kinds.size)
   named = Named(kind_by_tag.keys())
   members = groups.map(group => {
     Members(group.members.filter(tag => kinds[columns[tag]] is :plain), group.members[0])
   })
 
-  Dictionary { separator, max_body_size, marker, columns, kinds, roles, steps, named, members }
+  proof tables_are_right(Feed { groups, raws }, kind_by_tag, columns, kinds, roles, named, members)
+  Dictionary {
+    separator,
+    max_body_size,
+    marker: concat(["8={version}", [separator], "9="]),
+    feed: proof_only(Feed { groups, raws }),
+    columns,
+    kinds,
+    roles,
+    steps: steps_of(kinds, roles),
+    named,
+    members,
+  }
 }
 
-internal fn Dictionary.kind(self, tag: Tag) -> Kind { @kinds[@column(tag)] }
+internal fn Dictionary.kind(self, tag: Tag) -> Kind {
+  claim result == @feed.kind(tag)
+
+  @kinds[@column(tag)]
+}
 
 internal fn Dictionary.role(self, scope: Size, tag: Tag) -> Role {
+  claim if scope <= @feed.groups.size { result == @feed.role(scope, tag) }
+
   @roles[scope * @kinds.size + @column(tag)]
 }
 
 internal inline fn Dictionary.steps_in(self, scope: Size) -> [Step] {
+  claim if scope <= @feed.groups.size { @has_steps_in(scope, result) }
+
   @steps[scope * @kinds.size..]
+}
+
+// Says that each tag's column of `steps` has its step in this scope.
+internal spec fn Dictionary.has_steps_in(self, scope: Int, steps: [Step]) -> Bool {
+  every tag: Tag {
+    steps.get(column_in(@columns, tag)) == step_of(@feed.kind(tag), @feed.role(scope, tag))
+  }
 }
 
 internal inline fn Dictionary.column(self, tag: Size) -> u32 {
   @columns[min(tag, @columns.size - 1)]
 }
 
+// Gives each of the map's tags a column of its own. Returns those, and each column's kind.
+fn columns_of(kind_by_tag: Map<Tag, Kind>) -> (List<u32>, List<Kind>) {
+  claim has_columns(result.0, result.1, kind_by_tag)
+
+  var columns = List<u32>(), kinds: List<Kind> = [:plain]
+  for tag, kind in kind_by_tag {
+    invariant kinds.size >= 1
+      and kinds[0] == :plain
+      and kinds.size + _rest.size() == kind_by_tag.size + 1
+    invariant every column in columns { column < kinds.size }
+    invariant are_distinct(columns)
+    invariant every other: Tag {
+      if kind_by_tag.has(other) and not _rest.has(other) {
+        other < columns.size and columns[other] != 0 and kinds[columns[other]] == kind_by_tag[other]
+      } else {
+        other >= columns.size or columns[other] == 0
+      }
+    }
+
+    columns.grow_to(tag + 1, 0)
+    columns[tag] = u32(kinds.size)
+    kinds.push(kind)
+  }
+
+  columns.push(0)
+  (columns, kinds)
+}
+
+// Returns a row of `width` roles for each scope. The top level has every tag that no group has.
+fn roles_of(groups: [Group], columns: [u32], width: Size) -> List<Role> {
+  proved require columns.size >= 1, columns[columns.size - 1] == 0, are_distinct(columns)
+  proved require every column in columns { column < width }
+  proved require every group in groups { has_own_columns(group.members, columns) }
+  claim has_rows(columns, width, result, groups)
+
+  var roles = List.filled(width, Role.member)
+  for g, group in groups {
+    invariant has_rows(columns, width, roles, groups[..g])
+
+    spec before = roles
+    row = roles.size
+    roles.grow_by(width, :stranger)
+    for i, tag in group.members {
+      invariant roles.size == row + width and every at in width..row { roles[at] == before[at] }
+      invariant every other: Tag {
+        column = column_in(columns, other)
+        is_done = any k in 0..i { group.members[k] == other }
+        roles[column] == (if is_done { :stranger } else { before[column] })
+          and roles[row + column]
+            == if not is_done {
+              :stranger
+            } else if group.members[0] == other {
+              :first_member
+            } else {
+              :member
+            }
+      }
+
+      roles[columns[tag]] = :stranger
+      roles[row + columns[tag]] = if i == 0 { :first_member } else { :member }
+    }
+  }
+
+  roles
+}
+
+fn steps_of(kinds: [Kind], roles: [Role]) -> List<Step> {
+  require kinds.size > 0
+  claim has_steps(kinds, roles, result)
+
+  List.filled_by(roles.size, i => step_of(kinds[i % kinds.size], roles[i]))
+}
+
 // Returns the kind of every tag that the format or the dictionary names.
 fn kinds_of(groups: [Group], raws: [Raw]) -> Map<Tag, Kind> fails DictionaryError {
+  claim if succeeds {
+    has_definitions(result, groups, raws, groups.size, raws.size)
+      and every group in groups { is_listed(group.members, result) }
+  }
+
   var kinds = Map<Tag, Kind>()
   for tag in format.version_tag..=format.checksum_tag { kinds[tag] = :framing }
-  for i, group in groups { define(edit kinds, group.count, :group_count(i + 1)) }
-  for raw in raws {
+  for i, group in groups {
+    invariant has_definitions(kinds, groups, raws, i, 0)
+
+    define(edit kinds, group.count, :group_count(i + 1))
+  }
+
+  for i, raw in raws {
+    invariant has_definitions(kinds, groups, raws, groups.size, i)
+
     define(edit kinds, raw.count, :raw_count(raw.value))
     define(edit kinds, raw.value, :raw_value)
   }
 
-  for group in groups {
+  for g, group in groups {
+    invariant has_definitions(kinds, groups, raws, groups.size, raws.size)
+    invariant every done in groups[..g] { is_listed(done.members, kinds) }
+
     first = group.members.first() else fail :empty_group(group.count)
     if kinds.get(first) is some(:raw_value) { fail :raw_value_first(first) }
     var seen = Set<Tag>()
-    for tag in group.members {
+    for i, tag in group.members {
+      invariant has_definitions(kinds, groups, raws, groups.size, raws.size)
+      invariant every done in groups[..g] { is_listed(done.members, kinds) }
+      invariant (i == 0 or seen.has(first)) and every k in 0..i {
+        kinds.has(group.members[k]) and (k == 0 or group.members[k] != first)
+      }
+
       if seen.has(tag) { fail :repeated_member(tag) }
       if format.is_framing_tag(tag) { fail :framing_tag(tag) }
       seen.add(tag)
@@ -185,14 +309,14 @@ fn check_nesting(groups: [Group]) fails DictionaryError {
 
 // Returns the members, at any depth, of the groups whose counts are among `tags`.
 fn tags_inside(members_of: Map<Tag, List<Tag>>, tags: [Tag]) -> Set<Tag> {
-  var inside = Set<Tag>(), waiting = copy tags
+  var inside = Set<Tag>(), unopened = Set.of(members_of.keys()), waiting = copy tags
   while waiting.pop() is some(tag) {
+    decreases (unopened.size, waiting.size)
+
     members = members_of.get(tag) else continue
-    for member in members {
-      if inside.has(member) { continue }
-      inside.add(member)
-      waiting.push(member)
-    }
+    if not unopened.swap_remove(tag) { continue }
+    inside.extend(members)
+    waiting.extend(members)
   }
 
   inside

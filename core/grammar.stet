@@ -3,9 +3,38 @@
 // The real code claims to give its answers. Keep the two apart, however alike they look, since a
 // slip in a shared helper would change both.
 
-import ./dictionary { Dictionary }
+import ./dictionary { Dictionary, Group, Kind, Raw, Role }
 import ./digits { leading }
+import ./format { Tag }
 import ./frame { Frame }
+
+// What a dictionary was made from.
+pub data Feed { groups: List<Group>, raws: List<Raw> }
+
+internal spec fn Feed.kind(self, tag: Int) -> Kind {
+  opaque
+
+  claim if result is :group_count(scope) { 1 <= scope <= @groups.size }
+  claim (result == :framing) == (8 <= tag <= 10)
+
+  if 8 <= tag <= 10 { return :framing }
+  if @groups.find_where(group => group.count == tag) is some(i) { return :group_count(i + 1) }
+  if @raws.find_where(raw => raw.count == tag) is some(i) { return :raw_count(@raws[i].value) }
+  if @raws.any(raw => raw.value == tag) { :raw_value } else { :plain }
+}
+
+// The top level has every tag that no group has.
+internal spec fn Feed.role(self, scope: Int, tag: Tag) -> Role {
+  opaque
+
+  if scope == 0 {
+    return if @groups.any(group => group.members.has(tag)) { :stranger } else { :member }
+  }
+
+  group = @groups.get(scope - 1) else return :stranger
+  if not group.members.has(tag) { return :stranger }
+  if group.members[0] == tag { :first_member } else { :member }
+}
 
 // Judges the frame of the message that `bytes` should begin with.
 pub spec fn frame_of(dictionary: Dictionary, bytes: [u8]) -> Frame {
