@@ -31,8 +31,13 @@ fn padded(bytes: [u8]) -> Block {
 
 // Returns where the first `wanted` is from `from` on, or the size if there's none.
 pub inline fn find(bytes: [u8], from: Size, wanted: u8) -> Size {
+  claim from <= result <= bytes.size and (result == bytes.size or bytes[result] == wanted)
+  claim every at in from..result { bytes[at] != wanted }
+
   var at = from
   while at + 32 <= bytes.size {
+    invariant every before in from..at { bytes[before] != wanted }
+
     found = masks.bitmask_x32(k => bytes[at + k] == wanted)
     if found != 0 { return at + found.trailing_zeros() }
     at += 32

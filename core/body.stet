@@ -4,6 +4,7 @@ import ./blocks
 import ./dictionary { Dictionary, special }
 import ./digits
 import ./format { Count, Tag, max_tag_digits, trailer_size }
+import ./grammar { Reading, rest_of }
 import ./nesting { Level }
 import ./reasons { Reason }
 import ./table { WideField }
@@ -18,22 +19,53 @@ internal simd fn read_body(
   edit fields: List<WideField>,
   edit outer: List<Level>,
 ) fails Reason {
+  spec text = bytes[..end]
+  spec verdict = grammar.body_of(dictionary, text, start)
+  spec first = old fields.size
+
   require 1 <= start <= end, end + trailer_size <= bytes.size
   require bytes[end - 1] == dictionary.separator
+  proved require bytes[end..].starts_with("10=")
+  claim first <= fields.size and fields[..first] == old fields
+  claim if succeeds {
+    verdict == :valid(fields[first..].map(field => field.plain()))
+  }
+
+  claim if fails reason { verdict == :invalid(reason) }
 
   separator = dictionary.separator
   var at = start, level = nesting.top_level, steps = dictionary.steps_in(0)
   outer.clear()
   while at < end {
+    invariant start <= at <= end
+    invariant nesting.are_known(dictionary, level, outer)
+      and dictionary.has_steps_in(level.scope, steps)
+    invariant first <= fields.size and fields[..first] == old fields
+    invariant verdict == rest_of(dictionary, text, reading_of(at, level, outer, fields[first..]))
+
+    spec before = reading_of(at, level, outer, fields[first..])
+    proof {
+      unfold rest_of(dictionary, text, before)
+      unfold grammar.after_field(dictionary, text, before)
+      digits.ignores_later_bytes(text[at..], bytes[at..])
+    }
+
     (tag, value_start) = tag_at(bytes, at) else fail malformed_field(bytes, at)
     value_end = blocks.find(bytes, at, separator)
+    prove grammar.tag_at(text, at) == (tag, value_start)
+    prove value_start <= value_end < end
+    prove grammar.next_separator(text, value_start, separator) == value_end
+    prove text[value_start..value_end] == bytes[value_start..value_end]
     at = value_end + 1
 
     // A sum of 0 means a member that comes before any entry has begun.
     step = steps[dictionary.column(tag)]
     if step < special and level.found + step > 0 {
+      proof unfold grammar.placed(dictionary.feed, tag, level, outer)
       level.found += step
       fields.push(wide_field(tag, outer.size, value_start, value_end))
+      prove grammar.after_field(dictionary, text, before)
+        == reading_of(at, level, outer, fields[first..])
       continue
     }
 
@@ -55,10 +87,17 @@ internal simd fn read_body(
       :framing => fail :framing_tag_in_body(tag)
     }
 
+    prove grammar.after_field(dictionary, text, before)
+      == reading_of(at, level, outer, fields[first..])
     steps = dictionary.steps_in(level.scope)
   }
 
+  proof unfold rest_of(dictionary, text, reading_of(at, level, outer, fields[first..]))
   nesting.close_all(level, outer)
+}
+
+spec fn reading_of(at: Int, level: Level, outer: [Level], fields: [WideField]) -> Reading {
+  Reading { at, level, outer, fields: fields.map(field => field.plain()) }
 }
 
 inline fn wide_field(tag: Tag, depth: Size, start: Size, end: Size) -> WideField {
@@ -86,6 +125,19 @@ fn raw_value_start(
   tag: Tag,
   size: Count,
 ) -> Size fails Reason {
+  spec plain = grammar.raw_value_at(bytes[..body_end], at, separator, tag, size)
+
+  proved require 1 <= at <= body_end <= bytes.size - 3, bytes[body_end..].starts_with("10=")
+  proved require bytes[body_end - 1] == separator, not separator.is_digit(), tag != 10
+  claim if succeeds { plain == result }
+  claim if fails reason { plain fails reason }
+
+  proof digits.ignores_later_bytes(bytes[..body_end][at..], bytes[at..])
+  prove if at == body_end { digits.leading(bytes[at..]).value == 10 } by {
+    prove digits.leading(bytes[at..]).size == 2
+    unfold value_of_digits(bytes[at..][..2], 10) 3
+  }
+
   (found, start) = tag_at(bytes, at) else fail :missing_raw_value(tag)
   if found != tag { fail :missing_raw_value(tag) }
   if start + size >= body_end or bytes[start + size] != separator {

@@ -86,6 +86,7 @@ pub type Dictionary {
   claim not @separator.is_digit() and @separator != '='
   claim @marker.size >= 5 and @marker[0] == '8'
   claim @members.size == @feed.groups.size
+  claim every raw in @feed.raws { not format.is_framing_tag(raw.value) }
   claim has_kinds(@columns, @kinds, @feed)
   claim has_roles(@columns, @kinds.size, @roles, @feed)
   claim has_steps(@kinds, @roles, @steps)
@@ -137,6 +138,9 @@ pub fn Dictionary.new(
 
 internal fn Dictionary.kind(self, tag: Tag) -> Kind {
   claim result == @feed.kind(tag)
+  claim if result is :raw_count(value) { not format.is_framing_tag(value) } by {
+    unfold @feed.kind(tag)
+  }
 
   @kinds[@column(tag)]
 }

@@ -38,6 +38,17 @@ pub spec fn leading(bytes: [u8]) -> Number {
   Number { value: value_of_digits(bytes[..size], 10), size }
 }
 
+// Once a number has ended, the bytes after it make no difference.
+pub proof fn ignores_later_bytes(first: [u8], all: [u8]) {
+  require appears_at(all, first, 0)
+  claim if leading(first).size < first.size { leading(all) == leading(first) }
+
+  if leading(first).size < first.size {
+    prove leading(all).size == leading(first).size
+    prove all[..leading(all).size] == first[..leading(first).size]
+  }
+}
+
 // Returns the count that's in `bytes[start..end]`, or none if anything else is there. It loads the
 // word that ends there, which a message's header leaves room for.
 pub inline fn count_in(bytes: [u8], start: Int, end: Int) -> Count? {

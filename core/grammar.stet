@@ -4,9 +4,11 @@
 // slip in a shared helper would change both.
 
 import ./dictionary { Dictionary, Group, Kind, Raw, Role }
-import ./digits { leading }
-import ./format { Tag }
+import ./digits { count_of, leading }
+import ./format { Count, Tag }
 import ./frame { Frame }
+import ./nesting { Level, top_level }
+import ./reasons { Reason }
 
 // What a dictionary was made from.
 pub data Feed { groups: List<Group>, raws: List<Raw> }
@@ -83,4 +85,133 @@ pub spec fn has_trailer(bytes: [u8], at: Int, separator: u8) -> Bool {
     and bytes[at + 5].is_digit()
     and bytes[at + 6].is_digit()
     and bytes[at + 7] == separator
+}
+
+// A field's value is the bytes `start..end` of its message.
+pub spec data Field { tag: Int, depth: Int, start: Int, end: Int }
+
+pub spec type Verdict = valid(List<Field>) | invalid(Reason)
+
+// A body that has been read up to `at`. `level` is the innermost open group, or the top level.
+pub spec data Reading { at: Int, level: Level, outer: List<Level>, fields: List<Field> }
+
+// Judges the body that starts at `start`. Here and below, `text` is a message without its trailer.
+pub spec fn body_of(dictionary: Dictionary, text: [u8], start: Int) -> Verdict {
+  rest_of(dictionary, text, Reading { at: start, level: top_level, outer: [], fields: [] })
+}
+
+pub spec fn rest_of(dictionary: Dictionary, text: [u8], reading: Reading) -> Verdict {
+  opaque
+
+  decreases max(text.size - reading.at, 0)
+
+  if reading.at >= text.size {
+    if miscount(reading.level, reading.outer) is some(reason) { return :invalid(reason) }
+    return :valid(reading.fields)
+  }
+
+  next = after_field(dictionary, text, reading) catch reason { return :invalid(reason) }
+  rest_of(dictionary, text, next)
+}
+
+// Reads a field, along with the raw value that it counts.
+pub spec fn after_field(dictionary: Dictionary, text: [u8], reading: Reading) -> Reading
+    fails Reason {
+  opaque
+
+  claim if succeeds { result.at > reading.at }
+
+  (tag, start) = tag_at(text, reading.at)
+  end = next_separator(text, start, dictionary.separator)
+  (level, outer) = placed(dictionary.feed, tag, reading.level, reading.outer)
+  fields = reading.fields + [Field { tag, depth: outer.size, start, end }]
+  match dictionary.feed.kind(tag) {
+    :plain => Reading { at: end + 1, level, outer, fields }
+    :group_count(scope) => {
+      stated = count_of(text[start..end]) else fail :bad_count(tag)
+      group = Level { scope, count_tag: tag, stated, found: 0 }
+      Reading { at: end + 1, level: group, outer: outer + [level], fields }
+    }
+    :raw_count(value_tag) => {
+      size = count_of(text[start..end]) else fail :bad_count(tag)
+      raw_start = raw_value_at(text, end + 1, dictionary.separator, value_tag, size)
+      raw = Field { tag: value_tag, depth: outer.size, start: raw_start, end: raw_start + size }
+      Reading { at: raw.end + 1, level, outer, fields: fields + [raw] }
+    }
+    :raw_value => fail :uncounted_raw_value(tag)
+    :framing => fail :framing_tag_in_body(tag)
+  }
+}
+
+// Returns the tag of the field at `at`, and where its value starts.
+pub spec fn tag_at(text: [u8], at: Int) -> (Tag, Int) fails Reason {
+  claim if succeeds { 0 <= at and at + 2 <= result.1 <= text.size }
+
+  place = Size.of(at) else 0
+  if not (0 <= at <= text.size) { fail :bad_tag(place) }
+  tag = leading(text[at..])
+  if not (1 <= tag.size <= 6) { fail :bad_tag(place) }
+  if text.get(at + tag.size) != '=' { fail :missing_equals(place) }
+  (tag.value, at + tag.size + 1)
+}
+
+// Returns where the first separator from `from` on is, or the size if there's none.
+pub spec fn next_separator(text: [u8], from: Int, separator: u8) -> Int {
+  opaque
+
+  require 0 <= from <= text.size
+  decreases text.size - from
+  claim from <= result <= text.size and (result == text.size or text[result] == separator)
+  claim every at in from..result { text[at] != separator }
+
+  if from == text.size or text[from] == separator {
+    from
+  } else {
+    next_separator(text, from + 1, separator)
+  }
+}
+
+// Returns where the value of the raw field at `at` starts. Only its size says where it ends.
+pub spec fn raw_value_at(text: [u8], at: Int, separator: u8, tag: Tag, size: Count) -> Int
+    fails Reason {
+  (found, start) = tag_at(text, at) catch _ { fail :missing_raw_value(tag) }
+  if found != tag { fail :missing_raw_value(tag) }
+  if text.get(start + size) != separator { fail :wrong_raw_count(tag, size) }
+  start
+}
+
+// Closes the groups that a field isn't a member of, and counts the entry that it begins, if it
+// does.
+pub spec fn placed(feed: Feed, tag: Tag, level: Level, outer: [Level]) -> (Level, [Level])
+    fails Reason {
+  opaque
+
+  decreases outer.size
+
+  match feed.role(level.scope, tag) {
+    // No body is long enough for the sum to saturate.
+    :first_member => (Level { ..level, found: level.found.saturating_add(1) }, outer)
+    :member => if level.found > 0 {
+      (level, outer)
+    } else {
+      fail :bad_entry_start(level.count_tag, tag)
+    }
+    :stranger => {
+      if level.found != level.stated { fail wrong_count(level) }
+      if outer.is_empty() { fail :outside_its_group(tag) }
+      placed(feed, tag, outer[outer.size - 1], outer[..outer.size - 1])
+    }
+  }
+}
+
+// Finds the innermost open group that doesn't have as many entries as it says.
+pub spec fn miscount(level: Level, outer: [Level]) -> Reason? {
+  decreases outer.size
+
+  if level.found != level.stated { return wrong_count(level) }
+  if outer.is_empty() { none } else { miscount(outer[outer.size - 1], outer[..outer.size - 1]) }
+}
+
+spec fn wrong_count(level: Level) -> Reason {
+  :wrong_group_count(level.count_tag, level.stated, level.found)
 }

@@ -2,12 +2,19 @@
 
 import ./dictionary { Dictionary }
 import ./format { Count, Tag }
+import ./grammar { miscount, placed }
 import ./reasons { Reason }
 
 // A group that's being read, or the top level, which counts as a group of one entry.
 pub data Level { scope: Size, count_tag: Tag, stated: Count, found: u32 }
 
 pub const top_level = Level { scope: 0, count_tag: 0, stated: 1, found: 1 }
+
+// Says that each open level's scope is one of the dictionary's.
+pub spec fn are_known(dictionary: Dictionary, level: Level, outer: [Level]) -> Bool {
+  level.scope <= dictionary.feed.groups.size
+    and every around in outer { around.scope <= dictionary.feed.groups.size }
+}
 
 // In each of these, `level` is the innermost, and `outer` has those around it. They're kept apart
 // so that `level` can stay in registers.
@@ -19,9 +26,24 @@ internal inline fn place_field(
   edit level: Level,
   edit outer: List<Level>,
 ) fails Reason {
+  spec plain = placed(dictionary.feed, tag, old level, old outer)
+
+  proved require are_known(dictionary, level, outer)
+  claim if succeeds {
+    plain == (level, outer) and are_known(dictionary, level, outer)
+  }
+
+  claim if fails reason { plain fails reason }
+
   loop {
+    spec rest = placed(dictionary.feed, tag, level, outer)
+
+    invariant are_known(dictionary, level, outer)
+    invariant if rest succeeds { plain == rest }
+    invariant if rest fails reason { plain fails reason }
     decreases outer.size
 
+    proof unfold placed(dictionary.feed, tag, level, outer)
     match dictionary.role(level.scope, tag) {
       :first_member => level.found += 1
       :member => if level.found == 0 { fail :bad_entry_start(level.count_tag, tag) }
@@ -43,8 +65,16 @@ pub inline fn open(group: Level, edit level: Level, edit outer: List<Level>) {
 
 // Closes the groups that are open at the end of a body.
 pub inline fn close_all(level: Level, outer: [Level]) fails Reason {
+  claim if succeeds { miscount(level, outer) is none }
+  claim if fails reason { miscount(level, outer) == reason }
+
   check_count(level)
-  for around in reverse outer { check_count(around) }
+  for i, around in reverse outer {
+    invariant miscount(level, outer)
+      == if i == 0 { none } else { miscount(outer[i - 1], outer[..i - 1]) }
+
+    check_count(around)
+  }
 }
 
 inline fn check_count(level: Level) fails Reason {

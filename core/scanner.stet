@@ -115,6 +115,8 @@ fn Scanner.add_message(
   body_end: Size,
   edit table: Table,
 ) {
+  proved require frame.is_sound(dictionary, bytes, body_start, body_end)
+
   size = body_end + trailer_size
   edit fields = table.wide
   first = fields.size

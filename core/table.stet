@@ -6,6 +6,7 @@
 
 import masks
 import ./format { Tag }
+import ./grammar
 import ./reasons { Rejection }
 import ./digits
 
@@ -34,6 +35,10 @@ pub const not_packed: u16 = 0xffff
 
 // The value's positions count from the start of its message.
 pub data WideField { tag: u32, depth: u32, value_start: u32, value_end: u32 }
+
+pub spec fn WideField.plain(self) -> grammar.Field {
+  grammar.Field { tag: @tag, depth: @depth, start: @value_start, end: @value_end }
+}
 
 // An item that isn't a packed message. A wide one's fields are the slots `first..end`.
 pub type Other = wide(size: Size, first: Size, end: Size) | rejected(Rejection)
