@@ -3,9 +3,14 @@
 // It runs ahead of the parser and across messages, in vector passes that have almost no branches.
 // So it knows nothing of frames or raw values.
 
+part proofs/window
+
 import masks
 import ./blocks { block_size }
-import ./places { eight_places, find_places, row_size, stripe }
+import ./places {
+  bits_before, counts_a_bit, drops, eight_places, find_places, has_rows, later_bits, lists, place,
+  numbers_its_bits, row_lists_its_bits, row_size, stripe,
+}
 
 // A window is kept small, so that the parser finds it in the nearest cache.
 pub const usual_size = 8192
@@ -42,6 +47,68 @@ pub type Window {
   heads: List<u8>,
 }
 
+// Says that each separator that the window covers has the next token, with its cut and its tag.
+internal spec fn Window.holds(self, bytes: [u8], separator: u8) -> Bool {
+  opaque
+
+  every at in @start..min(@end, bytes.size) { @is_right_at(bytes, separator, at) }
+}
+
+internal spec fn Window.is_right_at(self, bytes: [u8], separator: u8, at: Int) -> Bool {
+  token = @token_of(at)
+  is_cut = byte_at(bytes, at) == separator
+  @start <= at
+    and (at - @start) / block_size < min(@ranks.size, @separators.size)
+    and token + reach <= min(@tags.size, @cuts.size)
+    and (at + 1 >= @end or @token_of(at + 1) == token + Int(is_cut))
+    and (not is_cut or @cuts[token] == at % 0x1_0000 and @tags[token] == short_tag(bytes, at + 1))
+}
+
+// How many of the window's separators come before `at`.
+internal spec fn Window.token_of(self, at: Int) -> Int {
+  opaque
+
+  claim result >= 0
+
+  offset = max(at - @start, 0)
+  block = offset / block_size
+  (@ranks.get(block) else 0) + bits_before(@separators.get(block) else 0, offset % block_size)
+}
+
+// Returns the tag at `at` if it has 1 to 4 digits, no leading zero and then an equals sign.
+pub spec fn short_tag(bytes: [u8], at: Int) -> Int {
+  opaque
+
+  claim 0 <= result <= 9999
+
+  tag_of_head(
+    byte_at(bytes, at),
+    byte_at(bytes, at + 1),
+    byte_at(bytes, at + 2),
+    byte_at(bytes, at + 3),
+    byte_at(bytes, at + 4),
+  )
+}
+
+spec fn tag_of_head(a: u8, b: u8, c: u8, d: u8, e: u8) -> Int {
+  if a.is_digit() and b == '=' { return a - '0' }
+  if not a.is_digit() or a == '0' or not b.is_digit() { return no_tag }
+  two = (a - '0') * 10 + (b - '0')
+  if not c.is_digit() {
+    return if c == '=' { two } else { no_tag }
+  }
+
+  three = two * 10 + (c - '0')
+  if not d.is_digit() {
+    return if d == '=' { three } else { no_tag }
+  }
+
+  if e == '=' { three * 10 + (d - '0') } else { no_tag }
+}
+
+// A window reads zeros past the end of its bytes.
+spec fn byte_at(bytes: [u8], at: Int) -> u8 { bytes.get(at) else 0 }
+
 internal fn Window.new() -> Window {
   Window { start: 0, end: 0, tags: [], cuts: [], separators: [], ranks: [], places: [], heads: [] }
 }
@@ -50,6 +117,11 @@ internal fn Window.clear(edit self) { (@start, @end) = (0, 0) }
 
 // Returns the token after the separator that's at `at`.
 internal inline fn Window.token_after(self, at: Size) -> Size {
+  claim result == @token_of(at) by {
+    unfold @token_of(at)
+    unfold bits_before(@separators[(at - @start) / block_size], (at - @start) % block_size)
+  }
+
   offset: Size = at - @start
   block = offset >> 6
   @ranks[block] + (@separators[block] & ((u64(1) << (offset & 63)) - 1)).count_ones()
@@ -58,6 +130,8 @@ internal inline fn Window.token_after(self, at: Size) -> Size {
 // Moves the window so that it covers `start..end`.
 internal simd fn Window.move(edit self, bytes: [u8], separator: u8, start: Size, end: Size) {
   require start <= end <= bytes.size
+  proved require end - start <= 0xffff
+  claim @start <= start and end <= @end and @holds(bytes, separator)
 
   @start = start - start % block_size
   block_count = (end - @start).ceil_div(block_size)
@@ -71,6 +145,8 @@ internal simd fn Window.move(edit self, bytes: [u8], separator: u8, start: Size,
   count =
     find_separators(text, separator, edit @separators[..block_count], edit @ranks[..block_count])
   for at in 0..block_count by stripe {
+    invariant @places.size >= whole_stripes * row_size and has_rows(@places, @separators, at)
+
     find_places(@separators[at..at + stripe], edit @places[at * row_size..][..stripe * row_size])
   }
 
@@ -87,15 +163,24 @@ internal simd fn Window.move(edit self, bytes: [u8], separator: u8, start: Size,
     edit @heads[..head_size * room],
   )
   read_tags(@heads[..head_size * room], edit @tags[..room])
+  prove every at in @start..min(@end, bytes.size) { @is_right_at(bytes, separator, at) } by {
+    @reads_a_byte(bytes, separator, block_count, room, at)
+  }
 }
 
 // Returns how many there are in all.
 inline fn find_separators(text: [u8], separator: u8, edit found: [u64], edit ranks: [u32]) -> Size {
   require found.size == ranks.size
+  proved require found.size <= min(text.size.ceil_div(block_size), 2048)
+  claim are_found(text, separator, found, ranks, found.size) and result == tokens_in(found)
+  claim result <= found.size * block_size
 
   whole = min(found.size, text.size / block_size)
   var count: u32 = 0
   for i in 0..whole {
+    invariant are_found(text, separator, found, ranks, i) and count == tokens_in(found[..i])
+    invariant count <= i * block_size
+
     found[i] = masks.bitmask_x64(k => text[i * block_size + k] == separator)
     ranks[i] = count
     count += u32(found[i].count_ones())
@@ -117,17 +202,39 @@ inline fn pick_heads(
   edit heads: [u8],
 ) {
   require places.size == separators.size * row_size, heads.size == head_size * cuts.size
+  proved require separators.size <= text.size.ceil_div(block_size)
+  proved require has_rows(places, separators, separators.size)
+  proved require tokens_in(separators) + row_size <= cuts.size
+  claim are_picked(text, origin, separators, separators.size, cuts, heads)
 
   var count: Size = 0, origins = [origin; row_size]
   for block, found in separators {
+    invariant count == tokens_in(separators[..block])
+    invariant every k in 0..row_size { origins[k] == (origin + block * block_size) % 0x1_0000 }
+    invariant are_picked(text, origin, separators, block, cuts, heads)
+
+    spec (earlier_cuts, earlier_heads) = (cuts, heads)
+    prove count + found.count_ones() <= tokens_in(separators)
     at = block * block_size
     if found.count_ones() <= row_size and at + span_size <= text.size {
       row = places[block * row_size..][..row_size]
+      proof row_lists_its_bits(row, found)
       pick_row(text[at..at + span_size], origins, row, count, edit cuts, edit heads)
+      proof picks_a_row(
+        text[at..],
+        text[at..at + span_size],
+        origins,
+        row,
+        found,
+        count,
+        cuts,
+        heads,
+      )
     } else {
       pick_any_block(text[at..], origins, found, count, edit cuts, edit heads)
     }
 
+    proof picks_a_block(text, origin, separators, block, earlier_cuts, earlier_heads, cuts, heads)
     count += found.count_ones()
     for k in 0..row_size { origins[k] +%= block_size }
   }
@@ -143,18 +250,42 @@ inline fn pick_any_block(
   edit heads: [u8],
 ) {
   require heads.size == head_size * cuts.size
+  proved require first + separators.count_ones() + row_size <= cuts.size
+  proved require every k in 0..row_size { origins[k] == origins[0] }
+  claim are_kept(old cuts, old heads, cuts, heads, first)
+  claim has_tokens(text, origins[0], separators, first, block_size, cuts, heads)
 
   var padded = [u8(0); span_size], row = [u8(0); row_size], rest = separators, token = first
   if text.size < span_size { padded[..text.size].copy_from(text) }
   span = if text.size < span_size { padded[..] } else { text[..span_size] }
+  prove every k in 0..span_size { span[k] == byte_at(text, k) }
   while rest != 0 {
+    invariant token >= first and drops(separators, token - first, rest)
+    invariant are_kept(old cuts, old heads, cuts, heads, first)
+    invariant has_tokens(text, origins[0], separators, first, token - first, cuts, heads)
+    decreases rest.count_ones()
+
+    spec mask = rest
     for half in 0..2 {
+      invariant rest
+        == if half == 0 {
+          mask
+        } else if half == 1 {
+          later_bits(mask, 8)
+        } else {
+          later_bits(later_bits(mask, 8), 8)
+        }
+
+      invariant every k in 0..8 * half { row[k] == place(mask, k) }
+
       (places, later) = eight_places(rest)
       row.store_le64(8 * half, places)
       rest = later
     }
 
+    proof row_lists_its_bits(row, mask)
     pick_row(span, origins, row, token, edit cuts, edit heads)
+    proof picks_a_row(text, span, origins, row, mask, token, cuts, heads)
     token += row_size
   }
 }
@@ -170,11 +301,18 @@ inline fn pick_row(
 ) {
   require span.size == span_size, places.size == row_size
   require first + row_size <= cuts.size, heads.size == head_size * cuts.size
+  claim are_kept(old cuts, old heads, cuts, heads, first)
+  claim has_row(span, origins, places, first, cuts, heads)
 
   var row = [u8(0); row_size]
   for k in 0..row_size { row[k] = places[k] }
   for k in 0..row_size { cuts[first + k] = origins[k] +% u16(row[k]) }
   for plane in 0..head_size {
+    invariant are_kept(old cuts, old heads, cuts, heads, first)
+    invariant every k in 0..row_size {
+      has_planes(span, row[k] % block_size, heads, cuts.size, first + k, plane)
+    }
+
     var shifted = [u8(0); block_size], picked = [u8(0); row_size]
     for k in 0..block_size { shifted[k] = span[plane + 1 + k] }
     for k in 0..row_size { picked[k] = shifted[row[k] & 63] }
@@ -185,11 +323,19 @@ inline fn pick_row(
 // It leaves the last `reach` of `tags` alone, since they're only room.
 inline fn read_tags(heads: [u8], edit tags: [u16]) {
   require heads.size == head_size * tags.size
+  proved require tags.size % reach == 0
+  claim every token in 0..tags.size - reach { tags[token] == tag_of_token(heads, tags.size, token) }
 
   plane_size = tags.size
   for row in 0..tags.size - reach by reach {
+    invariant every token in 0..row { tags[token] == tag_of_token(heads, plane_size, token) }
+
     var high = [u8(0); reach], low = [u8(0); reach]
     for k in 0..reach {
+      invariant every j in 0..k {
+        high[j] * 100 + low[j] == tag_of_token(heads, plane_size, row + j)
+      }
+
       at = row + k
       (high[k], low[k]) = tag_in(
         heads[at] -% '0',
@@ -209,6 +355,8 @@ const equals_value: u8 = '=' - '0'
 // Returns a tag's hundreds and the rest of it, given a head's bytes less '0'. It has no branches,
 // and runs in a vector's lanes.
 inline fn tag_in(a: u8, b: u8, c: u8, d: u8, e: u8) -> (u8, u8) {
+  claim result.0 * 100 + result.1 == tag_of_head(a +% '0', b +% '0', c +% '0', d +% '0', e +% '0')
+
   two_digits = (a -% 1 < 9) & (b < 10)
   three_digits = two_digits & (c < 10)
   is_one = (a < 10) & (b == equals_value)
