@@ -164,6 +164,27 @@ internal spec fn Dictionary.has_steps_in(self, scope: Int, steps: [Step]) -> Boo
   }
 }
 
+// These two are what a scope's sieves say of a tag.
+internal spec fn Dictionary.passes(self, scope: Int, tag: u16) -> Bool {
+  if @members.get(scope - 1) is some(sieve) { sieve.has(tag) } else { not @named.has(tag) }
+}
+
+internal spec fn Dictionary.begins_entry(self, scope: Int, tag: u16) -> Bool {
+  @members.get(scope - 1) is some(sieve) and sieve.is_first(tag)
+}
+
+internal proof fn Dictionary.sifts(self, scope: Int, tag: u16) {
+  require 0 <= scope <= @feed.groups.size, tag < short_tag_limit
+  claim if @passes(scope, tag) {
+    @feed.kind(tag) == :plain and @feed.role(scope, tag) != :stranger
+  }
+
+  claim @begins_entry(scope, tag) == (@feed.role(scope, tag) == :first_member)
+  claim not (@begins_entry(scope, tag) and format.is_framing_tag(tag))
+
+  unfold has_sieves(@named, @members, @feed)
+}
+
 internal inline fn Dictionary.column(self, tag: Size) -> u32 {
   @columns[min(tag, @columns.size - 1)]
 }
@@ -274,7 +295,9 @@ fn kinds_of(groups: [Group], raws: [Raw]) -> Map<Tag, Kind> fails DictionaryErro
       invariant has_definitions(kinds, groups, raws, groups.size, raws.size)
       invariant every done in groups[..g] { is_listed(done.members, kinds) }
       invariant (i == 0 or seen.has(first)) and every k in 0..i {
-        kinds.has(group.members[k]) and (k == 0 or group.members[k] != first)
+        kinds.has(group.members[k])
+          and not format.is_framing_tag(group.members[k])
+          and (k == 0 or group.members[k] != first)
       }
 
       if seen.has(tag) { fail :repeated_member(tag) }

@@ -29,6 +29,8 @@ internal spec fn Feed.kind(self, tag: Int) -> Kind {
 internal spec fn Feed.role(self, scope: Int, tag: Tag) -> Role {
   opaque
 
+  claim scope != 0 or result != :first_member
+
   if scope == 0 {
     return if @groups.any(group => group.members.has(tag)) { :stranger } else { :member }
   }

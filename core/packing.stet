@@ -4,16 +4,20 @@
 // count, is looked at alone. This gives no reasons: it leaves any body that it can't pack, valid or
 // not, to body.stet.
 
+part proofs/packing
+
 import masks
-import ./dictionary { Dictionary }
+import ./dictionary { Dictionary, Role }
 import ./digits
-import ./format { max_tag_digits }
+import ./format { Count, Tag, max_tag_digits }
+import ./grammar { Field, Reading }
 import ./nesting { Level }
+import ./places { bits_before, counts_a_bit }
 import ./table {
-  Table, depth_bits, long_tag, max_packed_depth, short_tag_limit, spare_slots, value_offset,
-  value_offsets,
+  is_after, key_of, max_packed_size, packs, Table, depth_bits, long_tag, max_packed_depth,
+  short_tag_limit, spare_slots, value_offset, value_offsets,
 }
-import ./window { Window, no_tag, reach }
+import ./window { Window, no_tag, reach, reads_a_tag, short_tag }
 
 // The top level seldom has a long run, so it's read one vector at a time.
 const top_level_reach = 32
@@ -30,6 +34,19 @@ internal inline fn pack_message(
   edit table: Table,
   edit outer: [Level; max_packed_depth],
 ) -> Bool {
+  spec job = Job { dictionary, bytes, window, start, body_start, body_end }
+
+  proved require job.is_ready()
+  claim table.extends(old table) and table.others == old table.others
+  claim if result {
+    job.verdict() is :valid(fields)
+      and table.has_packed(old table.size, job.text(), fields)
+      and table.size == old table.size + 1 + fields.size
+  } else {
+    table.size == old table.size
+  }
+
+  proof job.begins()
   var token = window.token_after(body_start - 1)
   trailer = window.token_after(body_end - 1)
   table.make_room(1 + trailer - token + spare_slots)
@@ -39,7 +56,24 @@ internal inline fn pack_message(
 
   // `slot` is the last one that's filled.
   var slot = heading, level = nesting.top_level, depth: u32 = 0
+  spec var fields = List<Field>()
   loop {
+    invariant table.extends(old table)
+      and table.others == old table.others
+      and table.size == heading
+    invariant heading + 1 + trailer - job.first() + spare_slots <= table.keys.size
+    invariant depth <= max_packed_depth and slot == heading + fields.size
+    invariant job.has_read(token, level, outer[..depth], fields)
+    invariant job.has_stored(
+      token,
+      table.keys[heading + 1..slot + 1],
+      table.ends[heading..slot],
+      fields,
+    )
+    decreases trailer - token
+
+    spec (done_keys, done_ends) = (table.keys[heading + 1..slot + 1], table.ends[heading..slot])
+    proof job.reads_token(token)
     tags = window.tags[token..token + reach]
     cuts = window.cuts[token..token + reach]
     edit keys = table.keys[slot + 1..slot + 1 + reach]
@@ -47,22 +81,11 @@ internal inline fn pack_message(
 
     // A run stops two short of what's copied, so that the field after it has its end. The trailer
     // is never plain, so a run needs no test for the end of the body.
-    var stops: u64 = 0, firsts: u64 = 0, limit = 0
-    if depth == 0 {
-      for k in 0..top_level_reach { keys[k] = tags[k] }
-      for k in 0..top_level_reach { ends[k] = cuts[k] -% origin }
-      (stops, limit) = (dictionary.named.among(tags[..top_level_reach]), top_level_reach - 2)
-    } else {
-      for k in 0..reach { keys[k] = tags[k] | depth_bits(depth) }
-      for k in 0..reach { ends[k] = cuts[k] -% origin }
-      members = dictionary.members[level.scope - 1]
-      (stops, firsts, limit) = (members.others(tags), members.firsts(tags), reach - 2)
-
-      // A group can't begin with a member that isn't its first.
-      if u64(level.found) | ((firsts | stops) & 1) == 0 { return false }
-    }
-
+    (stops, firsts, limit) =
+      copy_row(dictionary, level, depth, tags, cuts, origin, edit keys, edit ends) else return false
+    proof job.stops_at_trailer(token, level.scope)
     var run = masks.first_set_bit(stops | (u64(1) << limit))
+    proof stops_first(stops, limit)
     if token + run != trailer and tags[run] == no_tag {
       run = pass_long_tags(
         dictionary,
@@ -76,16 +99,52 @@ internal inline fn pack_message(
       ) else return false
     }
 
+    prove run <= limit and token + run <= trailer
+    prove every k in 0..run {
+      ends[k] == job.cut(token + k)
+        and job.is_passed(level.scope, depth, token + k, keys[k], has_bit(firsts, k))
+    }
+
+    proof job.passes_a_run(
+      token,
+      level,
+      outer[..depth],
+      fields,
+      done_keys,
+      done_ends,
+      keys,
+      ends,
+      firsts,
+      run,
+    )
+    proof unfold bits_before(firsts, run)
+    spec fields = fields + job.run_of(token, depth, run)
     level.found += u32((firsts & ((u64(1) << run) - 1)).count_ones())
     token += run
     slot += run
+    prove job.has_read(token, level, outer[..depth], fields) and ends[run] == job.cut(token)
+    proof job.reads_token(token)
+    if token == trailer or run == limit {
+      prove table.keys[heading + 1..slot + 1] == done_keys + keys[..run]
+      prove table.ends[heading..slot] == done_ends + ends[..run]
+    }
+
     if token == trailer { break }
     if run == limit { continue }
 
+    spec (last_level, last_outer, last_keys) = (level, outer[..depth], done_keys + keys[..run])
+    spec (last_fields, last_ends) = (fields, done_ends + ends[..run])
     tag = tags[run]
+    prove tag != no_tag
     if not place_field(dictionary, tag, outer, edit level, edit depth) { return false }
     keys[run] = tag | depth_bits(depth)
+    proof has_key(tag, depth)
+    prove keys[run] == key_of(tag, depth) and ends[run + 1] == job.cut(token + 1)
     (value_start, value_end) = (start + ends[run] + value_offsets[tag], start + ends[run + 1])
+    prove value_offsets[tag] == value_offset(tag)
+    proof job.reads_plainly(token, last_level, last_outer, fields, level, outer[..depth])
+    proof job.stores(token, last_keys, last_ends, fields, job.field_at(token, depth), token + 1)
+    spec fields = fields + [job.field_at(token, depth)]
     token += 1
     slot += 1
 
@@ -93,29 +152,109 @@ internal inline fn pack_message(
     if kind is :group_count(scope) {
       stated = digits.count_in(bytes, value_start, value_end) else return false
       if depth == max_packed_depth { return false }
+      spec around = outer[..depth] + [level]
       outer[depth] = level
       depth += 1
       level = Level { scope, count_tag: tag, stated, found: 0 }
+      prove outer[..depth] == around
     } else if kind is :raw_count(value_tag) {
       size = digits.count_in(bytes, value_start, value_end) else return false
       end = value_end + value_offset(value_tag) + size
+      proof job.reads_token(token)
       if window.tags[token] != value_tag { return false }
       if end >= body_end or bytes[end] != dictionary.separator { return false }
+      spec raw = Field { ..job.field_at(token, depth), end: end - start }
+      proof job.reads_a_raw_value(
+        token - 1,
+        last_level,
+        last_outer,
+        last_fields,
+        level,
+        outer[..depth],
+        size,
+      )
+      proof job.stores(
+        token,
+        last_keys + [keys[run]],
+        last_ends + [ends[run]],
+        fields,
+        raw,
+        window.token_of(end),
+      )
+      spec fields = fields + [raw]
+      proof has_key(window.tags[token], depth)
       keys[run + 1] = window.tags[token] | depth_bits(depth)
       slot += 1
       token = window.token_after(end)
+      prove table.keys[heading + 1..slot + 1] == last_keys + [keys[run]] + [keys[run + 1]]
+      prove table.ends[heading..slot] == last_ends + [ends[run]] + [ends[run + 1]]
     } else if kind is not :plain {
       return false
     }
+
+    if kind is not :raw_count(_) {
+      prove table.keys[heading + 1..slot + 1] == last_keys + [keys[run]]
+      prove table.ends[heading..slot] == last_ends + [ends[run]]
+    }
   }
 
+  spec (last_level, last_outer) = (level, outer[..depth])
   while depth > 0 {
+    invariant are_levels(dictionary, level, outer[..depth], fields.size + 1)
+      and depth <= max_packed_depth
+    invariant grammar.miscount(level, outer[..depth]) == grammar.miscount(last_level, last_outer)
+
     if not close_group(outer, edit level, edit depth) { return false }
   }
 
+  proof job.ends(last_level, last_outer, fields)
+  prove table.ends[heading..slot + 1] == table.ends[heading..slot] + [job.cut(trailer)]
+  spec done_keys = table.keys[heading + 1..slot + 1]
   table.keys[heading] = u16(slot - heading)
   table.size = slot + 1
+  prove table.keys[heading + 1..slot + 1] == done_keys
   true
+}
+
+// Copies a row of tokens as if they were all plain members. Returns a bit for each that may not be,
+// one for each that begins an entry, and how long a run may be. Returns none if it sees a fault.
+inline fn copy_row(
+  dictionary: Dictionary,
+  level: Level,
+  depth: u32,
+  tags: [u16],
+  cuts: [u16],
+  origin: u16,
+  edit keys: [u16],
+  edit ends: [u16],
+) -> (u64, u64, Int)? {
+  require tags.size == reach, cuts.size == reach, keys.size == reach, ends.size == reach
+  proved require level.scope <= dictionary.members.size, (level.scope == 0) == (depth == 0)
+  claim if result is some((stops, firsts, limit)) {
+    0 < limit <= reach - 2
+      and (depth == 0 or level.found > 0 or has_bit(firsts, 0) or has_bit(stops, 0))
+      and every k in 0..limit + 2 {
+        keys[k] == tags[k] | depth_bits(depth)
+          and ends[k] == cuts[k] -% origin
+          and has_bit(stops, k) == not dictionary.passes(level.scope, tags[k])
+          and has_bit(firsts, k) == dictionary.begins_entry(level.scope, tags[k])
+      }
+  }
+
+  if depth == 0 {
+    for k in 0..top_level_reach { keys[k] = tags[k] }
+    for k in 0..top_level_reach { ends[k] = cuts[k] -% origin }
+    return (dictionary.named.among(tags[..top_level_reach]), 0, top_level_reach - 2)
+  }
+
+  for k in 0..reach { keys[k] = tags[k] | depth_bits(depth) }
+  for k in 0..reach { ends[k] = cuts[k] -% origin }
+  members = dictionary.members[level.scope - 1]
+  (stops, firsts) = (members.others(tags), members.firsts(tags))
+
+  // A group can't begin with a member that isn't its first.
+  if u64(level.found) | ((firsts | stops) & 1) == 0 { return none }
+  (stops, firsts, reach - 2)
 }
 
 // Carries a run on over the long tags that stop it, and returns its size. Returns none if the
@@ -130,21 +269,54 @@ fn pass_long_tags(
   depth: u32,
   edit keys: [u16],
 ) -> Size? {
+  proved require level.scope <= dictionary.feed.groups.size, tags.size < reach
+  proved require ends.size == reach, keys.size == reach
   claim if result is some(run) { run <= tags.size }
+  claim if result is some(run) { run == tags.size or tags[run] != no_tag }
+  claim if result is some(run) {
+    (run == 0 or level.found > 0 or not has_bit(stops, 0)) and every k in 0..reach {
+      if k < run and has_bit(stops, k) {
+        tags[k] == no_tag
+          and keys[k] == long_tag | depth_bits(depth)
+          and has_long_member(dictionary, level.scope, message, ends[k] + 1)
+      } else {
+        keys[k] == old keys[k]
+      }
+    }
+  }
 
   var rest = stops
+  spec var from = 0
   loop {
+    invariant 0 <= from <= tags.size and (from == 0 or level.found > 0 or not has_bit(stops, 0))
+    invariant every k in 0..reach { has_bit(rest, k) == (k >= from and has_bit(stops, k)) }
+    invariant every k in 0..reach {
+      if k < from and has_bit(stops, k) {
+        tags[k] == no_tag
+          and keys[k] == long_tag | depth_bits(depth)
+          and has_long_member(dictionary, level.scope, message, ends[k] + 1)
+      } else {
+        keys[k] == old keys[k]
+      }
+    }
+
+    decreases tags.size - from
+
     run = min(masks.first_set_bit(rest), tags.size)
     if run == tags.size or tags[run] != no_tag { return run }
     if run == 0 and level.found == 0 { return none }
     if not is_long_member(dictionary, level.scope, message[Int(ends[run]) + 1..]) { return none }
     keys[run] = long_tag | depth_bits(depth)
     rest = masks.clear_first_set_bit(rest)
+    spec from = run + 1
   }
 }
 
 // Says whether `bytes` begins with a plain member that has a long tag, and doesn't begin an entry.
 inline fn is_long_member(dictionary: Dictionary, scope: Size, bytes: [u8]) -> Bool {
+  proved require scope <= dictionary.feed.groups.size
+  claim if result { begins_with_long_member(dictionary, scope, bytes) }
+
   tag = digits.leading_number(bytes)
   tag.size <= max_tag_digits
     and tag.value >= short_tag_limit
@@ -161,9 +333,20 @@ inline fn place_field(
   edit level: Level,
   edit depth: u32,
 ) -> Bool {
+  spec plain = grammar.placed(dictionary.feed, tag, old level, outer[..old depth])
+
+  proved require depth <= outer.size, are_levels(dictionary, level, outer[..depth], max_packed_size)
+  claim depth <= old depth
+  claim if result { plain == (level, outer[..depth]) }
+
   loop {
+    spec rest = grammar.placed(dictionary.feed, tag, level, outer[..depth])
+
+    invariant depth <= old depth and are_levels(dictionary, level, outer[..depth], max_packed_size)
+    invariant if rest succeeds { plain == rest }
     decreases depth
 
+    proof unfold grammar.placed(dictionary.feed, tag, level, outer[..depth])
     role = dictionary.role(level.scope, tag)
     if role is not :stranger {
       level.found += u32(role is :first_member)

@@ -54,7 +54,7 @@ pub data Table {
   ends: List<u16> = [],
   others: List<Other> = [],
   wide: List<WideField> = [],
-} where keys.size == ends.size
+} where keys.size == ends.size and size <= keys.size
 
 internal fn Table.start_over(edit self, offset: Int) {
   (@offset, @size) = (offset, 0)
@@ -113,6 +113,55 @@ fn all_value_offsets() -> [u8; 1 << tag_bits] {
 }
 
 pub inline fn depth_bits(depth: u32) -> u16 { u16.wrap(depth) <<% tag_bits }
+
+// Says that a packed message with these fields has its heading at `slot`. `text` is that message,
+// without its trailer.
+pub spec fn Table.has_packed(self, slot: Int, text: [u8], fields: [grammar.Field]) -> Bool {
+  end = slot + 1 + fields.size
+  0 <= slot
+    and end <= @size
+    and end + spare_slots <= @keys.size
+    and @keys[slot] == fields.size < not_packed
+    and @ends[end - 1] == text.size - 1
+    and packs(text, @keys[slot + 1..end], @ends[slot..end], fields)
+}
+
+// `ends` begins with the separator before the first field.
+pub spec fn packs(text: [u8], keys: [u16], ends: [u16], fields: [grammar.Field]) -> Bool {
+  opaque
+
+  keys.size == fields.size and ends.size == fields.size + 1 and every i, field in fields {
+    field.end == ends[i + 1]
+      and keys[i] == key_of(field.tag, field.depth)
+      and is_after(text, ends[i], field)
+  }
+}
+
+pub spec fn key_of(tag: Int, depth: Int) -> Int {
+  depth * (1 << tag_bits) + if tag < short_tag_limit { tag } else { long_tag }
+}
+
+// Says that a field's value is where its key and the separator before it lead.
+pub spec fn is_after(text: [u8], cut: u16, field: grammar.Field) -> Bool {
+  0 <= field.tag <= 999_999
+    and 0 <= field.depth <= max_packed_depth
+    and if field.tag < short_tag_limit {
+      field.start == cut + value_offset(field.tag)
+    } else {
+      grammar.tag_at(text, cut + 1) returns found and found == (field.tag, field.start)
+    }
+}
+
+// Says that the table only differs from an earlier one in what's been added.
+pub spec fn Table.extends(self, earlier: Table) -> Bool {
+  @offset == earlier.offset
+    and @size >= earlier.size
+    and @keys.size >= earlier.keys.size
+    and @keys[..earlier.size] == earlier.keys[..earlier.size]
+    and @ends[..earlier.size] == earlier.ends[..earlier.size]
+    and earlier.others.is_prefix_of(@others)
+    and earlier.wide.is_prefix_of(@wide)
+}
 
 // Here and below, `bytes` is the message that the slots are in.
 internal inline fn Table.field(self, bytes: [u8], slot: Size) -> WideField {

@@ -7,6 +7,9 @@ part proofs/window
 
 import masks
 import ./blocks { block_size }
+import ./digits
+import ./grammar
+import ./table { value_offset }
 import ./places {
   bits_before, counts_a_bit, drops, eight_places, find_places, has_rows, later_bits, lists, place,
   numbers_its_bits, row_lists_its_bits, row_size, stripe,

@@ -41,6 +41,7 @@ spec fn has_sieves(named: Named, members: [Members], feed: Feed) -> Bool {
         role = feed.role(i + 1, tag)
         (not sieve.has(u16(tag)) or is_plain and role != :stranger)
           and sieve.is_first(u16(tag)) == (role == :first_member)
+          and not (sieve.is_first(u16(tag)) and format.is_framing_tag(tag))
       }
   }
 }
@@ -130,7 +131,9 @@ spec fn has_definitions(
 // Says that a group has members, which are all in the map, and that its first isn't repeated.
 spec fn is_listed(members: [Tag], kinds: Map<Tag, Kind>) -> Bool {
   members.size > 0 and every k in 0..members.size {
-    kinds.has(members[k]) and (k == 0 or members[k] != members[0])
+    kinds.has(members[k])
+      and not format.is_framing_tag(members[k])
+      and (k == 0 or members[k] != members[0])
   }
 }
 

@@ -231,3 +231,38 @@ proof fn Window.reads_a_byte(
   prove is_picked(text, @start % 0x1_0000, found, block, k, @cuts[..room], heads)
   unfold is_picked(text, @start % 0x1_0000, found, block, k, @cuts[..room], heads)
 }
+
+// Tokens are in the order of their separators, and leave none out.
+internal proof fn Window.counts_separators(self, bytes: [u8], separator: u8, from: Int, to: Int) {
+  require @holds(bytes, separator), @start <= from <= to < min(@end, bytes.size)
+  decreases to - from
+  claim @is_right_at(bytes, separator, from) and @is_right_at(bytes, separator, to)
+  claim @token_of(to) - @token_of(from) <= to - from
+  claim @token_of(to) - @token_of(from) >= Int(from < to and bytes[from] == separator)
+  claim if every at in from + 1..to { bytes[at] != separator } {
+    @token_of(to) <= @token_of(from) + 1
+  }
+
+  prove @is_right_at(bytes, separator, to) by { unfold @holds(bytes, separator) }
+
+  if from < to { @counts_separators(bytes, separator, from, to - 1) }
+}
+
+// A short tag is the one that the plain parser reads, if its field ends within the text.
+pub proof fn reads_a_tag(bytes: [u8], start: Int, text: [u8], at: Int) {
+  spec tag = short_tag(bytes, start + at)
+
+  require appears_at(bytes, text, start), 0 <= at < text.size, tag != no_tag
+  require not text[text.size - 1].is_digit(), text[text.size - 1] != '='
+
+  claim grammar.tag_at(text, at) == (tag, at - 1 + value_offset(tag))
+
+  unfold short_tag(bytes, start + at)
+  size = value_offset(tag) - 2
+  prove every k in 0..size { byte_at(bytes, start + at + k).is_digit() }
+  prove byte_at(bytes, start + at + size) == '=' and at + size < text.size
+  prove digits.leading(text[at..]).size == size
+  prove value_of_digits(text[at..][..size], 10) == tag by {
+    unfold value_of_digits(text[at..][..size], 10) 5
+  }
+}
