@@ -217,3 +217,45 @@ pub spec fn miscount(level: Level, outer: [Level]) -> Reason? {
 spec fn wrong_count(level: Level) -> Reason {
   :wrong_group_count(level.count_tag, level.stated, level.found)
 }
+
+// Searches from `at` for the end of a damaged stretch, which is before a header or after a trailer.
+// It's no earlier than `min_end`, and not in a counted run. Those before `at` reach to `covered`.
+pub spec fn damage_end(
+  dictionary: Dictionary,
+  stream: [u8],
+  at: Int,
+  min_end: Int,
+  covered: Int,
+) -> Int? {
+  opaque
+
+  decreases max(stream.size - at, 0)
+  claim if result is some(end) { max(at, min_end) <= end <= stream.size and end >= covered }
+
+  if at >= stream.size { return none }
+  if at >= covered {
+    if at >= min_end and appears_at(stream, dictionary.marker, at) { return at }
+    if at + 8 >= min_end and has_trailer(stream, at, dictionary.separator) { return at + 8 }
+  }
+
+  reach = max(covered, counted_run_end(dictionary, stream, at) else covered)
+  damage_end(dictionary, stream, at + 1, min_end, reach)
+}
+
+// If "=COUNT|TAG=" is at `at`, with a raw value's tag, returns where that value ends.
+pub spec fn counted_run_end(dictionary: Dictionary, stream: [u8], at: Int) -> Int? {
+  opaque
+
+  claim result is none or stream.get(at) == '='
+
+  if stream.get(at) != '=' { return none }
+  count = leading(stream[at + 1..])
+  if count.size == 0 or stream.get(at + 1 + count.size) != dictionary.separator { return none }
+  (tag, start) = tag_at(stream, at + count.size + 2) catch _ { return none }
+  if dictionary.feed.kind(tag) == :raw_value { start + count.value } else { none }
+}
+
+// Says that a stream has `bytes` at `base`, and if `is_last`, that it ends with them.
+pub spec fn has_piece(stream: [u8], bytes: [u8], base: Int, is_last: Bool) -> Bool {
+  appears_at(stream, bytes, base) and (not is_last or stream.size == base + bytes.size)
+}

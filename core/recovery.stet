@@ -5,9 +5,12 @@
 // be intact for that, since the damage may be right beside it. A run is still searched for other
 // counts, since one whose own count is wrong may end in the middle of a later message's raw value.
 
+part proofs/recovery
+
 import ./dictionary { Dictionary }
 import ./digits
 import ./format { max_tag_digits }
+import ./grammar { counted_run_end, damage_end, has_piece }
 
 pub type Progress =
   | ended(at: Size)
@@ -29,12 +32,23 @@ pub fn skip_damage(
   run_end: Int,
   is_last: Bool,
 ) -> Progress {
+  spec search = Search { dictionary, bytes, from, min_end, run_end, is_last }
+
   claim if result is :ended(end) { max(from, min_end) <= end <= bytes.size }
+  claim if result is :paused(next, _) and from <= bytes.size {
+    from <= next <= bytes.size and (next == bytes.size or not is_last)
+  }
+
+  claim search.gets_to(result)
 
   var at = from, covered = run_end
   while at < bytes.size {
+    invariant from <= at <= max(from, bytes.size) and search.gets_to(:paused(at, covered))
+
     trailer_end = at + trailer_pattern.size
-    match landmark(dictionary, bytes[at..]) {
+    found = landmark(dictionary, bytes[at..])
+    proof search.steps(at, covered, found)
+    match found {
       :header if at >= covered and at >= min_end => return :ended(at)
       :trailer if at >= covered and trailer_end >= min_end => return :ended(trailer_end)
       :raw_run(size) => covered = max(covered, at + size)
@@ -66,7 +80,13 @@ fn header(marker: [u8], bytes: [u8]) -> Landmark {
 
 // `bytes` begins with the separator.
 fn trailer(bytes: [u8]) -> Landmark {
+  claim result is :trailer | :nothing | :undecided
+  claim (result == :nothing) == any i in 0..min(bytes.size, 8) { not fits_a_trailer(bytes, i) }
+  claim result == :nothing or (result == :undecided) == (bytes.size < 8)
+
   for i, wanted in trailer_pattern.bytes {
+    invariant i <= bytes.size and every k in 0..i { fits_a_trailer(bytes, k) }
+
     byte = bytes.get(i) else return :undecided
     is_match = match wanted {
       '|' => byte == bytes[0]

@@ -1,0 +1,121 @@
+// Why a search of some of a stream's bytes is the plain parser's search of all of them.
+
+part of recovery
+
+// A call of `skip_damage`.
+pub spec data Search {
+  dictionary: Dictionary,
+  bytes: List<u8>,
+  from: Int,
+  min_end: Int,
+  run_end: Int,
+  is_last: Bool,
+}
+
+// Says that the plain parser gets there too, in any stream that has these bytes.
+pub spec fn Search.gets_to(self, progress: Progress) -> Bool {
+  match progress {
+    :ended(end) => @ends_at(end)
+    :paused(at, covered) => @passes(at, covered)
+  }
+}
+
+pub spec fn Search.ends_at(self, end: Int) -> Bool {
+  opaque
+
+  every stream: List<u8> {
+    every base: Size {
+      if has_piece(stream, @bytes, base, @is_last) {
+        @end_in(stream, base, @from, @run_end) == base + end
+      }
+    }
+  }
+}
+
+pub spec fn Search.passes(self, at: Int, covered: Int) -> Bool {
+  opaque
+
+  every stream: List<u8> {
+    every base: Size {
+      if has_piece(stream, @bytes, base, @is_last) {
+        @end_in(stream, base, @from, @run_end) == @end_in(stream, base, at, covered)
+      }
+    }
+  }
+}
+
+pub spec fn Search.end_in(self, stream: [u8], base: Int, at: Int, covered: Int) -> Int? {
+  damage_end(@dictionary, stream, base + at, base + @min_end, base + covered)
+}
+
+spec fn fits_a_trailer(bytes: [u8], at: Int) -> Bool {
+  byte = bytes.get(at) else return false
+  match at {
+    1 => byte == '1'
+    2 => byte == '0'
+    3 => byte == '='
+    4..=6 => byte.is_digit()
+    else => byte == bytes[0]
+  }
+}
+
+// An undecided landmark says that there's nothing.
+spec fn is_at(dictionary: Dictionary, stream: [u8], at: Int, found: Landmark) -> Bool {
+  (found == :header) == appears_at(stream, dictionary.marker, at)
+    and (found == :trailer) == grammar.has_trailer(stream, at, dictionary.separator)
+    and counted_run_end(dictionary, stream, at)
+      == if found is :raw_run(size) { at + size } else { none }
+}
+
+proof fn Search.steps(self, at: Int, covered: Int, found: Landmark) {
+  require 0 <= at < @bytes.size <= 1 << 48, @passes(at, covered)
+  require found == landmark(@dictionary, @bytes[at..])
+  claim match found {
+    :header if at >= covered and at >= @min_end => @ends_at(at)
+    :trailer if at >= covered and at + 8 >= @min_end => @ends_at(at + 8)
+    :raw_run(size) => @passes(at + 1, max(covered, at + size))
+    :undecided if not @is_last => true
+    else => @passes(at + 1, covered)
+  }
+
+  prove every stream: List<u8> {
+    every base: Size {
+      if has_piece(stream, @bytes, base, @is_last) and (@is_last or found != :undecided) {
+        @end_in(stream, base, at, covered) == match found {
+          :header if at >= covered and at >= @min_end => base + at
+          :trailer if at >= covered and at + 8 >= @min_end => base + at + 8
+          :raw_run(size) => @end_in(stream, base, at + 1, max(covered, at + size))
+          else => @end_in(stream, base, at + 1, covered)
+        }
+      }
+    }
+  } by {
+    finds_what_is_there(@dictionary, @bytes[at..], found, stream, base + at)
+    unfold damage_end(@dictionary, stream, base + at, base + @min_end, base + covered)
+  }
+}
+
+proof fn finds_what_is_there(
+  dictionary: Dictionary,
+  bytes: [u8],
+  found: Landmark,
+  stream: [u8],
+  at: Int,
+) {
+  require 0 < bytes.size <= 1 << 48, found == landmark(dictionary, bytes)
+  require has_piece(stream, bytes, at, found == :undecided)
+  claim is_at(dictionary, stream, at, found)
+
+  prove stream[at] == bytes[0]
+
+  if bytes[0] == '=' {
+    unfold counted_run_end(dictionary, stream, at)
+    digits.ignores_later_bytes(bytes[1..], stream[at + 1..])
+    tag_start = digits.leading(bytes[1..]).size + 2
+    if found == :undecided { prove bytes[1..] == stream[at + 1..] }
+    if tag_start <= bytes.size {
+      digits.ignores_later_bytes(bytes[tag_start..], stream[at + tag_start..])
+      if found == :undecided { prove bytes[tag_start..] == stream[at + tag_start..] }
+    }
+  }
+}
