@@ -44,6 +44,9 @@ internal spec fn Feed.role(self, scope: Int, tag: Tag) -> Role {
 pub spec fn frame_of(dictionary: Dictionary, bytes: [u8]) -> Frame {
   opaque
 
+  claim if result is :sound(start, end) { 7 <= start <= end <= bytes.size - 7 }
+  claim if result is :broken(_, min_size) { 1 <= min_size <= bytes.size }
+
   (marker, separator) = (dictionary.marker, dictionary.separator)
   if not appears_at(bytes, marker, 0) {
     return if appears_at(marker, bytes, 0) { :incomplete(none) } else { :broken(:no_header, 1) }
@@ -218,6 +221,71 @@ spec fn wrong_count(level: Level) -> Reason {
   :wrong_group_count(level.count_tag, level.stated, level.found)
 }
 
+// A message's `bytes` include its header and trailer.
+pub spec type Content = message(bytes: List<u8>, fields: List<Field>) | rejected(Reason)
+
+// What a stream has at `offset..end`.
+pub spec data Item { offset: Int, end: Int, content: Content }
+
+// Divides a stream into items, from `at` to its end.
+pub spec fn items_from(dictionary: Dictionary, stream: [u8], at: Int) -> [Item] {
+  opaque
+
+  decreases max(stream.size - at, 0)
+  claim result.is_empty() == not (0 <= at < stream.size)
+
+  if not (0 <= at < stream.size) { return [] }
+  item = item_at(dictionary, stream, at)
+  [item] + items_from(dictionary, stream, item.end)
+}
+
+pub spec fn item_at(dictionary: Dictionary, stream: [u8], at: Int) -> Item {
+  opaque
+
+  require 0 <= at < stream.size
+  claim result.offset == at < result.end <= stream.size
+
+  match frame_of(dictionary, stream[at..]) {
+    :sound(start, end) => {
+      content = content_of(dictionary, stream[at..at + end + 7], start)
+      Item { offset: at, end: at + end + 7, content }
+    }
+    :broken(reason, min_size) => {
+      end = damage_end(dictionary, stream, at, at + min_size, at)
+      Item { offset: at, end: end else stream.size, content: :rejected(reason) }
+    }
+    :incomplete(length) => {
+      end = damage_end(dictionary, stream, at, at + 1, at)
+      reason: Reason = if length is some(stated) and end is not none {
+        :wrong_length(stated)
+      } else {
+        :truncated
+      }
+
+      Item { offset: at, end: end else stream.size, content: :rejected(reason) }
+    }
+  }
+}
+
+// Judges a message whose frame is sound, and whose body starts at `start`.
+pub spec fn content_of(dictionary: Dictionary, message: [u8], start: Int) -> Content {
+  match body_of(dictionary, without_trailer(message), start) {
+    :valid(fields) => :message(message, fields)
+    :invalid(reason) => :rejected(reason)
+  }
+}
+
+pub spec fn without_trailer(message: [u8]) -> [u8] { message[..max(message.size - 7, 0)] }
+
+// Says that each message among the items is in `bytes`, which start at the stream's offset `base`.
+pub spec fn are_in(items: [Item], bytes: [u8], base: Int) -> Bool {
+  every item in items {
+    if item.content is :message(message, _) {
+      bytes.slice(item.offset - base, item.end - base) == message
+    }
+  }
+}
+
 // Searches from `at` for the end of a damaged stretch, which is before a header or after a trailer.
 // It's no earlier than `min_end`, and not in a counted run. Those before `at` reach to `covered`.
 pub spec fn damage_end(
@@ -258,4 +326,11 @@ pub spec fn counted_run_end(dictionary: Dictionary, stream: [u8], at: Int) -> In
 // Says that a stream has `bytes` at `base`, and if `is_last`, that it ends with them.
 pub spec fn has_piece(stream: [u8], bytes: [u8], base: Int, is_last: Bool) -> Bool {
   appears_at(stream, bytes, base) and (not is_last or stream.size == base + bytes.size)
+}
+
+// The same, but it says nothing of the bytes before the index `from`.
+pub spec fn has_piece_from(stream: [u8], bytes: [u8], base: Int, from: Int, is_last: Bool) -> Bool {
+  0 <= base <= stream.size - bytes.size
+    and (not is_last or stream.size == base + bytes.size)
+    and every at in max(from, 0)..bytes.size { stream[base + at] == bytes[at] }
 }

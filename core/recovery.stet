@@ -10,7 +10,7 @@ part proofs/recovery
 import ./dictionary { Dictionary }
 import ./digits
 import ./format { max_tag_digits }
-import ./grammar { counted_run_end, damage_end, has_piece }
+import ./grammar { counted_run_end, damage_end, has_piece, has_piece_from }
 
 pub type Progress =
   | ended(at: Size)

@@ -1,9 +1,13 @@
 // Divides a stream into messages and rejections.
 
+part proofs/scanner
+
 import ./body
 import ./dictionary { Dictionary }
+import ./digits
 import ./format { Count, trailer_size }
 import ./frame
+import ./grammar { Item, are_in }
 import ./nesting { Level }
 import ./packing
 import ./reasons { Reason, Rejection }
@@ -12,7 +16,7 @@ import ./table { Table, first_wide_slot, max_packed_depth, max_packed_size }
 import ./window { Window }
 
 // A rejection whose end hasn't been found yet. Its positions count from the stream's start.
-data Damage { offset: Int, min_end: Int, run_end: Int = 0, reason: Reason }
+data Damage { offset: Int, min_end: Int, run_end: Int, reason: Reason }
 
 internal type Scanner {
   // The stream's offset of the next byte to look at. Those before it aren't needed again.
@@ -34,6 +38,19 @@ internal fn Scanner.is_between_items_at(self, offset: Int) -> Bool {
   @position == offset and @damage is none
 }
 
+internal spec fn Scanner.is_between_items(self) -> Bool { @damage is none }
+
+internal spec fn Scanner.can_add_to(self, table: Table) -> Bool {
+  table.is_valid() and (table.end() == @position or not @is_between_items())
+}
+
+// The plain parser's items that haven't been added to a table yet.
+internal spec fn Scanner.items_left(self, dictionary: Dictionary, stream: [u8]) -> [Item] {
+  claim if @is_between_items() { result == grammar.items_from(dictionary, stream, @position) }
+
+  items_after(dictionary, stream, @position, @damage)
+}
+
 // Adds the items that begin before `stop` in `bytes`, which start at the stream's offset `base`.
 // Unless `is_last`, it also stops at anything that more bytes could change its mind about.
 internal simd fn Scanner.scan(
@@ -45,21 +62,61 @@ internal simd fn Scanner.scan(
   is_last: Bool,
   edit table: Table,
 ) {
-  require 0 <= base <= @position, stop <= bytes.size
+  require 0 <= base <= @position <= base + bytes.size, stop <= bytes.size
+  proved require @can_add_to(table)
+  claim @can_add_to(table) and table.offset == old table.offset
+  claim are_in(table.items, bytes, base) or not are_in(old table.items, bytes, base)
+  claim old @position <= @position <= base + bytes.size
+  claim if is_last {
+    @position >= base + stop and (@position < base + bytes.size or @is_between_items())
+  }
 
+  claim terminates
+
+  // It adds just the plain parser's next items, whatever the rest of the stream holds.
+  claim every stream: List<u8> {
+    if grammar.has_piece_from(stream, bytes, base, old @position - base, is_last) {
+      table.items + @items_left(dictionary, stream)
+        == old table.items + (old self).items_left(dictionary, stream)
+    }
+  }
+
+  spec pass = Pass {
+    dictionary,
+    bytes,
+    base,
+    is_last,
+    start: Stage { items: table.items, position: @position, damage: @damage },
+  }
+
+  proof pass.begins()
   @window.clear()
   var at: Size = @position - base, outer = [nesting.top_level; max_packed_depth]
   while at < stop {
+    invariant old @position - base <= at <= bytes.size
+    invariant @window.start <= at and @window.holds(bytes, dictionary.separator)
+    invariant table.is_valid() and table.offset == old table.offset
+    invariant @damage is not none or table.end() == base + at
+    invariant pass.gets_to(table.items, at, @damage)
+    decreases (bytes.size - at, steps_in_place(@damage, base + at))
+
+    spec earlier = table
     if @damage is some(damage) {
       (min_end, run_end) = (damage.min_end - base, damage.run_end - base)
       match recovery.skip_damage(dictionary, bytes, at, min_end, run_end, is_last) {
         :ended(end) => {
+          proof pass.ends_damage(table.items, at, damage, end)
           @end_damage(base + end, edit table)
           at = end
           continue
         }
         :paused(next, covered) => {
           @damage = Damage { ..damage, run_end: base + covered }
+          proof pass.pauses(table.items, at, damage, next, Damage {
+            ..damage,
+            run_end: base + covered,
+          })
+
           at = next
           break
         }
@@ -70,6 +127,8 @@ internal simd fn Scanner.scan(
     match frame.read_frame(dictionary, bytes[at..]) {
       :sound(body_start, body_end) => {
         end = at + body_end + trailer_size
+        spec item = pass.sound_item(at, body_start, body_end)
+        proof pass.reads_a_sound_frame(table.items, at, body_start, body_end)
         is_small = end - at <= max_packed_size
         if is_small and end > @window.end {
           @window.move(bytes, dictionary.separator, at, max(end, min(at + window.usual_size, stop)))
@@ -90,19 +149,32 @@ internal simd fn Scanner.scan(
           @add_message(dictionary, bytes[at..], offset, body_start, body_end, edit table)
         }
 
+        table.note(proof_only(earlier), proof_only(item))
         at = end
       }
-      :broken(reason, min_size) => @damage = Damage { offset, min_end: offset + min_size, reason }
+      :broken(reason, min_size) => {
+        damage = Damage { offset, min_end: offset + min_size, run_end: offset, reason }
+        proof pass.begins_damage(table.items, at, damage)
+        @damage = damage
+      }
       :incomplete(length) => {
         if not is_last { break }
         reason = unfinished_reason(dictionary, bytes[at..], length)
-        @damage = Damage { offset, min_end: offset + 1, reason }
+        damage = Damage { offset, min_end: offset + 1, run_end: offset, reason }
+        proof pass.begins_damage(table.items, at, damage)
+        @damage = damage
       }
     }
   }
 
   @position = base + at
-  if is_last and at == bytes.size { @end_damage(@position, edit table) }
+  if is_last and at == bytes.size {
+    proof if @damage is some(damage) { pass.ends_damage(table.items, at, damage, at) }
+    @end_damage(@position, edit table)
+  }
+
+  prove pass.gets_to(table.items, at, @damage)
+  proof unfold pass.gets_to(table.items, at, @damage)
 }
 
 // Adds a sound message that wasn't packed, or rejects all of it for a fault in its body.
@@ -115,8 +187,19 @@ fn Scanner.add_message(
   body_end: Size,
   edit table: Table,
 ) {
-  proved require frame.is_sound(dictionary, bytes, body_start, body_end)
+  spec message = bytes[..body_end + trailer_size]
+  spec item = Item {
+    offset,
+    end: offset + message.size,
+    content: grammar.content_of(dictionary, message, body_start),
+  }
 
+  proved require frame.is_sound(dictionary, bytes, body_start, body_end)
+  claim table.extends(old table) and table.is_other(old table.size)
+  claim table.size == old table.size + 1 and table.others.size == old table.others.size + 1
+  claim table.has_item(old table.size, old table.others.size, offset, item)
+
+  prove grammar.without_trailer(message) == bytes[..body_end]
   size = body_end + trailer_size
   edit fields = table.wide
   first = fields.size
@@ -131,13 +214,25 @@ fn Scanner.add_message(
 }
 
 fn Scanner.end_damage(edit self, end: Int, edit table: Table) {
+  proved require table.is_valid()
+  claim table.is_valid() and table.offset == old table.offset and @damage is none
+  claim table.items
+    == if old @damage is some(damage) {
+      old table.items + [damage.ended_at(end)]
+    } else {
+      old table.items
+    }
+
   Damage { offset, reason, .. } = @damage.take() else return
   table.add(:rejected(Rejection { offset, size: end - offset, reason }))
+  table.note(proof_only(old table), proof_only(Item { offset, end, content: :rejected(reason) }))
 }
 
 // Says why the stream's last bytes are fewer than a message needs. If a trailer or another header
 // is among them, then it's the length that's at fault.
 fn unfinished_reason(dictionary: Dictionary, bytes: [u8], length: Count?) -> Reason {
+  claim is_unfinished_reason(dictionary, bytes, length, result)
+
   stated = length else return :truncated
   has_end = recovery.skip_damage(dictionary, bytes, 0, 1, 0, true) is :ended(_)
   if has_end { :wrong_length(stated) } else { :truncated }

@@ -72,6 +72,8 @@ fn Reader.scan_buffered(edit self, chunk: [u8]) -> Size {
   @buffered.start_over(@scanner.position)
   var copied: Size = 0
   while @scanner.position < @base + stop and copied < chunk.size {
+    invariant @scanner.can_add_to(@buffered)
+
     piece = chunk[copied..].first_items(max(copied, first_piece_size))
     @buffer.extend(piece)
     copied += piece.size

@@ -4,6 +4,8 @@
 // groups are at most three deep, and whose tags are short or long. Only a plain field that doesn't
 // begin an entry or end a group may have a long one. Any other message has wide fields.
 
+part proofs/table
+
 import masks
 import ./format { Tag }
 import ./grammar
@@ -54,10 +56,15 @@ pub data Table {
   ends: List<u16> = [],
   others: List<Other> = [],
   wide: List<WideField> = [],
+
+  // What all of that stands for, if the table `is_valid`.
+  items: ProofOnly<List<grammar.Item>> = proof_only([]),
 } where keys.size == ends.size and size <= keys.size
 
 internal fn Table.start_over(edit self, offset: Int) {
-  (@offset, @size) = (offset, 0)
+  claim @is_valid() and @items.is_empty() and @offset == offset and @size == 0
+
+  (@offset, @size, @items) = (offset, 0, proof_only([]))
   @others.clear()
   @wide.clear()
 }
@@ -74,6 +81,9 @@ fn Table.grow(edit self, size: Size) {
 
 // Returns the items in a table that has no more room than it needs. This one has to start over.
 internal fn Table.take_fitted(edit self) -> Table {
+  claim result.items == old @items and result.offset == old @offset and result.size == old @size
+  claim result.is_valid() or not (old self).is_valid()
+
   slots = min(@size + spare_slots, @keys.size)
   var fitted = Table {
     offset: @offset,
@@ -82,16 +92,21 @@ internal fn Table.take_fitted(edit self) -> Table {
     ends: copy @ends[..slots],
     others: @others.take(),
     wide: @wide.take(),
+    items: proof_only(@items),
   }
 
   fitted.others.shrink_to_fit()
 
   // Shrinking copies a list, so for a huge message it would double the peak.
   if fitted.wide.size < 1 << 20 { fitted.wide.shrink_to_fit() }
+  proof if (old self).is_valid() { fitted.keeps_items(old self, 0, 0, @offset, @items, []) }
   fitted
 }
 
 internal fn Table.add(edit self, other: Other) {
+  claim @extends(old self) and @size == old @size + 1 and @keys[old @size] == not_packed
+  claim @others == old @others + [other] and @wide == old @wide
+
   @others.push(other)
   @make_room(1)
   @keys[@size] = not_packed
@@ -152,11 +167,12 @@ pub spec fn is_after(text: [u8], cut: u16, field: grammar.Field) -> Bool {
     }
 }
 
-// Says that the table only differs from an earlier one in what's been added.
+// Says that the table only differs from an earlier one in what's been added, and not yet noted.
 pub spec fn Table.extends(self, earlier: Table) -> Bool {
   @offset == earlier.offset
+    and @items == earlier.items
     and @size >= earlier.size
-    and @keys.size >= earlier.keys.size
+    and @keys.size >= min(earlier.keys.size, earlier.size + spare_slots)
     and @keys[..earlier.size] == earlier.keys[..earlier.size]
     and @ends[..earlier.size] == earlier.ends[..earlier.size]
     and earlier.others.is_prefix_of(@others)

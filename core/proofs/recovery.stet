@@ -25,7 +25,7 @@ pub spec fn Search.ends_at(self, end: Int) -> Bool {
 
   every stream: List<u8> {
     every base: Size {
-      if has_piece(stream, @bytes, base, @is_last) {
+      if has_piece_from(stream, @bytes, base, @from, @is_last) {
         @end_in(stream, base, @from, @run_end) == base + end
       }
     }
@@ -37,7 +37,7 @@ pub spec fn Search.passes(self, at: Int, covered: Int) -> Bool {
 
   every stream: List<u8> {
     every base: Size {
-      if has_piece(stream, @bytes, base, @is_last) {
+      if has_piece_from(stream, @bytes, base, @from, @is_last) {
         @end_in(stream, base, @from, @run_end) == @end_in(stream, base, at, covered)
       }
     }
@@ -68,7 +68,7 @@ spec fn is_at(dictionary: Dictionary, stream: [u8], at: Int, found: Landmark) ->
 }
 
 proof fn Search.steps(self, at: Int, covered: Int, found: Landmark) {
-  require 0 <= at < @bytes.size <= 1 << 48, @passes(at, covered)
+  require 0 <= @from <= at < @bytes.size <= 1 << 48, @passes(at, covered)
   require found == landmark(@dictionary, @bytes[at..])
   claim match found {
     :header if at >= covered and at >= @min_end => @ends_at(at)
@@ -80,7 +80,8 @@ proof fn Search.steps(self, at: Int, covered: Int, found: Landmark) {
 
   prove every stream: List<u8> {
     every base: Size {
-      if has_piece(stream, @bytes, base, @is_last) and (@is_last or found != :undecided) {
+      if has_piece_from(stream, @bytes, base, @from, @is_last)
+          and (@is_last or found != :undecided) {
         @end_in(stream, base, at, covered) == match found {
           :header if at >= covered and at >= @min_end => base + at
           :trailer if at >= covered and at + 8 >= @min_end => base + at + 8

@@ -1,0 +1,207 @@
+// Why each step of a scanner is one of the plain parser's, though it only sees part of the stream.
+
+part of scanner
+
+// What a scanner has found, and where it is.
+spec data Stage { items: List<Item>, position: Int, damage: Damage? }
+
+// A call of `scan`. Here and below, `at` is an index of its bytes.
+spec data Pass { dictionary: Dictionary, bytes: List<u8>, base: Int, is_last: Bool, start: Stage }
+
+spec fn Damage.ended_at(self, end: Int) -> Item {
+  Item { offset: @offset, end, content: :rejected(@reason) }
+}
+
+spec fn items_after(
+  dictionary: Dictionary,
+  stream: [u8],
+  position: Int,
+  damage: Damage?,
+) -> [Item] {
+  open = damage else return grammar.items_from(dictionary, stream, position)
+  end = grammar.damage_end(dictionary, stream, position, open.min_end, open.run_end)
+    else stream.size
+  [open.ended_at(end)] + grammar.items_from(dictionary, stream, end)
+}
+
+// Without moving, a scanner can only end one rejection and begin another.
+spec fn steps_in_place(damage: Damage?, position: Int) -> Int {
+  open = damage else return 1
+  if open.min_end > position { 0 } else { 2 }
+}
+
+spec fn Pass.is_of(self, stream: [u8]) -> Bool {
+  grammar.has_piece_from(stream, @bytes, @base, @start.position - @base, @is_last)
+}
+
+spec fn Pass.items_after(self, stream: [u8], at: Int, damage: Damage?) -> [Item] {
+  items_after(@dictionary, stream, @base + at, damage)
+}
+
+// Says that what's been found and what's left add up to the same items as at the start.
+spec fn Pass.adds_up(self, stream: [u8], items: [Item], at: Int, damage: Damage?) -> Bool {
+  items + @items_after(stream, at, damage)
+    == @start.items + items_after(@dictionary, stream, @start.position, @start.damage)
+}
+
+spec fn Pass.gets_to(self, items: [Item], at: Int, damage: Damage?) -> Bool {
+  opaque
+
+  (are_in(items, @bytes, @base) or not are_in(@start.items, @bytes, @base))
+    and every stream: List<u8> {
+      if @is_of(stream) { @adds_up(stream, items, at, damage) }
+    }
+}
+
+spec fn Pass.search(self, at: Int, damage: Damage) -> recovery.Search {
+  recovery.Search {
+    dictionary: @dictionary,
+    bytes: @bytes,
+    from: at,
+    min_end: damage.min_end - @base,
+    run_end: damage.run_end - @base,
+    is_last: @is_last,
+  }
+}
+
+// Says that this is the plain parser's reason, in any stream that ends with `bytes`.
+spec fn is_unfinished_reason(
+  dictionary: Dictionary,
+  bytes: [u8],
+  length: Count?,
+  reason: Reason,
+) -> Bool {
+  every stream: List<u8> {
+    every at: Size {
+      if grammar.has_piece(stream, bytes, at, true) {
+        has_end = grammar.damage_end(dictionary, stream, at, at + 1, at) is not none
+        reason
+          == if length is some(stated) and has_end { :wrong_length(stated) } else { :truncated }
+      }
+    }
+  }
+}
+
+proof fn Pass.begins(self) {
+  claim @gets_to(@start.items, @start.position - @base, @start.damage)
+}
+
+proof fn Pass.ends_damage(self, items: [Item], at: Int, damage: Damage, end: Int) {
+  spec all = items + [damage.ended_at(@base + end)]
+
+  require @start.position <= @base + at, @gets_to(items, at, damage)
+  require @search(at, damage).ends_at(end) or (@is_last and at == end == @bytes.size)
+
+  claim @gets_to(all, end, none)
+
+  unfold @gets_to(items, at, damage)
+  unfold @search(at, damage).ends_at(end)
+  prove every stream: List<u8> {
+    if @is_of(stream) { @adds_up(stream, all, end, none) }
+  } by {
+    unfold grammar.damage_end(@dictionary, stream, @base + at, damage.min_end, damage.run_end)
+    prove @items_after(stream, at, damage)
+      == [damage.ended_at(@base + end)] + @items_after(stream, end, none)
+  }
+}
+
+proof fn Pass.pauses(self, items: [Item], at: Int, damage: Damage, next: Int, later: Damage) {
+  require @start.position <= @base + at,
+    @gets_to(items, at, damage),
+    later == Damage { ..damage, run_end: later.run_end }
+  require @search(at, damage).passes(next, later.run_end - @base)
+  claim @gets_to(items, next, later)
+
+  unfold @gets_to(items, at, damage)
+  unfold @search(at, damage).passes(next, later.run_end - @base)
+  prove every stream: List<u8> {
+    if @is_of(stream) {
+      @items_after(stream, at, damage) == @items_after(stream, next, later)
+    }
+  }
+}
+
+// Once there are enough bytes to judge a frame, more make no difference.
+proof fn keeps_its_frame(dictionary: Dictionary, first: [u8], all: [u8]) {
+  spec found = grammar.frame_of(dictionary, first)
+
+  require grammar.has_piece(all, first, 0, found is :incomplete(_))
+
+  claim grammar.frame_of(dictionary, all) == found
+
+  size = dictionary.marker.size
+  if found is :incomplete(_) {
+    prove all == first
+  } else {
+    unfold grammar.frame_of(dictionary, first)
+    unfold grammar.frame_of(dictionary, all)
+    if appears_at(first, dictionary.marker, 0) {
+      digits.ignores_later_bytes(first[size..], all[size..])
+      length = digits.leading(first[size..])
+      end = size + length.size + 1 + length.value
+      if end <= first.size { prove all[..end] == first[..end] }
+    }
+  }
+}
+
+spec fn Pass.sound_item(self, at: Int, start: Int, end: Int) -> Item {
+  message = @bytes.slice(at, at + end + 7) else []
+  content = grammar.content_of(@dictionary, message, start)
+  Item { offset: @base + at, end: @base + at + end + 7, content }
+}
+
+proof fn Pass.reads_a_sound_frame(self, items: [Item], at: Int, start: Size, end: Size) {
+  spec item = @sound_item(at, start, end)
+
+  require 0 <= @start.position - @base <= at < @bytes.size <= 1 << 48
+  require @gets_to(items, at, none)
+  require grammar.frame_of(@dictionary, @bytes[at..]) == :sound(start, end)
+
+  claim @gets_to(items + [item], at + end + 7, none)
+  claim @bytes[at..][..end + 7] == @bytes[at..at + end + 7]
+  claim grammar.without_trailer(@bytes[at..at + end + 7]) == @bytes[at..at + end]
+  claim grammar.has_trailer(@bytes, at + end - 1, @dictionary.separator) by {
+    unfold grammar.frame_of(@dictionary, @bytes[at..])
+  }
+
+  unfold @gets_to(items, at, none)
+  prove every stream: List<u8> {
+    if @is_of(stream) { @adds_up(stream, items + [item], at + end + 7, none) }
+  } by {
+    keeps_its_frame(@dictionary, @bytes[at..], stream[item.offset..])
+    prove stream[item.offset..item.end] == @bytes[at..at + end + 7]
+    unfold grammar.item_at(@dictionary, stream, item.offset)
+    prove grammar.item_at(@dictionary, stream, item.offset) == item
+    unfold grammar.items_from(@dictionary, stream, item.offset)
+  }
+}
+
+proof fn Pass.begins_damage(self, items: [Item], at: Int, damage: Damage) {
+  spec offset = @base + at
+
+  require 0 <= @start.position - @base <= at < @bytes.size <= 1 << 48
+  require @gets_to(items, at, none), damage.offset == damage.run_end == offset
+  require match grammar.frame_of(@dictionary, @bytes[at..]) {
+    :broken(reason, min_size) => damage.reason == reason and damage.min_end == offset + min_size
+    :incomplete(length) => {
+      @is_last
+        and damage.min_end == offset + 1
+        and is_unfinished_reason(@dictionary, @bytes[at..], length, damage.reason)
+    }
+    :sound(_, _) => false
+  }
+
+  claim @gets_to(items, at, damage)
+
+  unfold @gets_to(items, at, none)
+  prove every stream: List<u8> {
+    if @is_of(stream) {
+      @items_after(stream, at, damage) == @items_after(stream, at, none)
+    }
+  } by {
+    keeps_its_frame(@dictionary, @bytes[at..], stream[offset..])
+    prove grammar.has_piece(stream, @bytes[at..], offset, @is_last)
+    unfold grammar.item_at(@dictionary, stream, offset)
+    unfold grammar.items_from(@dictionary, stream, offset)
+  }
+}

@@ -1,0 +1,109 @@
+// How a table's slots stand for the plain parser's items.
+
+part of table
+
+pub spec fn Table.is_valid(self) -> Bool { @has_items(0, 0, @offset, @items) }
+
+// Where a message that's added next has to start in the stream.
+pub spec fn Table.end(self) -> Int { end_of(@items, @offset) }
+
+pub spec fn end_of(items: [grammar.Item], start: Int) -> Int {
+  if items.is_empty() { start } else { items[items.size - 1].end }
+}
+
+// Says that these are all of the items from the heading at `slot` on. Those before it have used
+// `other` of `others`, and end at `at` in the stream.
+pub spec fn Table.has_items(self, slot: Int, other: Int, at: Int, items: [grammar.Item]) -> Bool {
+  opaque
+
+  decreases items.size
+  claim if result { slot <= @size and items.is_empty() == (slot == @size) }
+
+  if items.is_empty() { return slot == @size and other == @others.size }
+  @has_item(slot, other, at, items[0])
+    and @has_items(@next_slot(slot), other + Int(@is_other(slot)), items[0].end, items[1..])
+}
+
+pub spec fn Table.is_other(self, slot: Int) -> Bool { @keys.get(slot) == not_packed }
+
+pub spec fn Table.next_slot(self, slot: Int) -> Int {
+  slot + 1 + if @is_other(slot) { 0 } else { Int(@keys.get(slot) else 0) }
+}
+
+pub spec fn Table.has_item(self, slot: Int, other: Int, at: Int, item: grammar.Item) -> Bool {
+  opaque
+
+  claim if result { 0 <= slot < @next_slot(slot) <= @size }
+
+  0 <= slot < @size and match item.content {
+    :rejected(reason) => {
+      @is_other(slot)
+        and @others.get(other) is some(:rejected(found))
+        and found.offset == item.offset
+        and found.size == item.end - item.offset
+        and found.reason == reason
+    }
+    :message(bytes, fields) => {
+      item.offset == at
+        and item.end == at + bytes.size
+        and if @is_other(slot) {
+          @others.get(other) is some(:wide(size, first, end))
+            and size == bytes.size
+            and end == first + fields.size
+            and @has_wide(first - first_wide_slot, fields)
+        } else {
+          @has_packed(slot, grammar.without_trailer(bytes), fields)
+        }
+    }
+  }
+}
+
+pub spec fn Table.has_wide(self, first: Int, fields: [grammar.Field]) -> Bool {
+  0 <= first <= @wide.size - fields.size
+    and every i, field in fields { @wide[first + i].plain() == field }
+}
+
+// Notes the item that has just been added to `earlier`. It does nothing when the program runs.
+internal inline fn Table.note(edit self, earlier: ProofOnly<Table>, item: ProofOnly<grammar.Item>) {
+  proved require earlier.is_valid(), @extends(earlier), @next_slot(earlier.size) == @size
+  proved require @others.size == earlier.others.size + Int(@is_other(earlier.size))
+  proved require @has_item(earlier.size, earlier.others.size, earlier.end(), item)
+  claim @is_valid() and @items == earlier.items + [item] and @offset == earlier.offset
+
+  @items = proof_only(@items + [item])
+  prove @has_item(earlier.size, earlier.others.size, earlier.end(), item)
+  prove @has_items(@size, @others.size, item.end, [item][1..])
+  proof @keeps_items(earlier, 0, 0, @offset, earlier.items, [item])
+}
+
+proof fn Table.keeps_items(
+  self,
+  earlier: Table,
+  slot: Int,
+  other: Int,
+  at: Int,
+  items: [grammar.Item],
+  added: [grammar.Item],
+) {
+  require Table { ..self, items: earlier.items }.extends(earlier)
+  require earlier.has_items(slot, other, at, items)
+  require @has_items(earlier.size, earlier.others.size, end_of(items, at), added)
+  decreases items.size
+  claim @has_items(slot, other, at, items + added)
+
+  unfold earlier.has_items(slot, other, at, items)
+  if not items.is_empty() {
+    next = earlier.next_slot(slot)
+    prove @keys[slot] == earlier.keys[slot]
+    prove @has_item(slot, other, at, items[0]) by {
+      unfold earlier.has_item(slot, other, at, items[0])
+      unfold @has_item(slot, other, at, items[0])
+      prove @keys[slot + 1..next] == earlier.keys[slot + 1..next]
+      prove @ends[slot..next] == earlier.ends[slot..next]
+    }
+
+    @keeps_items(earlier, next, other + Int(@is_other(slot)), items[0].end, items[1..], added)
+    prove (items + added)[1..] == items[1..] + added
+    unfold @has_items(slot, other, at, items + added)
+  }
+}
