@@ -286,6 +286,13 @@ pub spec fn are_in(items: [Item], bytes: [u8], base: Int) -> Bool {
   }
 }
 
+pub proof fn stay_in(items: [Item], bytes: [u8], longer: [u8], base: Int) {
+  require are_in(items, bytes, base), appears_at(longer, bytes, 0)
+  claim are_in(items, longer, base)
+
+  prove longer[..bytes.size] == bytes
+}
+
 // Searches from `at` for the end of a damaged stretch, which is before a header or after a trailer.
 // It's no earlier than `min_end`, and not in a counted run. Those before `at` reach to `covered`.
 pub spec fn damage_end(

@@ -4,10 +4,13 @@
 // be in a raw value or a damaged stretch. So a part is kept only if the one before it is found to
 // end exactly there. Otherwise that one's scanner goes on through it.
 
+part proofs/index
+
 import ./dictionary { Dictionary }
+import ./grammar { Item, items_from }
 import ./items { Items }
 import ./scanner { Scanner }
-import ./table { Table }
+import ./table { Table, are_filled, items_in }
 
 const part_size = 2 << 20
 
@@ -17,9 +20,15 @@ const step_size = 256 << 10
 
 // It borrows the bytes, and has at least one table.
 pub type Index { bytes: [u8], tables: List<Table> }
+  claim @tables.size > 0 and @tables[0].is_of(@bytes, 0) and are_filled(@tables[1..], @bytes, 0)
+
+internal spec fn Index.plain(self) -> [Item] { items_in(@tables) }
 
 pub fn Index.new(dictionary: Dictionary, bytes: [u8]) -> Index {
   from bytes
+
+  // It has just the plain parser's items, however the stream was divided among the cores.
+  claim result.plain() == items_from(dictionary, bytes, 0)
 
   if bytes.size > step_size {
     return Index { bytes, tables: scan_in_parts(dictionary, bytes, part_size, step_size) }
@@ -35,21 +44,42 @@ pub fn Index.items(self) -> Items { Items(@tables[0], @bytes, base: 0, later: @t
 data Part { start: Size, end: Size, scanner: Scanner, tables: List<Table> = [] }
 
 fn scan_in_parts(dictionary: Dictionary, bytes: [u8], size: Size, step: Size) -> List<Table> {
+  claim items_in(result) == items_from(dictionary, bytes, 0) and are_filled(result, bytes, 0)
+
   // No part looks past its end here, so a wrong guess can't cost more than the part's own bytes.
   var parts = guess_parts(dictionary, bytes, size)
-  parts.parallel_each(
-    (_, edit part) => part.scan(dictionary, bytes[..part.end], step, is_last: false)
-  )
+  parts.parallel_each((_, edit part) => part.scan_alone(dictionary, bytes, step))
 
+  spec scanned = parts
+  prove scanned.size > 0 and scanned[0].start == 0 and scanned[scanned.size - 1].end == bytes.size
+  prove every part in scanned { part.is_right(dictionary, bytes) }
   var kept = List<Part>()
-  for part in take parts {
-    if kept.last()?.scanner.is_between_items_at(part.start) else true {
-      kept.push(part)
-    } else {
-      kept[kept.size - 1].end = part.end
+  for i, part in take parts {
+    invariant kept.is_empty() == (i == 0) and are_filled(tables_in(kept), bytes, 0)
+    invariant if kept.last() is some(last) {
+      items_in(tables_in(kept)) + last.scanner.items_left(dictionary, bytes)
+          == items_from(dictionary, bytes, 0)
+        and (scanned[i - 1].end < bytes.size or last.scanner.is_between_items_at(bytes.size))
     }
 
+    proof if not kept.is_empty() { splits_off_the_last(kept, bytes) }
+    spec before = kept
+    if kept.last()?.scanner.is_between_items_at(part.start) else true {
+      kept.push(part)
+      prove kept[..kept.size - 1] == before
+    } else {
+      kept[kept.size - 1].end = part.end
+      prove kept[..kept.size - 1] == before[..before.size - 1]
+    }
+
+    spec earlier = kept[..kept.size - 1]
+    prove items_in(tables_in(earlier)) + kept[kept.size - 1].all_items(dictionary, bytes)
+      == items_from(dictionary, bytes, 0)
     kept[kept.size - 1].scan(dictionary, bytes, step, is_last: true)
+    prove kept[..kept.size - 1] == earlier
+    prove items_in(tables_in(earlier)) + kept[kept.size - 1].all_items(dictionary, bytes)
+      == items_from(dictionary, bytes, 0)
+    proof splits_off_the_last(kept, bytes)
   }
 
   var tables = List<Table>()
@@ -57,14 +87,42 @@ fn scan_in_parts(dictionary: Dictionary, bytes: [u8], size: Size, step: Size) ->
   tables
 }
 
+fn Part.scan_alone(edit self, dictionary: Dictionary, stream: [u8], step: Size) {
+  claim @start == old @start and @end == old @end
+  claim if (old self).is_right(dictionary, stream) { @is_right(dictionary, stream) }
+
+  @scan(dictionary, stream[..@end], step, is_last: false)
+  prove grammar.has_piece(stream, stream[..@end], 0, false)
+}
+
 // Goes on to the part's end, or unless `is_last`, to an item that needs more than these bytes.
 fn Part.scan(edit self, dictionary: Dictionary, bytes: [u8], step: Size, is_last: Bool) {
+  require step > 0
+  claim @start == old @start and @end == old @end
+  claim terminates
+  claim if is_last and @end == bytes.size { @scanner.is_between_items_at(@end) }
+  claim @follows(old self, dictionary, bytes, is_last)
+
   var scratch = Table {}
   loop {
+    invariant @start == old @start and @end == old @end
+    invariant @follows(old self, dictionary, bytes, is_last)
+    decreases max(@end - @scanner.position, 0)
+
+    spec before = self
     stop = min(@scanner.position + step, @end)
     scratch.start_over(@scanner.position)
     @scanner.scan(dictionary, bytes, 0, stop, is_last, edit scratch)
+    spec found = scratch.items
     if scratch.size > 0 { @tables.push(scratch.take_fitted()) }
+    prove items_in(@tables) == items_in(before.tables) + found
+    prove every stream: List<u8> {
+      if grammar.has_piece(stream, bytes, 0, is_last) { @follows_in(before, dictionary, stream) }
+    } by {
+      prove grammar.has_piece_from(stream, bytes, 0, before.scanner.position, is_last)
+      grammar.stay_in(found, bytes, stream, 0)
+    }
+
     if @scanner.position < stop or stop == @end { break }
   }
 
@@ -74,9 +132,14 @@ fn Part.scan(edit self, dictionary: Dictionary, bytes: [u8], step: Size, is_last
 // Cuts the stream at the first header after every `size` bytes.
 fn guess_parts(dictionary: Dictionary, bytes: [u8], size: Size) -> List<Part> {
   require size > 0
+  claim result.size > 0 and result[0].start == 0 and result[result.size - 1].end == bytes.size
+  claim every part in result { part.is_right(dictionary, bytes) }
 
   var parts = List<Part>(), start: Size = 0
   loop {
+    invariant start <= bytes.size and (parts.first()?.start else start) == 0
+    invariant every part in parts { part.is_right(dictionary, bytes) }
+
     earliest = min(start + size, bytes.size)
     end = earliest + (bytes[earliest..].find_bytes(dictionary.marker) else (bytes.size - earliest))
     parts.push(Part { start, end, scanner: Scanner(start) })

@@ -4,6 +4,17 @@ part of table
 
 pub spec fn Table.is_valid(self) -> Bool { @has_items(0, 0, @offset, @items) }
 
+// Says that it's valid, and that its messages are in `bytes`, which start at the offset `base`.
+pub spec fn Table.is_of(self, bytes: [u8], base: Int) -> Bool {
+  @is_valid() and grammar.are_in(@items, bytes, base)
+}
+
+pub spec fn are_filled(tables: [Table], bytes: [u8], base: Int) -> Bool {
+  every table in tables { table.size > 0 and table.is_of(bytes, base) }
+}
+
+pub spec fn items_in(tables: [Table]) -> [grammar.Item] { tables.flat_map(table => table.items) }
+
 // Where a message that's added next has to start in the stream.
 pub spec fn Table.end(self) -> Int { end_of(@items, @offset) }
 
