@@ -39,7 +39,11 @@ pub fn Index.new(dictionary: Dictionary, bytes: [u8]) -> Index {
   Index { bytes, tables: [table] }
 }
 
-pub fn Index.items(self) -> Items { Items(@tables[0], @bytes, base: 0, later: @tables[1..]) }
+pub fn Index.items(self) -> Items {
+  claim result.plain() == @plain()
+
+  Items(@tables[0], @bytes, base: 0, later: @tables[1..])
+}
 
 data Part { start: Size, end: Size, scanner: Scanner, tables: List<Table> = [] }
 

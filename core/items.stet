@@ -1,11 +1,28 @@
 // Joins what was found in a stream with its bytes.
 
 import ./format { trailer_size }
+import ./grammar
 import ./reasons { Rejection }
-import ./table { Other, Table, not_packed }
+import ./table { Other, Table, are_filled, items_in, not_packed }
 import ./views { Message }
 
 pub type Item = message(Message) | rejected(Rejection)
+
+// Says that it's this item of the plain parser's.
+internal spec fn Item.is_view_of(self, plain: grammar.Item) -> Bool {
+  match self {
+    :message(it) => {
+      plain.offset == it.offset
+        and plain.end == it.offset + it.bytes.size
+        and plain.content == :message(it.bytes, it.plain())
+    }
+    :rejected(it) => {
+      plain.offset == it.offset
+        and plain.end == it.offset + it.size
+        and plain.content == :rejected(it.reason)
+    }
+  }
+}
 
 // Messages and rejections, in the stream's order.
 pub type Items {
@@ -21,22 +38,57 @@ pub type Items {
   // The tables after this one, and how many slots are left in them all.
   later: [Table],
   slots_left: Size,
+
+  // The items that are left in this table.
+  left: ProofOnly<List<grammar.Item>>,
 }
+  claim @others == @table.others.last_items(@others.size)
+  claim @table.has_items(@slot, @table.others.size - @others.size, @base + @at, @left)
+  claim grammar.are_in(@left, @bytes, @base) and are_filled(@later, @bytes, @base)
+  claim @slots_left == @table.size - @slot + @later.sum(each => each.size)
+
+internal spec fn Items.plain(self) -> [grammar.Item] { @left + items_in(@later) }
 
 // `bytes` and `base` have to be those that were scanned.
 internal fn Items.new(table: Table, bytes: [u8], base: Int, later: [Table] = []) -> Items {
+  proved require table.is_of(bytes, base), are_filled(later, bytes, base)
+  claim result.plain() == table.items + items_in(later)
+
   (at, slots_left) = (table.offset - base, table.size + later.sum(each => each.size))
-  Items { bytes, base, at, table, slot: 0, others: table.others, later, slots_left }
+  Items {
+    bytes,
+    base,
+    at,
+    table,
+    slot: 0,
+    others: table.others,
+    later,
+    slots_left,
+    left: proof_only(table.items),
+  }
 }
 
 pub Items is Iterator {
   inline fn next(edit self) -> Item? {
     claim result is none or @slots_left < old @slots_left
+    claim (result is none) == (old self).plain().is_empty()
+    claim if result is some(item) {
+      item.is_view_of((old self).plain()[0]) and @plain() == (old self).plain()[1..]
+    }
 
+    proof if @later.size > 0 { splits_off_the_first(@later) }
     if @slots_left == 0 { return none }
     if @slot == @table.size { @go_to_next_table() }
     @prefetch()
 
+    spec (item, others_used) = (@left[0], @table.others.size - @others.size)
+    prove (old self).plain() == [item] + (@left[1..] + items_in(@later))
+    proof {
+      unfold @table.has_items(@slot, others_used, @base + @at, @left)
+      unfold @table.has_item(@slot, others_used, @base + @at, item)
+    }
+
+    @left = proof_only(@left[1..])
     heading = @table.keys[@slot]
     @slot += 1
     @slots_left -= 1
@@ -59,14 +111,35 @@ pub Items is Iterator {
 
     start = @at
     @at += size
+    proof if item.content is :message(bytes, fields) {
+      if heading != not_packed {
+        @table.unpacks(bytes, first - 1, fields)
+      } else {
+        @table.reads_wide(bytes, first, fields)
+      }
+
+      prove @bytes[start..@at] == bytes and @table.has_fields(bytes, first, end, fields)
+    }
+
     :message(Message(@base + start, @bytes[start..@at], @table, first, end))
   }
 }
 
 // None of the later tables is empty.
 inline fn Items.go_to_next_table(edit self) {
+  proved require @slot == @table.size, @later.size > 0
+  claim @plain() == (old self).plain() and @slot < @table.size and @slots_left == old @slots_left
+
+  proof splits_off_the_first(@later)
   (@table, @later) = (@later[0], @later[1..])
-  (@slot, @others) = (0, @table.others)
+  (@at, @slot, @others) = (@table.offset - @base, 0, @table.others)
+  @left = proof_only(@table.items)
+}
+
+proof fn splits_off_the_first(tables: [Table]) {
+  require tables.size > 0
+  claim items_in(tables) == tables[0].items + items_in(tables[1..])
+  claim tables.sum(each => each.size) == tables[0].size + tables[1..].sum(each => each.size)
 }
 
 const line_size = 64

@@ -1,6 +1,7 @@
 // Gives a stream to the scanner in chunks.
 
 import ./dictionary { Dictionary }
+import ./grammar
 import ./items { Item, Items }
 import ./scanner { Scanner }
 import ./table { Table }
@@ -45,6 +46,7 @@ pub fn Reader.feed<E>(edit self, chunk: [u8], visit: fn(Item) fails E) fails E {
 
     // The bytes that are finished and weren't copied are left out of the buffer.
     unfinished = max(@scanner.position - chunk_base, copied)
+    proof grammar.stay_in(@buffered.items, @buffer, @buffer + chunk[unfinished..], @base)
     @buffer.extend(chunk[unfinished..])
     @base += unfinished - copied
   }
@@ -62,19 +64,24 @@ pub fn Reader.finish<E>(edit self, visit: fn(Item) fails E) fails E {
 }
 
 fn visit_items<E>(table: Table, bytes: [u8], base: Int, visit: fn(Item) fails E) fails E {
+  proved require table.is_of(bytes, base)
+
   if table.size == 0 { return }
   for item in Items(table, bytes, base) { visit(item) }
 }
 
 // Scans the items that begin in the buffer, and returns how much of the chunk it copied for them.
 fn Reader.scan_buffered(edit self, chunk: [u8]) -> Size {
+  claim @buffered.is_of(@buffer, @base) and @base == old @base
+
   stop = @buffer.size
   @buffered.start_over(@scanner.position)
   var copied: Size = 0
   while @scanner.position < @base + stop and copied < chunk.size {
-    invariant @scanner.can_add_to(@buffered)
+    invariant @scanner.can_add_to(@buffered) and @buffered.is_of(@buffer, @base)
 
     piece = chunk[copied..].first_items(max(copied, first_piece_size))
+    proof grammar.stay_in(@buffered.items, @buffer, @buffer + piece, @base)
     @buffer.extend(piece)
     copied += piece.size
     @scanner.scan(@dictionary, @buffer, @base, stop, is_last: false, edit @buffered)

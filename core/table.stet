@@ -4,7 +4,7 @@
 // groups are at most three deep, and whose tags are short or long. Only a plain field that doesn't
 // begin an entry or end a group may have a long one. Any other message has wide fields.
 
-part proofs/table
+part proofs/slots, proofs/table
 
 import masks
 import ./format { Tag }
@@ -181,9 +181,13 @@ pub spec fn Table.extends(self, earlier: Table) -> Bool {
 
 // Here and below, `bytes` is the message that the slots are in.
 internal inline fn Table.field(self, bytes: [u8], slot: Size) -> WideField {
+  claim if @is_field(bytes, slot) { result.plain() == @field_at(bytes, slot) }
+
   if slot >= @keys.size { return @wide[slot - first_wide_slot] }
   (key, cut) = (@keys[slot], u32(@ends[slot - 1]))
   var tag: u32 = key & long_tag, offset: u32 = value_offsets[tag]
+  proof reads_a_long_tag(bytes, cut + 1)
+  prove offset == value_offset(tag)
   if tag == long_tag { (tag, offset) = read_long_tag(bytes[cut + 1..]) }
   WideField { tag, depth: key >> tag_bits, value_start: cut + offset, value_end: @ends[slot] }
 }

@@ -2,6 +2,7 @@
 
 import masks
 import ./format { Tag }
+import ./grammar
 import ./near { Lookahead, Near, Slots }
 import ./prices { Places, PriceError }
 import ./table { Table }
@@ -27,8 +28,19 @@ pub inline fn Field.price<D: Decimal>(self) -> D fails PriceError {
 
 // A range of the table's fields, which are all in the message `bytes`.
 type Span { bytes: [u8], table: read Table, first: Size, end: Size }
+  claim @table.are_fields(@bytes, @first, @end)
+
+// Here and below, `plain` gives what a view stands for in the plain parser's terms.
+spec fn Span.plain(self) -> [grammar.Field] { @table.fields_in(@bytes, @first, @end) }
+
+// Says that it's this field of the message `bytes`.
+internal spec fn Field.is_view_of(self, plain: grammar.Field, bytes: [u8]) -> Bool {
+  @tag == plain.tag and @depth == plain.depth and bytes.slice(plain.start, plain.end) == @value
+}
 
 inline fn Span.field(self, slot: Size) -> Field {
+  claim if @first <= slot < @end { result.is_view_of(@table.field_at(@bytes, slot), @bytes) }
+
   field = @table.field(@bytes, slot)
   Field { tag: field.tag, value: @bytes[field.value_start..field.value_end], depth: field.depth }
 }
@@ -41,6 +53,9 @@ pub type Message {
   pub readonly bytes: [u8],
   top_level: Entry,
 }
+  claim @top_level.span.bytes == @bytes and @top_level.depth == 0
+
+internal spec fn Message.plain(self) -> [grammar.Field] { @top_level.span.plain() }
 
 internal inline fn Message.new(
   offset: Int,
@@ -49,6 +64,10 @@ internal inline fn Message.new(
   first: Size,
   end: Size,
 ) -> Message {
+  proved require table.are_fields(bytes, first, end)
+  claim result.offset == offset and result.bytes == bytes
+  claim result.plain() == table.fields_in(bytes, first, end)
+
   span = Span { bytes, table, first, end }
   Message {
     offset,
@@ -58,7 +77,11 @@ internal inline fn Message.new(
 }
 
 // Returns all of the body's fields in order, including those in groups.
-pub inline fn Message.fields(self) -> Fields { @top_level.fields() }
+pub inline fn Message.fields(self) -> Fields {
+  claim result.rest.plain() == @plain() and result.rest.bytes == @bytes
+
+  @top_level.fields()
+}
 
 // Returns the first field that has this tag, and isn't in a group.
 pub inline fn Message.get(self, tag: Tag) -> Field? { @top_level.get(tag) }
@@ -69,7 +92,11 @@ pub inline fn Message.entries(self, count_tag: Tag) -> Entries { @top_level.entr
 // One entry of a group. Its methods are like a Message's.
 pub type Entry { span: Span, depth: u32, near: Near }
 
-pub inline fn Entry.fields(self) -> Fields { Fields { rest: @span } }
+pub inline fn Entry.fields(self) -> Fields {
+  claim result.rest.plain() == @span.plain() and result.rest.bytes == @span.bytes
+
+  Fields { rest: @span }
+}
 
 pub inline fn Entry.get(self, tag: Tag) -> Field? {
   (start, end) = try (@near.find_value(tag)
@@ -138,9 +165,15 @@ pub type Fields { rest: Span }
 pub Fields is Iterator {
   inline fn next(edit self) -> Field? {
     claim result is none or old @rest.first < @rest.first <= @rest.end
+    claim @rest.bytes == old @rest.bytes and (result is none) == (old @rest).plain().is_empty()
+    claim if result is some(field) {
+      field.is_view_of((old @rest).plain()[0], @rest.bytes)
+        and @rest.plain() == (old @rest).plain()[1..]
+    }
 
     if @rest.first >= @rest.end { return none }
+    field = @rest.field(@rest.first)
     @rest.first += 1
-    @rest.field(@rest.first - 1)
+    field
   }
 }

@@ -1,0 +1,95 @@
+// How a table's slots stand for the plain parser's fields. `bytes` is the message that they're in.
+
+part of table
+
+pub spec fn Table.field_at(self, bytes: [u8], slot: Int) -> grammar.Field {
+  opaque
+
+  if @wide.get(slot - first_wide_slot) is some(field) { return field.plain() }
+  (key, cut) = (@keys.get(slot) else 0, @ends.get(slot - 1) else 0)
+  short = Int(key) % (1 << tag_bits)
+  (tag, start) = if short == long_tag {
+    grammar.tag_at(grammar.without_trailer(bytes), cut + 1) catch _ { (0, 0) }
+  } else {
+    (short, cut + value_offset(short))
+  }
+
+  grammar.Field { tag, depth: Int(key) / (1 << tag_bits), start, end: @ends.get(slot) else 0 }
+}
+
+pub spec fn Table.is_field(self, bytes: [u8], slot: Int) -> Bool {
+  field = @field_at(bytes, slot)
+  if slot >= first_wide_slot {
+    @wide.get(slot - first_wide_slot) is some(wide) and wide.plain() == field
+  } else {
+    1 <= slot < @keys.size - spare_slots
+      and @keys[slot] == key_of(field.tag, field.depth)
+      and @ends[slot] == field.end
+      and is_after(grammar.without_trailer(bytes), @ends[slot - 1], field)
+  }
+}
+
+pub spec fn Table.are_fields(self, bytes: [u8], first: Int, end: Int) -> Bool {
+  1 <= first
+    and (first >= first_wide_slot or end + spare_slots <= @keys.size)
+    and every slot in first..end { @is_field(bytes, slot) }
+}
+
+pub spec fn Table.fields_in(self, bytes: [u8], first: Int, end: Int) -> [grammar.Field] {
+  opaque
+
+  claim result.size == max(end - first, 0)
+  claim every i, field in result { field == @field_at(bytes, first + i) }
+
+  range_list(0, max(end - first, 0)).map(i => @field_at(bytes, first + i))
+}
+
+pub spec fn Table.has_fields(
+  self,
+  bytes: [u8],
+  first: Int,
+  end: Int,
+  fields: [grammar.Field],
+) -> Bool {
+  @are_fields(bytes, first, end) and @fields_in(bytes, first, end) == fields
+}
+
+pub proof fn Table.unpacks(self, bytes: [u8], heading: Int, fields: [grammar.Field]) {
+  spec (text, end) = (grammar.without_trailer(bytes), heading + 1 + fields.size)
+
+  require @has_packed(heading, text, fields)
+
+  claim @has_fields(bytes, heading + 1, end, fields)
+
+  unfold packs(text, @keys[heading + 1..end], @ends[heading..end], fields)
+  prove every slot in heading + 1..end {
+    @field_at(bytes, slot) == fields[slot - heading - 1] and @is_field(bytes, slot)
+  } by {
+    field = fields[slot - heading - 1]
+    prove @keys[slot] == key_of(field.tag, field.depth) and is_after(text, @ends[slot - 1], field)
+    unfold @field_at(bytes, slot)
+  }
+}
+
+pub proof fn Table.reads_wide(self, bytes: [u8], first: Int, fields: [grammar.Field]) {
+  require @has_wide(first - first_wide_slot, fields)
+  claim @has_fields(bytes, first, first + fields.size, fields)
+
+  prove every slot in first..first + fields.size {
+    @field_at(bytes, slot) == fields[slot - first] and @is_field(bytes, slot)
+  } by {
+    unfold @field_at(bytes, slot)
+  }
+}
+
+// A long tag is read from the whole message, and the plain parser's text has no trailer.
+proof fn reads_a_long_tag(bytes: [u8], at: Int) {
+  spec text = grammar.without_trailer(bytes)
+
+  claim if grammar.tag_at(text, at) returns found {
+    at <= bytes.size
+      and found == (digits.leading(bytes[at..]).value, at + digits.leading(bytes[at..]).size + 1)
+  }
+
+  if 0 <= at <= text.size { digits.ignores_later_bytes(text[at..], bytes[at..]) }
+}
