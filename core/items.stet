@@ -8,18 +8,14 @@ import ./views { Message }
 
 pub type Item = message(Message) | rejected(Rejection)
 
-// Says that it's this item of the plain parser's.
-internal spec fn Item.is_view_of(self, plain: grammar.Item) -> Bool {
+internal spec fn Item.plain(self) -> grammar.Item {
   match self {
     :message(it) => {
-      plain.offset == it.offset
-        and plain.end == it.offset + it.bytes.size
-        and plain.content == :message(it.bytes, it.plain())
+      content = grammar.Content.message(it.bytes, it.plain())
+      grammar.Item { offset: it.offset, end: it.offset + it.bytes.size, content }
     }
     :rejected(it) => {
-      plain.offset == it.offset
-        and plain.end == it.offset + it.size
-        and plain.content == :rejected(it.reason)
+      grammar.Item { offset: it.offset, end: it.offset + it.size, content: :rejected(it.reason) }
     }
   }
 }
@@ -73,7 +69,7 @@ pub Items is Iterator {
     claim result is none or @slots_left < old @slots_left
     claim (result is none) == (old self).plain().is_empty()
     claim if result is some(item) {
-      item.is_view_of((old self).plain()[0]) and @plain() == (old self).plain()[1..]
+      item.plain() == (old self).plain()[0] and @plain() == (old self).plain()[1..]
     }
 
     proof if @later.size > 0 { splits_off_the_first(@later) }

@@ -18,12 +18,38 @@ pub type Reader {
   // The items that began in the buffer, and those that were read where they are in the chunk.
   buffered: Table,
   in_chunk: Table,
+
+  // All of the chunks so far, and all of the items that have been visited.
+  stream: ProofOnly<List<u8>>,
+  visited: ProofOnly<List<grammar.Item>>,
+}
+  claim @base <= @scanner.position <= @stream.size
+  claim grammar.has_piece_from(@stream, @buffer, @base, @scanner.position - @base, true)
+
+// Says that it has visited the plain parser's first items, and has the others still to find,
+// however the stream goes on.
+internal spec fn Reader.is_in_step(self) -> Bool { @is_in_step_after([]) }
+
+// The same, once it has visited these too.
+spec fn Reader.is_in_step_after(self, found: [grammar.Item]) -> Bool {
+  every whole: List<u8> {
+    if appears_at(whole, @stream, 0) { @adds_up(found, whole) }
+  }
+}
+
+spec fn Reader.adds_up(self, found: [grammar.Item], whole: [u8]) -> Bool {
+  @visited + (found + @scanner.items_left(@dictionary, whole))
+    == grammar.items_from(@dictionary, whole, 0)
 }
 
 // This much of a chunk is enough to finish most messages.
 const first_piece_size = 1024
 
 pub fn Reader.new(take dictionary: Dictionary) -> Reader {
+  claim result.is_in_step()
+    and result.stream.is_empty()
+    and identical(result.dictionary, dictionary)
+
   Reader {
     dictionary,
     scanner: Scanner(),
@@ -31,17 +57,23 @@ pub fn Reader.new(take dictionary: Dictionary) -> Reader {
     base: 0,
     buffered: Table {},
     in_chunk: Table {},
+    stream: proof_only([]),
+    visited: proof_only([]),
   }
 }
 
 // Visits the items that this chunk completes. If `visit` fails, the rest of them are passed over,
 // and the reader is ready for the next chunk.
 pub fn Reader.feed<E>(edit self, chunk: [u8], visit: fn(Item) fails E) fails E {
+  claim @stream == old @stream + chunk and identical(@dictionary, old @dictionary)
+  claim if succeeds and (old self).is_in_step() { @is_in_step() }
+
   @drop_finished_bytes()
   (buffer_base, chunk_base) = (@base, @base + @buffer.size)
   copied = @scan_buffered(chunk)
   @in_chunk.start_over(max(@scanner.position, chunk_base))
   if @scanner.position >= chunk_base {
+    spec before = self
     @scanner.scan(@dictionary, chunk, chunk_base, chunk.size, is_last: false, edit @in_chunk)
 
     // The bytes that are finished and weren't copied are left out of the buffer.
@@ -49,42 +81,92 @@ pub fn Reader.feed<E>(edit self, chunk: [u8], visit: fn(Item) fails E) fails E {
     proof grammar.stay_in(@buffered.items, @buffer, @buffer + chunk[unfinished..], @base)
     @buffer.extend(chunk[unfinished..])
     @base += unfinished - copied
+    @stream = proof_only(old @stream + chunk)
+    prove every whole: List<u8> {
+      if before.is_in_step_after(@buffered.items) and appears_at(whole, @stream, 0) {
+        @adds_up(@buffered.items + @in_chunk.items, whole)
+      }
+    } by {
+      prove appears_at(whole, before.stream, 0)
+      prove grammar.has_piece_from(
+        whole,
+        chunk,
+        chunk_base,
+        before.scanner.position - chunk_base,
+        false,
+      )
+    }
   }
 
-  visit_items(@buffered, @buffer, buffer_base, visit)
-  visit_items(@in_chunk, chunk, chunk_base, visit)
+  prove if (old self).is_in_step() { @is_in_step_after(@buffered.items + @in_chunk.items) }
+  visit_items(@buffered, @buffer, buffer_base, edit @visited, visit)
+  visit_items(@in_chunk, chunk, chunk_base, edit @visited, visit)
 }
 
 // Ends the stream, and visits the items that were waiting for more of it. Anything that's fed
 // afterward is a new stream, whose offsets carry on from this one's.
 pub fn Reader.finish<E>(edit self, visit: fn(Item) fails E) fails E {
+  // It has then visited just the plain parser's items, however the stream was cut into chunks.
+  claim if succeeds and (old self).is_in_step() and old @stream.size <= Size.max_items() {
+    @visited == grammar.items_from(old @dictionary, old @stream, 0)
+  }
+
   @buffered.start_over(@scanner.position)
   @scanner.scan(@dictionary, @buffer, @base, @buffer.size, is_last: true, edit @buffered)
-  visit_items(@buffered, @buffer, @base, visit)
+  visit_items(@buffered, @buffer, @base, edit @visited, visit)
 }
 
-fn visit_items<E>(table: Table, bytes: [u8], base: Int, visit: fn(Item) fails E) fails E {
+fn visit_items<E>(
+  table: Table,
+  bytes: [u8],
+  base: Int,
+  edit visited: ProofOnly<List<grammar.Item>>,
+  visit: fn(Item) fails E,
+) fails E {
   proved require table.is_of(bytes, base)
+  claim if succeeds { visited == old visited + table.items }
 
   if table.size == 0 { return }
-  for item in Items(table, bytes, base) { visit(item) }
+  for item in Items(table, bytes, base) {
+    invariant visited + _rest.plain() == old visited + table.items
+
+    visit(item)
+    visited = proof_only(visited + [item.plain()])
+  }
 }
 
 // Scans the items that begin in the buffer, and returns how much of the chunk it copied for them.
 fn Reader.scan_buffered(edit self, chunk: [u8]) -> Size {
   claim @buffered.is_of(@buffer, @base) and @base == old @base
+  claim result <= chunk.size and @stream == old @stream + chunk[..result]
+  claim result == chunk.size or @scanner.position >= old @stream.size
+  claim if (old self).is_in_step() { @is_in_step_after(@buffered.items) }
 
   stop = @buffer.size
   @buffered.start_over(@scanner.position)
   var copied: Size = 0
   while @scanner.position < @base + stop and copied < chunk.size {
     invariant @scanner.can_add_to(@buffered) and @buffered.is_of(@buffer, @base)
+    invariant copied <= chunk.size and @stream == old @stream + chunk[..copied]
+    invariant @base <= @scanner.position <= @stream.size
+    invariant grammar.has_piece_from(@stream, @buffer, @base, @scanner.position - @base, true)
+    invariant if (old self).is_in_step() { @is_in_step_after(@buffered.items) }
 
+    spec before = self
     piece = chunk[copied..].first_items(max(copied, first_piece_size))
     proof grammar.stay_in(@buffered.items, @buffer, @buffer + piece, @base)
     @buffer.extend(piece)
+    @stream = proof_only(@stream + piece)
     copied += piece.size
     @scanner.scan(@dictionary, @buffer, @base, stop, is_last: false, edit @buffered)
+    prove every whole: List<u8> {
+      if before.is_in_step_after(before.buffered.items) and appears_at(whole, @stream, 0) {
+        @adds_up(@buffered.items, whole)
+      }
+    } by {
+      prove appears_at(whole, before.stream, 0)
+      prove grammar.has_piece_from(whole, @buffer, @base, before.scanner.position - @base, false)
+    }
   }
 
   copied
@@ -93,6 +175,8 @@ fn Reader.scan_buffered(edit self, chunk: [u8]) -> Size {
 // It waits until they're half of the buffer. Otherwise a run of headers that each claim a long body
 // would have it move most of a long buffer for every chunk.
 fn Reader.drop_finished_bytes(edit self) {
+  claim identical(self, Reader { ..old self, buffer: @buffer, base: @base })
+
   finished = @scanner.position - @base
   if finished < @buffer.size - finished { return }
   @buffer.remove_range(0, finished)
