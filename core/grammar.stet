@@ -221,6 +221,53 @@ spec fn wrong_count(level: Level) -> Reason {
   :wrong_group_count(level.count_tag, level.stated, level.found)
 }
 
+// Returns the index of the first field that has this tag and depth, or the size if there's none.
+pub spec fn first_with(fields: [Field], tag: Int, depth: Int) -> Int {
+  opaque
+
+  claim 0 <= result <= fields.size
+  claim result == fields.size or fields[result].is_named(tag, depth)
+  claim every i in 0..result { not fields[i].is_named(tag, depth) }
+
+  fields.find_where(field => field.is_named(tag, depth)) else fields.size
+}
+
+pub spec fn Field.is_named(self, tag: Int, depth: Int) -> Bool { @tag == tag and @depth == depth }
+
+// Returns the entries of the first group that this tag counts, among fields at `depth` or deeper.
+pub spec fn entries_of(fields: [Field], count_tag: Int, depth: Int) -> [List<Field>] {
+  entries_in(fields[min(first_with(fields, count_tag, depth) + 1, fields.size)..], depth + 1)
+}
+
+// Divides up the group at `depth` that the fields begin with.
+pub spec fn entries_in(fields: [Field], depth: Int) -> [List<Field>] {
+  opaque
+
+  decreases fields.size
+
+  if fields.is_empty() or fields[0].depth < depth { return [] }
+  size = entry_size(fields, depth)
+  [fields[..size]] + entries_in(fields[size..], depth)
+}
+
+pub spec fn entry_size(fields: [Field], depth: Int) -> Int {
+  opaque
+
+  require fields.size > 0
+  claim 1 <= result <= fields.size
+  claim result == fields.size or fields[result].ends_entry(fields[0].tag, depth)
+  claim every i in 1..result { not fields[i].ends_entry(fields[0].tag, depth) }
+
+  1
+    + (fields[1..].find_where(field => field.ends_entry(fields[0].tag, depth))
+      else (fields.size - 1))
+}
+
+// An entry ends where the next begins with the same tag, or at a field that's outside its group.
+pub spec fn Field.ends_entry(self, first_tag: Int, depth: Int) -> Bool {
+  @is_named(first_tag, depth) or @depth < depth
+}
+
 // A message's `bytes` include its header and trailer.
 pub spec type Content = message(bytes: List<u8>, fields: List<Field>) | rejected(Reason)
 

@@ -14,8 +14,8 @@ import ./grammar { Field, Reading }
 import ./nesting { Level }
 import ./places { bits_before, counts_a_bit }
 import ./table {
-  is_after, key_of, max_packed_size, packs, Table, depth_bits, long_tag, max_packed_depth,
-  short_tag_limit, spare_slots, value_offset, value_offsets,
+  has_key, is_after, key_of, may_follow, max_packed_size, packs, Table, depth_bits, long_tag,
+  max_packed_depth, short_tag_limit, spare_slots, value_offset, value_offsets,
 }
 import ./window { Window, no_tag, reach, reads_a_tag, short_tag }
 

@@ -4,7 +4,7 @@
 // groups are at most three deep, and whose tags are short or long. Only a plain field that doesn't
 // begin an entry or end a group may have a long one. Any other message has wide fields.
 
-part proofs/slots, proofs/table
+part proofs/entries, proofs/slots, proofs/table
 
 import masks
 import ./format { Tag }
@@ -149,7 +149,13 @@ pub spec fn packs(text: [u8], keys: [u16], ends: [u16], fields: [grammar.Field])
     field.end == ends[i + 1]
       and keys[i] == key_of(field.tag, field.depth)
       and is_after(text, ends[i], field)
+      and (i == 0 or may_follow(fields[i - 1].depth, field))
   }
+}
+
+// A group's first field has a short tag, so that its entries can be told apart by their keys.
+pub spec fn may_follow(depth: Int, field: grammar.Field) -> Bool {
+  field.depth <= depth or (field.depth == depth + 1 and field.tag < short_tag_limit)
 }
 
 pub spec fn key_of(tag: Int, depth: Int) -> Int {
@@ -209,17 +215,37 @@ internal simd fn Table.find(
   tag: Tag,
   depth: u32,
 ) -> Size {
+  spec is_entry = @is_entry(bytes, first, end, depth)
+
+  claim if is_entry { @is_first(bytes, first, end, tag, depth, result) }
+
   if first >= first_wide_slot {
     fields = @wide_fields(first, end)
+    prove if is_entry {
+      every slot in first..end { @field_at(bytes, slot) == fields[slot - first].plain() }
+    }
+
     return first + (fields.find_where(it => it.tag == tag and it.depth == depth) else fields.size)
   }
 
   is_short = tag < short_tag_limit
   key = (if is_short { u16(tag) } else { long_tag }) | depth_bits(depth)
+  prove if is_entry { key == key_of(tag, depth) } by {
+    has_key(if is_short { u16(tag) } else { long_tag }, depth)
+  }
+
   var at = first
   while at < end {
+    invariant first <= at and every slot in first..min(at, end) {
+      not (is_entry and @field_at(bytes, slot).is_named(tag, depth))
+    }
+
     row = @keys[at..at + 16]
     hits = masks.bitmask_x16(k => row[k] == key)
+    prove every slot in at..at + hits.trailing_zeros() { @keys[slot] != key } by {
+      prove row[slot - at] != key
+    }
+
     at += hits.trailing_zeros()
     if hits == 0 { continue }
     if at < end and (is_short or @field(bytes, at).tag == tag) { return at }
@@ -238,8 +264,22 @@ internal simd fn Table.find_value(
   tag: Tag,
   depth: u32,
 ) -> (Int, Int)? {
+  spec found = @first_with(bytes, first, end, tag, depth)
+  spec plain = @field_at(bytes, found)
+
+  claim if @is_entry(bytes, first, end, depth) {
+    if result is some(value) {
+      found < end and value == (plain.start, plain.end)
+    } else {
+      found == end
+    }
+  }
+
   if first >= first_wide_slot {
-    for field in @wide_fields(first, end) {
+    for i, field in @wide_fields(first, end) {
+      invariant if @is_entry(bytes, first, end, depth) { first + i <= found }
+
+      prove if @is_entry(bytes, first, end, depth) { @field_at(bytes, first + i) == field.plain() }
       if field.tag == tag and field.depth == depth { return (field.value_start, field.value_end) }
     }
 
@@ -254,8 +294,18 @@ internal simd fn Table.find_value(
 
 // Finds the next few entries, from the one that starts at `first`. Returns a slot, a bit for each
 // entry at the distance from there to its last field, and the group's end if that's in sight.
-internal simd fn Table.entries_ahead(self, first: Size, end: Size, depth: u32) -> (Int, u64, Size) {
+internal simd fn Table.entries_ahead(
+  self,
+  bytes: ProofOnly<List<u8>>,
+  first: Size,
+  end: Size,
+  depth: u32,
+) -> (Int, u64, Size) {
+  spec walk = Walk { table: self, bytes, end, depth }
+
   require first < end
+  proved require walk.can_start(first)
+  claim walk.finds(first, result.0, result.1, result.2)
 
   if first + lookahead < @keys.size and depth <= max_packed_depth {
     (leader, floor) = (@keys[first], depth_bits(depth))
@@ -264,26 +314,64 @@ internal simd fn Table.entries_ahead(self, first: Size, end: Size, depth: u32) -
     last_bit = u64(last < lookahead) << (last & 63)
     lasts = (masks.bitmask_x64(k => later[k] == leader) & (last_bit -% 1)) | last_bit
     if leader >= floor and lasts != 0 {
+      proof {
+        walk.compares_keys(first)
+        has_key(0, depth)
+        prove floor == depth * (1 << tag_bits)
+        prove every slot in first + 1..first + last + 1 { not walk.is_outside(slot) } by {
+          prove later[slot - first - 1] >= floor
+        }
+
+        prove last == lookahead or walk.is_outside(first + last + 1)
+        prove every k in 0..lookahead {
+          has_bit(last_bit, k) == (k == last) and has_bit(last_bit -% 1, k) == (k < last)
+        }
+
+        prove every k in 0..lookahead {
+          has_bit(lasts, k) == (k == last or (k < last and later[k] == leader))
+        }
+
+        walk.reads_bits(first, first, first + last, lasts)
+      }
+
       return (first, lasts, if last < lookahead { first + last + 1 } else { end })
     }
   }
 
-  entry_end = @entry_end(first, end, depth)
+  entry_end = @entry_end(bytes, first, end, depth)
+  proof unfold walk.are_ahead(first, entry_end - 1, 1)
   (entry_end - 1, u64(entry_end > first), end)
 }
 
 // Every entry begins with the same tag, and the group ends at a field that's less deep.
-inline fn Table.entry_end(self, first: Size, end: Size, depth: u32) -> Size {
+inline fn Table.entry_end(
+  self,
+  bytes: ProofOnly<List<u8>>,
+  first: Size,
+  end: Size,
+  depth: u32,
+) -> Size {
+  spec walk = Walk { table: self, bytes, end, depth }
+
+  proved require first < end, walk.can_start(first)
+  claim if walk.is_outside(first) { result == first } else { walk.has_entry(first, result) }
+
   if first >= first_wide_slot {
     fields = @wide_fields(first, end)
     for i, field in fields {
+      invariant walk.is_in_entry(first, first + i)
+
+      prove field.plain() == walk.field(first + i) and fields[0].plain() == walk.field(first)
       if field.depth < depth or (i > 0 and field.tag == fields[0].tag and field.depth == depth) {
         return first + i
       }
     }
   } else {
     keys = @keys[first..end]
+    proof walk.compares_keys(first)
     for i, key in keys {
+      invariant walk.is_in_entry(first, first + i)
+
       if key >> tag_bits < depth or (i > 0 and key == keys[0]) { return first + i }
     }
   }

@@ -5,7 +5,7 @@ import ./format { Tag }
 import ./grammar
 import ./near { Lookahead, Near, Slots }
 import ./prices { Places, PriceError }
-import ./table { Table }
+import ./table { Table, Walk }
 
 // `depth` is how many groups the field is in. A group's count isn't in that group.
 pub data Field { tag: Tag, value: [u8], depth: Size }
@@ -64,16 +64,15 @@ internal inline fn Message.new(
   first: Size,
   end: Size,
 ) -> Message {
-  proved require table.are_fields(bytes, first, end)
+  proved require table.is_entry(bytes, first, end, 0)
   claim result.offset == offset and result.bytes == bytes
   claim result.plain() == table.fields_in(bytes, first, end)
 
   span = Span { bytes, table, first, end }
-  Message {
-    offset,
-    bytes,
-    top_level: Entry { span, depth: 0, near: Slots(table, first).near(0, end - first, 0) },
-  }
+  slots = Slots(table, first)
+  near = slots.near(0, end - first, 0)
+  proof near.has_its_fields(slots, 0, table, bytes, first, end, 0)
+  Message { offset, bytes, top_level: Entry { span, depth: 0, near } }
 }
 
 // Returns all of the body's fields in order, including those in groups.
@@ -84,13 +83,37 @@ pub inline fn Message.fields(self) -> Fields {
 }
 
 // Returns the first field that has this tag, and isn't in a group.
-pub inline fn Message.get(self, tag: Tag) -> Field? { @top_level.get(tag) }
+pub inline fn Message.get(self, tag: Tag) -> Field? {
+  claim is_lookup(result, @plain(), @bytes, tag, 0)
+
+  @top_level.get(tag)
+}
+
+// Says that it's the first of the fields with this tag and depth, and only none if there's none.
+spec fn is_lookup(
+  found: Field?,
+  fields: [grammar.Field],
+  bytes: [u8],
+  tag: Tag,
+  depth: Int,
+) -> Bool {
+  plain = fields.get(grammar.first_with(fields, tag, depth)) else return found is none
+  found is some(field) and field.is_view_of(plain, bytes)
+}
 
 // Returns the entries of the first group that this tag counts. If there's none, it has no entries.
-pub inline fn Message.entries(self, count_tag: Tag) -> Entries { @top_level.entries(count_tag) }
+pub inline fn Message.entries(self, count_tag: Tag) -> Entries {
+  claim result.plain() == grammar.entries_of(@plain(), count_tag, 0)
+  claim result.rest.bytes == @bytes and result.depth == 1
+
+  @top_level.entries(count_tag)
+}
 
 // One entry of a group. Its methods are like a Message's.
 pub type Entry { span: Span, depth: u32, near: Near }
+  claim @span.table.is_entry(@span.bytes, @span.first, @span.end, @depth)
+  claim @near.size <= @span.end - @span.first
+  claim @near.is_of(@span.table, @span.bytes, @span.first, @depth)
 
 pub inline fn Entry.fields(self) -> Fields {
   claim result.rest.plain() == @span.plain() and result.rest.bytes == @span.bytes
@@ -99,18 +122,29 @@ pub inline fn Entry.fields(self) -> Fields {
 }
 
 pub inline fn Entry.get(self, tag: Tag) -> Field? {
+  claim is_lookup(result, @span.plain(), @span.bytes, tag, @depth)
+
+  proof @near.finds_the_first(@span.table, @span.bytes, @span.first, @span.end, tag, @depth)
   (start, end) = try (@near.find_value(tag)
     else @span.table.find_value(@span.bytes, @span.first, @span.end, tag, @depth))
   Field { tag, value: @span.bytes[start..end], depth: @depth }
 }
 
 pub inline fn Entry.entries(self, count_tag: Tag) -> Entries {
+  claim result.plain() == grammar.entries_of(@span.plain(), count_tag, @depth)
+  claim result.rest.bytes == @span.bytes and result.depth == @depth + 1
+
+  proof @near.finds_the_first(@span.table, @span.bytes, @span.first, @span.end, count_tag, @depth)
   count = if @near.find(count_tag) is some(lane) {
     @span.first + lane
   } else {
     @span.table.find(@span.bytes, @span.first, @span.end, count_tag, @depth)
   }
 
+  prove count == @span.table.first_with(@span.bytes, @span.first, @span.end, count_tag, @depth)
+  prove @span.plain()[min(count + 1, @span.end) - @span.first..]
+    == @span.table.fields_in(@span.bytes, count + 1, @span.end)
+  proof unfold @span.table.is_in_order(@span.bytes, count + 1)
   Entries {
     rest: Span { ..@span, first: count + 1 },
     depth: @depth + 1,
@@ -137,24 +171,46 @@ pub type Entries {
   lasts: u64,
   used: Lookahead,
 }
+  claim @rest.walk(@depth).can_start(@rest.first)
+  claim @rest.walk(@depth).are_ahead(@rest.first, @base, @lasts)
+  claim @rest.walk(@depth).is_outside(@limit) and min(@rest.first, @rest.end) <= @limit <= @rest.end
+  claim @lasts == 0 or (@rest.first == @base + @used and @slots.start_at(@rest.table, @base))
+
+spec fn Span.walk(self, depth: Int) -> Walk {
+  Walk { table: @table, bytes: @bytes, end: @end, depth }
+}
+
+spec fn Entries.plain(self) -> [List<grammar.Field>] { grammar.entries_in(@rest.plain(), @depth) }
 
 pub Entries is Iterator {
   inline fn next(edit self) -> Entry? {
     claim result is none or old @rest.first < @rest.first <= @rest.end
+    claim @rest.bytes == old @rest.bytes and @depth == old @depth
+    claim if result is some(entry) {
+      (old self).plain() == [entry.span.plain()] + @plain()
+        and entry.span.bytes == @rest.bytes
+        and entry.depth == @depth
+    } else {
+      (old self).plain().is_empty()
+    }
 
     first = @rest.first
+    spec walk = @rest.walk(@depth)
+    proof walk.stops(first)
     if @lasts == 0 {
       if first >= @limit { return none }
-      (@base, @lasts, @limit) = @rest.table.entries_ahead(first, @rest.end, @depth)
+      (@base, @lasts, @limit) =
+        @rest.table.entries_ahead(proof_only(@rest.bytes), first, @rest.end, @depth)
       if @lasts == 0 { return none }
       (@slots, @used) = (Slots(@rest.table, first), 0)
     }
 
     used = masks.first_set_bit(@lasts) + 1
     end = @base + used
-    if end <= first or end > @rest.end { panic("an entry is outside its group") }
-
+    proof unfold walk.are_ahead(first, @base, @lasts)
+    proof walk.steps(first, end)
     near = @slots.near(@used, used - @used, @depth)
+    proof near.has_its_fields(@slots, @used, @rest.table, @rest.bytes, first, end, @depth)
     (@used, @lasts, @rest.first) = (used, masks.clear_first_set_bit(@lasts), end)
     Entry { span: Span { ..@rest, first, end }, depth: @depth, near }
   }

@@ -84,6 +84,7 @@ spec fn Job.has_read(self, token: Int, level: Level, outer: [Level], fields: [Fi
   @is_token(token)
     and fields.size <= min(token - @first(), @cut(token))
     and token <= @trailer()
+    and outer.size <= last_depth(fields) + Int(level.found == 0)
     and are_levels(@dictionary, level, outer, fields.size + 1)
     and @verdict() == grammar.rest_of(@dictionary, @text(), Reading {
       at: @cut(token) + 1,
@@ -91,6 +92,10 @@ spec fn Job.has_read(self, token: Int, level: Level, outer: [Level], fields: [Fi
       outer,
       fields,
     })
+}
+
+spec fn last_depth(fields: [Field]) -> Int {
+  if fields.is_empty() { 0 } else { fields[fields.size - 1].depth }
 }
 
 // The last field's end is left out of `ends`, since it's stored with the next row.
@@ -234,7 +239,7 @@ proof fn Job.stores(
   next: Int,
 ) {
   require @has_stored(token, keys, ends, fields), field.end == @cut(next)
-  require is_after(@text(), @cut(token), field)
+  require is_after(@text(), @cut(token), field), may_follow(last_depth(fields), field)
   claim @has_stored(
     next,
     keys + [u16(key_of(field.tag, field.depth))],
@@ -249,11 +254,6 @@ proof fn Job.stores(
     ends + [@cut(token)] + [@cut(next)],
     fields + [field],
   )
-}
-
-proof fn has_key(tag: u16, depth: u32) {
-  require tag <= long_tag, depth <= max_packed_depth
-  claim tag | depth_bits(depth) == depth * (long_tag + 1) + tag by { cases depth }
 }
 
 // A token that a run passes is a plain member, and the plain parser reads its tag.

@@ -33,6 +33,13 @@ pub spec fn Table.are_fields(self, bytes: [u8], first: Int, end: Int) -> Bool {
   1 <= first
     and (first >= first_wide_slot or end + spare_slots <= @keys.size)
     and every slot in first..end { @is_field(bytes, slot) }
+    and (first >= first_wide_slot or every slot in first + 1..end { @is_in_order(bytes, slot) })
+}
+
+pub spec fn Table.is_in_order(self, bytes: [u8], slot: Int) -> Bool {
+  opaque
+
+  may_follow(@field_at(bytes, slot - 1).depth, @field_at(bytes, slot))
 }
 
 pub spec fn Table.fields_in(self, bytes: [u8], first: Int, end: Int) -> [grammar.Field] {
@@ -52,6 +59,41 @@ pub spec fn Table.has_fields(
   fields: [grammar.Field],
 ) -> Bool {
   @are_fields(bytes, first, end) and @fields_in(bytes, first, end) == fields
+}
+
+// Says that `found` is the first of the slots `first..end` with this tag and depth, or else `end`.
+pub spec fn Table.is_first(
+  self,
+  bytes: [u8],
+  first: Int,
+  end: Int,
+  tag: Int,
+  depth: Int,
+  found: Int,
+) -> Bool {
+  first <= found <= end
+    and (found == end or @field_at(bytes, found).is_named(tag, depth))
+    and every slot in first..found { not @field_at(bytes, slot).is_named(tag, depth) }
+}
+
+pub spec fn Table.first_with(self, bytes: [u8], first: Int, end: Int, tag: Int, depth: Int) -> Int {
+  claim first > end or @is_first(bytes, first, end, tag, depth, result)
+
+  fields = @fields_in(bytes, first, end)
+  prove every slot in first..end { @field_at(bytes, slot) == fields[slot - first] }
+  first + grammar.first_with(fields, tag, depth)
+}
+
+// Says that these can be the slots of a message or an entry at this depth.
+pub spec fn Table.is_entry(self, bytes: [u8], first: Int, end: Int, depth: Int) -> Bool {
+  @are_fields(bytes, first, end)
+    and first <= end
+    and (first >= first_wide_slot or depth <= max_packed_depth)
+}
+
+pub proof fn has_key(tag: u16, depth: u32) {
+  require tag <= long_tag, depth <= max_packed_depth
+  claim tag | depth_bits(depth) == depth * (long_tag + 1) + tag by { cases depth }
 }
 
 pub proof fn Table.unpacks(self, bytes: [u8], heading: Int, fields: [grammar.Field]) {
