@@ -87,6 +87,7 @@ pub type Dictionary {
   claim @marker.size >= 5 and @marker[0] == '8'
   claim @members.size == @feed.groups.size
   claim every raw in @feed.raws { not format.is_framing_tag(raw.value) }
+  claim @feed.has_distinct_raw_values()
   claim has_kinds(@columns, @kinds, @feed)
   claim has_roles(@columns, @kinds.size, @roles, @feed)
   claim has_steps(@kinds, @roles, @steps)

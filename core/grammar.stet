@@ -40,6 +40,15 @@ internal spec fn Feed.role(self, scope: Int, tag: Tag) -> Role {
   if group.members[0] == tag { :first_member } else { :member }
 }
 
+// Says that a raw value's tag has no other meaning, and doesn't begin an entry.
+internal spec fn Feed.has_distinct_raw_values(self) -> Bool {
+  opaque
+
+  (every raw in @raws { @kind(raw.value) == :raw_value }) and every group in @groups {
+    group.members.first() is some(first) and @kind(first) != :raw_value
+  }
+}
+
 // Judges the frame of the message that `bytes` should begin with.
 pub spec fn frame_of(dictionary: Dictionary, bytes: [u8]) -> Frame {
   opaque
@@ -192,6 +201,7 @@ pub spec fn placed(feed: Feed, tag: Tag, level: Level, outer: [Level]) -> (Level
   opaque
 
   decreases outer.size
+  claim if succeeds { result.0.found > 0 and result.1.is_prefix_of(outer) }
 
   match feed.role(level.scope, tag) {
     // No body is long enough for the sum to saturate.

@@ -128,9 +128,9 @@ spec fn has_definitions(
     }
 }
 
-// Says that a group has members, which are all in the map, and that its first isn't repeated.
+// Says that a group has members, which are all in the map, and that its first can begin an entry.
 spec fn is_listed(members: [Tag], kinds: Map<Tag, Kind>) -> Bool {
-  members.size > 0 and every k in 0..members.size {
+  members.size > 0 and kinds.get(members[0]) != :raw_value and every k in 0..members.size {
     kinds.has(members[k])
       and not format.is_framing_tag(members[k])
       and (k == 0 or members[k] != members[0])
@@ -172,6 +172,7 @@ proof fn tables_are_right(
   claim has_kinds(columns, kinds, feed)
   claim has_roles(columns, kinds.size, roles, feed)
   claim has_sieves(named, members, feed)
+  claim feed.has_distinct_raw_values()
 
   prove every tag: Tag { (kind_by_tag.get(tag) else :plain) == feed.kind(tag) } by {
     kind_is_right(feed, kind_by_tag, tag)

@@ -1,0 +1,236 @@
+// Why a body that the plain parser accepts keeps the rules. Each proof works back from its end.
+
+part of rules
+
+// Says that the plain parser goes on from here to accept the body.
+spec fn Body.comes_of(self, reading: Reading) -> Bool {
+  1 <= reading.at <= @text.size <= Size.max_items()
+    and @text[@text.size - 1] == @dictionary.separator
+    and (every around in reading.outer { around.found > 0 })
+    and rest_of(@dictionary, @text, reading) == :valid(@fields)
+}
+
+spec fn Body.next(self, reading: Reading) -> Reading {
+  after_field(@dictionary, @text, reading) catch _ { reading }
+}
+
+proof fn Body.steps(self, reading: Reading) {
+  require @comes_of(reading)
+  decreases @text.size - reading.at
+  claim reading.fields.is_prefix_of(@fields)
+  claim if reading.at == @text.size {
+    reading.fields == @fields and grammar.miscount(reading.level, reading.outer) is none
+  } else {
+    after_field(@dictionary, @text, reading) succeeds
+      and @comes_of(@next(reading))
+      and @next(reading).fields.is_prefix_of(@fields)
+  }
+
+  unfold rest_of(@dictionary, @text, reading)
+  if reading.at < @text.size {
+    unfold after_field(@dictionary, @text, reading)
+    @steps(@next(reading))
+  }
+}
+
+spec fn level_at(level: Level, outer: [Level], depth: Int) -> Level { outer.get(depth) else level }
+
+spec fn first_tag(feed: Feed, scope: Int) -> Int {
+  group = feed.groups.get(scope - 1) else return -1
+  if group.members.is_empty() { -1 } else { group.members[0] }
+}
+
+proof fn knows_its_tags(dictionary: Dictionary, scope: Int, tag: Tag) {
+  spec feed = dictionary.feed
+
+  claim (feed.role(scope, tag) == :first_member) == (tag == first_tag(feed, scope))
+  claim if feed.kind(tag) is :raw_count(value) {
+    feed.kind(value) == :raw_value and value != first_tag(feed, scope)
+  }
+
+  unfold feed.has_distinct_raw_values()
+  unfold feed.kind(tag)
+  unfold feed.role(scope, tag)
+}
+
+// What a field does to the group that's open at `depth`.
+proof fn places_in(feed: Feed, tag: Tag, level: Level, outer: [Level], depth: Int) {
+  spec before = level_at(level, outer, depth)
+
+  require 0 <= depth <= outer.size
+  decreases outer.size
+
+  claim if grammar.placed(feed, tag, level, outer) returns after {
+    if after.1.size < depth {
+      before.found == before.stated
+    } else if after.1.size > depth {
+      after.1[depth] == before
+    } else if feed.role(before.scope, tag) == :first_member {
+      after.0 == Level { ..before, found: before.found.saturating_add(1) }
+    } else {
+      after.0 == before and before.found > 0
+    }
+  }
+
+  claim if grammar.placed(feed, tag, level, outer) returns after { after.1.size <= outer.size }
+
+  unfold grammar.placed(feed, tag, level, outer)
+  if outer.size > 0 {
+    places_in(feed, tag, outer[outer.size - 1], outer[..outer.size - 1], min(depth, outer.size - 1))
+  }
+}
+
+proof fn closes(level: Level, outer: [Level], depth: Int) {
+  require 0 <= depth <= outer.size, grammar.miscount(level, outer) is none
+  decreases outer.size
+  claim level_at(level, outer, depth).found == level_at(level, outer, depth).stated
+
+  if depth < outer.size {
+    closes(outer[outer.size - 1], outer[..outer.size - 1], depth)
+  }
+}
+
+// How many entries begin with `tag` from the field `i` on, before their group ends.
+spec fn Body.entries_from(self, i: Int, tag: Int, depth: Int) -> Int {
+  opaque
+
+  decreases max(@fields.size - i, 0)
+  claim result >= 0
+
+  field = @fields.get(i) else return 0
+  if field.depth < depth {
+    0
+  } else {
+    Int(field.is_named(tag, depth)) + @entries_from(i + 1, tag, depth)
+  }
+}
+
+spec fn Body.is_between_entries(self, i: Int, tag: Int, depth: Int) -> Bool {
+  field = @fields.get(i) else return true
+  field.ends_entry(tag, depth)
+}
+
+// Says that the entries which a group still needs come from the field `i` on.
+spec fn Body.completes(self, i: Int, level: Level, depth: Int) -> Bool {
+  tag = first_tag(@dictionary.feed, level.scope)
+  level.found + @entries_from(i, tag, depth) == level.stated
+    and (level.found > 0 or @is_between_entries(i, tag, depth))
+}
+
+proof fn Body.completes_a_group(self, reading: Reading, depth: Int) {
+  spec (i, level) = (reading.fields.size, level_at(reading.level, reading.outer, depth))
+
+  require @comes_of(reading), 1 <= depth <= reading.outer.size
+  decreases @text.size - reading.at
+
+  claim @completes(i, level, depth)
+
+  @steps(reading)
+  first = first_tag(@dictionary.feed, level.scope)
+  unfold @entries_from(i, first, depth)
+  if reading.at == @text.size {
+    closes(reading.level, reading.outer, depth)
+  } else {
+    unfold after_field(@dictionary, @text, reading)
+    unfold @entries_from(i + 1, first, depth)
+    (tag, _) = grammar.tag_at(@text, reading.at) catch _ { (0, 0) }
+    next = @next(reading)
+    knows_its_tags(@dictionary, level.scope, tag)
+    places_in(@dictionary.feed, tag, reading.level, reading.outer, depth)
+    prove @fields[i] == next.fields[i]
+      and @fields[next.fields.size - 1] == next.fields[next.fields.size - 1]
+    if @fields[i].depth >= depth { @completes_a_group(next, depth) }
+  }
+}
+
+proof fn Body.passes_an_entry(self, i: Int, end: Int, tag: Int, depth: Int) {
+  require 0 <= i <= end <= @fields.size, every k in i..end { not @fields[k].ends_entry(tag, depth) }
+  decreases end - i
+  claim @entries_from(i, tag, depth) == @entries_from(end, tag, depth)
+
+  unfold @entries_from(i, tag, depth)
+  if i < end { @passes_an_entry(i + 1, end, tag, depth) }
+}
+
+proof fn Body.counts_entries(self, i: Int, tag: Int, depth: Int) {
+  require 0 <= i <= @fields.size, @is_between_entries(i, tag, depth)
+  decreases @fields.size - i
+  claim grammar.entries_in(@fields[i..], depth).size == @entries_from(i, tag, depth)
+
+  unfold grammar.entries_in(@fields[i..], depth)
+  unfold @entries_from(i, tag, depth)
+  if i < @fields.size and @fields[i].depth >= depth {
+    size = grammar.entry_size(@fields[i..], depth)
+    prove every k in i..@fields.size { @fields[k] == @fields[i..][k - i] }
+    @passes_an_entry(i + 1, i + size, tag, depth)
+    @counts_entries(i + size, tag, depth)
+    prove @fields[i..][size..] == @fields[i + size..]
+  }
+}
+
+proof fn Body.reads_a_right_field(self, reading: Reading) {
+  spec (i, next) = (reading.fields.size, @next(reading))
+
+  require @comes_of(reading), @start_of(i) == reading.at < @text.size
+
+  claim @start_of(next.fields.size) == next.at and next.fields.size > i
+  claim every k in i..next.fields.size { @is_written(k) and @is_counted(k) }
+
+  @steps(reading)
+  unfold after_field(@dictionary, @text, reading)
+  (tag, _) = grammar.tag_at(@text, reading.at) catch _ { (0, 0) }
+  knows_its_tags(@dictionary, 0, tag)
+  prove @fields[i] == next.fields[i]
+  if @dictionary.feed.kind(tag) is :group_count(scope) {
+    @completes_a_group(next, next.outer.size)
+    @counts_entries(i + 1, first_tag(@dictionary.feed, scope), next.outer.size)
+  } else if @dictionary.feed.kind(tag) is :raw_count(_) {
+    prove @fields[i + 1] == next.fields[i + 1]
+    prove @is_written(i + 1) by { unfold @is_written(i + 1) }
+    prove @is_counted(i + 1) by { unfold @is_counted(i + 1) }
+  }
+
+  prove @is_written(i) by { unfold @is_written(i) }
+  prove @is_counted(i) by { unfold @is_counted(i) }
+}
+
+proof fn Body.reads_right_fields(self, reading: Reading) {
+  require @comes_of(reading), @start_of(reading.fields.size) == reading.at
+  decreases @text.size - reading.at
+  claim @is_right_from(reading.fields.size)
+
+  @steps(reading)
+  if reading.at < @text.size {
+    @reads_a_right_field(reading)
+    @reads_right_fields(@next(reading))
+  }
+}
+
+proof fn first_item_is_right(dictionary: Dictionary, stream: [u8], at: Int) {
+  spec item = grammar.item_at(dictionary, stream, at)
+
+  require 0 <= at < stream.size <= Size.max_items()
+
+  claim is_right(dictionary, stream, item)
+
+  unfold grammar.item_at(dictionary, stream, at)
+  unfold is_right(dictionary, stream, item)
+  if item.content is :message(bytes, fields)
+      and grammar.frame_of(dictionary, stream[at..]) is :sound(start, end) {
+    has_a_sound_frame(dictionary, stream[at..], start, end)
+    prove bytes == stream[at..][..end + 7]
+    body = Body { dictionary, text: grammar.without_trailer(bytes), start, fields }
+    body.reads_right_fields(Reading { at: start, level: nesting.top_level, outer: [], fields: [] })
+  }
+}
+
+proof fn has_a_sound_frame(dictionary: Dictionary, bytes: [u8], start: Size, end: Size) {
+  require bytes.size <= Size.max_items(), grammar.frame_of(dictionary, bytes) == :sound(start, end)
+  claim frame.is_sound(dictionary, bytes[..end + 7], start, end)
+
+  (message, size) = (bytes[..end + 7], dictionary.marker.size)
+  unfold grammar.frame_of(dictionary, bytes)
+  prove message[size..start - 1] == bytes[size..][..digits.leading(bytes[size..]).size]
+  prove message[..end] == bytes[..end]
+  unfold value_of_digits(message[end + 3..end + 6], 10) 4
+}

@@ -1,0 +1,101 @@
+// Proves NOTES.md's rules of grammar.stet's plain parser, and so of the code that agrees with it.
+//
+// They describe the answers and not how to find them, so a slip that's in both parsers breaks them.
+
+part proofs/rules
+
+import ./dictionary { Dictionary }
+import ./digits { count_of }
+import ./format { Tag }
+import ./frame
+import ./grammar { Feed, Field, Item, Reading, after_field, items_from, rest_of }
+import ./nesting { Level }
+
+// Each item begins where the one before it ends, and the last ends with the stream.
+pub proof fn no_byte_is_lost_or_repeated(dictionary: Dictionary, stream: [u8], at: Int) {
+  spec items = items_from(dictionary, stream, at)
+
+  require 0 <= at < stream.size <= Size.max_items()
+  decreases stream.size - at
+
+  claim items[0].offset == at and items[items.size - 1].end == stream.size
+  claim every item in items { item.offset < item.end }
+  claim every i in 1..items.size { items[i].offset == items[i - 1].end }
+
+  unfold items_from(dictionary, stream, at)
+  next = grammar.item_at(dictionary, stream, at).end
+  if next < stream.size { no_byte_is_lost_or_repeated(dictionary, stream, next) }
+}
+
+pub proof fn only_right_messages_are_delivered(dictionary: Dictionary, stream: [u8], at: Int) {
+  require 0 <= at <= stream.size <= Size.max_items()
+  decreases stream.size - at
+  claim every item in items_from(dictionary, stream, at) { is_right(dictionary, stream, item) }
+
+  unfold items_from(dictionary, stream, at)
+  if at < stream.size {
+    first_item_is_right(dictionary, stream, at)
+    only_right_messages_are_delivered(
+      dictionary,
+      stream,
+      grammar.item_at(dictionary, stream, at).end,
+    )
+  }
+}
+
+// A message is in the stream, its length and checksum are right, and its fields fill its body.
+spec fn is_right(dictionary: Dictionary, stream: [u8], item: Item) -> Bool {
+  opaque
+
+  :message(bytes, fields) = item.content else return true
+  stream.slice(item.offset, item.end) == bytes and any start in 0..bytes.size {
+    frame.is_sound(dictionary, bytes, start, bytes.size - 7)
+      and Body { dictionary, text: grammar.without_trailer(bytes), start, fields }.is_right_from(0)
+  }
+}
+
+spec data Body { dictionary: Dictionary, text: List<u8>, start: Int, fields: List<Field> }
+
+spec fn Body.is_right_from(self, first: Int) -> Bool {
+  @start_of(@fields.size) == @text.size
+    and every i in first..@fields.size { @is_written(i) and @is_counted(i) }
+}
+
+spec fn Body.start_of(self, i: Int) -> Int {
+  if @fields.get(i - 1) is some(before) { before.end + 1 } else { @start }
+}
+
+// A field is a tag, an equals sign, a value and a separator. Only a raw value has another in it.
+spec fn Body.is_written(self, i: Int) -> Bool {
+  opaque
+
+  field = @fields.get(i) else return false
+  grammar.tag_at(@text, @start_of(i)) returns head
+    and head == (field.tag, field.start)
+    and field.start <= field.end
+    and @text.get(field.end) == @dictionary.separator
+    and if @dictionary.feed.kind(field.tag) == :raw_value {
+      i > 0 and @dictionary.feed.kind(@fields[i - 1].tag) is :raw_count(_)
+    } else {
+      every at in field.start..field.end { @text[at] != @dictionary.separator }
+    }
+}
+
+// A raw value has as many bytes as its count says, whatever they are, and a group as many entries.
+spec fn Body.is_counted(self, i: Int) -> Bool {
+  opaque
+
+  field = @fields.get(i) else return false
+  stated = count_of(@text.slice(field.start, field.end) else [])
+  match @dictionary.feed.kind(field.tag) {
+    :raw_count(tag) => {
+      @fields.get(i + 1) is some(raw)
+        and raw.tag == tag
+        and stated is some(size)
+        and raw.end - raw.start == size
+    }
+    :group_count(_) =>
+      stated is some(count) and grammar.entries_in(@fields[i + 1..], field.depth + 1).size == count
+    else => true
+  }
+}
