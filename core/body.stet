@@ -25,7 +25,7 @@ internal simd fn read_body(
 
   require 1 <= start <= end, end + trailer_size <= bytes.size
   require bytes[end - 1] == dictionary.separator
-  proved require bytes[end..].starts_with("10=")
+  proved require bytes[end..].starts_with("10="), start >= 7, end < u32.max_value()
   claim first <= fields.size and fields[..first] == old fields
   claim if succeeds {
     verdict == :valid(fields[first..].map(field => field.plain()))
@@ -37,7 +37,7 @@ internal simd fn read_body(
   var at = start, level = nesting.top_level, steps = dictionary.steps_in(0)
   outer.clear()
   while at < end {
-    invariant start <= at <= end
+    invariant start <= at <= end and outer.size <= at and nesting.have_at_most(level, outer, at)
     invariant nesting.are_known(dictionary, level, outer)
       and dictionary.has_steps_in(level.scope, steps)
     invariant first <= fields.size and fields[..first] == old fields
@@ -112,6 +112,8 @@ inline fn tag_at(bytes: [u8], at: Size) -> (Tag, Size)? {
 }
 
 fn malformed_field(bytes: [u8], at: Size) -> Reason {
+  require at <= bytes.size
+
   size = digits.leading_number(bytes[at..]).size
   if 1 <= size <= max_tag_digits { :missing_equals(at) } else { :bad_tag(at) }
 }

@@ -84,7 +84,7 @@ pub type Dictionary {
   internal readonly members: List<Members>,
 } where columns.size >= 1
   claim not @separator.is_digit() and @separator != '='
-  claim @marker.size >= 5 and @marker[0] == '8'
+  claim 5 <= @marker.size <= format.max_version_size + 5 and @marker[0] == '8'
   claim @members.size == @feed.groups.size
   claim every raw in @feed.raws { not format.is_framing_tag(raw.value) }
   claim @feed.has_distinct_raw_values()
@@ -101,6 +101,7 @@ pub fn Dictionary.new(
   separator: u8 = 1,
   max_body_size: Count = format.max_count,
 ) -> Dictionary fails DictionaryError {
+  require version.size <= format.max_version_size
   claim if succeeds {
     result.feed == Feed { groups, raws }
       and result.separator == separator
@@ -147,13 +148,15 @@ internal fn Dictionary.kind(self, tag: Tag) -> Kind {
 }
 
 internal fn Dictionary.role(self, scope: Size, tag: Tag) -> Role {
-  claim if scope <= @feed.groups.size { result == @feed.role(scope, tag) }
+  proved require scope <= @feed.groups.size
+  claim result == @feed.role(scope, tag)
 
   @roles[scope * @kinds.size + @column(tag)]
 }
 
 internal inline fn Dictionary.steps_in(self, scope: Size) -> [Step] {
-  claim if scope <= @feed.groups.size { @has_steps_in(scope, result) }
+  proved require scope <= @feed.groups.size
+  claim @has_steps_in(scope, result)
 
   @steps[scope * @kinds.size..]
 }

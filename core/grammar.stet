@@ -53,7 +53,10 @@ internal spec fn Feed.has_distinct_raw_values(self) -> Bool {
 pub spec fn frame_of(dictionary: Dictionary, bytes: [u8]) -> Frame {
   opaque
 
-  claim if result is :sound(start, end) { 7 <= start <= end <= bytes.size - 7 }
+  claim if result is :sound(start, end) {
+    7 <= start <= end <= min(bytes.size, u32.max_value()) - 7
+  }
+
   claim if result is :broken(_, min_size) { 1 <= min_size <= bytes.size }
 
   (marker, separator) = (dictionary.marker, dictionary.separator)

@@ -16,6 +16,10 @@ pub spec fn are_known(dictionary: Dictionary, level: Level, outer: [Level]) -> B
     and every around in outer { around.scope <= dictionary.feed.groups.size }
 }
 
+pub spec fn have_at_most(level: Level, outer: [Level], entries: Int) -> Bool {
+  level.found <= entries and every around in outer { around.found <= entries }
+}
+
 // In each of these, `level` is the innermost, and `outer` has those around it. They're kept apart
 // so that `level` can stay in registers.
 
@@ -28,7 +32,10 @@ internal inline fn place_field(
 ) fails Reason {
   spec plain = placed(dictionary.feed, tag, old level, old outer)
 
-  proved require are_known(dictionary, level, outer)
+  proved require are_known(dictionary, level, outer),
+    have_at_most(level, outer, u32.max_value() - 1)
+  claim outer.is_prefix_of(old outer)
+  claim level.found <= ((old outer).get(outer.size) else old level).found + 1
   claim if succeeds {
     plain == (level, outer) and are_known(dictionary, level, outer)
   }
@@ -39,6 +46,8 @@ internal inline fn place_field(
     spec rest = placed(dictionary.feed, tag, level, outer)
 
     invariant are_known(dictionary, level, outer)
+    invariant outer.is_prefix_of(old outer)
+      and level == ((old outer).get(outer.size) else old level)
     invariant if rest succeeds { plain == rest }
     invariant if rest fails reason { plain fails reason }
     decreases outer.size

@@ -87,6 +87,7 @@ internal inline fn pack_message(
     var run = masks.first_set_bit(stops | (u64(1) << limit))
     proof stops_first(stops, limit)
     if token + run != trailer and tags[run] == no_tag {
+      proof job.stays_in_message(token, tags[..limit], ends, stops)
       run = pass_long_tags(
         dictionary,
         level,
@@ -271,6 +272,7 @@ fn pass_long_tags(
 ) -> Size? {
   proved require level.scope <= dictionary.feed.groups.size, tags.size < reach
   proved require ends.size == reach, keys.size == reach
+  proved require are_before_a_separator(dictionary, message, tags, ends, stops)
   claim if result is some(run) { run <= tags.size }
   claim if result is some(run) { run == tags.size or tags[run] != no_tag }
   claim if result is some(run) {
@@ -305,6 +307,8 @@ fn pass_long_tags(
     run = min(masks.first_set_bit(rest), tags.size)
     if run == tags.size or tags[run] != no_tag { return run }
     if run == 0 and level.found == 0 { return none }
+    proof unfold are_before_a_separator(dictionary, message, tags, ends, stops)
+    prove has_separator_after(dictionary, message, ends[run])
     if not is_long_member(dictionary, level.scope, message[Int(ends[run]) + 1..]) { return none }
     keys[run] = long_tag | depth_bits(depth)
     rest = masks.clear_first_set_bit(rest)
@@ -314,7 +318,7 @@ fn pass_long_tags(
 
 // Says whether `bytes` begins with a plain member that has a long tag, and doesn't begin an entry.
 inline fn is_long_member(dictionary: Dictionary, scope: Size, bytes: [u8]) -> Bool {
-  proved require scope <= dictionary.feed.groups.size
+  proved require scope <= dictionary.feed.groups.size, bytes.has(dictionary.separator)
   claim if result { begins_with_long_member(dictionary, scope, bytes) }
 
   tag = digits.leading_number(bytes)

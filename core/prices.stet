@@ -144,6 +144,8 @@ inline fn short_units(text: [u8], places: Places) -> Int? {
   fraction = digits.leading_number(text[whole.size + 1..])
   if text[whole.size] != '.' or whole.size + 1 + fraction.size != text.size { return none }
   if fraction.size > places { return none }
+  proof adds_its_parts(text, whole.size, places)
+  prove text[whole.size + 1..][..fraction.size] == text[whole.size + 1..]
   units + fraction.value * powers_of_ten[places - fraction.size]
 }
 
@@ -207,6 +209,15 @@ proof fn scales_exactly(whole: Int, part: Int, kept: Int, size: Int, places: Int
   power_of_sum(10, size - kept, places)
 }
 
+proof fn fits_when_scaled(number: [u8], exponent: Int) {
+  require 0 <= exponent <= 18 - number.size, every byte in number { byte.is_digit() }
+  claim value_of_digits(number, 10) * 10.power(exponent) < 10.power(18)
+
+  digits.fits_its_digits(number)
+  stays_over(10.power(number.size), value_of_digits(number, 10), exponent)
+  power_of_sum(10, number.size, exponent)
+}
+
 proof fn stays_over(number: Int, limit: Int, exponent: Int) {
   require exponent >= 0
   claim if number > limit { number * 10.power(exponent) > limit * 10.power(exponent) }
@@ -226,6 +237,29 @@ proof fn moves_the_point(text: [u8], point: Int, places: Int) {
   (whole, fraction) = (text[..point], text[point + 1..])
   digits_append(whole, fraction)
   power_of_sum(10, places - fraction.size, fraction.size)
+}
+
+// The same, for the two sides of the point scaled one at a time.
+proof fn adds_its_parts(text: [u8], point: Int, places: Int) {
+  require 0 < point < text.size, text[point] == '.', text.size - 1 - point <= places <= 18 - point
+
+  spec (whole, fraction) = (text[..point], text[point + 1..])
+  spec high = value_of_digits(whole, 10) * 10.power(places)
+  spec low = value_of_digits(fraction, 10) * 10.power(places - fraction.size)
+
+  require every byte in whole + fraction { byte.is_digit() }
+
+  claim is_exactly(text, places, high + low) and max(high, low) < 10.power(18)
+
+  fits_when_scaled(whole, places)
+  fits_when_scaled(fraction, places - fraction.size)
+  scales_exactly(
+    value_of_digits(whole, 10),
+    value_of_digits(fraction, 10),
+    fraction.size,
+    fraction.size,
+    places,
+  )
 }
 
 proof fn digits_append(high: [u8], low: [u8]) {

@@ -39,6 +39,7 @@ pub fn skip_damage(
     from <= next <= bytes.size and (next == bytes.size or not is_last)
   }
 
+  claim if result is :paused(_, covered) { run_end <= covered <= max(run_end, 1 << 57) }
   claim search.gets_to(result)
 
   var at = from, covered = run_end

@@ -5,7 +5,7 @@ part proofs/scanner
 import ./body
 import ./dictionary { Dictionary }
 import ./digits
-import ./format { Count, trailer_size }
+import ./format { Count, max_stream_size, trailer_size }
 import ./frame
 import ./grammar { Item, are_in }
 import ./nesting { Level }
@@ -15,8 +15,11 @@ import ./recovery
 import ./table { Table, first_wide_slot, max_packed_depth, max_packed_size }
 import ./window { Window }
 
-// A rejection whose end hasn't been found yet. Its positions count from the stream's start.
-data Damage { offset: Int, min_end: Int, run_end: Int, reason: Reason }
+// It counts from the stream's start.
+type Offset = Int where it >= 0
+
+// A rejection whose end hasn't been found yet.
+data Damage { offset: Offset, min_end: Offset, run_end: Offset, reason: Reason }
 
 internal type Scanner {
   // The stream's offset of the next byte to look at. Those before it aren't needed again.
@@ -63,7 +66,7 @@ internal simd fn Scanner.scan(
   edit table: Table,
 ) {
   require 0 <= base <= @position <= base + bytes.size, stop <= bytes.size
-  proved require @can_add_to(table)
+  proved require @can_add_to(table), base + bytes.size <= max_stream_size
   claim @can_add_to(table) and table.offset == old table.offset
   claim are_in(table.items, bytes, base) or not are_in(old table.items, bytes, base)
   claim old @position <= @position <= base + bytes.size
@@ -72,6 +75,7 @@ internal simd fn Scanner.scan(
   }
 
   claim terminates
+  claim never panics
 
   // It adds just the plain parser's next items, whatever the rest of the stream holds.
   claim every stream: List<u8> {
@@ -194,7 +198,7 @@ fn Scanner.add_message(
     content: grammar.content_of(dictionary, message, body_start),
   }
 
-  proved require frame.is_sound(dictionary, bytes, body_start, body_end)
+  proved require frame.is_sound(dictionary, bytes, body_start, body_end), body_end < u32.max_value()
   claim table.extends(old table) and table.is_other(old table.size)
   claim table.size == old table.size + 1 and table.others.size == old table.others.size + 1
   claim table.has_item(old table.size, old table.others.size, offset, item)
@@ -213,7 +217,7 @@ fn Scanner.add_message(
   table.add(:wide(size, first_wide_slot + first, first_wide_slot + end))
 }
 
-fn Scanner.end_damage(edit self, end: Int, edit table: Table) {
+fn Scanner.end_damage(edit self, end: Offset, edit table: Table) {
   proved require table.is_valid()
   claim table.is_valid() and table.offset == old table.offset and @damage is none
   claim table.items

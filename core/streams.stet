@@ -1,6 +1,7 @@
 // Gives a stream to the scanner in chunks.
 
 import ./dictionary { Dictionary }
+import ./format { max_stream_size }
 import ./grammar
 import ./items { Item, Items }
 import ./scanner { Scanner }
@@ -23,7 +24,7 @@ pub type Reader {
   stream: ProofOnly<List<u8>>,
   visited: ProofOnly<List<grammar.Item>>,
 }
-  claim @base <= @scanner.position <= @stream.size
+  claim @base <= @scanner.position <= @stream.size <= max_stream_size
   claim grammar.has_piece_from(@stream, @buffer, @base, @scanner.position - @base, true)
 
 // Says that it has visited the plain parser's first items, and has the others still to find,
@@ -65,6 +66,7 @@ pub fn Reader.new(take dictionary: Dictionary) -> Reader {
 // Visits the items that this chunk completes. If `visit` fails, the rest of them are passed over,
 // and the reader is ready for the next chunk.
 pub fn Reader.feed<E>(edit self, chunk: [u8], visit: fn(Item) fails E) fails E {
+  require @base <= max_stream_size - @buffer.size - chunk.size
   claim @stream == old @stream + chunk and identical(@dictionary, old @dictionary)
   claim if succeeds and (old self).is_in_step() { @is_in_step() }
 
@@ -137,6 +139,7 @@ fn visit_items<E>(
 
 // Scans the items that begin in the buffer, and returns how much of the chunk it copied for them.
 fn Reader.scan_buffered(edit self, chunk: [u8]) -> Size {
+  proved require @stream.size + chunk.size <= max_stream_size
   claim @buffered.is_of(@buffer, @base) and @base == old @base
   claim result <= chunk.size and @stream == old @stream + chunk[..result]
   claim result == chunk.size or @scanner.position >= old @stream.size

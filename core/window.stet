@@ -120,6 +120,7 @@ internal fn Window.clear(edit self) { (@start, @end) = (0, 0) }
 
 // Returns the token after the separator that's at `at`.
 internal inline fn Window.token_after(self, at: Size) -> Size {
+  proved require @start <= at, (at - @start) / block_size < min(@ranks.size, @separators.size)
   claim result == @token_of(at) by {
     unfold @token_of(at)
     unfold bits_before(@separators[(at - @start) / block_size], (at - @start) % block_size)

@@ -228,6 +228,43 @@ proof fn Job.stops_at_trailer(self, token: Int, scope: Int) {
   if token < @trailer() { @stops_at_trailer(token + 1, scope) }
 }
 
+spec fn has_separator_after(dictionary: Dictionary, message: [u8], cut: u16) -> Bool {
+  cut < message.size and message[cut + 1..].has(dictionary.separator)
+}
+
+// Says that of each token that a run of long tags can get to.
+spec fn are_before_a_separator(
+  dictionary: Dictionary,
+  message: [u8],
+  tags: [u16],
+  ends: [u16],
+  stops: u64,
+) -> Bool {
+  opaque
+
+  tags.size <= min(ends.size, reach) and every k in 0..tags.size {
+    has_separator_after(dictionary, message, ends[k])
+      or any j in 0..k { has_bit(stops, j) and tags[j] != no_tag }
+  }
+}
+
+proof fn Job.stays_in_message(self, token: Int, tags: [u16], ends: [u16], stops: u64) {
+  spec last = @trailer() - token
+
+  require @is_ready(), @is_token(token), last >= 0, tags.size <= min(ends.size, reach)
+  require every k in 0..tags.size { ends[k] == @cut(token + k) }
+  require last >= tags.size or (has_bit(stops, last) and tags[last] != no_tag)
+
+  claim are_before_a_separator(@dictionary, @bytes[@start..], tags, ends, stops)
+
+  @stops_at_trailer(token, 0)
+  prove every k in 0..min(tags.size, last + 1) {
+    has_separator_after(@dictionary, @bytes[@start..], ends[k])
+  } by {
+    prove @bytes[@start..][ends[k] + 1..][@body_end + 5 - @start - ends[k]] == @dictionary.separator
+  }
+}
+
 // `next` is the token after the field.
 proof fn Job.stores(
   self,
