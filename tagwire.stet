@@ -6,6 +6,9 @@
 
 pub module
 
+// `must not panic` would cover a caller's visitor too, so each entry point claims that for itself.
+must only panic explicitly
+
 import ./core/dictionary
 import ./core/format
 import ./core/index

@@ -31,6 +31,7 @@ fn padded(bytes: [u8]) -> Block {
 
 // Returns where the first `wanted` is from `from` on, or the size if there's none.
 pub inline fn find(bytes: [u8], from: Size, wanted: u8) -> Size {
+  require from <= bytes.size
   claim from <= result <= bytes.size and (result == bytes.size or bytes[result] == wanted)
   claim every at in from..result { bytes[at] != wanted }
 

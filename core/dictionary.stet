@@ -109,6 +109,7 @@ pub fn Dictionary.new(
       and result.marker == "8=".bytes + version.bytes + [separator] + "9=".bytes
   }
 
+  claim never panics
   claim terminates
 
   if separator.is_digit() or separator == '=' { fail :bad_separator }

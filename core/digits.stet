@@ -52,7 +52,8 @@ pub proof fn ignores_later_bytes(first: [u8], all: [u8]) {
 // Returns the count that's in `bytes[start..end]`, or none if anything else is there. It loads the
 // word that ends there, which a message's header leaves room for.
 pub inline fn count_in(bytes: [u8], start: Int, end: Int) -> Count? {
-  claim if 0 <= start <= end <= bytes.size { result == count_of(bytes[start..end]) }
+  proved require 0 <= start <= end <= bytes.size, end >= 8
+  claim result == count_of(bytes[start..end])
 
   size = end - start
   if size < 1 or size > 8 { return none }

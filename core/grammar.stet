@@ -107,6 +107,14 @@ pub spec fn has_trailer(bytes: [u8], at: Int, separator: u8) -> Bool {
 // A field's value is the bytes `start..end` of its message.
 pub spec data Field { tag: Int, depth: Int, start: Int, end: Int }
 
+pub spec fn Field.is_within(self, size: Int) -> Bool {
+  0 <= @tag <= 999_999 and 0 <= @depth < @start <= @end <= size
+}
+
+pub spec fn are_within(fields: [Field], size: Int) -> Bool {
+  fields.size < size and every field in fields { field.is_within(size) }
+}
+
 pub spec type Verdict = valid(List<Field>) | invalid(Reason)
 
 // A body that has been read up to `at`. `level` is the innermost open group, or the top level.
@@ -337,13 +345,29 @@ pub spec fn content_of(dictionary: Dictionary, message: [u8], start: Int) -> Con
 
 pub spec fn without_trailer(message: [u8]) -> [u8] { message[..max(message.size - 7, 0)] }
 
-// Says that each message among the items is in `bytes`, which start at the stream's offset `base`.
+// Says that each item ends in `bytes`, which start at the stream's offset `base`, and that all of
+// each message is there.
 pub spec fn are_in(items: [Item], bytes: [u8], base: Int) -> Bool {
   every item in items {
-    if item.content is :message(message, _) {
-      bytes.slice(item.offset - base, item.end - base) == message
+    base <= item.end <= base + bytes.size and match item.content {
+      :message(message, fields) => bytes.slice(item.offset - base, item.end - base) == message
+        and are_within(fields, message.size)
+      :rejected(_) => true
     }
   }
+}
+
+pub proof fn reads_within(dictionary: Dictionary, text: [u8], reading: Reading) {
+  require reading.outer.size <= reading.fields.size < reading.at <= text.size + 1
+  require text.size <= Size.max_items(), are_within(reading.fields, text.size + 1)
+  decreases text.size + 1 - reading.at
+  claim if rest_of(dictionary, text, reading) is :valid(fields) {
+    are_within(fields, text.size + 1)
+  }
+
+  unfold rest_of(dictionary, text, reading)
+  unfold after_field(dictionary, text, reading)
+  if after_field(dictionary, text, reading) returns next { reads_within(dictionary, text, next) }
 }
 
 pub proof fn stay_in(items: [Item], bytes: [u8], longer: [u8], base: Int) {

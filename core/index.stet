@@ -10,7 +10,7 @@ import ./dictionary { Dictionary }
 import ./grammar { Item, items_from }
 import ./items { Items }
 import ./scanner { Scanner }
-import ./table { Table, are_filled, items_in }
+import ./table { Table, are_filled, fit_their_stream, items_in }
 
 const part_size = 2 << 20
 
@@ -21,6 +21,7 @@ const step_size = 256 << 10
 // It borrows the bytes, and has at least one table.
 pub type Index { bytes: [u8], tables: List<Table> }
   claim @tables.size > 0 and @tables[0].is_of(@bytes, 0) and are_filled(@tables[1..], @bytes, 0)
+  claim @tables[1..].sum(each => each.size) <= @bytes.size
 
 internal spec fn Index.plain(self) -> [Item] { items_in(@tables) }
 
@@ -29,6 +30,8 @@ pub fn Index.new(dictionary: Dictionary, bytes: [u8]) -> Index {
 
   // It has just the plain parser's items, however the stream was divided among the cores.
   claim result.plain() == items_from(dictionary, bytes, 0)
+  claim never panics
+  claim terminates
 
   if bytes.size > step_size {
     return Index { bytes, tables: scan_in_parts(dictionary, bytes, part_size, step_size) }
@@ -40,6 +43,7 @@ pub fn Index.new(dictionary: Dictionary, bytes: [u8]) -> Index {
 }
 
 pub fn Index.items(self) -> Items {
+  claim never panics
   claim result.plain() == @plain()
 
   Items(@tables[0], @bytes, base: 0, later: @tables[1..])
@@ -48,6 +52,8 @@ pub fn Index.items(self) -> Items {
 data Part { start: Size, end: Size, scanner: Scanner, tables: List<Table> = [] }
 
 fn scan_in_parts(dictionary: Dictionary, bytes: [u8], size: Size, step: Size) -> List<Table> {
+  require size > 0, step > 0
+  claim result.sum(each => each.size) <= bytes.size
   claim items_in(result) == items_from(dictionary, bytes, 0) and are_filled(result, bytes, 0)
 
   // No part looks past its end here, so a wrong guess can't cost more than the part's own bytes.
@@ -60,6 +66,7 @@ fn scan_in_parts(dictionary: Dictionary, bytes: [u8], size: Size, step: Size) ->
   var kept = List<Part>()
   for i, part in take parts {
     invariant kept.is_empty() == (i == 0) and are_filled(tables_in(kept), bytes, 0)
+    invariant if kept.last() is some(last) { 0 <= last.scanner.position <= bytes.size }
     invariant if kept.last() is some(last) {
       items_in(tables_in(kept)) + last.scanner.items_left(dictionary, bytes)
           == items_from(dictionary, bytes, 0)
@@ -88,12 +95,15 @@ fn scan_in_parts(dictionary: Dictionary, bytes: [u8], size: Size, step: Size) ->
 
   var tables = List<Table>()
   for part in take kept { tables.append(take part.tables) }
+  proof fit_their_stream(tables, dictionary, bytes)
   tables
 }
 
 fn Part.scan_alone(edit self, dictionary: Dictionary, stream: [u8], step: Size) {
+  require step > 0
+  proved require @is_right(dictionary, stream)
   claim @start == old @start and @end == old @end
-  claim if (old self).is_right(dictionary, stream) { @is_right(dictionary, stream) }
+  claim @is_right(dictionary, stream)
 
   @scan(dictionary, stream[..@end], step, is_last: false)
   prove grammar.has_piece(stream, stream[..@end], 0, false)
@@ -102,14 +112,15 @@ fn Part.scan_alone(edit self, dictionary: Dictionary, stream: [u8], step: Size) 
 // Goes on to the part's end, or unless `is_last`, to an item that needs more than these bytes.
 fn Part.scan(edit self, dictionary: Dictionary, bytes: [u8], step: Size, is_last: Bool) {
   require step > 0
+  proved require 0 <= @scanner.position <= bytes.size, @end <= bytes.size
+  claim 0 <= @scanner.position <= bytes.size
   claim @start == old @start and @end == old @end
-  claim terminates
   claim if is_last and @end == bytes.size { @scanner.is_between_items_at(@end) }
   claim @follows(old self, dictionary, bytes, is_last)
 
   var scratch = Table {}
   loop {
-    invariant @start == old @start and @end == old @end
+    invariant @start == old @start and @end == old @end and 0 <= @scanner.position <= bytes.size
     invariant @follows(old self, dictionary, bytes, is_last)
     decreases max(@end - @scanner.position, 0)
 

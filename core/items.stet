@@ -1,6 +1,6 @@
 // Joins what was found in a stream with its bytes.
 
-import ./format { trailer_size }
+import ./format { max_stream_size, trailer_size }
 import ./grammar
 import ./reasons { Rejection }
 import ./table { Other, Table, are_filled, items_in, not_packed }
@@ -38,6 +38,7 @@ pub type Items {
   // The items that are left in this table.
   left: ProofOnly<List<grammar.Item>>,
 }
+  claim 0 <= @base <= max_stream_size - @bytes.size
   claim @others == @table.others.last_items(@others.size)
   claim @table.has_items(@slot, @table.others.size - @others.size, @base + @at, @left)
   claim grammar.are_in(@left, @bytes, @base) and are_filled(@later, @bytes, @base)
@@ -48,6 +49,7 @@ internal spec fn Items.plain(self) -> [grammar.Item] { @left + items_in(@later) 
 // `bytes` and `base` have to be those that were scanned.
 internal fn Items.new(table: Table, bytes: [u8], base: Int, later: [Table] = []) -> Items {
   proved require table.is_of(bytes, base), are_filled(later, bytes, base)
+  proved require later.sum(each => each.size) <= bytes.size
   claim result.plain() == table.items + items_in(later)
 
   (at, slots_left) = (table.offset - base, table.size + later.sum(each => each.size))
@@ -66,6 +68,8 @@ internal fn Items.new(table: Table, bytes: [u8], base: Int, later: [Table] = [])
 
 pub Items is Iterator {
   inline fn next(edit self) -> Item? {
+    claim never panics
+    claim terminates
     claim result is none or @slots_left < old @slots_left
     claim (result is none) == (old self).plain().is_empty()
     claim if result is some(item) {

@@ -25,6 +25,7 @@ pub type Slots { keys: [u16], ends: [u16] }
 pub inline fn Slots.absent() -> Slots { Slots { keys: no_keys[1..], ends: no_keys } }
 
 pub inline fn Slots.new(table: Table, first: Size) -> Slots {
+  proved require first > 0
   claim result.start_at(table, first)
 
   end = first + slot_count

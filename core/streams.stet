@@ -70,6 +70,51 @@ pub fn Reader.feed<E>(edit self, chunk: [u8], visit: fn(Item) fails E) fails E {
   claim @stream == old @stream + chunk and identical(@dictionary, old @dictionary)
   claim if succeeds and (old self).is_in_step() { @is_in_step() }
 
+  (buffer_base, chunk_base) = @scan_chunk(chunk)
+  visit_items(@buffered, @buffer, buffer_base, edit @visited, visit)
+  visit_items(@in_chunk, chunk, chunk_base, edit @visited, visit)
+}
+
+// Ends the stream, and visits the items that were waiting for more of it. Anything that's fed
+// afterward is a new stream, whose offsets carry on from this one's.
+pub fn Reader.finish<E>(edit self, visit: fn(Item) fails E) fails E {
+  // It has then visited just the plain parser's items, however the stream was cut into chunks.
+  claim if succeeds and (old self).is_in_step() and old @stream.size <= Size.max_items() {
+    @visited == grammar.items_from(old @dictionary, old @stream, 0)
+  }
+
+  @scan_rest()
+  visit_items(@buffered, @buffer, @base, edit @visited, visit)
+}
+
+fn visit_items<E>(
+  table: Table,
+  bytes: [u8],
+  base: Int,
+  edit visited: ProofOnly<List<grammar.Item>>,
+  visit: fn(Item) fails E,
+) fails E {
+  proved require table.is_of(bytes, base)
+  claim if succeeds { visited == old visited + table.items }
+
+  if table.size == 0 { return }
+  for item in Items(table, bytes, base) {
+    invariant visited + _rest.plain() == old visited + table.items
+
+    visit(item)
+    visited = proof_only(visited + [item.plain()])
+  }
+}
+
+// Fills both tables, and returns the offsets of the buffer and the chunk that they refer to.
+fn Reader.scan_chunk(edit self, chunk: [u8]) -> (Int, Int) {
+  proved require @stream.size + chunk.size <= max_stream_size
+  claim never panics
+  claim terminates
+  claim @buffered.is_of(@buffer, result.0) and @in_chunk.is_of(chunk, result.1)
+  claim @stream == old @stream + chunk
+  claim if (old self).is_in_step() { @is_in_step_after(@buffered.items + @in_chunk.items) }
+
   @drop_finished_bytes()
   (buffer_base, chunk_base) = (@base, @base + @buffer.size)
   copied = @scan_buffered(chunk)
@@ -100,41 +145,20 @@ pub fn Reader.feed<E>(edit self, chunk: [u8], visit: fn(Item) fails E) fails E {
     }
   }
 
-  prove if (old self).is_in_step() { @is_in_step_after(@buffered.items + @in_chunk.items) }
-  visit_items(@buffered, @buffer, buffer_base, edit @visited, visit)
-  visit_items(@in_chunk, chunk, chunk_base, edit @visited, visit)
+  (buffer_base, chunk_base)
 }
 
-// Ends the stream, and visits the items that were waiting for more of it. Anything that's fed
-// afterward is a new stream, whose offsets carry on from this one's.
-pub fn Reader.finish<E>(edit self, visit: fn(Item) fails E) fails E {
-  // It has then visited just the plain parser's items, however the stream was cut into chunks.
-  claim if succeeds and (old self).is_in_step() and old @stream.size <= Size.max_items() {
-    @visited == grammar.items_from(old @dictionary, old @stream, 0)
+// Scans what's left in the buffer as the end of the stream.
+fn Reader.scan_rest(edit self) {
+  claim never panics
+  claim terminates
+  claim @buffered.is_of(@buffer, @base)
+  claim if (old self).is_in_step() and @stream.size <= Size.max_items() {
+    @visited + @buffered.items == grammar.items_from(@dictionary, @stream, 0)
   }
 
   @buffered.start_over(@scanner.position)
   @scanner.scan(@dictionary, @buffer, @base, @buffer.size, is_last: true, edit @buffered)
-  visit_items(@buffered, @buffer, @base, edit @visited, visit)
-}
-
-fn visit_items<E>(
-  table: Table,
-  bytes: [u8],
-  base: Int,
-  edit visited: ProofOnly<List<grammar.Item>>,
-  visit: fn(Item) fails E,
-) fails E {
-  proved require table.is_of(bytes, base)
-  claim if succeeds { visited == old visited + table.items }
-
-  if table.size == 0 { return }
-  for item in Items(table, bytes, base) {
-    invariant visited + _rest.plain() == old visited + table.items
-
-    visit(item)
-    visited = proof_only(visited + [item.plain()])
-  }
 }
 
 // Scans the items that begin in the buffer, and returns how much of the chunk it copied for them.
@@ -154,6 +178,7 @@ fn Reader.scan_buffered(edit self, chunk: [u8]) -> Size {
     invariant @base <= @scanner.position <= @stream.size
     invariant grammar.has_piece_from(@stream, @buffer, @base, @scanner.position - @base, true)
     invariant if (old self).is_in_step() { @is_in_step_after(@buffered.items) }
+    decreases chunk.size - copied
 
     spec before = self
     piece = chunk[copied..].first_items(max(copied, first_piece_size))

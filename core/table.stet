@@ -7,10 +7,12 @@
 part proofs/entries, proofs/slots, proofs/table
 
 import masks
-import ./format { Tag }
+import ./dictionary { Dictionary }
+import ./digits
+import ./format { Tag, max_stream_size }
 import ./grammar
 import ./reasons { Rejection }
-import ./digits
+import ./rules
 
 // A short tag is below this, and is written without leading zeros. A long tag is at least this.
 pub const short_tag_limit = 10_000
@@ -70,6 +72,8 @@ internal fn Table.start_over(edit self, offset: Int) {
 }
 
 internal inline fn Table.make_room(edit self, slots: Size) {
+  require slots <= Size.max_items()
+
   if @size + slots > @keys.size { @grow(@size + slots) }
 }
 
@@ -187,7 +191,8 @@ pub spec fn Table.extends(self, earlier: Table) -> Bool {
 
 // Here and below, `bytes` is the message that the slots are in.
 internal inline fn Table.field(self, bytes: [u8], slot: Size) -> WideField {
-  claim if @is_field(bytes, slot) { result.plain() == @field_at(bytes, slot) }
+  proved require @is_field(bytes, slot)
+  claim result.plain() == @field_at(bytes, slot)
 
   if slot >= @keys.size { return @wide[slot - first_wide_slot] }
   (key, cut) = (@keys[slot], u32(@ends[slot - 1]))
@@ -215,30 +220,26 @@ internal simd fn Table.find(
   tag: Tag,
   depth: u32,
 ) -> Size {
-  spec is_entry = @is_entry(bytes, first, end, depth)
-
-  claim if is_entry { @is_first(bytes, first, end, tag, depth, result) }
+  proved require @is_entry(bytes, first, end, depth)
+  claim @is_first(bytes, first, end, tag, depth, result)
 
   if first >= first_wide_slot {
     fields = @wide_fields(first, end)
-    prove if is_entry {
-      every slot in first..end { @field_at(bytes, slot) == fields[slot - first].plain() }
-    }
+    prove every slot in first..end { @field_at(bytes, slot) == fields[slot - first].plain() }
 
     return first + (fields.find_where(it => it.tag == tag and it.depth == depth) else fields.size)
   }
 
   is_short = tag < short_tag_limit
   key = (if is_short { u16(tag) } else { long_tag }) | depth_bits(depth)
-  prove if is_entry { key == key_of(tag, depth) } by {
+  prove key == key_of(tag, depth) by {
     has_key(if is_short { u16(tag) } else { long_tag }, depth)
   }
 
   var at = first
   while at < end {
-    invariant first <= at and every slot in first..min(at, end) {
-      not (is_entry and @field_at(bytes, slot).is_named(tag, depth))
-    }
+    invariant first <= at
+      and every slot in first..min(at, end) { not @field_at(bytes, slot).is_named(tag, depth) }
 
     row = @keys[at..at + 16]
     hits = masks.bitmask_x16(k => row[k] == key)
@@ -267,19 +268,15 @@ internal simd fn Table.find_value(
   spec found = @first_with(bytes, first, end, tag, depth)
   spec plain = @field_at(bytes, found)
 
-  claim if @is_entry(bytes, first, end, depth) {
-    if result is some(value) {
-      found < end and value == (plain.start, plain.end)
-    } else {
-      found == end
-    }
-  }
+  proved require @is_entry(bytes, first, end, depth)
+  claim (result is none) == (found == end)
+  claim if result is some(value) { value == (plain.start, plain.end) }
 
   if first >= first_wide_slot {
     for i, field in @wide_fields(first, end) {
-      invariant if @is_entry(bytes, first, end, depth) { first + i <= found }
+      invariant first + i <= found
 
-      prove if @is_entry(bytes, first, end, depth) { @field_at(bytes, first + i) == field.plain() }
+      prove @field_at(bytes, first + i) == field.plain()
       if field.tag == tag and field.depth == depth { return (field.value_start, field.value_end) }
     }
 

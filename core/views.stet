@@ -12,6 +12,8 @@ pub data Field { tag: Tag, value: [u8], depth: Size }
 
 // Returns the value times ten to the power of `places`, so "1.5" with 4 places is 15000.
 pub inline fn Field.scaled(self, places: Places) -> Int fails PriceError {
+  claim never panics
+  claim terminates
   claim if succeeds { prices.is_signed_exactly(@value, places, result) }
   claim if fails problem { prices.has_signed_problem(@value, places, problem) }
 
@@ -39,7 +41,8 @@ internal spec fn Field.is_view_of(self, plain: grammar.Field, bytes: [u8]) -> Bo
 }
 
 inline fn Span.field(self, slot: Size) -> Field {
-  claim if @first <= slot < @end { result.is_view_of(@table.field_at(@bytes, slot), @bytes) }
+  proved require @first <= slot < @end
+  claim result.is_view_of(@table.field_at(@bytes, slot), @bytes)
 
   field = @table.field(@bytes, slot)
   Field { tag: field.tag, value: @bytes[field.value_start..field.value_end], depth: field.depth }
@@ -122,6 +125,8 @@ pub inline fn Entry.fields(self) -> Fields {
 }
 
 pub inline fn Entry.get(self, tag: Tag) -> Field? {
+  claim never panics
+  claim terminates
   claim is_lookup(result, @span.plain(), @span.bytes, tag, @depth)
 
   proof @near.finds_the_first(@span.table, @span.bytes, @span.first, @span.end, tag, @depth)
@@ -131,6 +136,8 @@ pub inline fn Entry.get(self, tag: Tag) -> Field? {
 }
 
 pub inline fn Entry.entries(self, count_tag: Tag) -> Entries {
+  claim never panics
+  claim terminates
   claim result.plain() == grammar.entries_of(@span.plain(), count_tag, @depth)
   claim result.rest.bytes == @span.bytes and result.depth == @depth + 1
 
@@ -184,6 +191,8 @@ spec fn Entries.plain(self) -> [List<grammar.Field>] { grammar.entries_in(@rest.
 
 pub Entries is Iterator {
   inline fn next(edit self) -> Entry? {
+    claim never panics
+    claim terminates
     claim result is none or old @rest.first < @rest.first <= @rest.end
     claim @rest.bytes == old @rest.bytes and @depth == old @depth
     claim if result is some(entry) {
@@ -220,6 +229,8 @@ pub type Fields { rest: Span }
 
 pub Fields is Iterator {
   inline fn next(edit self) -> Field? {
+    claim never panics
+    claim terminates
     claim result is none or old @rest.first < @rest.first <= @rest.end
     claim @rest.bytes == old @rest.bytes and (result is none) == (old @rest).plain().is_empty()
     claim if result is some(field) {

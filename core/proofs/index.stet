@@ -9,7 +9,8 @@ spec fn Part.all_items(self, dictionary: Dictionary, stream: [u8]) -> [Item] {
 
 // Says that it has the plain parser's items so far, if an item does begin at its start.
 spec fn Part.is_right(self, dictionary: Dictionary, stream: [u8]) -> Bool {
-  @all_items(dictionary, stream) == items_from(dictionary, stream, @start)
+  0 <= @scanner.position <= @end <= stream.size
+    and @all_items(dictionary, stream) == items_from(dictionary, stream, @start)
     and are_filled(@tables, stream, 0)
 }
 

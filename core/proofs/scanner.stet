@@ -90,6 +90,7 @@ proof fn Pass.ends_damage(self, items: [Item], at: Int, damage: Damage, end: Int
   spec all = items + [damage.ended_at(@base + end)]
 
   require @start.position <= @base + at, @gets_to(items, at, damage)
+  require 0 <= end <= @bytes.size
   require @search(at, damage).ends_at(end) or (@is_last and at == end == @bytes.size)
 
   claim @gets_to(all, end, none)
@@ -165,6 +166,9 @@ proof fn Pass.reads_a_sound_frame(self, items: [Item], at: Int, start: Size, end
   }
 
   unfold @gets_to(items, at, none)
+  reading = grammar.Reading { at: start, level: nesting.top_level, outer: [], fields: [] }
+  grammar.reads_within(@dictionary, grammar.without_trailer(@bytes[at..at + end + 7]), reading)
+  prove are_in([item], @bytes, @base)
   prove every stream: List<u8> {
     if @is_of(stream) { @adds_up(stream, items + [item], at + end + 7, none) }
   } by {

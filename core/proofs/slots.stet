@@ -19,19 +19,25 @@ pub spec fn Table.field_at(self, bytes: [u8], slot: Int) -> grammar.Field {
 
 pub spec fn Table.is_field(self, bytes: [u8], slot: Int) -> Bool {
   field = @field_at(bytes, slot)
-  if slot >= first_wide_slot {
-    @wide.get(slot - first_wide_slot) is some(wide) and wide.plain() == field
-  } else {
-    1 <= slot < @keys.size - spare_slots
-      and @keys[slot] == key_of(field.tag, field.depth)
-      and @ends[slot] == field.end
-      and is_after(grammar.without_trailer(bytes), @ends[slot - 1], field)
-  }
+  field.is_within(bytes.size)
+    and if slot >= first_wide_slot {
+      @wide.get(slot - first_wide_slot) is some(wide) and wide.plain() == field
+    } else {
+      1 <= slot < @keys.size - spare_slots
+        and @keys[slot] == key_of(field.tag, field.depth)
+        and @ends[slot] == field.end
+        and is_after(grammar.without_trailer(bytes), @ends[slot - 1], field)
+    }
 }
 
 pub spec fn Table.are_fields(self, bytes: [u8], first: Int, end: Int) -> Bool {
   1 <= first
-    and (first >= first_wide_slot or end + spare_slots <= @keys.size)
+    and end
+      <= (if first >= first_wide_slot {
+        first_wide_slot + @wide.size
+      } else {
+        @keys.size - spare_slots
+      })
     and every slot in first..end { @is_field(bytes, slot) }
     and (first >= first_wide_slot or every slot in first + 1..end { @is_in_order(bytes, slot) })
 }
@@ -88,6 +94,7 @@ pub spec fn Table.first_with(self, bytes: [u8], first: Int, end: Int, tag: Int, 
 pub spec fn Table.is_entry(self, bytes: [u8], first: Int, end: Int, depth: Int) -> Bool {
   @are_fields(bytes, first, end)
     and first <= end
+    and depth < u32.max_value()
     and (first >= first_wide_slot or depth <= max_packed_depth)
 }
 
@@ -99,7 +106,7 @@ pub proof fn has_key(tag: u16, depth: u32) {
 pub proof fn Table.unpacks(self, bytes: [u8], heading: Int, fields: [grammar.Field]) {
   spec (text, end) = (grammar.without_trailer(bytes), heading + 1 + fields.size)
 
-  require @has_packed(heading, text, fields)
+  require @has_packed(heading, text, fields), grammar.are_within(fields, bytes.size)
 
   claim @has_fields(bytes, heading + 1, end, fields)
 
@@ -114,7 +121,7 @@ pub proof fn Table.unpacks(self, bytes: [u8], heading: Int, fields: [grammar.Fie
 }
 
 pub proof fn Table.reads_wide(self, bytes: [u8], first: Int, fields: [grammar.Field]) {
-  require @has_wide(first - first_wide_slot, fields)
+  require @has_wide(first - first_wide_slot, fields), grammar.are_within(fields, bytes.size)
   claim @has_fields(bytes, first, first + fields.size, fields)
 
   prove every slot in first..first + fields.size {

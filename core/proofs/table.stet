@@ -6,7 +6,9 @@ pub spec fn Table.is_valid(self) -> Bool { @has_items(0, 0, @offset, @items) }
 
 // Says that it's valid, and that its messages are in `bytes`, which start at the offset `base`.
 pub spec fn Table.is_of(self, bytes: [u8], base: Int) -> Bool {
-  @is_valid() and grammar.are_in(@items, bytes, base)
+  0 <= base <= @offset <= base + bytes.size <= max_stream_size
+    and @is_valid()
+    and grammar.are_in(@items, bytes, base)
 }
 
 pub spec fn are_filled(tables: [Table], bytes: [u8], base: Int) -> Bool {
@@ -116,5 +118,55 @@ proof fn Table.keeps_items(
     @keeps_items(earlier, next, other + Int(@is_other(slot)), items[0].end, items[1..], added)
     prove (items + added)[1..] == items[1..] + added
     unfold @has_items(slot, other, at, items + added)
+  }
+}
+
+spec fn most_slots(items: [grammar.Item]) -> Int {
+  items.sum(item => if item.content is :message(_, fields) { 1 + fields.size } else { 1 })
+}
+
+proof fn Table.has_few_slots(self, slot: Int, other: Int, at: Int, items: [grammar.Item]) {
+  require @has_items(slot, other, at, items)
+  decreases items.size
+  claim @size - slot <= most_slots(items)
+
+  unfold @has_items(slot, other, at, items)
+  if not items.is_empty() {
+    unfold @has_item(slot, other, at, items[0])
+    @has_few_slots(@next_slot(slot), other + Int(@is_other(slot)), items[0].end, items[1..])
+  }
+}
+
+proof fn have_few_slots(tables: [Table]) {
+  require every table in tables { table.is_valid() }
+  claim tables.sum(each => each.size) <= most_slots(items_in(tables))
+
+  if tables.size > 0 {
+    tables[0].has_few_slots(0, 0, tables[0].offset, tables[0].items)
+    have_few_slots(tables[1..])
+    prove items_in(tables) == tables[0].items + items_in(tables[1..])
+  }
+}
+
+proof fn need_few_slots(items: [grammar.Item], stream: [u8]) {
+  require items.size > 0,
+    grammar.are_in(items, stream, 0),
+    every item in items { item.offset < item.end }
+  require every i in 1..items.size { items[i].offset == items[i - 1].end }
+  claim most_slots(items) <= stream.size - items[0].offset
+
+  if items.size > 1 { need_few_slots(items[1..], stream) }
+}
+
+// A stream's tables have no more slots than it has bytes.
+pub proof fn fit_their_stream(tables: [Table], dictionary: Dictionary, stream: [u8]) {
+  require stream.size <= Size.max_items(), are_filled(tables, stream, 0)
+  require items_in(tables) == grammar.items_from(dictionary, stream, 0)
+  claim tables.sum(each => each.size) <= stream.size
+
+  have_few_slots(tables)
+  if stream.size > 0 {
+    rules.no_byte_is_lost_or_repeated(dictionary, stream, 0)
+    need_few_slots(items_in(tables), stream)
   }
 }
