@@ -17,6 +17,7 @@ pub data Raw { count: Tag, value: Tag }
 
 pub type DictionaryError =
   | bad_separator
+  | version_too_long
   | separator_in_version
   | framing_tag(Tag)
   | two_meanings(Tag)
@@ -30,6 +31,7 @@ pub DictionaryError is Shown {
   fn text(self) -> Text {
     match self {
       :bad_separator => "the separator can't be a digit or an equals sign"
+      :version_too_long => "the version can't be over 2 GiB"
       :separator_in_version => "the version can't contain the separator"
       :framing_tag(tag) => "tag {tag} is reserved for a message's frame"
       :two_meanings(tag) => "tag {tag} is given two meanings"
@@ -101,7 +103,6 @@ pub fn Dictionary.new(
   separator: u8 = 1,
   max_body_size: Count = format.max_count,
 ) -> Dictionary fails DictionaryError {
-  require version.size <= format.max_version_size
   claim if succeeds {
     result.feed == Feed { groups, raws }
       and result.separator == separator
@@ -113,6 +114,7 @@ pub fn Dictionary.new(
   claim terminates
 
   if separator.is_digit() or separator == '=' { fail :bad_separator }
+  if version.size > format.max_version_size { fail :version_too_long }
   if version.bytes.has(separator) { fail :separator_in_version }
   kind_by_tag = kinds_of(groups, raws)
   check_nesting(groups)

@@ -66,7 +66,6 @@ pub fn Reader.new(take dictionary: Dictionary) -> Reader {
 // Visits the items that this chunk completes. If `visit` fails, the rest of them are passed over,
 // and the reader is ready for the next chunk.
 pub fn Reader.feed<E>(edit self, chunk: [u8], visit: fn(Item) fails E) fails E {
-  require @base <= max_stream_size - @buffer.size - chunk.size
   claim @stream == old @stream + chunk and identical(@dictionary, old @dictionary)
   claim if succeeds and (old self).is_in_step() { @is_in_step() }
 
@@ -108,13 +107,13 @@ fn visit_items<E>(
 
 // Fills both tables, and returns the offsets of the buffer and the chunk that they refer to.
 fn Reader.scan_chunk(edit self, chunk: [u8]) -> (Int, Int) {
-  proved require @stream.size + chunk.size <= max_stream_size
-  claim never panics
+  claim never panics except [run_out_of_offsets]
   claim terminates
   claim @buffered.is_of(@buffer, result.0) and @in_chunk.is_of(chunk, result.1)
   claim @stream == old @stream + chunk
   claim if (old self).is_in_step() { @is_in_step_after(@buffered.items + @in_chunk.items) }
 
+  if @base > max_stream_size - @buffer.size - chunk.size { run_out_of_offsets() }
   @drop_finished_bytes()
   (buffer_base, chunk_base) = (@base, @base + @buffer.size)
   copied = @scan_buffered(chunk)
@@ -147,6 +146,8 @@ fn Reader.scan_chunk(edit self, chunk: [u8]) -> (Int, Int) {
 
   (buffer_base, chunk_base)
 }
+
+fn run_out_of_offsets() -> never { panic("a Reader can't be fed more than 4 EiB in all") }
 
 // Scans what's left in the buffer as the end of the stream.
 fn Reader.scan_rest(edit self) {

@@ -67,6 +67,15 @@ test "a long chunk finishes what's buffered, and is then read in place" {
   expect reader.fed(message[3..]) == ["message at {long.size + 22_000}"]
 }
 
+test "offsets are right up to the last that a reader can give" {
+  rest = "{message}95=99999999|96=ab"
+  start = max_stream_size - rest.size
+  var reader = Reader { ..new_reader(), scanner: Scanner(start), base: start }
+  expect reader.fed(rest[..5]) == []
+  expect reader.fed(rest[5..]) == ["message at {start}"]
+  expect reader.finished() == ["17 rejected at {start + message.size}"]
+}
+
 data Stop {}
 
 test "a visitor's failure is passed on, and the reader keeps its place" {
