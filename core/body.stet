@@ -40,13 +40,11 @@ internal simd fn read_body(
     invariant start <= at <= end and outer.size <= at and nesting.have_at_most(level, outer, at)
     invariant nesting.are_known(dictionary, level, outer)
       and dictionary.has_steps_in(level.scope, steps)
-    invariant first <= fields.size and fields[..first] == old fields
     invariant verdict == rest_of(dictionary, text, reading_of(at, level, outer, fields[first..]))
 
     spec before = reading_of(at, level, outer, fields[first..])
     proof {
       unfold rest_of(dictionary, text, before)
-      unfold grammar.after_field(dictionary, text, before)
       digits.ignores_later_bytes(text[at..], bytes[at..])
     }
 
@@ -55,13 +53,11 @@ internal simd fn read_body(
     prove grammar.tag_at(text, at) == (tag, value_start)
     prove value_start <= value_end < end
     prove grammar.next_separator(text, value_start, separator) == value_end
-    prove text[value_start..value_end] == bytes[value_start..value_end]
     at = value_end + 1
 
     // A sum of 0 means a member that comes before any entry has begun.
     step = steps[dictionary.column(tag)]
     if step < special and level.found + step > 0 {
-      proof unfold grammar.placed(dictionary.feed, tag, level, outer)
       level.found += step
       fields.push(wide_field(tag, outer.size, value_start, value_end))
       prove grammar.after_field(dictionary, text, before)
@@ -92,7 +88,6 @@ internal simd fn read_body(
     steps = dictionary.steps_in(level.scope)
   }
 
-  proof unfold rest_of(dictionary, text, reading_of(at, level, outer, fields[first..]))
   nesting.close_all(level, outer)
 }
 
@@ -134,11 +129,7 @@ fn raw_value_start(
   claim if succeeds { plain == result }
   claim if fails reason { plain fails reason }
 
-  proof digits.ignores_later_bytes(bytes[..body_end][at..], bytes[at..])
-  prove if at == body_end { digits.leading(bytes[at..]).value == 10 } by {
-    prove digits.leading(bytes[at..]).size == 2
-    unfold value_of_digits(bytes[at..][..2], 10) 3
-  }
+  prove if at == body_end { digits.leading(bytes[at..]).value == 10 }
 
   (found, start) = tag_at(bytes, at) else fail :missing_raw_value(tag)
   if found != tag { fail :missing_raw_value(tag) }

@@ -143,9 +143,7 @@ pub fn Dictionary.new(
 
 internal fn Dictionary.kind(self, tag: Tag) -> Kind {
   claim result == @feed.kind(tag)
-  claim if result is :raw_count(value) { not format.is_framing_tag(value) } by {
-    unfold @feed.kind(tag)
-  }
+  claim if result is :raw_count(value) { not format.is_framing_tag(value) }
 
   @kinds[@column(tag)]
 }
@@ -188,8 +186,6 @@ internal proof fn Dictionary.sifts(self, scope: Int, tag: u16) {
 
   claim @begins_entry(scope, tag) == (@feed.role(scope, tag) == :first_member)
   claim not (@begins_entry(scope, tag) and format.is_framing_tag(tag))
-
-  unfold has_sieves(@named, @members, @feed)
 }
 
 internal inline fn Dictionary.column(self, tag: Size) -> u32 {
@@ -202,11 +198,7 @@ fn columns_of(kind_by_tag: Map<Tag, Kind>) -> (List<u32>, List<Kind>) {
 
   var columns = List<u32>(), kinds: List<Kind> = [:plain]
   for tag, kind in kind_by_tag {
-    invariant kinds.size >= 1
-      and kinds[0] == :plain
-      and kinds.size + _rest.size() == kind_by_tag.size + 1
     invariant every column in columns { column < kinds.size }
-    invariant are_distinct(columns)
     invariant every other: Tag {
       if kind_by_tag.has(other) and not _rest.has(other) {
         other < columns.size and columns[other] != 0 and kinds[columns[other]] == kind_by_tag[other]
@@ -233,6 +225,7 @@ fn roles_of(groups: [Group], columns: [u32], width: Size) -> List<Role> {
 
   var roles = List.filled(width, Role.member)
   for g, group in groups {
+    // The rows so far are those of a dictionary that has just the earlier groups.
     invariant has_rows(columns, width, roles, groups[..g])
 
     spec before = roles

@@ -42,11 +42,6 @@ pub spec fn leading(bytes: [u8]) -> Number {
 pub proof fn ignores_later_bytes(first: [u8], all: [u8]) {
   require appears_at(all, first, 0)
   claim if leading(first).size < first.size { leading(all) == leading(first) }
-
-  if leading(first).size < first.size {
-    prove leading(all).size == leading(first).size
-    prove all[..leading(all).size] == first[..leading(first).size]
-  }
 }
 
 // Returns the count that's in `bytes[start..end]`, or none if anything else is there. It loads the
@@ -58,7 +53,6 @@ pub inline fn count_in(bytes: [u8], start: Int, end: Int) -> Count? {
   size = end - start
   if size < 1 or size > 8 { return none }
   values = (bytes.load_le64(end - 8) ^ (ones * '0')) & (u64.max_value() <<% ((size * -8) & 63))
-  prove is_aligned(values, bytes[start..end]) by { cases size }
   if non_digits(values) != 0 { return none }
   proof joins_to_its_value(values, bytes[start..end])
   joined(values)

@@ -34,9 +34,7 @@ spec fn spells(text: [u8], number: Int) -> Bool {
 // Judges the frame of the message that `bytes` should begin with.
 pub inline fn read_frame(dictionary: Dictionary, bytes: [u8]) -> Frame {
   claim if result is :sound(start, end) { is_sound(dictionary, bytes, start, end) }
-  claim result == grammar.frame_of(dictionary, bytes) by {
-    unfold grammar.frame_of(dictionary, bytes)
-  }
+  claim result == grammar.frame_of(dictionary, bytes)
 
   // A sound message passes, if its length has at most 8 digits and is within the limit.
   claim every start in 0..dictionary.marker.size + 10 {

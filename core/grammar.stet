@@ -365,16 +365,7 @@ pub proof fn reads_within(dictionary: Dictionary, text: [u8], reading: Reading) 
     are_within(fields, text.size + 1)
   }
 
-  unfold rest_of(dictionary, text, reading)
-  unfold after_field(dictionary, text, reading)
   if after_field(dictionary, text, reading) returns next { reads_within(dictionary, text, next) }
-}
-
-pub proof fn stay_in(items: [Item], bytes: [u8], longer: [u8], base: Int) {
-  require are_in(items, bytes, base), appears_at(longer, bytes, 0)
-  claim are_in(items, longer, base)
-
-  prove longer[..bytes.size] == bytes
 }
 
 // Searches from `at` for the end of a damaged stretch, which is before a header or after a trailer.

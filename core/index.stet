@@ -66,7 +66,6 @@ fn scan_in_parts(dictionary: Dictionary, bytes: [u8], size: Size, step: Size) ->
   var kept = List<Part>()
   for i, part in take parts {
     invariant kept.is_empty() == (i == 0) and are_filled(tables_in(kept), bytes, 0)
-    invariant if kept.last() is some(last) { 0 <= last.scanner.position <= bytes.size }
     invariant if kept.last() is some(last) {
       items_in(tables_in(kept)) + last.scanner.items_left(dictionary, bytes)
           == items_from(dictionary, bytes, 0)
@@ -106,7 +105,6 @@ fn Part.scan_alone(edit self, dictionary: Dictionary, stream: [u8], step: Size) 
   claim @is_right(dictionary, stream)
 
   @scan(dictionary, stream[..@end], step, is_last: false)
-  prove grammar.has_piece(stream, stream[..@end], 0, false)
 }
 
 // Goes on to the part's end, or unless `is_last`, to an item that needs more than these bytes.
@@ -120,7 +118,7 @@ fn Part.scan(edit self, dictionary: Dictionary, bytes: [u8], step: Size, is_last
 
   var scratch = Table {}
   loop {
-    invariant @start == old @start and @end == old @end and 0 <= @scanner.position <= bytes.size
+    // A step only moves items from those that are left to those that are found.
     invariant @follows(old self, dictionary, bytes, is_last)
     decreases max(@end - @scanner.position, 0)
 
@@ -135,7 +133,6 @@ fn Part.scan(edit self, dictionary: Dictionary, bytes: [u8], step: Size, is_last
       if grammar.has_piece(stream, bytes, 0, is_last) { @follows_in(before, dictionary, stream) }
     } by {
       prove grammar.has_piece_from(stream, bytes, 0, before.scanner.position, is_last)
-      grammar.stay_in(found, bytes, stream, 0)
     }
 
     if @scanner.position < stop or stop == @end { break }

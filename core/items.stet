@@ -76,17 +76,13 @@ pub Items is Iterator {
       item.plain() == (old self).plain()[0] and @plain() == (old self).plain()[1..]
     }
 
-    proof if @later.size > 0 { splits_off_the_first(@later) }
     if @slots_left == 0 { return none }
     if @slot == @table.size { @go_to_next_table() }
     @prefetch()
 
     spec (item, others_used) = (@left[0], @table.others.size - @others.size)
     prove (old self).plain() == [item] + (@left[1..] + items_in(@later))
-    proof {
-      unfold @table.has_items(@slot, others_used, @base + @at, @left)
-      unfold @table.has_item(@slot, others_used, @base + @at, item)
-    }
+    proof unfold @table.has_items(@slot, others_used, @base + @at, @left)
 
     @left = proof_only(@left[1..])
     heading = @table.keys[@slot]
@@ -130,16 +126,9 @@ inline fn Items.go_to_next_table(edit self) {
   proved require @slot == @table.size, @later.size > 0
   claim @plain() == (old self).plain() and @slot < @table.size and @slots_left == old @slots_left
 
-  proof splits_off_the_first(@later)
   (@table, @later) = (@later[0], @later[1..])
   (@at, @slot, @others) = (@table.offset - @base, 0, @table.others)
   @left = proof_only(@table.items)
-}
-
-proof fn splits_off_the_first(tables: [Table]) {
-  require tables.size > 0
-  claim items_in(tables) == tables[0].items + items_in(tables[1..])
-  claim tables.sum(each => each.size) == tables[0].size + tables[1..].sum(each => each.size)
 }
 
 const line_size = 64

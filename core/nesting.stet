@@ -52,7 +52,6 @@ internal inline fn place_field(
     invariant if rest fails reason { plain fails reason }
     decreases outer.size
 
-    proof unfold placed(dictionary.feed, tag, level, outer)
     match dictionary.role(level.scope, tag) {
       :first_member => level.found += 1
       :member => if level.found == 0 { fail :bad_entry_start(level.count_tag, tag) }

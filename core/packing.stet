@@ -308,7 +308,6 @@ fn pass_long_tags(
     if run == tags.size or tags[run] != no_tag { return run }
     if run == 0 and level.found == 0 { return none }
     proof unfold are_before_a_separator(dictionary, message, tags, ends, stops)
-    prove has_separator_after(dictionary, message, ends[run])
     if not is_long_member(dictionary, level.scope, message[Int(ends[run]) + 1..]) { return none }
     keys[run] = long_tag | depth_bits(depth)
     rest = masks.clear_first_set_bit(rest)
@@ -346,11 +345,9 @@ inline fn place_field(
   loop {
     spec rest = grammar.placed(dictionary.feed, tag, level, outer[..depth])
 
-    invariant depth <= old depth and are_levels(dictionary, level, outer[..depth], max_packed_size)
     invariant if rest succeeds { plain == rest }
     decreases depth
 
-    proof unfold grammar.placed(dictionary.feed, tag, level, outer[..depth])
     role = dictionary.role(level.scope, tag)
     if role is not :stranger {
       level.found += u32(role is :first_member)

@@ -70,7 +70,6 @@ pub inline fn find_places(masks: [u64], edit places: [u8]) {
   high = eight_places_in_lanes(edit rest)
   halves = [low, high]
   for k in 0..2 * stripe { words[k] = halves[k % 2][k / 2] }
-  prove every i in 0..stripe { words[2 * i] == low[i] and words[2 * i + 1] == high[i] }
   for k in 0..2 * stripe {
     invariant every at in 0..8 * k { places[at] == byte_of(words[at / 8], at % 8) }
 
@@ -112,10 +111,6 @@ inline fn eight_places_in_lanes(edit rest: [u64; stripe]) -> [u64; stripe] {
 
   var places = [u64(0); stripe]
   for step in 0..8 {
-    invariant every j in 0..stripe {
-      places[j] == first_places(old rest[j], step) and rest[j] == later_bits(old rest[j], step)
-    }
-
     for k in 0..stripe {
       invariant every j in 0..stripe {
         steps = step + Int(j < k)

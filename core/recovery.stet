@@ -44,8 +44,6 @@ pub fn skip_damage(
 
   var at = from, covered = run_end
   while at < bytes.size {
-    invariant from <= at <= max(from, bytes.size) and search.gets_to(:paused(at, covered))
-
     trailer_end = at + trailer_pattern.size
     found = landmark(dictionary, bytes[at..])
     proof search.steps(at, covered, found)
@@ -86,8 +84,6 @@ fn trailer(bytes: [u8]) -> Landmark {
   claim result == :nothing or (result == :undecided) == (bytes.size < 8)
 
   for i, wanted in trailer_pattern.bytes {
-    invariant i <= bytes.size and every k in 0..i { fits_a_trailer(bytes, k) }
-
     byte = bytes.get(i) else return :undecided
     is_match = match wanted {
       '|' => byte == bytes[0]

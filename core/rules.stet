@@ -22,7 +22,6 @@ pub proof fn no_byte_is_lost_or_repeated(dictionary: Dictionary, stream: [u8], a
   claim every item in items { item.offset < item.end }
   claim every i in 1..items.size { items[i].offset == items[i - 1].end }
 
-  unfold items_from(dictionary, stream, at)
   next = grammar.item_at(dictionary, stream, at).end
   if next < stream.size { no_byte_is_lost_or_repeated(dictionary, stream, next) }
 }
@@ -32,7 +31,6 @@ pub proof fn only_right_messages_are_delivered(dictionary: Dictionary, stream: [
   decreases stream.size - at
   claim every item in items_from(dictionary, stream, at) { is_right(dictionary, stream, item) }
 
-  unfold items_from(dictionary, stream, at)
   if at < stream.size {
     first_item_is_right(dictionary, stream, at)
     only_right_messages_are_delivered(

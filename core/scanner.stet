@@ -203,7 +203,6 @@ fn Scanner.add_message(
   claim table.size == old table.size + 1 and table.others.size == old table.others.size + 1
   claim table.has_item(old table.size, old table.others.size, offset, item)
 
-  prove grammar.without_trailer(message) == bytes[..body_end]
   size = body_end + trailer_size
   edit fields = table.wide
   first = fields.size

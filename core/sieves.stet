@@ -35,11 +35,7 @@ pub fn Members.new(plain: [Tag], first: Tag) -> Members {
 
   // Where two collide, the one that's listed earlier is likelier to be common.
   var slots = [vacant; lanes]
-  for tag in reverse tags {
-    invariant every slot in slots { slot == vacant or plain.has(slot) }
-
-    slots[slot_of(tag, multiplier)] = tag
-  }
+  for tag in reverse tags { slots[slot_of(tag, multiplier)] = tag }
 
   Members { slots, multiplier, first: if first < short_tag_limit { u16(first) } else { vacant } }
 }
@@ -79,9 +75,7 @@ pub fn Named.new(tags: [Tag]) -> Named {
   claim every tag in tags { tag >= short_tag_limit or result.has(u16(tag)) }
 
   var named = Named { direct: [0; lanes], hashed: [0; lanes] }
-  for i, tag in tags {
-    invariant every done in tags[..i] { done >= short_tag_limit or named.has(u16(done)) }
-
+  for tag in tags {
     if tag >= short_tag_limit { continue }
     set_bit(edit named.direct, u16(tag))
     set_bit(edit named.hashed, hash(u16(tag)))

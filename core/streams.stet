@@ -119,29 +119,13 @@ fn Reader.scan_chunk(edit self, chunk: [u8]) -> (Int, Int) {
   copied = @scan_buffered(chunk)
   @in_chunk.start_over(max(@scanner.position, chunk_base))
   if @scanner.position >= chunk_base {
-    spec before = self
     @scanner.scan(@dictionary, chunk, chunk_base, chunk.size, is_last: false, edit @in_chunk)
 
     // The bytes that are finished and weren't copied are left out of the buffer.
     unfinished = max(@scanner.position - chunk_base, copied)
-    proof grammar.stay_in(@buffered.items, @buffer, @buffer + chunk[unfinished..], @base)
     @buffer.extend(chunk[unfinished..])
     @base += unfinished - copied
     @stream = proof_only(old @stream + chunk)
-    prove every whole: List<u8> {
-      if before.is_in_step_after(@buffered.items) and appears_at(whole, @stream, 0) {
-        @adds_up(@buffered.items + @in_chunk.items, whole)
-      }
-    } by {
-      prove appears_at(whole, before.stream, 0)
-      prove grammar.has_piece_from(
-        whole,
-        chunk,
-        chunk_base,
-        before.scanner.position - chunk_base,
-        false,
-      )
-    }
   }
 
   (buffer_base, chunk_base)
@@ -174,28 +158,18 @@ fn Reader.scan_buffered(edit self, chunk: [u8]) -> Size {
   @buffered.start_over(@scanner.position)
   var copied: Size = 0
   while @scanner.position < @base + stop and copied < chunk.size {
-    invariant @scanner.can_add_to(@buffered) and @buffered.is_of(@buffer, @base)
     invariant copied <= chunk.size and @stream == old @stream + chunk[..copied]
     invariant @base <= @scanner.position <= @stream.size
-    invariant grammar.has_piece_from(@stream, @buffer, @base, @scanner.position - @base, true)
+
+    // Each piece is a step along the same stream, so where the chunk is cut makes no difference.
     invariant if (old self).is_in_step() { @is_in_step_after(@buffered.items) }
     decreases chunk.size - copied
 
-    spec before = self
     piece = chunk[copied..].first_items(max(copied, first_piece_size))
-    proof grammar.stay_in(@buffered.items, @buffer, @buffer + piece, @base)
     @buffer.extend(piece)
     @stream = proof_only(@stream + piece)
     copied += piece.size
     @scanner.scan(@dictionary, @buffer, @base, stop, is_last: false, edit @buffered)
-    prove every whole: List<u8> {
-      if before.is_in_step_after(before.buffered.items) and appears_at(whole, @stream, 0) {
-        @adds_up(@buffered.items, whole)
-      }
-    } by {
-      prove appears_at(whole, before.stream, 0)
-      prove grammar.has_piece_from(whole, @buffer, @base, before.scanner.position - @base, false)
-    }
   }
 
   copied

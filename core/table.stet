@@ -197,7 +197,6 @@ internal inline fn Table.field(self, bytes: [u8], slot: Size) -> WideField {
   if slot >= @keys.size { return @wide[slot - first_wide_slot] }
   (key, cut) = (@keys[slot], u32(@ends[slot - 1]))
   var tag: u32 = key & long_tag, offset: u32 = value_offsets[tag]
-  proof reads_a_long_tag(bytes, cut + 1)
   prove offset == value_offset(tag)
   if tag == long_tag { (tag, offset) = read_long_tag(bytes[cut + 1..]) }
   WideField { tag, depth: key >> tag_bits, value_start: cut + offset, value_end: @ends[slot] }
@@ -225,7 +224,6 @@ internal simd fn Table.find(
 
   if first >= first_wide_slot {
     fields = @wide_fields(first, end)
-    prove every slot in first..end { @field_at(bytes, slot) == fields[slot - first].plain() }
 
     return first + (fields.find_where(it => it.tag == tag and it.depth == depth) else fields.size)
   }
@@ -273,10 +271,7 @@ internal simd fn Table.find_value(
   claim if result is some(value) { value == (plain.start, plain.end) }
 
   if first >= first_wide_slot {
-    for i, field in @wide_fields(first, end) {
-      invariant first + i <= found
-
-      prove @field_at(bytes, first + i) == field.plain()
+    for field in @wide_fields(first, end) {
       if field.tag == tag and field.depth == depth { return (field.value_start, field.value_end) }
     }
 
@@ -313,19 +308,9 @@ internal simd fn Table.entries_ahead(
     if leader >= floor and lasts != 0 {
       proof {
         walk.compares_keys(first)
-        has_key(0, depth)
-        prove floor == depth * (1 << tag_bits)
-        prove every slot in first + 1..first + last + 1 { not walk.is_outside(slot) } by {
-          prove later[slot - first - 1] >= floor
-        }
 
-        prove last == lookahead or walk.is_outside(first + last + 1)
         prove every k in 0..lookahead {
           has_bit(last_bit, k) == (k == last) and has_bit(last_bit -% 1, k) == (k < last)
-        }
-
-        prove every k in 0..lookahead {
-          has_bit(lasts, k) == (k == last or (k < last and later[k] == leader))
         }
 
         walk.reads_bits(first, first, first + last, lasts)
@@ -356,19 +341,13 @@ inline fn Table.entry_end(
   if first >= first_wide_slot {
     fields = @wide_fields(first, end)
     for i, field in fields {
-      invariant walk.is_in_entry(first, first + i)
-
-      prove field.plain() == walk.field(first + i) and fields[0].plain() == walk.field(first)
       if field.depth < depth or (i > 0 and field.tag == fields[0].tag and field.depth == depth) {
         return first + i
       }
     }
   } else {
     keys = @keys[first..end]
-    proof walk.compares_keys(first)
     for i, key in keys {
-      invariant walk.is_in_entry(first, first + i)
-
       if key >> tag_bits < depth or (i > 0 and key == keys[0]) { return first + i }
     }
   }

@@ -74,7 +74,6 @@ internal inline fn Message.new(
   span = Span { bytes, table, first, end }
   slots = Slots(table, first)
   near = slots.near(0, end - first, 0)
-  proof near.has_its_fields(slots, 0, table, bytes, first, end, 0)
   Message { offset, bytes, top_level: Entry { span, depth: 0, near } }
 }
 
@@ -129,6 +128,7 @@ pub inline fn Entry.get(self, tag: Tag) -> Field? {
   claim terminates
   claim is_lookup(result, @span.plain(), @span.bytes, tag, @depth)
 
+  // A tag that's found in a lane is the one that a search of the whole entry would find.
   proof @near.finds_the_first(@span.table, @span.bytes, @span.first, @span.end, tag, @depth)
   (start, end) = try (@near.find_value(tag)
     else @span.table.find_value(@span.bytes, @span.first, @span.end, tag, @depth))
@@ -141,7 +141,6 @@ pub inline fn Entry.entries(self, count_tag: Tag) -> Entries {
   claim result.plain() == grammar.entries_of(@span.plain(), count_tag, @depth)
   claim result.rest.bytes == @span.bytes and result.depth == @depth + 1
 
-  proof @near.finds_the_first(@span.table, @span.bytes, @span.first, @span.end, count_tag, @depth)
   count = if @near.find(count_tag) is some(lane) {
     @span.first + lane
   } else {
@@ -151,7 +150,6 @@ pub inline fn Entry.entries(self, count_tag: Tag) -> Entries {
   prove count == @span.table.first_with(@span.bytes, @span.first, @span.end, count_tag, @depth)
   prove @span.plain()[min(count + 1, @span.end) - @span.first..]
     == @span.table.fields_in(@span.bytes, count + 1, @span.end)
-  proof unfold @span.table.is_in_order(@span.bytes, count + 1)
   Entries {
     rest: Span { ..@span, first: count + 1 },
     depth: @depth + 1,
@@ -205,7 +203,6 @@ pub Entries is Iterator {
 
     first = @rest.first
     spec walk = @rest.walk(@depth)
-    proof walk.stops(first)
     if @lasts == 0 {
       if first >= @limit { return none }
       (@base, @lasts, @limit) =
@@ -216,7 +213,6 @@ pub Entries is Iterator {
 
     used = masks.first_set_bit(@lasts) + 1
     end = @base + used
-    proof unfold walk.are_ahead(first, @base, @lasts)
     proof walk.steps(first, end)
     near = @slots.near(@used, used - @used, @depth)
     proof near.has_its_fields(@slots, @used, @rest.table, @rest.bytes, first, end, @depth)

@@ -122,7 +122,6 @@ internal fn Window.clear(edit self) { (@start, @end) = (0, 0) }
 internal inline fn Window.token_after(self, at: Size) -> Size {
   proved require @start <= at, (at - @start) / block_size < min(@ranks.size, @separators.size)
   claim result == @token_of(at) by {
-    unfold @token_of(at)
     unfold bits_before(@separators[(at - @start) / block_size], (at - @start) % block_size)
   }
 
@@ -262,10 +261,8 @@ inline fn pick_any_block(
   var padded = [u8(0); span_size], row = [u8(0); row_size], rest = separators, token = first
   if text.size < span_size { padded[..text.size].copy_from(text) }
   span = if text.size < span_size { padded[..] } else { text[..span_size] }
-  prove every k in 0..span_size { span[k] == byte_at(text, k) }
   while rest != 0 {
     invariant token >= first and drops(separators, token - first, rest)
-    invariant are_kept(old cuts, old heads, cuts, heads, first)
     invariant has_tokens(text, origins[0], separators, first, token - first, cuts, heads)
     decreases rest.count_ones()
 
@@ -336,10 +333,6 @@ inline fn read_tags(heads: [u8], edit tags: [u16]) {
 
     var high = [u8(0); reach], low = [u8(0); reach]
     for k in 0..reach {
-      invariant every j in 0..k {
-        high[j] * 100 + low[j] == tag_of_token(heads, plane_size, row + j)
-      }
-
       at = row + k
       (high[k], low[k]) = tag_in(
         heads[at] -% '0',

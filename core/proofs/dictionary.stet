@@ -137,13 +137,6 @@ spec fn is_listed(members: [Tag], kinds: Map<Tag, Kind>) -> Bool {
   }
 }
 
-proof fn kind_is_right(feed: Feed, kinds: Map<Tag, Kind>, tag: Tag) {
-  require has_definitions(kinds, feed.groups, feed.raws, feed.groups.size, feed.raws.size)
-  claim (kinds.get(tag) else :plain) == feed.kind(tag)
-
-  unfold feed.kind(tag)
-}
-
 proof fn tables_are_right(
   feed: Feed,
   kind_by_tag: Map<Tag, Kind>,
@@ -173,8 +166,4 @@ proof fn tables_are_right(
   claim has_roles(columns, kinds.size, roles, feed)
   claim has_sieves(named, members, feed)
   claim feed.has_distinct_raw_values()
-
-  prove every tag: Tag { (kind_by_tag.get(tag) else :plain) == feed.kind(tag) } by {
-    kind_is_right(feed, kind_by_tag, tag)
-  }
 }

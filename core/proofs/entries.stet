@@ -53,24 +53,10 @@ pub spec fn Walk.finds(self, first: Int, base: Int, lasts: u64, limit: Int) -> B
     and @is_outside(limit)
 }
 
-pub proof fn Walk.stops(self, first: Int) {
-  claim if @is_outside(first) { @entries_from(first).is_empty() }
-
-  unfold grammar.entries_in(@table.fields_in(@bytes, first, @end), @depth)
-}
-
 pub proof fn Walk.steps(self, first: Int, next: Int) {
   require @can_start(first), @has_entry(first, next)
   claim @entries_from(first) == [@table.fields_in(@bytes, first, next)] + @entries_from(next)
   claim @can_start(next) and @table.is_entry(@bytes, first, next, @depth)
-
-  fields = @table.fields_in(@bytes, first, @end)
-  size = grammar.entry_size(fields, @depth)
-  prove every slot in first..@end { fields[slot - first] == @field(slot) }
-  prove size == next - first
-  prove fields[..size] == @table.fields_in(@bytes, first, next)
-  prove fields[size..] == @table.fields_in(@bytes, next, @end)
-  unfold grammar.entries_in(fields, @depth)
 }
 
 // In a packed message, keys alone show where entries end.
@@ -104,11 +90,7 @@ proof fn Walk.reads_bits(self, base: Int, start: Int, last: Int, lasts: u64) {
 
   if lasts != 0 {
     next = base + masks.first_set_bit(lasts) + 1
-    prove every slot in start + 1..next { not @field(slot).ends_entry(tag, @depth) } by {
-      prove not has_bit(lasts, slot - 1 - base)
-    }
 
     @reads_bits(base, next, last, masks.clear_first_set_bit(lasts))
-    unfold @are_ahead(start, base, lasts)
   }
 }

@@ -42,6 +42,4 @@ proof fn splits_off_the_last(parts: [Part], bytes: [u8]) {
   claim items_in(tables_in(parts)) == items_in(earlier) + items_in(last)
   claim are_filled(tables_in(parts), bytes, 0)
     == (are_filled(earlier, bytes, 0) and are_filled(last, bytes, 0))
-
-  prove tables_in(parts) == earlier + last
 }

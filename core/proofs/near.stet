@@ -49,15 +49,10 @@ pub proof fn Near.has_its_fields(
   require table.is_entry(bytes, first, end, depth), @size <= end - first
   claim @is_of(table, bytes, first, depth)
 
-  if every key in slots.keys { key == 0xffff } {
-    prove 0xffff ^ depth_bits(depth) >= short_tag_limit by bits
-    prove every lane in 0..lanes { @tags[lane] >= short_tag_limit }
-  } else {
+  if any key in slots.keys { key != 0xffff } {
     prove every slot in first..first + @size {
       @has(slot - first, table.field_at(bytes, slot), depth)
     } by {
-      prove table.is_field(bytes, slot)
-        and @tags[slot - first] == table.keys[slot] ^ depth_bits(depth)
       cancels_its_depth(table.keys[slot], depth)
     }
   }
@@ -86,10 +81,5 @@ pub proof fn Near.finds_the_first(
     field = table.field_at(bytes, first + lane)
     table.first_with(bytes, first, end, tag, depth) == first + lane < end
       and @value_at(lane, tag) == (field.start, field.end)
-  }
-
-  unfold @is_of(table, bytes, first, depth)
-  if @find(tag) is some(lane) {
-    prove table.is_first(bytes, first, end, tag, depth, first + lane)
   }
 }

@@ -149,8 +149,6 @@ proof fn Job.finds_token(self, at: Int) {
 
   @window.counts_separators(@bytes, @dictionary.separator, @body_start - 1, at)
   @window.counts_separators(@bytes, @dictionary.separator, at, @body_end - 1)
-  prove @cut(token) == at - @start
-  unfold @is_token(token)
 }
 
 proof fn Job.begins(self) {
@@ -160,7 +158,6 @@ proof fn Job.begins(self) {
   claim @window.is_right_at(@bytes, @dictionary.separator, @body_end - 1)
   claim @trailer() - @first() <= max_packed_size
 
-  @finds_token(@body_start - 1)
   @window.counts_separators(@bytes, @dictionary.separator, @body_start - 1, @body_end - 1)
 }
 
@@ -183,17 +180,12 @@ proof fn Job.reads_token(self, token: Int) {
   (at, separator) = (@start + cut, @dictionary.separator)
   unfold @is_token(token)
   @window.counts_separators(@bytes, separator, at, @body_end - 1)
-  if token == @trailer() {
-    unfold short_tag(@bytes, at + 1)
-  } else {
+  if token != @trailer() {
     next = grammar.next_separator(text, cut + 1, separator)
     prove text[text.size - 1] == separator and next < text.size
-    prove every between in at + 1..@start + next { @bytes[between] != separator } by {
-      prove text[between - @start] != separator
-    }
+    prove every between in at + 1..@start + next { @bytes[between] != separator }
 
     @window.counts_separators(@bytes, separator, at, @start + next)
-    @finds_token(@start + next)
     if tag != no_tag { reads_a_tag(@bytes, @start, text, cut + 1) }
   }
 }
@@ -209,9 +201,6 @@ proof fn Job.reads_value(self, token: Int) {
     and grammar.next_separator(text, field.start, @dictionary.separator) == field.end
 
   @reads_token(token)
-  prove every at in @cut(token) + 1..field.start { text[at] != @dictionary.separator } by {
-    prove at == field.start - 1 or text[@cut(token) + 1..][at - @cut(token) - 1].is_digit()
-  }
 }
 
 // Each token up to the trailer is real, and no run gets past that.
@@ -224,7 +213,6 @@ proof fn Job.stops_at_trailer(self, token: Int, scope: Int) {
   }
 
   @reads_token(token)
-  @dictionary.sifts(scope, 10)
   if token < @trailer() { @stops_at_trailer(token + 1, scope) }
 }
 
@@ -258,11 +246,6 @@ proof fn Job.stays_in_message(self, token: Int, tags: [u16], ends: [u16], stops:
   claim are_before_a_separator(@dictionary, @bytes[@start..], tags, ends, stops)
 
   @stops_at_trailer(token, 0)
-  prove every k in 0..min(tags.size, last + 1) {
-    has_separator_after(@dictionary, @bytes[@start..], ends[k])
-  } by {
-    prove @bytes[@start..][ends[k] + 1..][@body_end + 5 - @start - ends[k]] == @dictionary.separator
-  }
 }
 
 // `next` is the token after the field.
@@ -281,14 +264,6 @@ proof fn Job.stores(
     next,
     keys + [u16(key_of(field.tag, field.depth))],
     ends + [@cut(token)],
-    fields + [field],
-  )
-
-  unfold packs(@text(), keys, ends + [@cut(token)], fields)
-  unfold packs(
-    @text(),
-    keys + [u16(key_of(field.tag, field.depth))],
-    ends + [@cut(token)] + [@cut(next)],
     fields + [field],
   )
 }
@@ -311,9 +286,7 @@ proof fn Job.is_member(self, scope: Int, depth: u32, token: Int, key: u16, is_fi
   if @dictionary.passes(scope, @tag(token)) {
     has_key(@tag(token), depth)
   } else {
-    has_key(long_tag, depth)
     at = @cut(token) + 1
-    prove text[at..][text.size - 1 - at] == @dictionary.separator
     digits.ignores_later_bytes(text[at..], @bytes[@start..][at..])
   }
 }
@@ -363,15 +336,8 @@ proof fn Job.passes_a_run(
     before = Level { ..level, found: u32(level.found + bits_before(firsts, k)) }
     after = Level { ..level, found: u32(level.found + bits_before(firsts, run)) }
     @is_member(level.scope, u32(depth), last, row_keys[k], has_bit(firsts, k))
-    prove grammar.placed(@dictionary.feed, field.tag, before, outer) == (after, outer) by {
-      unfold grammar.placed(@dictionary.feed, field.tag, before, outer)
-    }
 
     @reads_plainly(last, before, outer, done, after, outer)
-    @stores(last, keys + row_keys[..k], ends + row_ends[..k], done, field, token + run)
-    prove all == done + [field]
-    prove keys + row_keys[..run] == keys + row_keys[..k] + [row_keys[k]]
-    prove ends + row_ends[..run] == ends + row_ends[..k] + [row_ends[k]]
   }
 }
 
@@ -382,7 +348,6 @@ proof fn keeps_levels(dictionary: Dictionary, tag: Tag, level: Level, outer: [Le
     are_levels(dictionary, after.0, after.1, most + 1)
   }
 
-  unfold grammar.placed(dictionary.feed, tag, level, outer)
   if outer.size > 0 {
     keeps_levels(dictionary, tag, outer[outer.size - 1], outer[..outer.size - 1], most)
   }
@@ -436,7 +401,6 @@ proof fn Job.reads_plainly(
   @reads_token(token)
   @reads_value(token)
   keeps_levels(@dictionary, field.tag, last_level, last_outer, fields.size + 1)
-  prove @text()[field.start..field.end] == @bytes[@start + field.start..@start + field.end]
   unfold grammar.rest_of(@dictionary, @text(), reading)
   unfold grammar.after_field(@dictionary, @text(), reading)
 }
@@ -492,10 +456,4 @@ proof fn Job.ends(self, level: Level, outer: [Level], fields: [Field]) {
   claim @verdict() == :valid(fields) and @cut(@trailer()) == @text().size - 1
 
   @reads_token(@trailer())
-  unfold grammar.rest_of(@dictionary, @text(), Reading {
-    at: @cut(@trailer()) + 1,
-    level,
-    outer,
-    fields,
-  })
 }

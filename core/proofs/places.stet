@@ -9,16 +9,8 @@ pub proof fn counts_a_bit(mask: u64, k: Int) {
     == if k == 63 { mask.count_ones() } else { bits_before(mask, k + 1) }
 
   unfold bits_before(mask, 0)
-  unfold bits_before(mask, k)
-  if k < 63 { unfold bits_before(mask, k + 1) }
   prove (mask & ((u64(1) << k) - 1)).count_ones() + Int(has_bit(mask, k))
-      == if k == 63 {
-        mask.count_ones()
-      } else {
-        (mask & ((u64(1) << (k + 1)) - 1)).count_ones()
-      } by {
-    cases k
-  }
+    == if k == 63 { mask.count_ones() } else { (mask & ((u64(1) << (k + 1)) - 1)).count_ones() }
 }
 
 // The set bits are numbered in order, from 0 up to their count.

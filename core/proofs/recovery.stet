@@ -92,7 +92,6 @@ proof fn Search.steps(self, at: Int, covered: Int, found: Landmark) {
     }
   } by {
     finds_what_is_there(@dictionary, @bytes[at..], found, stream, base + at)
-    unfold damage_end(@dictionary, stream, base + at, base + @min_end, base + covered)
   }
 }
 
@@ -106,17 +105,4 @@ proof fn finds_what_is_there(
   require 0 < bytes.size <= 1 << 48, found == landmark(dictionary, bytes)
   require has_piece(stream, bytes, at, found == :undecided)
   claim is_at(dictionary, stream, at, found)
-
-  prove stream[at] == bytes[0]
-
-  if bytes[0] == '=' {
-    unfold counted_run_end(dictionary, stream, at)
-    digits.ignores_later_bytes(bytes[1..], stream[at + 1..])
-    tag_start = digits.leading(bytes[1..]).size + 2
-    if found == :undecided { prove bytes[1..] == stream[at + 1..] }
-    if tag_start <= bytes.size {
-      digits.ignores_later_bytes(bytes[tag_start..], stream[at + tag_start..])
-      if found == :undecided { prove bytes[tag_start..] == stream[at + tag_start..] }
-    }
-  }
 }

@@ -26,11 +26,7 @@ proof fn Body.steps(self, reading: Reading) {
       and @next(reading).fields.is_prefix_of(@fields)
   }
 
-  unfold rest_of(@dictionary, @text, reading)
-  if reading.at < @text.size {
-    unfold after_field(@dictionary, @text, reading)
-    @steps(@next(reading))
-  }
+  if reading.at < @text.size { @steps(@next(reading)) }
 }
 
 spec fn level_at(level: Level, outer: [Level], depth: Int) -> Level { outer.get(depth) else level }
@@ -38,19 +34,6 @@ spec fn level_at(level: Level, outer: [Level], depth: Int) -> Level { outer.get(
 spec fn first_tag(feed: Feed, scope: Int) -> Int {
   group = feed.groups.get(scope - 1) else return -1
   if group.members.is_empty() { -1 } else { group.members[0] }
-}
-
-proof fn knows_its_tags(dictionary: Dictionary, scope: Int, tag: Tag) {
-  spec feed = dictionary.feed
-
-  claim (feed.role(scope, tag) == :first_member) == (tag == first_tag(feed, scope))
-  claim if feed.kind(tag) is :raw_count(value) {
-    feed.kind(value) == :raw_value and value != first_tag(feed, scope)
-  }
-
-  unfold feed.has_distinct_raw_values()
-  unfold feed.kind(tag)
-  unfold feed.role(scope, tag)
 }
 
 // What a field does to the group that's open at `depth`.
@@ -74,7 +57,6 @@ proof fn places_in(feed: Feed, tag: Tag, level: Level, outer: [Level], depth: In
 
   claim if grammar.placed(feed, tag, level, outer) returns after { after.1.size <= outer.size }
 
-  unfold grammar.placed(feed, tag, level, outer)
   if outer.size > 0 {
     places_in(feed, tag, outer[outer.size - 1], outer[..outer.size - 1], min(depth, outer.size - 1))
   }
@@ -126,30 +108,14 @@ proof fn Body.completes_a_group(self, reading: Reading, depth: Int) {
   claim @completes(i, level, depth)
 
   @steps(reading)
-  first = first_tag(@dictionary.feed, level.scope)
-  unfold @entries_from(i, first, depth)
   if reading.at == @text.size {
     closes(reading.level, reading.outer, depth)
   } else {
-    unfold after_field(@dictionary, @text, reading)
-    unfold @entries_from(i + 1, first, depth)
     (tag, _) = grammar.tag_at(@text, reading.at) catch _ { (0, 0) }
     next = @next(reading)
-    knows_its_tags(@dictionary, level.scope, tag)
     places_in(@dictionary.feed, tag, reading.level, reading.outer, depth)
-    prove @fields[i] == next.fields[i]
-      and @fields[next.fields.size - 1] == next.fields[next.fields.size - 1]
     if @fields[i].depth >= depth { @completes_a_group(next, depth) }
   }
-}
-
-proof fn Body.passes_an_entry(self, i: Int, end: Int, tag: Int, depth: Int) {
-  require 0 <= i <= end <= @fields.size, every k in i..end { not @fields[k].ends_entry(tag, depth) }
-  decreases end - i
-  claim @entries_from(i, tag, depth) == @entries_from(end, tag, depth)
-
-  unfold @entries_from(i, tag, depth)
-  if i < end { @passes_an_entry(i + 1, end, tag, depth) }
 }
 
 proof fn Body.counts_entries(self, i: Int, tag: Int, depth: Int) {
@@ -157,14 +123,9 @@ proof fn Body.counts_entries(self, i: Int, tag: Int, depth: Int) {
   decreases @fields.size - i
   claim grammar.entries_in(@fields[i..], depth).size == @entries_from(i, tag, depth)
 
-  unfold grammar.entries_in(@fields[i..], depth)
-  unfold @entries_from(i, tag, depth)
   if i < @fields.size and @fields[i].depth >= depth {
     size = grammar.entry_size(@fields[i..], depth)
-    prove every k in i..@fields.size { @fields[k] == @fields[i..][k - i] }
-    @passes_an_entry(i + 1, i + size, tag, depth)
     @counts_entries(i + size, tag, depth)
-    prove @fields[i..][size..] == @fields[i + size..]
   }
 }
 
@@ -177,21 +138,11 @@ proof fn Body.reads_a_right_field(self, reading: Reading) {
   claim every k in i..next.fields.size { @is_written(k) and @is_counted(k) }
 
   @steps(reading)
-  unfold after_field(@dictionary, @text, reading)
   (tag, _) = grammar.tag_at(@text, reading.at) catch _ { (0, 0) }
-  knows_its_tags(@dictionary, 0, tag)
-  prove @fields[i] == next.fields[i]
   if @dictionary.feed.kind(tag) is :group_count(scope) {
     @completes_a_group(next, next.outer.size)
     @counts_entries(i + 1, first_tag(@dictionary.feed, scope), next.outer.size)
-  } else if @dictionary.feed.kind(tag) is :raw_count(_) {
-    prove @fields[i + 1] == next.fields[i + 1]
-    prove @is_written(i + 1) by { unfold @is_written(i + 1) }
-    prove @is_counted(i + 1) by { unfold @is_counted(i + 1) }
   }
-
-  prove @is_written(i) by { unfold @is_written(i) }
-  prove @is_counted(i) by { unfold @is_counted(i) }
 }
 
 proof fn Body.reads_right_fields(self, reading: Reading) {
@@ -199,7 +150,6 @@ proof fn Body.reads_right_fields(self, reading: Reading) {
   decreases @text.size - reading.at
   claim @is_right_from(reading.fields.size)
 
-  @steps(reading)
   if reading.at < @text.size {
     @reads_a_right_field(reading)
     @reads_right_fields(@next(reading))
@@ -213,24 +163,9 @@ proof fn first_item_is_right(dictionary: Dictionary, stream: [u8], at: Int) {
 
   claim is_right(dictionary, stream, item)
 
-  unfold grammar.item_at(dictionary, stream, at)
-  unfold is_right(dictionary, stream, item)
   if item.content is :message(bytes, fields)
       and grammar.frame_of(dictionary, stream[at..]) is :sound(start, end) {
-    has_a_sound_frame(dictionary, stream[at..], start, end)
-    prove bytes == stream[at..][..end + 7]
     body = Body { dictionary, text: grammar.without_trailer(bytes), start, fields }
     body.reads_right_fields(Reading { at: start, level: nesting.top_level, outer: [], fields: [] })
   }
-}
-
-proof fn has_a_sound_frame(dictionary: Dictionary, bytes: [u8], start: Size, end: Size) {
-  require bytes.size <= Size.max_items(), grammar.frame_of(dictionary, bytes) == :sound(start, end)
-  claim frame.is_sound(dictionary, bytes[..end + 7], start, end)
-
-  (message, size) = (bytes[..end + 7], dictionary.marker.size)
-  unfold grammar.frame_of(dictionary, bytes)
-  prove message[size..start - 1] == bytes[size..][..digits.leading(bytes[size..]).size]
-  prove message[..end] == bytes[..end]
-  unfold value_of_digits(message[end + 3..end + 6], 10) 4
 }

@@ -94,16 +94,6 @@ proof fn Pass.ends_damage(self, items: [Item], at: Int, damage: Damage, end: Int
   require @search(at, damage).ends_at(end) or (@is_last and at == end == @bytes.size)
 
   claim @gets_to(all, end, none)
-
-  unfold @gets_to(items, at, damage)
-  unfold @search(at, damage).ends_at(end)
-  prove every stream: List<u8> {
-    if @is_of(stream) { @adds_up(stream, all, end, none) }
-  } by {
-    unfold grammar.damage_end(@dictionary, stream, @base + at, damage.min_end, damage.run_end)
-    prove @items_after(stream, at, damage)
-      == [damage.ended_at(@base + end)] + @items_after(stream, end, none)
-  }
 }
 
 proof fn Pass.pauses(self, items: [Item], at: Int, damage: Damage, next: Int, later: Damage) {
@@ -112,14 +102,6 @@ proof fn Pass.pauses(self, items: [Item], at: Int, damage: Damage, next: Int, la
     later == Damage { ..damage, run_end: later.run_end }
   require @search(at, damage).passes(next, later.run_end - @base)
   claim @gets_to(items, next, later)
-
-  unfold @gets_to(items, at, damage)
-  unfold @search(at, damage).passes(next, later.run_end - @base)
-  prove every stream: List<u8> {
-    if @is_of(stream) {
-      @items_after(stream, at, damage) == @items_after(stream, next, later)
-    }
-  }
 }
 
 // Once there are enough bytes to judge a frame, more make no difference.
@@ -129,20 +111,6 @@ proof fn keeps_its_frame(dictionary: Dictionary, first: [u8], all: [u8]) {
   require grammar.has_piece(all, first, 0, found is :incomplete(_))
 
   claim grammar.frame_of(dictionary, all) == found
-
-  size = dictionary.marker.size
-  if found is :incomplete(_) {
-    prove all == first
-  } else {
-    unfold grammar.frame_of(dictionary, first)
-    unfold grammar.frame_of(dictionary, all)
-    if appears_at(first, dictionary.marker, 0) {
-      digits.ignores_later_bytes(first[size..], all[size..])
-      length = digits.leading(first[size..])
-      end = size + length.size + 1 + length.value
-      if end <= first.size { prove all[..end] == first[..end] }
-    }
-  }
 }
 
 spec fn Pass.sound_item(self, at: Int, start: Int, end: Int) -> Item {
@@ -161,9 +129,7 @@ proof fn Pass.reads_a_sound_frame(self, items: [Item], at: Int, start: Size, end
   claim @gets_to(items + [item], at + end + 7, none)
   claim @bytes[at..][..end + 7] == @bytes[at..at + end + 7]
   claim grammar.without_trailer(@bytes[at..at + end + 7]) == @bytes[at..at + end]
-  claim grammar.has_trailer(@bytes, at + end - 1, @dictionary.separator) by {
-    unfold grammar.frame_of(@dictionary, @bytes[at..])
-  }
+  claim grammar.has_trailer(@bytes, at + end - 1, @dictionary.separator)
 
   unfold @gets_to(items, at, none)
   reading = grammar.Reading { at: start, level: nesting.top_level, outer: [], fields: [] }
@@ -174,9 +140,6 @@ proof fn Pass.reads_a_sound_frame(self, items: [Item], at: Int, start: Size, end
   } by {
     keeps_its_frame(@dictionary, @bytes[at..], stream[item.offset..])
     prove stream[item.offset..item.end] == @bytes[at..at + end + 7]
-    unfold grammar.item_at(@dictionary, stream, item.offset)
-    prove grammar.item_at(@dictionary, stream, item.offset) == item
-    unfold grammar.items_from(@dictionary, stream, item.offset)
   }
 }
 
@@ -197,15 +160,11 @@ proof fn Pass.begins_damage(self, items: [Item], at: Int, damage: Damage) {
 
   claim @gets_to(items, at, damage)
 
-  unfold @gets_to(items, at, none)
   prove every stream: List<u8> {
     if @is_of(stream) {
       @items_after(stream, at, damage) == @items_after(stream, at, none)
     }
   } by {
     keeps_its_frame(@dictionary, @bytes[at..], stream[offset..])
-    prove grammar.has_piece(stream, @bytes[at..], offset, @is_last)
-    unfold grammar.item_at(@dictionary, stream, offset)
-    unfold grammar.items_from(@dictionary, stream, offset)
   }
 }

@@ -100,7 +100,7 @@ pub spec fn Table.is_entry(self, bytes: [u8], first: Int, end: Int, depth: Int) 
 
 pub proof fn has_key(tag: u16, depth: u32) {
   require tag <= long_tag, depth <= max_packed_depth
-  claim tag | depth_bits(depth) == depth * (long_tag + 1) + tag by { cases depth }
+  claim tag | depth_bits(depth) == depth * (long_tag + 1) + tag
 }
 
 pub proof fn Table.unpacks(self, bytes: [u8], heading: Int, fields: [grammar.Field]) {
@@ -110,35 +110,12 @@ pub proof fn Table.unpacks(self, bytes: [u8], heading: Int, fields: [grammar.Fie
 
   claim @has_fields(bytes, heading + 1, end, fields)
 
-  unfold packs(text, @keys[heading + 1..end], @ends[heading..end], fields)
   prove every slot in heading + 1..end {
     @field_at(bytes, slot) == fields[slot - heading - 1] and @is_field(bytes, slot)
-  } by {
-    field = fields[slot - heading - 1]
-    prove @keys[slot] == key_of(field.tag, field.depth) and is_after(text, @ends[slot - 1], field)
-    unfold @field_at(bytes, slot)
   }
 }
 
 pub proof fn Table.reads_wide(self, bytes: [u8], first: Int, fields: [grammar.Field]) {
   require @has_wide(first - first_wide_slot, fields), grammar.are_within(fields, bytes.size)
   claim @has_fields(bytes, first, first + fields.size, fields)
-
-  prove every slot in first..first + fields.size {
-    @field_at(bytes, slot) == fields[slot - first] and @is_field(bytes, slot)
-  } by {
-    unfold @field_at(bytes, slot)
-  }
-}
-
-// A long tag is read from the whole message, and the plain parser's text has no trailer.
-proof fn reads_a_long_tag(bytes: [u8], at: Int) {
-  spec text = grammar.without_trailer(bytes)
-
-  claim if grammar.tag_at(text, at) returns found {
-    at <= bytes.size
-      and found == (digits.leading(bytes[at..]).value, at + digits.leading(bytes[at..]).size + 1)
-  }
-
-  if 0 <= at <= text.size { digits.ignores_later_bytes(text[at..], bytes[at..]) }
 }

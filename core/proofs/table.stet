@@ -84,8 +84,6 @@ internal inline fn Table.note(edit self, earlier: ProofOnly<Table>, item: ProofO
   claim @is_valid() and @items == earlier.items + [item] and @offset == earlier.offset
 
   @items = proof_only(@items + [item])
-  prove @has_item(earlier.size, earlier.others.size, earlier.end(), item)
-  prove @has_items(@size, @others.size, item.end, [item][1..])
   proof @keeps_items(earlier, 0, 0, @offset, earlier.items, [item])
 }
 
@@ -104,20 +102,10 @@ proof fn Table.keeps_items(
   decreases items.size
   claim @has_items(slot, other, at, items + added)
 
-  unfold earlier.has_items(slot, other, at, items)
   if not items.is_empty() {
     next = earlier.next_slot(slot)
-    prove @keys[slot] == earlier.keys[slot]
-    prove @has_item(slot, other, at, items[0]) by {
-      unfold earlier.has_item(slot, other, at, items[0])
-      unfold @has_item(slot, other, at, items[0])
-      prove @keys[slot + 1..next] == earlier.keys[slot + 1..next]
-      prove @ends[slot..next] == earlier.ends[slot..next]
-    }
 
     @keeps_items(earlier, next, other + Int(@is_other(slot)), items[0].end, items[1..], added)
-    prove (items + added)[1..] == items[1..] + added
-    unfold @has_items(slot, other, at, items + added)
   }
 }
 
@@ -130,9 +118,7 @@ proof fn Table.has_few_slots(self, slot: Int, other: Int, at: Int, items: [gramm
   decreases items.size
   claim @size - slot <= most_slots(items)
 
-  unfold @has_items(slot, other, at, items)
   if not items.is_empty() {
-    unfold @has_item(slot, other, at, items[0])
     @has_few_slots(@next_slot(slot), other + Int(@is_other(slot)), items[0].end, items[1..])
   }
 }
@@ -144,7 +130,6 @@ proof fn have_few_slots(tables: [Table]) {
   if tables.size > 0 {
     tables[0].has_few_slots(0, 0, tables[0].offset, tables[0].items)
     have_few_slots(tables[1..])
-    prove items_in(tables) == tables[0].items + items_in(tables[1..])
   }
 }
 

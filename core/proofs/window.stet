@@ -129,12 +129,6 @@ proof fn is_within_count(mask: u64, k: Int) {
   claim bits_before(mask, k) + Int(has_bit(mask, k)) <= mask.count_ones()
 
   numbers_its_bits(mask, k, 63)
-  counts_a_bit(mask, 63)
-}
-
-proof fn wraps_once(a: Int, b: Int) {
-  require a >= 0, b >= 0
-  claim (a % 0x1_0000 + b) % 0x1_0000 == (a + b) % 0x1_0000
 }
 
 proof fn picks_a_row(
@@ -180,18 +174,13 @@ proof fn picks_a_block(
 
   claim are_picked(text, origin, separators, block + 1, cuts, heads)
 
-  unfold are_picked(text, origin, separators, block, old_cuts, old_heads)
   prove every done in 0..block + 1 {
     every k in 0..block_size { is_picked(text, origin, separators, done, k, cuts, heads) }
   } by {
     is_within_count(separators[done], k)
-    unfold is_picked(text, origin, separators, done, k, cuts, heads)
     if done < block {
       prove tokens_in(separators[..done]) + separators[done].count_ones() <= first
       prove is_picked(text, origin, separators, done, k, old_cuts, old_heads)
-      unfold is_picked(text, origin, separators, done, k, old_cuts, old_heads)
-    } else {
-      wraps_once(origin + at, k)
     }
   }
 }
@@ -219,17 +208,12 @@ proof fn Window.reads_a_byte(
   claim @is_right_at(bytes, separator, at)
 
   (block, k) = ((at - @start) / block_size, (at - @start) % block_size)
-  unfold @token_of(at)
-  unfold @token_of(at + 1)
-  unfold short_tag(bytes, at + 1)
   counts_a_bit(found[block], k)
   is_within_count(found[block], k)
-  if block + 1 < block_count { counts_a_bit(found[block + 1], 0) }
   prove has_bit(found[block], k) == (bytes[at] == separator)
   prove tokens_in(found[..block + 1]) == tokens_in(found[..block]) + found[block].count_ones()
   prove tokens_in(found[..block + 1]) <= tokens_in(found)
   prove is_picked(text, @start % 0x1_0000, found, block, k, @cuts[..room], heads)
-  unfold is_picked(text, @start % 0x1_0000, found, block, k, @cuts[..room], heads)
 }
 
 // Tokens are in the order of their separators, and leave none out.
@@ -243,8 +227,6 @@ internal proof fn Window.counts_separators(self, bytes: [u8], separator: u8, fro
     @token_of(to) <= @token_of(from) + 1
   }
 
-  prove @is_right_at(bytes, separator, to) by { unfold @holds(bytes, separator) }
-
   if from < to { @counts_separators(bytes, separator, from, to - 1) }
 }
 
@@ -256,13 +238,4 @@ pub proof fn reads_a_tag(bytes: [u8], start: Int, text: [u8], at: Int) {
   require not text[text.size - 1].is_digit(), text[text.size - 1] != '='
 
   claim grammar.tag_at(text, at) == (tag, at - 1 + value_offset(tag))
-
-  unfold short_tag(bytes, start + at)
-  size = value_offset(tag) - 2
-  prove every k in 0..size { byte_at(bytes, start + at + k).is_digit() }
-  prove byte_at(bytes, start + at + size) == '=' and at + size < text.size
-  prove digits.leading(text[at..]).size == size
-  prove value_of_digits(text[at..][..size], 10) == tag by {
-    unfold value_of_digits(text[at..][..size], 10) 5
-  }
 }
