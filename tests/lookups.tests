@@ -157,3 +157,10 @@ test "a message is read alike on each side of the limits of packing" {
   value = "x".repeat(each(65_507, 65_508, 65_520))
   check_bodies(["7=a|", "5={value}|6=b|", "7=c|"])
 }
+
+test "tag 0 may be any member of a group, though it has the lowest key at its depth" {
+  (first, second) = each((0, 21), (21, 0))
+  groups = [Group { count: 1, members: [first, second] }]
+  feed = Feed { groups, raws: [], version: "TW1", separator: '|', max_body: 99 }
+  check(feed, generate.framed(feed, "1=2|{"{first}=a|{second}=b|".repeat(2)}7=c|"))
+}
