@@ -27,3 +27,4 @@ SPEC.md calls the format invented and doesn't give it, so these are our answers 
 - A member of a group is rejected outside it, since a stray entry would otherwise escape the count.
 - Groups may share members, unless one is inside the other.
 - A price's extra decimal places are accepted if they're all zeros. Its scaled size can be up to 2^63 - 1, with either sign.
+- A version can be up to 2 GiB. A Reader can be fed 4 EiB in all, and panics after that, which is the one exception to rule 7.
