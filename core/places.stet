@@ -53,16 +53,11 @@ pub spec fn drops(mask: u64, count: Int, rest: u64) -> Bool {
 }
 
 // Lists a row of positions for each mask, with 64 for any bit that it doesn't have.
+//
+// One version serves every processor, since `has_avx512()` is false in an importer's build.
 pub inline fn find_places(masks: [u64], edit places: [u8]) {
   require masks.size == stripe, places.size == stripe * row_size
-  claim same as find_places_singly
   claim has_rows(places, masks, stripe)
-
-  // Narrower vectors can't count their lanes' bits.
-  if not has_avx512() {
-    find_places_singly(masks, edit places)
-    return
-  }
 
   var rest = [u64(0); stripe], words = [u64(0); 2 * stripe]
   for k in 0..stripe { rest[k] = masks[k] }
@@ -74,19 +69,6 @@ pub inline fn find_places(masks: [u64], edit places: [u8]) {
     invariant every at in 0..8 * k { places[at] == byte_of(words[at / 8], at % 8) }
 
     places.store_le64(8 * k, words[k])
-  }
-}
-
-inline fn find_places_singly(masks: [u64], edit places: [u8]) {
-  require masks.size == stripe, places.size == stripe * row_size
-  claim has_rows(places, masks, stripe)
-
-  for i in 0..stripe {
-    invariant has_rows(places, masks, i)
-
-    (low, rest) = eight_places(masks[i])
-    places.store_le64(i * row_size, low)
-    places.store_le64(i * row_size + 8, eight_places(rest).0)
   }
 }
 
