@@ -12,7 +12,7 @@ import ./table { short_tag_limit }
 pub data Group { count: Tag, members: List<Tag> }
 
 // A field that counts raw bytes, and the field after it that holds them. Both belong to any group
-// that lists `count` as a member.
+// that lists `count` as a member. A group may list `value` too, but not alone.
 pub data Raw { count: Tag, value: Tag }
 
 pub type DictionaryError =
@@ -24,6 +24,7 @@ pub type DictionaryError =
   | empty_group(Tag)
   | repeated_member(Tag)
   | raw_value_first(Tag)
+  | raw_value_without_count(Tag)
   | group_in_itself(Tag)
   | member_at_two_depths(Tag)
 
@@ -38,6 +39,7 @@ pub DictionaryError is Shown {
       :empty_group(tag) => "group {tag} has no members"
       :repeated_member(tag) => "tag {tag} is listed twice in one group"
       :raw_value_first(tag) => "raw field {tag} can't begin an entry, since its count comes first"
+      :raw_value_without_count(tag) => "raw field {tag} is in a group that doesn't list its count"
       :group_in_itself(tag) => "group {tag} contains itself"
       :member_at_two_depths(tag) => "tag {tag} is in a group, and also in a group inside it"
     }
@@ -118,6 +120,7 @@ pub fn Dictionary.new(
   if version.bytes.has(separator) { fail :separator_in_version }
   kind_by_tag = kinds_of(groups, raws)
   check_nesting(groups)
+  check_raw_members(groups, raws)
 
   (columns, kinds) = columns_of(kind_by_tag)
   roles = roles_of(groups, columns, kinds.size)
@@ -314,6 +317,17 @@ fn define(edit kinds: Map<Tag, Kind>, tag: Tag, kind: Kind) fails DictionaryErro
   if format.is_framing_tag(tag) { fail :framing_tag(tag) }
   if kinds.has(tag) { fail :two_meanings(tag) }
   kinds[tag] = kind
+}
+
+// A raw value is read where its count is, so one that's listed alone would be outside its entry.
+fn check_raw_members(groups: [Group], raws: [Raw]) fails DictionaryError {
+  for group in groups {
+    for raw in raws {
+      if group.members.has(raw.value) and not group.members.has(raw.count) {
+        fail :raw_value_without_count(raw.value)
+      }
+    }
+  }
 }
 
 // If a tag were in a group and in one inside it, there'd be no telling which of the two a field

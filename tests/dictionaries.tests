@@ -7,7 +7,8 @@ import ./plain { Feed }
 import ./samples
 
 test "a group that lists a raw value has to list its count" {
-  expect Dictionary([Group { count: 268, members: [269, 96] }], samples.raws) fails _
+  alone = Group { count: 268, members: [269, 96] }
+  expect Dictionary([alone], samples.raws) fails :raw_value_without_count(96)
   members = each<List<Tag>>([269, 95], [269, 95, 96], [269, 96, 95], [95, 96])
   expect Dictionary([Group { count: 268, members }], samples.raws) succeeds
 }
