@@ -68,6 +68,13 @@ test "a wrong length that leads to a trailer in a raw field doesn't let the rest
     and text == bad
 }
 
+test "a message that loses a byte of its raw field's tag is rejected whole" {
+  bad = framed(raw(good)).replace("|96=", "|6=")
+  rejected = Seen.rejected(bad, :wrong_length(32))
+  expect seen_in(bad + good) == [rejected, :message(good)]
+  expect seen_in(bad) == [rejected]
+}
+
 test "a raw count that leads to a separator in a later message rejects only its own" {
   later = framed(raw("|".repeat(30_000)))
 
