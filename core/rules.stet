@@ -41,6 +41,31 @@ pub proof fn only_right_messages_are_delivered(dictionary: Dictionary, stream: [
   }
 }
 
+// A message was `sent` with the body `start..end`. It arrives at `at` with any other bytes before
+// the body's last separator, and perhaps one more or fewer. No other item begins among those.
+pub proof fn nothing_comes_out_of_a_damaged_body(
+  dictionary: Dictionary,
+  sent: [u8],
+  start: Int,
+  end: Int,
+  stream: [u8],
+  at: Int,
+  added: Int,
+) {
+  require grammar.frame_of(dictionary, sent) is :sound(first, last)
+    and (first, last) == (start, end)
+  require -1 <= added <= 1, 0 <= at < stream.size <= Size.max_items()
+  require appears_at(stream, sent[..start], at)
+  require appears_at(stream, sent[end - 1..end + 7], at + end - 1 + added)
+  claim grammar.item_at(dictionary, stream, at).end > at + end + added
+
+  header_size = dictionary.marker.size
+  digits.ignores_later_bytes(sent[header_size..start], sent[header_size..])
+  digits.ignores_later_bytes(sent[header_size..start], stream[at..][header_size..])
+  unfold grammar.frame_of(dictionary, sent)
+  unfold grammar.frame_of(dictionary, stream[at..])
+}
+
 // A message is in the stream, its length and checksum are right, and its fields fill its body.
 spec fn is_right(dictionary: Dictionary, stream: [u8], item: Item) -> Bool {
   opaque

@@ -17,7 +17,6 @@ const victim = framed("{raw(inner + inner)}100=1|270=5|")
 
 const body_start = victim.find_bytes("95=") else panic("it's there")
 const body_end = victim.size - "10=000|".size
-const count_start = (victim.find_bytes("|95=") else panic("it's there")) + "|95".size
 const value_start = (victim.find_bytes("|96=") else panic("it's there")) + "|96=".size
 
 fn injured(message: [u8], injury: Injury, at: Size, byte: u8) -> List<u8> {
@@ -58,14 +57,19 @@ test "one damaged byte never delivers a wrong message, and every byte is account
     delivered = delivered_from(concat([before, damaged, after]))
     expect delivered[0] == before
     if at >= value_start { expect delivered.last() == after }
-
-    // A byte that's added to or lost from "=COUNT|96=" spoils both the count and the length. The
-    // run is then no longer counted, and nothing tells its contents from the stream (NOTES.md).
-    is_uncounted = injury != :change and count_start <= at < value_start
     for text in delivered[1..] {
       is_intact = text == victim and damaged.contains(victim)
-      expect text == after or is_intact or (is_uncounted and text == inner)
+      expect text == after or is_intact
     }
+  }
+}
+
+test "nor does one in the last message of a stream" {
+  injury = each(Injury.all)
+  byte = each("0123456789=|x".bytes)
+  for at in 0..victim.size {
+    damaged = injured(victim, injury, at, byte)
+    expect delivered_from(damaged) == if damaged.contains(victim) { [victim] } else { [] }
   }
 }
 
