@@ -11,7 +11,8 @@ pub type Frame =
   | sound(body_start: Size, body_end: Size)
   // The bytes end too soon to tell. The length is known once the header is whole.
   | incomplete(length: Count?)
-  // `min_size` is how far the message is known to reach, by a length that leads to a checksum.
+  // `min_size` is how far the message is known to reach, by a length that leads to a checksum, or
+  // to within a byte of one.
   | broken(reason: Reason, min_size: Size)
 
 // Says that the message's length is that of the body `start..end`, and that its checksum is right.
@@ -56,9 +57,15 @@ pub inline fn read_frame(dictionary: Dictionary, bytes: [u8]) -> Frame {
   if length.value > dictionary.max_body_size { return :broken(:too_long(length.value), 1) }
 
   body_end = body_start + length.value
-  if body_end + trailer_size > bytes.size { return :incomplete(length.value) }
+  if body_end + trailer_size > bytes.size {
+    reach = near_miss(bytes, body_end, separator) else return :incomplete(length.value)
+    return :broken(:wrong_length(length.value), reach)
+  }
+
   trailer = bytes[body_end - 1..body_end + trailer_size]
-  if not has_checksum_tag(trailer, separator) { return :broken(:wrong_length(length.value), 1) }
+  if not has_checksum_tag(trailer, separator) {
+    return :broken(:wrong_length(length.value), near_miss(bytes, body_end, separator) else 1)
+  }
 
   min_size = body_end + "10=".size
   stated = stated_checksum(trailer, separator) else return :broken(:bad_checksum, min_size)
@@ -67,9 +74,20 @@ pub inline fn read_frame(dictionary: Dictionary, bytes: [u8]) -> Frame {
   :sound(body_start, body_end)
 }
 
+// Returns the end of a "10=" that's one byte from `body_end`. The byte that was lost or added may
+// have spoiled a raw count, and then only the length shows that the raw value is in this message.
+fn near_miss(bytes: [u8], body_end: Size, separator: u8) -> Size? {
+  if bytes.slice(body_end - 2, body_end + 2) is some(early) and has_checksum_tag(early, separator) {
+    return body_end + 2
+  }
+
+  late = try bytes.slice(body_end, body_end + 4)
+  if has_checksum_tag(late, separator) { body_end + 4 } else { none }
+}
+
 // Here and below, `trailer` is "|10=123|", with the separator of the field before it.
 inline fn has_checksum_tag(trailer: [u8], separator: u8) -> Bool {
-  require trailer.size == 8
+  require trailer.size >= 4
 
   trailer[0] == separator and trailer[1] == '1' and trailer[2] == '0' and trailer[3] == '='
 }

@@ -13,8 +13,11 @@ test frame {
   "8=TW1|9=000000005|35=A|10=086" => :broken(:bad_length, 1)
   "8=TW1|9=50|"                   => :incomplete(50)
   "8=TW1|9=51|"                   => :broken(:too_long(51), 1)
-  "8=TW1|9=4|35=A|10=086|"        => :broken(:wrong_length(4), 1)
-  "8=TW1|9=6|35=A|10=086|8"       => :broken(:wrong_length(6), 1)
+  "8=TW1|9=4|35=A|10=086|"        => :broken(:wrong_length(4), 18)
+  "8=TW1|9=6|35=A|10=086|8"       => :broken(:wrong_length(6), 18)
+  "8=TW1|9=6|35=A|10=086|"        => :broken(:wrong_length(6), 18)
+  "8=TW1|9=3|35=A|10=086|"        => :broken(:wrong_length(3), 1)
+  "8=TW1|9=7|35=A|10=086|8="      => :broken(:wrong_length(7), 1)
   "8=TW1|9=5|35=AB10=086|"        => :broken(:wrong_length(5), 1)
   "8=TW1|9=5|35=A|10=86|8"        => :broken(:bad_checksum, 18)
   "8=TW1|9=5|35=A|10=0086|"       => :broken(:bad_checksum, 18)

@@ -70,10 +70,12 @@ pub spec fn frame_of(dictionary: Dictionary, bytes: [u8]) -> Frame {
   if start > bytes.size { return :incomplete(none) }
   if length.size == 0 or bytes[start - 1] != separator { return :broken(:bad_length, 1) }
   if length.value > dictionary.max_body_size { return :broken(:too_long(length.value), 1) }
+
+  wrong_length = Reason.wrong_length(length.value)
+  if has_checksum_tag(bytes, end - 2, separator) { return :broken(wrong_length, end + 2) }
+  if has_checksum_tag(bytes, end, separator) { return :broken(wrong_length, end + 4) }
   if end + 7 > bytes.size { return :incomplete(length.value) }
-  if not has_checksum_tag(bytes, end - 1, separator) {
-    return :broken(:wrong_length(length.value), 1)
-  }
+  if not has_checksum_tag(bytes, end - 1, separator) { return :broken(wrong_length, 1) }
 
   if not has_trailer(bytes, end - 1, separator) { return :broken(:bad_checksum, end + 3) }
   stated = (bytes[end + 3] - '0') * 100 + (bytes[end + 4] - '0') * 10 + (bytes[end + 5] - '0')

@@ -79,10 +79,10 @@ test "a message that's cut short never lets out what's in its raw field or the n
     rest = concat([victim[..size], after, before])
     delivered = delivered_from(concat([before, rest]))
 
-    // A later message is only lost to a count that reaches into it, or a length that leads to one
-    // of its trailers (NOTES.md).
+    // A later message is only lost to a count that reaches into it, or a length that leads to
+    // within a byte of one of its trailers (NOTES.md).
     is_in_value = value_start <= size < value_start + 2 * inner.size
-    is_led_to = body_start <= size < body_end and rest[body_end - 1..].starts_with("|10=")
+    is_led_to = body_start <= size < body_end and rest[body_end - 2..body_end + 4].contains("|10=")
     expect (size, delivered)
       == (size, if is_in_value or is_led_to { [before, before] } else { [before, after, before] })
   }

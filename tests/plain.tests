@@ -34,6 +34,12 @@ fn first_item(feed: Feed, bytes: [u8]) -> (Int, Verdict) {
   length = number(digits)
   end = start + length
   if length > feed.max_body { return damaged(feed, bytes, 1, :too_long(length)) }
+  for near in [end - 1, end + 1] {
+    if bytes.get(near - 1) == feed.separator and bytes[near..].starts_with("10=") {
+      return damaged(feed, bytes, near + 3, :wrong_length(length))
+    }
+  }
+
   if end + 7 > bytes.size and end_of_damage(feed, bytes, 1) is none {
     return (bytes.size, :rejected(:truncated))
   }
