@@ -78,8 +78,8 @@ test "offsets are right up to the last that a reader can give" {
 
 data Stop {}
 
-test "a visitor's failure is passed on, and the reader keeps its place" {
+test "a visitor's failure is passed on, and the next call has the items after it" {
   var reader = new_reader()
   expect reader.feed(message + message + message[..5], _ => fail Stop {}) fails Stop {}
-  expect reader.fed(message[5..]) == ["message at 44"]
+  expect reader.fed(message[5..]) == ["message at 22", "message at 44"]
 }
