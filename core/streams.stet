@@ -38,6 +38,11 @@ spec fn Reader.is_in_step_after(self, found: [grammar.Item]) -> Bool {
   }
 }
 
+// The same, if the stream ends here.
+internal spec fn Reader.can_finish(self) -> Bool {
+  @stream.size <= Size.max_items() and (@is_in_step() or @adds_up([], @stream))
+}
+
 spec fn Reader.adds_up(self, found: [grammar.Item], whole: [u8]) -> Bool {
   @visited + (found + @scanner.items_left(@dictionary, whole))
     == grammar.items_from(@dictionary, whole, 0)
@@ -67,7 +72,7 @@ pub fn Reader.new(take dictionary: Dictionary) -> Reader {
 // and the reader is ready for the next chunk.
 pub fn Reader.feed<E>(edit self, chunk: [u8], visit: fn(Item) fails E) fails E {
   claim @stream == old @stream + chunk and identical(@dictionary, old @dictionary)
-  claim if succeeds and (old self).is_in_step() { @is_in_step() }
+  claim if (old self).is_in_step() { @is_in_step() }
 
   (buffer_base, chunk_base) = @scan_chunk(chunk)
   visit_items(@buffered, @buffer, buffer_base, edit @visited, visit)
@@ -78,9 +83,12 @@ pub fn Reader.feed<E>(edit self, chunk: [u8], visit: fn(Item) fails E) fails E {
 // afterward is a new stream, whose offsets carry on from this one's.
 pub fn Reader.finish<E>(edit self, visit: fn(Item) fails E) fails E {
   // It has then visited just the plain parser's items, however the stream was cut into chunks.
-  claim if succeeds and (old self).is_in_step() and old @stream.size <= Size.max_items() {
+  claim if succeeds and (old self).can_finish() {
     @visited == grammar.items_from(old @dictionary, old @stream, 0)
   }
+
+  claim @stream == old @stream and identical(@dictionary, old @dictionary)
+  claim if (old self).can_finish() { @can_finish() }
 
   @scan_rest()
   visit_items(@buffered, @buffer, @base, edit @visited, visit)

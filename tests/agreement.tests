@@ -67,6 +67,44 @@ test "chunks of any size give the same items" (seed: u64) {
   }
 }
 
+data Refused {}
+
+// Keeps every item that it's given, but fails on about one in `odds`.
+type Fussy { rng: random.Rng, odds: Int, items: List<plain.Item> = [] }
+
+fn Fussy.visit(edit self, item: Item) fails Refused {
+  @items.push(copied(item))
+  if @rng.below(@odds) == 0 { fail Refused {} }
+}
+
+test "each item of each stream is visited once, whichever visits fail" (seed: u64) {
+  var rng = random.new(seed)
+  feed = generate.any_feed(edit rng)
+  var fussy = Fussy { rng: random.new(seed), odds: [1, 3, 1000][rng.below(3)] }
+  var reader = Reader(dictionary_of(feed)), expected = List<plain.Item>(), base = 0
+  for largest in [10, 300, 3000, 30_000] {
+    stream = generate.any_stream(edit rng, feed) + generate.any_stream(edit rng, feed)
+    for chunk in stream.chunks(rng.between(1, largest)) {
+      reader.feed(chunk, item => fussy.visit(item)) catch _ {}
+      if rng.below(2) == 0 {
+        reader.feed([], item => fussy.visit(item)) catch _ {}
+      }
+    }
+
+    loop {
+      reader.finish(item => fussy.visit(item)) catch _ { continue }
+      break
+    }
+
+    for item in plain.parse(feed, stream) {
+      expected.push(plain.Item { ..item, offset: base + item.offset })
+    }
+
+    expect fussy.items == expected
+    base += stream.size
+  }
+}
+
 // Lists an entry's fields by `get` and `entries` alone. The generator never repeats a member.
 fn looked_up(entry: Entry, group: Group) -> List<plain.Field> {
   var fields = List<plain.Field>()
