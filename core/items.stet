@@ -20,6 +20,16 @@ internal spec fn Item.plain(self) -> grammar.Item {
   }
 }
 
+internal fn Item.end(self) -> Int {
+  proved require 0 <= @plain().end <= max_stream_size
+  claim result == @plain().end
+
+  match self {
+    :message(it) => it.offset + it.bytes.size
+    :rejected(it) => it.offset + it.size
+  }
+}
+
 // Messages and rejections, in the stream's order.
 pub type Items {
   bytes: [u8],

@@ -1,5 +1,7 @@
 // Gives a stream to the scanner in chunks.
 
+part proofs/streams
+
 import ./dictionary { Dictionary }
 import ./format { max_stream_size }
 import ./grammar
@@ -16,16 +18,15 @@ pub type Reader {
   buffer: List<u8>,
   base: Int,
 
-  // The items that began in the buffer, and those that were read where they are in the chunk.
-  buffered: Table,
-  in_chunk: Table,
+  // The items that the last scan found, in the buffer or in a chunk.
+  found: Table,
 
   // All of the chunks so far, and all of the items that have been visited.
   stream: ProofOnly<List<u8>>,
   visited: ProofOnly<List<grammar.Item>>,
 }
   claim @base <= @scanner.position <= @stream.size <= max_stream_size
-  claim grammar.has_piece_from(@stream, @buffer, @base, @scanner.position - @base, true)
+  claim grammar.has_piece(@stream, @buffer, @base, true)
 
 // Says that it has visited the plain parser's first items, and has the others still to find,
 // however the stream goes on.
@@ -61,26 +62,38 @@ pub fn Reader.new(take dictionary: Dictionary) -> Reader {
     scanner: Scanner(),
     buffer: [],
     base: 0,
-    buffered: Table {},
-    in_chunk: Table {},
+    found: Table {},
     stream: proof_only([]),
     visited: proof_only([]),
   }
 }
 
-// Visits the items that this chunk completes. If `visit` fails, the rest of them are passed over,
-// and the reader is ready for the next chunk.
+// Visits the items that this chunk completes. If `visit` fails, the items after that one are kept
+// for the next call, whose chunk may be empty.
 pub fn Reader.feed<E>(edit self, chunk: [u8], visit: fn(Item) fails E) fails E {
   claim @stream == old @stream + chunk and identical(@dictionary, old @dictionary)
   claim if (old self).is_in_step() { @is_in_step() }
 
-  (buffer_base, chunk_base) = @scan_chunk(chunk)
-  visit_items(@buffered, @buffer, buffer_base, edit @visited, visit)
-  visit_items(@in_chunk, chunk, chunk_base, edit @visited, visit)
+  chunk_base = @make_room(chunk.size)
+  @catch_up(is_last: false, visit) catch failure {
+    @keep(chunk)
+    fail failure
+  }
+
+  copied = @scan_buffered(chunk)
+  @visit_buffered(visit) catch failure {
+    @keep(chunk[copied..])
+    fail failure
+  }
+
+  if @scanner.position < chunk_base { return }
+  @scan_in_place(chunk, chunk_base)
+  @visit_in_place(chunk, chunk_base, visit)
 }
 
-// Ends the stream, and visits the items that were waiting for more of it. Anything that's fed
-// afterward is a new stream, whose offsets carry on from this one's.
+// Ends the stream, and visits the items that were waiting for more of it. If `visit` fails, call it
+// again for the rest. Once it succeeds, anything that's fed is a new stream, whose offsets carry on
+// from this one's.
 pub fn Reader.finish<E>(edit self, visit: fn(Item) fails E) fails E {
   // It has then visited just the plain parser's items, however the stream was cut into chunks.
   claim if succeeds and (old self).can_finish() {
@@ -90,97 +103,167 @@ pub fn Reader.finish<E>(edit self, visit: fn(Item) fails E) fails E {
   claim @stream == old @stream and identical(@dictionary, old @dictionary)
   claim if (old self).can_finish() { @can_finish() }
 
-  @scan_rest()
-  visit_items(@buffered, @buffer, @base, edit @visited, visit)
+  @catch_up(is_last: true, visit)
 }
 
-fn visit_items<E>(
-  table: Table,
-  bytes: [u8],
-  base: Int,
-  edit visited: ProofOnly<List<grammar.Item>>,
-  visit: fn(Item) fails E,
-) fails E {
-  proved require table.is_of(bytes, base)
-  claim if succeeds { visited == old visited + table.items }
-
-  if table.size == 0 { return }
-  for item in Items(table, bytes, base) {
-    invariant visited + _rest.plain() == old visited + table.items
-
-    visit(item)
-    visited = proof_only(visited + [item.plain()])
-  }
-}
-
-// Fills both tables, and returns the offsets of the buffer and the chunk that they refer to.
-fn Reader.scan_chunk(edit self, chunk: [u8]) -> (Int, Int) {
+// Returns the stream's offset of the next chunk.
+fn Reader.make_room(edit self, chunk_size: Size) -> Int {
   claim never panics except [run_out_of_offsets]
   claim terminates
-  claim @buffered.is_of(@buffer, result.0) and @in_chunk.is_of(chunk, result.1)
-  claim @stream == old @stream + chunk
-  claim if (old self).is_in_step() { @is_in_step_after(@buffered.items + @in_chunk.items) }
+  claim identical(self, Reader { ..old self, buffer: @buffer, base: @base })
+  claim result == @stream.size <= max_stream_size - chunk_size
 
-  if @base > max_stream_size - @buffer.size - chunk.size { run_out_of_offsets() }
+  if @base > max_stream_size - @buffer.size - chunk_size { run_out_of_offsets() }
   @drop_finished_bytes()
-  (buffer_base, chunk_base) = (@base, @base + @buffer.size)
-  copied = @scan_buffered(chunk)
-  @in_chunk.start_over(max(@scanner.position, chunk_base))
-  if @scanner.position >= chunk_base {
-    @scanner.scan(@dictionary, chunk, chunk_base, chunk.size, is_last: false, edit @in_chunk)
-
-    // The bytes that are finished and weren't copied are left out of the buffer.
-    unfinished = max(@scanner.position - chunk_base, copied)
-    @buffer.extend(chunk[unfinished..])
-    @base += unfinished - copied
-    @stream = proof_only(old @stream + chunk)
-  }
-
-  (buffer_base, chunk_base)
+  @base + @buffer.size
 }
 
 fn run_out_of_offsets() -> never { panic("a Reader can't be fed more than 4 EiB in all") }
 
-// Scans what's left in the buffer as the end of the stream.
-fn Reader.scan_rest(edit self) {
-  claim never panics
-  claim terminates
-  claim @buffered.is_of(@buffer, @base)
-  claim if (old self).is_in_step() and @stream.size <= Size.max_items() {
-    @visited + @buffered.items == grammar.items_from(@dictionary, @stream, 0)
+// Visits the items that need no more bytes than the buffer has. It scans one at a time, so that a
+// visitor which keeps failing doesn't have all of the others scanned again for each.
+fn Reader.catch_up<E>(edit self, is_last: Bool, visit: fn(Item) fails E) fails E {
+  claim @follows(old self, [], is_last)
+  claim if succeeds and is_last { @scanner.is_between_items_at(@stream.size) }
+
+  var left = @unread_size()
+  loop {
+    invariant @follows(old self, [], is_last) and left == @unread_size()
+    decreases left
+
+    @scan_next(is_last)
+    @visit_buffered(visit)
+    still_left = @unread_size()
+    if still_left >= left { return }
+    left = still_left
+  }
+}
+
+fn Reader.unread_size(self) -> Size { @base + @buffer.size - @scanner.position }
+
+fn Reader.visit_buffered<E>(edit self, visit: fn(Item) fails E) fails E {
+  proved require @found.is_of(@buffer, @base)
+  claim @has_visited(old self) and (fails or identical(@scanner, old @scanner))
+
+  visit_items(@found, @buffer, @base, edit @scanner, edit @visited, visit) catch failure {
+    proof @goes_back(old self)
+    fail failure
+  }
+}
+
+fn Reader.visit_in_place<E>(edit self, chunk: [u8], chunk_base: Int, visit: fn(Item) fails E)
+    fails E {
+  proved require @found.is_of(chunk, chunk_base),
+    grammar.has_piece(@stream, chunk, chunk_base, true)
+  claim @has_visited(old self)
+
+  visit_items(@found, chunk, chunk_base, edit @scanner, edit @visited, visit) catch failure {
+    (@buffer, @base) = (copy chunk, chunk_base)
+    proof @goes_back(old self)
+    fail failure
+  }
+}
+
+// If `visit` fails, the scanner is put back to the end of that item.
+fn visit_items<E>(
+  table: Table,
+  bytes: [u8],
+  base: Int,
+  edit scanner: Scanner,
+  edit visited: ProofOnly<List<grammar.Item>>,
+  visit: fn(Item) fails E,
+) fails E {
+  proved require table.is_of(bytes, base)
+  claim if succeeds {
+    visited == old visited + table.items and identical(scanner, old scanner)
+  } else {
+    stops_among(visited, old visited + table.items, scanner)
+      and base <= scanner.position <= base + bytes.size
   }
 
-  @buffered.start_over(@scanner.position)
-  @scanner.scan(@dictionary, @buffer, @base, @buffer.size, is_last: true, edit @buffered)
+  if table.size == 0 { return }
+  for item in Items(table, bytes, base) {
+    invariant visited + _rest.plain() == old visited + table.items
+    invariant grammar.are_in(_rest.plain(), bytes, base)
+
+    visited = proof_only(visited + [item.plain()])
+    visit(item) catch failure {
+      scanner = Scanner(item.end())
+      fail failure
+    }
+  }
+}
+
+// Scans the buffer's next item.
+fn Reader.scan_next(edit self, is_last: Bool) {
+  claim never panics
+  claim terminates
+  claim @found.is_of(@buffer, @base) and @follows(old self, @found.items, is_last)
+  claim @scanner.position >= old @scanner.position
+  claim if is_last and @scanner.position == old @scanner.position {
+    @scanner.is_between_items_at(@stream.size)
+  }
+
+  stop = min(@scanner.position - @base + 1, @buffer.size)
+  @found.start_over(@scanner.position)
+  @scanner.scan(@dictionary, @buffer, @base, stop, is_last, edit @found)
+}
+
+// Scans the rest of a chunk where it is, and copies only what's unfinished.
+fn Reader.scan_in_place(edit self, chunk: [u8], chunk_base: Int) {
+  proved require 0 <= chunk_base <= @scanner.position, chunk_base + chunk.size <= max_stream_size
+  proved require @stream[chunk_base..].is_prefix_of(chunk)
+  claim never panics
+  claim terminates
+  claim @found.is_of(chunk, chunk_base) and @stream == (old @stream)[..chunk_base] + chunk
+  claim if (old self).is_in_step() { @is_in_step_after(@found.items) }
+
+  @found.start_over(@scanner.position)
+  @scanner.scan(@dictionary, chunk, chunk_base, chunk.size, is_last: false, edit @found)
+  @buffer.clear()
+  @buffer.extend(chunk[@scanner.position - chunk_base..])
+  @base = @scanner.position
+  @stream = proof_only(@stream[..chunk_base] + chunk)
 }
 
 // Scans the items that begin in the buffer, and returns how much of the chunk it copied for them.
 fn Reader.scan_buffered(edit self, chunk: [u8]) -> Size {
   proved require @stream.size + chunk.size <= max_stream_size
-  claim @buffered.is_of(@buffer, @base) and @base == old @base
+  claim never panics
+  claim terminates
+  claim @found.is_of(@buffer, @base) and @base == old @base
   claim result <= chunk.size and @stream == old @stream + chunk[..result]
   claim result == chunk.size or @scanner.position >= old @stream.size
-  claim if (old self).is_in_step() { @is_in_step_after(@buffered.items) }
+  claim if (old self).is_in_step() { @is_in_step_after(@found.items) }
 
   stop = @buffer.size
-  @buffered.start_over(@scanner.position)
+  @found.start_over(@scanner.position)
   var copied: Size = 0
   while @scanner.position < @base + stop and copied < chunk.size {
     invariant copied <= chunk.size and @stream == old @stream + chunk[..copied]
     invariant @base <= @scanner.position <= @stream.size
 
     // Each piece is a step along the same stream, so where the chunk is cut makes no difference.
-    invariant if (old self).is_in_step() { @is_in_step_after(@buffered.items) }
+    invariant if (old self).is_in_step() { @is_in_step_after(@found.items) }
     decreases chunk.size - copied
 
     piece = chunk[copied..].first_items(max(copied, first_piece_size))
-    @buffer.extend(piece)
-    @stream = proof_only(@stream + piece)
+    @keep(piece)
     copied += piece.size
-    @scanner.scan(@dictionary, @buffer, @base, stop, is_last: false, edit @buffered)
+    @scanner.scan(@dictionary, @buffer, @base, stop, is_last: false, edit @found)
   }
 
   copied
+}
+
+fn Reader.keep(edit self, bytes: [u8]) {
+  proved require @stream.size + bytes.size <= max_stream_size
+  claim identical(self, Reader { ..old self, buffer: @buffer, stream: @stream })
+  claim @stream == old @stream + bytes
+  claim if (old self).is_in_step() { @is_in_step() }
+
+  @buffer.extend(bytes)
+  @stream = proof_only(@stream + bytes)
 }
 
 // It waits until they're half of the buffer. Otherwise a run of headers that each claim a long body

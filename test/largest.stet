@@ -37,6 +37,32 @@ fn check(title: Str, stream: [u8], expected: Totals) {
   if whole != expected or chunked != expected { panic("the totals are wrong") }
 }
 
+data Refused {}
+
+fn Totals.refuse(edit self, item: Item) fails Refused {
+  @add(item)
+  fail Refused {}
+}
+
+// This would take hours if each failure had the rest of the chunk scanned or moved again.
+fn check_failing_visits(count: Size) {
+  start = Clock.monotonic()
+  var totals = Totals {}, reader = Reader(Dictionary(separator: '|'))
+  reader.feed(framed("1=a|").repeat(2 * count + 1), item => totals.refuse(item)) catch _ {}
+  for _ in 0..count {
+    reader.feed([], item => totals.refuse(item)) catch _ {}
+  }
+
+  for _ in 0..count {
+    reader.finish(item => totals.refuse(item)) catch _ {}
+  }
+
+  reader.finish(item => totals.refuse(item))
+
+  Console.print("failing visits: {totals} in {Clock.monotonic() - start}")
+  if totals.messages != 2 * count + 1 { panic("some messages are missing") }
+}
+
 fn main() {
   entries = (max_body - "2=33333329|".size) / 3
   group = "2={entries}|3=x|" + "3=|".repeat(entries - 1)
@@ -57,4 +83,6 @@ fn main() {
     fields: count,
     rejected_bytes: count * header.size,
   })
+
+  check_failing_visits(1_000_000)
 }
