@@ -62,7 +62,6 @@ pub proof fn nothing_comes_out_of_a_damaged_body(
   header_size = dictionary.marker.size
   digits.ignores_later_bytes(sent[header_size..start], sent[header_size..])
   digits.ignores_later_bytes(sent[header_size..start], stream[at..][header_size..])
-  unfold grammar.frame_of(dictionary, sent)
   unfold grammar.frame_of(dictionary, stream[at..])
 }
 

@@ -184,7 +184,6 @@ fn visit_items<E>(
   if table.size == 0 { return }
   for item in Items(table, bytes, base) {
     invariant visited + _rest.plain() == old visited + table.items
-    invariant grammar.are_in(_rest.plain(), bytes, base)
 
     visited = proof_only(visited + [item.plain()])
     visit(item) catch failure {
@@ -241,7 +240,6 @@ fn Reader.scan_buffered(edit self, chunk: [u8]) -> Size {
   var copied: Size = 0
   while @scanner.position < @base + stop and copied < chunk.size {
     invariant copied <= chunk.size and @stream == old @stream + chunk[..copied]
-    invariant @base <= @scanner.position <= @stream.size
 
     // Each piece is a step along the same stream, so where the chunk is cut makes no difference.
     invariant if (old self).is_in_step() { @is_in_step_after(@found.items) }

@@ -51,7 +51,6 @@ proof fn starts_again_after(first: [grammar.Item], dictionary: Dictionary, strea
 
   claim first + grammar.items_from(dictionary, stream, first[first.size - 1].end) == all
 
-  unfold grammar.items_from(dictionary, stream, at)
   if first.size > 1 {
     starts_again_after(first[1..], dictionary, stream, first[0].end)
   }
