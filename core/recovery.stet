@@ -2,8 +2,9 @@
 //
 // It ends before the next header or after the next trailer. But a raw value may hold either, or a
 // whole message, so nothing in a counted run ends it. Only the "=COUNT|TAG=" before the run has to
-// be intact for that, since the damage may be right beside it. A run is still searched for other
-// counts, since one whose own count is wrong may end in the middle of a later message's raw value.
+// be intact for that, since the damage may be right beside it. The exception is a count that the
+// damage has turned into a trailer. A run is still searched for other counts, since one whose own
+// count is wrong may end in the middle of a later message's raw value.
 
 part proofs/recovery
 

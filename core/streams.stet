@@ -14,7 +14,7 @@ pub type Reader {
   dictionary: Dictionary,
   scanner: Scanner,
 
-  // It ends with the unfinished bytes, and `base` plus an index of one is its stream's offset.
+  // The stream from the offset `base` on, which includes all of the unfinished bytes.
   buffer: List<u8>,
   base: Int,
 
