@@ -1,0 +1,81 @@
+// What `max_body_size` does to the raw counts in a rejection.
+
+import tagwire { Dictionary, Index, Item, Reader, Reason }
+import ./samples
+
+type Seen = message(offset: Int) | rejected(offset: Int, size: Int, reason: Reason)
+
+const good = "8=TW1|9=5|55=A|10=088|"
+const no_limit = 99_999_999
+
+fn limited_to(max_body_size: Int) -> Dictionary {
+  Dictionary(samples.groups, samples.raws, "TW1", '|', max_body_size) catch _ { never }
+}
+
+fn seen(item: Item) -> Seen {
+  match item {
+    :message(it) => :message(it.offset)
+    :rejected(it) => :rejected(it.offset, it.size, it.reason)
+  }
+}
+
+// Returns a stream's items, once it has checked that a Reader gives the same ones as an Index, and
+// gives all but `held_back` of them before `finish`.
+fn items_of(stream: [u8], limit: Int, held_back: Int = 0) -> List<Seen> {
+  indexed = Index(limited_to(limit), stream).items().map(seen)
+  for chunk_size in [1, 7, 100, 64 * 1024] {
+    var reader = Reader(limited_to(limit)), items = List<Seen>()
+    for chunk in stream.chunks(chunk_size) { reader.feed(chunk, item => items.push(seen(item))) }
+    expect items.size == indexed.size - held_back
+    reader.finish(item => items.push(seen(item)))
+    expect items == indexed
+  }
+
+  indexed
+}
+
+// One rejection, and then `count` good messages.
+fn rejection_then(size: Int, reason: Reason, count: Size) -> List<Seen> {
+  [Seen.rejected(0, size, reason)] + List.filled_by(count, i => Seen.message(size + good.size * i))
+}
+
+test "a count over the limit takes nothing with it, and isn't waited for" {
+  (bad, size, reason) = each<(Text, Int, Reason)>(
+    ("8=TW1|9=19|95=80000003|96=abc|10=033|", 37, :wrong_checksum(33, 41)),
+    ("8=TW1|9=23|95=13|96==99999999|96=|10=000|", 41, :wrong_checksum(0, 4)),
+    ("8=TW1|9=23|34=12345673|96=abc|10=088|", 37, :wrong_length(23)),
+    ("8=TW1|9=19|95=00000101|96=abc|10=033|", 37, :wrong_checksum(33, 32)),
+    ("8=TW1|9=19|95=80000003|96=abc|10=0x3|", 37, :bad_checksum),
+  )
+
+  expect items_of(bad + good.repeat(10), 100) == rejection_then(size, reason, 10)
+}
+
+test "a count over the limit doesn't make a wrong length look like the stream's end" {
+  stream = "8=TW1|9=90|95=500|96=ab{good}"
+  expect items_of(stream, 100, held_back: 2) == rejection_then(23, :wrong_length(90), 1)
+  expect items_of(stream, 500, held_back: 1) == rejection_then(45, :truncated, 0)
+  expect items_of(stream[..23], 100, held_back: 1) == rejection_then(23, :truncated, 0)
+}
+
+test "a count of exactly the limit is trusted" {
+  expect items_of("8=TW1|9=19|95=00000100|96=abc|10=033|" + good.repeat(10), 100)
+    == rejection_then(147, :wrong_checksum(33, 31), 5)
+}
+
+test "with the default limit, every count is trusted" {
+  stream = "8=TW1|9=19|95=80000003|96=abc|10=033|" + good.repeat(10)
+  expect items_of(stream, no_limit, held_back: 1) == rejection_then(257, :wrong_checksum(33, 41), 0)
+}
+
+test "a rejection that has no whole header within the limit trusts any count" {
+  (header, reason) = each<(Text, Reason)>(
+    ("8=TW1|9=121|", :too_long(121)),
+    ("8=TW2|9=121|", :no_header),
+    ("8=TW2|9=021|", :no_header),
+    ("8=TW1|9=21x|", :bad_length),
+  )
+
+  expect items_of("{header}95=110|96={good.repeat(5)}|10=142|{good}", 100)
+    == rejection_then(140, reason, 1)
+}
