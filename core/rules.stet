@@ -6,7 +6,7 @@ part proofs/rules
 
 import ./dictionary { Dictionary }
 import ./digits { count_of }
-import ./format { Tag }
+import ./format { Count, Tag }
 import ./frame
 import ./grammar { Feed, Field, Item, Reading, after_field, items_from, rest_of }
 import ./nesting { Level }
@@ -63,6 +63,44 @@ pub proof fn nothing_comes_out_of_a_damaged_body(
   digits.ignores_later_bytes(sent[header_size..start], sent[header_size..])
   digits.ignores_later_bytes(sent[header_size..start], stream[at..][header_size..])
   unfold grammar.frame_of(dictionary, stream[at..])
+}
+
+// An item begins at `at` with a whole header that's within the limit, and gives the body
+// `start..end`. It stops short of the header at `next`, unless its length or a count that's within
+// the limit reaches past that.
+pub proof fn a_false_count_costs_no_message(
+  dictionary: Dictionary,
+  stream: [u8],
+  at: Int,
+  start: Int,
+  end: Int,
+  next: Int,
+) {
+  spec item = grammar.item_at(dictionary, stream, at)
+
+  require 0 <= at < next < stream.size <= Size.max_items()
+  require stated_length(dictionary, stream, at, start) is some(length) and end == start + length
+  require end - start <= dictionary.max_body_size
+  require appears_at(stream, dictionary.marker, next)
+  require every near in end - 2..=end {
+    if appears_at(stream, [dictionary.separator] + "10=".bytes, near) { near + 4 <= next }
+  }
+
+  require every equals in at..next {
+    if grammar.counted_run_end(dictionary, stream, equals) is some(run_end) and run_end > next {
+      digits.leading(stream[equals + 1..]).value > dictionary.max_body_size
+    }
+  }
+
+  claim item.end <= next
+  claim if end + 7 > stream.size { item.content == :rejected(:wrong_length(end - start)) }
+}
+
+// Returns the length in the header `at..start`, if that's a whole one.
+spec fn stated_length(dictionary: Dictionary, stream: [u8], at: Int, start: Int) -> Count? {
+  if not appears_at(stream, dictionary.marker, at) { return none }
+  if stream.get(start - 1) != dictionary.separator { return none }
+  count_of(try stream.slice(at + dictionary.marker.size, start - 1))
 }
 
 // A message is in the stream, its length and checksum are right, and its fields fill its body.

@@ -1,7 +1,8 @@
 // What `max_body_size` does to the raw counts in a rejection.
 
+import random
 import tagwire { Dictionary, Index, Item, Reader, Reason }
-import ./samples
+import ./samples { framed, raw, with_checksum }
 
 type Seen = message(offset: Int) | rejected(offset: Int, size: Int, reason: Reason)
 
@@ -78,4 +79,43 @@ test "a rejection that has no whole header within the limit trusts any count" {
 
   expect items_of("{header}95=110|96={good.repeat(5)}|10=142|{good}", 100)
     == rejection_then(140, reason, 1)
+}
+
+test "no count over any limit costs a message or a wait, wherever it is in a body" (seed: u64) {
+  var rng = random.new(seed)
+  limit = 100 + rng.below([1, 200, 10_000_000][rng.below(3)])
+  var pieces: List<Text> = ["35", "=A|", "95=3|96=", "abc", "|58=", "text"]
+  for _ in 0..rng.between(1, 3) {
+    count = [limit + 1, rng.between(limit + 1, no_limit)][rng.below(2)]
+    run = "={count.zero_pad(rng.between(1, 8))}|{samples.raws[rng.below(2)].value}=x"
+    pieces.insert(rng.between(0, pieces.size), run)
+  }
+
+  body = "{pieces.join("")}|"
+  length = [body.size, rng.below(body.size + 10)][rng.below(2)]
+  bad = "8=TW1|9={length.zero_pad(rng.between(1, 8))}|{body}10=999|"
+  items = items_of(bad + good.repeat(10), limit)
+  expect items is [:rejected(_, _, reason), ..] and items == rejection_then(bad.size, reason, 10)
+}
+
+test "an undamaged message is taken or rejected whole, whatever the limit" (seed: u64) {
+  var rng = random.new(seed)
+  quoted = [good, framed(raw(good)), "|10=123|", "8=TW1|9=5|", "x"]
+  var body = "58={"x".repeat(rng.below(50))}|"
+  for _ in 0..rng.between(1, 3) {
+    body.add(raw(List.filled_by(rng.below(8), _ => quoted[rng.below(quoted.size)]).join("")))
+  }
+
+  limit = rng.between(5, body.size + 20)
+  version = ["TW1", "TW2"][rng.below(2)]
+  sent = with_checksum("8={version}|9={body.size}|{body}")
+  first: Seen = if version != "TW1" {
+    :rejected(0, sent.size, :no_header)
+  } else if body.size > limit {
+    :rejected(0, sent.size, :too_long(body.size))
+  } else {
+    :message(0)
+  }
+
+  expect items_of(sent + good, limit) == [first, :message(sent.size)]
 }

@@ -28,6 +28,12 @@ fn any_value(edit rng: Rng, feed: Feed) -> List<u8> {
   value
 }
 
+// Some are at the feed's limit, or over it.
+fn any_count(edit rng: Rng, feed: Feed) -> Int {
+  if rng.below(4) > 0 { return rng.below(60) }
+  [feed.max_body, feed.max_body + 1, 99_999_999][rng.below(3)]
+}
+
 fn any_raw_value(edit rng: Rng, feed: Feed) -> List<u8> {
   var value = List<u8>()
   for _ in 0..rng.below(5) {
@@ -35,7 +41,7 @@ fn any_raw_value(edit rng: Rng, feed: Feed) -> List<u8> {
       0 => [feed.separator]
       1 => concat([[feed.separator], "10=123", [feed.separator]])
       2 => framed(feed, concat(["1=inner", [feed.separator]]))
-      3 => concat(["95={rng.below(60)}", [feed.separator], "96="])
+      3 => concat(["95={any_count(edit rng, feed)}", [feed.separator], "96="])
       else => any_value(edit rng, feed)
     })
   }

@@ -68,9 +68,10 @@ fn damaged(feed: Feed, bytes: [u8], min_size: Int, reason: Reason) -> (Int, Verd
 
 fn end_of_damage(feed: Feed, bytes: [u8], min_size: Int) -> Int? {
   header = header_of(feed)
+  is_limited = has_header_within_limit(feed, bytes)
   var runs_end = 0
   for at in 0..bytes.size {
-    runs_end = max(runs_end, end_of_counted_run(feed, bytes, at) else 0)
+    runs_end = max(runs_end, end_of_counted_run(feed, bytes, at, is_limited) else 0)
     if at < runs_end { continue }
     if at >= min_size and bytes[at..].starts_with(header) { return at }
     if at + 8 >= min_size and is_trailer(feed, bytes, at) { return at + 8 }
@@ -79,11 +80,20 @@ fn end_of_damage(feed: Feed, bytes: [u8], min_size: Int) -> Int? {
   none
 }
 
+fn has_header_within_limit(feed: Feed, bytes: [u8]) -> Bool {
+  rest = bytes.strip_prefix(header_of(feed)) else return false
+  length = digits_at(rest, 0)
+  length.size is 1..=8
+    and rest.get(length.size) == feed.separator
+    and number(length) <= feed.max_body
+}
+
 // If "=COUNT|TAG=" is at `at`, with a raw value's tag, returns where that value ends.
-fn end_of_counted_run(feed: Feed, bytes: [u8], at: Int) -> Int? {
+fn end_of_counted_run(feed: Feed, bytes: [u8], at: Int, is_limited: Bool) -> Int? {
   if bytes[at] != '=' { return none }
   count = digits_at(bytes, at + 1)
   if count.size is not 1..=8 or bytes.get(at + 1 + count.size) != feed.separator { return none }
+  if is_limited and number(count) > feed.max_body { return none }
   (tag, start) = tag_at(bytes, at + count.size + 2) catch _ { return none }
   if feed.raws.any(raw => raw.value == tag) { start + number(count) } else { none }
 }
