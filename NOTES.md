@@ -11,18 +11,22 @@ None.
 5. Nothing goes missing silently. Every byte of my stream is in exactly one message or one rejection, in order.
 6. How my stream is cut into chunks, or how many cores index it, makes no difference to what I get.
 7. No input crashes the reader or hangs it.
+8. In a rejection that begins with a whole header within my limit, a count over `max_body_size` never costs me a message or a wait.
+9. Nothing inside the counted raw field of an undamaged message is given to me as a message, even if that message is too long, unless an earlier rejection covers its start.
 
 ### The limits of rule 1
 I'd rather lose a good message, in a rejection that covers it, than get one that nobody sent. So a damaged length or raw count can take later messages with it. Even so, a valid message that's quoted in a raw value gets out in these ways. I accept them, and want no rules added for them.
 - **The raw count is spoiled, and the length is of no use.** That takes a length that's off by two or more, as when several bytes are lost around the count, or one that's never used: it's over `max_body_size`, or its header is damaged, missing or inside an earlier rejection.
 - **A length and a checksum agree,** by design or by chance, and end the outer message before it.
+- **Its raw count is over `max_body_size`, and rule 8 ignores it.** Either damage has made the outer message's length look within the limit, or the rejection of an earlier message, whose length is within it, covers its start.
 
 ## Other rules
 - The format is the one that README.md gives.
 - If a message's length and checksum are right, a fault in its body rejects exactly that message.
 - Any other rejection ends before the next header or after the next trailer. It passes over counted raw bytes, even if their count is inside other counted bytes, and goes at least as far as a length that leads to `10=`, or to within a byte of it.
+- If a rejection begins with a whole header of my version, up to the separator after a length of at most `max_body_size`, then a raw count over `max_body_size` is false anywhere in it. No bytes are passed over for it. A count of exactly `max_body_size` is trusted, and so is any count in any other rejection.
 - A rejection gives the first fault that's found: the header, the length, the checksum, and then the fields in order.
-- A stream that ends inside a message gives `truncated`. If a trailer or a header comes first, or `10=` is a byte from its place, it gives `wrong_length`.
+- A stream that ends inside a message gives `truncated`. If a trailer or a header comes first, or `10=` is a byte from its place, it gives `wrong_length`. A false count hides neither a trailer nor a header.
 - Anything between messages is rejected, even a newline. So is a message of another version.
 - A value may be empty, and so may a body. A tag that the dictionary doesn't name is a plain field of the top level.
 - A tag may occur twice in a message or an entry. Looking it up gives the first, and going through the fields gives both.

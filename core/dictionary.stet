@@ -88,7 +88,8 @@ pub type Dictionary {
   internal readonly members: List<Members>,
 } where columns.size >= 1
   claim not @separator.is_digit() and @separator != '='
-  claim 5 <= @marker.size <= format.max_version_size + 5 and @marker[0] == '8'
+  claim 5 <= @marker.size <= format.max_version_size + 5
+  claim @marker[0] == '8' and @marker[1] == '='
   claim @members.size == @feed.groups.size
   claim every raw in @feed.raws { not format.is_framing_tag(raw.value) }
   claim @feed.has_distinct_raw_values()
@@ -97,7 +98,8 @@ pub type Dictionary {
   claim has_steps(@kinds, @roles, @steps)
   claim has_sieves(@named, @members, @feed)
 
-// A message whose length is over `max_body_size` is rejected without waiting for its body.
+// A message whose length is over `max_body_size` is rejected without waiting for its body. In the
+// rejection of one whose length is within it, a raw count that's over it is ignored.
 pub fn Dictionary.new(
   groups: [Group] = [],
   raws: [Raw] = [],

@@ -88,7 +88,7 @@ pub spec fn frame_of(dictionary: Dictionary, bytes: [u8]) -> Frame {
 }
 
 // Says that "|10=" is at `at`.
-spec fn has_checksum_tag(bytes: [u8], at: Int, separator: u8) -> Bool {
+pub spec fn has_checksum_tag(bytes: [u8], at: Int, separator: u8) -> Bool {
   0 <= at <= bytes.size - 4
     and bytes[at] == separator
     and bytes[at + 1] == '1'
@@ -321,11 +321,11 @@ pub spec fn item_at(dictionary: Dictionary, stream: [u8], at: Int) -> Item {
       Item { offset: at, end: at + end + 7, content }
     }
     :broken(reason, min_size) => {
-      end = damage_end(dictionary, stream, at, at + min_size, at)
+      end = damage_end(dictionary, stream, at, at + min_size, at, count_limit(dictionary, reason))
       Item { offset: at, end: end else stream.size, content: :rejected(reason) }
     }
     :incomplete(length) => {
-      end = damage_end(dictionary, stream, at, at + 1, at)
+      end = damage_end(dictionary, stream, at, at + 1, at, dictionary.max_body_size)
       reason: Reason = if length is some(stated) and end is not none {
         :wrong_length(stated)
       } else {
@@ -334,6 +334,14 @@ pub spec fn item_at(dictionary: Dictionary, stream: [u8], at: Int) -> Item {
 
       Item { offset: at, end: end else stream.size, content: :rejected(reason) }
     }
+  }
+}
+
+// A rejection's raw counts are limited once its header has been accepted.
+pub spec fn count_limit(dictionary: Dictionary, reason: Reason) -> Count {
+  match reason {
+    :no_header | :bad_length | :too_long(_) => 99_999_999
+    else => dictionary.max_body_size
   }
 }
 
@@ -378,6 +386,7 @@ pub spec fn damage_end(
   at: Int,
   min_end: Int,
   covered: Int,
+  max_count: Count,
 ) -> Int? {
   opaque
 
@@ -390,12 +399,18 @@ pub spec fn damage_end(
     if at + 8 >= min_end and has_trailer(stream, at, dictionary.separator) { return at + 8 }
   }
 
-  reach = max(covered, counted_run_end(dictionary, stream, at) else covered)
-  damage_end(dictionary, stream, at + 1, min_end, reach)
+  reach = max(covered, counted_run_end(dictionary, stream, at, max_count) else covered)
+  damage_end(dictionary, stream, at + 1, min_end, reach, max_count)
 }
 
-// If "=COUNT|TAG=" is at `at`, with a raw value's tag, returns where that value ends.
-pub spec fn counted_run_end(dictionary: Dictionary, stream: [u8], at: Int) -> Int? {
+// If "=COUNT|TAG=" is at `at`, with a raw value's tag and a count of at most `max_count`, returns
+// where that value ends.
+pub spec fn counted_run_end(
+  dictionary: Dictionary,
+  stream: [u8],
+  at: Int,
+  max_count: Count,
+) -> Int? {
   opaque
 
   claim result is none or stream.get(at) == '='
@@ -403,6 +418,7 @@ pub spec fn counted_run_end(dictionary: Dictionary, stream: [u8], at: Int) -> In
   if stream.get(at) != '=' { return none }
   count = leading(stream[at + 1..])
   if count.size == 0 or stream.get(at + 1 + count.size) != dictionary.separator { return none }
+  if count.value > max_count { return none }
   (tag, start) = tag_at(stream, at + count.size + 2) catch _ { return none }
   if dictionary.feed.kind(tag) == :raw_value { start + count.value } else { none }
 }

@@ -5,13 +5,16 @@
 // be intact for that, since the damage may be right beside it. The exception is a count that the
 // damage has turned into a trailer. A run is still searched for other counts, since one whose own
 // count is wrong may end in the middle of a later message's raw value.
+//
+// A count that's over `max_count` is false, and has no run.
 
 part proofs/recovery
 
 import ./dictionary { Dictionary }
 import ./digits
-import ./format { max_tag_digits }
+import ./format { Count, max_tag_digits }
 import ./grammar { counted_run_end, damage_end, has_piece, has_piece_from }
+import ./reasons { Reason }
 
 pub type Progress =
   | ended(at: Size)
@@ -23,6 +26,14 @@ type Landmark = header | trailer | raw_run(size: Size) | nothing | undecided
 // "|10=123|", in which # is any digit.
 const trailer_pattern = "|10=###|"
 
+// Returns the largest raw count to trust in a stretch that's rejected for this reason. A message
+// that says its body is within the limit can't hold a raw value that's over it. Any other stretch
+// may be an intact message that's too long, or of another version.
+pub fn max_raw_count(dictionary: Dictionary, reason: Reason) -> Count {
+  is_in_header = reason is :no_header | :bad_length | :too_long(_)
+  if is_in_header { format.max_count } else { dictionary.max_body_size }
+}
+
 // Searches from `from` for an end that's no earlier than `min_end`. The counted runs before `from`
 // reach as far as `run_end`. `is_last` says that no bytes will follow these.
 pub fn skip_damage(
@@ -31,9 +42,10 @@ pub fn skip_damage(
   from: Size,
   min_end: Int,
   run_end: Int,
+  max_count: Count,
   is_last: Bool,
 ) -> Progress {
-  spec search = Search { dictionary, bytes, from, min_end, run_end, is_last }
+  spec search = Search { dictionary, bytes, from, min_end, run_end, max_count, is_last }
 
   claim if result is :ended(end) { max(from, min_end) <= end <= bytes.size }
   claim if result is :paused(next, _) and from <= bytes.size {
@@ -46,7 +58,7 @@ pub fn skip_damage(
   var at = from, covered = run_end
   while at < bytes.size {
     trailer_end = at + trailer_pattern.size
-    found = landmark(dictionary, bytes[at..])
+    found = landmark(dictionary, bytes[at..], max_count)
     proof search.steps(at, covered, found)
     match found {
       :header if at >= covered and at >= min_end => return :ended(at)
@@ -62,12 +74,12 @@ pub fn skip_damage(
   :paused(at, covered)
 }
 
-inline fn landmark(dictionary: Dictionary, bytes: [u8]) -> Landmark {
+inline fn landmark(dictionary: Dictionary, bytes: [u8], max_count: Count) -> Landmark {
   require bytes.size > 0
 
   match bytes[0] {
     '8' => header(dictionary.marker, bytes)
-    '=' => raw_run(dictionary, bytes)
+    '=' => raw_run(dictionary, bytes, max_count)
     byte if byte == dictionary.separator => trailer(bytes)
     else => :nothing
   }
@@ -99,12 +111,13 @@ fn trailer(bytes: [u8]) -> Landmark {
 }
 
 // `bytes` begins with an equals sign. The run's size counts from there.
-fn raw_run(dictionary: Dictionary, bytes: [u8]) -> Landmark {
+fn raw_run(dictionary: Dictionary, bytes: [u8], max_count: Count) -> Landmark {
   require bytes.size > 0
 
   count = digits.leading_number(bytes[1..])
   after_count = bytes.get(1 + count.size) else return :undecided
   if count.size == 0 or after_count != dictionary.separator { return :nothing }
+  if count.value > max_count { return :nothing }
 
   tag_start = count.size + 2
   tag = digits.leading_number(bytes[tag_start..])

@@ -2,7 +2,7 @@ import ./dictionary { Raw }
 
 fn skip(text: Str, min_end: Int, is_last: Bool) -> Progress {
   dictionary = Dictionary(raws: [Raw { count: 95, value: 96 }], separator: '|') catch _ { never }
-  skip_damage(dictionary, text, 0, min_end, 0, is_last)
+  skip_damage(dictionary, text, 0, min_end, 0, format.max_count, is_last)
 }
 
 test skip {

@@ -2,7 +2,7 @@
 //
 // They describe the answers and not how to find them, so a slip that's in both parsers breaks them.
 
-part proofs/rules
+part proofs/rules, proofs/rejections
 
 import ./dictionary { Dictionary }
 import ./digits { count_of }
@@ -83,17 +83,24 @@ pub proof fn a_false_count_costs_no_message(
   require end - start <= dictionary.max_body_size
   require appears_at(stream, dictionary.marker, next)
   require every near in end - 2..=end {
-    if appears_at(stream, [dictionary.separator] + "10=".bytes, near) { near + 4 <= next }
+    if grammar.has_checksum_tag(stream, near, dictionary.separator) { near + 4 <= next }
   }
 
   require every equals in at..next {
-    if grammar.counted_run_end(dictionary, stream, equals) is some(run_end) and run_end > next {
+    if grammar.counted_run_end(dictionary, stream, equals, format.max_count) is some(run_end)
+        and run_end > next {
       digits.leading(stream[equals + 1..]).value > dictionary.max_body_size
     }
   }
 
   claim item.end <= next
   claim if end + 7 > stream.size { item.content == :rejected(:wrong_length(end - start)) }
+
+  reads_a_header(dictionary, stream, at, start, end)
+  found = grammar.frame_of(dictionary, stream[at..])
+  min_size = if found is :broken(_, size) { size } else { 1 }
+  prove at + min_size <= next
+  stops_at_a_header(dictionary, stream, at, at + min_size, at, next)
 }
 
 // Returns the length in the header `at..start`, if that's a whole one.

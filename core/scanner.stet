@@ -107,7 +107,8 @@ internal simd fn Scanner.scan(
     spec earlier = table
     if @damage is some(damage) {
       (min_end, run_end) = (damage.min_end - base, damage.run_end - base)
-      match recovery.skip_damage(dictionary, bytes, at, min_end, run_end, is_last) {
+      max_count = recovery.max_raw_count(dictionary, damage.reason)
+      match recovery.skip_damage(dictionary, bytes, at, min_end, run_end, max_count, is_last) {
         :ended(end) => {
           proof pass.ends_damage(table.items, at, damage, end)
           @end_damage(base + end, edit table)
@@ -237,6 +238,7 @@ fn unfinished_reason(dictionary: Dictionary, bytes: [u8], length: Count?) -> Rea
   claim is_unfinished_reason(dictionary, bytes, length, result)
 
   stated = length else return :truncated
-  has_end = recovery.skip_damage(dictionary, bytes, 0, 1, 0, true) is :ended(_)
+  has_end =
+    recovery.skip_damage(dictionary, bytes, 0, 1, 0, dictionary.max_body_size, true) is :ended(_)
   if has_end { :wrong_length(stated) } else { :truncated }
 }

@@ -1,6 +1,6 @@
 // Runs the largest bodies that the format allows, and long streams that are made to be slow.
 
-import tagwire { Dictionary, Group, Index, Item, Raw, Reader }
+import tagwire { Count, Dictionary, Group, Index, Item, Raw, Reader }
 
 const max_body = 99_999_999
 const chunk_size = 64 * 1024
@@ -24,10 +24,11 @@ fn framed(body: Str) -> Text {
 }
 
 // Reads the stream both whole and in chunks.
-fn check(title: Str, stream: [u8], expected: Totals) {
+fn check(title: Str, stream: [u8], expected: Totals, max_body_size: Count = max_body) {
   start = Clock.monotonic()
   groups = [Group { count: 2, members: [3] }]
-  dictionary = Dictionary(groups, [Raw { count: 95, value: 96 }], separator: '|')
+  dictionary =
+    Dictionary(groups, [Raw { count: 95, value: 96 }], separator: '|', max_body_size: max_body_size)
   var whole = Totals {}, chunked = Totals {}, reader = Reader(dictionary)
   for item in Index(dictionary, stream).items() { whole.add(item) }
   for chunk in stream.chunks(chunk_size) { reader.feed(chunk, item => chunked.add(item)) }
@@ -83,6 +84,12 @@ fn main() {
     fields: count,
     rejected_bytes: count * header.size,
   })
+
+  // Each of these counts would take 80 MB with it, if it were trusted.
+  good = framed("95=00000003|96=abc|")
+  flipped = good.replace("=00000003", "=80000003")
+  expected = Totals { messages: count, fields: 2 * count, rejected_bytes: count * flipped.size }
+  check("false counts", (flipped + good).repeat(count), expected, max_body_size: 4096)
 
   check_failing_visits(1_000_000)
 }

@@ -81,6 +81,16 @@ test "a rejection that has no whole header within the limit trusts any count" {
     == rejection_then(140, reason, 1)
 }
 
+test "the price of the limit: a raw value that's really over it can let its messages out" {
+  rest = "95=110|96={good.repeat(5)}|10=142|"
+  expect items_of("8=TW1|9=021|{rest}", 100)
+    == rejection_then(22, :wrong_length(21), 5) + [Seen.rejected(132, 8, :no_header)]
+
+  // Here a count within the limit covers the start of an intact message.
+  expect items_of("8=TW1|9=50|95=9|96=8=TW1|9=121|{rest}", 100)
+    == rejection_then(41, :wrong_length(50), 5) + [Seen.rejected(151, 8, :no_header)]
+}
+
 test "no count over any limit costs a message or a wait, wherever it is in a body" (seed: u64) {
   var rng = random.new(seed)
   limit = 100 + rng.below([1, 200, 10_000_000][rng.below(3)])

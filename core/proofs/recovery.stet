@@ -9,6 +9,7 @@ pub spec data Search {
   from: Int,
   min_end: Int,
   run_end: Int,
+  max_count: Count,
   is_last: Bool,
 }
 
@@ -45,7 +46,7 @@ pub spec fn Search.passes(self, at: Int, covered: Int) -> Bool {
 }
 
 pub spec fn Search.end_in(self, stream: [u8], base: Int, at: Int, covered: Int) -> Int? {
-  damage_end(@dictionary, stream, base + at, base + @min_end, base + covered)
+  damage_end(@dictionary, stream, base + at, base + @min_end, base + covered, @max_count)
 }
 
 spec fn fits_a_trailer(bytes: [u8], at: Int) -> Bool {
@@ -60,16 +61,22 @@ spec fn fits_a_trailer(bytes: [u8], at: Int) -> Bool {
 }
 
 // An undecided landmark says that there's nothing.
-spec fn is_at(dictionary: Dictionary, stream: [u8], at: Int, found: Landmark) -> Bool {
+spec fn is_at(
+  dictionary: Dictionary,
+  stream: [u8],
+  at: Int,
+  max_count: Count,
+  found: Landmark,
+) -> Bool {
   (found == :header) == appears_at(stream, dictionary.marker, at)
     and (found == :trailer) == grammar.has_trailer(stream, at, dictionary.separator)
-    and counted_run_end(dictionary, stream, at)
+    and counted_run_end(dictionary, stream, at, max_count)
       == if found is :raw_run(size) { at + size } else { none }
 }
 
 proof fn Search.steps(self, at: Int, covered: Int, found: Landmark) {
   require 0 <= @from <= at < @bytes.size <= 1 << 48, @passes(at, covered)
-  require found == landmark(@dictionary, @bytes[at..])
+  require found == landmark(@dictionary, @bytes[at..], @max_count)
   claim match found {
     :header if at >= covered and at >= @min_end => @ends_at(at)
     :trailer if at >= covered and at + 8 >= @min_end => @ends_at(at + 8)
@@ -91,18 +98,19 @@ proof fn Search.steps(self, at: Int, covered: Int, found: Landmark) {
       }
     }
   } by {
-    finds_what_is_there(@dictionary, @bytes[at..], found, stream, base + at)
+    finds_what_is_there(@dictionary, @bytes[at..], @max_count, found, stream, base + at)
   }
 }
 
 proof fn finds_what_is_there(
   dictionary: Dictionary,
   bytes: [u8],
+  max_count: Count,
   found: Landmark,
   stream: [u8],
   at: Int,
 ) {
-  require 0 < bytes.size <= 1 << 48, found == landmark(dictionary, bytes)
+  require 0 < bytes.size <= 1 << 48, found == landmark(dictionary, bytes, max_count)
   require has_piece(stream, bytes, at, found == :undecided)
-  claim is_at(dictionary, stream, at, found)
+  claim is_at(dictionary, stream, at, max_count, found)
 }

@@ -19,7 +19,8 @@ spec fn items_after(
   damage: Damage?,
 ) -> [Item] {
   open = damage else return grammar.items_from(dictionary, stream, position)
-  end = grammar.damage_end(dictionary, stream, position, open.min_end, open.run_end)
+  max_count = grammar.count_limit(dictionary, open.reason)
+  end = grammar.damage_end(dictionary, stream, position, open.min_end, open.run_end, max_count)
     else stream.size
   [open.ended_at(end)] + grammar.items_from(dictionary, stream, end)
 }
@@ -60,6 +61,7 @@ spec fn Pass.search(self, at: Int, damage: Damage) -> recovery.Search {
     from: at,
     min_end: damage.min_end - @base,
     run_end: damage.run_end - @base,
+    max_count: grammar.count_limit(@dictionary, damage.reason),
     is_last: @is_last,
   }
 }
@@ -74,7 +76,8 @@ spec fn is_unfinished_reason(
   every stream: List<u8> {
     every at: Size {
       if grammar.has_piece(stream, bytes, at, true) {
-        has_end = grammar.damage_end(dictionary, stream, at, at + 1, at) is not none
+        end = grammar.damage_end(dictionary, stream, at, at + 1, at, dictionary.max_body_size)
+        has_end = end is not none
         reason
           == if length is some(stated) and has_end { :wrong_length(stated) } else { :truncated }
       }
