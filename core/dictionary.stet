@@ -90,6 +90,8 @@ pub type Dictionary {
   claim not @separator.is_digit() and @separator != '='
   claim 5 <= @marker.size <= format.max_version_size + 5
   claim @marker[0] == '8' and @marker[1] == '='
+  claim @marker[@marker.size - 2] == '9' and @marker[@marker.size - 1] == '='
+  claim every i in 0..@marker.size { (@marker[i] == @separator) == (i == @marker.size - 3) }
   claim @members.size == @feed.groups.size
   claim every raw in @feed.raws { not format.is_framing_tag(raw.value) }
   claim @feed.has_distinct_raw_values()

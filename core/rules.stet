@@ -65,6 +65,38 @@ pub proof fn nothing_comes_out_of_a_damaged_body(
   unfold grammar.frame_of(dictionary, stream[at..])
 }
 
+// A message that's valid for its `sender` arrives undamaged at `at`. No other item begins inside
+// it, however much lower this dictionary's limit is.
+pub proof fn nothing_comes_out_of_an_undamaged_message(
+  dictionary: Dictionary,
+  sender: Dictionary,
+  sent: [u8],
+  stream: [u8],
+  at: Int,
+) {
+  require dictionary.feed == sender.feed
+  require dictionary.separator == sender.separator and dictionary.marker == sender.marker
+  require grammar.frame_of(sender, sent) is :sound(start, end)
+    and sent.size == end + 7
+    and grammar.content_of(sender, sent, start) is :message(_, _)
+  require 0 <= at < stream.size <= Size.max_items(), appears_at(stream, sent, at)
+
+  claim grammar.item_at(dictionary, stream, at).end >= at + sent.size
+
+  if grammar.frame_of(sender, sent) is :sound(start, end)
+      and grammar.content_of(sender, sent, start) is :message(_, fields) {
+    header_size = dictionary.marker.size
+    digits.ignores_later_bytes(sent[header_size..], stream[at..][header_size..])
+    unfold grammar.frame_of(sender, sent)
+    unfold grammar.frame_of(dictionary, stream[at..])
+    ends_at_a_landmark(dictionary, stream, at, at + 1, at)
+    if grammar.damage_end(dictionary, stream, at, at + 1, at, format.max_count) is some(stop) {
+      body = Body { dictionary: sender, text: grammar.without_trailer(sent), start, fields }
+      body.hides_its_landmarks(dictionary, stream, at, stop)
+    }
+  }
+}
+
 // An item begins at `at` with a whole header that's within the limit, and gives the body
 // `start..end`. It stops short of the header at `next`, unless its length or a count that's within
 // the limit reaches past that.
