@@ -38,3 +38,11 @@ test "prices and refusals are the plain parser's" (seed: u64) {
     expect (text, places, found) == (text, places, expected)
   }
 }
+
+test "a price of over 2^63 - 1 units says so, with either sign" {
+  text = each("-9223372036854775808", "9223372036854775808")
+  expect with_field(text, field => field.scaled(0)) fails :too_large
+  expect (with_field(text, field => "{field.scaled(0)}") catch error { "{error}" })
+    == "the price has more than 2^63 - 1 units"
+  expect with_field("-9223372036854775807", field => field.scaled(0)) == -9_223_372_036_854_775_807
+}
