@@ -1,7 +1,7 @@
 // A plain parser, written from README.md. It reads a byte at a time, works from the dictionary's
 // description and not from its tables, and calls none of the package's code.
 
-import tagwire { Group, PriceError, Raw, Reason }
+import tagwire { Group, Raw, Reason }
 
 pub data Feed { groups: List<Group>, raws: List<Raw>, version: Text, separator: u8, max_body: Int }
 pub data Field { tag: Int, value: List<u8>, depth: Int }
@@ -188,8 +188,12 @@ fn Body.read_entries(edit self, feed: Feed, group: Group, stated: Int, depth: In
   if found != stated { fail :wrong_group_count(group.count, stated, found) }
 }
 
+// It says what the check that refused a price has found.
+pub data Refusal { words: Text }
+
 // Scales a price by moving its point in the text, with no arithmetic.
-pub fn scaled(text: Str, places: Int) -> Int fails PriceError {
+pub fn scaled(text: Str, places: Int) -> Int fails Refusal {
+  not_a_number = Refusal { words: "the price isn't a decimal number" }
   var digits = "", decimals = 0, has_point = false
   for byte in text.trim_prefix("-").bytes {
     if byte == '.' and not has_point {
@@ -198,16 +202,18 @@ pub fn scaled(text: Str, places: Int) -> Int fails PriceError {
       digits.push(byte)
       if has_point { decimals += 1 }
     } else {
-      fail :not_a_number
+      fail not_a_number
     }
   }
 
-  if digits.is_empty() { fail :not_a_number }
+  if digits.is_empty() { fail not_a_number }
   for _ in decimals..places { digits.push('0') }
   for _ in places..decimals {
-    if digits.pop() != '0' { fail :too_precise }
+    if digits.pop() != '0' {
+      fail Refusal { words: "the price has more decimal places than were asked for" }
+    }
   }
 
-  units = "0{digits}".to_int() else fail :too_large
+  units = "0{digits}".to_int() else fail Refusal { words: "the price has more than 2^63 - 1 units" }
   if text.starts_with("-") { -units } else { units }
 }

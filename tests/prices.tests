@@ -27,16 +27,26 @@ fn any_digits(edit rng: Rng) -> Text {
   digits
 }
 
+fn check_price(text: Str, places: Int) {
+  found = with_field(text, field => "{field.scaled(places)}") catch error { "{error}" }
+  expected = ("{plain.scaled(text, places)}") catch refusal { refusal.words }
+  expect (text, places, found) == (text, places, expected)
+}
+
 test "prices and refusals are the plain parser's" (seed: u64) {
   var rng = random.new(seed)
   for _ in 0..200 {
     sign = ["", "-"][rng.below(2)]
     text = "{sign}{any_digits(edit rng)}{["", ".", "."][rng.below(3)]}{any_digits(edit rng)}"
     places = rng.below(19)
-    found = with_field(text, field => "{field.scaled(places)}") catch error { "{error}" }
-    expected = ("{plain.scaled(text, places)}") catch error { "{error}" }
-    expect (text, places, found) == (text, places, expected)
+    check_price(text, places)
   }
+}
+
+test "so are those around 2^63 units, at any places" {
+  units = "922337203685477580{each(6..=9)}"
+  places = each(0..=18)
+  check_price("{each("", "-")}{units[..19 - places]}.{units[19 - places..]}", places)
 }
 
 test "a price of over 2^63 - 1 units says so, with either sign" {
