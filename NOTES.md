@@ -34,5 +34,5 @@ I'd rather lose a good message, in a rejection that covers it, than get one that
 - Groups may share members, unless one is inside the other.
 - A raw field is in a group if its count is a member. A dictionary whose group lists only the value is refused.
 - A bad price is refused when it's read, and doesn't reject its message.
-- A price's extra decimal places are accepted if they're all zeros. Its scaled size can be up to 2^63 - 1, with either sign.
+- A price's extra decimal places are accepted if they're all zeros. Its scaled size can be up to 2^63 - 1, with either sign. Any more is `too_large`, which reads "the price has more than 2^63 - 1 units".
 - A version can be up to 2 GiB. A Reader can be fed 4 EiB in all, and panics after that, which is the one exception to rule 7.

@@ -12,7 +12,7 @@ pub PriceError is Shown {
     match self {
       :not_a_number => "the price isn't a decimal number"
       :too_precise => "the price has more decimal places than were asked for"
-      :too_large => "the price has too many units for a 64-bit integer"
+      :too_large => "the price has more than 2^63 - 1 units"
     }
   }
 }
