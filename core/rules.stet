@@ -87,7 +87,6 @@ pub proof fn nothing_comes_out_of_an_undamaged_message(
       and grammar.content_of(sender, sent, start) is :message(_, fields) {
     header_size = dictionary.marker.size
     digits.ignores_later_bytes(sent[header_size..], stream[at..][header_size..])
-    unfold grammar.frame_of(sender, sent)
     unfold grammar.frame_of(dictionary, stream[at..])
     ends_at_a_landmark(dictionary, stream, at, at + 1, at)
     if grammar.damage_end(dictionary, stream, at, at + 1, at, format.max_count) is some(stop) {
@@ -128,10 +127,8 @@ pub proof fn a_false_count_costs_no_message(
   claim item.end <= next
   claim if end + 7 > stream.size { item.content == :rejected(:wrong_length(end - start)) }
 
-  reads_a_header(dictionary, stream, at, start, end)
   found = grammar.frame_of(dictionary, stream[at..])
   min_size = if found is :broken(_, size) { size } else { 1 }
-  prove at + min_size <= next
   stops_at_a_header(dictionary, stream, at, at + min_size, at, next)
 }
 

@@ -2,32 +2,7 @@
 
 part of rules
 
-// What the frame is, after a whole header that's within the limit.
-proof fn reads_a_header(dictionary: Dictionary, stream: [u8], at: Int, start: Int, end: Int) {
-  spec separator = dictionary.separator
-
-  require 0 <= at < stream.size <= Size.max_items()
-  require stated_length(dictionary, stream, at, start) is some(length) and end == start + length
-  require end - start <= dictionary.max_body_size
-
-  claim match grammar.frame_of(dictionary, stream[at..]) {
-    :sound(_, last) => at + last == end and grammar.has_trailer(stream, end - 1, separator)
-    :incomplete(length) => length is some(stated) and stated == end - start
-    :broken(reason, min_size) => {
-      near = at + min_size - 4
-      (min_size == 1
-          or (end - 2 <= near <= end and grammar.has_checksum_tag(stream, near, separator)))
-        and grammar.count_limit(dictionary, reason) == dictionary.max_body_size
-        and (end + 7 <= stream.size or reason == :wrong_length(end - start))
-    }
-  }
-
-  length = digits.leading(stream[at..][dictionary.marker.size..])
-  prove length.size == start - 1 - at - dictionary.marker.size
-  prove length.value == end - start
-  unfold grammar.frame_of(dictionary, stream[at..])
-}
-
+// A search that ignores false counts gets no further than a header which only they reach past.
 proof fn stops_at_a_header(
   dictionary: Dictionary,
   stream: [u8],
@@ -52,10 +27,7 @@ proof fn stops_at_a_header(
   claim grammar.damage_end(dictionary, stream, at, min_end, covered, limit) is some(end)
     and end <= next
 
-  unfold grammar.damage_end(dictionary, stream, at, min_end, covered, limit)
   if at < next {
-    unfold grammar.counted_run_end(dictionary, stream, at, limit)
-    unfold grammar.counted_run_end(dictionary, stream, at, format.max_count)
     reach = max(covered, grammar.counted_run_end(dictionary, stream, at, limit) else covered)
     stops_at_a_header(dictionary, stream, at + 1, min_end, reach, next)
   }
@@ -77,6 +49,7 @@ spec fn is_trailer_at(dictionary: Dictionary, stream: [u8], from: Int, mark: Int
     and is_exposed(dictionary, stream, from, mark)
 }
 
+// A search that trusts every count only ends at a header or a trailer that none of them covers.
 proof fn ends_at_a_landmark(
   dictionary: Dictionary,
   stream: [u8],
@@ -91,7 +64,6 @@ proof fn ends_at_a_landmark(
       or (stop - 8 >= covered and is_trailer_at(dictionary, stream, at, stop - 8))
   }
 
-  unfold grammar.damage_end(dictionary, stream, at, min_end, covered, format.max_count)
   if at < stream.size {
     run_end = grammar.counted_run_end(dictionary, stream, at, format.max_count)
     ends_at_a_landmark(dictionary, stream, at + 1, min_end, max(covered, run_end else covered))
@@ -106,12 +78,6 @@ spec fn has_framing_tag(text: [u8], at: Int) -> Bool {
 
 proof fn reads_a_framing_tag(text: [u8], at: Int) {
   claim if has_framing_tag(text, at) { grammar.tag_at(text, at) returns head and 9 <= head.0 <= 10 }
-
-  if has_framing_tag(text, at) {
-    tag = digits.leading(text[at..])
-    prove tag.size == if text[at] == '9' { 1 } else { 2 }
-    prove text[at..][..tag.size] == if text[at] == '9' { "9".bytes } else { "10".bytes }
-  }
 }
 
 // In a stream that has the body's text at `at`, a raw field is a counted run.
@@ -134,12 +100,6 @@ proof fn Body.has_a_run(
   require dictionary.feed.kind(tag) == :raw_value
   claim grammar.counted_run_end(dictionary, stream, at + equals, format.max_count)
     == at + raw_start + size
-
-  count = digits.leading(stream[at + equals + 1..])
-  prove count.size == end - equals - 1
-  prove stream[at + equals + 1..][..count.size] == @text[equals + 1..end]
-  digits.ignores_later_bytes(@text[end + 1..], stream[at + end + 1..])
-  unfold grammar.counted_run_end(dictionary, stream, at + equals, format.max_count)
 }
 
 // A header's or a trailer's first separator is followed by a framing tag, so in a valid body it's
@@ -168,17 +128,11 @@ proof fn Body.hides(
   if first >= next.at - 1 {
     @hides(next, dictionary, stream, at, mark, first)
   } else {
-    unfold after_field(@dictionary, @text, reading)
     (tag, start) = grammar.tag_at(@text, reading.at) catch _ { (0, 0) }
-    prove first >= start
     end = grammar.next_separator(@text, start, dictionary.separator)
-    prove dictionary.feed.kind(tag) is :raw_count(_)
     if dictionary.feed.kind(tag) is :raw_count(value_tag)
         and count_of(@text[start..end]) is some(size) {
       (_, raw_start) = grammar.tag_at(@text, end + 1) catch _ { (0, 0) }
-      unfold dictionary.feed.kind(tag)
-      unfold dictionary.feed.has_distinct_raw_values()
-      prove dictionary.feed.kind(value_tag) == :raw_value
       prove end < mark and first < raw_start + size
       @has_a_run(dictionary, stream, at, start - 1, end, value_tag, size, raw_start)
     }
@@ -204,12 +158,5 @@ proof fn Body.hides_its_landmarks(self, dictionary: Dictionary, stream: [u8], at
   mark = if is_header { stop - at } else { stop - 8 - at }
   first = if is_header { mark + marker.size - 3 } else { mark }
   prove stream[at + first] == separator and has_framing_tag(stream, at + first + 1)
-  prove every i in mark..first { stream[at + i] != separator }
-  if stop < at + @text.size + 7 {
-    prove mark < @text.size
-    prove first < @text.size - 1
-    prove first >= @start - 1
-    prove has_framing_tag(@text, first + 1)
-    @hides(reading, dictionary, stream, at, mark, first)
-  }
+  if stop < at + @text.size + 7 { @hides(reading, dictionary, stream, at, mark, first) }
 }
