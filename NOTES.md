@@ -1,7 +1,7 @@
 # Notes
 
 ## Open questions
-None.
+- **May `Reason` gain cases?** You asked for seven new reasons, and for today's programs to compile unchanged. In Stet both can't hold for a program that matches every `Reason` with no `else`: it needs one more arm. The reasons were added, and no other type or call that callers use has changed.
 
 ## Rules that must always hold
 1. A separator inside a counted raw field never ends it, and nothing inside one is handed to me as a field or a message. "The limits of rule 1" below says where damage defeats this.
@@ -13,6 +13,9 @@ None.
 7. No input crashes the reader or hangs it.
 8. In a rejection that begins with a whole header within my limit, a count over `max_body_size` never costs me a message or a wait.
 9. Nothing inside the counted raw field of an undamaged message is given to me as a message, even if that message is too long, unless an earlier rejection covers its start.
+10. Every message that I get keeps all of my dictionary's rules. Looking up a required field always finds it, and reading a declared price at its places always gives its exact value.
+11. My rules only turn a message that breaks one into a rejection of exactly its bytes, with a true reason. Every other item is as it is without them.
+12. Chunks, cores and a message's size or depth make no difference to how it's judged.
 
 ### The limits of rule 1
 I'd rather lose a good message, in a rejection that covers it, than get one that nobody sent. So a damaged length or raw count can take later messages with it. Even so, a valid message that's quoted in a raw value gets out in these ways. I accept them, and want no rules added for them.
@@ -21,18 +24,21 @@ I'd rather lose a good message, in a rejection that covers it, than get one that
 - **Its raw count is over `max_body_size`, and rule 8 ignores it.** Either damage has made the outer message's length look within the limit, or the rejection of an earlier message, whose length is within it, covers its start.
 
 ## Other rules
-- The format is the one that README.md gives.
+- The format is the one that README.md gives. So are the rules that a dictionary may have, and those that it refuses.
 - If a message's length and checksum are right, a fault in its body rejects exactly that message.
 - Any other rejection ends before the next header or after the next trailer. It passes over counted raw bytes, even if their count is inside other counted bytes, and goes at least as far as a length that leads to `10=`, or to within a byte of it.
 - If a rejection begins with a whole header of my version, up to the separator after a length of at most `max_body_size`, then a raw count over `max_body_size` is false anywhere in it. No bytes are passed over for it. A count of exactly `max_body_size` is trusted, and so is any count in any other rejection.
-- A rejection gives the first fault that's found: the header, the length, the checksum, and then the fields in order.
+- A rejection gives the first fault that's found: the header, the length, the checksum, and then the fields in order. My rules come after all of those: the earliest field that's repeated or breaks its form (as repeated if it's both), then the earliest-starting entry that lacks a member, and then the message's type. Of several missing tags, I get the first that I listed.
 - A stream that ends inside a message gives `truncated`. If a trailer or a header comes first, or `10=` is a byte from its place, it gives `wrong_length`. A false count hides neither a trailer nor a header.
 - Anything between messages is rejected, even a newline. So is a message of another version.
 - A value may be empty, and so may a body. A tag that the dictionary doesn't name is a plain field of the top level.
-- A tag may occur twice in a message or an entry. Looking it up gives the first, and going through the fields gives both.
+- A tag that isn't single may occur twice in a message or an entry. Looking it up gives the first, and going through the fields gives both.
 - A member of a group is rejected outside it, since a stray entry would otherwise escape the count.
 - Groups may share members, unless one is inside the other.
 - A raw field is in a group if its count is a member. A dictionary whose group lists only the value is refused.
-- A bad price is refused when it's read, and doesn't reject its message.
+- Without a form, a bad price is refused when it's read, and doesn't reject its message.
+- Listing a single tag, a required tag or a choice's value twice is the same as listing it once. Two lists of one group's required members are joined in order. The same form twice is two forms.
+- Required members of a tag that doesn't count a group are refused, even if the list is empty.
+- Checking my rules takes time in proportion to a message's size.
 - A price's extra decimal places are accepted if they're all zeros. Its scaled size can be up to 2^63 - 1, with either sign. Any more is `too_large`, which reads "the price has more than 2^63 - 1 units".
 - A version can be up to 2 GiB. A Reader can be fed 4 EiB in all, and panics after that, which is the one exception to rule 7.
