@@ -10,6 +10,7 @@ pub module
 must only panic explicitly
 
 import ./core/dictionary
+import ./core/feed_rules
 import ./core/format
 import ./core/index
 import ./core/items
@@ -25,6 +26,10 @@ pub type Dictionary = dictionary.Dictionary
 pub type DictionaryError = dictionary.DictionaryError
 pub type Group = dictionary.Group
 pub type Raw = dictionary.Raw
+
+pub type Rules = feed_rules.Rules
+pub type RuleError = feed_rules.RuleError
+pub type Form = feed_rules.Form
 
 pub type Index = index.Index
 pub type Reader = streams.Reader

@@ -2,8 +2,10 @@
 
 part proofs/dictionary
 
+import ./feed_rules { RuleError, Rules }
 import ./format { Count, Tag }
 import ./grammar { Feed }
+import ./rulebook { Rulebook }
 import ./sieves { Members, Named }
 import ./table { short_tag_limit }
 
@@ -86,6 +88,8 @@ pub type Dictionary {
   // These pass over plain fields by vectors, at the top level and in each group.
   internal readonly named: Named,
   internal readonly members: List<Members>,
+
+  internal readonly rulebook: Rulebook,
 } where columns.size >= 1
   claim not @separator.is_digit() and @separator != '='
   claim 5 <= @marker.size <= format.max_version_size + 5
@@ -145,7 +149,16 @@ pub fn Dictionary.new(
     steps: steps_of(kinds, roles),
     named,
     members,
+    rulebook: Rulebook(Rules {}),
   }
+}
+
+// Returns a dictionary that also rejects a message which breaks one of these rules. They replace
+// any that this one has.
+pub fn Dictionary.with_rules(take self, rules: Rules) -> Dictionary fails RuleError {
+  rules.check(self)
+  @rulebook = Rulebook(rules)
+  self
 }
 
 internal fn Dictionary.kind(self, tag: Tag) -> Kind {

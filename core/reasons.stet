@@ -1,8 +1,9 @@
 // Why a stretch of a stream is rejected.
 
 import ./format { Count, Tag }
+import ./prices { PriceError }
 
-// An `at` is where a field starts, in bytes from the start of its message.
+// An `at` is where a field or an entry starts, in bytes from the start of its message.
 pub type Reason =
   | no_header
   | truncated
@@ -21,6 +22,10 @@ pub type Reason =
   | wrong_group_count(group: Tag, stated: Count, found: Size)
   | bad_entry_start(group: Tag, tag: Tag)
   | outside_its_group(tag: Tag)
+  // The rest are only given by a dictionary that has rules.
+  | bad_price(tag: Tag, at: Size, why: PriceError)
+  | bad_number(tag: Tag, at: Size)
+  | unlisted_value(tag: Tag, at: Size)
 
 pub Reason is Shown {
   fn text(self) -> Text {
@@ -42,6 +47,9 @@ pub Reason is Shown {
       :wrong_group_count(group, stated, found) => "group {group} counts {stated}, but has {found}"
       :bad_entry_start(group, tag) => "an entry of group {group} can't begin with field {tag}"
       :outside_its_group(tag) => "field {tag} isn't in a group that it belongs to"
+      :bad_price(tag, at, why) => "in field {tag} at byte {at}, {why}"
+      :bad_number(tag, at) => "field {tag} at byte {at} isn't a whole number from 0 to 2^63 - 1"
+      :unlisted_value(tag, at) => "field {tag} at byte {at} has a value that isn't listed"
     }
   }
 }

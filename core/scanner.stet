@@ -3,6 +3,7 @@
 part proofs/scanner
 
 import ./body
+import ./checker { Parsed }
 import ./dictionary { Dictionary }
 import ./digits
 import ./format { Count, max_stream_size, trailer_size }
@@ -139,6 +140,7 @@ internal simd fn Scanner.scan(
           @window.move(bytes, dictionary.separator, at, max(end, min(at + window.usual_size, stop)))
         }
 
+        heading = table.size
         is_packed = is_small
           and packing.pack_message(
             dictionary,
@@ -152,6 +154,10 @@ internal simd fn Scanner.scan(
           )
         if not is_packed {
           @add_message(dictionary, bytes[at..], offset, body_start, body_end, edit table)
+        }
+
+        if not dictionary.rulebook.is_empty() {
+          apply_rules(dictionary, bytes[at..end], offset, body_start, heading, edit table)
         }
 
         table.note(proof_only(earlier), proof_only(item))
@@ -215,6 +221,22 @@ fn Scanner.add_message(
 
   end = fields.size
   table.add(:wide(size, first_wide_slot + first, first_wide_slot + end))
+}
+
+// Turns the table's last item, which is the message `bytes`, into a rejection if it breaks a rule.
+fn apply_rules(
+  dictionary: Dictionary,
+  bytes: [u8],
+  offset: Int,
+  body_start: Size,
+  heading: Size,
+  edit table: Table,
+) {
+  (first, end) = table.last_fields(heading) else return
+  checker.check(dictionary.rulebook, Parsed { bytes, body_start, table, first, end }) catch reason {
+    table.remove_last(heading)
+    table.add(:rejected(Rejection { offset, size: bytes.size, reason }))
+  }
 }
 
 fn Scanner.end_damage(edit self, end: Offset, edit table: Table) {

@@ -117,6 +117,20 @@ internal fn Table.add(edit self, other: Other) {
   @size += 1
 }
 
+// Returns the slots of the last item's fields, or none if it's a rejection.
+internal inline fn Table.last_fields(self, heading: Size) -> (Size, Size)? {
+  if @keys[heading] != not_packed { return (heading + 1, @size) }
+  if @others.last() is some(:wide(_, first, end)) { (first, end) } else { none }
+}
+
+internal fn Table.remove_last(edit self, heading: Size) {
+  if @keys[heading] == not_packed and @others.pop() is some(:wide(_, first, _)) {
+    @wide.truncate(first - first_wide_slot)
+  }
+
+  @size = heading
+}
+
 // Returns how far a packed field's value is from the separator before the field.
 pub inline fn value_offset(tag: Tag) -> Size {
   3 + Int(tag >= 10) + Int(tag >= 100) + Int(tag >= 1000)

@@ -1,0 +1,71 @@
+// What a caller says that a feed's messages must hold, and which of those rules are refused.
+
+import ./dictionary { Dictionary }
+import ./format { Tag }
+import ./prices { Places }
+
+pub data Rules { forms: List<Form> = [] }
+
+// What a tag's value has to be, wherever it occurs.
+pub type Form =
+  | price(tag: Tag, places: Places)
+  | whole_number(tag: Tag)
+  | choice(tag: Tag, values: List<List<u8>>)
+
+internal fn Form.tag(self) -> Tag {
+  match self {
+    :price(tag, _) | :whole_number(tag) | :choice(tag, _) => tag
+  }
+}
+
+pub type RuleError =
+  | rule_about_frame(Tag)
+  | two_forms(Tag)
+  | empty_choice(Tag)
+  | count_or_raw_value(Tag)
+  | separator_in_value(tag: Tag, value: List<u8>)
+
+pub RuleError is Shown {
+  fn text(self) -> Text {
+    match self {
+      :rule_about_frame(tag) => "tag {tag} is reserved for a message's frame"
+      :two_forms(tag) => "tag {tag} is given two forms"
+      :empty_choice(tag) => "tag {tag} is a choice with no values"
+      :count_or_raw_value(tag) =>
+        "tag {tag} is a count or a raw value, so it can't have a form or be the type tag"
+      :separator_in_value(tag, value) =>
+        "the value \"{value.utf8_lossy()}\" of tag {tag} contains the separator"
+    }
+  }
+}
+
+internal fn Rules.check(self, dictionary: Dictionary) fails RuleError {
+  check_forms(@forms, dictionary)
+}
+
+fn check_forms(forms: [Form], dictionary: Dictionary) fails RuleError {
+  var seen = Set<Tag>()
+  for form in forms {
+    tag = form.tag()
+    check_plain(tag, dictionary)
+    if seen.has(tag) { fail :two_forms(tag) }
+    seen.add(tag)
+
+    :choice(_, values) = form else continue
+    if values.is_empty() { fail :empty_choice(tag) }
+    for value in values { check_value(tag, value, dictionary) }
+  }
+}
+
+fn check_in_body(tag: Tag) fails RuleError {
+  if format.is_framing_tag(tag) { fail :rule_about_frame(tag) }
+}
+
+fn check_plain(tag: Tag, dictionary: Dictionary) fails RuleError {
+  check_in_body(tag)
+  if dictionary.kind(tag) is not :plain { fail :count_or_raw_value(tag) }
+}
+
+fn check_value(tag: Tag, value: [u8], dictionary: Dictionary) fails RuleError {
+  if value.has(dictionary.separator) { fail :separator_in_value(tag, value) }
+}

@@ -1,0 +1,59 @@
+// Turns a feed's rules into tables, so that checking a field costs the same however many there are.
+
+import ./feed_rules { Rules }
+import ./format { Tag }
+import ./prices { Places }
+
+internal type Test = anything | price(Places) | whole_number | choice(Values)
+
+// All that the rules say about one tag.
+internal data Rule { tag: Tag, test: Test = :anything }
+
+internal type Rulebook {
+  // Each tag's place in `rules`. Those that no rule names share place 0.
+  places: List<u32>,
+  internal readonly rules: List<Rule>,
+}
+
+internal fn Rulebook.new(stated: Rules) -> Rulebook {
+  var book = Rulebook { places: [], rules: [Rule { tag: 0 }] }
+  for form in stated.forms {
+    place = book.add(form.tag())
+    book.rules[place].test = match form {
+      :price(_, places) => :price(places)
+      :whole_number(_) => :whole_number
+      :choice(_, values) => :choice(Values(values))
+    }
+  }
+
+  book
+}
+
+// Gives a tag a place of its own if it has none, and returns its place.
+fn Rulebook.add(edit self, tag: Tag) -> u32 {
+  @places.grow_to(tag + 1, 0)
+  if @places[tag] == 0 {
+    @places[tag] = u32(@rules.size)
+    @rules.push(Rule { tag })
+  }
+
+  @places[tag]
+}
+
+internal inline fn Rulebook.is_empty(self) -> Bool { @places.is_empty() }
+
+internal inline fn Rulebook.place(self, tag: Size) -> u32 { @places.get(tag) else 0 }
+
+// A choice's values. Most are one byte, and those are found without hashing.
+internal type Values { by_byte: List<Size?>, positions: Map<List<u8>, Size> }
+
+fn Values.new(values: [List<u8>]) -> Values {
+  var positions = Map<List<u8>, Size>()
+  for i, value in values { positions[value] = i }
+  Values { by_byte: List.filled_by(256, byte => positions.get([u8(byte)])), positions }
+}
+
+// Returns where a value was listed.
+internal inline fn Values.find(self, value: [u8]) -> Size? {
+  if value is [byte] { @by_byte[byte] } else { @positions.get(value) }
+}

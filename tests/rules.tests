@@ -1,0 +1,111 @@
+// The owner's cases for a dictionary's rules, and others at their edges.
+
+import tagwire { Dictionary, Form, Group, Index, Raw, Reason, Rules }
+import ./generate { copied }
+import ./samples { framed, raw }
+
+const groups = [
+  Group { count: 268, members: [269, 270, 271, 453] },
+  Group { count: 453, members: [448, 452] },
+]
+
+const rules = Rules {
+  forms: [
+    :price(270, 2),
+    :price(31, 2),
+    :whole_number(34),
+    :whole_number(271),
+    :choice(269, ["0", "1"]),
+  ],
+}
+
+fn without_rules() -> Dictionary {
+  Dictionary(groups, [Raw { count: 95, value: 96 }], separator: '|')
+}
+
+fn ruled(stated: Rules) -> Dictionary { without_rules().with_rules(stated) }
+
+// Returns none if the message is delivered. Either way, it has to be exactly one item.
+fn reason_by(dictionary: Dictionary, body: Str) -> Reason? {
+  message = framed(body)
+  items = Index(dictionary, message).items().map(copied)
+  expect items.map(item => (item.offset, item.size)) == [(0, message.size)]
+  if items[0].verdict is :rejected(found) { found } else { none }
+}
+
+fn spelled_out(body: Str) -> Text { body.replace("H", "35=X|34=7|55=A|") }
+
+fn reason(body: Str) -> Reason? { reason_by(ruled(rules), spelled_out(body)) }
+
+test "a message that keeps the rules is delivered" {
+  expect framed(spelled_out("H268=0|")) == "8=TW1|9=21|35=X|34=7|55=A|268=0|10=223|"
+  expect reason("H268=2|269=0|270=1.5|271=10|269=1|271=007|270=-1.2500|") is none
+  expect reason(each("H268=0|", "35=T|34=7|55=|31=2|", "35=0|58=a|58=b|35=Z|")) is none
+}
+
+test "a bad price rejects just its message, and only if it has a form" {
+  bad = framed(spelled_out("H268=2|269=0|270=1.5|271=10|269=1|270=1.505|271=5|"))
+  stream = bad + framed(spelled_out("H268=0|"))
+  before = Index(without_rules(), stream).items().map(copied)
+  expect before.map(item => (item.offset, item.verdict is :valid(_))) == [(0, true), (82, true)]
+  expect Index(ruled(Rules {}), stream).items().map(copied) == before
+
+  after = Index(ruled(rules), stream).items().map(copied)
+  expect (after[0].offset, after[0].size) == (0, 82)
+  expect after[0].verdict == :rejected(:bad_price(270, 59, :too_precise))
+  expect after[1..] == before[1..]
+}
+
+test "a price is refused as reading it would be" {
+  expect reason("35=0|31=1|031=|") == :bad_price(31, 21, :not_a_number)
+  expect reason("35=0|31=92233720368547758.08|") == :bad_price(31, 16, :too_large)
+  expect reason("35=0|31=92233720368547758.07|") is none
+}
+
+test "a whole number is only digits, up to 2^63 - 1" {
+  value = each("7.0", "-7", "9223372036854775808", "+7", "7.", "-0", " 7", "1_000")
+  expect reason("35=0|34={value}|") == :bad_number(34, 16)
+  expect reason("34=|35=0|") == :bad_number(34, 10)
+  expect reason("35=0|34=0009223372036854775807|") is none
+}
+
+test "a choice is matched byte for byte" {
+  expect reason("H268=1|269={each("00", "", "2")}|270=1|271=1|") == :unlisted_value(269, 32)
+
+  dictionary = ruled(Rules { forms: [:choice(0, ["", "bid", "é", "bid"])] })
+  expect reason_by(dictionary, "0=|0=bid|0=é|1=x|") is none
+  expect reason_by(dictionary, "0={each("BID", "bi", "bids", "e")}|") == :unlisted_value(0, 10)
+}
+
+test "a fault in the format comes first, wherever it is" {
+  expect reason("H268=2|269=0|270=x|271=1|") == :wrong_group_count(268, 2, 1)
+}
+
+test "bytes in a raw value break no rule" { expect reason("35=0|{raw("a|31=x")}") is none }
+
+fn with_form(form: Form) -> Dictionary { ruled(Rules { forms: [form] }) }
+
+test "a form that's ambiguous or can't be kept is refused" {
+  second = each<Form>(:whole_number(270), :price(270, 2))
+  expect ruled(Rules { ..rules, forms: rules.forms + [second] }) fails :two_forms(270)
+  expect with_form(:whole_number(9)) fails :rule_about_frame(9)
+  expect with_form(:whole_number(268)) fails :count_or_raw_value(268)
+  expect with_form(:whole_number(95)) fails :count_or_raw_value(95)
+  expect with_form(:price(96, 2)) fails :count_or_raw_value(96)
+  expect with_form(:choice(269, [])) fails :empty_choice(269)
+  expect refusal(Rules { forms: [:choice(269, ["0", "1", "a|b"])] })
+    == `the value "a|b" of tag 269 contains the separator`
+}
+
+fn refusal(stated: Rules) -> Text {
+  _ = ruled(stated) catch error { return "{error}" }
+  "accepted"
+}
+
+fn words(found: Reason) -> Text { "{found}" }
+
+test words {
+  :bad_price(31, 16, :not_a_number) => "in field 31 at byte 16, the price isn't a decimal number"
+  :bad_number(34, 16)               => "field 34 at byte 16 isn't a whole number from 0 to 2^63 - 1"
+  :unlisted_value(269, 32)          => "field 269 at byte 32 has a value that isn't listed"
+}
