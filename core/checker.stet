@@ -11,37 +11,77 @@ import ./table { Table }
 // A message's bytes, and the slots of its fields.
 internal data Parsed { bytes: [u8], body_start: Size, table: read Table, first: Size, end: Size }
 
-// Returns where the field in this slot starts in its message.
-fn Parsed.start_of(self, slot: Size) -> Size {
-  if slot == @first { @body_start } else { @table.field(@bytes, slot - 1).value_end + 1 }
+// Returns where a field starts in its message. Here and below, `i` counts from its first field.
+fn Parsed.start_of(self, i: Size) -> Size {
+  if i == 0 { @body_start } else { @table.field(@bytes, @first + i - 1).value_end + 1 }
 }
 
-internal simd fn check(book: Rulebook, message: Parsed) fails Reason {
-  for slot in message.first..message.end {
-    field = message.table.field(message.bytes, slot)
-    rule = book.rules[book.place(field.tag)]
-    check_form(rule, message, slot, field.value_start, field.value_end)
+// An entry that's being read, or the top level. The next entry would begin with the tag `leader`.
+data Entry { first: Size, leader: u32 }
+
+const top_level = Entry { first: 0, leader: u32.max_value() }
+
+// Each entry that a Checker sees gets a new number, and each ruled tag is stamped with that of the
+// last entry that had it. So nothing has to be cleared between entries or messages. A group inside
+// an entry can't overwrite that entry's stamps, since a dictionary gives them no tags in common.
+internal type Checker { stamps: List<Size>, next_number: Size, outer: List<Entry> }
+
+internal fn Checker.new() -> Checker { Checker { stamps: [], next_number: 1, outer: [] } }
+
+// Takes `count` numbers that aren't in any stamp, and returns the first.
+inline fn Checker.take_numbers(edit self, book: Rulebook, count: Size) -> Size {
+  if @stamps.size != book.rules.size or @next_number > Size.max_items() {
+    (@stamps, @next_number) = (List.filled(book.rules.size, 0), 1)
+  }
+
+  @next_number += count
+  @next_number - count
+}
+
+internal simd fn Checker.check(edit self, book: Rulebook, message: Parsed) fails Reason {
+  size = message.end - message.first
+  base = @take_numbers(book, size + 1)
+  var entry = top_level
+  @outer.clear()
+  for i in 0..size {
+    field = message.table.field(message.bytes, message.first + i)
+    while field.depth < @outer.size { entry = @outer.pop() else never }
+    if field.depth > @outer.size {
+      @outer.push(entry)
+      entry = Entry { first: i, leader: field.tag }
+    } else if field.tag == entry.leader {
+      entry.first = i
+    }
+
+    place = book.place(field.tag)
+    rule = book.rules[place]
+    if rule.is_single and @stamps[place] == base + entry.first {
+      fail :repeated_field(rule.tag, message.start_of(i))
+    }
+
+    @stamps[place] = base + entry.first
+    check_form(rule, message, i, field.value_start, field.value_end)
   }
 }
 
-// Checks the value `start..end` of the field in this slot.
-inline fn check_form(rule: Rule, message: Parsed, slot: Size, start: Size, end: Size) fails Reason {
+// Checks a field's value, which is the bytes `start..end`.
+inline fn check_form(rule: Rule, message: Parsed, i: Size, start: Size, end: Size) fails Reason {
   value = message.bytes[start..end]
   match rule.test {
     :anything => {}
     :price(places) => {
       _ = prices.scaled(value, places) catch why {
-        fail :bad_price(rule.tag, message.start_of(slot), why)
+        fail :bad_price(rule.tag, message.start_of(i), why)
       }
     }
     :whole_number => {
       is_short = digits.count_in(message.bytes, start, end) is not none
       if not is_short and value.parse_digits(10) is none {
-        fail :bad_number(rule.tag, message.start_of(slot))
+        fail :bad_number(rule.tag, message.start_of(i))
       }
     }
     :choice(values) => if values.find(value) is none {
-      fail :unlisted_value(rule.tag, message.start_of(slot))
+      fail :unlisted_value(rule.tag, message.start_of(i))
     }
   }
 }

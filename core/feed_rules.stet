@@ -4,7 +4,12 @@ import ./dictionary { Dictionary }
 import ./format { Tag }
 import ./prices { Places }
 
-pub data Rules { forms: List<Form> = [] }
+pub data Rules {
+  forms: List<Form> = [],
+
+  // Each of these may occur once at the top level, or once in each entry.
+  singles: List<Tag> = [],
+}
 
 // What a tag's value has to be, wherever it occurs.
 pub type Form =
@@ -41,6 +46,7 @@ pub RuleError is Shown {
 
 internal fn Rules.check(self, dictionary: Dictionary) fails RuleError {
   check_forms(@forms, dictionary)
+  for tag in @singles { check_in_body(tag) }
 }
 
 fn check_forms(forms: [Form], dictionary: Dictionary) fails RuleError {

@@ -26,6 +26,7 @@ pub type Reason =
   | bad_price(tag: Tag, at: Size, why: PriceError)
   | bad_number(tag: Tag, at: Size)
   | unlisted_value(tag: Tag, at: Size)
+  | repeated_field(tag: Tag, at: Size)
 
 pub Reason is Shown {
   fn text(self) -> Text {
@@ -50,6 +51,7 @@ pub Reason is Shown {
       :bad_price(tag, at, why) => "in field {tag} at byte {at}, {why}"
       :bad_number(tag, at) => "field {tag} at byte {at} isn't a whole number from 0 to 2^63 - 1"
       :unlisted_value(tag, at) => "field {tag} at byte {at} has a value that isn't listed"
+      :repeated_field(tag, at) => "field {tag} may only occur once, but is repeated at byte {at}"
     }
   }
 }

@@ -7,7 +7,7 @@ import ./prices { Places }
 internal type Test = anything | price(Places) | whole_number | choice(Values)
 
 // All that the rules say about one tag.
-internal data Rule { tag: Tag, test: Test = :anything }
+internal data Rule { tag: Tag, test: Test = :anything, is_single: Bool = false }
 
 internal type Rulebook {
   // Each tag's place in `rules`. Those that no rule names share place 0.
@@ -24,6 +24,11 @@ internal fn Rulebook.new(stated: Rules) -> Rulebook {
       :whole_number(_) => :whole_number
       :choice(_, values) => :choice(Values(values))
     }
+  }
+
+  for tag in stated.singles {
+    place = book.add(tag)
+    book.rules[place].is_single = true
   }
 
   book

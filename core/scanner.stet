@@ -3,7 +3,7 @@
 part proofs/scanner
 
 import ./body
-import ./checker { Parsed }
+import ./checker { Checker, Parsed }
 import ./dictionary { Dictionary }
 import ./digits
 import ./format { Count, max_stream_size, trailer_size }
@@ -30,13 +30,14 @@ internal type Scanner {
   // Scratch space for reading a body, which is kept so that it isn't allocated each time.
   levels: List<Level>,
   window: Window,
+  checker: Checker,
 }
 
 internal fn Scanner.new(position: Int = 0) -> Scanner {
-  Scanner { position, damage: none, levels: [], window: Window() }
+  Scanner { position, damage: none, levels: [], window: Window(), checker: Checker() }
 }
 
-internal fn Scanner.free_scratch(edit self) { @window = Window() }
+internal fn Scanner.free_scratch(edit self) { (@window, @checker) = (Window(), Checker()) }
 
 internal fn Scanner.is_between_items_at(self, offset: Int) -> Bool {
   @position == offset and @damage is none
@@ -157,7 +158,7 @@ internal simd fn Scanner.scan(
         }
 
         if not dictionary.rulebook.is_empty() {
-          apply_rules(dictionary, bytes[at..end], offset, body_start, heading, edit table)
+          @apply_rules(dictionary, bytes[at..end], offset, body_start, heading, edit table)
         }
 
         table.note(proof_only(earlier), proof_only(item))
@@ -224,7 +225,8 @@ fn Scanner.add_message(
 }
 
 // Turns the table's last item, which is the message `bytes`, into a rejection if it breaks a rule.
-fn apply_rules(
+fn Scanner.apply_rules(
+  edit self,
   dictionary: Dictionary,
   bytes: [u8],
   offset: Int,
@@ -233,7 +235,8 @@ fn apply_rules(
   edit table: Table,
 ) {
   (first, end) = table.last_fields(heading) else return
-  checker.check(dictionary.rulebook, Parsed { bytes, body_start, table, first, end }) catch reason {
+  message = Parsed { bytes, body_start, table, first, end }
+  @checker.check(dictionary.rulebook, message) catch reason {
     table.remove_last(heading)
     table.add(:rejected(Rejection { offset, size: bytes.size, reason }))
   }

@@ -17,6 +17,7 @@ const rules = Rules {
     :whole_number(271),
     :choice(269, ["0", "1"]),
   ],
+  singles: [55, 268, 270],
 }
 
 fn without_rules() -> Dictionary {
@@ -77,6 +78,24 @@ test "a choice is matched byte for byte" {
   expect reason_by(dictionary, "0={each("BID", "bi", "bids", "e")}|") == :unlisted_value(0, 10)
 }
 
+test "a single tag occurs once at the top level, or once in each entry" {
+  expect reason("H268=1|269=0|270=1|453=1|448=F|452=1|270=x|271=1|") == :repeated_field(270, 62)
+  expect reason("H268=0|268=0|") == :repeated_field(268, 32)
+  expect reason("H268=1|269=0|270=1|271=1|55=|") == :repeated_field(55, 50)
+}
+
+test "a raw value can be single, and so can an entry's first member" {
+  dictionary = ruled(Rules { singles: [96, 269, 448] })
+  expect reason_by(dictionary, raw("a") + raw("b")) == :repeated_field(96, 26)
+  expect reason_by(dictionary, raw("|96=a")) is none
+  expect reason_by(dictionary, "268=2|269=|453=2|448=|448=|269=|268=1|269=|") is none
+}
+
+test "the earliest field that's repeated or breaks its form decides" {
+  expect reason("H31=x|55=B|") == :bad_price(31, 26, :not_a_number)
+  expect reason("H55=B|31=x|") == :repeated_field(55, 26)
+}
+
 test "a fault in the format comes first, wherever it is" {
   expect reason("H268=2|269=0|270=x|271=1|") == :wrong_group_count(268, 2, 1)
 }
@@ -97,6 +116,10 @@ test "a form that's ambiguous or can't be kept is refused" {
     == `the value "a|b" of tag 269 contains the separator`
 }
 
+test "a tag of the frame can't be single" {
+  expect ruled(Rules { ..rules, singles: rules.singles + [10] }) fails :rule_about_frame(10)
+}
+
 fn refusal(stated: Rules) -> Text {
   _ = ruled(stated) catch error { return "{error}" }
   "accepted"
@@ -108,4 +131,5 @@ test words {
   :bad_price(31, 16, :not_a_number) => "in field 31 at byte 16, the price isn't a decimal number"
   :bad_number(34, 16)               => "field 34 at byte 16 isn't a whole number from 0 to 2^63 - 1"
   :unlisted_value(269, 32)          => "field 269 at byte 32 has a value that isn't listed"
+  :repeated_field(55, 26)           => "field 55 may only occur once, but is repeated at byte 26"
 }
