@@ -30,6 +30,7 @@ pub type Raw = dictionary.Raw
 pub type Rules = feed_rules.Rules
 pub type RuleError = feed_rules.RuleError
 pub type Form = feed_rules.Form
+pub type Required = feed_rules.Required
 
 pub type Index = index.Index
 pub type Reader = streams.Reader

@@ -3,6 +3,7 @@
 // It reads them from the table, so packed and wide messages are judged by the same code.
 
 import ./digits
+import ./format { Tag }
 import ./prices
 import ./reasons { Reason }
 import ./rulebook { Rule, Rulebook }
@@ -17,9 +18,13 @@ fn Parsed.start_of(self, i: Size) -> Size {
 }
 
 // An entry that's being read, or the top level. The next entry would begin with the tag `leader`.
-data Entry { first: Size, leader: u32 }
+// `group` is the place of its count's rule.
+data Entry { first: Size, leader: u32, group: u32 }
 
-const top_level = Entry { first: 0, leader: u32.max_value() }
+const top_level = Entry { first: 0, leader: u32.max_value(), group: 0 }
+
+// An entry that has ended without a required member.
+data Lack { entry: Entry, tag: Tag }
 
 // Each entry that a Checker sees gets a new number, and each ruled tag is stamped with that of the
 // last entry that had it. So nothing has to be cleared between entries or messages. A group inside
@@ -41,15 +46,20 @@ inline fn Checker.take_numbers(edit self, book: Rulebook, count: Size) -> Size {
 internal simd fn Checker.check(edit self, book: Rulebook, message: Parsed) fails Reason {
   size = message.end - message.first
   base = @take_numbers(book, size + 1)
-  var entry = top_level
+  var entry = top_level, place: u32 = 0, earliest: Lack? = none
   @outer.clear()
   for i in 0..size {
     field = message.table.field(message.bytes, message.first + i)
-    while field.depth < @outer.size { entry = @outer.pop() else never }
+    while field.depth < @outer.size {
+      @close(book, base, entry, edit earliest)
+      entry = @outer.pop() else never
+    }
+
     if field.depth > @outer.size {
       @outer.push(entry)
-      entry = Entry { first: i, leader: field.tag }
+      entry = Entry { first: i, leader: field.tag, group: place }
     } else if field.tag == entry.leader {
+      @close(book, base, entry, edit earliest)
       entry.first = i
     }
 
@@ -62,6 +72,32 @@ internal simd fn Checker.check(edit self, book: Rulebook, message: Parsed) fails
     @stamps[place] = base + entry.first
     check_form(rule, message, i, field.value_start, field.value_end)
   }
+
+  while @outer.pop() is some(around) {
+    @close(book, base, entry, edit earliest)
+    entry = around
+  }
+
+  if earliest is some(lack) {
+    group = book.rules[lack.entry.group].tag
+    fail :missing_member(group, lack.tag, message.start_of(lack.entry.first))
+  }
+}
+
+// An entry ends after those inside it, so the first lack that's found may not be the earliest.
+inline fn Checker.close(self, book: Rulebook, base: Size, entry: Entry, edit earliest: Lack?) {
+  tag = @first_missing(book, book.rules[entry.group].required, base + entry.first) else return
+  if earliest is some(other) and other.entry.first < entry.first { return }
+  earliest = Lack { entry, tag }
+}
+
+// Returns the first of these places' tags that the entry with this number doesn't have.
+inline fn Checker.first_missing(self, book: Rulebook, required: [u32], number: Size) -> Tag? {
+  for place in required {
+    if @stamps[place] != number { return book.rules[place].tag }
+  }
+
+  none
 }
 
 // Checks a field's value, which is the bytes `start..end`.

@@ -75,6 +75,7 @@ pub type Dictionary {
 
   // The description that the tables were made from.
   internal readonly feed: ProofOnly<Feed>,
+  raws: List<Raw>,
 
   // Each tag's column in the tables below. Those that the dictionary doesn't name share column 0,
   // and the last item stands for all of the tags that are too high to have one.
@@ -143,6 +144,7 @@ pub fn Dictionary.new(
     max_body_size,
     marker: concat(["8={version}", [separator], "9="]),
     feed: proof_only(Feed { groups, raws }),
+    raws,
     columns,
     kinds,
     roles,
@@ -173,6 +175,13 @@ internal fn Dictionary.role(self, scope: Size, tag: Tag) -> Role {
   claim result == @feed.role(scope, tag)
 
   @roles[scope * @kinds.size + @column(tag)]
+}
+
+// A raw value is a member wherever its count is.
+internal fn Dictionary.has_member(self, scope: Size, tag: Tag) -> Bool {
+  proved require scope <= @feed.groups.size
+
+  @role(scope, @raws.first_where(raw => raw.value == tag)?.count else tag) is not :stranger
 }
 
 internal inline fn Dictionary.steps_in(self, scope: Size) -> [Step] {

@@ -9,6 +9,7 @@ pub data Rules {
 
   // Each of these may occur once at the top level, or once in each entry.
   singles: List<Tag> = [],
+  required: List<Required> = [],
 }
 
 // What a tag's value has to be, wherever it occurs.
@@ -23,12 +24,17 @@ internal fn Form.tag(self) -> Tag {
   }
 }
 
+// The members that each entry needs among its own fields. `group` is the tag of the group's count.
+pub data Required { group: Tag, members: List<Tag> }
+
 pub type RuleError =
   | rule_about_frame(Tag)
   | two_forms(Tag)
   | empty_choice(Tag)
   | count_or_raw_value(Tag)
   | separator_in_value(tag: Tag, value: List<u8>)
+  | not_a_group(Tag)
+  | not_a_member(group: Tag, tag: Tag)
 
 pub RuleError is Shown {
   fn text(self) -> Text {
@@ -40,6 +46,8 @@ pub RuleError is Shown {
         "tag {tag} is a count or a raw value, so it can't have a form or be the type tag"
       :separator_in_value(tag, value) =>
         "the value \"{value.utf8_lossy()}\" of tag {tag} contains the separator"
+      :not_a_group(tag) => "tag {tag} is given required members, but doesn't count a group"
+      :not_a_member(group, tag) => "group {group} requires tag {tag}, which isn't its member"
     }
   }
 }
@@ -47,6 +55,7 @@ pub RuleError is Shown {
 internal fn Rules.check(self, dictionary: Dictionary) fails RuleError {
   check_forms(@forms, dictionary)
   for tag in @singles { check_in_body(tag) }
+  for required in @required { check_required(required, dictionary) }
 }
 
 fn check_forms(forms: [Form], dictionary: Dictionary) fails RuleError {
@@ -60,6 +69,15 @@ fn check_forms(forms: [Form], dictionary: Dictionary) fails RuleError {
     :choice(_, values) = form else continue
     if values.is_empty() { fail :empty_choice(tag) }
     for value in values { check_value(tag, value, dictionary) }
+  }
+}
+
+fn check_required(required: Required, dictionary: Dictionary) fails RuleError {
+  check_in_body(required.group)
+  :group_count(scope) = dictionary.kind(required.group) else fail :not_a_group(required.group)
+  for tag in required.members {
+    check_in_body(tag)
+    if not dictionary.has_member(scope, tag) { fail :not_a_member(required.group, tag) }
   }
 }
 

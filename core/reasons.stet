@@ -27,6 +27,7 @@ pub type Reason =
   | bad_number(tag: Tag, at: Size)
   | unlisted_value(tag: Tag, at: Size)
   | repeated_field(tag: Tag, at: Size)
+  | missing_member(group: Tag, tag: Tag, at: Size)
 
 pub Reason is Shown {
   fn text(self) -> Text {
@@ -52,6 +53,7 @@ pub Reason is Shown {
       :bad_number(tag, at) => "field {tag} at byte {at} isn't a whole number from 0 to 2^63 - 1"
       :unlisted_value(tag, at) => "field {tag} at byte {at} has a value that isn't listed"
       :repeated_field(tag, at) => "field {tag} may only occur once, but is repeated at byte {at}"
+      :missing_member(group, tag, at) => "group {group}'s entry at byte {at} has no field {tag}"
     }
   }
 }

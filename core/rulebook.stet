@@ -6,8 +6,14 @@ import ./prices { Places }
 
 internal type Test = anything | price(Places) | whole_number | choice(Values)
 
-// All that the rules say about one tag.
-internal data Rule { tag: Tag, test: Test = :anything, is_single: Bool = false }
+// All that the rules say about one tag. If it counts a group, each entry needs the tags that have
+// the places in `required`.
+internal data Rule {
+  tag: Tag,
+  test: Test = :anything,
+  is_single: Bool = false,
+  required: List<u32> = [],
+}
 
 internal type Rulebook {
   // Each tag's place in `rules`. Those that no rule names share place 0.
@@ -31,6 +37,12 @@ internal fn Rulebook.new(stated: Rules) -> Rulebook {
     book.rules[place].is_single = true
   }
 
+  for required in stated.required {
+    members = book.add_all(required.members)
+    place = book.add(required.group)
+    book.rules[place].required.append(members)
+  }
+
   book
 }
 
@@ -43,6 +55,12 @@ fn Rulebook.add(edit self, tag: Tag) -> u32 {
   }
 
   @places[tag]
+}
+
+fn Rulebook.add_all(edit self, tags: [Tag]) -> List<u32> {
+  var places = List<u32>()
+  for tag in tags { places.push(@add(tag)) }
+  places
 }
 
 internal inline fn Rulebook.is_empty(self) -> Bool { @places.is_empty() }

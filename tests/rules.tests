@@ -1,6 +1,6 @@
 // The owner's cases for a dictionary's rules, and others at their edges.
 
-import tagwire { Dictionary, Form, Group, Index, Raw, Reason, Rules }
+import tagwire { Dictionary, Form, Group, Index, Raw, Reason, Required, Rules, Tag }
 import ./generate { copied }
 import ./samples { framed, raw }
 
@@ -18,6 +18,7 @@ const rules = Rules {
     :choice(269, ["0", "1"]),
   ],
   singles: [55, 268, 270],
+  required: [Required { group: 268, members: [270, 271] }, Required { group: 453, members: [452] }],
 }
 
 fn without_rules() -> Dictionary {
@@ -96,6 +97,31 @@ test "the earliest field that's repeated or breaks its form decides" {
   expect reason("H55=B|31=x|") == :repeated_field(55, 26)
 }
 
+test "the earliest-starting entry that lacks a member decides, after any bad field" {
+  body = "H268=2|269=0|270=1|453=1|448=F|269=1|270=2|271=5|"
+  expect reason(body) == :missing_member(268, 271, 32)
+  expect reason(body.replace("448=F|", "448=F|271=1|")) == :missing_member(453, 452, 50)
+  expect reason(body.replace("271=5", "271=x")) == :bad_number(271, 68)
+}
+
+test "of several missing members, the first that's listed is given" {
+  required = [Required { group: 268, members: [453, 453] }, Required { group: 268, members: [270] }]
+  dictionary = ruled(Rules { required })
+  expect reason_by(dictionary, "268=1|269=|") == :missing_member(268, 453, 17)
+  expect reason_by(dictionary, "268=0|268=1|269=|453=0|") == :missing_member(268, 270, 23)
+  expect reason_by(dictionary, "268=1|269=|453=0|270=|") is none
+}
+
+fn with_raw_member() -> Dictionary {
+  Dictionary([Group { count: 1, members: [2, 95] }], samples.raws, separator: '|')
+}
+
+test "a raw value is a member if its count is" {
+  dictionary = with_raw_member().with_rules(requiring(1, [96]))
+  expect reason_by(dictionary, "1=1|2=|{raw("")}") is none
+  expect reason_by(dictionary, "1=2|2=|{raw("")}2=|") == :missing_member(1, 96, 27)
+}
+
 test "a fault in the format comes first, wherever it is" {
   expect reason("H268=2|269=0|270=x|271=1|") == :wrong_group_count(268, 2, 1)
 }
@@ -120,6 +146,18 @@ test "a tag of the frame can't be single" {
   expect ruled(Rules { ..rules, singles: rules.singles + [10] }) fails :rule_about_frame(10)
 }
 
+fn requiring(group: Tag, take members: List<Tag>) -> Rules {
+  Rules { required: [Required { group, members }] }
+}
+
+test "a required member has to be its group's own" {
+  expect ruled(requiring(268, [270, 271, 448])) fails :not_a_member(268, 448)
+  expect ruled(requiring(268, [268])) fails :not_a_member(268, 268)
+  expect ruled(requiring(453, [96])) fails :not_a_member(453, 96)
+  expect ruled(requiring(95, [])) fails :not_a_group(95)
+  expect ruled(each(requiring(8, []), requiring(268, [8]))) fails :rule_about_frame(8)
+}
+
 fn refusal(stated: Rules) -> Text {
   _ = ruled(stated) catch error { return "{error}" }
   "accepted"
@@ -132,4 +170,5 @@ test words {
   :bad_number(34, 16)               => "field 34 at byte 16 isn't a whole number from 0 to 2^63 - 1"
   :unlisted_value(269, 32)          => "field 269 at byte 32 has a value that isn't listed"
   :repeated_field(55, 26)           => "field 55 may only occur once, but is repeated at byte 26"
+  :missing_member(268, 271, 32)     => "group 268's entry at byte 32 has no field 271"
 }
