@@ -31,6 +31,7 @@ pub type Rules = feed_rules.Rules
 pub type RuleError = feed_rules.RuleError
 pub type Form = feed_rules.Form
 pub type Required = feed_rules.Required
+pub type MessageType = feed_rules.MessageType
 
 pub type Index = index.Index
 pub type Reader = streams.Reader

@@ -6,7 +6,7 @@ import ./digits
 import ./format { Tag }
 import ./prices
 import ./reasons { Reason }
-import ./rulebook { Rule, Rulebook }
+import ./rulebook { Rule, Rulebook, Types }
 import ./table { Table }
 
 // A message's bytes, and the slots of its fields.
@@ -82,6 +82,18 @@ internal simd fn Checker.check(edit self, book: Rulebook, message: Parsed) fails
     group = book.rules[lack.entry.group].tag
     fail :missing_member(group, lack.tag, message.start_of(lack.entry.first))
   }
+
+  types = book.types else return
+  required = types.required[type_of(message, types)]
+  if @first_missing(book, required, base + top_level.first) is some(tag) {
+    fail :missing_field(tag)
+  }
+}
+
+inline fn type_of(message: Parsed, types: Types) -> Size fails Reason {
+  (start, end) = message.table.find_value(message.bytes, message.first, message.end, types.tag, 0)
+    else fail :missing_field(types.tag)
+  types.values.find(message.bytes[start..end]) else fail :unknown_type
 }
 
 // An entry ends after those inside it, so the first lack that's found may not be the earliest.

@@ -10,6 +10,10 @@ pub data Rules {
   // Each of these may occur once at the top level, or once in each entry.
   singles: List<Tag> = [],
   required: List<Required> = [],
+
+  // The first field with this tag says which of the types a message is.
+  type_tag: Tag? = none,
+  types: List<MessageType> = [],
 }
 
 // What a tag's value has to be, wherever it occurs.
@@ -27,6 +31,9 @@ internal fn Form.tag(self) -> Tag {
 // The members that each entry needs among its own fields. `group` is the tag of the group's count.
 pub data Required { group: Tag, members: List<Tag> }
 
+// A value of the type tag, and the tags that such a message needs at its top level.
+pub data MessageType { value: List<u8>, required: List<Tag> = [] }
+
 pub type RuleError =
   | rule_about_frame(Tag)
   | two_forms(Tag)
@@ -35,6 +42,10 @@ pub type RuleError =
   | separator_in_value(tag: Tag, value: List<u8>)
   | not_a_group(Tag)
   | not_a_member(group: Tag, tag: Tag)
+  | in_a_group(Tag)
+  | repeated_type(List<u8>)
+  | type_tag_without_types(Tag)
+  | type_without_type_tag(List<u8>)
 
 pub RuleError is Shown {
   fn text(self) -> Text {
@@ -45,17 +56,29 @@ pub RuleError is Shown {
       :count_or_raw_value(tag) =>
         "tag {tag} is a count or a raw value, so it can't have a form or be the type tag"
       :separator_in_value(tag, value) =>
-        "the value \"{value.utf8_lossy()}\" of tag {tag} contains the separator"
+        "the value {quoted(value)} of tag {tag} contains the separator"
       :not_a_group(tag) => "tag {tag} is given required members, but doesn't count a group"
       :not_a_member(group, tag) => "group {group} requires tag {tag}, which isn't its member"
+      :in_a_group(tag) =>
+        "tag {tag} is in a group, so it can't be the type tag or required by a type"
+      :repeated_type(value) => "type {quoted(value)} is listed twice"
+      :type_tag_without_types(tag) => "type tag {tag} has no types"
+      :type_without_type_tag(value) => "type {quoted(value)} is listed, but there's no type tag"
     }
   }
 }
+
+fn quoted(value: [u8]) -> Text { "\"{value.utf8_lossy()}\"" }
 
 internal fn Rules.check(self, dictionary: Dictionary) fails RuleError {
   check_forms(@forms, dictionary)
   for tag in @singles { check_in_body(tag) }
   for required in @required { check_required(required, dictionary) }
+  if @type_tag is some(tag) {
+    check_types(tag, @types, dictionary)
+  } else if @types.first() is some(listed) {
+    fail :type_without_type_tag(listed.value)
+  }
 }
 
 fn check_forms(forms: [Form], dictionary: Dictionary) fails RuleError {
@@ -79,6 +102,25 @@ fn check_required(required: Required, dictionary: Dictionary) fails RuleError {
     check_in_body(tag)
     if not dictionary.has_member(scope, tag) { fail :not_a_member(required.group, tag) }
   }
+}
+
+fn check_types(type_tag: Tag, types: [MessageType], dictionary: Dictionary) fails RuleError {
+  check_plain(type_tag, dictionary)
+  check_top_level(type_tag, dictionary)
+  if types.is_empty() { fail :type_tag_without_types(type_tag) }
+
+  var seen = Set<List<u8>>()
+  for listed in types {
+    check_value(type_tag, listed.value, dictionary)
+    if seen.has(listed.value) { fail :repeated_type(listed.value) }
+    seen.add(listed.value)
+    for tag in listed.required { check_top_level(tag, dictionary) }
+  }
+}
+
+fn check_top_level(tag: Tag, dictionary: Dictionary) fails RuleError {
+  check_in_body(tag)
+  if not dictionary.has_member(0, tag) { fail :in_a_group(tag) }
 }
 
 fn check_in_body(tag: Tag) fails RuleError {

@@ -28,6 +28,8 @@ pub type Reason =
   | unlisted_value(tag: Tag, at: Size)
   | repeated_field(tag: Tag, at: Size)
   | missing_member(group: Tag, tag: Tag, at: Size)
+  | unknown_type
+  | missing_field(tag: Tag)
 
 pub Reason is Shown {
   fn text(self) -> Text {
@@ -54,6 +56,8 @@ pub Reason is Shown {
       :unlisted_value(tag, at) => "field {tag} at byte {at} has a value that isn't listed"
       :repeated_field(tag, at) => "field {tag} may only occur once, but is repeated at byte {at}"
       :missing_member(group, tag, at) => "group {group}'s entry at byte {at} has no field {tag}"
+      :unknown_type => "the message's type isn't listed"
+      :missing_field(tag) => "the message has no field {tag}"
     }
   }
 }

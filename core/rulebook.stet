@@ -15,14 +15,18 @@ internal data Rule {
   required: List<u32> = [],
 }
 
+// `required` has the places of each type's tags, in the order of `values`.
+internal data Types { tag: Tag, values: Values, required: List<List<u32>> }
+
 internal type Rulebook {
   // Each tag's place in `rules`. Those that no rule names share place 0.
   places: List<u32>,
   internal readonly rules: List<Rule>,
+  internal readonly types: Types?,
 }
 
 internal fn Rulebook.new(stated: Rules) -> Rulebook {
-  var book = Rulebook { places: [], rules: [Rule { tag: 0 }] }
+  var book = Rulebook { places: [], rules: [Rule { tag: 0 }], types: none }
   for form in stated.forms {
     place = book.add(form.tag())
     book.rules[place].test = match form {
@@ -41,6 +45,12 @@ internal fn Rulebook.new(stated: Rules) -> Rulebook {
     members = book.add_all(required.members)
     place = book.add(required.group)
     book.rules[place].required.append(members)
+  }
+
+  if stated.type_tag is some(tag) {
+    var required = List<List<u32>>()
+    for listed in stated.types { required.push(book.add_all(listed.required)) }
+    book.types = Types { tag, values: Values(stated.types.map(listed => listed.value)), required }
   }
 
   book
@@ -67,7 +77,8 @@ internal inline fn Rulebook.is_empty(self) -> Bool { @places.is_empty() }
 
 internal inline fn Rulebook.place(self, tag: Size) -> u32 { @places.get(tag) else 0 }
 
-// A choice's values. Most are one byte, and those are found without hashing.
+// The values of a choice or of the type tag. Most are one byte, and those are found without
+// hashing.
 internal type Values { by_byte: List<Size?>, positions: Map<List<u8>, Size> }
 
 fn Values.new(values: [List<u8>]) -> Values {

@@ -1,6 +1,6 @@
 // The owner's cases for a dictionary's rules, and others at their edges.
 
-import tagwire { Dictionary, Form, Group, Index, Raw, Reason, Required, Rules, Tag }
+import tagwire { Dictionary, Form, Group, Index, MessageType, Raw, Reason, Required, Rules, Tag }
 import ./generate { copied }
 import ./samples { framed, raw }
 
@@ -19,6 +19,12 @@ const rules = Rules {
   ],
   singles: [55, 268, 270],
   required: [Required { group: 268, members: [270, 271] }, Required { group: 453, members: [452] }],
+  type_tag: 35,
+  types: [
+    MessageType { value: "X", required: [34, 55, 268] },
+    MessageType { value: "T", required: [34, 55, 31] },
+    MessageType { value: "0" },
+  ],
 }
 
 fn without_rules() -> Dictionary {
@@ -122,11 +128,27 @@ test "a raw value is a member if its count is" {
   expect reason_by(dictionary, "1=2|2=|{raw("")}2=|") == :missing_member(1, 96, 27)
 }
 
+test "a message needs a listed type, and the tags that its type requires" {
+  expect reason("") == :missing_field(35)
+  expect reason(each("35=Z|", "35=|", "35=XX|", "35=Z|35=0|")) == :unknown_type
+  expect reason("31=2|35=T|") == :missing_field(34)
+  expect reason("268=0|55=|34=0|35=X|") is none
+}
+
+test "a message's type is judged last" {
+  expect reason("35=Z|31=x|") == :bad_price(31, 16, :not_a_number)
+  expect reason("35=Z|268=1|269=0|") == :missing_member(268, 270, 22)
+}
+
 test "a fault in the format comes first, wherever it is" {
   expect reason("H268=2|269=0|270=x|271=1|") == :wrong_group_count(268, 2, 1)
 }
 
-test "bytes in a raw value break no rule" { expect reason("35=0|{raw("a|31=x")}") is none }
+test "bytes in a raw value neither meet nor break a rule" {
+  expect reason("35=T|34=7|55=A|{raw("a|31=2")}") == :missing_field(31)
+  expect reason(raw("a|35=0")) == :missing_field(35)
+  expect reason("35=0|{raw("a|31=x")}") is none
+}
 
 fn with_form(form: Form) -> Dictionary { ruled(Rules { forms: [form] }) }
 
@@ -158,6 +180,31 @@ test "a required member has to be its group's own" {
   expect ruled(each(requiring(8, []), requiring(268, [8]))) fails :rule_about_frame(8)
 }
 
+fn with_type(value: Str, take required: List<Tag>) -> Rules {
+  Rules { type_tag: 35, types: [rules.types[0], MessageType { value: value.bytes, required }] }
+}
+
+test "types that are ambiguous or can't be kept are refused" {
+  expect ruled(with_type("T", [34, 55, 31, 270])) fails :in_a_group(270)
+  expect ruled(with_type("T", [10])) fails :rule_about_frame(10)
+  expect ruled(with_type("T", [95, 96, 268])) succeeds
+  expect with_raw_member().with_rules(with_type("T", [96])) fails :in_a_group(96)
+  expect refusal(with_type("X", [])) == `type "X" is listed twice`
+  expect refusal(with_type("|", [])) == `the value "|" of tag 35 contains the separator`
+}
+
+test "types need a type tag, which is a plain field of the top level" {
+  expect ruled(Rules { ..rules, type_tag: 8 }) fails :rule_about_frame(8)
+  expect ruled(Rules { ..rules, type_tag: 448 }) fails :in_a_group(448)
+  expect ruled(Rules { ..rules, type_tag: each(95, 96, 268) }) fails :count_or_raw_value(_)
+  expect ruled(Rules { type_tag: 35 }) fails :type_tag_without_types(35)
+  expect refusal(Rules { types: rules.types }) == `type "X" is listed, but there's no type tag`
+}
+
+test "new rules replace a dictionary's old ones" {
+  expect reason_by(ruled(rules).with_rules(Rules {}), "31=x|") is none
+}
+
 fn refusal(stated: Rules) -> Text {
   _ = ruled(stated) catch error { return "{error}" }
   "accepted"
@@ -171,4 +218,6 @@ test words {
   :unlisted_value(269, 32)          => "field 269 at byte 32 has a value that isn't listed"
   :repeated_field(55, 26)           => "field 55 may only occur once, but is repeated at byte 26"
   :missing_member(268, 271, 32)     => "group 268's entry at byte 32 has no field 271"
+  :unknown_type                     => "the message's type isn't listed"
+  :missing_field(34)                => "the message has no field 34"
 }
