@@ -1,7 +1,7 @@
 // Makes up a day's market feed.
 
 import random { Rng }
-import tagwire { Dictionary, Group, Raw }
+import tagwire { Dictionary, Group, MessageType, Raw, Required, Rules }
 
 // `fields` and `price_total` only count the messages that aren't damaged.
 pub data Feed {
@@ -34,6 +34,27 @@ pub const raws = [
   Raw { count: 354, value: 355 },
   Raw { count: 212, value: 213 },
 ]
+
+// Every message that isn't damaged keeps these.
+pub const rules = Rules {
+  forms: [
+    :price(270, 4),
+    :price(31, 2),
+    :whole_number(34),
+    :whole_number(32),
+    :whole_number(271),
+    :choice(269, ["0", "1"]),
+    :choice(54, ["1", "2"]),
+  ],
+  singles: [35, 34, 55, 31, 32, 54, 268, 270, 271, 452],
+  required: [Required { group: 268, members: [270, 271] }, Required { group: 453, members: [452] }],
+  type_tag: 35,
+  types: [
+    MessageType { value: "X", required: [34, 55, 268] },
+    MessageType { value: "T", required: [34, 55, 31, 32, 54] },
+    MessageType { value: "0", required: [34, 55] },
+  ],
+}
 
 pub fn dictionary() -> Dictionary { Dictionary(groups, raws, separator: '|') }
 

@@ -1,10 +1,11 @@
 // Times the package on a made-up feed, which it replays until it has read a number of fields.
 //
 // The first argument is that number in millions, and is 2000 by default. The second may be
-// "reader" or "index", to time only that way of reading.
+// "reader" or "index", to time only that way of reading. Each way is timed without the feed's
+// rules, and then with them.
 
-import tagwire { Field, Index, Item, Message, Reader }
-import ./feed { Feed, dictionary }
+import tagwire { Dictionary, Field, Index, Item, Message, Reader }
+import ./feed { Feed, dictionary, rules }
 
 const chunk_size = 64 * 1024
 const feed_size = 250_000_000
@@ -54,8 +55,8 @@ fn Totals.add_message(edit self, message: Message) {
   @messages += 1
 }
 
-fn by_reader(bytes: [u8], rounds: Int) -> Totals {
-  var reader = Reader(dictionary()), totals = Totals {}
+fn by_reader(known: Dictionary, bytes: [u8], rounds: Int) -> Totals {
+  var reader = Reader(known), totals = Totals {}
   for _ in 0..rounds {
     for chunk in bytes.chunks(chunk_size) { reader.feed(chunk, item => totals.add(item)) }
   }
@@ -64,8 +65,7 @@ fn by_reader(bytes: [u8], rounds: Int) -> Totals {
   totals
 }
 
-fn by_index(bytes: [u8], rounds: Int) -> Totals {
-  known = dictionary()
+fn by_index(known: Dictionary, bytes: [u8], rounds: Int) -> Totals {
   var totals = Totals {}
   for _ in 0..rounds {
     for item in Index(known, bytes).items() { totals.add(item) }
@@ -74,9 +74,15 @@ fn by_index(bytes: [u8], rounds: Int) -> Totals {
   totals
 }
 
-fn time<E>(title: Str, day: Feed, rounds: Int, replay: fn([u8], Int) -> Totals fails E) fails E {
+fn time<E>(
+  title: Str,
+  known: Dictionary,
+  day: Feed,
+  rounds: Int,
+  replay: fn(Dictionary, [u8], Int) -> Totals fails E,
+) fails E {
   start = Clock.monotonic()
-  totals = replay(day.bytes, rounds)
+  totals = replay(known, day.bytes, rounds)
   seconds = (Clock.monotonic() - start).float_seconds()
   is_right = totals.messages == day.messages * rounds
     and totals.prices == Price.units(day.price_total * rounds)
@@ -102,7 +108,10 @@ fn main() -> u8 {
   Console.print(
     "{(day.fields * rounds).with_commas()} fields, {rounds} times {day.bytes.size} bytes"
   )
-  if args is not [_, "index"] { time("reader", day, rounds, by_reader) }
-  if args is not [_, "reader"] { time("index", day, rounds, by_index) }
+  for (suffix, known) in [("", dictionary()), (" with rules", dictionary().with_rules(rules))] {
+    if args is not [_, "index"] { time("reader{suffix}", known, day, rounds, by_reader) }
+    if args is not [_, "reader"] { time("index{suffix}", known, day, rounds, by_index) }
+  }
+
   0
 }
