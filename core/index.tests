@@ -1,7 +1,9 @@
 import random
 import ./dictionary { Raw }
+import ../tests/any_rules { Market }
 import ../tests/generate
 import ../tests/plain
+import ../tests/plain_rules
 
 test "parts of any size give the plain parser's items" (seed: u64) {
   var rng = random.new(seed)
@@ -17,6 +19,15 @@ test "parts of any size give the plain parser's items" (seed: u64) {
 
     expect index.items().map(generate.copied) == expected
   }
+}
+
+test "parts of any size are judged by the same rules" (seed: u64) {
+  var rng = random.new(seed)
+  market = Market(edit rng)
+  stream = market.any_stream(edit rng)
+  tables = scan_in_parts(market.dictionary(), stream, rng.between(1, 2000), rng.between(1, 2000))
+  index = Index { bytes: stream, tables: [Table {}] + tables }
+  expect index.items().map(generate.copied) == plain_rules.parse(market.feed, market.rules, stream)
 }
 
 test "a part is kept if it starts at a message, and dropped if it starts in a raw value" {
