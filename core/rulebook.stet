@@ -2,9 +2,7 @@
 
 import ./feed_rules { Rules }
 import ./format { Tag }
-import ./prices { Places }
-
-internal type Test = anything | price(Places) | whole_number | choice(Values)
+import ./forms { Test, Values }
 
 // All that the rules say about one tag. If it counts a group, each entry needs the tags that have
 // the places in `required`.
@@ -29,11 +27,7 @@ internal fn Rulebook.new(stated: Rules) -> Rulebook {
   var book = Rulebook { places: [], rules: [Rule { tag: 0 }], types: none }
   for form in stated.forms {
     place = book.add(form.tag())
-    book.rules[place].test = match form {
-      :price(_, places) => :price(places)
-      :whole_number(_) => :whole_number
-      :choice(_, values) => :choice(Values(values))
-    }
+    book.rules[place].test = Test(form)
   }
 
   for tag in stated.singles {
@@ -76,18 +70,3 @@ fn Rulebook.add_all(edit self, tags: [Tag]) -> List<u32> {
 internal inline fn Rulebook.is_empty(self) -> Bool { @places.is_empty() }
 
 internal inline fn Rulebook.place(self, tag: Size) -> u32 { @places.get(tag) else 0 }
-
-// The values of a choice or of the type tag. Most are one byte, and those are found without
-// hashing.
-internal type Values { by_byte: List<Size?>, positions: Map<List<u8>, Size> }
-
-fn Values.new(values: [List<u8>]) -> Values {
-  var positions = Map<List<u8>, Size>()
-  for i, value in values { positions[value] = i }
-  Values { by_byte: List.filled_by(256, byte => positions.get([u8(byte)])), positions }
-}
-
-// Returns where a value was listed.
-internal inline fn Values.find(self, value: [u8]) -> Size? {
-  if value is [byte] { @by_byte[byte] } else { @positions.get(value) }
-}

@@ -6,6 +6,7 @@
 
 part proofs/entries, proofs/slots, proofs/table
 
+import hint
 import masks
 import ./dictionary { Dictionary }
 import ./digits
@@ -216,6 +217,25 @@ internal inline fn Table.field(self, bytes: [u8], slot: Size) -> WideField {
   WideField { tag, depth: key >> tag_bits, value_start: cut + offset, value_end: @ends[slot] }
 }
 
+// Returns a packed field, or none if it's at another depth. `cut` and `end` are its separators.
+internal inline fn unpacked_at_depth(
+  bytes: [u8],
+  key: u16,
+  cut: u16,
+  end: u16,
+  depth: u32,
+) -> WideField? {
+  tag = key ^ depth_bits(depth)
+  if tag < long_tag {
+    return WideField { tag, depth, value_start: cut + value_offsets[tag], value_end: end }
+  }
+
+  if tag > long_tag { return none }
+  hint.cold_path()
+  (long, offset) = read_long_tag(bytes[Int(cut) + 1..])
+  WideField { tag: long, depth, value_start: cut + offset, value_end: end }
+}
+
 // Returns the tag that a field begins with, and its value's offset.
 simd fn read_long_tag(field: [u8]) -> (u32, u8) {
   tag = digits.leading_number(field)
@@ -369,6 +389,6 @@ inline fn Table.entry_end(
   end
 }
 
-inline fn Table.wide_fields(self, first: Size, end: Size) -> [WideField] {
+internal inline fn Table.wide_fields(self, first: Size, end: Size) -> [WideField] {
   @wide[first - first_wide_slot..end - first_wide_slot]
 }
