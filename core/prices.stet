@@ -34,6 +34,7 @@ spec fn is_exactly(text: [u8], places: Int, units: Int) -> Bool {
   numerator = value_of_digits(whole, 10) * denominator + value_of_digits(fraction, 10)
   whole.size + fraction.size > 0
     and (every byte in whole + fraction { byte.is_digit() })
+    and (every k in max(places, 0)..fraction.size { fraction[k] == '0' })
     and units * denominator == numerator * 10.power(places)
 }
 
@@ -52,10 +53,13 @@ spec fn has_problem(text: [u8], places: Int, problem: PriceError) -> Bool {
   denominator = 10.power(fraction.size)
   numerator = value_of_digits(whole, 10) * denominator + value_of_digits(fraction, 10)
   is_number = whole.size + fraction.size > 0 and every byte in whole + fraction { byte.is_digit() }
+  is_too_precise = any k in max(places, 0)..fraction.size { fraction[k] != '0' }
   match problem {
     :not_a_number => not is_number
-    :too_precise => is_number and any k in max(places, 0)..fraction.size { fraction[k] != '0' }
-    :too_large => is_number and numerator * 10.power(places) > Int.max_value() * denominator
+    :too_precise => is_number and is_too_precise
+    :too_large => is_number
+      and not is_too_precise
+      and numerator * 10.power(places) > Int.max_value() * denominator
   }
 }
 
@@ -63,13 +67,25 @@ pub spec fn has_signed_problem(text: [u8], places: Int, problem: PriceError) -> 
   has_problem(if text.first() == '-' { text[1..] } else { text }, places, problem)
 }
 
+// A price has at most one problem.
+pub spec fn refusal(text: [u8], places: Int) -> PriceError? {
+  opaque
+
+  if has_signed_problem(text, places, :not_a_number) { return :not_a_number }
+  if has_signed_problem(text, places, :too_precise) { return :too_precise }
+  if has_signed_problem(text, places, :too_large) { :too_large } else { none }
+}
+
 // A price is an optional minus sign, and then at least one digit, with at most one point anywhere.
 pub inline fn scaled(text: [u8], places: Places) -> Int fails PriceError {
   claim if succeeds { is_signed_exactly(text, places, result) }
   claim if fails problem { has_signed_problem(text, places, problem) }
+  claim if fails problem { refusal(text, places) == problem } else { refusal(text, places) is none }
 
   quick = if places == 0 { word_integer(text) } else { word_units(text, places) }
-  quick else signed_units(text, places)
+  units = quick else signed_units(text, places)
+  proof accepts_an_exact_value(text, places, units)
+  units
 }
 
 // These two handle an unsigned number of up to eight digits. They're small enough to be inlined in
@@ -124,6 +140,7 @@ inline fn word_units(text: [u8], places: Places) -> Int? {
 simd fn signed_units(text: [u8], places: Places) -> Int fails PriceError {
   claim if succeeds { is_signed_exactly(text, places, result) }
   claim if fails problem { has_signed_problem(text, places, problem) }
+  claim if succeeds { result > Int.min_value() }
 
   is_negative = text.first() == '-'
   unsigned = text[Int(is_negative)..]
@@ -188,6 +205,34 @@ fn times_ten_to(number: [u8], exponent: Places) -> Int? {
 
   if number.is_empty() { return 0 }
   (try number.parse_digits(10)).checked_mul(powers_of_ten[exponent])
+}
+
+proof fn accepts_an_exact_value(text: [u8], places: Places, units: Int) {
+  require is_signed_exactly(text, places, units), Int.min_value() < units <= Int.max_value()
+  claim refusal(text, places) is none
+
+  (unsigned, size) = if text.first() == '-' { (text[1..], -units) } else { (text, units) }
+  stays_over(Int.max_value(), size, (unsigned.cut('.').1 else []).size)
+}
+
+// Only one byte may not be a digit, and that's a point with 1 to `places` digits after it.
+pub proof fn accepts_a_short_decimal(text: [u8], places: Places) {
+  require 1 <= text.size <= 18 - places
+  require every at in 0..text.size {
+    text[at].is_digit()
+      or text[at] == '.'
+        and 1 <= text.size - 1 - at <= places
+        and every k in at + 1..text.size { text[k].is_digit() }
+  }
+
+  claim refusal(text, places) is none
+
+  point = text.find('.') else text.size
+  number = if point < text.size { text[..point] + text[point + 1..] } else { text }
+  exponent = places - (number.size - point)
+  if point < text.size { moves_the_point(text, point, places) }
+  fits_when_scaled(number, exponent)
+  accepts_an_exact_value(text, places, value_of_digits(number, 10) * 10.power(exponent))
 }
 
 // Each trailing zero multiplies a number by ten.
