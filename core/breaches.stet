@@ -2,9 +2,23 @@
 //
 // The real code claims to give its answers. Keep the two apart, as with grammar.stet.
 
-import ./feed_rules { Form }
+import ./feed_rules { Form, Required }
+import ./format { Tag }
 import ./prices
 import ./reasons { Reason }
+
+pub spec fn form_of(forms: [Form], tag: Int) -> Form? {
+  claim if result is some(form) { form.tag() == tag }
+
+  last = try forms.last()
+  if last.tag() == tag { last } else { form_of(forms[..forms.size - 1], tag) }
+}
+
+pub spec fn members_required(required: [Required], group: Int) -> [Tag] {
+  last = required.last() else return []
+  earlier = members_required(required[..required.size - 1], group)
+  if last.group == group { earlier + last.members } else { earlier }
+}
 
 pub spec fn form_breach(form: Form, at: Size, value: [u8]) -> Reason? {
   opaque

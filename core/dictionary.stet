@@ -119,6 +119,7 @@ pub fn Dictionary.new(
       and result.separator == separator
       and result.max_body_size == max_body_size
       and result.marker == "8=".bytes + version.bytes + [separator] + "9=".bytes
+      and result.rulebook.stated.is_empty()
   }
 
   claim never panics
@@ -158,9 +159,23 @@ pub fn Dictionary.new(
 // Returns a dictionary that also rejects a message which breaks one of these rules. They replace
 // any that this one has.
 pub fn Dictionary.with_rules(take self, rules: Rules) -> Dictionary fails RuleError {
+  claim if succeeds {
+    identical(result.rulebook.stated, rules) and result.has_format_of(old self)
+  }
+
+  claim never panics
+  claim terminates
+
   rules.check(self)
   @rulebook = Rulebook(rules)
   self
+}
+
+internal spec fn Dictionary.has_format_of(self, other: Dictionary) -> Bool {
+  @feed == other.feed
+    and @separator == other.separator
+    and @marker == other.marker
+    and @max_body_size == other.max_body_size
 }
 
 internal fn Dictionary.kind(self, tag: Tag) -> Kind {

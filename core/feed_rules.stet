@@ -70,7 +70,32 @@ pub RuleError is Shown {
 
 fn quoted(value: [u8]) -> Text { "\"{value.utf8_lossy()}\"" }
 
+internal spec fn Rules.is_empty(self) -> Bool {
+  @forms.is_empty() and @singles.is_empty() and @required.is_empty() and @type_tag is none
+}
+
+// No tag has two forms, and no type is listed twice.
+internal spec fn Rules.is_unambiguous(self) -> Bool {
+  opaque
+
+  have_distinct_tags(@forms) and have_distinct_values(@types)
+}
+
+spec fn have_distinct_tags(forms: [Form]) -> Bool {
+  every i in 0..forms.size {
+    every k in 0..i { forms[k].tag() != forms[i].tag() }
+  }
+}
+
+spec fn have_distinct_values(types: [MessageType]) -> Bool {
+  every i in 0..types.size {
+    every k in 0..i { types[k].value != types[i].value }
+  }
+}
+
 internal fn Rules.check(self, dictionary: Dictionary) fails RuleError {
+  claim if succeeds { @is_unambiguous() }
+
   check_forms(@forms, dictionary)
   for tag in @singles { check_in_body(tag) }
   for required in @required { check_required(required, dictionary) }
@@ -82,8 +107,12 @@ internal fn Rules.check(self, dictionary: Dictionary) fails RuleError {
 }
 
 fn check_forms(forms: [Form], dictionary: Dictionary) fails RuleError {
+  claim if succeeds { have_distinct_tags(forms) }
+
   var seen = Set<Tag>()
-  for form in forms {
+  for i, form in forms {
+    invariant have_distinct_tags(forms[..i]) and every k in 0..i { seen.has(forms[k].tag()) }
+
     tag = form.tag()
     check_plain(tag, dictionary)
     if seen.has(tag) { fail :two_forms(tag) }
@@ -105,12 +134,16 @@ fn check_required(required: Required, dictionary: Dictionary) fails RuleError {
 }
 
 fn check_types(type_tag: Tag, types: [MessageType], dictionary: Dictionary) fails RuleError {
+  claim if succeeds { have_distinct_values(types) }
+
   check_plain(type_tag, dictionary)
   check_top_level(type_tag, dictionary)
   if types.is_empty() { fail :type_tag_without_types(type_tag) }
 
   var seen = Set<List<u8>>()
-  for listed in types {
+  for i, listed in types {
+    invariant have_distinct_values(types[..i]) and every k in 0..i { seen.has(types[k].value) }
+
     check_value(type_tag, listed.value, dictionary)
     if seen.has(listed.value) { fail :repeated_type(listed.value) }
     seen.add(listed.value)
