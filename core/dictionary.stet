@@ -5,6 +5,7 @@ part proofs/dictionary
 import ./feed_rules { RuleError, Rules }
 import ./format { Count, Tag }
 import ./grammar { Feed }
+import ./layers { has_its_own_members }
 import ./rulebook { Rulebook }
 import ./sieves { Members, Named }
 import ./table { short_tag_limit }
@@ -99,7 +100,7 @@ pub type Dictionary {
   claim every i in 0..@marker.size { (@marker[i] == @separator) == (i == @marker.size - 3) }
   claim @members.size == @feed.groups.size
   claim every raw in @feed.raws { not format.is_framing_tag(raw.value) }
-  claim @feed.has_distinct_raw_values()
+  claim @feed.has_distinct_raw_values() and @feed.has_layers()
   claim has_kinds(@columns, @kinds, @feed)
   claim has_roles(@columns, @kinds.size, @roles, @feed)
   claim has_steps(@kinds, @roles, @steps)
@@ -310,6 +311,7 @@ fn steps_of(kinds: [Kind], roles: [Role]) -> List<Step> {
 fn kinds_of(groups: [Group], raws: [Raw]) -> Map<Tag, Kind> fails DictionaryError {
   claim if succeeds {
     has_definitions(result, groups, raws, groups.size, raws.size)
+      and raws.all_distinct(raw => raw.value)
       and every group in groups { is_listed(group.members, result) }
   }
 
@@ -323,6 +325,7 @@ fn kinds_of(groups: [Group], raws: [Raw]) -> Map<Tag, Kind> fails DictionaryErro
 
   for i, raw in raws {
     invariant has_definitions(kinds, groups, raws, groups.size, i)
+    invariant raws[..i].all_distinct(earlier => earlier.value)
 
     define(edit kinds, raw.count, :raw_count(raw.value))
     define(edit kinds, raw.value, :raw_value)
@@ -374,6 +377,11 @@ fn check_raw_members(groups: [Group], raws: [Raw]) fails DictionaryError {
 // If a tag were in a group and in one inside it, there'd be no telling which of the two a field
 // belongs to. Groups that are side by side may share tags, since each begins with its own count.
 fn check_nesting(groups: [Group]) fails DictionaryError {
+  proved require groups.all_distinct(group => group.count)
+  claim if succeeds {
+    every group in groups { has_its_own_members(groups, group) }
+  }
+
   members_of = Map.of(groups, group => (group.count, group.members))
   for group in groups {
     if tags_inside(members_of, [group.count]).has(group.count) {
@@ -381,18 +389,36 @@ fn check_nesting(groups: [Group]) fails DictionaryError {
     }
   }
 
-  for group in groups {
+  for g, group in groups {
+    invariant every done in groups[..g] { has_its_own_members(groups, done) }
+
     deeper = tags_inside(members_of, group.members)
     for tag in group.members {
       if deeper.has(tag) { fail :member_at_two_depths(tag) }
     }
+
+    proof layers.keeps_its_members(groups, group, deeper)
   }
 }
 
 // Returns the members, at any depth, of the groups whose counts are among `tags`.
 fn tags_inside(members_of: Map<Tag, List<Tag>>, tags: [Tag]) -> Set<Tag> {
+  claim every count, members in members_of {
+    if tags.has(count) or result.has(count) {
+      every member in members { result.has(member) }
+    }
+  }
+
   var inside = Set<Tag>(), unopened = Set.of(members_of.keys()), waiting = copy tags
   while waiting.pop() is some(tag) {
+    invariant every count, members in members_of {
+      if unopened.has(count) {
+        waiting.has(count) or not (tags.has(count) or inside.has(count))
+      } else {
+        every member in members { inside.has(member) }
+      }
+    }
+
     decreases (unopened.size, waiting.size)
 
     members = members_of.get(tag) else continue

@@ -7,6 +7,7 @@ import ./dictionary { Dictionary, Group, Kind, Raw, Role }
 import ./digits { count_of, leading }
 import ./format { Count, Tag }
 import ./frame { Frame }
+import ./layers
 import ./nesting { Level, top_level }
 import ./reasons { Reason }
 
@@ -47,6 +48,14 @@ internal spec fn Feed.has_distinct_raw_values(self) -> Bool {
   (every raw in @raws { @kind(raw.value) == :raw_value }) and every group in @groups {
     group.members.first() is some(first) and @kind(first) != :raw_value
   }
+}
+
+// Says that no raw value has two counts, and that no group has a member of one that's inside it.
+internal spec fn Feed.has_layers(self) -> Bool {
+  opaque
+
+  @raws.all_distinct(raw => raw.value)
+    and every group in @groups { layers.has_its_own_members(@groups, group) }
 }
 
 // Judges the frame of the message that `bytes` should begin with.

@@ -1,0 +1,223 @@
+// Proves that an entry never has a tag in common with a group inside it. The checker's stamps rely
+// on that. A dictionary is refused otherwise, and the plain parser keeps each field in its group.
+
+import ./dictionary { Dictionary, Group }
+import ./format { Tag }
+import ./grammar { Feed, Field, Reading, after_field, rest_of }
+import ./nesting { Level }
+
+// Says that a tag is this many groups inside one whose count is among `tags`.
+pub spec fn is_inside(groups: [Group], tag: Tag, tags: [Tag], levels: Int) -> Bool {
+  opaque
+
+  decreases max(levels, 0)
+
+  if levels <= 0 { return tags.has(tag) }
+  any group in groups {
+    group.members.has(tag) and is_inside(groups, group.count, tags, levels - 1)
+  }
+}
+
+pub spec fn has_its_own_members(groups: [Group], group: Group) -> Bool {
+  opaque
+
+  every tag in group.members {
+    every levels: Size { not is_inside(groups, tag, group.members, levels + 1) }
+  }
+}
+
+// Says that a set has the members of each group whose count is in it, or among `tags`.
+spec fn covers(groups: [Group], tags: [Tag], inside: Set<Tag>) -> Bool {
+  every group in groups {
+    if tags.has(group.count) or inside.has(group.count) {
+      every member in group.members { inside.has(member) }
+    }
+  }
+}
+
+pub proof fn keeps_its_members(groups: [Group], group: Group, deeper: Set<Tag>) {
+  require covers(groups, group.members, deeper), every tag in group.members { not deeper.has(tag) }
+  claim has_its_own_members(groups, group)
+
+  prove every tag in group.members {
+    every levels: Size { not is_inside(groups, tag, group.members, levels + 1) }
+  } by {
+    stays_in(groups, tag, group.members, levels + 1, deeper)
+  }
+}
+
+proof fn stays_in(groups: [Group], tag: Tag, tags: [Tag], levels: Int, inside: Set<Tag>) {
+  require levels > 0, covers(groups, tags, inside)
+  decreases levels
+  claim if is_inside(groups, tag, tags, levels) { inside.has(tag) }
+
+  if levels > 1 {
+    prove every group in groups {
+      if is_inside(groups, group.count, tags, levels - 1) { inside.has(group.count) }
+    } by {
+      stays_in(groups, group.count, tags, levels - 1, inside)
+    }
+  }
+}
+
+// Says that the fields go down a level at a time, and that no tag comes again deeper in its group.
+pub spec fn are_layered(fields: [Field]) -> Bool {
+  opaque
+
+  (every i, field in fields {
+    0 <= field.depth <= if i == 0 { 0 } else { fields[i - 1].depth + 1 }
+  })
+    and every j in 0..fields.size {
+      every i in 0..j {
+        if fields[i].tag == fields[j].tag and fields[i].depth < fields[j].depth {
+          is_closed(fields, i, j)
+        }
+      }
+    }
+}
+
+// Says that the group of the field `i` ends before the field `end`.
+pub spec fn is_closed(fields: [Field], i: Int, end: Int) -> Bool {
+  require 0 <= i <= end <= fields.size
+
+  any k in i..end { fields[k].depth < fields[i].depth }
+}
+
+pub proof fn a_body_is_layered(dictionary: Dictionary, text: [u8], start: Size) {
+  require text.size <= Size.max_items()
+  claim if grammar.body_of(dictionary, text, start) is :valid(fields) { are_layered(fields) }
+
+  reads_in_layers(dictionary, text, Reading {
+    at: start,
+    level: nesting.top_level,
+    outer: [],
+    fields: [],
+  })
+}
+
+// A raw value belongs wherever its count does.
+spec fn belongs(feed: Feed, scope: Int, tag: Int) -> Bool {
+  listed = if feed.raws.find_where(raw => raw.value == tag) is some(i) {
+    feed.raws[i].count
+  } else {
+    tag
+  }
+
+  Tag.of(listed) is some(known) and feed.role(scope, known) != :stranger
+}
+
+// Says that the first scope is the top level, and that each has the count of the next.
+spec fn are_chained(feed: Feed, scopes: [Int]) -> Bool {
+  scopes.first() == 0 and every depth in 1..scopes.size {
+    feed.groups.get(scopes[depth] - 1) is some(group)
+      and feed.role(scopes[depth - 1], group.count) != :stranger
+  }
+}
+
+spec fn scopes_of(level: Level, outer: [Level]) -> [Int] {
+  (outer + [level]).map(it => Int(it.scope))
+}
+
+// Says that each field whose group is still open belongs to the scope at its depth.
+spec fn fit(feed: Feed, scopes: [Int], fields: [Field]) -> Bool {
+  opaque
+
+  are_chained(feed, scopes)
+    and are_layered(fields)
+    and scopes.size <= (if fields.is_empty() { 1 } else { fields[fields.size - 1].depth + 2 })
+    and every i, field in fields {
+      is_closed(fields, i, fields.size)
+        or scopes.get(field.depth) is some(scope) and belongs(feed, scope, field.tag)
+    }
+}
+
+proof fn goes_up_the_chain(feed: Feed, scopes: [Int], outer: Int, inner: Int, tag: Tag) {
+  require are_chained(feed, scopes), 1 <= outer <= inner < scopes.size
+  require feed.role(scopes[inner], tag) != :stranger
+  decreases inner
+  claim is_inside(feed.groups, tag, feed.groups[scopes[outer] - 1].members, inner - outer)
+
+  if inner > outer {
+    goes_up_the_chain(feed, scopes, outer, inner - 1, feed.groups[scopes[inner] - 1].count)
+  }
+}
+
+proof fn has_one_depth(feed: Feed, scopes: [Int], outer: Size, inner: Size, tag: Tag) {
+  require feed.has_layers(), are_chained(feed, scopes), outer < inner < scopes.size
+  claim feed.role(scopes[outer], tag) == :stranger or feed.role(scopes[inner], tag) == :stranger
+
+  if outer > 0 and feed.role(scopes[inner], tag) != :stranger {
+    goes_up_the_chain(feed, scopes, outer, inner, tag)
+  }
+}
+
+proof fn adds_a_field(feed: Feed, scopes: [Int], fields: [Field], field: Field) {
+  require feed.has_layers(), fit(feed, scopes, fields), field.depth <= Size.max_items()
+  require scopes.get(field.depth) is some(scope) and belongs(feed, scope, field.tag)
+  claim fit(feed, scopes[..field.depth + 1], fields + [field])
+
+  unfold fit(feed, scopes, fields)
+  prove every depth in 0..field.depth {
+    every tag: Tag {
+      feed.role(scopes[depth], tag) == :stranger or feed.role(scopes[field.depth], tag) == :stranger
+    }
+  } by {
+    has_one_depth(feed, scopes, depth, field.depth, tag)
+  }
+
+  prove are_layered(fields + [field])
+}
+
+proof fn finds_a_scope(feed: Feed, tag: Tag, level: Level, outer: [Level]) {
+  decreases outer.size
+  claim if grammar.placed(feed, tag, level, outer) returns after {
+    scopes_of(after.0, after.1).is_prefix_of(scopes_of(level, outer))
+      and feed.role(after.0.scope, tag) != :stranger
+  }
+
+  if outer.size > 0 {
+    finds_a_scope(feed, tag, outer[outer.size - 1], outer[..outer.size - 1])
+  }
+}
+
+spec fn is_in_order(feed: Feed, reading: Reading) -> Bool {
+  reading.outer.size <= reading.at
+    and fit(feed, scopes_of(reading.level, reading.outer), reading.fields)
+}
+
+proof fn reads_a_field(dictionary: Dictionary, text: [u8], reading: Reading, next: Reading) {
+  spec feed = dictionary.feed
+
+  require is_in_order(feed, reading), text.size <= Size.max_items()
+  require after_field(dictionary, text, reading) returns after and after == next
+
+  claim is_in_order(feed, next)
+
+  unfold after_field(dictionary, text, reading)
+  (tag, _) = grammar.tag_at(text, reading.at) catch _ { (0, 0) }
+  (scopes, field) = (scopes_of(reading.level, reading.outer), next.fields[reading.fields.size])
+  finds_a_scope(feed, tag, reading.level, reading.outer)
+  adds_a_field(feed, scopes, reading.fields, field)
+  kept = scopes[..field.depth + 1]
+  if feed.kind(tag) is :group_count(scope) {
+    prove scopes_of(next.level, next.outer) == kept + [scope]
+    prove fit(feed, kept + [scope], reading.fields + [field])
+  } else {
+    prove scopes_of(next.level, next.outer) == kept
+  }
+
+  if feed.kind(tag) is :raw_count(_) {
+    adds_a_field(feed, kept, reading.fields + [field], next.fields[next.fields.size - 1])
+  }
+}
+
+proof fn reads_in_layers(dictionary: Dictionary, text: [u8], reading: Reading) {
+  require is_in_order(dictionary.feed, reading), text.size <= Size.max_items()
+  decreases max(text.size - reading.at, 0)
+  claim if rest_of(dictionary, text, reading) is :valid(fields) { are_layered(fields) }
+
+  if reading.at < text.size and after_field(dictionary, text, reading) returns next {
+    reads_a_field(dictionary, text, reading, next)
+    reads_in_layers(dictionary, text, next)
+  }
+}
