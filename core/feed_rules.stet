@@ -87,7 +87,7 @@ spec fn have_distinct_tags(forms: [Form]) -> Bool {
   }
 }
 
-spec fn have_distinct_values(types: [MessageType]) -> Bool {
+internal spec fn have_distinct_values(types: [MessageType]) -> Bool {
   every i in 0..types.size {
     every k in 0..i { types[k].value != types[i].value }
   }

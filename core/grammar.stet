@@ -3,6 +3,7 @@
 // The real code claims to give its answers. Keep the two apart, however alike they look, since a
 // slip in a shared helper would change both.
 
+import ./breaches
 import ./dictionary { Dictionary, Group, Kind, Raw, Role }
 import ./digits { count_of, leading }
 import ./format { Count, Tag }
@@ -327,7 +328,7 @@ pub spec fn item_at(dictionary: Dictionary, stream: [u8], at: Int) -> Item {
   match frame_of(dictionary, stream[at..]) {
     :sound(start, end) => {
       content = content_of(dictionary, stream[at..at + end + 7], start)
-      Item { offset: at, end: at + end + 7, content }
+      Item { offset: at, end: at + end + 7, content: judged(dictionary, content, start) }
     }
     :broken(reason, min_size) => {
       end = damage_end(dictionary, stream, at, at + min_size, at, count_limit(dictionary, reason))
@@ -354,11 +355,22 @@ pub spec fn count_limit(dictionary: Dictionary, reason: Reason) -> Count {
   }
 }
 
-// Judges a message whose frame is sound, and whose body starts at `start`.
+// Judges the format of a message whose frame is sound, and whose body starts at `start`.
 pub spec fn content_of(dictionary: Dictionary, message: [u8], start: Int) -> Content {
   match body_of(dictionary, without_trailer(message), start) {
     :valid(fields) => :message(message, fields)
     :invalid(reason) => :rejected(reason)
+  }
+}
+
+// Rejects a message that breaks one of the dictionary's rules.
+pub spec fn judged(dictionary: Dictionary, content: Content, start: Int) -> Content {
+  :message(bytes, fields) = content else return content
+  message = breaches.Message { bytes, start, fields }
+  if message.breach(dictionary.rulebook.stated) is some(reason) {
+    :rejected(reason)
+  } else {
+    content
   }
 }
 

@@ -9,6 +9,7 @@ import ./digits
 import ./format { Count, max_stream_size, trailer_size }
 import ./frame
 import ./grammar { Item, are_in }
+import ./layers
 import ./nesting { Level }
 import ./packing
 import ./reasons { Reason, Rejection }
@@ -134,7 +135,8 @@ internal simd fn Scanner.scan(
     match frame.read_frame(dictionary, bytes[at..]) {
       :sound(body_start, body_end) => {
         end = at + body_end + trailer_size
-        spec item = pass.sound_item(at, body_start, body_end)
+        spec parsed = pass.sound_item(at, body_start, body_end)
+        spec item = judged_item(dictionary, parsed, body_start)
         proof pass.reads_a_sound_frame(table.items, at, body_start, body_end)
         is_small = end - at <= max_packed_size
         if is_small and end > @window.end {
@@ -158,7 +160,16 @@ internal simd fn Scanner.scan(
         }
 
         if not dictionary.rulebook.is_empty() {
-          @apply_rules(dictionary, bytes[at..end], offset, body_start, heading, edit table)
+          @apply_rules(
+            dictionary,
+            bytes[at..end],
+            offset,
+            body_start,
+            heading,
+            edit table,
+            proof_only(earlier),
+            proof_only(parsed),
+          )
         }
 
         table.note(proof_only(earlier), proof_only(item))
@@ -210,6 +221,7 @@ fn Scanner.add_message(
   claim table.extends(old table) and table.is_other(old table.size)
   claim table.size == old table.size + 1 and table.others.size == old table.others.size + 1
   claim table.has_item(old table.size, old table.others.size, offset, item)
+  claim table.has_new_wide_fields(old table)
 
   size = body_end + trailer_size
   edit fields = table.wide
@@ -233,8 +245,25 @@ fn Scanner.apply_rules(
   body_start: Size,
   heading: Size,
   edit table: Table,
+  earlier: ProofOnly<Table>,
+  parsed: ProofOnly<Item>,
 ) {
+  proved require table.has_added(earlier, parsed), heading == earlier.size
+  proved require is_well_formed(parsed, bytes), parsed.offset == offset == parsed.end - bytes.size
+  claim table.has_added(earlier, judged_item(dictionary, parsed, body_start))
+
+  proof unfold table.has_item(earlier.size, earlier.others.size, earlier.end(), parsed)
   (first, end) = table.last_fields(heading) else return
+  proof if parsed.content is :message(_, fields) {
+    if table.is_other(heading) {
+      table.reads_wide(bytes, first, fields)
+    } else {
+      table.unpacks(bytes, heading, fields)
+    }
+
+    prove table.has_fields(bytes, first, end, fields)
+  }
+
   message = Parsed { bytes, body_start, table, first, end }
   @checker.check(dictionary.rulebook, message) catch reason {
     table.remove_last(heading)

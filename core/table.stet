@@ -120,11 +120,18 @@ internal fn Table.add(edit self, other: Other) {
 
 // Returns the slots of the last item's fields, or none if it's a rejection.
 internal inline fn Table.last_fields(self, heading: Size) -> (Size, Size)? {
+  proved require heading < @size
+
   if @keys[heading] != not_packed { return (heading + 1, @size) }
   if @others.last() is some(:wide(_, first, end)) { (first, end) } else { none }
 }
 
 internal fn Table.remove_last(edit self, heading: Size) {
+  proved require heading < @size
+  proved require if @is_other(heading) and @others.last() is some(:wide(_, first, _)) {
+    first >= first_wide_slot
+  }
+
   if @keys[heading] == not_packed and @others.pop() is some(:wide(_, first, _)) {
     @wide.truncate(first - first_wide_slot)
   }
@@ -217,23 +224,28 @@ internal inline fn Table.field(self, bytes: [u8], slot: Size) -> WideField {
   WideField { tag, depth: key >> tag_bits, value_start: cut + offset, value_end: @ends[slot] }
 }
 
-// Returns a packed field, or none if it's at another depth. `cut` and `end` are its separators.
-internal inline fn unpacked_at_depth(
-  bytes: [u8],
-  key: u16,
-  cut: u16,
-  end: u16,
-  depth: u32,
-) -> WideField? {
-  tag = key ^ depth_bits(depth)
-  if tag < long_tag {
-    return WideField { tag, depth, value_start: cut + value_offsets[tag], value_end: end }
+// The same, but it returns none if the field is at another depth. That takes a usual field only one
+// test, for both its depth and its tag's length.
+internal inline fn Table.field_at_depth(self, bytes: [u8], slot: Size, depth: u32) -> WideField? {
+  proved require @is_field(bytes, slot), slot >= first_wide_slot or depth <= max_packed_depth
+  claim (result is none) == (@field_at(bytes, slot).depth != depth)
+  claim if result is some(field) { field.plain() == @field_at(bytes, slot) }
+
+  if slot < @keys.size {
+    tag = @keys[slot] ^ depth_bits(depth)
+    proof cancels_its_depth(@keys[slot], depth)
+    if tag < long_tag {
+      value_start = u32(@ends[slot - 1]) + value_offsets[tag]
+      prove value_offsets[tag] == value_offset(tag)
+      return WideField { tag, depth, value_start, value_end: @ends[slot] }
+    }
+
+    if tag > long_tag { return none }
   }
 
-  if tag > long_tag { return none }
   hint.cold_path()
-  (long, offset) = read_long_tag(bytes[Int(cut) + 1..])
-  WideField { tag: long, depth, value_start: cut + offset, value_end: end }
+  field = @field(bytes, slot)
+  if field.depth == depth { field } else { none }
 }
 
 // Returns the tag that a field begins with, and its value's offset.
@@ -389,6 +401,6 @@ inline fn Table.entry_end(
   end
 }
 
-internal inline fn Table.wide_fields(self, first: Size, end: Size) -> [WideField] {
+inline fn Table.wide_fields(self, first: Size, end: Size) -> [WideField] {
   @wide[first - first_wide_slot..end - first_wide_slot]
 }

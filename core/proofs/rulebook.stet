@@ -75,6 +75,10 @@ spec fn has_rules(places: [u32], rules: [Rule], stated: Rules) -> Bool {
 spec fn has_types(places: [u32], found: Box<Types>?, stated: Rules) -> Bool {
   opaque
 
+  are_types_of(places, found, stated)
+}
+
+spec fn are_types_of(places: [u32], found: Box<Types>?, stated: Rules) -> Bool {
   types = found else return stated.type_tag is none
   stated.type_tag == types.tag
     and types.values.listed.size == types.required.size == stated.types.size
@@ -92,4 +96,8 @@ internal spec fn Rulebook.lists(self, places: [u32], tags: [Tag]) -> Bool {
 
 internal proof fn Rulebook.has_the_rule_of(self, tag: Tag) {
   claim is_rule_of(@places, @rules, @stated, tag) and @rules[0].required.is_empty()
+}
+
+internal proof fn Rulebook.has_its_types(self) {
+  claim are_types_of(@places, @types, @stated) and feed_rules.have_distinct_values(@stated.types)
 }

@@ -116,20 +116,31 @@ proof fn keeps_its_frame(dictionary: Dictionary, first: [u8], all: [u8]) {
   claim grammar.frame_of(dictionary, all) == found
 }
 
+spec fn judged_item(dictionary: Dictionary, parsed: Item, start: Int) -> Item {
+  Item { ..parsed, content: grammar.judged(dictionary, parsed.content, start) }
+}
+
+// The item that a sound frame has, before any rules are applied.
 spec fn Pass.sound_item(self, at: Int, start: Int, end: Int) -> Item {
   message = @bytes.slice(at, at + end + 7) else []
   content = grammar.content_of(@dictionary, message, start)
   Item { offset: @base + at, end: @base + at + end + 7, content }
 }
 
+spec fn is_well_formed(item: Item, bytes: [u8]) -> Bool {
+  :message(message, fields) = item.content else return true
+  message == bytes and grammar.are_within(fields, bytes.size) and layers.are_layered(fields)
+}
+
 proof fn Pass.reads_a_sound_frame(self, items: [Item], at: Int, start: Size, end: Size) {
-  spec item = @sound_item(at, start, end)
+  spec item = judged_item(@dictionary, @sound_item(at, start, end), start)
 
   require 0 <= @start.position - @base <= at < @bytes.size <= 1 << 48
   require @gets_to(items, at, none)
   require grammar.frame_of(@dictionary, @bytes[at..]) == :sound(start, end)
 
   claim @gets_to(items + [item], at + end + 7, none)
+  claim is_well_formed(@sound_item(at, start, end), @bytes[at..at + end + 7])
   claim @bytes[at..][..end + 7] == @bytes[at..at + end + 7]
   claim grammar.without_trailer(@bytes[at..at + end + 7]) == @bytes[at..at + end]
   claim grammar.has_trailer(@bytes, at + end - 1, @dictionary.separator)
@@ -137,6 +148,7 @@ proof fn Pass.reads_a_sound_frame(self, items: [Item], at: Int, start: Size, end
   unfold @gets_to(items, at, none)
   reading = grammar.Reading { at: start, level: nesting.top_level, outer: [], fields: [] }
   grammar.reads_within(@dictionary, grammar.without_trailer(@bytes[at..at + end + 7]), reading)
+  layers.a_body_is_layered(@dictionary, grammar.without_trailer(@bytes[at..at + end + 7]), start)
   prove are_in([item], @bytes, @base)
   prove every stream: List<u8> {
     if @is_of(stream) { @adds_up(stream, items + [item], at + end + 7, none) }

@@ -103,6 +103,14 @@ pub proof fn has_key(tag: u16, depth: u32) {
   claim tag | depth_bits(depth) == depth * (long_tag + 1) + tag
 }
 
+proof fn cancels_its_depth(key: u16, depth: u32) {
+  spec tag = key ^ depth_bits(depth)
+
+  require depth <= max_packed_depth
+
+  claim if key >> tag_bits == depth { tag == key & long_tag } else { tag > long_tag } by bits
+}
+
 pub proof fn Table.unpacks(self, bytes: [u8], heading: Int, fields: [grammar.Field]) {
   spec (text, end) = (grammar.without_trailer(bytes), heading + 1 + fields.size)
 

@@ -76,11 +76,24 @@ pub spec fn Table.has_wide(self, first: Int, fields: [grammar.Field]) -> Bool {
     and every i, field in fields { @wide[first + i].plain() == field }
 }
 
+// Says that it's an earlier table with just this item added, and not yet noted.
+pub spec fn Table.has_added(self, earlier: Table, item: grammar.Item) -> Bool {
+  @extends(earlier)
+    and @next_slot(earlier.size) == @size
+    and @others.size == earlier.others.size + Int(@is_other(earlier.size))
+    and @has_item(earlier.size, earlier.others.size, earlier.end(), item)
+    and @has_new_wide_fields(earlier)
+}
+
+// Says that a wide message which has just been added can be removed without touching the others.
+pub spec fn Table.has_new_wide_fields(self, earlier: Table) -> Bool {
+  some(:wide(_, first, _)) = @others.get(earlier.others.size) else return true
+  first == first_wide_slot + earlier.wide.size
+}
+
 // Notes the item that has just been added to `earlier`. It does nothing when the program runs.
 internal inline fn Table.note(edit self, earlier: ProofOnly<Table>, item: ProofOnly<grammar.Item>) {
-  proved require earlier.is_valid(), @extends(earlier), @next_slot(earlier.size) == @size
-  proved require @others.size == earlier.others.size + Int(@is_other(earlier.size))
-  proved require @has_item(earlier.size, earlier.others.size, earlier.end(), item)
+  proved require earlier.is_valid(), @has_added(earlier, item)
   claim @is_valid() and @items == earlier.items + [item] and @offset == earlier.offset
 
   @items = proof_only(@items + [item])
