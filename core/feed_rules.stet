@@ -81,7 +81,7 @@ internal spec fn Rules.is_unambiguous(self) -> Bool {
   have_distinct_tags(@forms) and have_distinct_values(@types)
 }
 
-spec fn have_distinct_tags(forms: [Form]) -> Bool {
+internal spec fn have_distinct_tags(forms: [Form]) -> Bool {
   every i in 0..forms.size {
     every k in 0..i { forms[k].tag() != forms[i].tag() }
   }

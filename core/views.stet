@@ -14,6 +14,7 @@ pub data Field { tag: Tag, value: [u8], depth: Size }
 pub inline fn Field.scaled(self, places: Places) -> Int fails PriceError {
   claim never panics
   claim terminates
+  claim succeeds == (prices.refusal(@value, places) is none)
   claim if succeeds { prices.is_signed_exactly(@value, places, result) }
   claim if fails problem { prices.has_signed_problem(@value, places, problem) }
 
