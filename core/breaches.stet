@@ -128,13 +128,19 @@ pub spec fn first_missing(
 }
 
 pub spec fn form_of(forms: [Form], tag: Int) -> Form? {
-  claim if result is some(form) { form.tag() == tag }
+  claim if result is some(form) {
+    form.tag() == tag and any listed in forms { identical(listed, form) }
+  }
 
   last = try forms.last()
   if last.tag() == tag { last } else { form_of(forms[..forms.size - 1], tag) }
 }
 
 pub spec fn members_required(required: [Required], group: Int) -> [Tag] {
+  claim every tag in result {
+    any listed in required { listed.group == group and listed.members.has(tag) }
+  }
+
   last = required.last() else return []
   earlier = members_required(required[..required.size - 1], group)
   if last.group == group { earlier + last.members } else { earlier }

@@ -3,7 +3,7 @@
 
 part proofs/guarantees
 
-import ./breaches { Message, is_open }
+import ./breaches { Message, begins_entry, is_open }
 import ./dictionary { Dictionary }
 import ./feed_rules { Form, Rules }
 import ./format { Count, Tag }
@@ -129,5 +129,70 @@ spec fn is_fairly_rejected(rules: Rules, before: Item, after: Item) -> Bool {
   (before.offset, before.end) == (after.offset, after.end)
     and before.content is :message(bytes, fields)
     and after.content is :rejected(reason)
-    and any start in 0..bytes.size { Message { bytes, start, fields }.breach(rules) == reason }
+    and any start in 0..bytes.size { is_true(rules, Message { bytes, start, fields }, reason) }
+}
+
+spec fn is_true(rules: Rules, message: Message, reason: Reason) -> Bool {
+  opaque
+
+  is_true_of_its_type(rules, message, reason)
+    or any i in 0..message.fields.size { is_true_at(rules, message, i, reason) }
+}
+
+// Says that a reason names the field `i`, or the entry that it begins, and a rule which that
+// breaks.
+spec fn is_true_at(rules: Rules, message: Message, i: Int, reason: Reason) -> Bool {
+  opaque
+
+  fields = message.fields
+  field = fields.get(i) else return false
+  (value, start) = (value_in(message.bytes, field), message.start_of(i))
+  match reason {
+    :bad_price(tag, at, why) => tag == field.tag and at == start and any form in rules.forms {
+      form.tag() == tag and form is :price(_, places) and prices.refusal(value, places) == why
+    }
+    :bad_number(tag, at) => tag == field.tag and at == start and any form in rules.forms {
+      form.tag() == tag and form is :whole_number(_) and not fits(form, value)
+    }
+    :unlisted_value(tag, at) => tag == field.tag and at == start and any form in rules.forms {
+      form.tag() == tag and form is :choice(_, _) and not fits(form, value)
+    }
+    :repeated_field(tag, at) =>
+      tag == field.tag and at == start and rules.singles.has(tag) and is_a_repeat(fields, i)
+    :missing_member(group, tag, at) => {
+      entry = fields[i..i + grammar.entry_size(fields[i..], field.depth)]
+      at == start
+        and begins_entry(fields, i)
+        and fields.get(breaches.count_of(fields, i))?.tag == Int(group)
+        and first_with(entry, tag, field.depth) == entry.size
+        and any required in rules.required { required.group == group and required.members.has(tag) }
+    }
+    else => false
+  }
+}
+
+// Says that an earlier field has the same tag and depth, and that no entry has ended since.
+spec fn is_a_repeat(fields: [Field], i: Int) -> Bool {
+  field = fields.get(i) else return false
+  any earlier in 0..i {
+    fields[earlier].is_named(field.tag, field.depth) and every k in earlier + 1..i + 1 {
+      fields[k].depth > field.depth
+        or fields[k].depth == field.depth and not begins_entry(fields, k)
+    }
+  }
+}
+
+spec fn is_true_of_its_type(rules: Rules, message: Message, reason: Reason) -> Bool {
+  opaque
+
+  type_tag = rules.type_tag else return false
+  field = message.fields.get(first_with(message.fields, type_tag, 0))
+    else return reason == :missing_field(type_tag)
+  value = value_in(message.bytes, field)
+  match reason {
+    :unknown_type => every listed in rules.types { listed.value != value }
+    :missing_field(tag) => first_with(message.fields, tag, 0) == message.fields.size
+      and any listed in rules.types { listed.value == value and listed.required.has(tag) }
+    else => false
+  }
 }

@@ -36,9 +36,10 @@ pub proof fn is_in_the_open_entry(fields: [Field], first: Int, i: Int) {
   if start > first { stays_in_its_group(fields, first, start) }
 }
 
-proof fn has_an_entry(fields: [Field], i: Int) {
+pub proof fn has_an_entry(fields: [Field], i: Int) {
   require are_layered(fields), 0 <= i < fields.size
   claim fields[entry_start(fields, i)].depth == fields[i].depth
+  claim entry_start(fields, i) > count_of(fields, i)
 
   first = count_of(fields, i) + 1
   prove fields[first].depth == fields[i].depth

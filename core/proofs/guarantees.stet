@@ -236,6 +236,29 @@ proof fn first_item_keeps_the_rules(dictionary: Dictionary, stream: [u8], at: In
   }
 }
 
+proof fn gives_true_reasons_at(rules: Rules, message: Message, i: Int) {
+  require are_layered(message.fields), 0 <= i < message.fields.size
+  claim if message.field_breach(rules, i) is some(reason) { is_true_at(rules, message, i, reason) }
+  claim if message.entry_breach(rules, i) is some(reason) { is_true_at(rules, message, i, reason) }
+
+  breaches.has_an_entry(message.fields, i)
+}
+
+proof fn gives_a_true_reason(rules: Rules, message: Message) {
+  require are_layered(message.fields)
+  claim if message.breach(rules) is some(reason) { is_true(rules, message, reason) }
+
+  reason = message.breach(rules) else return
+  prove if message.type_breach(rules) == reason { is_true_of_its_type(rules, message, reason) }
+  prove every i in 0..message.fields.size {
+    if message.field_breach(rules, i) == reason or message.entry_breach(rules, i) == reason {
+      is_true_at(rules, message, i, reason)
+    }
+  } by {
+    gives_true_reasons_at(rules, message, i)
+  }
+}
+
 proof fn reads_alike(a: Dictionary, b: Dictionary, text: [u8], reading: Reading) {
   require a.has_format_of(b)
   decreases max(text.size - reading.at, 0)
@@ -282,6 +305,11 @@ proof fn first_item_is_judged_fairly(bare: Dictionary, ruled: Dictionary, stream
   match found {
     :sound(start, end) => {
       text = grammar.without_trailer(stream[at..at + end + 7])
+      layers.a_body_is_layered(bare, text, start)
+      if before.content is :message(bytes, fields) {
+        gives_a_true_reason(ruled.rulebook.stated, Message { bytes, start, fields })
+      }
+
       reads_alike(ruled, bare, text, Reading {
         at: start,
         level: nesting.top_level,
