@@ -2,14 +2,18 @@
 // the benchmark's feed. tests/agreement.tests compares the start of that feed with the plain
 // parser.
 
-import tagwire { Index, Item, Reader }
-import ../bench/feed { Feed, dictionary }
+import tagwire { Dictionary, Index, Item, Reader, Rules }
+import ../bench/feed { Feed, dictionary, rules }
 
 fn mixed(digest: Int, number: Int) -> Int { digest *% 1_000_003 +% number }
 
 fn digest_of(item: Item) -> Int {
   match item {
-    :rejected(it) => mixed(it.offset, -it.size)
+    :rejected(it) => {
+      var digest = mixed(it.offset, -it.size)
+      for byte in "{it.reason}".bytes { digest = mixed(digest, byte) }
+      digest
+    }
     :message(it) => {
       var digest = mixed(it.offset, it.bytes.size)
       for field in it.fields() {
@@ -32,10 +36,9 @@ fn digests_of(index: Index) -> List<Int> {
   digests
 }
 
-fn main() {
-  day = Feed(30_000_000)
-  whole = digests_of(Index(dictionary(), day.bytes))
-  var reader = Reader(dictionary()), chunked = List<Int>()
+fn compare(known: Dictionary, day: Feed) {
+  whole = digests_of(Index(known, day.bytes))
+  var reader = Reader(known), chunked = List<Int>()
   for chunk in day.bytes.chunks(64 * 1024) {
     reader.feed(chunk, item => chunked.push(digest_of(item)))
   }
@@ -43,4 +46,12 @@ fn main() {
   reader.finish(item => chunked.push(digest_of(item)))
   if whole.size != day.messages + day.damaged or whole != chunked { panic("they disagree") }
   Console.print("{whole.size} items agree")
+}
+
+fn main() {
+  day = Feed(30_000_000)
+  compare(dictionary(), day)
+
+  // A third of the feed's prices have four places.
+  compare(dictionary().with_rules(Rules { ..rules, forms: [:price(270, 3)] }), day)
 }

@@ -2,12 +2,16 @@
 
 import tagwire { Dictionary, Form, Group, Index, MessageType, Raw, Reason, Required, Rules, Tag }
 import ./generate { copied }
+import ./plain
+import ./plain_rules
 import ./samples { framed, raw }
 
 const groups = [
   Group { count: 268, members: [269, 270, 271, 453] },
   Group { count: 453, members: [448, 452] },
 ]
+
+const raws = [Raw { count: 95, value: 96 }]
 
 const rules = Rules {
   forms: [
@@ -27,9 +31,7 @@ const rules = Rules {
   ],
 }
 
-fn without_rules() -> Dictionary {
-  Dictionary(groups, [Raw { count: 95, value: 96 }], separator: '|')
-}
+fn without_rules() -> Dictionary { Dictionary(groups, raws, separator: '|') }
 
 fn ruled(stated: Rules) -> Dictionary { without_rules().with_rules(stated) }
 
@@ -148,6 +150,15 @@ test "bytes in a raw value neither meet nor break a rule" {
   expect reason("35=T|34=7|55=A|{raw("a|31=2")}") == :missing_field(31)
   expect reason(raw("a|35=0")) == :missing_field(35)
   expect reason("35=0|{raw("a|31=x")}") is none
+}
+
+test "swapping two neighboring bytes gives the plain judge's items" {
+  message = framed(spelled_out("H268=2|269=0|270=1.5|271=10|453=1|448=F|452=1|269=1|271=7|270=2|"))
+  feed = plain.Feed { groups, raws, version: "TW1", separator: '|', max_body: 99_999_999 }
+  var swapped = copy message.bytes
+  at = each(1..message.size)
+  swapped.swap(at - 1, at)
+  expect Index(ruled(rules), swapped).items().map(copied) == plain_rules.parse(feed, rules, swapped)
 }
 
 fn with_form(form: Form) -> Dictionary { ruled(Rules { forms: [form] }) }
