@@ -149,7 +149,8 @@ simd fn Job.check_run(
   for i in from..@message.size() {
     invariant @can_use(stamps) and @has_read(i, stamps) and @is_run(from, i, depth)
     invariant @is_open(entry, depth, i) and entry.group == old entry.group
-    invariant i == from or entry.number < @base + i
+
+    // No entry that has ended in this run lacks a member and begins before `earliest`.
     invariant @settles(from, i, (old entry, old earliest), entry, earliest)
 
     field = @message.table.field_at_depth(@message.bytes, @message.first + i, depth) else return i
@@ -184,10 +185,7 @@ inline fn Job.check_field(self, i: Size, field: WideField, number: Int, edit sta
   }
 
   place = @book.place(field.tag)
-  if place == 0 {
-    proof @passes_a_field(i, field.tag, stamps, stamps)
-    return
-  }
+  if place == 0 { return }
 
   proof @reads_a_stamp(number - @base, field.depth, i, stamps, field.tag)
   rule = @book.rules[place]
@@ -200,8 +198,6 @@ inline fn Job.check_field(self, i: Size, field: WideField, number: Int, edit sta
     hint.cold_path()
     @check_form(i)
   }
-
-  proof @passes_a_field(i, field.tag, old stamps, stamps)
 }
 
 simd fn Job.check_form(self, i: Size) fails Reason {
@@ -218,7 +214,6 @@ simd fn Job.check_form(self, i: Size) fails Reason {
 
   hint.no_inline()
   field = @message.field(i)
-  proof @book.has_the_rule_of(field.tag)
   value = @message.bytes[field.value_start..field.value_end]
   @book.rules[@book.place(field.tag)].test.check(field.tag, @message.start_of(i), value)
 }
@@ -265,7 +260,6 @@ inline fn Job.check_type(self, stamps: [Int]) fails Reason {
   claim if fails reason { breach == reason } else { breach is none }
 
   proof @book.has_its_types()
-  proof unfold @message.plain().type_breach(@book.stated)
   types = @book.types else return
   Parsed { bytes, table, first, end, .. } = @message
   value = table.find_value(bytes, first, end, types.tag, 0) else fail :missing_field(types.tag)
@@ -292,11 +286,6 @@ inline fn Job.first_missing(
   claim result is none or not required.is_empty()
 
   for k, place in required {
-    invariant every done in 0..k {
-      breaches.has_own(fields, first, wanted.end, wanted.tags[done], wanted.depth)
-    }
-
-    proof @book.has_the_rule_of(wanted.tags[k])
     proof @reads_a_stamp(first, wanted.depth, wanted.end, stamps, wanted.tags[k])
     if stamps[place] != number { return @book.rules[place].tag }
   }

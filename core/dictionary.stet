@@ -389,9 +389,7 @@ fn check_nesting(groups: [Group]) fails DictionaryError {
     }
   }
 
-  for g, group in groups {
-    invariant every done in groups[..g] { has_its_own_members(groups, done) }
-
+  for group in groups {
     deeper = tags_inside(members_of, group.members)
     for tag in group.members {
       if deeper.has(tag) { fail :member_at_two_depths(tag) }

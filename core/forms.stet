@@ -137,9 +137,6 @@ internal fn Values.new(listed: [List<u8>]) -> Values {
 
   var by_byte: [Size?; 256] = [none; 256], positions = Map<List<u8>, Size>()
   for i, value in listed {
-    invariant every byte: u8 { is_position(by_byte[byte], listed[..i], [byte]) }
-    invariant every other: List<u8> { is_position(positions.get(other), listed[..i], other) }
-
     positions[value] = i
     if value is [byte] { by_byte[byte] = i }
   }

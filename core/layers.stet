@@ -156,7 +156,6 @@ proof fn adds_a_field(feed: Feed, scopes: [Int], fields: [Field], field: Field) 
   require scopes.get(field.depth) is some(scope) and belongs(feed, scope, field.tag)
   claim fit(feed, scopes[..field.depth + 1], fields + [field])
 
-  unfold fit(feed, scopes, fields)
   prove every depth in 0..field.depth {
     every tag: Tag {
       feed.role(scopes[depth], tag) == :stranger or feed.role(scopes[field.depth], tag) == :stranger

@@ -73,11 +73,6 @@ fn places_of(named: Set<Tag>) -> (List<u32>, List<Tag>) {
 
   var places = List<u32>(), tags: List<Tag> = [0]
   for tag in named {
-    invariant are_paired(places, tags)
-    invariant every other: Tag {
-      (named.has(other) and not _rest.has(other)) == (place_in(places, other) != 0)
-    }
-
     places.grow_to(tag + 1, 0)
     places[tag] = u32(tags.size)
     tags.push(tag)
@@ -90,22 +85,14 @@ fn add_forms(stated: [Form], places: [u32], edit rules: [Rule]) {
   proved require are_in_place(places, rules), every it in stated { place_in(places, it.tag()) != 0 }
   claim has_forms(rules, old rules, stated)
 
-  for i, form in stated {
-    invariant has_forms(rules, old rules, stated[..i])
-
-    rules[places[form.tag()]].test = Test(form)
-  }
+  for form in stated { rules[places[form.tag()]].test = Test(form) }
 }
 
 fn add_singles(stated: [Tag], places: [u32], edit rules: [Rule]) {
   proved require are_in_place(places, rules), have_places(places, stated)
   claim has_singles(rules, old rules, stated)
 
-  for i, tag in stated {
-    invariant has_singles(rules, old rules, stated[..i])
-
-    rules[places[tag]].is_single = true
-  }
+  for tag in stated { rules[places[tag]].is_single = true }
 }
 
 fn add_required(stated: [Required], places: [u32], edit rules: [Rule]) {
@@ -116,9 +103,7 @@ fn add_required(stated: [Required], places: [u32], edit rules: [Rule]) {
 
   claim has_required(places, rules, old rules, stated)
 
-  for i, required in stated {
-    invariant has_required(places, rules, old rules, stated[..i])
-
+  for required in stated {
     rules[places[required.group]].required.append(places_in(places, required.members))
   }
 }

@@ -254,6 +254,8 @@ fn Scanner.apply_rules(
 
   proof unfold table.has_item(earlier.size, earlier.others.size, earlier.end(), parsed)
   (first, end) = table.last_fields(heading) else return
+
+  // Either way, those slots are the plain parser's fields.
   proof if parsed.content is :message(_, fields) {
     if table.is_other(heading) {
       table.reads_wide(bytes, first, fields)

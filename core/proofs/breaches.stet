@@ -31,9 +31,6 @@ pub proof fn stays_in_its_group(fields: [Field], first: Int, i: Int) {
 pub proof fn is_in_the_open_entry(fields: [Field], first: Int, i: Int) {
   require 0 <= first <= i < fields.size, is_open(fields, first, fields[i].depth, i + 1)
   claim entry_start(fields, i) == first and (i == first or not begins_entry(fields, i))
-
-  start = entry_start(fields, i)
-  if start > first { stays_in_its_group(fields, first, start) }
 }
 
 pub proof fn has_an_entry(fields: [Field], i: Int) {
@@ -43,7 +40,6 @@ pub proof fn has_an_entry(fields: [Field], i: Int) {
 
   first = count_of(fields, i) + 1
   prove fields[first].depth == fields[i].depth
-  prove count_of(fields, first) == first - 1
 }
 
 // An open entry has a tag if and only if it has the last field with that tag.
@@ -54,9 +50,5 @@ pub proof fn owns_the_last(fields: [Field], first: Int, depth: Int, i: Int, tag:
 
   claim has_own(fields, first, i, tag, depth) == (last >= 0 and entry_start(fields, last) == first)
 
-  if last >= 0 { has_an_entry(fields, last) }
-  if has_own(fields, first, i, tag, depth) {
-    prove last >= first and fields[last].depth == depth
-    is_in_the_open_entry(fields, first, last)
-  }
+  if has_own(fields, first, i, tag, depth) { prove last >= first and fields[last].depth == depth }
 }

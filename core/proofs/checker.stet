@@ -137,30 +137,7 @@ proof fn Job.reads_a_stamp(self, first: Int, depth: Int, i: Int, stamps: [Int], 
   claim stamps.get(@book.place_of(tag)) is some(stamp)
     and (stamp == @base + first) == breaches.has_own(@fields(), first, i, tag, depth)
 
-  prove @is_stamped(tag, i, stamps)
-
   breaches.owns_the_last(@fields(), first, depth, i, tag)
-}
-
-proof fn Job.passes_a_field(self, i: Int, tag: Tag, before: [Int], stamps: [Int]) {
-  spec place = @book.place_of(tag)
-
-  require @has_read(i, before), @fields().get(i)?.tag == Int(tag), @field_breach(i) is none
-  require place < before.size
-  require stamps
-    == if place == 0 {
-      before
-    } else {
-      before.with_item_at(place, @base + breaches.entry_start(@fields(), i))
-    }
-
-  claim @has_read(i + 1, stamps)
-
-  @book.has_the_rule_of(tag)
-  prove every other: Tag { @is_stamped(other, i + 1, stamps) } by {
-    @book.has_the_rule_of(other)
-    prove @is_stamped(other, i, before)
-  }
 }
 
 proof fn Job.stops_at_a_field(self, i: Int, stamps: [Int]) {

@@ -42,19 +42,6 @@ proof fn finds_its_own(fields: [Field], first: Int, end: Int, depth: Int, tags: 
   claim finds_all(fields[first..end], depth, tags)
 }
 
-proof fn has_a_listed_type(rules: Rules, message: Message) {
-  require is_accepted(rules, message)
-  claim has_a_type(rules, message.bytes, message.fields)
-
-  prove message.type_breach(rules) is none
-
-  if rules.type_tag is some(tag)
-      and message.fields.get(first_with(message.fields, tag, 0)) is some(field)
-      and rules.types.find_where(listed => listed.value == message.value_of(field)) is some(i) {
-    finds_its_own(message.fields, 0, message.fields.size, 0, rules.types[i].required)
-  }
-}
-
 proof fn joins_every_list(lists: [feed_rules.Required], group: Int) {
   decreases lists.size
   claim every required in lists {
@@ -81,8 +68,6 @@ proof fn repeats_nothing(rules: Rules, message: Message, first: Int, end: Int, d
     }
   } by {
     has_no_breach_at(rules, message, first + i)
-    breaches.is_in_the_open_entry(message.fields, first, first + i)
-    prove not breaches.has_own(message.fields, first, first + i, tag, depth)
   }
 }
 
@@ -97,7 +82,6 @@ proof fn lacks_nothing(rules: Rules, message: Message, count: Int, first: Int) {
 
   claim has_its_members(rules, fields[count].tag, fields[first..end], depth)
 
-  has_no_breach_at(rules, message, first)
   joins_every_list(rules.required, fields[count].tag)
   finds_its_own(
     fields,
@@ -148,14 +132,9 @@ proof fn has_complete_entries(
 
   if first < end and fields[first].depth >= depth {
     next = first + grammar.entry_size(fields[first..], depth)
-    prove breaches.count_of(fields, first) == count
-    prove next == first + grammar.entry_size(fields[first..end], depth)
     prove is_whole(fields, first, next, depth)
-    prove is_complete(rules, fields[first..next], depth, levels)
     lacks_nothing(rules, message, count, first)
     has_complete_entries(rules, message, count, next, end, levels)
-    prove entries_in(fields[first..end], depth)
-      == [fields[first..next]] + entries_in(fields[next..end], depth)
   }
 }
 
@@ -186,7 +165,6 @@ proof fn is_complete_inside(
     is_complete_inside(rules, message, a, b, depth + 1, levels - 1)
   }
 
-  prove are_all_complete(rules, fields, depth + 1, levels - 1)
   own = fields[first..end]
   prove every i, count in own {
     if count.depth == depth {
@@ -197,7 +175,6 @@ proof fn is_complete_inside(
     }
   } by {
     has_complete_entries(rules, message, first + i, first + i + 1, end, levels - 1)
-    prove own[i + 1..] == fields[first + i + 1..end]
   }
 }
 
@@ -206,7 +183,6 @@ proof fn keeps_them_all(rules: Rules, message: Message) {
   claim keeps(rules, message.bytes, message.fields)
 
   has_good_values(rules, message)
-  has_a_listed_type(rules, message)
   prove every levels: Size { is_complete(rules, message.fields, 0, levels) } by {
     is_complete_inside(rules, message, 0, message.fields.size, 0, levels)
   }
@@ -249,23 +225,12 @@ proof fn gives_a_true_reason(rules: Rules, message: Message) {
   claim if message.breach(rules) is some(reason) { is_true(rules, message, reason) }
 
   reason = message.breach(rules) else return
-  prove if message.type_breach(rules) == reason { is_true_of_its_type(rules, message, reason) }
   prove every i in 0..message.fields.size {
     if message.field_breach(rules, i) == reason or message.entry_breach(rules, i) == reason {
       is_true_at(rules, message, i, reason)
     }
   } by {
     gives_true_reasons_at(rules, message, i)
-  }
-}
-
-proof fn reads_alike(a: Dictionary, b: Dictionary, text: [u8], reading: Reading) {
-  require a.has_format_of(b)
-  decreases max(text.size - reading.at, 0)
-  claim grammar.rest_of(a, text, reading) == grammar.rest_of(b, text, reading)
-
-  if reading.at < text.size and grammar.after_field(a, text, reading) returns next {
-    reads_alike(a, b, text, next)
   }
 }
 
@@ -284,7 +249,6 @@ proof fn recovers_alike(
     == grammar.damage_end(b, stream, at, min_end, covered, max_count)
 
   run_end = grammar.counted_run_end(a, stream, at, max_count)
-  prove run_end == grammar.counted_run_end(b, stream, at, max_count)
   if at < stream.size {
     recovers_alike(a, b, stream, at + 1, min_end, max(covered, run_end else covered), max_count)
   }
@@ -301,7 +265,6 @@ proof fn first_item_is_judged_fairly(bare: Dictionary, ruled: Dictionary, stream
   claim after == before or is_fairly_rejected(ruled.rulebook.stated, before, after)
 
   found = grammar.frame_of(bare, stream[at..])
-  prove found == grammar.frame_of(ruled, stream[at..])
   match found {
     :sound(start, end) => {
       text = grammar.without_trailer(stream[at..at + end + 7])
@@ -309,13 +272,6 @@ proof fn first_item_is_judged_fairly(bare: Dictionary, ruled: Dictionary, stream
       if before.content is :message(bytes, fields) {
         gives_a_true_reason(ruled.rulebook.stated, Message { bytes, start, fields })
       }
-
-      reads_alike(ruled, bare, text, Reading {
-        at: start,
-        level: nesting.top_level,
-        outer: [],
-        fields: [],
-      })
     }
     :broken(reason, size) =>
       recovers_alike(ruled, bare, stream, at, at + size, at, grammar.count_limit(bare, reason))
