@@ -4,7 +4,6 @@
 
 part proofs/checker
 
-import hint
 import ./breaches
 import ./format { Tag }
 import ./grammar
@@ -121,8 +120,7 @@ inline fn Job.check_entries(self, edit stamps: [Int], edit outer: List<Entry>) f
   fail :missing_member(lack.group, lack.tag, @message.start_of(lack.number - @base))
 }
 
-// Checks the fields from `from` on that are at this depth, and returns where they end. Most of the
-// time goes here, so it's a function of its own, with all of the registers.
+// Checks the fields from `from` on that are at this depth, and returns where they end.
 simd fn Job.check_run(
   self,
   from: Size,
@@ -144,7 +142,6 @@ simd fn Job.check_run(
       and @settles(from, result, (old entry, old earliest), entry, earliest)
   }
 
-  hint.no_inline()
   required = @book.rules[entry.group].required[..]
   for i in from..@message.size() {
     invariant @can_use(stamps) and @has_read(i, stamps) and @is_run(from, i, depth)
@@ -195,12 +192,11 @@ inline fn Job.check_field(self, i: Size, field: WideField, number: Int, edit sta
 
   stamps[place] = number
   if not rule.test.surely_passes(@message.bytes, field.value_start, field.value_end) {
-    hint.cold_path()
     @check_form(i)
   }
 }
 
-simd fn Job.check_form(self, i: Size) fails Reason {
+fn Job.check_form(self, i: Size) fails Reason {
   proved require @is_ready(), i < @fields().size
 
   spec plain = @message.plain()
@@ -212,7 +208,6 @@ simd fn Job.check_form(self, i: Size) fails Reason {
 
   claim if fails reason { breach == reason } else { breach is none }
 
-  hint.no_inline()
   field = @message.field(i)
   value = @message.bytes[field.value_start..field.value_end]
   @book.rules[@book.place(field.tag)].test.check(field.tag, @message.start_of(i), value)
@@ -248,7 +243,6 @@ inline fn Job.close(
   prove first + grammar.entry_size(@fields()[first..], depth) == end
   proof unfold @message.plain().entry_breach(@book.stated, first)
   tag = @first_missing(required, entry.number, stamps, proof_only(wanted)) else return
-  hint.cold_path()
   if earliest is some(other) and other.number < entry.number { return }
   earliest = Lack { number: entry.number, group: @book.rules[entry.group].tag, tag }
 }

@@ -6,7 +6,6 @@
 
 part proofs/entries, proofs/slots, proofs/table
 
-import hint
 import masks
 import ./dictionary { Dictionary }
 import ./digits
@@ -243,7 +242,6 @@ internal inline fn Table.field_at_depth(self, bytes: [u8], slot: Size, depth: u3
     if tag > long_tag { return none }
   }
 
-  hint.cold_path()
   field = @field(bytes, slot)
   if field.depth == depth { field } else { none }
 }
