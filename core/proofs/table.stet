@@ -93,7 +93,9 @@ pub spec fn Table.has_new_wide_fields(self, earlier: Table) -> Bool {
 
 // Notes the item that has just been added to `earlier`. It does nothing when the program runs.
 internal inline fn Table.note(edit self, earlier: ProofOnly<Table>, item: ProofOnly<grammar.Item>) {
-  proved require earlier.is_valid(), @has_added(earlier, item)
+  proved require earlier.is_valid(), @extends(earlier), @next_slot(earlier.size) == @size
+  proved require @others.size == earlier.others.size + Int(@is_other(earlier.size))
+  proved require @has_item(earlier.size, earlier.others.size, earlier.end(), item)
   claim @is_valid() and @items == earlier.items + [item] and @offset == earlier.offset
 
   @items = proof_only(@items + [item])
