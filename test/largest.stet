@@ -1,13 +1,11 @@
 // Runs the largest bodies that the format allows, and long streams that are made to be slow.
 
-import tagwire {
-  Count, Dictionary, Group, Index, Item, MessageType, Raw, Reader, Required, Rules, Tag,
-}
+import tagwire { Count, Dictionary, Group, Index, Item, Raw, Reader }
 
-const max_body = 99_999_999
+pub const max_body = 99_999_999
 const chunk_size = 64 * 1024
 
-data Totals { messages: Int = 0, fields: Int = 0, entries: Int = 0, rejected_bytes: Int = 0 }
+pub data Totals { messages: Int = 0, fields: Int = 0, entries: Int = 0, rejected_bytes: Int = 0 }
 
 fn Totals.add(edit self, item: Item) {
   match item {
@@ -20,7 +18,7 @@ fn Totals.add(edit self, item: Item) {
   }
 }
 
-fn framed(body: Str) -> Text {
+pub fn framed(body: Str) -> Text {
   start = "8=TW1|9={body.size}|{body}"
   "{start}10={(start.bytes.sum(byte => Int(byte)) % 256).zero_pad(3)}|"
 }
@@ -33,7 +31,7 @@ fn check(title: Str, stream: [u8], expected: Totals, max_body_size: Count = max_
 }
 
 // Reads the stream both whole and in chunks.
-fn check_with(dictionary: Dictionary, title: Str, stream: [u8], expected: Totals) {
+pub fn check_with(dictionary: Dictionary, title: Str, stream: [u8], expected: Totals) {
   start = Clock.monotonic()
   var whole = Totals {}, chunked = Totals {}, reader = Reader(dictionary)
   for item in Index(dictionary, stream).items() { whole.add(item) }
@@ -70,42 +68,6 @@ fn check_failing_visits(count: Size) {
   if totals.messages != 2 * count + 1 { panic("some messages are missing") }
 }
 
-// Each group's entry begins with the next group, and then has a tag that's single and required.
-// This would take hours if a field cost more for its depth, for those before it, or for each rule.
-fn check_rules(depth: Size) {
-  counts: List<Tag> = List.filled_by(depth, level => 1000 + level)
-  many: List<Tag> = List.filled_by(100_000, i => 100_000 + i)
-  groups = counts.map(count => Group { count, members: [count + 1, count + 5000] })
-  dictionary = Dictionary(groups, separator: '|').with_rules(Rules {
-    forms: [:price(31, 2), :whole_number(34), :choice(1, many.map(tag => "{tag}".into_bytes()))],
-    singles: many + groups.map(group => group.members[1]),
-    required: groups.map(group => Required { group: group.count, members: group.members }),
-    type_tag: 35,
-    types: [MessageType { value: "0" }, MessageType { value: "X", required: many }],
-  })
-
-  opening = counts[..depth - 1].map(count => "{count}=1|").join("")
-  closing = counts[..depth - 1].reversed().map(count => "{count + 5000}=|").join("")
-  innermost = groups[depth - 1]
-  entry = innermost.members.map(tag => "{tag}=|").join("")
-  entries = 8_300_000
-  for (title, body) in [
-    ("deep entries", "{opening}{innermost.count}={entries}|{entry.repeat(entries)}{closing}35=0|"),
-    ("many tags", "{many.map(tag => "{tag}=|").join("")}{"1=199999|".repeat(11_000_000)}35=X|"),
-    ("most fields", "{"2=|".repeat((max_body - 5) / 3)}35=0|"),
-    ("long price", "31=1.{"0".repeat(max_body - 11)}|35=0|"),
-    ("long number", "34={"0".repeat(max_body - 9)}|35=0|"),
-  ] {
-    check_with(dictionary, "{title}, with rules", framed(body), Totals {
-      messages: 1,
-      fields: body.count("|"),
-    })
-
-    broken = framed("{body[..body.size - 2]}Z|")
-    check_with(dictionary, "{title}, of no type", broken, Totals { rejected_bytes: broken.size })
-  }
-}
-
 fn main() {
   entries = (max_body - "2=33333329|".size) / 3
   group = "2={entries}|3=x|" + "3=|".repeat(entries - 1)
@@ -134,5 +96,4 @@ fn main() {
   check("false counts", (flipped + good).repeat(count), expected, max_body_size: 4096)
 
   check_failing_visits(1_000_000)
-  check_rules(1000)
 }
