@@ -1,8 +1,5 @@
 # Notes
 
-## Open questions
-- **May `Reason` gain cases?** You asked for seven new reasons, and for today's programs to compile unchanged. In Stet both can't hold for a program that matches every `Reason` with no `else`: it needs one more arm. The reasons were added, and no other type or call that callers use has changed.
-
 ## Rules that must always hold
 1. A separator inside a counted raw field never ends it, and nothing inside one is handed to me as a field or a message. "The limits of rule 1" below says where damage defeats this.
 2. A message with a wrong length, checksum or group count is rejected whole: I get a reason, and none of its fields.
@@ -16,6 +13,8 @@
 10. Every message that I get keeps all of my dictionary's rules. Looking up a required field always finds it, and reading a declared price at its places always gives its exact value.
 11. My rules only turn a message that breaks one into a rejection of exactly its bytes, with a true reason. Every other item is as it is without them.
 12. Chunks, cores and a message's size or depth make no difference to how it's judged.
+13. With `has_line_ends`, a log of good messages, each followed by one line end or none, gives no rejection.
+14. `has_line_ends` never changes which messages I get, where they start, or their fields.
 
 ### The limits of rule 1
 I'd rather lose a good message, in a rejection that covers it, than get one that nobody sent. So a damaged length or raw count can take later messages with it. Even so, a valid message that's quoted in a raw value gets out in these ways. I accept them, and want no rules added for them.
@@ -30,7 +29,8 @@ I'd rather lose a good message, in a rejection that covers it, than get one that
 - If a rejection begins with a whole header of my version, up to the separator after a length of at most `max_body_size`, then a raw count over `max_body_size` is false anywhere in it. No bytes are passed over for it. A count of exactly `max_body_size` is trusted, and so is any count in any other rejection.
 - A rejection gives the first fault that's found: the header, the length, the checksum, and then the fields in order. My rules come after all of those: the earliest field that's repeated or breaks its form (as repeated if it's both), then the earliest-starting entry that lacks a member, and then the message's type. Of several missing tags, I get the first that I listed.
 - A stream that ends inside a message gives `truncated`. If a trailer or a header comes first, or `10=` is a byte from its place, it gives `wrong_length`. A false count hides neither a trailer nor a header.
-- Anything between messages is rejected, even a newline. So is a message of another version.
+- With `has_line_ends`, one line end right after a trailer belongs to the message or the rejection that the trailer ends. Anything else between messages is rejected. So is a message of another version.
+- If the separator is a line feed or a carriage return, a trailer's own separator is no part of its line end.
 - A value may be empty, and so may a body. A tag that the dictionary doesn't name is a plain field of the top level.
 - A tag that isn't single may occur twice in a message or an entry. Looking it up gives the first, and going through the fields gives both.
 - A member of a group is rejected outside it, since a stray entry would otherwise escape the count.
