@@ -70,6 +70,7 @@ table step_of(kind: Kind, role: Role) -> Step {
 pub type Dictionary {
   pub readonly separator: u8,
   pub readonly max_body_size: Count,
+  pub readonly has_line_ends: Bool,
 
   // The bytes that every message begins with, up to its length's digits.
   internal readonly marker: List<u8>,
@@ -108,17 +109,22 @@ pub type Dictionary {
 
 // A message whose length is over `max_body_size` is rejected without waiting for its body. In the
 // rejection of one whose length is within it, a raw count that's over it is ignored.
+//
+// With `has_line_ends`, a message or a rejection that ends with a trailer also takes one LF or
+// CR LF that comes right after it.
 pub fn Dictionary.new(
   groups: [Group] = [],
   raws: [Raw] = [],
   version: Str = "TW1",
   separator: u8 = 1,
   max_body_size: Count = format.max_count,
+  has_line_ends: Bool = false,
 ) -> Dictionary fails DictionaryError {
   claim if succeeds {
     result.feed == Feed { groups, raws }
       and result.separator == separator
       and result.max_body_size == max_body_size
+      and result.has_line_ends == has_line_ends
       and result.marker == "8=".bytes + version.bytes + [separator] + "9=".bytes
       and result.rulebook.stated.is_empty()
   }
@@ -144,6 +150,7 @@ pub fn Dictionary.new(
   Dictionary {
     separator,
     max_body_size,
+    has_line_ends,
     marker: concat(["8={version}", [separator], "9="]),
     feed: proof_only(Feed { groups, raws }),
     raws,

@@ -3,7 +3,7 @@
 import ./format { max_stream_size, trailer_size }
 import ./grammar
 import ./reasons { Rejection }
-import ./table { Other, Table, are_filled, items_in, not_packed }
+import ./table { Other, Table, are_filled, items_in, line_end_mark, not_packed }
 import ./views { Message }
 
 pub type Item = message(Message) | rejected(Rejection)
@@ -98,11 +98,16 @@ pub Items is Iterator {
     heading = @table.keys[@slot]
     @slot += 1
     @slots_left -= 1
-    var first = @slot, end = @slot + heading, size = 0
+    field_count = heading % line_end_mark
+    var first = @slot, end = @slot + field_count, size = 0
     if heading != not_packed {
       size = @table.ends[end - 1] + 1 + trailer_size
+      if heading >= line_end_mark {
+        size += if @bytes[@at + size] == '\r' { 2 } else { 1 }
+      }
+
       @slot = end
-      @slots_left -= heading
+      @slots_left -= field_count
     } else {
       other = @others[0]
       @others = @others[1..]

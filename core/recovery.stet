@@ -1,10 +1,10 @@
 // Finds the end of a stretch that has no sound frame.
 //
-// It ends before the next header or after the next trailer. But a raw value may hold either, or a
-// whole message, so nothing in a counted run ends it. Only the "=COUNT|TAG=" before the run has to
-// be intact for that, since the damage may be right beside it. The exception is a count that the
-// damage has turned into a trailer. A run is still searched for other counts, since one whose own
-// count is wrong may end in the middle of a later message's raw value.
+// It ends before the next header or after the next trailer and its line end. But a raw value may
+// hold either, or a whole message, so nothing in a counted run ends it. Only the "=COUNT|TAG="
+// before the run has to be intact for that, since the damage may be right beside it. The exception
+// is a count that the damage has turned into a trailer. A run is still searched for other counts,
+// since one whose own count is wrong may end in the middle of a later message's raw value.
 //
 // A count that's over `max_count` is false, and has no run.
 
@@ -14,6 +14,7 @@ import ./dictionary { Dictionary }
 import ./digits
 import ./format { Count, max_tag_digits }
 import ./grammar { counted_run_end, damage_end, has_piece, has_piece_from }
+import ./line_ends
 import ./reasons { Reason }
 
 pub type Progress =
@@ -62,7 +63,10 @@ pub fn skip_damage(
     proof search.steps(at, covered, found)
     match found {
       :header if at >= covered and at >= min_end => return :ended(at)
-      :trailer if at >= covered and trailer_end >= min_end => return :ended(trailer_end)
+      :trailer if at >= covered and trailer_end >= min_end => {
+        line_end = line_ends.size_at(dictionary, bytes, trailer_end, is_last) else break
+        return :ended(trailer_end + line_end)
+      }
       :raw_run(size) => covered = max(covered, at + size)
       :undecided if not is_last => break
       :header | :trailer | :nothing | :undecided => {}

@@ -10,6 +10,7 @@ import ./format { Count, max_stream_size, trailer_size }
 import ./frame
 import ./grammar { Item, are_in }
 import ./layers
+import ./line_ends
 import ./nesting { Level }
 import ./packing
 import ./reasons { Reason, Rejection }
@@ -134,13 +135,15 @@ internal simd fn Scanner.scan(
     offset = base + at
     match frame.read_frame(dictionary, bytes[at..]) {
       :sound(body_start, body_end) => {
-        end = at + body_end + trailer_size
+        trailer_end = at + body_end + trailer_size
+        end = trailer_end + (line_ends.size_at(dictionary, bytes, trailer_end, is_last) else break)
         spec parsed = pass.sound_item(at, body_start, body_end)
         spec item = judged_item(dictionary, parsed, body_start)
         proof pass.reads_a_sound_frame(table.items, at, body_start, body_end)
-        is_small = end - at <= max_packed_size
-        if is_small and end > @window.end {
-          @window.move(bytes, dictionary.separator, at, max(end, min(at + window.usual_size, stop)))
+        is_small = trailer_end - at <= max_packed_size
+        if is_small and trailer_end > @window.end {
+          window_end = max(trailer_end, min(at + window.usual_size, stop))
+          @window.move(bytes, dictionary.separator, at, window_end)
         }
 
         heading = table.size
@@ -156,7 +159,9 @@ internal simd fn Scanner.scan(
             edit outer,
           )
         if not is_packed {
-          @add_message(dictionary, bytes[at..], offset, body_start, body_end, edit table)
+          @add_message(dictionary, bytes[at..], offset, body_start, body_end, end - at, edit table)
+        } else if end > trailer_end {
+          table.mark_line_end(heading)
         }
 
         if not dictionary.rulebook.is_empty() {
@@ -208,9 +213,10 @@ fn Scanner.add_message(
   offset: Int,
   body_start: Size,
   body_end: Size,
+  size: Size,
   edit table: Table,
 ) {
-  spec message = bytes[..body_end + trailer_size]
+  spec message = bytes[..size]
   spec item = Item {
     offset,
     end: offset + message.size,
@@ -223,7 +229,6 @@ fn Scanner.add_message(
   claim table.has_item(old table.size, old table.others.size, offset, item)
   claim table.has_new_wide_fields(old table)
 
-  size = body_end + trailer_size
   edit fields = table.wide
   first = fields.size
   body.read_body(dictionary, bytes, body_start, body_end, edit fields, edit @levels) catch reason {

@@ -37,6 +37,10 @@ pub const spare_slots = 80
 // The heading of an item that isn't a packed message.
 pub const not_packed: u16 = 0xffff
 
+// This is added to the heading of a packed message that has a line end. A field takes at least
+// three bytes, so no packed message has this many.
+pub const line_end_mark: u16 = 0x8000
+
 // The value's positions count from the start of its message.
 pub data WideField { tag: u32, depth: u32, value_start: u32, value_end: u32 }
 
@@ -116,6 +120,9 @@ internal fn Table.add(edit self, other: Other) {
   @keys[@size] = not_packed
   @size += 1
 }
+
+// Gives the packed message that was just added a line end. Its bytes say which kind.
+internal inline fn Table.mark_line_end(edit self, heading: Size) { @keys[heading] += line_end_mark }
 
 // Returns the slots of the last item's fields, or none if it's a rejection.
 internal inline fn Table.last_fields(self, heading: Size) -> (Size, Size)? {

@@ -53,7 +53,7 @@ pub type Message {
   // Where the message starts in the stream.
   pub readonly offset: Int,
 
-  // All of the message, with its header and trailer.
+  // All of the message, with its header, its trailer and any line end.
   pub readonly bytes: [u8],
   top_level: Entry,
 }
