@@ -8,7 +8,7 @@ import ../tests/plain_rules
 test "parts of any size give the plain parser's items" (seed: u64) {
   var rng = random.new(seed)
   feed = generate.any_feed(edit rng)
-  dictionary = Dictionary(feed.groups, feed.raws, feed.version, feed.separator, feed.max_body)
+  dictionary = generate.dictionary_of(feed)
   stream = generate.any_stream(edit rng, feed)
   expected = plain.parse(feed, stream)
   for (size, step) in [(1, 1000), (30, 7), (100, 1000), (500, 100)] {

@@ -1,15 +1,11 @@
 // Compares the package with the plain parser, and with what was written.
 
 import random
-import tagwire { Dictionary, Entry, Group, Index, Item, Reader }
+import tagwire { Entry, Group, Index, Item, Reader }
 import ../bench/feed as market
-import ./generate { copied }
+import ./generate { copied, dictionary_of }
 import ./plain { Feed }
 import ./samples
-
-fn dictionary_of(feed: Feed) -> Dictionary {
-  Dictionary(feed.groups, feed.raws, feed.version, feed.separator, feed.max_body)
-}
 
 test "the fields that were written are the ones that are read" (seed: u64) {
   var rng = random.new(seed)
@@ -18,6 +14,7 @@ test "the fields that were written are the ones that are read" (seed: u64) {
   for _ in 0..8 {
     fields = generate.any_fields(edit rng, feed)
     message = generate.framed(feed, generate.body_of(feed, fields))
+      + generate.any_line_end(edit rng, feed).bytes
     written.push(plain.Item { offset: stream.size, size: message.size, verdict: :valid(fields) })
     stream.append(message)
   }
@@ -32,6 +29,20 @@ test "damaged streams give the plain parser's fields and reasons" (seed: u64) {
   for _ in 0..8 {
     stream = generate.any_stream(edit rng, feed)
     expect Index(dictionary, stream).items().map(copied) == plain.parse(feed, stream)
+  }
+}
+
+fn messages_in(feed: Feed, stream: [u8]) -> List<(Int, plain.Verdict)> {
+  items = Index(dictionary_of(feed), stream).items().map(copied)
+  items.filter(item => item.verdict is :valid(_)).map(item => (item.offset, item.verdict))
+}
+
+test "line ends never change which messages are read, their starts or their fields" (seed: u64) {
+  var rng = random.new(seed)
+  feed = Feed { ..generate.any_feed(edit rng), has_line_ends: true }
+  for _ in 0..8 {
+    stream = generate.any_stream(edit rng, feed)
+    expect messages_in(feed, stream) == messages_in(Feed { ..feed, has_line_ends: false }, stream)
   }
 }
 

@@ -33,10 +33,7 @@ pub fn Market.new(edit rng: Rng) -> Market {
   market
 }
 
-pub fn Market.dictionary(self) -> Dictionary {
-  Dictionary(@feed.groups, @feed.raws, @feed.version, @feed.separator, @feed.max_body)
-    .with_rules(@rules)
-}
+pub fn Market.dictionary(self) -> Dictionary { generate.dictionary_of(@feed).with_rules(@rules) }
 
 const values: List<List<u8>> = [
   "1", "12", "", "x", ".", "1.5", "-2", "1.250", "1.2.", "12345678", "1234567.8", "x12345678",
@@ -114,7 +111,7 @@ pub fn Market.any_stream(self, edit rng: Rng) -> List<u8> {
   for _ in 0..30 {
     var message = generate.framed(@feed, @any_body(edit rng))
     if rng.below(30) == 0 { generate.damage(edit rng, @feed, edit message) }
-    stream.append(message)
+    stream.append(message + generate.any_gap(edit rng, @feed))
   }
 
   stream

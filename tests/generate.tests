@@ -1,19 +1,41 @@
 // Makes random feeds, and random messages for them whose fields are known.
 
 import random { Rng }
-import tagwire { Item }
+import tagwire { Dictionary, Item }
 import ./plain { Feed, Field }
 import ./samples
 
-// The separators include the byte that pads a block, and one with its top bit set.
+// The separators include the byte that pads a block, one with its top bit set, and a line end's.
 pub fn any_feed(edit rng: Rng) -> Feed {
   Feed {
     groups: samples.groups,
     raws: samples.raws,
     version: ["TW1", "", "LONG.VERSION.8=8.0"][rng.below(3)],
-    separator: [u8('|'), 1, 0, 0xff][rng.below(4)],
+    separator: [u8('|'), 1, 0, 0xff, '\n', '\r'][rng.below(6)],
     max_body: [99_999_999, 300][rng.below(2)],
+    has_line_ends: rng.below(2) == 0,
   }
+}
+
+pub fn dictionary_of(feed: Feed) -> Dictionary {
+  Dictionary(
+    feed.groups, feed.raws, feed.version, feed.separator, feed.max_body, feed.has_line_ends,
+  )
+}
+
+// It may be empty, and always is if the feed has no line ends.
+pub fn any_line_end(edit rng: Rng, feed: Feed) -> Text {
+  if feed.has_line_ends { ["", "\n", "\r\n"][rng.below(3)] } else { "" }
+}
+
+// What comes after a message is usually just a line end.
+pub fn any_gap(edit rng: Rng, feed: Feed) -> List<u8> {
+  var gap = any_line_end(edit rng, feed).into_bytes()
+  while rng.below(4) == 0 {
+    gap.extend(["\n", "\r", "\r\n", "8=", "09:30 "][rng.below(5)])
+  }
+
+  gap
 }
 
 // Values are made of what could be mistaken for structure.
@@ -123,7 +145,7 @@ pub fn any_stream(edit rng: Rng, feed: Feed) -> List<u8> {
     if rng.below(4) == 0 { damage(edit rng, feed, edit body) }
     var message = framed(feed, body)
     if rng.below(4) == 0 { damage(edit rng, feed, edit message) }
-    stream.append(message)
+    stream.append(message + any_gap(edit rng, feed))
   }
 
   stream

@@ -3,7 +3,15 @@
 
 import tagwire { Group, Raw, Reason }
 
-pub data Feed { groups: List<Group>, raws: List<Raw>, version: Text, separator: u8, max_body: Int }
+pub data Feed {
+  groups: List<Group>,
+  raws: List<Raw>,
+  version: Text,
+  separator: u8,
+  max_body: Int,
+  has_line_ends: Bool = false,
+}
+
 pub data Field { tag: Int, value: List<u8>, depth: Int }
 pub type Verdict = valid(List<Field>) | rejected(Reason)
 pub data Item { offset: Int, size: Int, verdict: Verdict }
@@ -16,7 +24,31 @@ pub fn parse(feed: Feed, stream: [u8]) -> List<Item> {
     offset += size
   }
 
-  items
+  if feed.has_line_ends { with_line_ends(feed, stream, items) } else { items }
+}
+
+// Moves each line end that follows an item's trailer out of the next item, and into that one.
+fn with_line_ends(feed: Feed, stream: [u8], items: [Item]) -> List<Item> {
+  var lines = List<Item>(), offset = 0
+  for item in items {
+    var end = item.offset + item.size
+    if end == offset { continue }
+    if item.size >= 8 and is_trailer(feed, stream, end - 8) {
+      end += ["\n", "\r\n"].first_where(line_end => stream[end..].starts_with(line_end))?.size
+        else 0
+    }
+
+    verdict = if offset == item.offset {
+      item.verdict
+    } else {
+      first_item(feed, stream[offset..]).1
+    }
+
+    lines.push(Item { offset, size: end - offset, verdict })
+    offset = end
+  }
+
+  lines
 }
 
 fn first_item(feed: Feed, bytes: [u8]) -> (Int, Verdict) {
