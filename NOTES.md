@@ -31,6 +31,7 @@ I'd rather lose a good message, in a rejection that covers it, than get one that
 - A stream that ends inside a message gives `truncated`. If a trailer or a header comes first, or `10=` is a byte from its place, it gives `wrong_length`. A false count hides neither a trailer nor a header.
 - With `has_line_ends`, one line end right after a trailer belongs to the message or the rejection that the trailer ends. Anything else between messages is rejected. So is a message of another version.
 - If the separator is a line feed or a carriage return, a trailer's own separator is no part of its line end.
+- If it's a line feed, a line end that an item has taken can still begin a trailer. So a `10=123` on the next line is a rejection by itself, and never a raw count.
 - A value may be empty, and so may a body. A tag that the dictionary doesn't name is a plain field of the top level.
 - A tag that isn't single may occur twice in a message or an entry. Looking it up gives the first, and going through the fields gives both.
 - A member of a group is rejected outside it, since a stray entry would otherwise escape the count.

@@ -186,6 +186,12 @@ internal spec fn Dictionary.has_format_of(self, other: Dictionary) -> Bool {
     and @max_body_size == other.max_body_size
 }
 
+// How many of the bytes before an item it takes to read that item. See
+// `recovery.lone_trailer_size`.
+internal inline fn Dictionary.lookbehind(self) -> Size {
+  if @has_line_ends and @separator == '\n' { 2 } else { 0 }
+}
+
 internal fn Dictionary.kind(self, tag: Tag) -> Kind {
   claim result == @feed.kind(tag)
   claim if result is :raw_count(value) { not format.is_framing_tag(value) }

@@ -12,7 +12,7 @@ part proofs/recovery
 
 import ./dictionary { Dictionary }
 import ./digits
-import ./format { Count, max_tag_digits }
+import ./format { Count, max_tag_digits, trailer_size }
 import ./grammar { counted_run_end, damage_end, has_piece, has_piece_from }
 import ./line_ends
 import ./reasons { Reason }
@@ -76,6 +76,22 @@ pub fn skip_damage(
   }
 
   :paused(at, covered)
+}
+
+// If the separator is a line feed, one byte can both finish a line end and begin a trailer. The
+// rest of that trailer is a rejection by itself, as it is without line ends. Otherwise its checksum
+// could be taken for a raw count, which would change the messages that come out.
+//
+// Returns that rejection's size if it's at `at`, or else 0, or none if it takes more bytes to tell.
+pub fn lone_trailer_size(dictionary: Dictionary, bytes: [u8], at: Size, is_last: Bool) -> Size? {
+  proved require at <= bytes.size
+
+  if dictionary.lookbehind() == 0 or bytes[..at] is not [.., '\n' | '\r', '\n'] { return 0 }
+  match trailer(bytes[at - 1..]) {
+    :trailer => trailer_size + try line_ends.size_at(dictionary, bytes, at + trailer_size, is_last)
+    :undecided if not is_last => none
+    else => 0
+  }
 }
 
 inline fn landmark(dictionary: Dictionary, bytes: [u8], max_count: Count) -> Landmark {

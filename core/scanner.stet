@@ -25,7 +25,8 @@ type Offset = Int where it >= 0
 data Damage { offset: Offset, min_end: Offset, run_end: Offset, reason: Reason }
 
 internal type Scanner {
-  // The stream's offset of the next byte to look at. Those before it aren't needed again.
+  // The stream's offset of the next byte to look at. Those before it aren't needed again, except
+  // for the dictionary's `lookbehind`.
   internal readonly position: Int,
   damage: Damage?,
 
@@ -181,9 +182,14 @@ internal simd fn Scanner.scan(
         at = end
       }
       :broken(reason, min_size) => {
+        lone_size = recovery.lone_trailer_size(dictionary, bytes, at, is_last) else break
         damage = Damage { offset, min_end: offset + min_size, run_end: offset, reason }
         proof pass.begins_damage(table.items, at, damage)
         @damage = damage
+        if lone_size > 0 {
+          at += lone_size
+          @end_damage(base + at, edit table)
+        }
       }
       :incomplete(length) => {
         if not is_last { break }

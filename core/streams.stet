@@ -14,7 +14,8 @@ pub type Reader {
   dictionary: Dictionary,
   scanner: Scanner,
 
-  // The stream from the offset `base` on, which includes all of the unfinished bytes.
+  // The stream from the offset `base` on, which includes all of the unfinished bytes, and the
+  // dictionary's `lookbehind` before them.
   buffer: List<u8>,
   base: Int,
 
@@ -86,7 +87,7 @@ pub fn Reader.feed<E>(edit self, chunk: [u8], visit: fn(Item) fails E) fails E {
     fail failure
   }
 
-  if @scanner.position < chunk_base { return }
+  if @scanner.position < chunk_base + @dictionary.lookbehind() { return }
   @scan_in_place(chunk, chunk_base)
   @visit_in_place(chunk, chunk_base, visit)
 }
@@ -104,6 +105,10 @@ pub fn Reader.finish<E>(edit self, visit: fn(Item) fails E) fails E {
   claim if (old self).can_finish() { @can_finish() }
 
   @catch_up(is_last: true, visit)
+
+  // The next stream mustn't look behind into this one.
+  @buffer.clear()
+  @base = @scanner.position
 }
 
 // Returns the stream's offset of the next chunk.
@@ -219,13 +224,14 @@ fn Reader.scan_in_place(edit self, chunk: [u8], chunk_base: Int) {
 
   @found.start_over(@scanner.position)
   @scanner.scan(@dictionary, chunk, chunk_base, chunk.size, is_last: false, edit @found)
+  @base = @scanner.position - @dictionary.lookbehind()
   @buffer.clear()
-  @buffer.extend(chunk[@scanner.position - chunk_base..])
-  @base = @scanner.position
+  @buffer.extend(chunk[@base - chunk_base..])
   @stream = proof_only(@stream[..chunk_base] + chunk)
 }
 
-// Scans the items that begin in the buffer, and returns how much of the chunk it copied for them.
+// Scans the items that begin in the buffer or look behind into it, and returns how much of the
+// chunk it copied for them.
 fn Reader.scan_buffered(edit self, chunk: [u8]) -> Size {
   proved require @stream.size + chunk.size <= max_stream_size
   claim never panics
@@ -235,7 +241,7 @@ fn Reader.scan_buffered(edit self, chunk: [u8]) -> Size {
   claim result == chunk.size or @scanner.position >= old @stream.size
   claim if (old self).is_in_step() { @is_in_step_after(@found.items) }
 
-  stop = @buffer.size
+  stop = @buffer.size + @dictionary.lookbehind()
   @found.start_over(@scanner.position)
   var copied: Size = 0
   while @scanner.position < @base + stop and copied < chunk.size {
@@ -248,7 +254,7 @@ fn Reader.scan_buffered(edit self, chunk: [u8]) -> Size {
     piece = chunk[copied..].first_items(max(copied, first_piece_size))
     @keep(piece)
     copied += piece.size
-    @scanner.scan(@dictionary, @buffer, @base, stop, is_last: false, edit @found)
+    @scanner.scan(@dictionary, @buffer, @base, min(stop, @buffer.size), is_last: false, edit @found)
   }
 
   copied
@@ -269,7 +275,7 @@ fn Reader.keep(edit self, bytes: [u8]) {
 fn Reader.drop_finished_bytes(edit self) {
   claim identical(self, Reader { ..old self, buffer: @buffer, base: @base })
 
-  finished = @scanner.position - @base
+  finished = @scanner.position - @dictionary.lookbehind() - @base
   if finished < @buffer.size - finished { return }
   @buffer.remove_range(0, finished)
   @base += finished

@@ -55,6 +55,16 @@ test "the buffer stays small, whatever the stream holds" {
   }
 }
 
+test "so does one that's kept for looking behind" {
+  line = "8=TW1\n9=5\n35=0\n10=239\n\n"
+  chunk = each(line, line.repeat(100), "\n", "{line}10=123\n")
+  var reader = Reader(Dictionary(separator: '\n', has_line_ends: true))
+  for _ in 0..100 {
+    _ = reader.fed(chunk)
+    expect reader.buffer.size < 50
+  }
+}
+
 test "a long chunk finishes what's buffered, and is then read in place" {
   body = "1={"x".repeat(each(5, 1000, 1030, 5000))}|"
   start = "8=TW1|9={body.size}|{body}"

@@ -32,7 +32,11 @@ pub fn any_line_end(edit rng: Rng, feed: Feed) -> Text {
 pub fn any_gap(edit rng: Rng, feed: Feed) -> List<u8> {
   var gap = any_line_end(edit rng, feed).into_bytes()
   while rng.below(4) == 0 {
-    gap.extend(["\n", "\r", "\r\n", "8=", "09:30 "][rng.below(5)])
+    if rng.below(2) == 0 {
+      gap.extend(["\n", "\r", "\r\n", "8=", "09:30 "][rng.below(5)])
+    } else {
+      gap.append(concat(["10=040", [feed.separator], ["", "96="][rng.below(2)]]))
+    }
   }
 
   gap

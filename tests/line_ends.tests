@@ -127,3 +127,32 @@ test "a Reader gives an item as soon as it can tell where its line ends" {
   expect fed(edit reader, line + before) == []
   expect fed(edit reader, last) == [expected]
 }
+
+// With a line feed for the separator.
+const tall = "8=TW1\n9=5\n35=0\n10=239\n"
+
+test "a trailer's own separator is no part of its line end" {
+  (separator, message) = each<(u8, Text)>(('\n', tall), ('\r', "8=TW1\r9=5\r35=0\r10=248\r"))
+  expect items_of(of_a_log(separator), "{message}\n{message}\r\n{message}{message}")
+    == [good_at(0, 23), good_at(23, 24), good_at(47, 22), good_at(69, 22)]
+}
+
+test "a trailer that begins with a line end's line feed isn't taken for a raw count" {
+  line = tall + each("\n", "\r\n")
+  expect items_of(of_a_log('\n'), "{line}10=020\n96={tall}") == [
+    good_at(0, line.size),
+    :rejected(line.size, 7, :no_header),
+    :rejected(line.size + 7, 3, :no_header),
+    good_at(line.size + 10, 22),
+  ]
+}
+
+test "without that line feed it's a raw count, even if the stream before ended with one" {
+  quoted = "10=020\n96={tall}"
+  expect items_of(of_a_log('\n'), tall + quoted) == [good_at(0, 22), :rejected(22, 32, :no_header)]
+
+  var reader = Reader(of_a_log('\n'))
+  expect fed(edit reader, "{tall}\n") == [good_at(0, 23)]
+  reader.finish(_ => panic("nothing is left"))
+  expect fed(edit reader, "{quoted}{tall}\n") == [:rejected(23, 32, :no_header), good_at(55, 23)]
+}
