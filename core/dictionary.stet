@@ -168,7 +168,9 @@ pub fn Dictionary.new(
 // any that this one has.
 pub fn Dictionary.with_rules(take self, rules: Rules) -> Dictionary fails RuleError {
   claim if succeeds {
-    identical(result.rulebook.stated, rules) and result.has_format_of(old self)
+    identical(result.rulebook.stated, rules)
+      and result.has_format_of(old self)
+      and result.has_line_ends == old @has_line_ends
   }
 
   claim never panics

@@ -116,6 +116,22 @@ pub spec fn has_trailer(bytes: [u8], at: Int, separator: u8) -> Bool {
     and bytes[at + 7] == separator
 }
 
+// Returns where the line end that's at `at` ends, or `at` if there's none or the feed has none.
+pub spec fn after_line_end(dictionary: Dictionary, stream: [u8], at: Int) -> Int {
+  if not dictionary.has_line_ends { return at }
+  if stream.get(at) == '\n' { return at + 1 }
+  if stream.get(at) == '\r' and stream.get(at + 1) == '\n' { at + 2 } else { at }
+}
+
+// Says that an item which begins at `at` is the rest of a trailer, whose first byte finished the
+// line end of the item before. An item that has no line end has a digit before its last byte.
+pub spec fn is_lone_trailer(dictionary: Dictionary, stream: [u8], at: Int) -> Bool {
+  dictionary.has_line_ends
+    and has_trailer(stream, at - 1, dictionary.separator)
+    and stream[at - 1] == '\n'
+    and stream.get(at - 2) is some('\n' | '\r')
+}
+
 // A field's value is the bytes `start..end` of its message.
 pub spec data Field { tag: Int, depth: Int, start: Int, end: Int }
 
@@ -301,7 +317,7 @@ pub spec fn Field.ends_entry(self, first_tag: Int, depth: Int) -> Bool {
   @is_named(first_tag, depth) or @depth < depth
 }
 
-// A message's `bytes` include its header and trailer.
+// A message's `bytes` include its header, its trailer and any line end.
 pub spec type Content = message(bytes: List<u8>, fields: List<Field>) | rejected(Reason)
 
 // What a stream has at `offset..end`.
@@ -327,8 +343,13 @@ pub spec fn item_at(dictionary: Dictionary, stream: [u8], at: Int) -> Item {
 
   match frame_of(dictionary, stream[at..]) {
     :sound(start, end) => {
-      content = content_of(dictionary, stream[at..at + end + 7], start)
-      Item { offset: at, end: at + end + 7, content: judged(dictionary, content, start) }
+      next = after_line_end(dictionary, stream, at + end + 7)
+      content = content_of(dictionary, stream[at..next], start)
+      Item { offset: at, end: next, content: judged(dictionary, content, start) }
+    }
+    :broken(reason, _) if is_lone_trailer(dictionary, stream, at) => {
+      end = after_line_end(dictionary, stream, at + 7)
+      Item { offset: at, end, content: :rejected(reason) }
     }
     :broken(reason, min_size) => {
       end = damage_end(dictionary, stream, at, at + min_size, at, count_limit(dictionary, reason))
@@ -374,7 +395,17 @@ pub spec fn judged(dictionary: Dictionary, content: Content, start: Int) -> Cont
   }
 }
 
-pub spec fn without_trailer(message: [u8]) -> [u8] { message[..max(message.size - 7, 0)] }
+pub spec fn without_trailer(message: [u8]) -> [u8] { message[..max(frame_size(message) - 7, 0)] }
+
+// Returns a message's size without its line end. Its checksum's last digit shows where that is.
+pub spec fn frame_size(message: [u8]) -> Int {
+  opaque
+
+  claim max(message.size - 2, 0) <= result <= message.size
+
+  if message.size < 4 or message[message.size - 2].is_digit() { return message.size }
+  message.size - if message[message.size - 3].is_digit() { 1 } else { 2 }
+}
 
 // Says that each item ends in `bytes`, which start at the stream's offset `base`, and that all of
 // each message is there.
@@ -399,8 +430,9 @@ pub proof fn reads_within(dictionary: Dictionary, text: [u8], reading: Reading) 
   if after_field(dictionary, text, reading) returns next { reads_within(dictionary, text, next) }
 }
 
-// Searches from `at` for the end of a damaged stretch, which is before a header or after a trailer.
-// It's no earlier than `min_end`, and not in a counted run. Those before `at` reach to `covered`.
+// Searches from `at` for the end of a damaged stretch, which is before a header, or after a trailer
+// and its line end. It's no earlier than `min_end`, and not in a counted run. Those before `at`
+// reach to `covered`.
 pub spec fn damage_end(
   dictionary: Dictionary,
   stream: [u8],
@@ -417,7 +449,9 @@ pub spec fn damage_end(
   if at >= stream.size { return none }
   if at >= covered {
     if at >= min_end and appears_at(stream, dictionary.marker, at) { return at }
-    if at + 8 >= min_end and has_trailer(stream, at, dictionary.separator) { return at + 8 }
+    if at + 8 >= min_end and has_trailer(stream, at, dictionary.separator) {
+      return after_line_end(dictionary, stream, at + 8)
+    }
   }
 
   reach = max(covered, counted_run_end(dictionary, stream, at, max_count) else covered)
@@ -449,9 +483,11 @@ pub spec fn has_piece(stream: [u8], bytes: [u8], base: Int, is_last: Bool) -> Bo
   appears_at(stream, bytes, base) and (not is_last or stream.size == base + bytes.size)
 }
 
-// The same, but it says nothing of the bytes before the index `from`.
+// The same, but it says nothing of the bytes before the index `from`. That's only negative if
+// there's nothing before `base`, or nothing left to read.
 pub spec fn has_piece_from(stream: [u8], bytes: [u8], base: Int, from: Int, is_last: Bool) -> Bool {
   0 <= base <= stream.size - bytes.size
+    and (from >= 0 or base == 0 or base == stream.size)
     and (not is_last or stream.size == base + bytes.size)
     and every at in max(from, 0)..bytes.size { stream[base + at] == bytes[at] }
 }

@@ -36,6 +36,7 @@ pub proof fn rules_only_reject_whole_messages(
   spec after = items_from(ruled, stream, at)
 
   require bare.rulebook.stated.is_empty(), ruled.has_format_of(bare)
+  require ruled.has_line_ends == bare.has_line_ends
   require 0 <= at <= stream.size <= Size.max_items()
   decreases stream.size - at
 

@@ -1,6 +1,7 @@
 // Finds the line end that a log may have after a trailer.
 
 import ./dictionary { Dictionary }
+import ./grammar
 
 pub type LineEndSize = Int where 0 <= it <= 2
 
@@ -13,6 +14,8 @@ pub inline fn size_at(
   is_last: Bool,
 ) -> LineEndSize? {
   proved require at <= bytes.size
+  claim (result is none) == not is_decided(dictionary, bytes, at, is_last)
+  claim if result is some(size) { at + size == grammar.after_line_end(dictionary, bytes, at) }
 
   if not dictionary.has_line_ends { return 0 }
   match bytes[at..] {
@@ -21,4 +24,9 @@ pub inline fn size_at(
     [] | ['\r'] if not is_last => none
     else => 0
   }
+}
+
+// Says that no later byte can change whether there's a line end at `at`.
+pub spec fn is_decided(dictionary: Dictionary, bytes: [u8], at: Int, is_last: Bool) -> Bool {
+  is_last or not dictionary.has_line_ends or at + Int(bytes.get(at) == '\r') < bytes.size
 }

@@ -41,6 +41,7 @@ internal inline fn pack_message(
   claim if result {
     job.verdict() is :valid(fields)
       and table.has_packed(old table.size, job.text(), fields)
+      and table.keys[old table.size] == fields.size
       and table.size == old table.size + 1 + fields.size
   } else {
     table.size == old table.size

@@ -85,6 +85,10 @@ pub fn skip_damage(
 // Returns that rejection's size if it's at `at`, or else 0, or none if it takes more bytes to tell.
 pub fn lone_trailer_size(dictionary: Dictionary, bytes: [u8], at: Size, is_last: Bool) -> Size? {
   proved require at <= bytes.size
+  claim if is_last { result is not none }
+  claim if result is some(size) {
+    at + size <= bytes.size and is_lone_trailer_size(dictionary, bytes, at, is_last, size)
+  }
 
   if dictionary.lookbehind() == 0 or bytes[..at] is not [.., '\n' | '\r', '\n'] { return 0 }
   match trailer(bytes[at - 1..]) {

@@ -139,13 +139,16 @@ spec fn stated_length(dictionary: Dictionary, stream: [u8], at: Int, start: Int)
   count_of(try stream.slice(at + dictionary.marker.size, start - 1))
 }
 
-// A message is in the stream, its length and checksum are right, and its fields fill its body.
+// A message is in the stream, its length and checksum are right, and its fields fill its body. It
+// ends with its trailer, or with the line end after that.
 spec fn is_right(dictionary: Dictionary, stream: [u8], item: Item) -> Bool {
   opaque
 
   :message(bytes, fields) = item.content else return true
+  size = grammar.frame_size(bytes)
+  if item.end != grammar.after_line_end(dictionary, stream, item.offset + size) { return false }
   stream.slice(item.offset, item.end) == bytes and any start in 0..bytes.size {
-    frame.is_sound(dictionary, bytes, start, bytes.size - 7)
+    frame.is_sound(dictionary, bytes, start, size - 7)
       and Body { dictionary, text: grammar.without_trailer(bytes), start, fields }.is_right_from(0)
   }
 }

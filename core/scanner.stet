@@ -49,7 +49,9 @@ internal fn Scanner.is_between_items_at(self, offset: Int) -> Bool {
 internal spec fn Scanner.is_between_items(self) -> Bool { @damage is none }
 
 internal spec fn Scanner.can_add_to(self, table: Table) -> Bool {
-  table.is_valid() and (table.end() == @position or not @is_between_items())
+  table.is_valid()
+    and table.offset <= @position
+    and (table.end() == @position or not @is_between_items())
 }
 
 // The plain parser's items that haven't been added to a table yet.
@@ -84,7 +86,13 @@ internal simd fn Scanner.scan(
 
   // It adds just the plain parser's next items, whatever the rest of the stream holds.
   claim every stream: List<u8> {
-    if grammar.has_piece_from(stream, bytes, base, old @position - base, is_last) {
+    if grammar.has_piece_from(
+      stream,
+      bytes,
+      base,
+      old @position - base - dictionary.lookbehind(),
+      is_last,
+    ) {
       table.items + @items_left(dictionary, stream)
         == old table.items + (old self).items_left(dictionary, stream)
     }
@@ -159,6 +167,10 @@ internal simd fn Scanner.scan(
             edit table,
             edit outer,
           )
+        proof if is_packed and parsed.content is :message(_, fields) {
+          table.packs_few_fields(heading, bytes[at..at + body_end], fields)
+        }
+
         if not is_packed {
           @add_message(dictionary, bytes[at..], offset, body_start, body_end, end - at, edit table)
         } else if end > trailer_end {
@@ -184,12 +196,15 @@ internal simd fn Scanner.scan(
       :broken(reason, min_size) => {
         lone_size = recovery.lone_trailer_size(dictionary, bytes, at, is_last) else break
         damage = Damage { offset, min_end: offset + min_size, run_end: offset, reason }
-        proof pass.begins_damage(table.items, at, damage)
         @damage = damage
         if lone_size > 0 {
+          proof pass.reads_a_lone_trailer(table.items, at, damage, lone_size)
           at += lone_size
           @end_damage(base + at, edit table)
+          continue
         }
+
+        proof pass.begins_damage(table.items, at, damage)
       }
       :incomplete(length) => {
         if not is_last { break }
@@ -230,6 +245,7 @@ fn Scanner.add_message(
   }
 
   proved require frame.is_sound(dictionary, bytes, body_start, body_end), body_end < u32.max_value()
+  proved require size <= bytes.size, grammar.frame_size(message) == body_end + trailer_size
   claim table.extends(old table) and table.is_other(old table.size)
   claim table.size == old table.size + 1 and table.others.size == old table.others.size + 1
   claim table.has_item(old table.size, old table.others.size, offset, item)
@@ -285,7 +301,7 @@ fn Scanner.apply_rules(
 }
 
 fn Scanner.end_damage(edit self, end: Offset, edit table: Table) {
-  proved require table.is_valid()
+  proved require table.is_valid(), table.offset <= end
   claim table.is_valid() and table.offset == old table.offset and @damage is none
   claim table.items
     == if old @damage is some(damage) {

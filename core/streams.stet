@@ -25,9 +25,13 @@ pub type Reader {
   // All of the chunks so far, and all of the items that have been visited.
   stream: ProofOnly<List<u8>>,
   visited: ProofOnly<List<grammar.Item>>,
+
+  // Where the last stream was finished, or 0.
+  origin: ProofOnly<Int>,
 }
   claim @base <= @scanner.position <= @stream.size <= max_stream_size
   claim grammar.has_piece(@stream, @buffer, @base, true)
+  claim @base == @origin or @base + @dictionary.lookbehind() <= @scanner.position
 
 // Says that it has visited the plain parser's first items, and has the others still to find,
 // however the stream goes on.
@@ -47,7 +51,8 @@ internal spec fn Reader.can_finish(self) -> Bool {
 
 spec fn Reader.adds_up(self, found: [grammar.Item], whole: [u8]) -> Bool {
   @visited + (found + @scanner.items_left(@dictionary, whole))
-    == grammar.items_from(@dictionary, whole, 0)
+      == grammar.items_from(@dictionary, whole, 0)
+    and (@origin == 0 or @origin == whole.size)
 }
 
 // This much of a chunk is enough to finish most messages.
@@ -66,6 +71,7 @@ pub fn Reader.new(take dictionary: Dictionary) -> Reader {
     found: Table {},
     stream: proof_only([]),
     visited: proof_only([]),
+    origin: proof_only(0),
   }
 }
 
@@ -87,7 +93,7 @@ pub fn Reader.feed<E>(edit self, chunk: [u8], visit: fn(Item) fails E) fails E {
     fail failure
   }
 
-  if @scanner.position < chunk_base + @dictionary.lookbehind() { return }
+  if @first_needed() < chunk_base { return }
   @scan_in_place(chunk, chunk_base)
   @visit_in_place(chunk, chunk_base, visit)
 }
@@ -108,7 +114,7 @@ pub fn Reader.finish<E>(edit self, visit: fn(Item) fails E) fails E {
 
   // The next stream mustn't look behind into this one.
   @buffer.clear()
-  @base = @scanner.position
+  (@base, @origin) = (@scanner.position, proof_only(@scanner.position))
 }
 
 // Returns the stream's offset of the next chunk.
@@ -144,10 +150,13 @@ fn Reader.catch_up<E>(edit self, is_last: Bool, visit: fn(Item) fails E) fails E
   }
 }
 
+// Returns the stream's offset of the first byte that the scanner may still look at.
+fn Reader.first_needed(self) -> Int { @scanner.position - @dictionary.lookbehind() }
+
 fn Reader.unread_size(self) -> Size { @base + @buffer.size - @scanner.position }
 
 fn Reader.visit_buffered<E>(edit self, visit: fn(Item) fails E) fails E {
-  proved require @found.is_of(@buffer, @base)
+  proved require @has_buffered_items()
   claim @has_visited(old self) and (fails or identical(@scanner, old @scanner))
 
   visit_items(@found, @buffer, @base, edit @scanner, edit @visited, visit) catch failure {
@@ -160,6 +169,7 @@ fn Reader.visit_in_place<E>(edit self, chunk: [u8], chunk_base: Int, visit: fn(I
     fails E {
   proved require @found.is_of(chunk, chunk_base),
     grammar.has_piece(@stream, chunk, chunk_base, true)
+  proved require chunk_base + @dictionary.lookbehind() <= @found.offset
   claim @has_visited(old self)
 
   visit_items(@found, chunk, chunk_base, edit @scanner, edit @visited, visit) catch failure {
@@ -183,7 +193,7 @@ fn visit_items<E>(
     visited == old visited + table.items and identical(scanner, old scanner)
   } else {
     stops_among(visited, old visited + table.items, scanner)
-      and base <= scanner.position <= base + bytes.size
+      and table.offset <= scanner.position <= base + bytes.size
   }
 
   if table.size == 0 { return }
@@ -202,7 +212,7 @@ fn visit_items<E>(
 fn Reader.scan_next(edit self, is_last: Bool) {
   claim never panics
   claim terminates
-  claim @found.is_of(@buffer, @base) and @follows(old self, @found.items, is_last)
+  claim @has_buffered_items() and @follows(old self, @found.items, is_last)
   claim @scanner.position >= old @scanner.position
   claim if is_last and @scanner.position == old @scanner.position {
     @scanner.is_between_items_at(@stream.size)
@@ -215,11 +225,13 @@ fn Reader.scan_next(edit self, is_last: Bool) {
 
 // Scans the rest of a chunk where it is, and copies only what's unfinished.
 fn Reader.scan_in_place(edit self, chunk: [u8], chunk_base: Int) {
-  proved require 0 <= chunk_base <= @scanner.position, chunk_base + chunk.size <= max_stream_size
+  proved require 0 <= chunk_base <= @scanner.position - @dictionary.lookbehind()
+  proved require chunk_base + chunk.size <= max_stream_size
   proved require @stream[chunk_base..].is_prefix_of(chunk)
   claim never panics
   claim terminates
   claim @found.is_of(chunk, chunk_base) and @stream == (old @stream)[..chunk_base] + chunk
+  claim @found.offset == old @scanner.position
   claim if (old self).is_in_step() { @is_in_step_after(@found.items) }
 
   @found.start_over(@scanner.position)
@@ -236,9 +248,9 @@ fn Reader.scan_buffered(edit self, chunk: [u8]) -> Size {
   proved require @stream.size + chunk.size <= max_stream_size
   claim never panics
   claim terminates
-  claim @found.is_of(@buffer, @base) and @base == old @base
+  claim @has_buffered_items() and @base == old @base
   claim result <= chunk.size and @stream == old @stream + chunk[..result]
-  claim result == chunk.size or @scanner.position >= old @stream.size
+  claim result == chunk.size or @scanner.position >= old @stream.size + @dictionary.lookbehind()
   claim if (old self).is_in_step() { @is_in_step_after(@found.items) }
 
   stop = @buffer.size + @dictionary.lookbehind()
@@ -275,7 +287,7 @@ fn Reader.keep(edit self, bytes: [u8]) {
 fn Reader.drop_finished_bytes(edit self) {
   claim identical(self, Reader { ..old self, buffer: @buffer, base: @base })
 
-  finished = @scanner.position - @dictionary.lookbehind() - @base
+  finished = @first_needed() - @base
   if finished < @buffer.size - finished { return }
   @buffer.remove_range(0, finished)
   @base += finished

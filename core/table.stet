@@ -51,9 +51,10 @@ pub spec fn WideField.plain(self) -> grammar.Field {
 // An item that isn't a packed message. A wide one's fields are the slots `first..end`.
 pub type Other = wide(size: Size, first: Size, end: Size) | rejected(Rejection)
 
-// Each item has a heading in `keys`. A packed message's is its number of fields, and their keys
-// follow. `ends` has where the separator after each is in the message, and beside the heading,
-// where the one before the body is. Past `size`, both have room for whole vectors.
+// Each item has a heading in `keys`. A packed message's is its number of fields and any
+// `line_end_mark`, and their keys follow. `ends` has where the separator after each is in the
+// message, and beside the heading, where the one before the body is. Past `size`, both have room
+// for whole vectors.
 pub data Table {
   // Where the first item starts in the stream, if it's a message.
   offset: Int = 0,
@@ -122,7 +123,11 @@ internal fn Table.add(edit self, other: Other) {
 }
 
 // Gives the packed message that was just added a line end. Its bytes say which kind.
-internal inline fn Table.mark_line_end(edit self, heading: Size) { @keys[heading] += line_end_mark }
+internal inline fn Table.mark_line_end(edit self, heading: Size) {
+  proved require heading < @size, @keys[heading] < line_end_mark
+
+  @keys[heading] += line_end_mark
+}
 
 // Returns the slots of the last item's fields, or none if it's a rejection.
 internal inline fn Table.last_fields(self, heading: Size) -> (Size, Size)? {
@@ -161,14 +166,13 @@ fn all_value_offsets() -> [u8; 1 << tag_bits] {
 
 pub inline fn depth_bits(depth: u32) -> u16 { u16.wrap(depth) <<% tag_bits }
 
-// Says that a packed message with these fields has its heading at `slot`. `text` is that message,
+// Says that these fields are packed after the heading at `slot`. `text` is their message,
 // without its trailer.
 pub spec fn Table.has_packed(self, slot: Int, text: [u8], fields: [grammar.Field]) -> Bool {
   end = slot + 1 + fields.size
   0 <= slot
     and end <= @size
     and end + spare_slots <= @keys.size
-    and @keys[slot] == fields.size < not_packed
     and @ends[end - 1] == text.size - 1
     and packs(text, @keys[slot + 1..end], @ends[slot..end], fields)
 }

@@ -243,7 +243,7 @@ proof fn recovers_alike(
   covered: Int,
   max_count: Count,
 ) {
-  require a.has_format_of(b)
+  require a.has_format_of(b), a.has_line_ends == b.has_line_ends
   decreases max(stream.size - at, 0)
   claim grammar.damage_end(a, stream, at, min_end, covered, max_count)
     == grammar.damage_end(b, stream, at, min_end, covered, max_count)
@@ -259,6 +259,7 @@ proof fn first_item_is_judged_fairly(bare: Dictionary, ruled: Dictionary, stream
   spec after = grammar.item_at(ruled, stream, at)
 
   require bare.rulebook.stated.is_empty(), ruled.has_format_of(bare)
+  require ruled.has_line_ends == bare.has_line_ends
   require 0 <= at < stream.size <= Size.max_items()
 
   claim after.end == before.end
@@ -266,8 +267,8 @@ proof fn first_item_is_judged_fairly(bare: Dictionary, ruled: Dictionary, stream
 
   found = grammar.frame_of(bare, stream[at..])
   match found {
-    :sound(start, end) => {
-      text = grammar.without_trailer(stream[at..at + end + 7])
+    :sound(start, _) => {
+      text = grammar.without_trailer(stream[at..before.end])
       layers.a_body_is_layered(bare, text, start)
       if before.content is :message(bytes, fields) {
         gives_a_true_reason(ruled.rulebook.stated, Message { bytes, start, fields })

@@ -49,6 +49,30 @@ pub spec fn Search.end_in(self, stream: [u8], base: Int, at: Int, covered: Int) 
   damage_end(@dictionary, stream, base + at, base + @min_end, base + covered, @max_count)
 }
 
+// Says that the plain parser finds a lone trailer of this size, or none if it's 0, in any stream
+// that has these bytes.
+pub spec fn is_lone_trailer_size(
+  dictionary: Dictionary,
+  bytes: [u8],
+  at: Int,
+  is_last: Bool,
+  size: Int,
+) -> Bool {
+  opaque
+
+  every stream: List<u8> {
+    every base: Size {
+      if has_piece_from(stream, bytes, base, at - dictionary.lookbehind(), is_last) {
+        if grammar.is_lone_trailer(dictionary, stream, base + at) {
+          base + at + size == grammar.after_line_end(dictionary, stream, base + at + 7)
+        } else {
+          size == 0
+        }
+      }
+    }
+  }
+}
+
 spec fn fits_a_trailer(bytes: [u8], at: Int) -> Bool {
   byte = bytes.get(at) else return false
   match at {
@@ -75,11 +99,15 @@ spec fn is_at(
 }
 
 proof fn Search.steps(self, at: Int, covered: Int, found: Landmark) {
+  spec line_end = grammar.after_line_end(@dictionary, @bytes, at + 8)
+  spec is_decided = line_ends.is_decided(@dictionary, @bytes, at + 8, @is_last)
+
   require 0 <= @from <= at < @bytes.size <= 1 << 48, @passes(at, covered)
   require found == landmark(@dictionary, @bytes[at..], @max_count)
+
   claim match found {
     :header if at >= covered and at >= @min_end => @ends_at(at)
-    :trailer if at >= covered and at + 8 >= @min_end => @ends_at(at + 8)
+    :trailer if at >= covered and at + 8 >= @min_end => @ends_at(line_end) or not is_decided
     :raw_run(size) => @passes(at + 1, max(covered, at + size))
     :undecided if not @is_last => true
     else => @passes(at + 1, covered)
@@ -91,7 +119,8 @@ proof fn Search.steps(self, at: Int, covered: Int, found: Landmark) {
           and (@is_last or found != :undecided) {
         @end_in(stream, base, at, covered) == match found {
           :header if at >= covered and at >= @min_end => base + at
-          :trailer if at >= covered and at + 8 >= @min_end => base + at + 8
+          :trailer if at >= covered and at + 8 >= @min_end =>
+            grammar.after_line_end(@dictionary, stream, base + at + 8)
           :raw_run(size) => @end_in(stream, base, at + 1, max(covered, at + size))
           else => @end_in(stream, base, at + 1, covered)
         }

@@ -49,6 +49,11 @@ spec fn is_trailer_at(dictionary: Dictionary, stream: [u8], from: Int, mark: Int
     and is_exposed(dictionary, stream, from, mark)
 }
 
+// Returns where a trailer begins, if it or its line end ends at `stop`.
+spec fn trailer_before(stream: [u8], stop: Int) -> Int {
+  grammar.frame_size(stream.slice(0, stop) else []) - 8
+}
+
 // A search that trusts every count only ends at a header or a trailer that none of them covers.
 proof fn ends_at_a_landmark(
   dictionary: Dictionary,
@@ -61,7 +66,8 @@ proof fn ends_at_a_landmark(
   claim if grammar.damage_end(dictionary, stream, at, min_end, covered, format.max_count)
       is some(stop) {
     is_header_at(dictionary, stream, at, stop)
-      or (stop - 8 >= covered and is_trailer_at(dictionary, stream, at, stop - 8))
+      or (trailer_before(stream, stop) >= covered
+        and is_trailer_at(dictionary, stream, at, trailer_before(stream, stop)))
   }
 
   if at < stream.size {
@@ -150,12 +156,12 @@ proof fn Body.hides_its_landmarks(self, dictionary: Dictionary, stream: [u8], at
   require every i in marker.size..@start - 1 { @text[i].is_digit() }
   require grammar.has_trailer(stream, at + @text.size - 1, separator)
   require is_header_at(dictionary, stream, at, stop)
-    or is_trailer_at(dictionary, stream, at, stop - 8)
+    or is_trailer_at(dictionary, stream, at, trailer_before(stream, stop))
 
   claim stop >= at + @text.size + 7
 
   is_header = is_header_at(dictionary, stream, at, stop)
-  mark = if is_header { stop - at } else { stop - 8 - at }
+  mark = if is_header { stop - at } else { trailer_before(stream, stop) - at }
   first = if is_header { mark + marker.size - 3 } else { mark }
   prove stream[at + first] == separator and has_framing_tag(stream, at + first + 1)
   if stop < at + @text.size + 7 { @hides(reading, dictionary, stream, at, mark, first) }

@@ -32,7 +32,13 @@ spec fn steps_in_place(damage: Damage?, position: Int) -> Int {
 }
 
 spec fn Pass.is_of(self, stream: [u8]) -> Bool {
-  grammar.has_piece_from(stream, @bytes, @base, @start.position - @base, @is_last)
+  grammar.has_piece_from(
+    stream,
+    @bytes,
+    @base,
+    @start.position - @base - @dictionary.lookbehind(),
+    @is_last,
+  )
 }
 
 spec fn Pass.items_after(self, stream: [u8], at: Int, damage: Damage?) -> [Item] {
@@ -122,9 +128,10 @@ spec fn judged_item(dictionary: Dictionary, parsed: Item, start: Int) -> Item {
 
 // The item that a sound frame has, before any rules are applied.
 spec fn Pass.sound_item(self, at: Int, start: Int, end: Int) -> Item {
-  message = @bytes.slice(at, at + end + 7) else []
+  next = grammar.after_line_end(@dictionary, @bytes, at + end + 7)
+  message = @bytes.slice(at, next) else []
   content = grammar.content_of(@dictionary, message, start)
-  Item { offset: @base + at, end: @base + at + end + 7, content }
+  Item { offset: @base + at, end: @base + next, content }
 }
 
 spec fn is_well_formed(item: Item, bytes: [u8]) -> Bool {
@@ -134,27 +141,49 @@ spec fn is_well_formed(item: Item, bytes: [u8]) -> Bool {
 
 proof fn Pass.reads_a_sound_frame(self, items: [Item], at: Int, start: Size, end: Size) {
   spec item = judged_item(@dictionary, @sound_item(at, start, end), start)
+  spec next = grammar.after_line_end(@dictionary, @bytes, at + end + 7)
 
   require 0 <= @start.position - @base <= at < @bytes.size <= 1 << 48
   require @gets_to(items, at, none)
   require grammar.frame_of(@dictionary, @bytes[at..]) == :sound(start, end)
+  require line_ends.is_decided(@dictionary, @bytes, at + end + 7, @is_last)
 
-  claim @gets_to(items + [item], at + end + 7, none)
-  claim is_well_formed(@sound_item(at, start, end), @bytes[at..at + end + 7])
-  claim @bytes[at..][..end + 7] == @bytes[at..at + end + 7]
-  claim grammar.without_trailer(@bytes[at..at + end + 7]) == @bytes[at..at + end]
+  claim @gets_to(items + [item], next, none)
+  claim is_well_formed(@sound_item(at, start, end), @bytes[at..next])
+  claim @bytes[at..][..next - at] == @bytes[at..next]
+  claim grammar.frame_size(@bytes[at..next]) == end + 7
+  claim grammar.without_trailer(@bytes[at..next]) == @bytes[at..at + end]
   claim grammar.has_trailer(@bytes, at + end - 1, @dictionary.separator)
 
   unfold @gets_to(items, at, none)
   reading = grammar.Reading { at: start, level: nesting.top_level, outer: [], fields: [] }
-  grammar.reads_within(@dictionary, grammar.without_trailer(@bytes[at..at + end + 7]), reading)
-  layers.a_body_is_layered(@dictionary, grammar.without_trailer(@bytes[at..at + end + 7]), start)
+  grammar.reads_within(@dictionary, grammar.without_trailer(@bytes[at..next]), reading)
+  layers.a_body_is_layered(@dictionary, grammar.without_trailer(@bytes[at..next]), start)
   prove are_in([item], @bytes, @base)
   prove every stream: List<u8> {
-    if @is_of(stream) { @adds_up(stream, items + [item], at + end + 7, none) }
+    if @is_of(stream) { @adds_up(stream, items + [item], next, none) }
   } by {
     keeps_its_frame(@dictionary, @bytes[at..], stream[item.offset..])
-    prove stream[item.offset..item.end] == @bytes[at..at + end + 7]
+    prove grammar.after_line_end(@dictionary, stream, item.offset + end + 7) == item.end
+    prove stream[item.offset..item.end] == @bytes[at..next]
+  }
+}
+
+proof fn Pass.reads_a_lone_trailer(self, items: [Item], at: Int, damage: Damage, size: Int) {
+  spec all = items + [damage.ended_at(@base + at + size)]
+
+  require 0 <= @start.position - @base <= at < at + size <= @bytes.size <= 1 << 48
+  require @gets_to(items, at, none), damage.offset == @base + at
+  require grammar.frame_of(@dictionary, @bytes[at..]) is :broken(reason, _)
+    and damage.reason == reason
+  require recovery.is_lone_trailer_size(@dictionary, @bytes, at, @is_last, size)
+
+  claim @gets_to(all, at + size, none)
+
+  prove every stream: List<u8> {
+    if @is_of(stream) { @adds_up(stream, all, at + size, none) }
+  } by {
+    keeps_its_frame(@dictionary, @bytes[at..], stream[damage.offset..])
   }
 }
 
@@ -164,7 +193,11 @@ proof fn Pass.begins_damage(self, items: [Item], at: Int, damage: Damage) {
   require 0 <= @start.position - @base <= at < @bytes.size <= 1 << 48
   require @gets_to(items, at, none), damage.offset == damage.run_end == offset
   require match grammar.frame_of(@dictionary, @bytes[at..]) {
-    :broken(reason, min_size) => damage.reason == reason and damage.min_end == offset + min_size
+    :broken(reason, min_size) => {
+      damage.reason == reason
+        and damage.min_end == offset + min_size
+        and recovery.is_lone_trailer_size(@dictionary, @bytes, at, @is_last, 0)
+    }
     :incomplete(length) => {
       @is_last
         and damage.min_end == offset + 1

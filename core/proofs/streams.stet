@@ -3,7 +3,15 @@
 part of streams
 
 spec fn Reader.has_the_stream_of(self, earlier: Reader) -> Bool {
-  @stream == earlier.stream and identical(@dictionary, earlier.dictionary)
+  @stream == earlier.stream
+    and @origin == earlier.origin
+    and identical(@dictionary, earlier.dictionary)
+}
+
+// Says that the buffer has the items that were found, and all that it takes to find them again.
+spec fn Reader.has_buffered_items(self) -> Bool {
+  @found.is_of(@buffer, @base)
+    and (@base == @origin or @base + @dictionary.lookbehind() <= @found.offset)
 }
 
 // Says that it has read on from an earlier state, and has these items to visit.

@@ -2,7 +2,9 @@
 
 part of table
 
-pub spec fn Table.is_valid(self) -> Bool { @has_items(0, 0, @offset, @items) }
+pub spec fn Table.is_valid(self) -> Bool {
+  @has_items(0, 0, @offset, @items) and every item in @items { @offset <= item.end }
+}
 
 // Says that it's valid, and that its messages are in `bytes`, which start at the offset `base`.
 pub spec fn Table.is_of(self, bytes: [u8], base: Int) -> Bool {
@@ -40,7 +42,7 @@ pub spec fn Table.has_items(self, slot: Int, other: Int, at: Int, items: [gramma
 pub spec fn Table.is_other(self, slot: Int) -> Bool { @keys.get(slot) == not_packed }
 
 pub spec fn Table.next_slot(self, slot: Int) -> Int {
-  slot + 1 + if @is_other(slot) { 0 } else { Int(@keys.get(slot) else 0) }
+  slot + 1 + if @is_other(slot) { 0 } else { Int(@keys.get(slot) else 0) % line_end_mark }
 }
 
 pub spec fn Table.has_item(self, slot: Int, other: Int, at: Int, item: grammar.Item) -> Bool {
@@ -65,10 +67,32 @@ pub spec fn Table.has_item(self, slot: Int, other: Int, at: Int, item: grammar.I
             and end == first + fields.size
             and @has_wide(first - first_wide_slot, fields)
         } else {
-          @has_packed(slot, grammar.without_trailer(bytes), fields)
+          is_heading(@keys[slot], bytes, fields.size)
+            and @has_packed(slot, grammar.without_trailer(bytes), fields)
         }
     }
   }
+}
+
+// Says that a packed message's heading gives its number of fields, and the size of its line end.
+pub spec fn is_heading(heading: u16, message: [u8], field_count: Int) -> Bool {
+  end = grammar.frame_size(message)
+  line_end = if heading < line_end_mark { 0 } else if message.get(end) == '\r' { 2 } else { 1 }
+  heading % line_end_mark == field_count and end + line_end == message.size
+}
+
+pub proof fn Table.packs_few_fields(self, slot: Int, text: [u8], fields: [grammar.Field]) {
+  require @has_packed(slot, text, fields), every field in fields { field.start <= field.end }
+  claim 3 * fields.size <= text.size
+
+  are_spread_out(@ends[slot..slot + 1 + fields.size])
+}
+
+proof fn are_spread_out(ends: [u16]) {
+  require ends.size > 0, every i in 1..ends.size { ends[i] >= ends[i - 1] + 3 }
+  claim ends[ends.size - 1] >= 3 * (ends.size - 1)
+
+  if ends.size > 1 { are_spread_out(ends[..ends.size - 1]) }
 }
 
 pub spec fn Table.has_wide(self, first: Int, fields: [grammar.Field]) -> Bool {
@@ -95,7 +119,8 @@ pub spec fn Table.has_new_wide_fields(self, earlier: Table) -> Bool {
 internal inline fn Table.note(edit self, earlier: ProofOnly<Table>, item: ProofOnly<grammar.Item>) {
   proved require earlier.is_valid(), @extends(earlier), @next_slot(earlier.size) == @size
   proved require @others.size == earlier.others.size + Int(@is_other(earlier.size))
-  proved require @has_item(earlier.size, earlier.others.size, earlier.end(), item)
+  proved require @has_item(earlier.size, earlier.others.size, earlier.end(), item),
+    @offset <= item.end
   claim @is_valid() and @items == earlier.items + [item] and @offset == earlier.offset
 
   @items = proof_only(@items + [item])
