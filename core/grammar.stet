@@ -97,6 +97,15 @@ pub spec fn frame_of(dictionary: Dictionary, bytes: [u8]) -> Frame {
   }
 }
 
+// Once there are enough bytes to judge a frame, more make no difference.
+pub proof fn keeps_its_frame(dictionary: Dictionary, first: [u8], all: [u8]) {
+  spec found = frame_of(dictionary, first)
+
+  require has_piece(all, first, 0, found is :incomplete(_))
+
+  claim frame_of(dictionary, all) == found
+}
+
 // Says that "|10=" is at `at`.
 pub spec fn has_checksum_tag(bytes: [u8], at: Int, separator: u8) -> Bool {
   0 <= at <= bytes.size - 4

@@ -113,15 +113,6 @@ proof fn Pass.pauses(self, items: [Item], at: Int, damage: Damage, next: Int, la
   claim @gets_to(items, next, later)
 }
 
-// Once there are enough bytes to judge a frame, more make no difference.
-proof fn keeps_its_frame(dictionary: Dictionary, first: [u8], all: [u8]) {
-  spec found = grammar.frame_of(dictionary, first)
-
-  require grammar.has_piece(all, first, 0, found is :incomplete(_))
-
-  claim grammar.frame_of(dictionary, all) == found
-}
-
 spec fn judged_item(dictionary: Dictionary, parsed: Item, start: Int) -> Item {
   Item { ..parsed, content: grammar.judged(dictionary, parsed.content, start) }
 }
@@ -163,7 +154,7 @@ proof fn Pass.reads_a_sound_frame(self, items: [Item], at: Int, start: Size, end
   prove every stream: List<u8> {
     if @is_of(stream) { @adds_up(stream, items + [item], next, none) }
   } by {
-    keeps_its_frame(@dictionary, @bytes[at..], stream[item.offset..])
+    grammar.keeps_its_frame(@dictionary, @bytes[at..], stream[item.offset..])
     prove grammar.after_line_end(@dictionary, stream, item.offset + end + 7) == item.end
     prove stream[item.offset..item.end] == @bytes[at..next]
   }
@@ -183,7 +174,7 @@ proof fn Pass.reads_a_lone_trailer(self, items: [Item], at: Int, damage: Damage,
   prove every stream: List<u8> {
     if @is_of(stream) { @adds_up(stream, all, at + size, none) }
   } by {
-    keeps_its_frame(@dictionary, @bytes[at..], stream[damage.offset..])
+    grammar.keeps_its_frame(@dictionary, @bytes[at..], stream[damage.offset..])
   }
 }
 
@@ -213,6 +204,6 @@ proof fn Pass.begins_damage(self, items: [Item], at: Int, damage: Damage) {
       @items_after(stream, at, damage) == @items_after(stream, at, none)
     }
   } by {
-    keeps_its_frame(@dictionary, @bytes[at..], stream[offset..])
+    grammar.keeps_its_frame(@dictionary, @bytes[at..], stream[offset..])
   }
 }
