@@ -14,8 +14,6 @@ proof fn judges_alike(a: Dictionary, b: Dictionary, message: [u8], line: [u8], s
   claim long == if short is :message(_, fields) { :message(line, fields) } else { short }
 
   text = grammar.without_trailer(message)
-  prove grammar.without_trailer(line) == text
-  prove grammar.body_of(a, text, start) == grammar.body_of(b, text, start)
   reading = grammar.Reading { at: start, level: nesting.top_level, outer: [], fields: [] }
   grammar.reads_within(a, text, reading)
   if grammar.body_of(a, text, start) is :valid(fields) {
@@ -35,8 +33,6 @@ proof fn breaches_alike(dictionary: Dictionary, short: breaches.Message, line: [
     long.field_breach(rules, i) == short.field_breach(rules, i)
       and long.entry_breach(rules, i) == short.entry_breach(rules, i)
   }
-
-  prove long.type_breach(rules) == short.type_breach(rules)
 }
 
 proof fn reads_a_line(dictionary: Dictionary, line: Line, stream: [u8], at: Int) {
@@ -49,7 +45,6 @@ proof fn reads_a_line(dictionary: Dictionary, line: Line, stream: [u8], at: Int)
 
   :sound(start, end) = grammar.frame_of(dictionary, line.message) else return
   grammar.keeps_its_frame(dictionary, line.message, stream[at..])
-  prove grammar.has_trailer(line.message, end - 1, dictionary.separator)
   prove after_line_end(dictionary, stream, at + end + 7) == next
   judges_alike(dictionary, dictionary, line.message, line.bytes(), start)
 }
@@ -89,6 +84,7 @@ proof fn has_no_room(dictionary: Dictionary, stream: [u8], at: Int) {
   decreases stream.size - at
   claim messages_from(dictionary, stream, at).is_empty()
 
+  // The first item is too short to be a message, and so are the rest.
   delivers_in_order(dictionary, stream, at)
   if at < stream.size {
     has_no_room(dictionary, stream, item_at(dictionary, stream, at).end)
@@ -138,9 +134,11 @@ proof fn passes_a_line_end(off: Dictionary, on: Dictionary, stream: [u8], at: In
 
   prove found == damage_end(off, stream, next, at + 1, at, format.max_count)
   if stream.size < next + off.marker.size {
+    // Neither way has room for another message.
     has_no_room(off, stream, next)
     has_no_room(off, stream, found else stream.size)
   } else if not appears_at(stream, off.marker, next) {
+    // It ends where a rejection that began after the line end would.
     prove grammar.frame_of(off, stream[next..]) == :broken(:no_header, 1)
     run_end = grammar.counted_run_end(off, stream, next, format.max_count) else at
     forgets_its_start(off, stream, next + 1, at + 1, max(at, run_end))
@@ -211,6 +209,7 @@ proof fn have_the_same_messages(off: Dictionary, on: Dictionary, stream: [u8], a
   if at == stream.size { return }
   have_the_same_messages(off, on, stream, item_at(on, stream, at).end)
   if is_lone_trailer(on, stream, at) {
+    // It's a rejection, which may have a line end of its own.
     prove grammar.frame_of(on, stream[at..]) == :broken(:no_header, 1)
     passes_a_line_end(off, on, stream, at + 7)
   } else {
