@@ -68,6 +68,21 @@ fn check_failing_visits(count: Size) {
   if totals.messages != 2 * count + 1 { panic("some messages are missing") }
 }
 
+fn check_logs(largest: Str) {
+  dictionary = Dictionary(separator: '|', has_line_ends: true)
+  broken = "{largest.replace_first("x", "y")}\r\n"
+  expected = Totals { messages: 2, fields: 2, rejected_bytes: broken.size }
+  check_with(dictionary, "longest lines", "{largest}\r\n{broken}{largest}", expected)
+
+  // Three lines have an odd size, so chunks end at every place in them.
+  count = 1_000_000
+  for (separator, line) in [(u8('|'), framed("35=0|")), ('\n', "8=TW1\n9=5\n35=0\n10=239\n")] {
+    log = "{line}\n{line}\r\n{line}".repeat(count)
+    known = Dictionary(separator: separator, has_line_ends: true)
+    check_with(known, "many lines", log, Totals { messages: 3 * count, fields: 3 * count })
+  }
+}
+
 fn main() {
   entries = (max_body - "2=33333329|".size) / 3
   group = "2={entries}|3=x|" + "3=|".repeat(entries - 1)
@@ -96,4 +111,5 @@ fn main() {
   check("false counts", (flipped + good).repeat(count), expected, max_body_size: 4096)
 
   check_failing_visits(1_000_000)
+  check_logs(plain)
 }
