@@ -69,7 +69,7 @@ proof fn reads_the_first_line(dictionary: Dictionary, lines: [Line], stream: [u8
 }
 
 proof fn delivers_in_order(dictionary: Dictionary, stream: [u8], at: Int) {
-  require 0 <= at <= stream.size
+  require 0 <= at <= stream.size <= Size.max_items()
   claim messages_from(dictionary, stream, at)
     == if at < stream.size {
       item = item_at(dictionary, stream, at)
@@ -80,7 +80,7 @@ proof fn delivers_in_order(dictionary: Dictionary, stream: [u8], at: Int) {
 }
 
 proof fn has_no_room(dictionary: Dictionary, stream: [u8], at: Int) {
-  require 0 <= at <= stream.size < at + dictionary.marker.size
+  require 0 <= at <= stream.size < at + dictionary.marker.size, stream.size <= Size.max_items()
   decreases stream.size - at
   claim messages_from(dictionary, stream, at).is_empty()
 
@@ -120,6 +120,7 @@ proof fn passes_a_line_end(off: Dictionary, on: Dictionary, stream: [u8], at: In
   spec next = after_line_end(on, stream, at)
 
   require only_differ_in_line_ends(off, on), grammar.has_trailer(stream, at - 8, off.separator)
+  require stream.size <= Size.max_items()
 
   claim messages_from(off, stream, at)
     == messages_from(off, stream, after_lone_trailer(on, stream, next))
