@@ -31,3 +31,21 @@ README.md or NOTES.md already names these gaps, but they could hurt a user:
 
 ### What's called proved
 README.md called it proved that no stream hangs the package, but no claim says that `Reader.feed` or `Reader.finish` ends. In a scratch copy with an endless loop in `feed`, all 456 claims were still proved, and the demo hung. The committed code does end: a `claim terminates` on a caller of both is proved with no steps, so committing one would close the gap.
+
+## 2027-01-08, of 6c2ae07
+**I found no bug.** I looked where the review above didn't, again through programs that add the package:
+- **Other builds.** I made 32,000 messages from known answers, with 19 million fields. They had runs and groups on each side of a vector's width, groups up to five deep, tags around 10000, 16384 and 65536, and separators of 128 or more. An Index and a Reader gave those answers in a release, and in plain, `--no-avx512`, `--min` and `--dev` builds. So did JavaScript on 800 of them, and Wasm on 216 others. The five native builds also agreed on 7,900 altered messages, about half of which were rejected. I couldn't build for ARM, a Mac or Windows.
+- **The package before line ends (54dbd73).** With the option off, one program compiled against both, and gave the same answers on the altered messages. The benchmark took the same time within the noise, and with a Reader its instructions were within 0.2%.
+- **Reading outside the stream.** Every slice of a short log was put against unreadable memory on either side, in a C program with four threads that share a Dictionary. Nothing faulted.
+- **Other ways to call it.** A Dictionary as a constant, an Index inside parallel loops and `tasks.isolated`, a Reader that's copied at every byte, Decimals of 0, 9 and 18 places at their limits, a Reader's offsets past 6 GB, and versions of 2 GiB and one byte more.
+- **Time and memory on 18 odd streams of 100 MB,** such as only headers, only trailers, or only empty fields. None took a second, or over 750 MB.
+
+Both programs in slow/ pass, and so does `stet prove deps` in a program that adds the package.
+
+### For the owner to decide
+I saw each of these, and none breaks a rule. M is as above, and `has_line_ends` is on where there are lines.
+1. **A wrong checksum alone can cost good messages, if a raw value quotes the start of another message.** `8=TW1|9=23|95=13|96=95=5000|96=ab|10=051|` should have the checksum 050, and its length, count and trailer are intact. Its rejection took the next 217 lines of M. This follows from "even if their count is inside other counted bytes" in NOTES.md.
+2. **`message.get` searches the message each time, and README.md doesn't say so.** Take a message of 3.4 MB, in which `55=ABC` follows a group of 200,000 entries. Calling `message.get(55)` for each entry took 44 s, against 16 ms without it. On 100 MB of messages with 3,000 entries each, it took 16 s against 33 ms.
+3. **A Reader doesn't give memory back.** One held under 1 MB after 5 GB of good lines. After one line with `9=90000005` it held 131 MB, and still did 1.2 GB later, and after `finish`.
+4. **A message that's waiting for its line end makes even an empty `feed` cost time.** With one of 50 MB, 10,000 empty chunks took 18 s.
+5. **`with_rules` is slow on a dictionary with very many raw fields.** With 100,000 of them, and 1,000 types that each require 100 tags, it took 7 s.
