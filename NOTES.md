@@ -1,7 +1,7 @@
 # Notes
 
 ## Rules that must always hold
-1. A separator inside a counted raw field never ends it, and nothing inside one is handed to me as a field or a message. "The limits of rule 1" below says where damage defeats this.
+1. A separator inside a counted raw field never ends it, and nothing inside one is handed to me as a field or a message, so long as the length or the raw count shows that it's inside. See "The limit of rule 1" below.
 2. A message with a wrong length, checksum or group count is rejected whole: I get a reason, and none of its fields.
 3. A price is never rounded. I get its exact value, or a refusal.
 4. Every field that I get is the one that a plain parser finds.
@@ -9,23 +9,29 @@
 6. How my stream is cut into chunks, or how many cores index it, makes no difference to what I get.
 7. No input crashes the reader or hangs it.
 8. In a rejection that begins with a whole header within my limit, a count over `max_body_size` never costs me a message or a wait.
-9. Nothing inside the counted raw field of an undamaged message is given to me as a message, even if that message is too long, unless an earlier rejection covers its start.
+9. Nothing inside the counted raw field of an undamaged message is given to me as a message, even if that message is too long, so long as the count has at most 8 digits and no earlier item covers the message's start. Otherwise the limit of rule 1 applies.
 10. Every message that I get keeps all of my dictionary's rules. Looking up a required field always finds it, and reading a declared price at its places always gives its exact value.
 11. My rules only turn a message that breaks one into a rejection of exactly its bytes, with a true reason. Every other item is as it is without them.
 12. Chunks, cores and a message's size or depth make no difference to how it's judged.
 13. With `has_line_ends`, a log of good messages, each followed by one line end or none, gives no rejection.
 14. `has_line_ends` never changes which messages I get, where they start, or their fields.
 
-### The limits of rule 1
-I'd rather lose a good message, in a rejection that covers it, than get one that nobody sent. So a damaged length or raw count can take later messages with it. Even so, a valid message that's quoted in a raw value gets out in these ways. I accept them, and want no rules added for them.
-- **The raw count is spoiled, and the length is of no use.** That takes a length that's off by two or more, as when several bytes are lost around the count, or one that's never used: it's over `max_body_size`, or its header is damaged, missing or inside an earlier rejection.
-- **A length and a checksum agree,** by design or by chance, and end the outer message before it.
-- **Its raw count is over `max_body_size`, and rule 8 ignores it.** Either damage has made the outer message's length look within the limit, or the rejection of an earlier message, whose length is within it, covers its start.
+### The limit of rule 1
+**A message that's quoted in a raw value can get out only if neither the outer message's length nor its raw count, as they arrive, shows that it's inside.**
+- The length shows it if it leads to the outer message's intact trailer, or to within a byte of it. A length shows nothing if it's over `max_body_size`, or its header is damaged, of another version or inside an earlier item.
+- The count shows it if it reaches past the quoted message's start. A count shows nothing if its field or the value's tag is spoiled, it has over 8 digits, rule 8 ignores it, or a length and a checksum agree in ending the message sooner.
+
+For example, one can get out when:
+- Bytes are added inside the raw value, though the count is intact. Changing a log's LFs to CR LFs can do it.
+- The count is spoiled and the trailer is spoiled or missing, though the length is right.
+- The count has nine digits, in a message that's too long.
+
+I'd rather lose a good message, in a rejection that covers it, than get one that nobody sent. So a damaged length or raw count can take later messages with it, and so can a wrong checksum if a raw value quotes a count. I accept all of this, and want no rules added to recovery.
 
 ## Other rules
 - The format is the one that README.md gives. So are the rules that a dictionary may have, and those that it refuses.
 - If a message's length and checksum are right, a fault in its body rejects exactly that message.
-- Any other rejection ends before the next header or after the next trailer. It passes over counted raw bytes, even if their count is inside other counted bytes, and goes at least as far as a length that leads to `10=`, or to within a byte of it.
+- Any other rejection ends before the next header or after the next trailer. It passes over counted raw bytes, even if their count is inside other counted bytes, and goes at least as far as a length that leads to `10=`, or to within a byte of it, unless the stream ends inside that trailer.
 - If a rejection begins with a whole header of my version, up to the separator after a length of at most `max_body_size`, then a raw count over `max_body_size` is false anywhere in it. No bytes are passed over for it. A count of exactly `max_body_size` is trusted, and so is any count in any other rejection.
 - A rejection gives the first fault that's found: the header, the length, the checksum, and then the fields in order. My rules come after all of those: the earliest field that's repeated or breaks its form (as repeated if it's both), then the earliest-starting entry that lacks a member, and then the message's type. Of several missing tags, I get the first that I listed.
 - A stream that ends inside a message gives `truncated`. If a trailer or a header comes first, or `10=` is a byte from its place, it gives `wrong_length`. A false count hides neither a trailer nor a header.
