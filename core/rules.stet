@@ -41,6 +41,54 @@ pub proof fn only_right_messages_are_delivered(dictionary: Dictionary, stream: [
   }
 }
 
+// This and the next are the limit of rule 1. An item begins at `at` with a whole header that's
+// within the limit, and gives the body `start..end`. If a trailer is within a byte of its place, no
+// other item begins before that.
+pub proof fn nothing_comes_out_of_what_a_length_covers(
+  dictionary: Dictionary,
+  stream: [u8],
+  at: Int,
+  start: Int,
+  end: Int,
+  trailer: Int,
+) {
+  require 0 <= at < stream.size <= Size.max_items()
+  require stated_length(dictionary, stream, at, start) is some(length) and end == start + length
+  require end - start <= dictionary.max_body_size
+  require end - 2 <= trailer <= end, grammar.has_trailer(stream, trailer, dictionary.separator)
+  claim grammar.item_at(dictionary, stream, at).end > trailer
+}
+
+// An item begins at `at` without a right length and checksum, and has a raw count that it trusts
+// after the byte `equals`, which isn't a trailer's. No other item begins in the bytes it counts.
+pub proof fn nothing_comes_out_of_what_a_count_covers(
+  dictionary: Dictionary,
+  stream: [u8],
+  at: Int,
+  equals: Int,
+  run_end: Int,
+) {
+  require 0 <= at < stream.size <= Size.max_items()
+
+  spec item = grammar.item_at(dictionary, stream, at)
+
+  require grammar.frame_of(dictionary, stream[at..]) is not :sound(_, _)
+  require at <= equals < item.end, not grammar.has_trailer(stream, equals - 3, dictionary.separator)
+  require grammar.counted_run_end(dictionary, stream, equals, format.max_count) == run_end
+  require digits.leading(stream[equals + 1..]).value <= dictionary.max_body_size
+    or item.content is :rejected(:no_header | :bad_length | :too_long(_))
+
+  claim item.end >= min(run_end, stream.size)
+
+  match grammar.frame_of(dictionary, stream[at..]) {
+    :broken(reason, size) => {
+      limit = grammar.count_limit(dictionary, reason)
+      passes_over_a_run(dictionary, stream, at, at + size, at, limit, equals)
+    }
+    else => passes_over_a_run(dictionary, stream, at, at + 1, at, dictionary.max_body_size, equals)
+  }
+}
+
 // A message was `sent` with the body `start..end`. It arrives at `at` with any other bytes before
 // the body's last separator, and perhaps one more or fewer. No other item begins among those.
 pub proof fn nothing_comes_out_of_a_damaged_body(

@@ -33,6 +33,30 @@ proof fn stops_at_a_header(
   }
 }
 
+// A search that goes past a count also goes past its run, unless that count is a checksum.
+proof fn passes_over_a_run(
+  dictionary: Dictionary,
+  stream: [u8],
+  at: Int,
+  min_end: Int,
+  covered: Int,
+  limit: Count,
+  equals: Int,
+) {
+  require 0 <= at <= equals, not grammar.has_trailer(stream, equals - 3, dictionary.separator)
+  decreases equals - at
+
+  claim if grammar.damage_end(dictionary, stream, at, min_end, covered, limit) is some(end)
+      and grammar.counted_run_end(dictionary, stream, equals, limit) is some(run_end) {
+    end <= equals or end >= run_end
+  }
+
+  if at < equals {
+    reach = max(covered, grammar.counted_run_end(dictionary, stream, at, limit) else covered)
+    passes_over_a_run(dictionary, stream, at + 1, min_end, reach, limit, equals)
+  }
+}
+
 // Says that no counted run which begins in `from..mark` covers `mark`.
 spec fn is_exposed(dictionary: Dictionary, stream: [u8], from: Int, mark: Int) -> Bool {
   from <= mark and every equals in from..mark {
