@@ -1,0 +1,102 @@
+// Checks that a Reader's memory comes back down, whatever raised it.
+
+import runtime
+import tagwire { Dictionary, Item, Reader, Rejection }
+import ./largest { framed }
+
+const chunk_size = 64 * 1024
+const max_held = 4_000_000
+const line = "8=TW1|9=5|35=0|10=069|\n"
+
+// It leaves out what has been freed, which the runtime may keep for the program's next use.
+fn memory_in_use() -> Int {
+  runtime.read(:memory) else panic("this runtime doesn't count memory")
+}
+
+data Refused {}
+data Seen { end: Int = 0, messages: Int = 0, last_rejection: Rejection? = none }
+
+fn Seen.add(edit self, item: Item) {
+  (offset, size) = match item {
+    :message(it) => (it.offset, it.bytes.size)
+    :rejected(it) => (it.offset, it.size)
+  }
+
+  if offset != @end { panic("an item is missing or out of order") }
+  @end += size
+  if item is :rejected(it) { @last_rejection = it } else { @messages += 1 }
+}
+
+fn Seen.refuse(edit self, item: Item) fails Refused {
+  @add(item)
+  fail Refused {}
+}
+
+type Trial { reader: Reader, seen: Seen, baseline: Int }
+
+fn Trial.new() -> Trial {
+  reader = Reader(Dictionary(separator: '|', has_line_ends: true))
+  Trial { reader, seen: Seen {}, baseline: memory_in_use() }
+}
+
+fn Trial.feed(edit self, stream: [u8]) {
+  for chunk in stream.chunks(chunk_size) { @reader.feed(chunk, item => @seen.add(item)) }
+}
+
+fn Trial.feed_and_fail(edit self, chunk: [u8]) {
+  @reader.feed(chunk, item => @seen.refuse(item)) catch _ {}
+}
+
+fn Trial.catch_up(edit self) { @reader.feed([], item => @seen.add(item)) }
+fn Trial.finish(edit self) { @reader.finish(item => @seen.add(item)) }
+
+fn Trial.check_memory(self, title: Str) {
+  held = memory_in_use() - @baseline
+  Console.print("{title}: {held} bytes")
+  if held >= max_held { panic("the Reader holds too much") }
+}
+
+fn Trial.check_items(self, expected: Seen) {
+  if @seen != expected { panic("the items are wrong") }
+}
+
+fn check_a_damaged_length() {
+  var trial = Trial()
+  trial.feed("8=TW1|9=90000005|35=0|10=069|\n" + line.repeat(10_000_000))
+  trial.check_memory("a damaged length")
+  last_rejection = Rejection { offset: 0, size: 30, reason: :wrong_length(90_000_005) }
+  trial.check_items(Seen { end: 230_000_030, messages: 10_000_000, last_rejection })
+}
+
+fn check_a_large_message(is_finished: Bool) {
+  var trial = Trial()
+  trial.feed(framed("1=|".repeat(30_000_000)) + "\n")
+  trial.check_items(Seen { end: 90_000_025, messages: 1 })
+  if is_finished {
+    trial.finish()
+    trial.check_memory("a large message, once it's finished")
+  }
+
+  lines = if is_finished { 1 } else { 5_000_000 }
+  trial.feed(line.repeat(lines))
+  trial.check_memory("a large message, and {lines} more")
+  trial.check_items(Seen { end: 90_000_025 + lines * line.size, messages: 1 + lines })
+}
+
+fn check_a_failed_visit() {
+  var trial = Trial()
+  trial.feed_and_fail(line.repeat(1_000_000))
+  trial.check_items(Seen { end: line.size, messages: 1 })
+  trial.catch_up()
+  trial.check_items(Seen { end: 1_000_000 * line.size, messages: 1_000_000 })
+  trial.feed(line.repeat(5_000_000))
+  trial.check_memory("a failed visit")
+  trial.check_items(Seen { end: 6_000_000 * line.size, messages: 6_000_000 })
+}
+
+fn main() {
+  check_a_damaged_length()
+  check_a_large_message(is_finished: true)
+  check_a_large_message(is_finished: false)
+  check_a_failed_visit()
+}
