@@ -1,5 +1,6 @@
 // Checks that a Reader's memory comes back down, whatever raised it.
 
+import random { Rng }
 import runtime
 import tagwire { Dictionary, Item, Reader, Rejection }
 import ./largest { framed }
@@ -94,9 +95,70 @@ fn check_a_failed_visit() {
   trial.check_items(Seen { end: 6_000_000 * line.size, messages: 6_000_000 })
 }
 
+type Strain =
+  | false_length
+  | long_value
+  | many_fields
+  | bad_last_field
+  | many_separators
+  | chunk_of_messages
+  | chunk_of_rejections
+  | failed_visits
+
+// Gives the Reader about `size` bytes to hold at once, and leaves it caught up.
+fn Trial.strain(edit self, strain: Strain, size: Size) {
+  lines = line.repeat(size / line.size + 2)
+  match strain {
+    :false_length => @feed("8=TW1|9={size}|{lines}")
+    :long_value => @feed(framed("1={"x".repeat(size)}|"))
+    :many_fields => @feed(framed("1=|".repeat(size / 3)))
+    :bad_last_field => @feed(framed("{"1=|".repeat(size / 3)}x|"))
+    :many_separators => @feed(framed("|".repeat(size)))
+    :chunk_of_messages => @reader.feed(lines, item => @seen.add(item))
+    :chunk_of_rejections => @reader.feed("8=TW1|9=".repeat(size / 8), item => @seen.add(item))
+    :failed_visits => for chunk in lines.bytes.chunks(chunk_size) { @feed_and_fail(chunk) }
+  }
+
+  @feed(line)
+}
+
+// Feeds 100 MB of small messages. If `is_fussy`, the first visit of each chunk fails.
+fn Trial.feed_small_messages(edit self, field_count: Size, is_fussy: Bool) {
+  message = framed("270=101.5|".repeat(field_count))
+  for chunk in message.repeat(100_000_000 / message.size).bytes.chunks(chunk_size) {
+    if is_fussy { @feed_and_fail(chunk) } else { @feed(chunk) }
+    @catch_up()
+  }
+}
+
+// One Reader has every kind of strain, in a random order and of sizes up to `max_size`.
+fn check_any_strains(edit rng: Rng, max_size: Size) {
+  var trial = Trial(), strains = Strain.all.list()
+  rng.shuffle(edit strains)
+  for strain in strains {
+    trial.strain(strain, rng.between(max_size / 2, max_size))
+    if rng.below(2) == 0 {
+      trial.finish()
+    } else {
+      trial.feed_small_messages([1, 100, 6000][rng.below(3)], is_fussy: rng.below(2) == 0)
+    }
+
+    trial.check_memory("{strain} of up to {max_size}")
+  }
+
+  for strain in strains { trial.strain(strain, max_size) }
+  trial.finish()
+  trial.check_memory("every strain of {max_size}")
+}
+
 fn main() {
   check_a_damaged_length()
   check_a_large_message(is_finished: true)
   check_a_large_message(is_finished: false)
   check_a_failed_visit()
+
+  var rng = random.new(1)
+  for kilobytes in [65, 73, 130, 260, 1000, 2000, 20_000] {
+    check_any_strains(edit rng, kilobytes * 1000)
+  }
 }
