@@ -8,6 +8,7 @@ import ./grammar
 import ./items { Item, Items }
 import ./scanner { Scanner }
 import ./table { Table }
+import ./usage { Usage }
 
 // Reads a stream of any length, a chunk at a time. It only keeps what's unfinished.
 pub type Reader {
@@ -21,6 +22,9 @@ pub type Reader {
 
   // The items that the last scan found, in the buffer or in a chunk.
   found: Table,
+
+  // How much room `buffer` and `found` have needed.
+  usage: Usage,
 
   // All of the chunks so far, and all of the items that have been visited.
   stream: ProofOnly<List<u8>>,
@@ -69,6 +73,7 @@ pub fn Reader.new(take dictionary: Dictionary) -> Reader {
     buffer: [],
     base: 0,
     found: Table {},
+    usage: Usage(),
     stream: proof_only([]),
     visited: proof_only([]),
     origin: proof_only(0),
@@ -115,17 +120,27 @@ pub fn Reader.finish<E>(edit self, visit: fn(Item) fails E) fails E {
   // The next stream mustn't look behind into this one.
   @buffer.clear()
   (@base, @origin) = (@scanner.position, proof_only(@scanner.position))
+  if not @usage.may_keep(@found) { @free_spare_room() }
 }
 
 // Returns the stream's offset of the next chunk.
 fn Reader.make_room(edit self, chunk_size: Size) -> Int {
   claim never panics except [run_out_of_offsets]
   claim terminates
-  claim identical(self, Reader { ..old self, buffer: @buffer, base: @base })
+  claim identical(self, Reader {
+    ..old self,
+    buffer: @buffer,
+    base: @base,
+    found: @found,
+    usage: @usage,
+  })
+
   claim result == @stream.size <= max_stream_size - chunk_size
 
   if @base > max_stream_size - @buffer.size - chunk_size { run_out_of_offsets() }
   @drop_finished_bytes()
+  if @usage.has_been_quiet() { @free_spare_room() }
+  @usage.add_call(@buffer.size, chunk_size)
   @base + @buffer.size
 }
 
@@ -291,4 +306,12 @@ fn Reader.drop_finished_bytes(edit self) {
   if finished < @buffer.size - finished { return }
   @buffer.remove_range(0, finished)
   @base += finished
+}
+
+// The scanner keeps its scratch space, since a packed message's size and the dictionary limit that.
+fn Reader.free_spare_room(edit self) {
+  claim identical(self, Reader { ..old self, found: @found, usage: @usage })
+
+  (@found, @usage) = (Table {}, Usage())
+  @buffer.shrink_to_fit()
 }

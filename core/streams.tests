@@ -1,3 +1,4 @@
+import sim
 import ./dictionary { Raw }
 
 const message = "8=TW1|9=5|35=A|10=086|"
@@ -75,6 +76,19 @@ test "a long chunk finishes what's buffered, and is then read in place" {
     == ["message at 0"] + List.filled_by(1000, i => "message at {long.size + 22 * i}")
   expect reader.buffer.size < 2 * max(long.size, first_piece_size)
   expect reader.fed(message[3..]) == ["message at {long.size + 22_000}"]
+}
+
+test "finishing keeps a modest amount of room for the next stream" {
+  stream = message.repeat(10_000)
+  var reader = new_reader()
+  for round in 0..2 {
+    allocated = sim.bytes_allocated(() => {
+      reader.feed(stream, _ => {})
+      reader.finish(_ => {})
+    })
+
+    expect (allocated > 0) == (round == 0)
+  }
 }
 
 test "offsets are right up to the last that a reader can give" {

@@ -64,6 +64,10 @@ pub data Table {
   others: List<Other> = [],
   wide: List<WideField> = [],
 
+  // The largest sizes that those two have had, since a list keeps its room when it's cut.
+  most_others: Size = 0,
+  most_wide: Size = 0,
+
   // What all of that stands for, if the table `is_valid`.
   items: ProofOnly<List<grammar.Item>> = proof_only([]),
 } where keys.size == ends.size and size <= keys.size
@@ -87,6 +91,9 @@ fn Table.grow(edit self, size: Size) {
   @keys.grow_to(with_spare, 0)
   @ends.grow_to(with_spare, 0)
 }
+
+// Returns how many bytes of its lists have ever been filled.
+internal fn Table.peak_bytes(self) -> Int { 4 * @keys.size + 56 * @most_others + 16 * @most_wide }
 
 // Returns the items in a table that has no more room than it needs. This one has to start over.
 internal fn Table.take_fitted(edit self) -> Table {
@@ -117,6 +124,7 @@ internal fn Table.add(edit self, other: Other) {
   claim @others == old @others + [other] and @wide == old @wide
 
   @others.push(other)
+  (@most_others, @most_wide) = (max(@most_others, @others.size), max(@most_wide, @wide.size))
   @make_room(1)
   @keys[@size] = not_packed
   @size += 1

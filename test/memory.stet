@@ -136,14 +136,13 @@ fn check_any_strains(edit rng: Rng, max_size: Size) {
   var trial = Trial(), strains = Strain.all.list()
   rng.shuffle(edit strains)
   for strain in strains {
-    trial.strain(strain, rng.between(max_size / 2, max_size))
-    if rng.below(2) == 0 {
-      trial.finish()
-    } else {
-      trial.feed_small_messages([1, 100, 6000][rng.below(3)], is_fussy: rng.below(2) == 0)
-    }
+    trial.strain(strain, max_size)
+    trial.finish()
+    trial.check_memory("{strain} of {max_size}, once it's finished")
 
-    trial.check_memory("{strain} of up to {max_size}")
+    trial.strain(strain, rng.between(max_size / 2, max_size))
+    trial.feed_small_messages([1, 100, 6000][rng.below(3)], is_fussy: rng.below(2) == 0)
+    trial.check_memory("{strain} of up to {max_size}, and small messages")
   }
 
   for strain in strains { trial.strain(strain, max_size) }
@@ -158,7 +157,7 @@ fn main() {
   check_a_failed_visit()
 
   var rng = random.new(1)
-  for kilobytes in [65, 73, 130, 260, 1000, 2000, 20_000] {
+  for kilobytes in [65, 130, 260, 500, 1000, 2000, 20_000] {
     check_any_strains(edit rng, kilobytes * 1000)
   }
 }
