@@ -85,7 +85,8 @@ pub inline fn Message.fields(self) -> Fields {
   @top_level.fields()
 }
 
-// Returns the first field that has this tag, and isn't in a group.
+// Returns the first field that has this tag, and isn't in a group. Each call searches all of the
+// fields before that one, even those in groups, so keep it out of a loop over entries.
 pub inline fn Message.get(self, tag: Tag) -> Field? {
   claim is_lookup(result, @plain(), @bytes, tag, 0)
 
@@ -105,6 +106,7 @@ spec fn is_lookup(
 }
 
 // Returns the entries of the first group that this tag counts. If there's none, it has no entries.
+// It searches for the count as `get` does.
 pub inline fn Message.entries(self, count_tag: Tag) -> Entries {
   claim result.plain() == grammar.entries_of(@plain(), count_tag, 0)
   claim result.rest.bytes == @bytes and result.depth == 1
