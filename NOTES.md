@@ -7,7 +7,7 @@
 4. Every field that I get is the one that a plain parser finds.
 5. Nothing goes missing silently. Every byte of my stream is in exactly one message or one rejection, in order.
 6. How my stream is cut into chunks, or how many cores index it, makes no difference to what I get.
-7. No input crashes the reader or hangs it.
+7. No input crashes the package or hangs it. Every call on a Reader ends if my visitor does.
 8. In a rejection that begins with a whole header within my limit, a count over `max_body_size` never costs me a message or a wait.
 9. Nothing inside the counted raw field of an undamaged message is given to me as a message, even if that message is too long, so long as the count has at most 8 digits and no earlier item covers the message's start. Otherwise the limit of rule 1 applies.
 10. Every message that I get keeps all of my dictionary's rules. Looking up a required field always finds it, and reading a declared price at its places always gives its exact value.

@@ -144,7 +144,7 @@ fn Reader.make_room(edit self, chunk_size: Size) -> Int {
   @base + @buffer.size
 }
 
-fn run_out_of_offsets() -> never { panic("a Reader can't be fed more than 4 EiB in all") }
+internal fn run_out_of_offsets() -> never { panic("a Reader can't be fed more than 4 EiB in all") }
 
 // Visits the items that need no more bytes than the buffer has. It scans one at a time, so that a
 // visitor which keeps failing doesn't have all of the others scanned again for each.
