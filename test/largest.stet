@@ -83,6 +83,22 @@ fn check_logs(largest: Str) {
   }
 }
 
+// This would take about 40 s if each empty chunk had the waiting message read again.
+fn check_polling() {
+  var sizes = List<Int>(), reader = Reader(Dictionary(separator: '|', has_line_ends: true))
+  for stream in [framed("1={"x".repeat(49_999_997)}|"), "\r"] {
+    for chunk in stream.bytes.chunks(chunk_size) { reader.feed(chunk, _ => panic("it's early")) }
+    start = Clock.monotonic()
+    for _ in 0..10_000 { reader.feed([], _ => panic("it's early")) }
+    elapsed = Clock.monotonic() - start
+    Console.print("polling: {elapsed}")
+    if elapsed > 500ms { panic("empty chunks are slow") }
+  }
+
+  reader.feed("\n", item => sizes.push(if item is :message(it) { it.bytes.size } else { 0 }))
+  if sizes != [50_000_026] { panic("the message is missing") }
+}
+
 fn main() {
   entries = (max_body - "2=33333329|".size) / 3
   group = "2={entries}|3=x|" + "3=|".repeat(entries - 1)
@@ -112,4 +128,5 @@ fn main() {
 
   check_failing_visits(1_000_000)
   check_logs(plain)
+  check_polling()
 }
