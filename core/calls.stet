@@ -1,8 +1,10 @@
-// Proves that no call on a Reader hangs or panics, unless its visitor does. Nothing runs these.
+// Proves that no call on a Reader hangs or panics unless its visitor does, and that polling is
+// cheap. Nothing runs these.
 //
 // On `feed` and `finish` themselves, such claims would cover a caller's visitor too, and refuse one
 // that prints or waits. A visitor can only affect a Reader by failing, so this one stands for all.
 
+import cost
 import ./streams { Reader }
 
 pub data Refused {}
@@ -24,4 +26,12 @@ pub fn finishing_ends(edit reader: Reader, edit refusals: List<Bool>) fails Refu
   claim never panics
 
   reader.finish(_ => visit(edit refusals))
+}
+
+// After a call that succeeded, an empty chunk costs the same whatever is waiting.
+pub fn polling_is_cheap(edit reader: Reader, edit refusals: List<Bool>) fails Refused {
+  require reader.is_caught_up
+  claim cost.steps() <= 1
+
+  reader.feed([], _ => visit(edit refusals))
 }

@@ -26,6 +26,9 @@ pub type Reader {
   // How much room `buffer` and `found` have needed.
   usage: Usage,
 
+  // Whether the last call succeeded, so that no item can come until more bytes do.
+  internal readonly is_caught_up: Bool,
+
   // All of the chunks so far, and all of the items that have been visited.
   stream: ProofOnly<List<u8>>,
   visited: ProofOnly<List<grammar.Item>>,
@@ -74,6 +77,7 @@ pub fn Reader.new(take dictionary: Dictionary) -> Reader {
     base: 0,
     found: Table {},
     usage: Usage(),
+    is_caught_up: true,
     stream: proof_only([]),
     visited: proof_only([]),
     origin: proof_only(0),
@@ -85,7 +89,9 @@ pub fn Reader.new(take dictionary: Dictionary) -> Reader {
 pub fn Reader.feed<E>(edit self, chunk: [u8], visit: fn(Item) fails E) fails E {
   claim @stream == old @stream + chunk and identical(@dictionary, old @dictionary)
   claim if (old self).is_in_step() { @is_in_step() }
+  claim @is_caught_up == succeeds
 
+  @is_caught_up = false
   chunk_base = @make_room(chunk.size)
   @catch_up(is_last: false, visit) catch failure {
     @keep(chunk)
@@ -98,9 +104,12 @@ pub fn Reader.feed<E>(edit self, chunk: [u8], visit: fn(Item) fails E) fails E {
     fail failure
   }
 
-  if @first_needed() < chunk_base { return }
-  @scan_in_place(chunk, chunk_base)
-  @visit_in_place(chunk, chunk_base, visit)
+  if @first_needed() >= chunk_base {
+    @scan_in_place(chunk, chunk_base)
+    @visit_in_place(chunk, chunk_base, visit)
+  }
+
+  @is_caught_up = true
 }
 
 // Ends the stream, and visits the items that were waiting for more of it. If `visit` fails, call it
@@ -114,8 +123,11 @@ pub fn Reader.finish<E>(edit self, visit: fn(Item) fails E) fails E {
 
   claim @stream == old @stream and identical(@dictionary, old @dictionary)
   claim if (old self).can_finish() { @can_finish() }
+  claim @is_caught_up == succeeds
 
+  @is_caught_up = false
   @catch_up(is_last: true, visit)
+  @is_caught_up = true
 
   // The next stream mustn't look behind into this one.
   @buffer.clear()
