@@ -16,6 +16,7 @@
 13. With `has_line_ends`, a log of good messages, each followed by one line end or none, gives no rejection.
 14. `has_line_ends` never changes which messages I get, where they start, or their fields.
 15. A Reader's memory comes back down after anything that raised it. Once it has caught up, and 100 MB of small messages have followed in 64 KB chunks, it holds under 4 MB, besides what its dictionary and rules need. So it does as soon as `finish` succeeds.
+16. Polling a Reader is cheap. After a call that succeeded, an empty chunk takes no time that grows with what's waiting. After one that failed, it gives the items that were kept.
 
 ### The limit of rule 1
 **A message that's quoted in a raw value can get out only if neither the outer message's length nor its raw count, as they arrive, shows that it's inside.**

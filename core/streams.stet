@@ -85,17 +85,21 @@ pub fn Reader.new(take dictionary: Dictionary) -> Reader {
 }
 
 // Visits the items that this chunk completes. If `visit` fails, the items after that one are kept
-// for the next call, whose chunk may be empty.
+// for the next call, whose chunk may be empty. After a call that succeeded, an empty chunk does
+// nothing.
 pub fn Reader.feed<E>(edit self, chunk: [u8], visit: fn(Item) fails E) fails E {
   claim @stream == old @stream + chunk and identical(@dictionary, old @dictionary)
   claim if (old self).is_in_step() { @is_in_step() }
   claim @is_caught_up == succeeds
 
-  @is_caught_up = false
+  if @is_caught_up and chunk.is_empty() { return }
+  was_caught_up = replace(edit @is_caught_up, false)
   chunk_base = @make_room(chunk.size)
-  @catch_up(is_last: false, visit) catch failure {
-    @keep(chunk)
-    fail failure
+  if not was_caught_up {
+    @catch_up(is_last: false, visit) catch failure {
+      @keep(chunk)
+      fail failure
+    }
   }
 
   copied = @scan_buffered(chunk)

@@ -107,3 +107,10 @@ test "a visitor's failure is passed on, and the next call has the items after it
   expect reader.feed(message + message + message[..5], _ => fail Stop {}) fails Stop {}
   expect reader.fed(message[5..]) == ["message at 22", "message at 44"]
 }
+
+test "an empty chunk gives the items that a failed finish kept" {
+  var reader = new_reader()
+  expect reader.fed("8=TW1|9=99|{message}") == []
+  expect reader.finish(_ => fail Stop {}) fails Stop {}
+  expect reader.fed("") == ["message at 11"]
+}

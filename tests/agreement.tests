@@ -116,6 +116,23 @@ test "each item of each stream is visited once, whichever visits fail" (seed: u6
   }
 }
 
+// An empty chunk is ignored after such a call, so it couldn't make up for an item that's late.
+test "a call that succeeds gives every item that the bytes so far decide" (seed: u64) {
+  var rng = random.new(seed)
+  feed = generate.any_feed(edit rng)
+  (dictionary, stream) = (dictionary_of(feed), generate.any_stream(edit rng, feed))
+  var fussy = Fussy { rng: random.new(seed), odds: 2 }, reader = Reader(dictionary), end = 0
+  while end < stream.size {
+    chunk = stream[end..].first_items([0, 1, rng.below(stream.size / 4 + 1)][rng.below(3)])
+    end += chunk.size
+    reader.feed(chunk, item => fussy.visit(item)) catch _ { continue }
+
+    var fresh = Reader(dictionary), expected = List<plain.Item>()
+    fresh.feed(stream[..end], item => expected.push(copied(item)))
+    expect fussy.items == expected
+  }
+}
+
 // Lists an entry's fields by `get` and `entries` alone. The generator never repeats a member.
 fn looked_up(entry: Entry, group: Group) -> List<plain.Field> {
   var fields = List<plain.Field>()
