@@ -254,8 +254,8 @@ fn Scanner.add_message(
   edit fields = table.wide
   first = fields.size
   body.read_body(dictionary, bytes, body_start, body_end, edit fields, edit @levels) catch reason {
+    table.cut_wide(first)
     table.add(:rejected(Rejection { offset, size, reason }))
-    table.wide.truncate(first)  // It comes second, so that `add` sees the room that these took.
     return
   }
 

@@ -64,7 +64,7 @@ pub data Table {
   others: List<Other> = [],
   wide: List<WideField> = [],
 
-  // The largest sizes that those two have had, since a list keeps its room when it's cut.
+  // The largest sizes that those two have been cut from, since a list keeps its room.
   most_others: Size = 0,
   most_wide: Size = 0,
 
@@ -76,8 +76,14 @@ internal fn Table.start_over(edit self, offset: Int) {
   claim @is_valid() and @items.is_empty() and @offset == offset and @size == 0
 
   (@offset, @size, @items) = (offset, 0, proof_only([]))
+  @most_others = max(@most_others, @others.size)
   @others.clear()
-  @wide.clear()
+  @cut_wide(0)
+}
+
+internal inline fn Table.cut_wide(edit self, size: Size) {
+  @most_wide = max(@most_wide, @wide.size)
+  @wide.truncate(size)
 }
 
 internal inline fn Table.make_room(edit self, slots: Size) {
@@ -93,7 +99,9 @@ fn Table.grow(edit self, size: Size) {
 }
 
 // Returns how many bytes of its lists have ever been filled.
-internal fn Table.peak_bytes(self) -> Int { 4 * @keys.size + 56 * @most_others + 16 * @most_wide }
+internal fn Table.peak_bytes(self) -> Int {
+  4 * @keys.size + 56 * max(@most_others, @others.size) + 16 * max(@most_wide, @wide.size)
+}
 
 // Returns the items in a table that has no more room than it needs. This one has to start over.
 internal fn Table.take_fitted(edit self) -> Table {
@@ -124,7 +132,6 @@ internal fn Table.add(edit self, other: Other) {
   claim @others == old @others + [other] and @wide == old @wide
 
   @others.push(other)
-  (@most_others, @most_wide) = (max(@most_others, @others.size), max(@most_wide, @wide.size))
   @make_room(1)
   @keys[@size] = not_packed
   @size += 1
@@ -152,7 +159,7 @@ internal fn Table.remove_last(edit self, heading: Size) {
   }
 
   if @keys[heading] == not_packed and @others.pop() is some(:wide(_, first, _)) {
-    @wide.truncate(first - first_wide_slot)
+    @cut_wide(first - first_wide_slot)
   }
 
   @size = heading
