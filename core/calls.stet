@@ -4,7 +4,7 @@
 // On `feed` and `finish` themselves, such claims would cover a caller's visitor too, and refuse one
 // that prints or waits. A visitor can only affect a Reader by failing, so this one stands for all.
 
-import cost
+import ./scanner { Scanner }
 import ./streams { Reader }
 
 pub data Refused {}
@@ -28,10 +28,11 @@ pub fn finishing_ends(edit reader: Reader, edit refusals: List<Bool>) fails Refu
   reader.finish(_ => visit(edit refusals))
 }
 
-// After a call that succeeded, an empty chunk costs the same whatever is waiting.
+// After a call that succeeded, an empty chunk neither scans nor moves what's waiting.
 pub fn polling_is_cheap(edit reader: Reader, edit refusals: List<Bool>) fails Refused {
   require reader.is_caught_up
-  claim cost.steps() <= 1
+  claim Scanner.scan never called
+  claim succeeds and identical(reader, old reader) and refusals == old refusals
 
   reader.feed([], _ => visit(edit refusals))
 }
