@@ -7,6 +7,7 @@ import ./largest { framed }
 
 const chunk_size = 64 * 1024
 const max_held = 4_000_000
+pub const sizes = [65_000, 130_000, 260_000, 500_000, 1_000_000, 2_000_000, 20_000_000]
 const line = "8=TW1|9=5|35=0|10=069|\n"
 
 // It leaves out what has been freed, which the runtime may keep for the program's next use.
@@ -131,23 +132,33 @@ fn Trial.feed_small_messages(edit self, field_count: Size, is_fussy: Bool) {
   }
 }
 
-// One Reader has every kind of strain, in a random order and of sizes up to `max_size`.
-fn check_any_strains(edit rng: Rng, max_size: Size) {
-  var trial = Trial(), strains = Strain.all.list()
+fn shuffled_strains(edit rng: Rng) -> List<Strain> {
+  var strains = Strain.all.list()
   rng.shuffle(edit strains)
-  for strain in strains {
-    trial.strain(strain, max_size)
-    trial.finish()
-    trial.check_memory("{strain} of {max_size}, once it's finished")
+  strains
+}
 
+// Here and below, one Reader has every kind of strain.
+fn check_finishing(edit rng: Rng, size: Size) {
+  var trial = Trial()
+  for strain in shuffled_strains(edit rng) {
+    trial.strain(strain, size)
+    trial.finish()
+    trial.check_memory("{strain} of {size}, once it's finished")
+  }
+
+  for strain in shuffled_strains(edit rng) { trial.strain(strain, size) }
+  trial.finish()
+  trial.check_memory("every strain of {size}, once it's finished")
+}
+
+pub fn check_carrying_on(edit rng: Rng, max_size: Size) {
+  var trial = Trial()
+  for strain in shuffled_strains(edit rng) {
     trial.strain(strain, rng.between(max_size / 2, max_size))
     trial.feed_small_messages([1, 100, 6000][rng.below(3)], is_fussy: rng.below(2) == 0)
     trial.check_memory("{strain} of up to {max_size}, and small messages")
   }
-
-  for strain in strains { trial.strain(strain, max_size) }
-  trial.finish()
-  trial.check_memory("every strain of {max_size}")
 }
 
 fn main() {
@@ -157,7 +168,6 @@ fn main() {
   check_a_failed_visit()
 
   var rng = random.new(1)
-  for kilobytes in [65, 130, 260, 500, 1000, 2000, 20_000] {
-    check_any_strains(edit rng, kilobytes * 1000)
-  }
+  for size in sizes { check_finishing(edit rng, size) }
+  check_carrying_on(edit rng, 10_000_000)
 }

@@ -1,0 +1,10 @@
+// Follows test/memory.stet's strains of every size with 100 MB of small messages. That takes
+// minutes unless it's optimized, so it isn't run with the other tests.
+
+import random
+import ../test/memory { check_carrying_on, sizes }
+
+fn main() {
+  var rng = random.new(1)
+  for size in sizes { check_carrying_on(edit rng, size) }
+}
