@@ -2,9 +2,12 @@
 // minutes unless it's optimized, so it isn't run with the other tests.
 
 import random
-import ../test/memory { check_carrying_on, sizes }
+import ../test/memory { check_carrying_on, check_finishing, sizes }
 
 fn main() {
   var rng = random.new(1)
-  for size in sizes { check_carrying_on(edit rng, size) }
+  for size in sizes.list() + [20_000_000] {
+    check_finishing(edit rng, size)
+    check_carrying_on(edit rng, size)
+  }
 }

@@ -7,7 +7,7 @@ import ./largest { framed }
 
 const chunk_size = 64 * 1024
 const max_held = 4_000_000
-pub const sizes = [65_000, 130_000, 260_000, 500_000, 1_000_000, 2_000_000, 20_000_000]
+pub const sizes = [65_000, 130_000, 260_000, 500_000, 1_000_000, 2_000_000]
 const line = "8=TW1|9=5|35=0|10=069|\n"
 
 // It leaves out what has been freed, which the runtime may keep for the program's next use.
@@ -139,7 +139,7 @@ fn shuffled_strains(edit rng: Rng) -> List<Strain> {
 }
 
 // Here and below, one Reader has every kind of strain.
-fn check_finishing(edit rng: Rng, size: Size) {
+pub fn check_finishing(edit rng: Rng, size: Size) {
   var trial = Trial()
   for strain in shuffled_strains(edit rng) {
     trial.strain(strain, size)
@@ -169,5 +169,5 @@ fn main() {
 
   var rng = random.new(1)
   for size in sizes { check_finishing(edit rng, size) }
-  check_carrying_on(edit rng, 10_000_000)
+  check_carrying_on(edit rng, 6_000_000)
 }
