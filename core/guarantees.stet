@@ -1,4 +1,4 @@
-// Proves NOTES.md's rules 10 and 11 of the plain parser and judge, and so of the code that agrees
+// Proves NOTES.md's rules 9 and 10 of the plain parser and judge, and so of the code that agrees
 // with them. They're stated as a caller sees them, and not as breaches.stet works them out.
 
 part proofs/guarantees

@@ -1,4 +1,4 @@
-// Proves NOTES.md's rules 13 and 14 of the plain parser, and so of the code that agrees with it.
+// Proves NOTES.md's rules 11 and 12 of the plain parser, and so of the code that agrees with it.
 
 part proofs/logs
 
