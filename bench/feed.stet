@@ -2,6 +2,7 @@
 
 import random { Rng }
 import tagwire { Dictionary, Group, MessageType, Raw, Required, Rules }
+import ../tests/helpers/messages { framed }
 
 // `fields` and `price_total` only count the messages that aren't damaged.
 pub data Feed {
@@ -156,9 +157,4 @@ fn damaged(edit rng: Rng, body: Str) -> Text {
     3 => framed("{body}870=2|871=1|")
     else => framed(body.replace_first("|52=", "|52"))
   }
-}
-
-fn framed(body: Str) -> Text {
-  start = "8=TW1|9={body.size}|{body}"
-  "{start}10={(start.bytes.sum(byte => Int(byte)) % 256).zero_pad(3)}|"
 }

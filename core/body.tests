@@ -1,18 +1,18 @@
 import ./dictionary { Raw }
 import ./index { Index }
+import ../tests/helpers/messages { framed_bytes }
 
 // Lists a body's fields, or fails with a reason whose positions count from the body's start.
 fn fields(body: [u8]) -> Text fails Reason {
   dictionary = Dictionary(raws: [Raw { count: 95, value: 96 }], separator: '|') catch _ { never }
-  header = "8=TW1|9={body.size}|"
-  var bytes = concat([header, body])
-  bytes.extend("10={(bytes.sum(byte => Int(byte)) % 256).zero_pad(3)}|")
+  bytes = framed_bytes(body)
+  body_start = bytes.size - trailer_size - body.size
   index = Index(dictionary, bytes)
   match index.items().first() else panic("there's no item") {
     :message(it) => it.fields().map(field => "{field.tag}<{field.value.utf8_lossy()}>").join(" ")
     :rejected(it) => fail match it.reason {
-      :bad_tag(at) => Reason.bad_tag(at - header.size)
-      :missing_equals(at) => Reason.missing_equals(at - header.size)
+      :bad_tag(at) => Reason.bad_tag(at - body_start)
+      :missing_equals(at) => Reason.missing_equals(at - body_start)
       else => it.reason
     }
   }

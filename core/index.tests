@@ -1,7 +1,7 @@
 import random
 import ./dictionary { Raw }
 import ../tests/any_rules { Market }
-import ../tests/generate
+import ../tests/helpers/generate
 import ../tests/plain
 import ../tests/plain_rules
 

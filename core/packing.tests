@@ -1,5 +1,6 @@
 import ./dictionary { Group, Raw }
 import ./scanner { Scanner }
+import ../tests/helpers/messages { framed }
 
 fn is_packed(body: Str) -> Bool {
   groups = [
@@ -18,8 +19,7 @@ fn is_packed(body: Str) -> Bool {
   ]
 
   dictionary = Dictionary(groups, raws, separator: '|')
-  start = "8=TW1|9={body.size}|{body}"
-  message = "{start}10={(start.bytes.sum(byte => Int(byte)) % 256).zero_pad(3)}|"
+  message = framed(body)
   var scanner = Scanner(), table = Table {}
   scanner.scan(dictionary, message, 0, message.size, is_last: true, edit table)
   expect table.others is [] | [:wide(_, _, _)]

@@ -1,7 +1,6 @@
 import sim
 import ./dictionary { Raw }
-
-const message = "8=TW1|9=5|35=A|10=086|"
+import ../tests/helpers/messages { framed, good }
 
 fn new_reader() -> Reader {
   Reader(Dictionary(raws: [Raw { count: 95, value: 96 }], separator: '|', max_body_size: 99))
@@ -28,7 +27,7 @@ fn Reader.finished(edit self) -> List<Text> {
 
 test "an item comes with the chunk that holds its last byte" {
   var reader = new_reader()
-  expect reader.fed(message[..21]) == []
+  expect reader.fed(good[..21]) == []
   expect reader.fed("|") == ["message at 0"]
   expect reader.fed("8=TW1|9=5|35=B|10=086|") == ["22 rejected at 22"]
   expect reader.finished() == []
@@ -36,7 +35,7 @@ test "an item comes with the chunk that holds its last byte" {
 
 test "a length that's over the limit doesn't hold up the next message" {
   var reader = new_reader()
-  expect reader.fed("8=TW1|9=100|{message}") == ["12 rejected at 0", "message at 12"]
+  expect reader.fed("8=TW1|9=100|{good}") == ["12 rejected at 0", "message at 12"]
 }
 
 test "finishing in a raw run doesn't carry it into the next stream" {
@@ -44,11 +43,11 @@ test "finishing in a raw run doesn't carry it into the next stream" {
   expect reader.fed("95=500|96=ab") == []
   expect reader.finished() == ["12 rejected at 0"]
   expect reader.finished() == []
-  expect reader.fed(message) == ["message at 12"]
+  expect reader.fed(good) == ["message at 12"]
 }
 
 test "the buffer stays small, whatever the stream holds" {
-  chunk = each(message + message[..9], "junk", "8=TW1|9=99|", "95=99999999|96=")
+  chunk = each(good + good[..9], "junk", "8=TW1|9=99|", "95=99999999|96=")
   var reader = new_reader()
   for _ in 0..500 {
     _ = reader.fed(chunk)
@@ -67,19 +66,17 @@ test "so does one that's kept for looking behind" {
 }
 
 test "a long chunk finishes what's buffered, and is then read in place" {
-  body = "1={"x".repeat(each(5, 1000, 1030, 5000))}|"
-  start = "8=TW1|9={body.size}|{body}"
-  long = "{start}10={(start.bytes.sum(byte => Int(byte)) % 256).zero_pad(3)}|"
+  long = framed("1={"x".repeat(each(5, 1000, 1030, 5000))}|")
   var reader = Reader(Dictionary(separator: '|'))
   expect reader.fed(long[..12]) == []
-  expect reader.fed(long[12..] + message.repeat(1000) + message[..3])
+  expect reader.fed(long[12..] + good.repeat(1000) + good[..3])
     == ["message at 0"] + List.filled_by(1000, i => "message at {long.size + 22 * i}")
   expect reader.buffer.size < 2 * max(long.size, first_piece_size)
-  expect reader.fed(message[3..]) == ["message at {long.size + 22_000}"]
+  expect reader.fed(good[3..]) == ["message at {long.size + 22_000}"]
 }
 
 test "finishing keeps a modest amount of room for the next stream" {
-  stream = message.repeat(10_000)
+  stream = good.repeat(10_000)
   var reader = new_reader()
   for round in 0..2 {
     allocated = sim.bytes_allocated(() => {
@@ -92,25 +89,25 @@ test "finishing keeps a modest amount of room for the next stream" {
 }
 
 test "offsets are right up to the last that a reader can give" {
-  rest = "{message}95=99999999|96=ab"
+  rest = "{good}95=99999999|96=ab"
   start = max_stream_size - rest.size
   var reader = Reader { ..new_reader(), scanner: Scanner(start), base: start }
   expect reader.fed(rest[..5]) == []
   expect reader.fed(rest[5..]) == ["message at {start}"]
-  expect reader.finished() == ["17 rejected at {start + message.size}"]
+  expect reader.finished() == ["17 rejected at {start + good.size}"]
 }
 
 data Stop {}
 
 test "a visitor's failure is passed on, and the next call has the items after it" {
   var reader = new_reader()
-  expect reader.feed(message + message + message[..5], _ => fail Stop {}) fails Stop {}
-  expect reader.fed(message[5..]) == ["message at 22", "message at 44"]
+  expect reader.feed(good + good + good[..5], _ => fail Stop {}) fails Stop {}
+  expect reader.fed(good[5..]) == ["message at 22", "message at 44"]
 }
 
 test "an empty chunk gives the items that a failed finish kept" {
   var reader = new_reader()
-  expect reader.fed("8=TW1|9=99|{message}") == []
+  expect reader.fed("8=TW1|9=99|{good}") == []
   expect reader.finish(_ => fail Stop {}) fails Stop {}
   expect reader.fed("") == ["message at 11"]
 }

@@ -2,11 +2,7 @@
 // memory, so it isn't run with the other tests.
 
 import tagwire { Dictionary, Index, Raw }
-
-fn framed(body: Str) -> Text {
-  start = "8=TW1|9={body.size}|{body}"
-  "{start}10={(start.bytes.sum(byte => Int(byte)) % 256).zero_pad(3)}|"
-}
+import ../tests/helpers/messages { framed }
 
 fn main() {
   note = "a|".repeat(2500)

@@ -1,6 +1,7 @@
 // Runs the largest bodies that the format allows, and long streams that are made to be slow.
 
 import tagwire { Count, Dictionary, Group, Index, Item, Raw, Reader }
+import ../tests/helpers/messages { framed }
 
 pub const max_body = 99_999_999
 const chunk_size = 64 * 1024
@@ -16,11 +17,6 @@ fn Totals.add(edit self, item: Item) {
       @entries += message.entries(2).count()
     }
   }
-}
-
-pub fn framed(body: Str) -> Text {
-  start = "8=TW1|9={body.size}|{body}"
-  "{start}10={(start.bytes.sum(byte => Int(byte)) % 256).zero_pad(3)}|"
 }
 
 fn check(title: Str, stream: [u8], expected: Totals, max_body_size: Count = max_body) {

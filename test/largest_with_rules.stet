@@ -1,7 +1,8 @@
 // Runs the largest and deepest bodies through a dictionary that has many rules.
 
 import tagwire { Dictionary, Group, MessageType, Required, Rules, Tag }
-import ./largest { Totals, check_with, framed, max_body }
+import ../tests/helpers/messages { framed }
+import ./largest { Totals, check_with, max_body }
 
 const depth = 1000
 

@@ -3,12 +3,12 @@
 import random { Rng }
 import runtime
 import tagwire { Dictionary, Item, Reader, Rejection }
-import ./largest { framed }
+import ../tests/helpers/messages { framed, good }
 
 const chunk_size = 64 * 1024
 const max_held = 4_000_000
 pub const sizes = [65_000, 130_000, 260_000, 500_000, 1_000_000, 2_000_000]
-const line = "8=TW1|9=5|35=0|10=069|\n"
+const line = "{good}\n"
 
 // It leaves out what has been freed, which the runtime may keep for the program's next use.
 fn memory_in_use() -> Int {

@@ -3,9 +3,9 @@
 import random
 import tagwire { Entry, Group, Index, Item, Reader }
 import ../bench/feed as market
-import ./generate { copied, dictionary_of }
+import ./helpers/generate { copied, dictionary_of }
 import ./plain { Feed }
-import ./samples
+import ./helpers/samples
 
 test "the fields that were written are the ones that are read" (seed: u64) {
   var rng = random.new(seed)

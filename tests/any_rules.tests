@@ -2,7 +2,7 @@
 
 import random { Rng }
 import tagwire { Dictionary, Form, Group, Index, MessageType, Raw, Reader, Required, Rules, Tag }
-import ./generate { copied }
+import ./helpers/generate { copied }
 import ./plain { Feed }
 import ./plain_rules
 

@@ -1,7 +1,8 @@
 // Looks for harm after every small injury to a message, without asking the plain parser.
 
 import tagwire { Index }
-import ./samples { dictionary, framed, raw }
+import ./helpers/messages { framed, raw }
+import ./helpers/samples { dictionary }
 
 type Injury = change | add | remove
 

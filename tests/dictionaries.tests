@@ -2,9 +2,10 @@
 
 import random { Rng }
 import tagwire { Dictionary, Group, Index, Raw, Tag }
-import ./generate
+import ./helpers/generate
+import ./helpers/messages { framed }
 import ./plain { Feed }
-import ./samples
+import ./helpers/samples
 
 test "a group that lists a raw value has to list its count" {
   alone = Group { count: 268, members: [269, 96] }
@@ -36,7 +37,7 @@ test "in any dictionary that's accepted, a group's member is never the message's
   for _ in 0..300 {
     // A value of 1 is a right count for a raw field, and often for a group.
     fields = List.filled_by(rng.between(1, 5), _ => "{tags[rng.below(tags.size)]}=1|")
-    stream.add(samples.framed(fields.join("")))
+    stream.add(framed(fields.join("")))
   }
 
   index = Index(dictionary, stream)

@@ -2,11 +2,11 @@
 
 import random
 import tagwire { Dictionary, Index, Item, Reader, Reason }
-import ./samples { framed, raw, with_checksum }
+import ./helpers/messages { framed, good, raw, with_checksum }
+import ./helpers/samples
 
 type Seen = message(offset: Int) | rejected(offset: Int, size: Int, reason: Reason)
 
-const good = "8=TW1|9=5|55=A|10=088|"
 const no_limit = 99_999_999
 
 fn limited_to(max_body_size: Int) -> Dictionary {
@@ -77,12 +77,12 @@ test "a rejection that has no whole header within the limit trusts any count" {
     ("8=TW1|9=21x|", :bad_length),
   )
 
-  expect items_of("{header}95=110|96={good.repeat(5)}|10=142|{good}", 100)
+  expect items_of("{header}95=110|96={good.repeat(5)}|10=042|{good}", 100)
     == rejection_then(140, reason, 1)
 }
 
 test "the price of the limit: a raw value that's really over it can let its messages out" {
-  rest = "95=110|96={good.repeat(5)}|10=142|"
+  rest = "95=110|96={good.repeat(5)}|10=042|"
   expect items_of("8=TW1|9=021|{rest}", 100)
     == rejection_then(22, :wrong_length(21), 5) + [Seen.rejected(132, 8, :no_header)]
 

@@ -1,5 +1,6 @@
 import tagwire { Field, Index, Message, Reason }
-import ./samples { dictionary, framed }
+import ./helpers/messages { framed }
+import ./helpers/samples { dictionary }
 
 fn only_message(index: Index) -> Message {
   if index.items().list() is [:message(message)] { message } else { panic("it was rejected") }

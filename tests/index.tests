@@ -1,5 +1,6 @@
 import tagwire { Index, Reason, Rejection }
-import ./samples { dictionary, framed, raw, with_checksum }
+import ./helpers/messages { framed, good, raw, with_checksum }
+import ./helpers/samples { dictionary }
 
 type Seen = message(Text) | rejected(Text, Reason)
 
@@ -10,8 +11,6 @@ fn seen_in(stream: Str) -> List<Seen> {
     :rejected(it) => Seen.rejected(stream[it.offset..it.offset + it.size], it.reason)
   })
 }
-
-const good = framed("35=A|")
 
 test "a message gives its fields in order, and the first that has a tag" {
   stream = good + framed("55=ACME|{raw("a|1=b")}55=BOLT|")

@@ -1,13 +1,12 @@
 // What `has_line_ends` does to a log that has a message on each line.
 
 import tagwire { Dictionary, Index, Item, Reader, Reason, Rules }
-import ./samples { framed }
+import ./helpers/messages { framed, good }
+import ./helpers/samples
 
 type Seen =
   | message(offset: Int, size: Int, fields: List<Text>)
   | rejected(offset: Int, size: Int, reason: Reason)
-
-const good = "8=TW1|9=5|35=0|10=069|"
 
 fn good_at(offset: Int, size: Int) -> Seen { :message(offset, size, ["35=0"]) }
 

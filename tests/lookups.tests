@@ -3,7 +3,7 @@
 
 import random { Rng }
 import tagwire { Dictionary, Entries, Field, Group, Index, Raw, Tag }
-import ./generate
+import ./helpers/generate
 import ./plain { Feed }
 
 // Up to five groups, which may be nested or share members. A few have too many to hash.

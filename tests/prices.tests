@@ -1,7 +1,8 @@
 import random { Rng }
 import tagwire { Field, Index }
 import ./plain
-import ./samples { dictionary, framed }
+import ./helpers/messages { framed }
+import ./helpers/samples { dictionary }
 
 type Usd = Decimal(2)
 

@@ -1,11 +1,10 @@
 // The limit of rule 1: a quoted message gets out if no length or raw count shows that it's inside.
 
 import tagwire { Dictionary, Index, Item, Reader, Reason }
-import ./samples { framed, raw }
+import ./helpers/messages { framed, good, raw }
+import ./helpers/samples
 
 type Seen = message(offset: Int) | rejected(size: Int, reason: Reason)
-
-const quoted = "8=TW1|9=5|35=0|10=069|"
 
 fn seen(item: Item) -> Seen {
   match item {
@@ -25,19 +24,19 @@ fn items_in(log: Str, limit: Int = 99_999_999) -> List<Seen> {
 }
 
 test "bytes that are added to a raw value can push a message out of it" {
-  expect items_in("8=TW1|9=35|95=25|96=abc{"x".repeat(22)}{quoted}|10=001|")
+  expect items_in("8=TW1|9=35|95=25|96=abc{"x".repeat(22)}{good}|10=001|")
     == [:rejected(45, :wrong_length(35)), :message(45), :rejected(8, :no_header)]
 }
 
 test "so can changing a log's line ends" {
-  log = "{framed(raw("{quoted}\n".repeat(30)))}\n"
+  log = "{framed(raw("{good}\n".repeat(30)))}\n"
   expect items_in(log) == [:message(0)]
   expect items_in(log.replace("\n", "\r\n"))
     == [:rejected(718, :wrong_length(701)), :message(718), :rejected(10, :no_header)]
 }
 
 test "a spoiled count lets one out if the trailer is spoiled, missing or cut short too" {
-  start = "8=TW1|9=32|95=2x|96={quoted}"
+  start = "8=TW1|9=32|95=2x|96={good}"
   leak: List<Seen> = [:rejected(20, :wrong_length(32)), :message(20)]
   expect items_in("{start}|1x=213|") == leak + [Seen.rejected(8, :no_header)]
   expect items_in(start) == leak
@@ -46,13 +45,13 @@ test "a spoiled count lets one out if the trailer is spoiled, missing or cut sho
 }
 
 test "a count of nine digits lets one out if the length is over the limit too" {
-  sent = framed("95=000000022|96={quoted}|")
+  sent = framed("95=000000022|96={good}|")
   expect items_in(sent, limit: 38)
     == [:rejected(27, :too_long(39)), :message(27), :rejected(8, :no_header)]
   expect items_in(sent, limit: 39) == [:rejected(57, :bad_count(95))]
 }
 
 test "a length and a checksum that agree end a message, whatever its count says" {
-  expect items_in("8=TW1|9=11|95=31|96=a|10=053|{quoted}|10=100|")
+  expect items_in("8=TW1|9=11|95=31|96=a|10=053|{good}|10=100|")
     == [:rejected(29, :wrong_raw_count(96, 31)), :message(29), :rejected(8, :no_header)]
 }

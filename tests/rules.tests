@@ -1,10 +1,11 @@
 // The owner's cases for a dictionary's rules, and others at their edges.
 
 import tagwire { Dictionary, Form, Group, Index, MessageType, Raw, Reason, Required, Rules, Tag }
-import ./generate { copied }
+import ./helpers/generate { copied }
 import ./plain
 import ./plain_rules
-import ./samples { framed, raw }
+import ./helpers/messages { framed, raw }
+import ./helpers/samples
 
 const groups = [
   Group { count: 268, members: [269, 270, 271, 453] },

@@ -1,4 +1,4 @@
-// Writes messages for the tests.
+// A dictionary for the tests that need no special one.
 
 import tagwire { Dictionary, Group, Raw }
 
@@ -15,12 +15,3 @@ pub const groups = [
 pub fn dictionary() -> Dictionary {
   Dictionary(groups, raws, separator: '|') catch _ { never }
 }
-
-// Puts a right header and trailer around any body.
-pub fn framed(body: Str) -> Text { with_checksum("8=TW1|9={body.size}|{body}") }
-
-pub fn with_checksum(text: Str) -> Text {
-  "{text}10={(text.bytes.sum(byte => Int(byte)) % 256).zero_pad(3)}|"
-}
-
-pub fn raw(value: Str) -> Text { "95={value.size}|96={value}|" }

@@ -2,7 +2,8 @@
 
 import random { Rng }
 import tagwire { Dictionary, Item }
-import ./plain { Feed, Field }
+import ../plain { Feed, Field }
+import ./messages
 import ./samples
 
 // The separators include the byte that pads a block, one with its top bit set, and a line end's.
@@ -114,8 +115,7 @@ pub fn body_of(feed: Feed, fields: [Field]) -> List<u8> {
 }
 
 pub fn framed(feed: Feed, body: [u8]) -> List<u8> {
-  start = concat(["8={feed.version}", [feed.separator], "9={body.size}", [feed.separator], body])
-  concat([start, "10={(start.sum(byte => Int(byte)) % 256).zero_pad(3)}", [feed.separator]])
+  messages.framed_bytes(body, feed.version, feed.separator)
 }
 
 // Changes, adds or removes a byte, or cuts out a run of them.
