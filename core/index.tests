@@ -2,6 +2,7 @@ import random
 import ./dictionary { Raw }
 import ../tests/any_rules { Market }
 import ../tests/helpers/generate
+import ../tests/helpers/reading { copied }
 import ../tests/plain
 import ../tests/plain_rules
 
@@ -17,7 +18,7 @@ test "parts of any size give the plain parser's items" (seed: u64) {
       tables: [Table {}] + scan_in_parts(dictionary, stream, size, step),
     }
 
-    expect index.items().map(generate.copied) == expected
+    expect index.items().map(copied) == expected
   }
 }
 
@@ -27,7 +28,7 @@ test "parts of any size are judged by the same rules" (seed: u64) {
   stream = market.any_stream(edit rng)
   tables = scan_in_parts(market.dictionary(), stream, rng.between(1, 2000), rng.between(1, 2000))
   index = Index { bytes: stream, tables: [Table {}] + tables }
-  expect index.items().map(generate.copied) == plain_rules.parse(market.feed, market.rules, stream)
+  expect index.items().map(copied) == plain_rules.parse(market.feed, market.rules, stream)
 }
 
 test "a part is kept if it starts at a message, and dropped if it starts in a raw value" {

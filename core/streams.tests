@@ -1,56 +1,38 @@
 import sim
 import ./dictionary { Raw }
 import ../tests/helpers/messages { framed, good }
+import ../tests/helpers/reading { delivered, fed, finished, good_at, rejected }
 
 fn new_reader() -> Reader {
   Reader(Dictionary(raws: [Raw { count: 95, value: 96 }], separator: '|', max_body_size: 99))
 }
 
-fn place_of(item: Item) -> Text {
-  match item {
-    :message(it) => "message at {it.offset}"
-    :rejected(it) => "{it.size} rejected at {it.offset}"
-  }
-}
-
-fn Reader.fed(edit self, chunk: Str) -> List<Text> {
-  var places = List<Text>()
-  @feed(chunk, item => places.push(place_of(item)))
-  places
-}
-
-fn Reader.finished(edit self) -> List<Text> {
-  var places = List<Text>()
-  @finish(item => places.push(place_of(item)))
-  places
-}
-
 test "an item comes with the chunk that holds its last byte" {
   var reader = new_reader()
-  expect reader.fed(good[..21]) == []
-  expect reader.fed("|") == ["message at 0"]
-  expect reader.fed("8=TW1|9=5|35=B|10=086|") == ["22 rejected at 22"]
-  expect reader.finished() == []
+  expect fed(edit reader, good[..21]) == []
+  expect fed(edit reader, "|") == [good_at(0)]
+  expect fed(edit reader, "8=TW1|9=5|35=B|10=086|") == [rejected(22, 22, :wrong_checksum(86, 87))]
+  expect finished(edit reader) == []
 }
 
 test "a length that's over the limit doesn't hold up the next message" {
   var reader = new_reader()
-  expect reader.fed("8=TW1|9=100|{good}") == ["12 rejected at 0", "message at 12"]
+  expect fed(edit reader, "8=TW1|9=100|{good}") == [rejected(0, 12, :too_long(100)), good_at(12)]
 }
 
 test "finishing in a raw run doesn't carry it into the next stream" {
   var reader = new_reader()
-  expect reader.fed("95=500|96=ab") == []
-  expect reader.finished() == ["12 rejected at 0"]
-  expect reader.finished() == []
-  expect reader.fed(good) == ["message at 12"]
+  expect fed(edit reader, "95=500|96=ab") == []
+  expect finished(edit reader) == [rejected(0, 12, :no_header)]
+  expect finished(edit reader) == []
+  expect fed(edit reader, good) == [good_at(12)]
 }
 
 test "the buffer stays small, whatever the stream holds" {
   chunk = each(good + good[..9], "junk", "8=TW1|9=99|", "95=99999999|96=")
   var reader = new_reader()
   for _ in 0..500 {
-    _ = reader.fed(chunk)
+    _ = fed(edit reader, chunk)
     expect reader.buffer.size < 300
   }
 }
@@ -60,19 +42,21 @@ test "so does one that's kept for looking behind" {
   chunk = each(line, line.repeat(100), "\n", "{line}10=123\n")
   var reader = Reader(Dictionary(separator: '\n', has_line_ends: true))
   for _ in 0..100 {
-    _ = reader.fed(chunk)
+    _ = fed(edit reader, chunk)
     expect reader.buffer.size < 50
   }
 }
 
 test "a long chunk finishes what's buffered, and is then read in place" {
-  long = framed("1={"x".repeat(each(5, 1000, 1030, 5000))}|")
+  value = "x".repeat(each(5, 1000, 1030, 5000))
+  long = framed("1={value}|")
   var reader = Reader(Dictionary(separator: '|'))
-  expect reader.fed(long[..12]) == []
-  expect reader.fed(long[12..] + good.repeat(1000) + good[..3])
-    == ["message at 0"] + List.filled_by(1000, i => "message at {long.size + 22 * i}")
+  expect fed(edit reader, long[..12]) == []
+  expect fed(edit reader, long[12..] + good.repeat(1000) + good[..3])
+    == [delivered(0, long.size, [(1, value)])]
+      + List.filled_by(1000, i => good_at(long.size + 22 * i))
   expect reader.buffer.size < 2 * max(long.size, first_piece_size)
-  expect reader.fed(good[3..]) == ["message at {long.size + 22_000}"]
+  expect fed(edit reader, good[3..]) == [good_at(long.size + 22_000)]
 }
 
 test "finishing keeps a modest amount of room for the next stream" {
@@ -92,9 +76,9 @@ test "offsets are right up to the last that a reader can give" {
   rest = "{good}95=99999999|96=ab"
   start = max_stream_size - rest.size
   var reader = Reader { ..new_reader(), scanner: Scanner(start), base: start }
-  expect reader.fed(rest[..5]) == []
-  expect reader.fed(rest[5..]) == ["message at {start}"]
-  expect reader.finished() == ["17 rejected at {start + good.size}"]
+  expect fed(edit reader, rest[..5]) == []
+  expect fed(edit reader, rest[5..]) == [good_at(start)]
+  expect finished(edit reader) == [rejected(start + good.size, 17, :no_header)]
 }
 
 data Stop {}
@@ -102,12 +86,12 @@ data Stop {}
 test "a visitor's failure is passed on, and the next call has the items after it" {
   var reader = new_reader()
   expect reader.feed(good + good + good[..5], _ => fail Stop {}) fails Stop {}
-  expect reader.fed(good[5..]) == ["message at 22", "message at 44"]
+  expect fed(edit reader, good[5..]) == [good_at(22), good_at(44)]
 }
 
 test "an empty chunk gives the items that a failed finish kept" {
   var reader = new_reader()
-  expect reader.fed("8=TW1|9=99|{good}") == []
+  expect fed(edit reader, "8=TW1|9=99|{good}") == []
   expect reader.finish(_ => fail Stop {}) fails Stop {}
-  expect reader.fed("") == ["message at 11"]
+  expect fed(edit reader, "") == [good_at(11)]
 }

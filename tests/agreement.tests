@@ -3,7 +3,8 @@
 import random
 import tagwire { Entry, Group, Index, Item, Reader }
 import ../bench/feed as market
-import ./helpers/generate { copied, dictionary_of }
+import ./helpers/generate { dictionary_of }
+import ./helpers/reading { copied, fed, finished }
 import ./plain { Feed }
 import ./helpers/samples
 
@@ -69,11 +70,11 @@ test "chunks of any size give the same items" (seed: u64) {
     var reader = Reader(dictionary_of(feed)), items = List<plain.Item>(), at = 0
     while at < stream.size {
       end = min(at + rng.between(0, largest), stream.size)
-      reader.feed(stream[at..end], item => items.push(copied(item)))
+      items.append(fed(edit reader, stream[at..end]))
       at = end
     }
 
-    reader.finish(item => items.push(copied(item)))
+    items.append(finished(edit reader))
     expect items == expected
   }
 }
@@ -127,9 +128,8 @@ test "a call that succeeds gives every item that the bytes so far decide" (seed:
     end += chunk.size
     reader.feed(chunk, item => fussy.visit(item)) catch _ { continue }
 
-    var fresh = Reader(dictionary), expected = List<plain.Item>()
-    fresh.feed(stream[..end], item => expected.push(copied(item)))
-    expect fussy.items == expected
+    var fresh = Reader(dictionary)
+    expect fussy.items == fed(edit fresh, stream[..end])
   }
 }
 

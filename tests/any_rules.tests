@@ -2,7 +2,8 @@
 
 import random { Rng }
 import tagwire { Dictionary, Form, Group, Index, MessageType, Raw, Reader, Required, Rules, Tag }
-import ./helpers/generate { copied }
+import ./helpers/generate
+import ./helpers/reading { copied, fed, finished }
 import ./plain { Feed }
 import ./plain_rules
 
@@ -125,11 +126,8 @@ test "any rules give the plain judge's items, whole or in chunks" (seed: u64) {
   expect Index(market.dictionary(), stream).items().map(copied) == expected
 
   var reader = Reader(market.dictionary()), items = List<plain.Item>()
-  for chunk in stream.chunks(rng.between(1, 500)) {
-    reader.feed(chunk, item => items.push(copied(item)))
-  }
-
-  reader.finish(item => items.push(copied(item)))
+  for chunk in stream.chunks(rng.between(1, 500)) { items.append(fed(edit reader, chunk)) }
+  items.append(finished(edit reader))
   expect items == expected
 }
 

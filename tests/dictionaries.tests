@@ -4,6 +4,7 @@ import random { Rng }
 import tagwire { Dictionary, Group, Index, Raw, Tag }
 import ./helpers/generate
 import ./helpers/messages { framed }
+import ./helpers/reading { copied }
 import ./plain { Feed }
 import ./helpers/samples
 
@@ -41,7 +42,7 @@ test "in any dictionary that's accepted, a group's member is never the message's
   }
 
   index = Index(dictionary, stream)
-  expect index.items().map(generate.copied) == plain.parse(feed, stream)
+  expect index.items().map(copied) == plain.parse(feed, stream)
   for item in index.items() {
     :message(message) = item else continue
     for group in feed.groups { expect group.members.all(tag => message.get(tag) is none) }

@@ -1,43 +1,22 @@
 // What `max_body_size` does to the raw counts in a rejection.
 
 import random
-import tagwire { Dictionary, Index, Item, Reader, Reason }
+import tagwire { Dictionary, Reason }
 import ./helpers/messages { framed, good, raw, with_checksum }
+import ./helpers/reading { delivered, good_at, items_of, rejected }
 import ./helpers/samples
-
-type Seen = message(offset: Int) | rejected(offset: Int, size: Int, reason: Reason)
+import ./plain
 
 const no_limit = 99_999_999
 
-fn limited_to(max_body_size: Int) -> Dictionary {
-  Dictionary(samples.groups, samples.raws, "TW1", '|', max_body_size) catch _ { never }
-}
-
-fn seen(item: Item) -> Seen {
-  match item {
-    :message(it) => :message(it.offset)
-    :rejected(it) => :rejected(it.offset, it.size, it.reason)
-  }
-}
-
-// Returns a stream's items, once it has checked that a Reader gives the same ones as an Index, and
-// gives all but `held_back` of them before `finish`.
-fn items_of(stream: [u8], limit: Int, held_back: Int = 0) -> List<Seen> {
-  indexed = Index(limited_to(limit), stream).items().map(seen)
-  for chunk_size in [1, 7, 100, 64 * 1024] {
-    var reader = Reader(limited_to(limit)), items = List<Seen>()
-    for chunk in stream.chunks(chunk_size) { reader.feed(chunk, item => items.push(seen(item))) }
-    expect items.size == indexed.size - held_back
-    reader.finish(item => items.push(seen(item)))
-    expect items == indexed
-  }
-
-  indexed
+// Unless a test says otherwise, a Reader has to give every item before `finish`.
+fn items_in(stream: [u8], limit: Int, held_back: Int = 0) -> List<plain.Item> {
+  items_of(Dictionary(samples.groups, samples.raws, "TW1", '|', limit), stream, held_back)
 }
 
 // One rejection, and then `count` good messages.
-fn rejection_then(size: Int, reason: Reason, count: Size) -> List<Seen> {
-  [Seen.rejected(0, size, reason)] + List.filled_by(count, i => Seen.message(size + good.size * i))
+fn rejection_then(size: Int, reason: Reason, count: Size) -> List<plain.Item> {
+  [rejected(0, size, reason)] + List.filled_by(count, i => good_at(size + good.size * i))
 }
 
 test "a count over the limit takes nothing with it, and isn't waited for" {
@@ -49,24 +28,24 @@ test "a count over the limit takes nothing with it, and isn't waited for" {
     ("8=TW1|9=19|95=80000003|96=abc|10=0x3|", 37, :bad_checksum),
   )
 
-  expect items_of(bad + good.repeat(10), 100) == rejection_then(size, reason, 10)
+  expect items_in(bad + good.repeat(10), 100) == rejection_then(size, reason, 10)
 }
 
 test "a count over the limit doesn't make a wrong length look like the stream's end" {
   stream = "8=TW1|9=90|95=500|96=ab{good}"
-  expect items_of(stream, 100, held_back: 2) == rejection_then(23, :wrong_length(90), 1)
-  expect items_of(stream, 500, held_back: 1) == rejection_then(45, :truncated, 0)
-  expect items_of(stream[..23], 100, held_back: 1) == rejection_then(23, :truncated, 0)
+  expect items_in(stream, 100, held_back: 2) == rejection_then(23, :wrong_length(90), 1)
+  expect items_in(stream, 500, held_back: 1) == rejection_then(45, :truncated, 0)
+  expect items_in(stream[..23], 100, held_back: 1) == rejection_then(23, :truncated, 0)
 }
 
 test "a count of exactly the limit is trusted" {
-  expect items_of("8=TW1|9=19|95=00000100|96=abc|10=033|" + good.repeat(10), 100)
+  expect items_in("8=TW1|9=19|95=00000100|96=abc|10=033|" + good.repeat(10), 100)
     == rejection_then(147, :wrong_checksum(33, 31), 5)
 }
 
 test "with the default limit, every count is trusted" {
   stream = "8=TW1|9=19|95=80000003|96=abc|10=033|" + good.repeat(10)
-  expect items_of(stream, no_limit, held_back: 1) == rejection_then(257, :wrong_checksum(33, 41), 0)
+  expect items_in(stream, no_limit, held_back: 1) == rejection_then(257, :wrong_checksum(33, 41), 0)
 }
 
 test "a rejection that has no whole header within the limit trusts any count" {
@@ -77,18 +56,18 @@ test "a rejection that has no whole header within the limit trusts any count" {
     ("8=TW1|9=21x|", :bad_length),
   )
 
-  expect items_of("{header}95=110|96={good.repeat(5)}|10=042|{good}", 100)
+  expect items_in("{header}95=110|96={good.repeat(5)}|10=042|{good}", 100)
     == rejection_then(140, reason, 1)
 }
 
 test "the price of the limit: a raw value that's really over it can let its messages out" {
   rest = "95=110|96={good.repeat(5)}|10=042|"
-  expect items_of("8=TW1|9=021|{rest}", 100)
-    == rejection_then(22, :wrong_length(21), 5) + [Seen.rejected(132, 8, :no_header)]
+  expect items_in("8=TW1|9=021|{rest}", 100)
+    == rejection_then(22, :wrong_length(21), 5) + [rejected(132, 8, :no_header)]
 
   // Here a count within the limit covers the start of an intact message.
-  expect items_of("8=TW1|9=50|95=9|96=8=TW1|9=121|{rest}", 100)
-    == rejection_then(41, :wrong_length(50), 5) + [Seen.rejected(151, 8, :no_header)]
+  expect items_in("8=TW1|9=50|95=9|96=8=TW1|9=121|{rest}", 100)
+    == rejection_then(41, :wrong_length(50), 5) + [rejected(151, 8, :no_header)]
 }
 
 test "no count over any limit costs a message or a wait, wherever it is in a body" (seed: u64) {
@@ -104,28 +83,30 @@ test "no count over any limit costs a message or a wait, wherever it is in a bod
   body = "{pieces.join("")}|"
   length = [body.size, rng.below(body.size + 10)][rng.below(2)]
   bad = "8=TW1|9={length.zero_pad(rng.between(1, 8))}|{body}10=999|"
-  items = items_of(bad + good.repeat(10), limit)
-  expect items is [:rejected(_, _, reason), ..] and items == rejection_then(bad.size, reason, 10)
+  items = items_in(bad + good.repeat(10), limit)
+  expect items[0].verdict is :rejected(reason) and items == rejection_then(bad.size, reason, 10)
 }
 
 test "an undamaged message is taken or rejected whole, whatever the limit" (seed: u64) {
   var rng = random.new(seed)
   quoted = [good, framed(raw(good)), "|10=123|", "8=TW1|9=5|", "x"]
-  var body = "58={"x".repeat(rng.below(50))}|"
+  var fields: List<(Int, Text)> = [(58, "x".repeat(rng.below(50)))]
   for _ in 0..rng.between(1, 3) {
-    body.add(raw(List.filled_by(rng.below(8), _ => quoted[rng.below(quoted.size)]).join("")))
+    value = List.filled_by(rng.below(8), _ => quoted[rng.below(quoted.size)]).join("")
+    fields.append([(95, "{value.size}"), (96, value)])
   }
 
+  body = fields.map(((tag, value)) => "{tag}={value}|").join("")
   limit = rng.between(5, body.size + 20)
   version = ["TW1", "TW2"][rng.below(2)]
   sent = with_checksum("8={version}|9={body.size}|{body}")
-  first: Seen = if version != "TW1" {
-    :rejected(0, sent.size, :no_header)
+  first = if version != "TW1" {
+    rejected(0, sent.size, :no_header)
   } else if body.size > limit {
-    :rejected(0, sent.size, :too_long(body.size))
+    rejected(0, sent.size, :too_long(body.size))
   } else {
-    :message(0)
+    delivered(0, sent.size, fields)
   }
 
-  expect items_of(sent + good, limit) == [first, :message(sent.size)]
+  expect items_in(sent + good, limit) == [first, good_at(sent.size)]
 }

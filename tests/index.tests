@@ -1,16 +1,7 @@
 import tagwire { Index, Reason, Rejection }
 import ./helpers/messages { framed, good, raw, with_checksum }
+import ./helpers/reading { delivered, good_at, items_of, rejected }
 import ./helpers/samples { dictionary }
-
-type Seen = message(Text) | rejected(Text, Reason)
-
-// Lists the stream's items, each with the text that it covers.
-fn seen_in(stream: Str) -> List<Seen> {
-  Index(dictionary(), stream).items().map(item => match item {
-    :message(message) => Seen.message(message.bytes.utf8_lossy())
-    :rejected(it) => Seen.rejected(stream[it.offset..it.offset + it.size], it.reason)
-  })
-}
 
 test "a message gives its fields in order, and the first that has a tag" {
   stream = good + framed("55=ACME|{raw("a|1=b")}55=BOLT|")
@@ -24,8 +15,8 @@ test "a message gives its fields in order, and the first that has a tag" {
 }
 
 test "an empty stream has no items, and an empty body is a message" {
-  expect seen_in("") == []
-  expect seen_in(framed("")) == [:message(framed(""))]
+  expect items_of(dictionary(), "") == []
+  expect items_of(dictionary(), framed("")) == [delivered(0, 17, [])]
 }
 
 test "a bad message is rejected whole, and its neighbors are read" {
@@ -43,7 +34,8 @@ test "a bad message is rejected whole, and its neighbors are read" {
     (framed("35=A|95=30|96=ab|"), :wrong_raw_count(96, 30)),
   )
 
-  expect seen_in(good + bad + good) == [:message(good), :rejected(bad, reason), :message(good)]
+  expect items_of(dictionary(), good + bad + good)
+    == [good_at(0), rejected(22, bad.size, reason), good_at(22 + bad.size)]
 }
 
 test "the fields of a rejected message don't reach the next one" {
@@ -56,32 +48,37 @@ test "the fields of a rejected message don't reach the next one" {
 test "a stream that stops early ends with a truncated message" {
   whole = framed(raw(good))
   start = whole[..each(1..whole.size)]
-  expect seen_in(good + start) == [:message(good), :rejected(start, :truncated)]
+  expect items_of(dictionary(), good + start) == [good_at(0), rejected(22, start.size, :truncated)]
 }
 
 test "a wrong length that leads to a trailer in a raw field doesn't let the rest out" {
   body = raw(good + good)
   length = "95=44|96=".size + good.size - 7
   bad = with_checksum("8=TW1|9={length}|{body}")
-  expect seen_in(bad + good) is [:rejected(text, :wrong_checksum(_, _)), :message(_)]
-    and text == bad
+  items = items_of(dictionary(), bad + good)
+  expect items[0].verdict is :rejected(:wrong_checksum(_, _))
+  expect (items[0].offset, items[0].size) == (0, bad.size) and items[1..] == [good_at(bad.size)]
 }
 
 test "a message that loses a byte of its raw field's tag is rejected whole" {
   bad = framed(raw(good)).replace("|96=", "|6=")
-  rejected = Seen.rejected(bad, :wrong_length(32))
-  expect seen_in(bad + good) == [rejected, :message(good)]
-  expect seen_in(bad) == [rejected]
+  rejection = rejected(0, bad.size, :wrong_length(32))
+  expect items_of(dictionary(), bad + good) == [rejection, good_at(bad.size)]
+  expect items_of(dictionary(), bad) == [rejection]
 }
 
 test "a raw count that leads to a separator in a later message rejects only its own" {
-  later = framed(raw("|".repeat(30_000)))
+  separators = "|".repeat(30_000)
+  later = framed(raw(separators))
 
   // These lead to its own trailer's end, into the window that it's read from, and past that.
   size = each(9, 15, 100, 8000, 20_000)
   bad = framed("95={size}|96=ab|")
   expect (bad + later)[bad.size - "ab|10=000|".size + size] == '|'
-  expect seen_in(bad + later) == [:rejected(bad, :wrong_raw_count(96, size)), :message(later)]
+  expect items_of(dictionary(), bad + later) == [
+    rejected(0, bad.size, :wrong_raw_count(96, size)),
+    delivered(bad.size, later.size, [(95, "30000"), (96, separators)]),
+  ]
 }
 
 test "a rejection says what's wrong in words" {

@@ -1,49 +1,16 @@
 // What `has_line_ends` does to a log that has a message on each line.
 
-import tagwire { Dictionary, Index, Item, Reader, Reason, Rules }
+import tagwire { Dictionary, Index, Reader, Reason, Rules }
 import ./helpers/messages { framed, good }
+import ./helpers/reading { delivered, fed, finished, good_at, items_of, rejected }
 import ./helpers/samples
-
-type Seen =
-  | message(offset: Int, size: Int, fields: List<Text>)
-  | rejected(offset: Int, size: Int, reason: Reason)
-
-fn good_at(offset: Int, size: Int) -> Seen { :message(offset, size, ["35=0"]) }
+import ./plain
 
 fn of_a_log(separator: u8 = '|') -> Dictionary {
   Dictionary(samples.groups, samples.raws, "TW1", separator, 99_999, has_line_ends: true)
 }
 
-fn seen(item: Item) -> Seen {
-  match item {
-    :message(it) => {
-      fields = it.fields().map(field => "{field.tag}={field.value.utf8_lossy()}")
-      :message(it.offset, it.bytes.size, fields)
-    }
-    :rejected(it) => :rejected(it.offset, it.size, it.reason)
-  }
-}
-
-fn fed(edit reader: Reader, chunk: [u8]) -> List<Seen> {
-  var items = List<Seen>()
-  reader.feed(chunk, item => items.push(seen(item)))
-  items
-}
-
-// Returns a stream's items, once it has checked that a Reader gives the same ones as an Index.
-fn items_of(dictionary: Dictionary, stream: [u8]) -> List<Seen> {
-  indexed = Index(dictionary, stream).items().map(seen)
-  for chunk_size in [1, 2, 22, 23, 24, 100_000] {
-    var reader = Reader(dictionary), items = List<Seen>()
-    for chunk in stream.chunks(chunk_size) { items.append(fed(edit reader, chunk)) }
-    reader.finish(item => items.push(seen(item)))
-    expect items == indexed
-  }
-
-  indexed
-}
-
-fn items_in(log: Str) -> List<Seen> { items_of(of_a_log(), log) }
+fn items_in(log: Str) -> List<plain.Item> { items_of(of_a_log(), log) }
 
 test "a message takes either kind of line end, and doesn't need one" {
   expect items_in("{good}\n{good}\r\n{good}") == [good_at(0, 23), good_at(23, 24), good_at(47, 22)]
@@ -52,22 +19,22 @@ test "a message takes either kind of line end, and doesn't need one" {
 test "line ends are rejected unless the dictionary asks for them" {
   expect items_of(samples.dictionary(), "{good}\n{good}\r\n{good}") == [
     good_at(0, 22),
-    :rejected(22, 1, :no_header),
+    rejected(22, 1, :no_header),
     good_at(23, 22),
-    :rejected(45, 2, :no_header),
+    rejected(45, 2, :no_header),
     good_at(47, 22),
   ]
 }
 
 test "a blank line, a carriage return alone and a timestamp are still rejected" {
   expect items_in("{good}\n\n{good}")
-    == [good_at(0, 23), :rejected(23, 1, :no_header), good_at(24, 22)]
+    == [good_at(0, 23), rejected(23, 1, :no_header), good_at(24, 22)]
   expect items_in("{good}\r{good}")
-    == [good_at(0, 22), :rejected(22, 1, :no_header), good_at(23, 22)]
-  expect items_in("{good}\r") == [good_at(0, 22), :rejected(22, 1, :no_header)]
-  expect items_in("\n{good}") == [:rejected(0, 1, :no_header), good_at(1, 22)]
+    == [good_at(0, 22), rejected(22, 1, :no_header), good_at(23, 22)]
+  expect items_in("{good}\r") == [good_at(0, 22), rejected(22, 1, :no_header)]
+  expect items_in("\n{good}") == [rejected(0, 1, :no_header), good_at(1, 22)]
   expect items_in("09:30 {good}\n09:31 {good}\n")
-    == [:rejected(0, 6, :no_header), good_at(6, 23), :rejected(29, 6, :no_header), good_at(35, 23)]
+    == [rejected(0, 6, :no_header), good_at(6, 23), rejected(29, 6, :no_header), good_at(35, 23)]
 }
 
 test "a bad line gives one rejection, whatever its reason" {
@@ -84,17 +51,17 @@ test "a bad line gives one rejection, whatever its reason" {
   )
 
   ruled = of_a_log().with_rules(Rules { forms: [:whole_number(34)] })
-  expect items_of(ruled, line + good) == [:rejected(0, size, reason), good_at(size, 22)]
-  expect items_of(ruled, "{line}\n") == [:rejected(0, size, reason), :rejected(size, 1, :no_header)]
+  expect items_of(ruled, line + good) == [rejected(0, size, reason), good_at(size, 22)]
+  expect items_of(ruled, "{line}\n") == [rejected(0, size, reason), rejected(size, 1, :no_header)]
 }
 
 test "inside a message, a line end's bytes are like any others" {
   expect items_in("8=TW1|9=18|58=a\n|95=3|96=|\r\n|10=206|\n")
-    == [:message(0, 37, ["58=a\n", "95=3", "96=|\r\n"])]
+    == [delivered(0, 37, [(58, "a\n"), (95, "3"), (96, "|\r\n")])]
 }
 
 test "a log that stops in a line ends with a truncated message" {
-  expect items_in("{good}\n8=TW") == [good_at(0, 23), :rejected(23, 4, :truncated)]
+  expect items_in("{good}\n8=TW") == [good_at(0, 23), rejected(23, 4, :truncated)]
 }
 
 test "the messages that are copied out are a log again, whether or not they're packed" {
@@ -116,11 +83,7 @@ test "the messages that are copied out are a log again, whether or not they're p
 test "a Reader gives an item as soon as it can tell where its line ends" {
   (line, is_good) = each((good, true), ("8=TW1|9=5|35=0|10=000|", false))
   (before, last, size) = each(("", "\n", 23), ("\r", "\n", 24), ("", "8", 22), ("\r", "\r", 22))
-  expected: Seen = if is_good {
-    good_at(0, size)
-  } else {
-    :rejected(0, size, :wrong_checksum(0, 69))
-  }
+  expected = if is_good { good_at(0, size) } else { rejected(0, size, :wrong_checksum(0, 69)) }
 
   var reader = Reader(of_a_log())
   expect fed(edit reader, line + before) == []
@@ -140,18 +103,18 @@ test "a trailer that begins with a line end's line feed isn't taken for a raw co
   line = tall + each("\n", "\r\n")
   expect items_of(of_a_log('\n'), "{line}10=020\n96={tall}") == [
     good_at(0, line.size),
-    :rejected(line.size, 7, :no_header),
-    :rejected(line.size + 7, 3, :no_header),
+    rejected(line.size, 7, :no_header),
+    rejected(line.size + 7, 3, :no_header),
     good_at(line.size + 10, 22),
   ]
 }
 
 test "without that line feed it's a raw count, even if the stream before ended with one" {
   quoted = "10=020\n96={tall}"
-  expect items_of(of_a_log('\n'), tall + quoted) == [good_at(0, 22), :rejected(22, 32, :no_header)]
+  expect items_of(of_a_log('\n'), tall + quoted) == [good_at(0, 22), rejected(22, 32, :no_header)]
 
   var reader = Reader(of_a_log('\n'))
   expect fed(edit reader, "{tall}\n") == [good_at(0, 23)]
-  reader.finish(_ => panic("nothing is left"))
-  expect fed(edit reader, "{quoted}{tall}\n") == [:rejected(23, 32, :no_header), good_at(55, 23)]
+  expect finished(edit reader) == []
+  expect fed(edit reader, "{quoted}{tall}\n") == [rejected(23, 32, :no_header), good_at(55, 23)]
 }

@@ -2,8 +2,9 @@
 // of a packed message. The lookups are compared with a search of the plain parser's fields.
 
 import random { Rng }
-import tagwire { Dictionary, Entries, Field, Group, Index, Raw, Tag }
+import tagwire { Dictionary, Entries, Group, Index, Raw, Tag }
 import ./helpers/generate
+import ./helpers/reading { copied, copied_field }
 import ./plain { Feed }
 
 // Up to five groups, which may be nested or share members. A few have too many to hash.
@@ -53,10 +54,6 @@ fn any_message(edit rng: Rng, feed: Feed) -> List<u8> {
   generate.framed(feed, body)
 }
 
-fn copied(field: Field) -> plain.Field {
-  plain.Field { tag: field.tag, value: copy field.value, depth: field.depth }
-}
-
 // The last two differ from tags that are there only in their high bits.
 fn tags_to_try(fields: [plain.Field]) -> List<Int> {
   first = (fields.first()?.tag else 0) % (1 << 14)
@@ -82,11 +79,12 @@ fn check_entries(entries: Entries, fields: [plain.Field], count_tag: Int, depth:
     expected[expected.size - 1].push(field)
   }
 
-  expect entries.map(entry => entry.fields().map(copied)) == expected
+  expect entries.map(entry => entry.fields().map(copied_field)) == expected
   for i, entry in entries.list() {
     inside = expected[i]
     for tag in tags_to_try(inside) + [count_tag, rest[rest.size - 1].tag] {
-      expect entry.get(tag).map(copied) == first_with(inside, tag, depth + 1).map(at => inside[at])
+      expect entry.get(tag).map(copied_field)
+        == first_with(inside, tag, depth + 1).map(at => inside[at])
       check_entries(entry.entries(tag), inside, tag, depth + 1)
     }
   }
@@ -94,23 +92,13 @@ fn check_entries(entries: Entries, fields: [plain.Field], count_tag: Int, depth:
 
 fn check(feed: Feed, stream: [u8]) {
   index = Index(Dictionary(feed.groups, feed.raws, feed.version, feed.separator), stream)
-  expected = plain.parse(feed, stream)
-  expect index.items().count() == expected.size
-  for i, item in index.items().list() {
-    match item {
-      :rejected(it) => {
-        expect expected[i]
-          == plain.Item { offset: it.offset, size: it.size, verdict: :rejected(it.reason) }
-      }
-      :message(it) => {
-        fields = it.fields().map(copied)
-        expect expected[i]
-          == plain.Item { offset: it.offset, size: it.bytes.size, verdict: :valid(fields) }
-        for tag in tags_to_try(fields) {
-          expect it.get(tag).map(copied) == first_with(fields, tag, 0).map(at => fields[at])
-          check_entries(it.entries(tag), fields, tag, 0)
-        }
-      }
+  expect index.items().map(copied) == plain.parse(feed, stream)
+  for item in index.items() {
+    :message(message) = item else continue
+    fields = message.fields().map(copied_field)
+    for tag in tags_to_try(fields) {
+      expect message.get(tag).map(copied_field) == first_with(fields, tag, 0).map(at => fields[at])
+      check_entries(message.entries(tag), fields, tag, 0)
     }
   }
 }

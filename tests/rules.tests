@@ -1,7 +1,7 @@
 // The owner's cases for a dictionary's rules, and others at their edges.
 
 import tagwire { Dictionary, Form, Group, Index, MessageType, Raw, Reason, Required, Rules, Tag }
-import ./helpers/generate { copied }
+import ./helpers/reading { copied }
 import ./plain
 import ./plain_rules
 import ./helpers/messages { framed, raw }

@@ -1,7 +1,7 @@
 // Makes random feeds, and random messages for them whose fields are known.
 
 import random { Rng }
-import tagwire { Dictionary, Item }
+import tagwire { Dictionary }
 import ../plain { Feed, Field }
 import ./messages
 import ./samples
@@ -153,15 +153,4 @@ pub fn any_stream(edit rng: Rng, feed: Feed) -> List<u8> {
   }
 
   stream
-}
-
-// Returns the package's item in the plain parser's form.
-pub fn copied(item: Item) -> plain.Item {
-  match item {
-    :rejected(it) => plain.Item { offset: it.offset, size: it.size, verdict: :rejected(it.reason) }
-    :message(it) => {
-      fields = it.fields().map(f => plain.Field { tag: f.tag, value: copy f.value, depth: f.depth })
-      plain.Item { offset: it.offset, size: it.bytes.size, verdict: :valid(fields) }
-    }
-  }
 }
