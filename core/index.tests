@@ -1,7 +1,7 @@
 import random
 import ./dictionary { Raw }
-import ../tests/any_rules { Market }
 import ../tests/helpers/generate
+import ../tests/helpers/market { Market }
 import ../tests/helpers/reading { copied }
 import ../tests/plain
 import ../tests/plain_rules

@@ -2,7 +2,7 @@
 // minutes unless it's optimized, so it isn't run with the other tests.
 
 import random
-import ../test/memory { check_carrying_on, check_finishing, sizes }
+import ../tests/helpers/memory_trials { check_carrying_on, check_finishing, sizes }
 
 fn main() {
   var rng = random.new(1)

@@ -1,48 +1,14 @@
 // Runs the largest bodies that the format allows, and long streams that are made to be slow.
 
-import tagwire { Count, Dictionary, Group, Index, Item, Raw, Reader }
-import ../tests/helpers/messages { framed }
-
-pub const max_body = 99_999_999
-const chunk_size = 64 * 1024
-
-pub data Totals { messages: Int = 0, fields: Int = 0, entries: Int = 0, rejected_bytes: Int = 0 }
-
-fn Totals.add(edit self, item: Item) {
-  match item {
-    :rejected(rejection) => @rejected_bytes += rejection.size
-    :message(message) => {
-      @messages += 1
-      @fields += message.fields().count()
-      @entries += message.entries(2).count()
-    }
-  }
-}
+import tagwire { Count, Dictionary, Group, Raw, Reader }
+import ../tests/helpers/messages { framed, good }
+import ../tests/helpers/totals { Totals, check_totals, chunk_size, max_body }
 
 fn check(title: Str, stream: [u8], expected: Totals, max_body_size: Count = max_body) {
   groups = [Group { count: 2, members: [3] }]
   dictionary =
     Dictionary(groups, [Raw { count: 95, value: 96 }], separator: '|', max_body_size: max_body_size)
-  check_with(dictionary, title, stream, expected)
-}
-
-// Reads the stream both whole and in chunks.
-pub fn check_with(dictionary: Dictionary, title: Str, stream: [u8], expected: Totals) {
-  start = Clock.monotonic()
-  var whole = Totals {}, chunked = Totals {}, reader = Reader(dictionary)
-  for item in Index(dictionary, stream).items() { whole.add(item) }
-  for chunk in stream.chunks(chunk_size) { reader.feed(chunk, item => chunked.add(item)) }
-  reader.finish(item => chunked.add(item))
-
-  Console.print("{title}: {whole} in {Clock.monotonic() - start}")
-  if whole != expected or chunked != expected { panic("the totals are wrong") }
-}
-
-data Refused {}
-
-fn Totals.refuse(edit self, item: Item) fails Refused {
-  @add(item)
-  fail Refused {}
+  check_totals(dictionary, title, stream, expected)
 }
 
 // This would take hours if each failure had the rest of the chunk scanned or moved again.
@@ -68,14 +34,14 @@ fn check_logs(largest: Str) {
   dictionary = Dictionary(separator: '|', has_line_ends: true)
   broken = "{largest.replace_first("x", "y")}\r\n"
   expected = Totals { messages: 2, fields: 2, rejected_bytes: broken.size }
-  check_with(dictionary, "longest lines", "{largest}\r\n{broken}{largest}", expected)
+  check_totals(dictionary, "longest lines", "{largest}\r\n{broken}{largest}", expected)
 
   // Three lines have an odd size, so chunks end at every place in them.
   count = 1_000_000
-  for (separator, line) in [(u8('|'), framed("35=0|")), ('\n', "8=TW1\n9=5\n35=0\n10=239\n")] {
+  for (separator, line) in [(u8('|'), good), ('\n', "8=TW1\n9=5\n35=0\n10=239\n")] {
     log = "{line}\n{line}\r\n{line}".repeat(count)
     known = Dictionary(separator: separator, has_line_ends: true)
-    check_with(known, "many lines", log, Totals { messages: 3 * count, fields: 3 * count })
+    check_totals(known, "many lines", log, Totals { messages: 3 * count, fields: 3 * count })
   }
 }
 
@@ -117,10 +83,10 @@ fn main() {
   })
 
   // Each of these counts would take 80 MB with it, if it were trusted.
-  good = framed("95=00000003|96=abc|")
-  flipped = good.replace("=00000003", "=80000003")
+  intact = framed("95=00000003|96=abc|")
+  flipped = intact.replace("=00000003", "=80000003")
   expected = Totals { messages: count, fields: 2 * count, rejected_bytes: count * flipped.size }
-  check("false counts", (flipped + good).repeat(count), expected, max_body_size: 4096)
+  check("false counts", (flipped + intact).repeat(count), expected, max_body_size: 4096)
 
   check_failing_visits(1_000_000)
   check_logs(plain)

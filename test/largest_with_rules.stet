@@ -2,7 +2,7 @@
 
 import tagwire { Dictionary, Group, MessageType, Required, Rules, Tag }
 import ../tests/helpers/messages { framed }
-import ./largest { Totals, check_with, max_body }
+import ../tests/helpers/totals { Totals, check_totals, max_body }
 
 const depth = 1000
 
@@ -32,12 +32,12 @@ fn main() {
     ("long price", "31=1.{"0".repeat(max_body - 11)}|35=0|"),
     ("long number", "34={"0".repeat(max_body - 9)}|35=0|"),
   ] {
-    check_with(dictionary, "{title}, with rules", framed(body), Totals {
+    check_totals(dictionary, "{title}, with rules", framed(body), Totals {
       messages: 1,
       fields: body.count("|"),
     })
 
     broken = framed("{body[..body.size - 2]}Z|")
-    check_with(dictionary, "{title}, of no type", broken, Totals { rejected_bytes: broken.size })
+    check_totals(dictionary, "{title}, of no type", broken, Totals { rejected_bytes: broken.size })
   }
 }

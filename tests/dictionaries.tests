@@ -2,7 +2,6 @@
 
 import random { Rng }
 import tagwire { Dictionary, Group, Index, Raw, Tag }
-import ./helpers/generate
 import ./helpers/messages { framed }
 import ./helpers/reading { copied }
 import ./plain { Feed }
