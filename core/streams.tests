@@ -1,7 +1,9 @@
 import sim
 import ./dictionary { Raw }
+import ./feed_rules { Rules }
 import ../tests/helpers/messages { framed, good }
-import ../tests/helpers/reading { delivered, fed, finished, good_at, rejected }
+import ../tests/helpers/reading { copied, delivered, fed, finished, good_at, rejected }
+import ../tests/plain
 
 fn new_reader() -> Reader {
   Reader(Dictionary(raws: [Raw { count: 95, value: 96 }], separator: '|', max_body_size: 99))
@@ -94,4 +96,36 @@ test "an empty chunk gives the items that a failed finish kept" {
   expect fed(edit reader, "8=TW1|9=99|{good}") == []
   expect reader.finish(_ => fail Stop {}) fails Stop {}
   expect fed(edit reader, "") == [good_at(11)]
+}
+
+fn refuse(edit visits: List<plain.Item>, item: Item) fails Stop {
+  visits.push(copied(item))
+  fail Stop {}
+}
+
+test "if every visit fails, each call visits one item until none is ready" {
+  rules = Rules { forms: [:whole_number(34)] }
+  var reader = Reader(Dictionary(separator: '|', has_line_ends: true).with_rules(rules))
+  var visits = List<plain.Item>()
+  log = "8=TW1|9=5|34=x|10=140|\r\n{good}\n{good}"
+  expect reader.feed(log, item => refuse(edit visits, item)) fails Stop {}
+  expect visits.take() == [rejected(0, 24, :bad_number(34, 10))]
+
+  expect reader.feed("", item => refuse(edit visits, item)) fails Stop {}
+  expect visits.take() == [good_at(24, 23)]
+  expect reader.feed("", item => refuse(edit visits, item)) succeeds
+  expect visits == []
+
+  expect reader.finish(item => refuse(edit visits, item)) fails Stop {}
+  expect visits.take() == [good_at(47, 22)]
+  expect reader.finish(item => refuse(edit visits, item)) succeeds
+  expect visits == []
+}
+
+test "a copy of a Reader goes on by itself" {
+  var original = new_reader()
+  expect fed(edit original, good[..12]) == []
+  var other = copy original
+  expect fed(edit original, good[12..]) == [good_at(0)]
+  expect finished(edit other) == [rejected(0, 12, :truncated)]
 }

@@ -14,6 +14,11 @@ test "a group that lists a raw value has to list its count" {
   expect Dictionary([Group { count: 268, members }], samples.raws) succeeds
 }
 
+test "a refused dictionary says what's wrong in words" {
+  expect Dictionary([Group { count: 1, members: [2, 1] }]) fails error
+    and "{error}" == "group 1 contains itself"
+}
+
 // There are few, so that groups often nest and share members.
 const tags: List<Tag> = [0, 1, 2, 33, 444, 5555, 9999, 10_000, 66_666]
 

@@ -1,4 +1,4 @@
-import tagwire { Field, Index, Message, Reason }
+import tagwire { Dictionary, Field, Group, Index, Message, Reason }
 import ./helpers/messages { framed }
 import ./helpers/samples { dictionary }
 
@@ -28,6 +28,14 @@ test "entries are found at each depth, and a lookup stays at its own" {
 
   party = try bid.entries(453).first()
   expect party.entries(802).map(note => text_of(note.get(999_999))) == ["|448=x"]
+}
+
+test "a group that occurs twice is looked up as the first" {
+  quotes = Dictionary([Group { count: 268, members: [269, 270] }], separator: '|')
+  index = Index(quotes, "8=TW1|9=30|268=1|269=a|268=2|269=b|269=c|10=107|")
+  message = only_message(index)
+  expect message.fields().count() == 5
+  expect message.entries(268).map(quote => text_of(quote.get(269))) == ["a"]
 }
 
 fn reason_for(body: Str) -> Reason? {

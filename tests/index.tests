@@ -1,4 +1,4 @@
-import tagwire { Index, Reason, Rejection }
+import tagwire { Dictionary, Index, Reason, Rejection }
 import ./helpers/messages { framed, good, raw, with_checksum }
 import ./helpers/reading { delivered, good_at, items_of, rejected }
 import ./helpers/samples { dictionary }
@@ -84,4 +84,18 @@ test "a raw count that leads to a separator in a later message rejects only its 
 test "a rejection says what's wrong in words" {
   expect "{Rejection { offset: 40, size: 22, reason: :wrong_checksum(7, 9) }}"
     == "rejected 22 bytes at 40: the checksum says 7, but the bytes give 9"
+
+  index = Index(dictionary(), "8=TW1|9=5|96=a|10=125|")
+  expect index.items().list() is [:rejected(rejection)]
+    and "{rejection}" == "rejected 22 bytes at 0: raw field 96 has no count before it"
+}
+
+test "a limit of 0 still allows an empty body" {
+  strict = Dictionary(separator: '|', max_body_size: 0)
+  stream = "{good}8=TW1|9=0|10=239|"
+  expect items_of(strict, stream) == [rejected(0, 22, :too_long(5)), delivered(22, 17, [])]
+
+  index = Index(strict, stream)
+  expect index.items().first() is some(:rejected(rejection))
+    and "{rejection}" == "rejected 22 bytes at 0: the length of 5 is over max_body_size"
 }

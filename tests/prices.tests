@@ -5,6 +5,8 @@ import ./helpers/messages { framed }
 import ./helpers/samples { dictionary }
 
 type Usd = Decimal(2)
+type Whole = Decimal(0)
+type Finest = Decimal(18)
 
 fn with_field<T: Owned, E>(value: Str, use: fn(Field) -> T fails E) -> T fails E {
   stream = framed("44={value}|5=5|")
@@ -16,6 +18,14 @@ fn with_field<T: Owned, E>(value: Str, use: fn(Field) -> T fails E) -> T fails E
 test "a price can be read as the caller's own Decimal" {
   expect with_field("-19.9", field => field.price<Usd>()) == -19.90
   expect with_field("19.999", field => field.price<Usd>()) fails :too_precise
+}
+
+test "that Decimal may have the fewest places, or the most" {
+  expect with_field("9.000", field => field.price<Whole>()) == 9
+  expect with_field("9.5", field => field.price<Whole>()) fails :too_precise
+  expect with_field("10", field => field.price<Whole>()) == 10
+  expect with_field("9.000", field => field.price<Finest>()) == 9
+  expect with_field(each("9.5", "10"), field => field.price<Finest>()) fails :too_large
 }
 
 fn any_digits(edit rng: Rng) -> Text {

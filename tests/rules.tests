@@ -190,6 +190,7 @@ test "a required member has to be its group's own" {
   expect ruled(requiring(453, [96])) fails :not_a_member(453, 96)
   expect ruled(requiring(95, [])) fails :not_a_group(95)
   expect ruled(each(requiring(8, []), requiring(268, [8]))) fails :rule_about_frame(8)
+  expect refusal(requiring(268, [55])) == "group 268 requires tag 55, which isn't its member"
 }
 
 fn with_type(value: Str, take required: List<Tag>) -> Rules {
