@@ -4,10 +4,10 @@ import ./blocks
 import ./dictionary { Dictionary, special }
 import ./digits
 import ./format { Count, Tag, max_tag_digits, trailer_size }
-import ./grammar { Reading, rest_of }
 import ./nesting { Level }
 import ./reasons { Reason }
 import ./table { WideField }
+import ./proofs/plain/grammar { Reading, rest_of }
 
 // Checks the body `start..end` of the message that `bytes` begins with, whose frame is sound, and
 // adds its fields. If it fails, it may have added some. `outer` is only scratch space.

@@ -4,13 +4,13 @@
 
 part proofs/checker
 
-import ./breaches
 import ./format { Tag }
-import ./grammar
-import ./layers { are_layered }
 import ./reasons { Reason }
 import ./rulebook { Rulebook }
 import ./table { Table, WideField }
+import ./proofs/plain/breaches
+import ./proofs/plain/grammar
+import ./proofs/plain/layers { are_layered }
 
 // A message's bytes, and the slots of its fields.
 internal data Parsed { bytes: [u8], body_start: Size, table: read Table, first: Size, end: Size }

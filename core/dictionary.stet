@@ -4,11 +4,11 @@ part proofs/dictionary
 
 import ./feed_rules { RuleError, Rules }
 import ./format { Count, Tag }
-import ./grammar { Feed }
-import ./layers { has_its_own_members }
 import ./rulebook { Rulebook }
 import ./sieves { Members, Named }
 import ./table { short_tag_limit }
+import ./proofs/plain/grammar { Feed }
+import ./proofs/plain/layers { has_its_own_members }
 
 // A field that counts entries, and the tags that an entry may hold. The first member begins each
 // entry. To nest a group, list its count as a member.

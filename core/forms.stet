@@ -1,12 +1,12 @@
 // Tests a value against its tag's form.
 
 import masks
-import ./breaches { form_breach }
 import ./digits
 import ./feed_rules { Form }
 import ./format { Tag }
 import ./prices { Places }
 import ./reasons { Reason }
+import ./proofs/plain/breaches { form_breach }
 
 // The Box keeps it small, and its cases quick to tell apart.
 internal type Test = anything | price(Places) | whole_number | choice(Box<Values>)

@@ -4,8 +4,8 @@ import ./blocks
 import ./dictionary { Dictionary }
 import ./digits
 import ./format { Count, trailer_size }
-import ./grammar
 import ./reasons { Reason }
+import ./proofs/plain/grammar
 
 pub type Frame =
   | sound(body_start: Size, body_end: Size)

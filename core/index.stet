@@ -7,10 +7,10 @@
 part proofs/index
 
 import ./dictionary { Dictionary }
-import ./grammar { Item, items_from }
 import ./items { Items }
 import ./scanner { Scanner }
 import ./table { Table, are_filled, fit_their_stream, items_in }
+import ./proofs/plain/grammar { Item, items_from }
 
 const part_size = 2 << 20
 

@@ -1,10 +1,10 @@
 // Joins what was found in a stream with its bytes.
 
 import ./format { max_stream_size, trailer_size }
-import ./grammar
 import ./reasons { Rejection }
 import ./table { Other, Table, are_filled, items_in, line_end_mark, not_packed }
 import ./views { Message }
+import ./proofs/plain/grammar
 
 pub type Item = message(Message) | rejected(Rejection)
 

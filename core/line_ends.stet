@@ -1,7 +1,7 @@
 // Finds the line end that a log may have after a trailer.
 
 import ./dictionary { Dictionary }
-import ./grammar
+import ./proofs/plain/grammar
 
 pub type LineEndSize = Int where 0 <= it <= 2
 

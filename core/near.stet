@@ -6,8 +6,8 @@ part proofs/near
 
 import masks
 import ./format { Tag }
-import ./grammar
 import ./table { Table, depth_bits, lookahead, max_packed_depth, short_tag_limit, value_offset }
+import ./proofs/plain/grammar
 
 const lanes = 8
 const slot_count = lookahead + lanes

@@ -2,8 +2,8 @@
 
 import ./dictionary { Dictionary }
 import ./format { Count, Tag }
-import ./grammar { miscount, placed }
 import ./reasons { Reason }
+import ./proofs/plain/grammar { miscount, placed }
 
 // A group that's being read, or the top level, which counts as a group of one entry.
 pub data Level { scope: Size, count_tag: Tag, stated: Count, found: u32 }

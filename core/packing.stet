@@ -10,7 +10,6 @@ import masks
 import ./dictionary { Dictionary, Role }
 import ./digits
 import ./format { Count, Tag, max_tag_digits }
-import ./grammar { Field, Reading }
 import ./nesting { Level }
 import ./places { bits_before, counts_a_bit }
 import ./table {
@@ -18,6 +17,7 @@ import ./table {
   max_packed_depth, short_tag_limit, spare_slots, value_offset, value_offsets,
 }
 import ./window { Window, no_tag, reach, reads_a_tag, short_tag }
+import ./proofs/plain/grammar { Field, Reading }
 
 // The top level seldom has a long run, so it's read one vector at a time.
 const top_level_reach = 32

@@ -13,9 +13,9 @@ part proofs/recovery
 import ./dictionary { Dictionary }
 import ./digits
 import ./format { Count, max_tag_digits, trailer_size }
-import ./grammar { counted_run_end, damage_end, has_piece, has_piece_from }
 import ./line_ends
 import ./reasons { Reason }
+import ./proofs/plain/grammar { counted_run_end, damage_end, has_piece, has_piece_from }
 
 pub type Progress =
   | ended(at: Size)

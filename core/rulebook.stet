@@ -2,10 +2,10 @@
 
 part proofs/rulebook
 
-import ./breaches { form_of, members_required }
 import ./feed_rules { Form, Required, Rules }
 import ./format { Tag }
 import ./forms { Test, Values }
+import ./proofs/plain/breaches { form_of, members_required }
 
 // All that the rules say about one tag. If it counts a group, each entry needs the tags that have
 // the places in `required`.

@@ -8,8 +8,6 @@ import ./dictionary { Dictionary }
 import ./digits
 import ./format { Count, max_stream_size, trailer_size }
 import ./frame
-import ./grammar { Item, are_in }
-import ./layers
 import ./line_ends
 import ./nesting { Level }
 import ./packing
@@ -17,6 +15,8 @@ import ./reasons { Reason, Rejection }
 import ./recovery
 import ./table { Table, first_wide_slot, max_packed_depth, max_packed_size }
 import ./window { Window }
+import ./proofs/plain/grammar { Item, are_in }
+import ./proofs/plain/layers
 
 // It counts from the stream's start.
 type Offset = Int where it >= 0

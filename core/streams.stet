@@ -4,11 +4,11 @@ part proofs/streams
 
 import ./dictionary { Dictionary }
 import ./format { max_stream_size }
-import ./grammar
 import ./items { Item, Items }
 import ./scanner { Scanner }
 import ./table { Table }
 import ./usage { Usage }
+import ./proofs/plain/grammar
 
 // Reads a stream of any length, a chunk at a time. It only keeps what's unfinished.
 pub type Reader {

@@ -10,9 +10,9 @@ import masks
 import ./dictionary { Dictionary }
 import ./digits
 import ./format { Tag, max_stream_size }
-import ./grammar
 import ./reasons { Rejection }
-import ./rules
+import ./proofs/guarantees/delivery
+import ./proofs/plain/grammar
 
 // A short tag is below this, and is written without leading zeros. A long tag is at least this.
 pub const short_tag_limit = 10_000

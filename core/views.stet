@@ -2,10 +2,10 @@
 
 import masks
 import ./format { Tag }
-import ./grammar
 import ./near { Lookahead, Near, Slots }
 import ./prices { Places, PriceError }
 import ./table { Table, Walk }
+import ./proofs/plain/grammar
 
 // `depth` is how many groups the field is in. A group's count isn't in that group.
 pub data Field { tag: Tag, value: [u8], depth: Size }

@@ -8,12 +8,12 @@ part proofs/window
 import masks
 import ./blocks { block_size }
 import ./digits
-import ./grammar
-import ./table { value_offset }
 import ./places {
   bits_before, counts_a_bit, drops, eight_places, find_places, has_rows, later_bits, lists, place,
   numbers_its_bits, row_lists_its_bits, row_size, stripe,
 }
+import ./table { value_offset }
+import ./proofs/plain/grammar
 
 // A window is kept small, so that the parser finds it in the nearest cache.
 pub const usual_size = 8192

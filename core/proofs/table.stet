@@ -191,7 +191,7 @@ pub proof fn fit_their_stream(tables: [Table], dictionary: Dictionary, stream: [
 
   have_few_slots(tables)
   if stream.size > 0 {
-    rules.no_byte_is_lost_or_repeated(dictionary, stream, 0)
+    delivery.no_byte_is_lost_or_repeated(dictionary, stream, 0)
     need_few_slots(items_in(tables), stream)
   }
 }

@@ -1,6 +1,6 @@
-// Why the plain parser's rejections end where the rules say.
+// Why the plain parser's rejections end where NOTES.md says.
 
-part of rules
+part of delivery
 
 // A search that ignores false counts gets no further than a header which only they reach past.
 proof fn stops_at_a_header(

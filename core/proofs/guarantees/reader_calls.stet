@@ -4,8 +4,8 @@
 // On `feed` and `finish` themselves, such claims would cover a caller's visitor too, and refuse one
 // that prints or waits. A visitor can only affect a Reader by failing, so this one stands for all.
 
-import ./scanner { Scanner }
-import ./streams { Reader }
+import ../../scanner { Scanner }
+import ../../streams { Reader }
 
 pub data Refused {}
 

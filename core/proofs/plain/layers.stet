@@ -1,10 +1,10 @@
 // Proves that an entry never has a tag in common with a group inside it. The checker's stamps rely
 // on that. A dictionary is refused otherwise, and the plain parser keeps each field in its group.
 
-import ./dictionary { Dictionary, Group }
-import ./format { Tag }
+import ../../dictionary { Dictionary, Group }
+import ../../format { Tag }
+import ../../nesting { Level }
 import ./grammar { Feed, Field, Reading, after_field, rest_of }
-import ./nesting { Level }
 
 // Says that a tag is this many groups inside one whose count is among `tags`.
 pub spec fn is_inside(groups: [Group], tag: Tag, tags: [Tag], levels: Int) -> Bool {

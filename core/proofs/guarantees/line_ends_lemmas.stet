@@ -1,6 +1,6 @@
 // Why a line end changes nothing but where an item ends.
 
-part of logs
+part of line_ends
 
 // `line` is a message with its line end, if it has one.
 proof fn judges_alike(a: Dictionary, b: Dictionary, message: [u8], line: [u8], start: Int) {

@@ -2,14 +2,14 @@
 //
 // The real code claims to give its answers. Keep the two apart, as with grammar.stet.
 
-part proofs/breaches
+part breaches_lemmas
 
-import ./feed_rules { Form, Required, Rules }
-import ./format { Tag }
+import ../../feed_rules { Form, Required, Rules }
+import ../../format { Tag }
+import ../../prices
+import ../../reasons { Reason }
 import ./grammar { Field }
 import ./layers { are_layered }
-import ./prices
-import ./reasons { Reason }
 
 // A message that the plain parser accepts, whose body begins at `start`.
 pub spec data Message { bytes: List<u8>, start: Int, fields: List<Field> }

@@ -1,12 +1,12 @@
 // Proves NOTES.md's rules 11 and 12 of the plain parser, and so of the code that agrees with it.
 
-part proofs/logs
+part line_ends_lemmas
 
-import ./breaches
-import ./dictionary { Dictionary }
-import ./format { Count }
-import ./grammar { Field, after_line_end, damage_end, is_lone_trailer, item_at, items_from }
-import ./nesting
+import ../../dictionary { Dictionary }
+import ../../format { Count }
+import ../../nesting
+import ../plain/breaches
+import ../plain/grammar { Field, after_line_end, damage_end, is_lone_trailer, item_at, items_from }
 
 pub spec data Line { message: List<u8>, end: List<u8> }
 

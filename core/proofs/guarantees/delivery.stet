@@ -1,15 +1,16 @@
-// Proves NOTES.md's rules of grammar.stet's plain parser, and so of the code that agrees with it.
+// Proves what's delivered and what's rejected, which is NOTES.md's rules 1, 2, 5 and 8. They're
+// proved of the plain parser, and so of the code that agrees with it.
 //
 // They describe the answers and not how to find them, so a slip that's in both parsers breaks them.
 
-part proofs/rules, proofs/rejections
+part delivery_body_lemmas, delivery_damage_lemmas
 
-import ./dictionary { Dictionary }
-import ./digits { count_of }
-import ./format { Count, Tag }
-import ./frame
-import ./grammar { Feed, Field, Item, Reading, after_field, items_from, rest_of }
-import ./nesting { Level }
+import ../../dictionary { Dictionary }
+import ../../digits { count_of }
+import ../../format { Count, Tag }
+import ../../frame
+import ../../nesting { Level }
+import ../plain/grammar { Feed, Field, Item, Reading, after_field, items_from, rest_of }
 
 // Each item begins where the one before it ends, and the last ends with the stream.
 pub proof fn no_byte_is_lost_or_repeated(dictionary: Dictionary, stream: [u8], at: Int) {

@@ -1,6 +1,6 @@
 // Why a message with no breach keeps the rules, and why the rules change nothing else.
 
-part of guarantees
+part of rules_kept
 
 spec fn is_accepted(rules: Rules, message: Message) -> Bool {
   rules.is_unambiguous()

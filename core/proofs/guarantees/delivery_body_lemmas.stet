@@ -1,6 +1,6 @@
-// Why a body that the plain parser accepts keeps the rules. Each proof works back from its end.
+// Why a body that the plain parser accepts is right. Each proof works back from its end.
 
-part of rules
+part of delivery
 
 // Says that the plain parser goes on from here to accept the body.
 spec fn Body.comes_of(self, reading: Reading) -> Bool {

@@ -1,17 +1,17 @@
 // Proves NOTES.md's rules 9 and 10 of the plain parser and judge, and so of the code that agrees
 // with them. They're stated as a caller sees them, and not as breaches.stet works them out.
 
-part proofs/guarantees
+part rules_kept_lemmas
 
-import ./breaches { Message, begins_entry, is_open }
-import ./dictionary { Dictionary }
-import ./feed_rules { Form, Rules }
-import ./format { Count, Tag }
-import ./grammar { Field, Item, Reading, entries_in, first_with, items_from }
-import ./layers { are_layered }
-import ./nesting
-import ./prices
-import ./reasons { Reason }
+import ../../dictionary { Dictionary }
+import ../../feed_rules { Form, Rules }
+import ../../format { Count, Tag }
+import ../../nesting
+import ../../prices
+import ../../reasons { Reason }
+import ../plain/breaches { Message, begins_entry, is_open }
+import ../plain/grammar { Field, Item, Reading, entries_in, first_with, items_from }
+import ../plain/layers { are_layered }
 
 pub proof fn every_message_keeps_the_rules(dictionary: Dictionary, stream: [u8], at: Int) {
   require 0 <= at <= stream.size <= Size.max_items()

@@ -3,19 +3,19 @@
 // The real code claims to give its answers. Keep the two apart, however alike they look, since a
 // slip in a shared helper would change both.
 
+import ../../dictionary { Dictionary, Group, Kind, Raw, Role }
+import ../../digits { count_of, leading }
+import ../../format { Count, Tag }
+import ../../frame { Frame }
+import ../../nesting { Level, top_level }
+import ../../reasons { Reason }
 import ./breaches
-import ./dictionary { Dictionary, Group, Kind, Raw, Role }
-import ./digits { count_of, leading }
-import ./format { Count, Tag }
-import ./frame { Frame }
 import ./layers
-import ./nesting { Level, top_level }
-import ./reasons { Reason }
 
 // What a dictionary was made from.
 pub data Feed { groups: List<Group>, raws: List<Raw> }
 
-internal spec fn Feed.kind(self, tag: Int) -> Kind {
+pub spec fn Feed.kind(self, tag: Int) -> Kind {
   opaque
 
   claim if result is :group_count(scope) { 1 <= scope <= @groups.size }
@@ -28,7 +28,7 @@ internal spec fn Feed.kind(self, tag: Int) -> Kind {
 }
 
 // The top level has every tag that no group has.
-internal spec fn Feed.role(self, scope: Int, tag: Tag) -> Role {
+pub spec fn Feed.role(self, scope: Int, tag: Tag) -> Role {
   opaque
 
   claim scope != 0 or result != :first_member
@@ -43,7 +43,7 @@ internal spec fn Feed.role(self, scope: Int, tag: Tag) -> Role {
 }
 
 // Says that a raw value's tag has no other meaning, and doesn't begin an entry.
-internal spec fn Feed.has_distinct_raw_values(self) -> Bool {
+pub spec fn Feed.has_distinct_raw_values(self) -> Bool {
   opaque
 
   (every raw in @raws { @kind(raw.value) == :raw_value }) and every group in @groups {
@@ -52,7 +52,7 @@ internal spec fn Feed.has_distinct_raw_values(self) -> Bool {
 }
 
 // Says that no raw value has two counts, and that no group has a member of one that's inside it.
-internal spec fn Feed.has_layers(self) -> Bool {
+pub spec fn Feed.has_layers(self) -> Bool {
   opaque
 
   @raws.all_distinct(raw => raw.value)
