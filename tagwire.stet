@@ -10,13 +10,13 @@ pub module
 must only panic explicitly
 
 import ./core/dictionary
-import ./core/feed_rules
 import ./core/format
 import ./core/index
 import ./core/items
 import ./core/prices
+import ./core/reader
 import ./core/reasons
-import ./core/streams
+import ./core/rules
 import ./core/views
 
 pub type Tag = format.Tag
@@ -27,14 +27,14 @@ pub type DictionaryError = dictionary.DictionaryError
 pub type Group = dictionary.Group
 pub type Raw = dictionary.Raw
 
-pub type Rules = feed_rules.Rules
-pub type RuleError = feed_rules.RuleError
-pub type Form = feed_rules.Form
-pub type Required = feed_rules.Required
-pub type MessageType = feed_rules.MessageType
+pub type Rules = rules.Rules
+pub type RuleError = rules.RuleError
+pub type Form = rules.Form
+pub type Required = rules.Required
+pub type MessageType = rules.MessageType
 
 pub type Index = index.Index
-pub type Reader = streams.Reader
+pub type Reader = reader.Reader
 pub type Items = items.Items
 pub type Item = items.Item
 

@@ -2,9 +2,9 @@
 
 part proofs/dictionary
 
-import ./feed_rules { RuleError, Rules }
 import ./format { Count, Tag }
 import ./rulebook { Rulebook }
+import ./rules { RuleError, Rules }
 import ./sieves { Members, Named }
 import ./table { short_tag_limit }
 import ./proofs/plain/grammar { Feed }

@@ -2,10 +2,10 @@
 
 import masks
 import ./digits
-import ./feed_rules { Form }
 import ./format { Tag }
 import ./prices { Places }
 import ./reasons { Reason }
+import ./rules { Form }
 import ./proofs/plain/breaches { form_breach }
 
 // The Box keeps it small, and its cases quick to tell apart.

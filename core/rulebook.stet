@@ -2,9 +2,9 @@
 
 part proofs/rulebook
 
-import ./feed_rules { Form, Required, Rules }
 import ./format { Tag }
 import ./forms { Test, Values }
+import ./rules { Form, Required, Rules, have_distinct_values }
 import ./proofs/plain/breaches { form_of, members_required }
 
 // All that the rules say about one tag. If it counts a group, each entry needs the tags that have

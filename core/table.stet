@@ -4,7 +4,7 @@
 // groups are at most three deep, and whose tags are short or long. Only a plain field that doesn't
 // begin an entry or end a group may have a long one. Any other message has wide fields.
 
-part proofs/entries, proofs/slots, proofs/table
+part proofs/table_entries, proofs/table_fields, proofs/table_items
 
 import masks
 import ./dictionary { Dictionary }

@@ -99,5 +99,5 @@ internal proof fn Rulebook.has_the_rule_of(self, tag: Tag) {
 }
 
 internal proof fn Rulebook.has_its_types(self) {
-  claim are_types_of(@places, @types, @stated) and feed_rules.have_distinct_values(@stated.types)
+  claim are_types_of(@places, @types, @stated) and have_distinct_values(@stated.types)
 }

@@ -4,8 +4,8 @@
 // On `feed` and `finish` themselves, such claims would cover a caller's visitor too, and refuse one
 // that prints or waits. A visitor can only affect a Reader by failing, so this one stands for all.
 
+import ../../reader { Reader, run_out_of_offsets }
 import ../../scanner { Scanner }
-import ../../streams { Reader }
 
 pub data Refused {}
 
@@ -16,7 +16,7 @@ fn visit(edit refusals: List<Bool>) fails Refused {
 
 pub fn feeding_ends(edit reader: Reader, chunk: [u8], edit refusals: List<Bool>) fails Refused {
   claim terminates
-  claim never panics except [streams.run_out_of_offsets]
+  claim never panics except [run_out_of_offsets]
 
   reader.feed(chunk, _ => visit(edit refusals))
 }

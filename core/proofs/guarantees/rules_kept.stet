@@ -4,11 +4,11 @@
 part rules_kept_lemmas
 
 import ../../dictionary { Dictionary }
-import ../../feed_rules { Form, Rules }
 import ../../format { Count, Tag }
 import ../../nesting
 import ../../prices
 import ../../reasons { Reason }
+import ../../rules { Form, Required, Rules, have_distinct_tags }
 import ../plain/breaches { Message, begins_entry, is_open }
 import ../plain/grammar { Field, Item, Reading, entries_in, first_with, items_from }
 import ../plain/layers { are_layered }

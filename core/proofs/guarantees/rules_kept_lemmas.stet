@@ -15,7 +15,7 @@ proof fn has_no_breach_at(rules: Rules, message: Message, i: Int) {
 }
 
 proof fn is_the_only_form(forms: [Form], i: Int) {
-  require feed_rules.have_distinct_tags(forms), 0 <= i < forms.size
+  require have_distinct_tags(forms), 0 <= i < forms.size
   decreases forms.size
   claim breaches.form_of(forms, forms[i].tag()) is some(form) and identical(form, forms[i])
 
@@ -42,7 +42,7 @@ proof fn finds_its_own(fields: [Field], first: Int, end: Int, depth: Int, tags: 
   claim finds_all(fields[first..end], depth, tags)
 }
 
-proof fn joins_every_list(lists: [feed_rules.Required], group: Int) {
+proof fn joins_every_list(lists: [Required], group: Int) {
   decreases lists.size
   claim every required in lists {
     required.group != group

@@ -4,10 +4,10 @@
 
 part breaches_lemmas
 
-import ../../feed_rules { Form, Required, Rules }
 import ../../format { Tag }
 import ../../prices
 import ../../reasons { Reason }
+import ../../rules { Form, Required, Rules }
 import ./grammar { Field }
 import ./layers { are_layered }
 

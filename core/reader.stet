@@ -1,6 +1,6 @@
 // Gives a stream to the scanner in chunks.
 
-part proofs/streams
+part proofs/reader
 
 import ./dictionary { Dictionary }
 import ./format { max_stream_size }

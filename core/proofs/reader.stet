@@ -1,6 +1,6 @@
 // Why a Reader loses nothing when a visit fails, and it goes back for the items after that one.
 
-part of streams
+part of reader
 
 spec fn Reader.has_the_stream_of(self, earlier: Reader) -> Bool {
   @stream == earlier.stream

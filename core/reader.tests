@@ -1,6 +1,6 @@
 import sim
 import ./dictionary { Raw }
-import ./feed_rules { Rules }
+import ./rules as feed_rules { Rules }
 import ../tests/helpers/messages { framed, good }
 import ../tests/helpers/reading { copied, delivered, fed, finished, good_at, rejected }
 import ../tests/plain
