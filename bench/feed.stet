@@ -5,7 +5,7 @@ import tagwire { Dictionary, Group, MessageType, Raw, Required, Rules }
 import ../tests/helpers/messages { framed }
 
 // `fields` and `price_total` only count the messages that aren't damaged.
-pub data Feed {
+pub data TradingDay {
   bytes: List<u8> = [],
   messages: Int = 0,
   damaged: Int = 0,
@@ -59,24 +59,24 @@ pub const rules = Rules {
 
 pub fn dictionary() -> Dictionary { Dictionary(groups, raws, separator: '|') }
 
-pub fn Feed.new(size: Size) -> Feed {
-  var feed = Feed {}, rng = random.new(1)
-  feed.bytes.reserve(size + 2 * largest_body)
-  while feed.bytes.size < size {
-    body = any_body(edit rng, feed.messages + feed.damaged)
+pub fn TradingDay.new(size: Size) -> TradingDay {
+  var day = TradingDay {}, rng = random.new(1)
+  day.bytes.reserve(size + 2 * largest_body)
+  while day.bytes.size < size {
+    body = any_body(edit rng, day.messages + day.damaged)
     if body.text.size > largest_body { continue }
     if rng.below(1000) == 0 {
-      feed.bytes.extend(damaged(edit rng, body.text))
-      feed.damaged += 1
+      day.bytes.extend(damaged(edit rng, body.text))
+      day.damaged += 1
     } else {
-      feed.bytes.extend(framed(body.text))
-      feed.messages += 1
-      feed.fields += body.fields
-      feed.price_total += body.price_total
+      day.bytes.extend(framed(body.text))
+      day.messages += 1
+      day.fields += body.fields
+      day.price_total += body.price_total
     }
   }
 
-  feed
+  day
 }
 
 data Body { text: Text = "", fields: Int = 0, price_total: Int = 0 }

@@ -5,7 +5,7 @@
 // rules, and then with them.
 
 import tagwire { Dictionary, Field, Index, Item, Message, Reader }
-import ./feed { Feed, dictionary, rules }
+import ./feed { TradingDay, dictionary, rules }
 
 const chunk_size = 64 * 1024
 const feed_size = 250_000_000
@@ -77,7 +77,7 @@ fn by_index(known: Dictionary, bytes: [u8], rounds: Int) -> Totals {
 fn time<E>(
   title: Str,
   known: Dictionary,
-  day: Feed,
+  day: TradingDay,
   rounds: Int,
   replay: fn(Dictionary, [u8], Int) -> Totals fails E,
 ) fails E {
@@ -103,7 +103,7 @@ fn main() -> u8 {
     return 2
   }
 
-  day = Feed(feed_size)
+  day = TradingDay(feed_size)
   rounds = ((millions else never) * 1_000_000).ceil_div(day.fields)
   Console.print(
     "{(day.fields * rounds).with_commas()} fields, {rounds} times {day.bytes.size} bytes"

@@ -7,7 +7,7 @@ import ./rulebook { Rulebook }
 import ./rules { RuleError, Rules }
 import ./sieves { Members, Named }
 import ./table { short_tag_limit }
-import ./proofs/plain/grammar { Feed }
+import ./proofs/plain/grammar { Layout }
 import ./proofs/plain/layers { has_its_own_members }
 
 // A field that counts entries, and the tags that an entry may hold. The first member begins each
@@ -76,7 +76,7 @@ pub type Dictionary {
   internal readonly marker: List<u8>,
 
   // The description that the tables were made from.
-  internal readonly feed: ProofOnly<Feed>,
+  internal readonly layout: ProofOnly<Layout>,
   raws: List<Raw>,
 
   // Each tag's column in the tables below. Those that the dictionary doesn't name share column 0,
@@ -99,13 +99,13 @@ pub type Dictionary {
   claim @marker[0] == '8' and @marker[1] == '='
   claim @marker[@marker.size - 2] == '9' and @marker[@marker.size - 1] == '='
   claim every i in 0..@marker.size { (@marker[i] == @separator) == (i == @marker.size - 3) }
-  claim @members.size == @feed.groups.size
-  claim every raw in @feed.raws { not format.is_framing_tag(raw.value) }
-  claim @feed.has_distinct_raw_values() and @feed.has_layers()
-  claim has_kinds(@columns, @kinds, @feed)
-  claim has_roles(@columns, @kinds.size, @roles, @feed)
+  claim @members.size == @layout.groups.size
+  claim every raw in @layout.raws { not format.is_framing_tag(raw.value) }
+  claim @layout.has_distinct_raw_values() and @layout.has_layers()
+  claim has_kinds(@columns, @kinds, @layout)
+  claim has_roles(@columns, @kinds.size, @roles, @layout)
   claim has_steps(@kinds, @roles, @steps)
-  claim has_sieves(@named, @members, @feed)
+  claim has_sieves(@named, @members, @layout)
 
 // A message whose length is over `max_body_size` is rejected without waiting for its body. In the
 // rejection of one whose length is within it, a raw count that's over it is ignored.
@@ -121,7 +121,7 @@ pub fn Dictionary.new(
   has_line_ends: Bool = false,
 ) -> Dictionary fails DictionaryError {
   claim if succeeds {
-    result.feed == Feed { groups, raws }
+    result.layout == Layout { groups, raws }
       and result.separator == separator
       and result.max_body_size == max_body_size
       and result.has_line_ends == has_line_ends
@@ -146,13 +146,21 @@ pub fn Dictionary.new(
     Members(group.members.filter(tag => kinds[columns[tag]] is :plain), group.members[0])
   })
 
-  proof tables_are_right(Feed { groups, raws }, kind_by_tag, columns, kinds, roles, named, members)
+  proof tables_are_right(
+    Layout { groups, raws },
+    kind_by_tag,
+    columns,
+    kinds,
+    roles,
+    named,
+    members,
+  )
   Dictionary {
     separator,
     max_body_size,
     has_line_ends,
     marker: concat(["8={version}", [separator], "9="]),
-    feed: proof_only(Feed { groups, raws }),
+    layout: proof_only(Layout { groups, raws }),
     raws,
     columns,
     kinds,
@@ -182,7 +190,7 @@ pub fn Dictionary.with_rules(take self, rules: Rules) -> Dictionary fails RuleEr
 }
 
 internal spec fn Dictionary.has_format_of(self, other: Dictionary) -> Bool {
-  @feed == other.feed
+  @layout == other.layout
     and @separator == other.separator
     and @marker == other.marker
     and @max_body_size == other.max_body_size
@@ -195,28 +203,28 @@ internal inline fn Dictionary.lookbehind(self) -> Size {
 }
 
 internal fn Dictionary.kind(self, tag: Tag) -> Kind {
-  claim result == @feed.kind(tag)
+  claim result == @layout.kind(tag)
   claim if result is :raw_count(value) { not format.is_framing_tag(value) }
 
   @kinds[@column(tag)]
 }
 
 internal fn Dictionary.role(self, scope: Size, tag: Tag) -> Role {
-  proved require scope <= @feed.groups.size
-  claim result == @feed.role(scope, tag)
+  proved require scope <= @layout.groups.size
+  claim result == @layout.role(scope, tag)
 
   @roles[scope * @kinds.size + @column(tag)]
 }
 
 // A raw value is a member wherever its count is.
 internal fn Dictionary.has_member(self, scope: Size, tag: Tag) -> Bool {
-  proved require scope <= @feed.groups.size
+  proved require scope <= @layout.groups.size
 
   @role(scope, @raws.first_where(raw => raw.value == tag)?.count else tag) is not :stranger
 }
 
 internal inline fn Dictionary.steps_in(self, scope: Size) -> [Step] {
-  proved require scope <= @feed.groups.size
+  proved require scope <= @layout.groups.size
   claim @has_steps_in(scope, result)
 
   @steps[scope * @kinds.size..]
@@ -225,7 +233,7 @@ internal inline fn Dictionary.steps_in(self, scope: Size) -> [Step] {
 // Says that each tag's column of `steps` has its step in this scope.
 internal spec fn Dictionary.has_steps_in(self, scope: Int, steps: [Step]) -> Bool {
   every tag: Tag {
-    steps.get(column_in(@columns, tag)) == step_of(@feed.kind(tag), @feed.role(scope, tag))
+    steps.get(column_in(@columns, tag)) == step_of(@layout.kind(tag), @layout.role(scope, tag))
   }
 }
 
@@ -239,12 +247,12 @@ internal spec fn Dictionary.begins_entry(self, scope: Int, tag: u16) -> Bool {
 }
 
 internal proof fn Dictionary.sifts(self, scope: Int, tag: u16) {
-  require 0 <= scope <= @feed.groups.size, tag < short_tag_limit
+  require 0 <= scope <= @layout.groups.size, tag < short_tag_limit
   claim if @passes(scope, tag) {
-    @feed.kind(tag) == :plain and @feed.role(scope, tag) != :stranger
+    @layout.kind(tag) == :plain and @layout.role(scope, tag) != :stranger
   }
 
-  claim @begins_entry(scope, tag) == (@feed.role(scope, tag) == :first_member)
+  claim @begins_entry(scope, tag) == (@layout.role(scope, tag) == :first_member)
   claim not (@begins_entry(scope, tag) and format.is_framing_tag(tag))
 }
 

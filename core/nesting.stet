@@ -12,8 +12,8 @@ pub const top_level = Level { scope: 0, count_tag: 0, stated: 1, found: 1 }
 
 // Says that each open level's scope is one of the dictionary's.
 pub spec fn are_known(dictionary: Dictionary, level: Level, outer: [Level]) -> Bool {
-  level.scope <= dictionary.feed.groups.size
-    and every around in outer { around.scope <= dictionary.feed.groups.size }
+  level.scope <= dictionary.layout.groups.size
+    and every around in outer { around.scope <= dictionary.layout.groups.size }
 }
 
 pub spec fn have_at_most(level: Level, outer: [Level], entries: Int) -> Bool {
@@ -30,7 +30,7 @@ internal inline fn place_field(
   edit level: Level,
   edit outer: List<Level>,
 ) fails Reason {
-  spec plain = placed(dictionary.feed, tag, old level, old outer)
+  spec plain = placed(dictionary.layout, tag, old level, old outer)
 
   proved require are_known(dictionary, level, outer),
     have_at_most(level, outer, u32.max_value() - 1)
@@ -43,7 +43,7 @@ internal inline fn place_field(
   claim if fails reason { plain fails reason }
 
   loop {
-    spec rest = placed(dictionary.feed, tag, level, outer)
+    spec rest = placed(dictionary.layout, tag, level, outer)
 
     invariant are_known(dictionary, level, outer)
     invariant outer.is_prefix_of(old outer)

@@ -271,7 +271,7 @@ fn pass_long_tags(
   depth: u32,
   edit keys: [u16],
 ) -> Size? {
-  proved require level.scope <= dictionary.feed.groups.size, tags.size < reach
+  proved require level.scope <= dictionary.layout.groups.size, tags.size < reach
   proved require ends.size == reach, keys.size == reach
   proved require are_before_a_separator(dictionary, message, tags, ends, stops)
   claim if result is some(run) { run <= tags.size }
@@ -318,7 +318,7 @@ fn pass_long_tags(
 
 // Says whether `bytes` begins with a plain member that has a long tag, and doesn't begin an entry.
 inline fn is_long_member(dictionary: Dictionary, scope: Size, bytes: [u8]) -> Bool {
-  proved require scope <= dictionary.feed.groups.size, bytes.has(dictionary.separator)
+  proved require scope <= dictionary.layout.groups.size, bytes.has(dictionary.separator)
   claim if result { begins_with_long_member(dictionary, scope, bytes) }
 
   tag = digits.leading_number(bytes)
@@ -337,14 +337,14 @@ inline fn place_field(
   edit level: Level,
   edit depth: u32,
 ) -> Bool {
-  spec plain = grammar.placed(dictionary.feed, tag, old level, outer[..old depth])
+  spec plain = grammar.placed(dictionary.layout, tag, old level, outer[..old depth])
 
   proved require depth <= outer.size, are_levels(dictionary, level, outer[..depth], max_packed_size)
   claim depth <= old depth
   claim if result { plain == (level, outer[..depth]) }
 
   loop {
-    spec rest = grammar.placed(dictionary.feed, tag, level, outer[..depth])
+    spec rest = grammar.placed(dictionary.layout, tag, level, outer[..depth])
 
     invariant if rest succeeds { plain == rest }
     decreases depth

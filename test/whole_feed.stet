@@ -3,7 +3,7 @@
 // parser.
 
 import tagwire { Dictionary, Index, Item, Reader, Rules }
-import ../bench/feed { Feed, dictionary, rules }
+import ../bench/feed { TradingDay, dictionary, rules }
 
 fn mixed(digest: Int, number: Int) -> Int { digest *% 1_000_003 +% number }
 
@@ -36,7 +36,7 @@ fn digests_of(index: Index) -> List<Int> {
   digests
 }
 
-fn compare(known: Dictionary, day: Feed) {
+fn compare(known: Dictionary, day: TradingDay) {
   whole = digests_of(Index(known, day.bytes))
   var reader = Reader(known), chunked = List<Int>()
   for chunk in day.bytes.chunks(64 * 1024) {
@@ -49,7 +49,7 @@ fn compare(known: Dictionary, day: Feed) {
 }
 
 fn main() {
-  day = Feed(30_000_000)
+  day = TradingDay(30_000_000)
   compare(dictionary(), day)
 
   // A third of the feed's prices have four places.

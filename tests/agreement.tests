@@ -2,7 +2,7 @@
 
 import random
 import tagwire { Entry, Group, Index, Item, Reader }
-import ../bench/feed as market
+import ../bench/feed as benchmark
 import ./helpers/generate { dictionary_of }
 import ./helpers/reading { copied, fed, finished }
 import ./plain { Feed }
@@ -50,14 +50,14 @@ test "line ends never change which messages are read, their starts or their fiel
 test "the benchmark's feed gives the plain parser's items" {
   set_time_limit(120s)
   feed = Feed {
-    groups: market.groups,
-    raws: market.raws,
+    groups: benchmark.groups,
+    raws: benchmark.raws,
     version: "TW1",
     separator: '|',
     max_body: 99_999_999,
   }
 
-  stream = market.Feed(300_000).bytes
+  stream = benchmark.TradingDay(300_000).bytes
   expect Index(dictionary_of(feed), stream).items().map(copied) == plain.parse(feed, stream)
 }
 

@@ -6,18 +6,18 @@ spec fn column_in(columns: [u32], tag: Int) -> Int {
   columns.get(min(tag, columns.size - 1)) else 0
 }
 
-spec fn has_kinds(columns: [u32], kinds: [Kind], feed: Feed) -> Bool {
+spec fn has_kinds(columns: [u32], kinds: [Kind], layout: Layout) -> Bool {
   opaque
 
-  every tag: Tag { kinds.get(column_in(columns, tag)) == feed.kind(tag) }
+  every tag: Tag { kinds.get(column_in(columns, tag)) == layout.kind(tag) }
 }
 
-spec fn has_roles(columns: [u32], width: Int, roles: [Role], feed: Feed) -> Bool {
+spec fn has_roles(columns: [u32], width: Int, roles: [Role], layout: Layout) -> Bool {
   opaque
 
-  roles.size == (feed.groups.size + 1) * width and every scope in 0..feed.groups.size + 1 {
+  roles.size == (layout.groups.size + 1) * width and every scope in 0..layout.groups.size + 1 {
     every tag: Tag {
-      roles.get(scope * width + column_in(columns, tag)) == feed.role(scope, tag)
+      roles.get(scope * width + column_in(columns, tag)) == layout.role(scope, tag)
     }
   }
 }
@@ -31,14 +31,14 @@ spec fn has_steps(kinds: [Kind], roles: [Role], steps: [Step]) -> Bool {
 }
 
 // A short tag that gets past a sieve is a plain member of its scope.
-spec fn has_sieves(named: Named, members: [Members], feed: Feed) -> Bool {
+spec fn has_sieves(named: Named, members: [Members], layout: Layout) -> Bool {
   opaque
 
   every tag in 0..short_tag_limit {
-    is_plain = feed.kind(tag) == :plain
-    (named.has(u16(tag)) or is_plain and feed.role(0, tag) == :member)
+    is_plain = layout.kind(tag) == :plain
+    (named.has(u16(tag)) or is_plain and layout.role(0, tag) == :member)
       and every i, sieve in members {
-        role = feed.role(i + 1, tag)
+        role = layout.role(i + 1, tag)
         (not sieve.has(u16(tag)) or is_plain and role != :stranger)
           and sieve.is_first(u16(tag)) == (role == :first_member)
           and not (sieve.is_first(u16(tag)) and format.is_framing_tag(tag))
@@ -138,7 +138,7 @@ spec fn is_listed(members: [Tag], kinds: Map<Tag, Kind>) -> Bool {
 }
 
 proof fn tables_are_right(
-  feed: Feed,
+  layout: Layout,
   kind_by_tag: Map<Tag, Kind>,
   columns: [u32],
   kinds: [Kind],
@@ -146,9 +146,9 @@ proof fn tables_are_right(
   named: Named,
   members: [Members],
 ) {
-  spec groups = feed.groups
+  spec groups = layout.groups
 
-  require has_definitions(kind_by_tag, groups, feed.raws, groups.size, feed.raws.size)
+  require has_definitions(kind_by_tag, groups, layout.raws, groups.size, layout.raws.size)
   require has_rows(columns, kinds.size, roles, groups)
   require every group in groups { is_listed(group.members, kind_by_tag) }
   require has_columns(columns, kinds, kind_by_tag)
@@ -162,8 +162,8 @@ proof fn tables_are_right(
       }
     }
 
-  claim has_kinds(columns, kinds, feed)
-  claim has_roles(columns, kinds.size, roles, feed)
-  claim has_sieves(named, members, feed)
-  claim feed.has_distinct_raw_values()
+  claim has_kinds(columns, kinds, layout)
+  claim has_roles(columns, kinds.size, roles, layout)
+  claim has_sieves(named, members, layout)
+  claim layout.has_distinct_raw_values()
 }

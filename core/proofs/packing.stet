@@ -75,7 +75,7 @@ spec fn is_level(dictionary: Dictionary, level: Level, depth: Int, most: Int) ->
     and if depth == 0 {
       level == nesting.top_level
     } else {
-      1 <= level.scope <= dictionary.feed.groups.size
+      1 <= level.scope <= dictionary.layout.groups.size
     }
 }
 
@@ -108,8 +108,8 @@ spec fn begins_with_long_member(dictionary: Dictionary, scope: Int, bytes: [u8])
   tag.size <= max_tag_digits
     and tag.value >= short_tag_limit
     and bytes.get(tag.size) == '='
-    and dictionary.feed.kind(tag.value) == :plain
-    and dictionary.feed.role(scope, tag.value) == :member
+    and dictionary.layout.kind(tag.value) == :plain
+    and dictionary.layout.role(scope, tag.value) == :member
 }
 
 spec fn has_long_member(dictionary: Dictionary, scope: Int, message: [u8], at: Int) -> Bool {
@@ -205,7 +205,7 @@ proof fn Job.reads_value(self, token: Int) {
 
 // Each token up to the trailer is real, and no run gets past that.
 proof fn Job.stops_at_trailer(self, token: Int, scope: Int) {
-  require @is_ready(), @is_token(token), 0 <= scope <= @dictionary.feed.groups.size
+  require @is_ready(), @is_token(token), 0 <= scope <= @dictionary.layout.groups.size
   decreases max(@trailer() - token, 0)
   claim @tag(@trailer()) == 10 and not @dictionary.passes(scope, 10)
   claim every later in token..@trailer() + 1 {
@@ -270,15 +270,15 @@ proof fn Job.stores(
 
 // A token that a run passes is a plain member, and the plain parser reads its tag.
 proof fn Job.is_member(self, scope: Int, depth: u32, token: Int, key: u16, is_first: Bool) {
-  spec (text, field, feed) = (@text(), @field_at(token, depth), @dictionary.feed)
+  spec (text, field, layout) = (@text(), @field_at(token, depth), @dictionary.layout)
 
-  require @is_ready(), @is_token(token), 0 <= scope <= feed.groups.size, depth <= max_packed_depth
+  require @is_ready(), @is_token(token), 0 <= scope <= layout.groups.size, depth <= max_packed_depth
   require @is_passed(scope, depth, token, key, is_first)
 
   claim token < @trailer() and grammar.tag_at(text, @cut(token) + 1) succeeds
   claim is_after(text, @cut(token), field) and key == key_of(field.tag, depth)
-  claim feed.kind(field.tag) == :plain
-  claim feed.role(scope, field.tag) == if is_first { Role.first_member } else { Role.member }
+  claim layout.kind(field.tag) == :plain
+  claim layout.role(scope, field.tag) == if is_first { Role.first_member } else { Role.member }
   claim not is_first or field.tag < short_tag_limit
 
   @reads_token(token)
@@ -344,7 +344,7 @@ proof fn Job.passes_a_run(
 proof fn keeps_levels(dictionary: Dictionary, tag: Tag, level: Level, outer: [Level], most: Int) {
   require are_levels(dictionary, level, outer, most)
   decreases outer.size
-  claim if grammar.placed(dictionary.feed, tag, level, outer) returns after {
+  claim if grammar.placed(dictionary.layout, tag, level, outer) returns after {
     are_levels(dictionary, after.0, after.1, most + 1)
   }
 
@@ -367,7 +367,7 @@ spec fn Job.is_placed(
     and @has_read(token, last_level, last_outer, fields)
     and token != @trailer()
     and grammar.tag_at(@text(), @cut(token) + 1) returns head
-    and grammar.placed(@dictionary.feed, head.0, last_level, last_outer) returns after
+    and grammar.placed(@dictionary.layout, head.0, last_level, last_outer) returns after
     and after == (level, outer)
 }
 
@@ -382,7 +382,7 @@ proof fn Job.reads_plainly(
   outer: [Level],
 ) {
   spec field = @field_at(token, outer.size)
-  spec kind = @dictionary.feed.kind(field.tag)
+  spec kind = @dictionary.layout.kind(field.tag)
 
   require @is_placed(token, last_level, last_outer, fields, level, outer)
 
@@ -425,7 +425,7 @@ proof fn Job.reads_a_raw_value(
   spec raw = Field { tag, depth: outer.size, start: end - @start - size, end: end - @start }
 
   require @is_placed(token, last_level, last_outer, fields, level, outer)
-  require @dictionary.feed.kind(count.tag) == :raw_count(tag),
+  require @dictionary.layout.kind(count.tag) == :raw_count(tag),
     not 8 <= tag <= 10,
     @count_at(count) == size
   require end < @body_end, @bytes[end] == @dictionary.separator

@@ -10,7 +10,7 @@ import ../../digits { count_of }
 import ../../format { Count, Tag }
 import ../../frame
 import ../../nesting { Level }
-import ../plain/grammar { Feed, Field, Item, Reading, after_field, items_from, rest_of }
+import ../plain/grammar { Layout, Field, Item, Reading, after_field, items_from, rest_of }
 
 // Each item begins where the one before it ends, and the last ends with the stream.
 pub proof fn no_byte_is_lost_or_repeated(dictionary: Dictionary, stream: [u8], at: Int) {
@@ -123,7 +123,7 @@ pub proof fn nothing_comes_out_of_an_undamaged_message(
   stream: [u8],
   at: Int,
 ) {
-  require dictionary.feed == sender.feed
+  require dictionary.layout == sender.layout
   require dictionary.separator == sender.separator and dictionary.marker == sender.marker
   require grammar.frame_of(sender, sent) is :sound(start, end)
     and sent.size == end + 7
@@ -222,8 +222,8 @@ spec fn Body.is_written(self, i: Int) -> Bool {
     and head == (field.tag, field.start)
     and field.start <= field.end
     and @text.get(field.end) == @dictionary.separator
-    and if @dictionary.feed.kind(field.tag) == :raw_value {
-      i > 0 and @dictionary.feed.kind(@fields[i - 1].tag) is :raw_count(_)
+    and if @dictionary.layout.kind(field.tag) == :raw_value {
+      i > 0 and @dictionary.layout.kind(@fields[i - 1].tag) is :raw_count(_)
     } else {
       every at in field.start..field.end { @text[at] != @dictionary.separator }
     }
@@ -235,7 +235,7 @@ spec fn Body.is_counted(self, i: Int) -> Bool {
 
   field = @fields.get(i) else return false
   stated = count_of(@text.slice(field.start, field.end) else [])
-  match @dictionary.feed.kind(field.tag) {
+  match @dictionary.layout.kind(field.tag) {
     :raw_count(tag) => {
       @fields.get(i + 1) is some(raw)
         and raw.tag == tag

@@ -31,34 +31,40 @@ proof fn Body.steps(self, reading: Reading) {
 
 spec fn level_at(level: Level, outer: [Level], depth: Int) -> Level { outer.get(depth) else level }
 
-spec fn first_tag(feed: Feed, scope: Int) -> Int {
-  group = feed.groups.get(scope - 1) else return -1
+spec fn first_tag(layout: Layout, scope: Int) -> Int {
+  group = layout.groups.get(scope - 1) else return -1
   if group.members.is_empty() { -1 } else { group.members[0] }
 }
 
 // What a field does to the group that's open at `depth`.
-proof fn places_in(feed: Feed, tag: Tag, level: Level, outer: [Level], depth: Int) {
+proof fn places_in(layout: Layout, tag: Tag, level: Level, outer: [Level], depth: Int) {
   spec before = level_at(level, outer, depth)
 
   require 0 <= depth <= outer.size
   decreases outer.size
 
-  claim if grammar.placed(feed, tag, level, outer) returns after {
+  claim if grammar.placed(layout, tag, level, outer) returns after {
     if after.1.size < depth {
       before.found == before.stated
     } else if after.1.size > depth {
       after.1[depth] == before
-    } else if feed.role(before.scope, tag) == :first_member {
+    } else if layout.role(before.scope, tag) == :first_member {
       after.0 == Level { ..before, found: before.found.saturating_add(1) }
     } else {
       after.0 == before and before.found > 0
     }
   }
 
-  claim if grammar.placed(feed, tag, level, outer) returns after { after.1.size <= outer.size }
+  claim if grammar.placed(layout, tag, level, outer) returns after { after.1.size <= outer.size }
 
   if outer.size > 0 {
-    places_in(feed, tag, outer[outer.size - 1], outer[..outer.size - 1], min(depth, outer.size - 1))
+    places_in(
+      layout,
+      tag,
+      outer[outer.size - 1],
+      outer[..outer.size - 1],
+      min(depth, outer.size - 1),
+    )
   }
 }
 
@@ -94,7 +100,7 @@ spec fn Body.is_between_entries(self, i: Int, tag: Int, depth: Int) -> Bool {
 
 // Says that the entries which a group still needs come from the field `i` on.
 spec fn Body.completes(self, i: Int, level: Level, depth: Int) -> Bool {
-  tag = first_tag(@dictionary.feed, level.scope)
+  tag = first_tag(@dictionary.layout, level.scope)
   level.found + @entries_from(i, tag, depth) == level.stated
     and (level.found > 0 or @is_between_entries(i, tag, depth))
 }
@@ -113,7 +119,7 @@ proof fn Body.completes_a_group(self, reading: Reading, depth: Int) {
   } else {
     (tag, _) = grammar.tag_at(@text, reading.at) catch _ { (0, 0) }
     next = @next(reading)
-    places_in(@dictionary.feed, tag, reading.level, reading.outer, depth)
+    places_in(@dictionary.layout, tag, reading.level, reading.outer, depth)
     if @fields[i].depth >= depth { @completes_a_group(next, depth) }
   }
 }
@@ -139,9 +145,9 @@ proof fn Body.reads_a_right_field(self, reading: Reading) {
 
   @steps(reading)
   (tag, _) = grammar.tag_at(@text, reading.at) catch _ { (0, 0) }
-  if @dictionary.feed.kind(tag) is :group_count(scope) {
+  if @dictionary.layout.kind(tag) is :group_count(scope) {
     @completes_a_group(next, next.outer.size)
-    @counts_entries(i + 1, first_tag(@dictionary.feed, scope), next.outer.size)
+    @counts_entries(i + 1, first_tag(@dictionary.layout, scope), next.outer.size)
   }
 }
 

@@ -122,12 +122,12 @@ proof fn Body.has_a_run(
   size: Count,
   raw_start: Int,
 ) {
-  require dictionary.feed == @dictionary.feed, dictionary.separator == @dictionary.separator
+  require dictionary.layout == @dictionary.layout, dictionary.separator == @dictionary.separator
   require 0 <= at, appears_at(stream, @text, at), 0 <= equals < end < @text.size
   require @text[equals] == '=', @text[end] == dictionary.separator
   require count_of(@text[equals + 1..end]) is some(count) and count == size
   require grammar.tag_at(@text, end + 1) returns head and head == (tag, raw_start)
-  require dictionary.feed.kind(tag) == :raw_value
+  require dictionary.layout.kind(tag) == :raw_value
   claim grammar.counted_run_end(dictionary, stream, at + equals, format.max_count)
     == at + raw_start + size
 }
@@ -144,7 +144,7 @@ proof fn Body.hides(
   first: Int,
 ) {
   require @comes_of(reading), 0 <= at, appears_at(stream, @text, at)
-  require dictionary.feed == @dictionary.feed, dictionary.separator == @dictionary.separator
+  require dictionary.layout == @dictionary.layout, dictionary.separator == @dictionary.separator
   require 0 <= mark <= first, reading.at - 1 <= first < @text.size - 1
   require @text[first] == dictionary.separator, has_framing_tag(@text, first + 1)
   require every i in mark..first { @text[i] != dictionary.separator }
@@ -160,7 +160,7 @@ proof fn Body.hides(
   } else {
     (tag, start) = grammar.tag_at(@text, reading.at) catch _ { (0, 0) }
     end = grammar.next_separator(@text, start, dictionary.separator)
-    if dictionary.feed.kind(tag) is :raw_count(value_tag)
+    if dictionary.layout.kind(tag) is :raw_count(value_tag)
         and count_of(@text[start..end]) is some(size) {
       (_, raw_start) = grammar.tag_at(@text, end + 1) catch _ { (0, 0) }
       prove end < mark and first < raw_start + size
@@ -175,7 +175,7 @@ proof fn Body.hides_its_landmarks(self, dictionary: Dictionary, stream: [u8], at
   spec (marker, separator) = (dictionary.marker, dictionary.separator)
 
   require @comes_of(reading), 0 <= at < stop, appears_at(stream, @text, at)
-  require dictionary.feed == @dictionary.feed, separator == @dictionary.separator
+  require dictionary.layout == @dictionary.layout, separator == @dictionary.separator
   require appears_at(@text, marker, 0), marker.size < @start
   require every i in marker.size..@start - 1 { @text[i].is_digit() }
   require grammar.has_trailer(stream, at + @text.size - 1, separator)

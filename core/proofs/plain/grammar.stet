@@ -12,10 +12,10 @@ import ../../reasons { Reason }
 import ./breaches
 import ./layers
 
-// What a dictionary was made from.
-pub data Feed { groups: List<Group>, raws: List<Raw> }
+// The groups and raw fields that a dictionary was made from.
+pub data Layout { groups: List<Group>, raws: List<Raw> }
 
-pub spec fn Feed.kind(self, tag: Int) -> Kind {
+pub spec fn Layout.kind(self, tag: Int) -> Kind {
   opaque
 
   claim if result is :group_count(scope) { 1 <= scope <= @groups.size }
@@ -28,7 +28,7 @@ pub spec fn Feed.kind(self, tag: Int) -> Kind {
 }
 
 // The top level has every tag that no group has.
-pub spec fn Feed.role(self, scope: Int, tag: Tag) -> Role {
+pub spec fn Layout.role(self, scope: Int, tag: Tag) -> Role {
   opaque
 
   claim scope != 0 or result != :first_member
@@ -43,7 +43,7 @@ pub spec fn Feed.role(self, scope: Int, tag: Tag) -> Role {
 }
 
 // Says that a raw value's tag has no other meaning, and doesn't begin an entry.
-pub spec fn Feed.has_distinct_raw_values(self) -> Bool {
+pub spec fn Layout.has_distinct_raw_values(self) -> Bool {
   opaque
 
   (every raw in @raws { @kind(raw.value) == :raw_value }) and every group in @groups {
@@ -52,7 +52,7 @@ pub spec fn Feed.has_distinct_raw_values(self) -> Bool {
 }
 
 // Says that no raw value has two counts, and that no group has a member of one that's inside it.
-pub spec fn Feed.has_layers(self) -> Bool {
+pub spec fn Layout.has_layers(self) -> Bool {
   opaque
 
   @raws.all_distinct(raw => raw.value)
@@ -185,9 +185,9 @@ pub spec fn after_field(dictionary: Dictionary, text: [u8], reading: Reading) ->
 
   (tag, start) = tag_at(text, reading.at)
   end = next_separator(text, start, dictionary.separator)
-  (level, outer) = placed(dictionary.feed, tag, reading.level, reading.outer)
+  (level, outer) = placed(dictionary.layout, tag, reading.level, reading.outer)
   fields = reading.fields + [Field { tag, depth: outer.size, start, end }]
-  match dictionary.feed.kind(tag) {
+  match dictionary.layout.kind(tag) {
     :plain => Reading { at: end + 1, level, outer, fields }
     :group_count(scope) => {
       stated = count_of(text[start..end]) else fail :bad_count(tag)
@@ -244,14 +244,14 @@ pub spec fn raw_value_at(text: [u8], at: Int, separator: u8, tag: Tag, size: Cou
 
 // Closes the groups that a field isn't a member of, and counts the entry that it begins, if it
 // does.
-pub spec fn placed(feed: Feed, tag: Tag, level: Level, outer: [Level]) -> (Level, [Level])
+pub spec fn placed(layout: Layout, tag: Tag, level: Level, outer: [Level]) -> (Level, [Level])
     fails Reason {
   opaque
 
   decreases outer.size
   claim if succeeds { result.0.found > 0 and result.1.is_prefix_of(outer) }
 
-  match feed.role(level.scope, tag) {
+  match layout.role(level.scope, tag) {
     // No body is long enough for the sum to saturate.
     :first_member => (Level { ..level, found: level.found.saturating_add(1) }, outer)
     :member => if level.found > 0 {
@@ -262,7 +262,7 @@ pub spec fn placed(feed: Feed, tag: Tag, level: Level, outer: [Level]) -> (Level
     :stranger => {
       if level.found != level.stated { fail wrong_count(level) }
       if outer.is_empty() { fail :outside_its_group(tag) }
-      placed(feed, tag, outer[outer.size - 1], outer[..outer.size - 1])
+      placed(layout, tag, outer[outer.size - 1], outer[..outer.size - 1])
     }
   }
 }
@@ -484,7 +484,7 @@ pub spec fn counted_run_end(
   if count.size == 0 or stream.get(at + 1 + count.size) != dictionary.separator { return none }
   if count.value > max_count { return none }
   (tag, start) = tag_at(stream, at + count.size + 2) catch _ { return none }
-  if dictionary.feed.kind(tag) == :raw_value { start + count.value } else { none }
+  if dictionary.layout.kind(tag) == :raw_value { start + count.value } else { none }
 }
 
 // Says that a stream has `bytes` at `base`, and if `is_last`, that it ends with them.

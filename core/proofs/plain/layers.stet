@@ -4,7 +4,7 @@
 import ../../dictionary { Dictionary, Group }
 import ../../format { Tag }
 import ../../nesting { Level }
-import ./grammar { Feed, Field, Reading, after_field, rest_of }
+import ./grammar { Layout, Field, Reading, after_field, rest_of }
 
 // Says that a tag is this many groups inside one whose count is among `tags`.
 pub spec fn is_inside(groups: [Group], tag: Tag, tags: [Tag], levels: Int) -> Bool {
@@ -96,21 +96,21 @@ pub proof fn a_body_is_layered(dictionary: Dictionary, text: [u8], start: Size) 
 }
 
 // A raw value belongs wherever its count does.
-spec fn belongs(feed: Feed, scope: Int, tag: Int) -> Bool {
-  listed = if feed.raws.find_where(raw => raw.value == tag) is some(i) {
-    feed.raws[i].count
+spec fn belongs(layout: Layout, scope: Int, tag: Int) -> Bool {
+  listed = if layout.raws.find_where(raw => raw.value == tag) is some(i) {
+    layout.raws[i].count
   } else {
     tag
   }
 
-  Tag.of(listed) is some(known) and feed.role(scope, known) != :stranger
+  Tag.of(listed) is some(known) and layout.role(scope, known) != :stranger
 }
 
 // Says that the first scope is the top level, and that each has the count of the next.
-spec fn are_chained(feed: Feed, scopes: [Int]) -> Bool {
+spec fn are_chained(layout: Layout, scopes: [Int]) -> Bool {
   scopes.first() == 0 and every depth in 1..scopes.size {
-    feed.groups.get(scopes[depth] - 1) is some(group)
-      and feed.role(scopes[depth - 1], group.count) != :stranger
+    layout.groups.get(scopes[depth] - 1) is some(group)
+      and layout.role(scopes[depth - 1], group.count) != :stranger
   }
 }
 
@@ -119,99 +119,100 @@ spec fn scopes_of(level: Level, outer: [Level]) -> [Int] {
 }
 
 // Says that each field whose group is still open belongs to the scope at its depth.
-spec fn fit(feed: Feed, scopes: [Int], fields: [Field]) -> Bool {
+spec fn fit(layout: Layout, scopes: [Int], fields: [Field]) -> Bool {
   opaque
 
-  are_chained(feed, scopes)
+  are_chained(layout, scopes)
     and are_layered(fields)
     and scopes.size <= (if fields.is_empty() { 1 } else { fields[fields.size - 1].depth + 2 })
     and every i, field in fields {
       is_closed(fields, i, fields.size)
-        or scopes.get(field.depth) is some(scope) and belongs(feed, scope, field.tag)
+        or scopes.get(field.depth) is some(scope) and belongs(layout, scope, field.tag)
     }
 }
 
-proof fn goes_up_the_chain(feed: Feed, scopes: [Int], outer: Int, inner: Int, tag: Tag) {
-  require are_chained(feed, scopes), 1 <= outer <= inner < scopes.size
-  require feed.role(scopes[inner], tag) != :stranger
+proof fn goes_up_the_chain(layout: Layout, scopes: [Int], outer: Int, inner: Int, tag: Tag) {
+  require are_chained(layout, scopes), 1 <= outer <= inner < scopes.size
+  require layout.role(scopes[inner], tag) != :stranger
   decreases inner
-  claim is_inside(feed.groups, tag, feed.groups[scopes[outer] - 1].members, inner - outer)
+  claim is_inside(layout.groups, tag, layout.groups[scopes[outer] - 1].members, inner - outer)
 
   if inner > outer {
-    goes_up_the_chain(feed, scopes, outer, inner - 1, feed.groups[scopes[inner] - 1].count)
+    goes_up_the_chain(layout, scopes, outer, inner - 1, layout.groups[scopes[inner] - 1].count)
   }
 }
 
-proof fn has_one_depth(feed: Feed, scopes: [Int], outer: Size, inner: Size, tag: Tag) {
-  require feed.has_layers(), are_chained(feed, scopes), outer < inner < scopes.size
-  claim feed.role(scopes[outer], tag) == :stranger or feed.role(scopes[inner], tag) == :stranger
+proof fn has_one_depth(layout: Layout, scopes: [Int], outer: Size, inner: Size, tag: Tag) {
+  require layout.has_layers(), are_chained(layout, scopes), outer < inner < scopes.size
+  claim layout.role(scopes[outer], tag) == :stranger or layout.role(scopes[inner], tag) == :stranger
 
-  if outer > 0 and feed.role(scopes[inner], tag) != :stranger {
-    goes_up_the_chain(feed, scopes, outer, inner, tag)
+  if outer > 0 and layout.role(scopes[inner], tag) != :stranger {
+    goes_up_the_chain(layout, scopes, outer, inner, tag)
   }
 }
 
-proof fn adds_a_field(feed: Feed, scopes: [Int], fields: [Field], field: Field) {
-  require feed.has_layers(), fit(feed, scopes, fields), field.depth <= Size.max_items()
-  require scopes.get(field.depth) is some(scope) and belongs(feed, scope, field.tag)
-  claim fit(feed, scopes[..field.depth + 1], fields + [field])
+proof fn adds_a_field(layout: Layout, scopes: [Int], fields: [Field], field: Field) {
+  require layout.has_layers(), fit(layout, scopes, fields), field.depth <= Size.max_items()
+  require scopes.get(field.depth) is some(scope) and belongs(layout, scope, field.tag)
+  claim fit(layout, scopes[..field.depth + 1], fields + [field])
 
   prove every depth in 0..field.depth {
     every tag: Tag {
-      feed.role(scopes[depth], tag) == :stranger or feed.role(scopes[field.depth], tag) == :stranger
+      layout.role(scopes[depth], tag) == :stranger
+        or layout.role(scopes[field.depth], tag) == :stranger
     }
   } by {
-    has_one_depth(feed, scopes, depth, field.depth, tag)
+    has_one_depth(layout, scopes, depth, field.depth, tag)
   }
 
   prove are_layered(fields + [field])
 }
 
-proof fn finds_a_scope(feed: Feed, tag: Tag, level: Level, outer: [Level]) {
+proof fn finds_a_scope(layout: Layout, tag: Tag, level: Level, outer: [Level]) {
   decreases outer.size
-  claim if grammar.placed(feed, tag, level, outer) returns after {
+  claim if grammar.placed(layout, tag, level, outer) returns after {
     scopes_of(after.0, after.1).is_prefix_of(scopes_of(level, outer))
-      and feed.role(after.0.scope, tag) != :stranger
+      and layout.role(after.0.scope, tag) != :stranger
   }
 
   if outer.size > 0 {
-    finds_a_scope(feed, tag, outer[outer.size - 1], outer[..outer.size - 1])
+    finds_a_scope(layout, tag, outer[outer.size - 1], outer[..outer.size - 1])
   }
 }
 
-spec fn is_in_order(feed: Feed, reading: Reading) -> Bool {
+spec fn is_in_order(layout: Layout, reading: Reading) -> Bool {
   reading.outer.size <= reading.at
-    and fit(feed, scopes_of(reading.level, reading.outer), reading.fields)
+    and fit(layout, scopes_of(reading.level, reading.outer), reading.fields)
 }
 
 proof fn reads_a_field(dictionary: Dictionary, text: [u8], reading: Reading, next: Reading) {
-  spec feed = dictionary.feed
+  spec layout = dictionary.layout
 
-  require is_in_order(feed, reading), text.size <= Size.max_items()
+  require is_in_order(layout, reading), text.size <= Size.max_items()
   require after_field(dictionary, text, reading) returns after and after == next
 
-  claim is_in_order(feed, next)
+  claim is_in_order(layout, next)
 
   unfold after_field(dictionary, text, reading)
   (tag, _) = grammar.tag_at(text, reading.at) catch _ { (0, 0) }
   (scopes, field) = (scopes_of(reading.level, reading.outer), next.fields[reading.fields.size])
-  finds_a_scope(feed, tag, reading.level, reading.outer)
-  adds_a_field(feed, scopes, reading.fields, field)
+  finds_a_scope(layout, tag, reading.level, reading.outer)
+  adds_a_field(layout, scopes, reading.fields, field)
   kept = scopes[..field.depth + 1]
-  if feed.kind(tag) is :group_count(scope) {
+  if layout.kind(tag) is :group_count(scope) {
     prove scopes_of(next.level, next.outer) == kept + [scope]
-    prove fit(feed, kept + [scope], reading.fields + [field])
+    prove fit(layout, kept + [scope], reading.fields + [field])
   } else {
     prove scopes_of(next.level, next.outer) == kept
   }
 
-  if feed.kind(tag) is :raw_count(_) {
-    adds_a_field(feed, kept, reading.fields + [field], next.fields[next.fields.size - 1])
+  if layout.kind(tag) is :raw_count(_) {
+    adds_a_field(layout, kept, reading.fields + [field], next.fields[next.fields.size - 1])
   }
 }
 
 proof fn reads_in_layers(dictionary: Dictionary, text: [u8], reading: Reading) {
-  require is_in_order(dictionary.feed, reading), text.size <= Size.max_items()
+  require is_in_order(dictionary.layout, reading), text.size <= Size.max_items()
   decreases max(text.size - reading.at, 0)
   claim if rest_of(dictionary, text, reading) is :valid(fields) { are_layered(fields) }
 
