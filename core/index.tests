@@ -8,10 +8,10 @@ import ../tests/plain_rules
 
 test "parts of any size give the plain parser's items" (seed: u64) {
   var rng = random.new(seed)
-  feed = generate.any_feed(edit rng)
-  dictionary = generate.dictionary_of(feed)
-  stream = generate.any_stream(edit rng, feed)
-  expected = plain.parse(feed, stream)
+  dialect = generate.any_dialect(edit rng)
+  dictionary = generate.dictionary_of(dialect)
+  stream = generate.any_stream(edit rng, dialect)
+  expected = plain.parse(dialect, stream)
   for (size, step) in [(1, 1000), (30, 7), (100, 1000), (500, 100)] {
     index = Index {
       bytes: stream,
@@ -28,7 +28,7 @@ test "parts of any size are judged by the same rules" (seed: u64) {
   stream = market.any_stream(edit rng)
   tables = scan_in_parts(market.dictionary(), stream, rng.between(1, 2000), rng.between(1, 2000))
   index = Index { bytes: stream, tables: [Table {}] + tables }
-  expect index.items().map(copied) == plain_rules.parse(market.feed, market.rules, stream)
+  expect index.items().map(copied) == plain_rules.parse(market.dialect, market.rules, stream)
 }
 
 test "a part is kept if it starts at a message, and dropped if it starts in a raw value" {

@@ -11,7 +11,7 @@ test "any rules give the plain judge's items, whole or in chunks" (seed: u64) {
   var rng = random.new(seed)
   market = Market(edit rng)
   stream = market.any_stream(edit rng)
-  expected = plain_rules.parse(market.feed, market.rules, stream)
+  expected = plain_rules.parse(market.dialect, market.rules, stream)
   expect Index(market.dictionary(), stream).items().map(copied) == expected
 
   var reader = Reader(market.dictionary()), items = List<plain.Item>()
@@ -24,7 +24,7 @@ test "those messages are often delivered, and break every kind of rule" {
   var rng = random.new(1), outcomes = Map<Text, Int>()
   for _ in 0..100 {
     market = Market(edit rng)
-    for item in plain_rules.parse(market.feed, market.rules, market.any_stream(edit rng)) {
+    for item in plain_rules.parse(market.dialect, market.rules, market.any_stream(edit rng)) {
       outcomes.increment(if item.verdict is :rejected(reason) { reason.name } else { "valid" })
     }
   }

@@ -4,7 +4,7 @@ import random { Rng }
 import tagwire { Dictionary, Group, Index, Raw, Tag }
 import ./helpers/messages { framed }
 import ./helpers/reading { copied }
-import ./plain { Feed }
+import ./plain { Dialect }
 import ./helpers/samples
 
 test "a group that lists a raw value has to list its count" {
@@ -22,7 +22,7 @@ test "a refused dictionary says what's wrong in words" {
 // There are few, so that groups often nest and share members.
 const tags: List<Tag> = [0, 1, 2, 33, 444, 5555, 9999, 10_000, 66_666]
 
-fn any_accepted(edit rng: Rng) -> (Feed, Dictionary) {
+fn any_accepted(edit rng: Rng) -> (Dialect, Dictionary) {
   loop {
     var drawn = copy tags
     rng.shuffle(edit drawn)
@@ -32,13 +32,16 @@ fn any_accepted(edit rng: Rng) -> (Feed, Dictionary) {
     })
 
     dictionary = Dictionary(groups, raws, separator: '|') catch _ { continue }
-    return (Feed { groups, raws, version: "TW1", separator: '|', max_body: 99_999_999 }, dictionary)
+    return (
+      Dialect { groups, raws, version: "TW1", separator: '|', max_body: 99_999_999 },
+      dictionary,
+    )
   }
 }
 
 test "in any dictionary that's accepted, a group's member is never the message's own" (seed: u64) {
   var rng = random.new(seed), stream = ""
-  (feed, dictionary) = any_accepted(edit rng)
+  (dialect, dictionary) = any_accepted(edit rng)
   for _ in 0..300 {
     // A value of 1 is a right count for a raw field, and often for a group.
     fields = List.filled_by(rng.between(1, 5), _ => "{tags[rng.below(tags.size)]}=1|")
@@ -46,9 +49,9 @@ test "in any dictionary that's accepted, a group's member is never the message's
   }
 
   index = Index(dictionary, stream)
-  expect index.items().map(copied) == plain.parse(feed, stream)
+  expect index.items().map(copied) == plain.parse(dialect, stream)
   for item in index.items() {
     :message(message) = item else continue
-    for group in feed.groups { expect group.members.all(tag => message.get(tag) is none) }
+    for group in dialect.groups { expect group.members.all(tag => message.get(tag) is none) }
   }
 }

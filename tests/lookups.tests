@@ -5,10 +5,10 @@ import random { Rng }
 import tagwire { Dictionary, Entries, Group, Index, Raw, Tag }
 import ./helpers/generate
 import ./helpers/reading { copied, copied_field }
-import ./plain { Feed }
+import ./plain { Dialect }
 
 // Up to five groups, which may be nested or share members. A few have too many to hash.
-fn any_feed(edit rng: Rng) -> Feed {
+fn any_dialect(edit rng: Rng) -> Dialect {
   var groups = List<Group>()
   for i in 0..rng.between(1, 5) {
     base = [20, 200, 2000, 9980][if rng.below(12) == 0 { 3 } else { rng.below(3) }] + i
@@ -28,16 +28,16 @@ fn any_feed(edit rng: Rng) -> Feed {
   }
 
   raws = [Raw { count: 95, value: 96 }, Raw { count: 97, value: 5000 }]
-  Feed { ..generate.any_feed(edit rng), groups, raws, max_body: 99_999_999 }
+  Dialect { ..generate.any_dialect(edit rng), groups, raws, max_body: 99_999_999 }
 }
 
-fn any_message(edit rng: Rng, feed: Feed) -> List<u8> {
-  counts = feed.groups.map(group => group.count)
-  outermost = counts.filter(count => not feed.groups.any(group => group.members.has(count)))
+fn any_message(edit rng: Rng, dialect: Dialect) -> List<u8> {
+  counts = dialect.groups.map(group => group.count)
+  outermost = counts.filter(count => not dialect.groups.any(group => group.members.has(count)))
   tags = outermost + outermost + [0, 7, 95, 555, 9000, 16_383, 777_777]
   var fields = List<plain.Field>()
   for _ in 0..rng.below(5) {
-    generate.add_field(edit rng, feed, tags[rng.below(tags.size)], 0, edit fields)
+    generate.add_field(edit rng, dialect, tags[rng.below(tags.size)], 0, edit fields)
   }
 
   if rng.below(3) == 0 and not fields.is_empty() {
@@ -49,9 +49,9 @@ fn any_message(edit rng: Rng, feed: Feed) -> List<u8> {
     }
   }
 
-  var body = generate.body_of(feed, fields)
-  if rng.below(5) == 0 { generate.damage(edit rng, feed, edit body) }
-  generate.framed(feed, body)
+  var body = generate.body_of(dialect, fields)
+  if rng.below(5) == 0 { generate.damage(edit rng, dialect, edit body) }
+  generate.framed(dialect, body)
 }
 
 // The last two differ from tags that are there only in their high bits.
@@ -90,9 +90,10 @@ fn check_entries(entries: Entries, fields: [plain.Field], count_tag: Int, depth:
   }
 }
 
-fn check(feed: Feed, stream: [u8]) {
-  index = Index(Dictionary(feed.groups, feed.raws, feed.version, feed.separator), stream)
-  expect index.items().map(copied) == plain.parse(feed, stream)
+fn check(dialect: Dialect, stream: [u8]) {
+  index =
+    Index(Dictionary(dialect.groups, dialect.raws, dialect.version, dialect.separator), stream)
+  expect index.items().map(copied) == plain.parse(dialect, stream)
   for item in index.items() {
     :message(message) = item else continue
     fields = message.fields().map(copied_field)
@@ -105,9 +106,9 @@ fn check(feed: Feed, stream: [u8]) {
 
 test "fields, reasons and lookups are the plain parser's, under any dictionary" (seed: u64) {
   var rng = random.new(seed), stream = List<u8>()
-  feed = any_feed(edit rng)
-  for _ in 0..12 { stream.append(any_message(edit rng, feed)) }
-  check(feed, stream)
+  dialect = any_dialect(edit rng)
+  for _ in 0..12 { stream.append(any_message(edit rng, dialect)) }
+  check(dialect, stream)
 }
 
 fn check_bodies(bodies: [Text]) {
@@ -119,8 +120,8 @@ fn check_bodies(bodies: [Text]) {
   ]
 
   raws = [Raw { count: 95, value: 96 }]
-  feed = Feed { groups, raws, version: "TW1", separator: '|', max_body: 99_999_999 }
-  check(feed, bodies.flat_map(body => generate.framed(feed, body)))
+  dialect = Dialect { groups, raws, version: "TW1", separator: '|', max_body: 99_999_999 }
+  check(dialect, bodies.flat_map(body => generate.framed(dialect, body)))
 }
 
 test "a run of fields may be of any length" {
@@ -149,6 +150,6 @@ test "a message is read alike on each side of the limits of packing" {
 test "tag 0 may be any member of a group, though it has the lowest key at its depth" {
   (first, second) = each((0, 21), (21, 0))
   groups = [Group { count: 1, members: [first, second] }]
-  feed = Feed { groups, raws: [], version: "TW1", separator: '|', max_body: 99 }
-  check(feed, generate.framed(feed, "1=2|{"{first}=a|{second}=b|".repeat(2)}7=c|"))
+  dialect = Dialect { groups, raws: [], version: "TW1", separator: '|', max_body: 99 }
+  check(dialect, generate.framed(dialect, "1=2|{"{first}=a|{second}=b|".repeat(2)}7=c|"))
 }

@@ -2,12 +2,12 @@
 // entries from the description of its groups, and calls none of the package's code.
 
 import tagwire { Form, PriceError, Reason, Rules }
-import ./plain { Feed, Item }
+import ./plain { Dialect, Item }
 
-pub fn parse(feed: Feed, rules: Rules, stream: [u8]) -> List<Item> {
-  plain.parse(feed, stream).map(item => {
+pub fn parse(dialect: Dialect, rules: Rules, stream: [u8]) -> List<Item> {
+  plain.parse(dialect, stream).map(item => {
     :valid(fields) = item.verdict else return item
-    judge(feed, rules, located(feed, stream[item.offset..], fields)) catch reason {
+    judge(dialect, rules, located(dialect, stream[item.offset..], fields)) catch reason {
       return Item { ..item, verdict: :rejected(reason) }
     }
 
@@ -17,9 +17,9 @@ pub fn parse(feed: Feed, rules: Rules, stream: [u8]) -> List<Item> {
 
 data Field { tag: Int, value: List<u8>, at: Int }
 
-fn located(feed: Feed, message: [u8], fields: [plain.Field]) -> List<Field> {
+fn located(dialect: Dialect, message: [u8], fields: [plain.Field]) -> List<Field> {
   var at = 0, found = List<Field>()
-  for _ in 0..2 { at += message[at..].find_or_end(feed.separator) + 1 }
+  for _ in 0..2 { at += message[at..].find_or_end(dialect.separator) + 1 }
   for field in fields {
     found.push(Field { tag: field.tag, value: field.value, at })
     at += message[at..].find_or_end('=') + 1 + field.value.size + 1
@@ -37,12 +37,12 @@ fn Entry.has(self, tag: Int) -> Bool { @fields.any(field => field.tag == tag) }
 data Tree { entries: List<Entry> = [Entry { group: none }], next: Int = 0 }
 
 // Gives the next field to an entry, and reads the raw value or the entries that it counts.
-fn Tree.read_field(edit self, feed: Feed, fields: [Field], owner: Int) {
+fn Tree.read_field(edit self, dialect: Dialect, fields: [Field], owner: Int) {
   field = fields[@next]
   @entries[owner].fields.push(field)
   @next += 1
-  if feed.raws.any(raw => raw.count == field.tag) { @read_field(feed, fields, owner) }
-  group = feed.groups.first_where(each => each.count == field.tag) else return
+  if dialect.raws.any(raw => raw.count == field.tag) { @read_field(dialect, fields, owner) }
+  group = dialect.groups.first_where(each => each.count == field.tag) else return
   var entry = 0
   while fields.get(@next) is some(member) and group.members.any(tag => tag == member.tag) {
     if member.tag == group.members[0] {
@@ -50,13 +50,13 @@ fn Tree.read_field(edit self, feed: Feed, fields: [Field], owner: Int) {
       @entries.push(Entry { group: group.count })
     }
 
-    @read_field(feed, fields, entry)
+    @read_field(dialect, fields, entry)
   }
 }
 
-fn judge(feed: Feed, rules: Rules, fields: [Field]) fails Reason {
+fn judge(dialect: Dialect, rules: Rules, fields: [Field]) fails Reason {
   var tree = Tree {}, repeats = Set<Int>()
-  while tree.next < fields.size { tree.read_field(feed, fields, 0) }
+  while tree.next < fields.size { tree.read_field(dialect, fields, 0) }
   for entry in tree.entries {
     for _, same in entry.fields.group_by(field => field.tag) {
       for field in same[1..] { repeats.add(field.at) }

@@ -155,11 +155,12 @@ test "bytes in a raw value neither meet nor break a rule" {
 
 test "swapping two neighboring bytes gives the plain judge's items" {
   message = framed(spelled_out("H268=2|269=0|270=1.5|271=10|453=1|448=F|452=1|269=1|271=7|270=2|"))
-  feed = plain.Feed { groups, raws, version: "TW1", separator: '|', max_body: 99_999_999 }
+  dialect = plain.Dialect { groups, raws, version: "TW1", separator: '|', max_body: 99_999_999 }
   var swapped = copy message.bytes
   at = each(1..message.size)
   swapped.swap(at - 1, at)
-  expect Index(ruled(rules), swapped).items().map(copied) == plain_rules.parse(feed, rules, swapped)
+  expect Index(ruled(rules), swapped).items().map(copied)
+    == plain_rules.parse(dialect, rules, swapped)
 }
 
 fn with_form(form: Form) -> Dictionary { ruled(Rules { forms: [form] }) }

@@ -2,11 +2,11 @@
 
 import random { Rng }
 import tagwire { Dictionary, Form, Group, MessageType, Raw, Required, Rules, Tag }
-import ../plain { Feed }
+import ../plain { Dialect }
 import ./generate
 
 // `top_level` has the tags that a message may have there, and begins with two plain ones.
-pub data Market { feed: Feed, top_level: List<Tag>, rules: Rules = Rules {} }
+pub data Market { dialect: Dialect, top_level: List<Tag>, rules: Rules = Rules {} }
 
 // Each depth has two groups, which share their members but may begin their entries differently.
 pub fn Market.new(edit rng: Rng) -> Market {
@@ -14,25 +14,25 @@ pub fn Market.new(edit rng: Rng) -> Market {
   tags.extend(if rng.below(3) == 0 { [0, 10_000, 16_383, 999_999] } else { [0, 1, 2, 9999] })
   rng.shuffle(edit tags)
 
-  var feed = Feed { ..generate.any_feed(edit rng), groups: [], raws: [] }
+  var dialect = Dialect { ..generate.any_dialect(edit rng), groups: [], raws: [] }
   var counts = List<Tag>()
   for level in tags[4..].chunks(6).list()[..rng.between(1, 5)] {
     var members = level[..3] + counts
-    feed.raws.push(Raw { count: level[2], value: level[3] })
+    dialect.raws.push(Raw { count: level[2], value: level[3] })
     counts = level[4..]
     for count in counts {
       rng.shuffle(edit members)
-      feed.groups.push(Group { count, members })
+      dialect.groups.push(Group { count, members })
     }
   }
 
-  feed.raws.push(Raw { count: tags[2], value: tags[3] })
-  var market = Market { feed, top_level: tags[..3] + counts }
+  dialect.raws.push(Raw { count: tags[2], value: tags[3] })
+  var market = Market { dialect, top_level: tags[..3] + counts }
   for _ in 0..rng.below(40) { market.try_a_rule(edit rng, tags) }
   market
 }
 
-pub fn Market.dictionary(self) -> Dictionary { generate.dictionary_of(@feed).with_rules(@rules) }
+pub fn Market.dictionary(self) -> Dictionary { generate.dictionary_of(@dialect).with_rules(@rules) }
 
 const values: List<List<u8>> = [
   "1", "12", "", "x", ".", "1.5", "-2", "1.250", "1.2.", "12345678", "1234567.8", "x12345678",
@@ -49,7 +49,7 @@ fn some_of(edit rng: Rng, tags: [Tag]) -> List<Tag> {
 }
 
 fn Market.with_raw_values(self, tags: [Tag]) -> List<Tag> {
-  tags + @feed.raws.filter(raw => tags.has(raw.count)).map(raw => raw.value)
+  tags + @dialect.raws.filter(raw => tags.has(raw.count)).map(raw => raw.value)
 }
 
 fn Market.try_a_rule(edit self, edit rng: Rng, tags: [Tag]) {
@@ -57,7 +57,7 @@ fn Market.try_a_rule(edit self, edit rng: Rng, tags: [Tag]) {
   match rng.below(8) {
     0 | 1 | 2 => @rules.singles.push(tag)
     3 => {
-      group = @feed.groups[rng.below(@feed.groups.size)]
+      group = @dialect.groups[rng.below(@dialect.groups.size)]
       members = some_of(edit rng, @with_raw_values(group.members))
       @rules.required.push(Required { group: group.count, members })
     }
@@ -88,17 +88,17 @@ fn Market.any_body(self, edit rng: Rng) -> List<u8> {
   var fields = List<plain.Field>(), body = List<u8>(), tags = copy @top_level
   rng.shuffle(edit tags)
   for tag in tags[rng.below(3)..] + some_of(edit rng, tags).first_items(rng.below(2)) {
-    generate.add_field(edit rng, @feed, tag, 0, edit fields)
+    generate.add_field(edit rng, @dialect, tag, 0, edit fields)
   }
 
   odds = [2, 10, 100][rng.below(3)]
   for field in fields {
-    is_plain = @feed.groups.all(group => group.count != field.tag)
-      and @feed.raws.all(raw => raw.count != field.tag and raw.value != field.tag)
+    is_plain = @dialect.groups.all(group => group.count != field.tag)
+      and @dialect.raws.all(raw => raw.count != field.tag and raw.value != field.tag)
     for _ in 0..=Int(is_plain and rng.below(30) == 0) {
       value = if is_plain { any_value(edit rng, odds) } else { field.value }
       zeros = if rng.below(100) == 0 { 6 } else { 1 }
-      body.append(concat(["{field.tag.zero_pad(zeros)}=", value, [@feed.separator]]))
+      body.append(concat(["{field.tag.zero_pad(zeros)}=", value, [@dialect.separator]]))
     }
   }
 
@@ -108,9 +108,9 @@ fn Market.any_body(self, edit rng: Rng) -> List<u8> {
 pub fn Market.any_stream(self, edit rng: Rng) -> List<u8> {
   var stream = List<u8>()
   for _ in 0..30 {
-    var message = generate.framed(@feed, @any_body(edit rng))
-    if rng.below(30) == 0 { generate.damage(edit rng, @feed, edit message) }
-    stream.append(message + generate.any_gap(edit rng, @feed))
+    var message = generate.framed(@dialect, @any_body(edit rng))
+    if rng.below(30) == 0 { generate.damage(edit rng, @dialect, edit message) }
+    stream.append(message + generate.any_gap(edit rng, @dialect))
   }
 
   stream
