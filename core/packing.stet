@@ -7,11 +7,11 @@
 part proofs/packing
 
 import masks
+import ./bit_positions { bits_before, counts_a_bit }
 import ./dictionary { Dictionary, Role }
 import ./digits
 import ./format { Count, Tag, max_tag_digits }
 import ./nesting { Level }
-import ./places { bits_before, counts_a_bit }
 import ./table {
   has_key, is_after, key_of, may_follow, max_packed_size, packs, Table, depth_bits, long_tag,
   max_packed_depth, short_tag_limit, spare_slots, value_offset, value_offsets,

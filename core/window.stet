@@ -6,12 +6,12 @@
 part proofs/window
 
 import masks
+import ./bit_positions {
+  bits_before, counts_a_bit, drops, eight_positions, find_bit_positions, has_rows, later_bits,
+  lists, bit_position, numbers_its_bits, row_lists_its_bits, row_size, stripe,
+}
 import ./blocks { block_size }
 import ./digits
-import ./places {
-  bits_before, counts_a_bit, drops, eight_places, find_places, has_rows, later_bits, lists, place,
-  numbers_its_bits, row_lists_its_bits, row_size, stripe,
-}
 import ./table { value_offset }
 import ./proofs/plain/grammar
 
@@ -44,9 +44,9 @@ pub type Window {
   separators: List<u64>,
   ranks: List<u32>,
 
-  // Scratch space. `places` has a row for each block, of where its first separators are. `heads`
+  // Scratch space. `positions` has a row for each block, of where its first separators are. `heads`
   // has all of the tokens' first bytes, then their second, and so on.
-  places: List<u8>,
+  positions: List<u8>,
   heads: List<u8>,
 }
 
@@ -113,7 +113,16 @@ spec fn tag_of_head(a: u8, b: u8, c: u8, d: u8, e: u8) -> Int {
 spec fn byte_at(bytes: [u8], at: Int) -> u8 { bytes.get(at) else 0 }
 
 internal fn Window.new() -> Window {
-  Window { start: 0, end: 0, tags: [], cuts: [], separators: [], ranks: [], places: [], heads: [] }
+  Window {
+    start: 0,
+    end: 0,
+    tags: [],
+    cuts: [],
+    separators: [],
+    ranks: [],
+    positions: [],
+    heads: [],
+  }
 }
 
 internal fn Window.clear(edit self) { (@start, @end) = (0, 0) }
@@ -144,13 +153,16 @@ internal simd fn Window.move(edit self, bytes: [u8], separator: u8, start: Size,
   whole_stripes = block_count.round_up(stripe)
   @separators.grow_to(whole_stripes, 0)
   @ranks.grow_to(whole_stripes, 0)
-  @places.grow_to(whole_stripes * row_size, 0)
+  @positions.grow_to(whole_stripes * row_size, 0)
   count =
     find_separators(text, separator, edit @separators[..block_count], edit @ranks[..block_count])
   for at in 0..block_count by stripe {
-    invariant @places.size >= whole_stripes * row_size and has_rows(@places, @separators, at)
+    invariant @positions.size >= whole_stripes * row_size and has_rows(@positions, @separators, at)
 
-    find_places(@separators[at..at + stripe], edit @places[at * row_size..][..stripe * row_size])
+    find_bit_positions(
+      @separators[at..at + stripe],
+      edit @positions[at * row_size..][..stripe * row_size],
+    )
   }
 
   room = count.round_up(reach) + reach
@@ -161,7 +173,7 @@ internal simd fn Window.move(edit self, bytes: [u8], separator: u8, start: Size,
     text,
     u16.wrap(@start),
     @separators[..block_count],
-    @places[..block_count * row_size],
+    @positions[..block_count * row_size],
     edit @cuts[..room],
     edit @heads[..head_size * room],
   )
@@ -200,13 +212,13 @@ inline fn pick_heads(
   text: [u8],
   origin: u16,
   separators: [u64],
-  places: [u8],
+  positions: [u8],
   edit cuts: [u16],
   edit heads: [u8],
 ) {
-  require places.size == separators.size * row_size, heads.size == head_size * cuts.size
+  require positions.size == separators.size * row_size, heads.size == head_size * cuts.size
   proved require separators.size <= text.size.ceil_div(block_size)
-  proved require has_rows(places, separators, separators.size)
+  proved require has_rows(positions, separators, separators.size)
   proved require tokens_in(separators) + row_size <= cuts.size
   claim are_picked(text, origin, separators, separators.size, cuts, heads)
 
@@ -220,7 +232,7 @@ inline fn pick_heads(
     prove count + found.count_ones() <= tokens_in(separators)
     at = block * block_size
     if found.count_ones() <= row_size and at + span_size <= text.size {
-      row = places[block * row_size..][..row_size]
+      row = positions[block * row_size..][..row_size]
       proof row_lists_its_bits(row, found)
       pick_row(text[at..at + span_size], origins, row, count, edit cuts, edit heads)
       proof picks_a_row(
@@ -277,10 +289,10 @@ inline fn pick_any_block(
           later_bits(later_bits(mask, 8), 8)
         }
 
-      invariant every k in 0..8 * half { row[k] == place(mask, k) }
+      invariant every k in 0..8 * half { row[k] == bit_position(mask, k) }
 
-      (places, later) = eight_places(rest)
-      row.store_le64(8 * half, places)
+      (positions, later) = eight_positions(rest)
+      row.store_le64(8 * half, positions)
       rest = later
     }
 
@@ -295,18 +307,18 @@ inline fn pick_any_block(
 inline fn pick_row(
   span: [u8],
   origins: [u16; row_size],
-  places: [u8],
+  positions: [u8],
   first: Size,
   edit cuts: [u16],
   edit heads: [u8],
 ) {
-  require span.size == span_size, places.size == row_size
+  require span.size == span_size, positions.size == row_size
   require first + row_size <= cuts.size, heads.size == head_size * cuts.size
   claim are_kept(old cuts, old heads, cuts, heads, first)
-  claim has_row(span, origins, places, first, cuts, heads)
+  claim has_row(span, origins, positions, first, cuts, heads)
 
   var row = [u8(0); row_size]
-  for k in 0..row_size { row[k] = places[k] }
+  for k in 0..row_size { row[k] = positions[k] }
   for k in 0..row_size { cuts[first + k] = origins[k] +% u16(row[k]) }
   for plane in 0..head_size {
     invariant are_kept(old cuts, old heads, cuts, heads, first)

@@ -1,6 +1,6 @@
 // Turns masks into the positions of their set bits, without a branch.
 
-part proofs/places
+part proofs/bit_positions
 
 must only panic explicitly
 
@@ -29,18 +29,18 @@ pub spec fn lists(row: [u8], mask: u64) -> Bool {
   }
 }
 
-// Says that the first `count` rows are what `eight_places` makes of their masks.
-pub spec fn has_rows(places: [u8], masks: [u64], count: Int) -> Bool {
-  count <= masks.size
-    and count * row_size <= places.size
-    and every at in 0..count * row_size { places[at] == place(masks[at / row_size], at % row_size) }
+// Says that the first `count` rows are what `eight_positions` makes of their masks.
+pub spec fn has_rows(positions: [u8], masks: [u64], count: Int) -> Bool {
+  count <= masks.size and count * row_size <= positions.size and every at in 0..count * row_size {
+    positions[at] == bit_position(masks[at / row_size], at % row_size)
+  }
 }
 
-// The place of the set bit that has `k` before it. `row_lists_its_bits` shows that it's right.
-pub spec fn place(mask: u64, k: Int) -> Int {
+// The position of the set bit that has `k` before it. `row_lists_its_bits` shows that it's right.
+pub spec fn bit_position(mask: u64, k: Int) -> Int {
   require 0 <= k < row_size
 
-  byte_of(first_places(if k < 8 { mask } else { later_bits(mask, 8) }, 8), k % 8)
+  byte_of(first_positions(if k < 8 { mask } else { later_bits(mask, 8) }, 8), k % 8)
 }
 
 // Says that `rest` is a mask without its first `count` set bits.
@@ -55,55 +55,56 @@ pub spec fn drops(mask: u64, count: Int, rest: u64) -> Bool {
 // Lists a row of positions for each mask, with 64 for any bit that it doesn't have.
 //
 // One version serves every processor, since `has_avx512()` is false in an importer's build.
-pub inline fn find_places(masks: [u64], edit places: [u8]) {
-  require masks.size == stripe, places.size == stripe * row_size
-  claim has_rows(places, masks, stripe)
+pub inline fn find_bit_positions(masks: [u64], edit positions: [u8]) {
+  require masks.size == stripe, positions.size == stripe * row_size
+  claim has_rows(positions, masks, stripe)
 
   var rest = [u64(0); stripe], words = [u64(0); 2 * stripe]
   for k in 0..stripe { rest[k] = masks[k] }
-  low = eight_places_in_lanes(edit rest)
-  high = eight_places_in_lanes(edit rest)
+  low = eight_positions_in_lanes(edit rest)
+  high = eight_positions_in_lanes(edit rest)
   halves = [low, high]
   for k in 0..2 * stripe { words[k] = halves[k % 2][k / 2] }
   for k in 0..2 * stripe {
-    invariant every at in 0..8 * k { places[at] == byte_of(words[at / 8], at % 8) }
+    invariant every at in 0..8 * k { positions[at] == byte_of(words[at / 8], at % 8) }
 
-    places.store_le64(8 * k, words[k])
+    positions.store_le64(8 * k, words[k])
   }
 }
 
 // Returns the positions of a mask's first eight set bits, one in each byte, and its other bits.
-pub inline fn eight_places(mask: u64) -> (u64, u64) {
-  claim result == (first_places(mask, 8), later_bits(mask, 8))
+pub inline fn eight_positions(mask: u64) -> (u64, u64) {
+  claim result == (first_positions(mask, 8), later_bits(mask, 8))
 
-  var places: u64 = 0, rest = mask
+  var positions: u64 = 0, rest = mask
   for k in 0..8 {
-    invariant places == first_places(mask, k) and rest == later_bits(mask, k)
+    invariant positions == first_positions(mask, k) and rest == later_bits(mask, k)
 
     less = rest -% 1
-    places |= u64((less & ~rest).count_ones()) <<% (8 * k)
+    positions |= u64((less & ~rest).count_ones()) <<% (8 * k)
     rest &= less
   }
 
-  (places, rest)
+  (positions, rest)
 }
 
-inline fn eight_places_in_lanes(edit rest: [u64; stripe]) -> [u64; stripe] {
-  claim every k in 0..stripe { (result[k], rest[k]) == eight_places(old rest[k]) }
+inline fn eight_positions_in_lanes(edit rest: [u64; stripe]) -> [u64; stripe] {
+  claim every k in 0..stripe { (result[k], rest[k]) == eight_positions(old rest[k]) }
 
-  var places = [u64(0); stripe]
+  var positions = [u64(0); stripe]
   for step in 0..8 {
     for k in 0..stripe {
       invariant every j in 0..stripe {
         steps = step + Int(j < k)
-        places[j] == first_places(old rest[j], steps) and rest[j] == later_bits(old rest[j], steps)
+        positions[j] == first_positions(old rest[j], steps)
+          and rest[j] == later_bits(old rest[j], steps)
       }
 
       less = rest[k] -% 1
-      places[k] |= u64((less & ~rest[k]).count_ones()) <<% (8 * step)
+      positions[k] |= u64((less & ~rest[k]).count_ones()) <<% (8 * step)
       rest[k] &= less
     }
   }
 
-  places
+  positions
 }

@@ -1,6 +1,6 @@
 // Facts about counting a mask's bits.
 
-part of places
+part of bit_positions
 
 pub proof fn counts_a_bit(mask: u64, k: Int) {
   require 0 <= k < 64
@@ -75,28 +75,28 @@ proof fn sets_a_byte(word: u64, k: Int, value: u64) {
   claim k == 7 or after >> (8 * (k + 1)) == 0 by bits
 }
 
-// These two are the variables of `eight_places`, after some of its steps.
+// These two are the variables of `eight_positions`, after some of its steps.
 pub spec fn later_bits(mask: u64, steps: Int) -> u64 {
   if steps <= 0 { return mask }
   rest = later_bits(mask, steps - 1)
   rest & (rest -% 1)
 }
 
-pub spec fn first_places(mask: u64, steps: Int) -> u64 {
+pub spec fn first_positions(mask: u64, steps: Int) -> u64 {
   require steps <= 8
 
   if steps <= 0 { return 0 }
   rest = later_bits(mask, steps - 1)
-  first_places(mask, steps - 1) | u64(((rest -% 1) & ~rest).count_ones()) <<% (8 * (steps - 1))
+  first_positions(mask, steps - 1) | u64(((rest -% 1) & ~rest).count_ones()) <<% (8 * (steps - 1))
 }
 
 proof fn finds_its_bits(mask: u64, steps: Int) {
   require 0 <= steps <= 8
   claim drops(mask, steps, later_bits(mask, steps))
-  claim steps == 8 or first_places(mask, steps) >> (8 * steps) == 0
+  claim steps == 8 or first_positions(mask, steps) >> (8 * steps) == 0
   claim every k in 0..64 {
     if has_bit(mask, k) and bits_before(mask, k) < steps {
-      byte_of(first_places(mask, steps), bits_before(mask, k)) == k
+      byte_of(first_positions(mask, steps), bits_before(mask, k)) == k
     }
   }
 
@@ -104,12 +104,16 @@ proof fn finds_its_bits(mask: u64, steps: Int) {
     rest = later_bits(mask, steps - 1)
     finds_its_bits(mask, steps - 1)
     drops_the_lowest(rest)
-    sets_a_byte(first_places(mask, steps - 1), steps - 1, u64(((rest -% 1) & ~rest).count_ones()))
+    sets_a_byte(
+      first_positions(mask, steps - 1),
+      steps - 1,
+      u64(((rest -% 1) & ~rest).count_ones()),
+    )
   }
 }
 
 pub proof fn row_lists_its_bits(row: [u8], mask: u64) {
-  require row.size == row_size, every k in 0..row_size { row[k] == place(mask, k) }
+  require row.size == row_size, every k in 0..row_size { row[k] == bit_position(mask, k) }
   claim lists(row, mask) and drops(mask, row_size, later_bits(later_bits(mask, 8), 8))
 
   finds_its_bits(mask, 8)
