@@ -65,7 +65,7 @@ internal simd fn read_body(
       continue
     }
 
-    nesting.place_field(dictionary, tag, edit level, edit outer)
+    nesting.nest_field(dictionary, tag, edit level, edit outer)
     fields.push(wide_field(tag, outer.size, value_start, value_end))
     match dictionary.kind(tag) {
       :plain => {}

@@ -34,7 +34,7 @@ fn Parsed.start_of(self, i: Size) -> Size {
 }
 
 // An entry that's being read, or the top level. The next entry would begin with the tag `leader`.
-// `group` is the place of its count's rule.
+// `group` is the id of its count's rule.
 data Entry { number: Int, leader: u32, group: u32 }
 
 // An entry that has ended without a required member.
@@ -101,7 +101,7 @@ inline fn Job.check_entries(self, edit stamps: [Int], edit outer: List<Entry>) f
     depth = if i < @message.size() { @message.field(i).depth } else { 0 }
     if depth > outer.size {
       outer.push(entry)
-      group = @book.place(@message.field(i - 1).tag)
+      group = @book.rule_id(@message.field(i - 1).tag)
       entry = Entry { number: @base + i, leader: @message.field(i).tag, group }
     }
 
@@ -181,16 +181,16 @@ inline fn Job.check_field(self, i: Size, field: WideField, number: Int, edit sta
     unfold @message.plain().field_breach(@book.stated, i)
   }
 
-  place = @book.place(field.tag)
-  if place == 0 { return }
+  id = @book.rule_id(field.tag)
+  if id == 0 { return }
 
   proof @reads_a_stamp(number - @base, field.depth, i, stamps, field.tag)
-  rule = @book.rules[place]
-  if stamps[place] == number and rule.is_single {
+  rule = @book.rules[id]
+  if stamps[id] == number and rule.is_single {
     fail :repeated_field(rule.tag, @message.start_of(i))
   }
 
-  stamps[place] = number
+  stamps[id] = number
   if not rule.test.surely_passes(@message.bytes, field.value_start, field.value_end) {
     @check_form(i)
   }
@@ -210,7 +210,7 @@ fn Job.check_form(self, i: Size) fails Reason {
 
   field = @message.field(i)
   value = @message.bytes[field.value_start..field.value_end]
-  @book.rules[@book.place(field.tag)].test.check(field.tag, @message.start_of(i), value)
+  @book.rules[@book.rule_id(field.tag)].test.check(field.tag, @message.start_of(i), value)
 }
 
 // An entry ends after those inside it, so the first lack that's found may not be the earliest.
@@ -263,7 +263,7 @@ inline fn Job.check_type(self, stamps: [Int]) fails Reason {
   fail :missing_field(tag)
 }
 
-// Returns the first of these places' tags that the entry with this number doesn't have.
+// Returns the first of these ids' tags that the entry with this number doesn't have.
 inline fn Job.first_missing(
   self,
   required: [u32],
@@ -279,9 +279,9 @@ inline fn Job.first_missing(
   claim result == breaches.first_missing(wanted.tags, fields, first, wanted.end, wanted.depth)
   claim result is none or not required.is_empty()
 
-  for k, place in required {
+  for k, id in required {
     proof @reads_a_stamp(first, wanted.depth, wanted.end, stamps, wanted.tags[k])
-    if stamps[place] != number { return @book.rules[place].tag }
+    if stamps[id] != number { return @book.rules[id].tag }
   }
 
   none

@@ -8,7 +8,7 @@ pub const max_tag_digits = 6
 pub const max_count_digits = 8
 pub const max_count = 99_999_999
 
-// A field's place in its message has to fit in 32 bits, and an offset plus a count in an Int.
+// A field's position in its message has to fit in 32 bits, and an offset plus a count in an Int.
 pub const max_version_size = 1 << 31
 pub const max_stream_size = 1 << 62
 

@@ -3,7 +3,7 @@
 import ./dictionary { Dictionary }
 import ./format { Count, Tag }
 import ./reasons { Reason }
-import ./proofs/plain/grammar { miscount, placed }
+import ./proofs/plain/grammar { miscount, nested }
 
 // A group that's being read, or the top level, which counts as a group of one entry.
 pub data Level { scope: Size, count_tag: Tag, stated: Count, found: u32 }
@@ -24,13 +24,13 @@ pub spec fn have_at_most(level: Level, outer: [Level], entries: Int) -> Bool {
 // so that `level` can stay in registers.
 
 // Closes the groups that a field ends, and counts the entry that it begins, if it does.
-internal inline fn place_field(
+internal inline fn nest_field(
   dictionary: Dictionary,
   tag: Tag,
   edit level: Level,
   edit outer: List<Level>,
 ) fails Reason {
-  spec plain = placed(dictionary.layout, tag, old level, old outer)
+  spec plain = nested(dictionary.layout, tag, old level, old outer)
 
   proved require are_known(dictionary, level, outer),
     have_at_most(level, outer, u32.max_value() - 1)
@@ -43,7 +43,7 @@ internal inline fn place_field(
   claim if fails reason { plain fails reason }
 
   loop {
-    spec rest = placed(dictionary.layout, tag, level, outer)
+    spec rest = nested(dictionary.layout, tag, level, outer)
 
     invariant are_known(dictionary, level, outer)
     invariant outer.is_prefix_of(old outer)

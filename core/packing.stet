@@ -138,7 +138,7 @@ internal inline fn pack_message(
     spec (last_fields, last_ends) = (fields, done_ends + ends[..run])
     tag = tags[run]
     prove tag != no_tag
-    if not place_field(dictionary, tag, outer, edit level, edit depth) { return false }
+    if not nest_field(dictionary, tag, outer, edit level, edit depth) { return false }
     keys[run] = tag | depth_bits(depth)
     proof has_key(tag, depth)
     prove keys[run] == key_of(tag, depth) and ends[run + 1] == job.cut(token + 1)
@@ -330,21 +330,21 @@ inline fn is_long_member(dictionary: Dictionary, scope: Size, bytes: [u8]) -> Bo
 
 // Closes the groups that a field ends, and counts the entry that it begins, if it does. Returns
 // false if that shows a fault.
-inline fn place_field(
+inline fn nest_field(
   dictionary: Dictionary,
   tag: u16,
   outer: [Level],
   edit level: Level,
   edit depth: u32,
 ) -> Bool {
-  spec plain = grammar.placed(dictionary.layout, tag, old level, outer[..old depth])
+  spec plain = grammar.nested(dictionary.layout, tag, old level, outer[..old depth])
 
   proved require depth <= outer.size, are_levels(dictionary, level, outer[..depth], max_packed_size)
   claim depth <= old depth
   claim if result { plain == (level, outer[..depth]) }
 
   loop {
-    spec rest = grammar.placed(dictionary.layout, tag, level, outer[..depth])
+    spec rest = grammar.nested(dictionary.layout, tag, level, outer[..depth])
 
     invariant if rest succeeds { plain == rest }
     decreases depth

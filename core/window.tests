@@ -16,7 +16,7 @@ fn check(bytes: [u8], start: Size) {
   }
 }
 
-test "any byte in any place of a head gives the right tag" {
+test "any byte anywhere in a head gives the right tag" {
   head = each("0=aaa", "12=aa", "123=a", "9876=", "12345")
   var bytes = List<u8>()
   for at in 0..head.size {

@@ -36,7 +36,7 @@ fn check_logs(largest: Str) {
   expected = Totals { messages: 2, fields: 2, rejected_bytes: broken.size }
   check_totals(dictionary, "longest lines", "{largest}\r\n{broken}{largest}", expected)
 
-  // Three lines have an odd size, so chunks end at every place in them.
+  // Three lines have an odd size, so chunks end at every byte of them.
   count = 1_000_000
   for (separator, line) in [(u8('|'), good), ('\n', "8=TW1\n9=5\n35=0\n10=239\n")] {
     log = "{line}\n{line}\r\n{line}".repeat(count)

@@ -43,9 +43,9 @@ spec fn Job.has_read(self, i: Int, stamps: [Int]) -> Bool {
 spec fn Job.is_stamped(self, tag: Tag, i: Int, stamps: [Int]) -> Bool {
   require 0 <= i <= @fields().size
 
-  (place, last) = (@book.place_of(tag), breaches.last_with(@fields(), tag, i))
-  place == 0
-    or stamps.get(place) is some(stamp)
+  (id, last) = (@book.rule_id_of(tag), breaches.last_with(@fields(), tag, i))
+  id == 0
+    or stamps.get(id) is some(stamp)
       and if last < 0 {
         stamp < @base
       } else {
@@ -61,7 +61,7 @@ spec fn Job.is_open(self, entry: Entry, depth: Int, i: Int) -> Bool {
     } else {
       entry.leader == fields[first].tag
         and fields.get(breaches.count_of(fields, first)) is some(count)
-        and entry.group == @book.place_of(count.tag)
+        and entry.group == @book.rule_id_of(count.tag)
     }
     and entry.group < @book.rules.size
 }
@@ -133,8 +133,8 @@ spec fn Job.has_settled(self, i: Int, entry: Entry, outer: [Entry], earliest: La
 
 proof fn Job.reads_a_stamp(self, first: Int, depth: Int, i: Int, stamps: [Int], tag: Tag) {
   require @is_ready(), @has_read(i, stamps), breaches.is_open(@fields(), first, depth, i)
-  require @book.place_of(tag) != 0
-  claim stamps.get(@book.place_of(tag)) is some(stamp)
+  require @book.rule_id_of(tag) != 0
+  claim stamps.get(@book.rule_id_of(tag)) is some(stamp)
     and (stamp == @base + first) == breaches.has_own(@fields(), first, i, tag, depth)
 
   breaches.owns_the_last(@fields(), first, depth, i, tag)

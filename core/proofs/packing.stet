@@ -344,7 +344,7 @@ proof fn Job.passes_a_run(
 proof fn keeps_levels(dictionary: Dictionary, tag: Tag, level: Level, outer: [Level], most: Int) {
   require are_levels(dictionary, level, outer, most)
   decreases outer.size
-  claim if grammar.placed(dictionary.layout, tag, level, outer) returns after {
+  claim if grammar.nested(dictionary.layout, tag, level, outer) returns after {
     are_levels(dictionary, after.0, after.1, most + 1)
   }
 
@@ -354,7 +354,7 @@ proof fn keeps_levels(dictionary: Dictionary, tag: Tag, level: Level, outer: [Le
 }
 
 // Says that the plain parser reads this token's tag next, and puts it in `level`.
-spec fn Job.is_placed(
+spec fn Job.is_nested(
   self,
   token: Int,
   last_level: Level,
@@ -367,7 +367,7 @@ spec fn Job.is_placed(
     and @has_read(token, last_level, last_outer, fields)
     and token != @trailer()
     and grammar.tag_at(@text(), @cut(token) + 1) returns head
-    and grammar.placed(@dictionary.layout, head.0, last_level, last_outer) returns after
+    and grammar.nested(@dictionary.layout, head.0, last_level, last_outer) returns after
     and after == (level, outer)
 }
 
@@ -384,7 +384,7 @@ proof fn Job.reads_plainly(
   spec field = @field_at(token, outer.size)
   spec kind = @dictionary.layout.kind(field.tag)
 
-  require @is_placed(token, last_level, last_outer, fields, level, outer)
+  require @is_nested(token, last_level, last_outer, fields, level, outer)
 
   claim 2 <= field.start <= field.end < @body_end - @start
   claim kind != :plain or @has_read(token + 1, level, outer, fields + [field])
@@ -424,7 +424,7 @@ proof fn Job.reads_a_raw_value(
   spec end = @start + count.end + value_offset(tag) + size
   spec raw = Field { tag, depth: outer.size, start: end - @start - size, end: end - @start }
 
-  require @is_placed(token, last_level, last_outer, fields, level, outer)
+  require @is_nested(token, last_level, last_outer, fields, level, outer)
   require @dictionary.layout.kind(count.tag) == :raw_count(tag),
     not 8 <= tag <= 10,
     @count_at(count) == size

@@ -43,7 +43,7 @@ pub proof fn only_right_messages_are_delivered(dictionary: Dictionary, stream: [
 }
 
 // This and the next are the limit of rule 1. An item begins at `at` with a whole header that's
-// within the limit, and gives the body `start..end`. If a trailer is within a byte of its place, no
+// within the limit, and gives the body `start..end`. If a trailer is within a byte of its end, no
 // other item begins before that.
 pub proof fn nothing_comes_out_of_what_a_length_covers(
   dictionary: Dictionary,

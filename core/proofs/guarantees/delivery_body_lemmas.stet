@@ -37,13 +37,13 @@ spec fn first_tag(layout: Layout, scope: Int) -> Int {
 }
 
 // What a field does to the group that's open at `depth`.
-proof fn places_in(layout: Layout, tag: Tag, level: Level, outer: [Level], depth: Int) {
+proof fn nests_in(layout: Layout, tag: Tag, level: Level, outer: [Level], depth: Int) {
   spec before = level_at(level, outer, depth)
 
   require 0 <= depth <= outer.size
   decreases outer.size
 
-  claim if grammar.placed(layout, tag, level, outer) returns after {
+  claim if grammar.nested(layout, tag, level, outer) returns after {
     if after.1.size < depth {
       before.found == before.stated
     } else if after.1.size > depth {
@@ -55,10 +55,10 @@ proof fn places_in(layout: Layout, tag: Tag, level: Level, outer: [Level], depth
     }
   }
 
-  claim if grammar.placed(layout, tag, level, outer) returns after { after.1.size <= outer.size }
+  claim if grammar.nested(layout, tag, level, outer) returns after { after.1.size <= outer.size }
 
   if outer.size > 0 {
-    places_in(
+    nests_in(
       layout,
       tag,
       outer[outer.size - 1],
@@ -119,7 +119,7 @@ proof fn Body.completes_a_group(self, reading: Reading, depth: Int) {
   } else {
     (tag, _) = grammar.tag_at(@text, reading.at) catch _ { (0, 0) }
     next = @next(reading)
-    places_in(@dictionary.layout, tag, reading.level, reading.outer, depth)
+    nests_in(@dictionary.layout, tag, reading.level, reading.outer, depth)
     if @fields[i].depth >= depth { @completes_a_group(next, depth) }
   }
 }

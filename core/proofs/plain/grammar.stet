@@ -185,7 +185,7 @@ pub spec fn after_field(dictionary: Dictionary, text: [u8], reading: Reading) ->
 
   (tag, start) = tag_at(text, reading.at)
   end = next_separator(text, start, dictionary.separator)
-  (level, outer) = placed(dictionary.layout, tag, reading.level, reading.outer)
+  (level, outer) = nested(dictionary.layout, tag, reading.level, reading.outer)
   fields = reading.fields + [Field { tag, depth: outer.size, start, end }]
   match dictionary.layout.kind(tag) {
     :plain => Reading { at: end + 1, level, outer, fields }
@@ -209,11 +209,11 @@ pub spec fn after_field(dictionary: Dictionary, text: [u8], reading: Reading) ->
 pub spec fn tag_at(text: [u8], at: Int) -> (Tag, Int) fails Reason {
   claim if succeeds { 0 <= at and at + 2 <= result.1 <= text.size }
 
-  place = Size.of(at) else 0
-  if not (0 <= at <= text.size) { fail :bad_tag(place) }
+  start = Size.of(at) else 0
+  if not (0 <= at <= text.size) { fail :bad_tag(start) }
   tag = leading(text[at..])
-  if not (1 <= tag.size <= 6) { fail :bad_tag(place) }
-  if text.get(at + tag.size) != '=' { fail :missing_equals(place) }
+  if not (1 <= tag.size <= 6) { fail :bad_tag(start) }
+  if text.get(at + tag.size) != '=' { fail :missing_equals(start) }
   (tag.value, at + tag.size + 1)
 }
 
@@ -244,7 +244,7 @@ pub spec fn raw_value_at(text: [u8], at: Int, separator: u8, tag: Tag, size: Cou
 
 // Closes the groups that a field isn't a member of, and counts the entry that it begins, if it
 // does.
-pub spec fn placed(layout: Layout, tag: Tag, level: Level, outer: [Level]) -> (Level, [Level])
+pub spec fn nested(layout: Layout, tag: Tag, level: Level, outer: [Level]) -> (Level, [Level])
     fails Reason {
   opaque
 
@@ -262,7 +262,7 @@ pub spec fn placed(layout: Layout, tag: Tag, level: Level, outer: [Level]) -> (L
     :stranger => {
       if level.found != level.stated { fail wrong_count(level) }
       if outer.is_empty() { fail :outside_its_group(tag) }
-      placed(layout, tag, outer[outer.size - 1], outer[..outer.size - 1])
+      nested(layout, tag, outer[outer.size - 1], outer[..outer.size - 1])
     }
   }
 }

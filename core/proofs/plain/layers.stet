@@ -170,7 +170,7 @@ proof fn adds_a_field(layout: Layout, scopes: [Int], fields: [Field], field: Fie
 
 proof fn finds_a_scope(layout: Layout, tag: Tag, level: Level, outer: [Level]) {
   decreases outer.size
-  claim if grammar.placed(layout, tag, level, outer) returns after {
+  claim if grammar.nested(layout, tag, level, outer) returns after {
     scopes_of(after.0, after.1).is_prefix_of(scopes_of(level, outer))
       and layout.role(after.0.scope, tag) != :stranger
   }
