@@ -2,7 +2,7 @@
 
 import ./format { max_stream_size, trailer_size }
 import ./reasons { Rejection }
-import ./table { Other, Table, are_filled, items_in, line_end_mark, not_packed }
+import ./table { Other, Table, are_filled, items_in }
 import ./views { Message }
 import ./proofs/plain/grammar
 
@@ -95,19 +95,16 @@ pub Items is Iterator {
     proof unfold @table.has_items(@slot, others_used, @base + @at, @left)
 
     @left = proof_only(@left[1..])
-    heading = @table.keys[@slot]
+    heading = @table.heading(@slot)
     @slot += 1
     @slots_left -= 1
-    field_count = heading % line_end_mark
-    var first = @slot, end = @slot + field_count, size = 0
-    if heading != not_packed {
+    var first = @slot, end = @slot, size = 0
+    if heading.is_packed() {
+      end += heading.field_count()
       size = @table.ends[end - 1] + 1 + trailer_size
-      if heading >= line_end_mark {
-        size += if @bytes[@at + size] == '\r' { 2 } else { 1 }
-      }
-
+      size += heading.line_end_size(@bytes, @at + size)
       @slot = end
-      @slots_left -= field_count
+      @slots_left -= heading.field_count()
     } else {
       other = @others[0]
       @others = @others[1..]
@@ -123,7 +120,7 @@ pub Items is Iterator {
     start = @at
     @at += size
     proof if item.content is :message(bytes, fields) {
-      if heading != not_packed {
+      if heading.is_packed() {
         @table.unpacks(bytes, first - 1, fields)
       } else {
         @table.reads_wide(bytes, first, fields)

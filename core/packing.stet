@@ -22,8 +22,9 @@ import ./proofs/plain/grammar { Field, Reading }
 // The top level seldom has a long run, so it's read one vector at a time.
 const top_level_reach = 32
 
-// Adds the message that's at `start`, and says whether it could. Its frame has to be sound, and all
-// of it in the window. `outer` is only scratch space.
+// Adds the fields of the message that's at `start`, and says whether it could. If so, it leaves a
+// slot before them for `Table.finish_packed`. The frame has to be sound, and all of it in the
+// window. `outer` is only scratch space.
 internal inline fn pack_message(
   dictionary: Dictionary,
   bytes: [u8],
@@ -41,7 +42,6 @@ internal inline fn pack_message(
   claim if result {
     job.verdict() is :valid(fields)
       and table.has_packed(old table.size, job.text(), fields)
-      and table.keys[old table.size] == fields.size
       and table.size == old table.size + 1 + fields.size
   } else {
     table.size == old table.size
@@ -53,27 +53,28 @@ internal inline fn pack_message(
   table.make_room(1 + trailer - token + spare_slots)
 
   origin = u16.wrap(start)
-  heading = table.size
+  heading_slot = table.size
 
   // `slot` is the last one that's filled.
-  var slot = heading, level = nesting.top_level, depth: u32 = 0
+  var slot = heading_slot, level = nesting.top_level, depth: u32 = 0
   spec var fields = List<Field>()
   loop {
     invariant table.extends(old table)
       and table.others == old table.others
-      and table.size == heading
-    invariant heading + 1 + trailer - job.first() + spare_slots <= table.keys.size
-    invariant depth <= max_packed_depth and slot == heading + fields.size
+      and table.size == heading_slot
+    invariant heading_slot + 1 + trailer - job.first() + spare_slots <= table.keys.size
+    invariant depth <= max_packed_depth and slot == heading_slot + fields.size
     invariant job.has_read(token, level, outer[..depth], fields)
     invariant job.has_stored(
       token,
-      table.keys[heading + 1..slot + 1],
-      table.ends[heading..slot],
+      table.keys[heading_slot + 1..slot + 1],
+      table.ends[heading_slot..slot],
       fields,
     )
     decreases trailer - token
 
-    spec (done_keys, done_ends) = (table.keys[heading + 1..slot + 1], table.ends[heading..slot])
+    spec (done_keys, done_ends) =
+      (table.keys[heading_slot + 1..slot + 1], table.ends[heading_slot..slot])
     proof job.reads_token(token)
     tags = window.tags[token..token + reach]
     cuts = window.cuts[token..token + reach]
@@ -127,8 +128,8 @@ internal inline fn pack_message(
     prove job.has_read(token, level, outer[..depth], fields) and ends[run] == job.cut(token)
     proof job.reads_token(token)
     if token == trailer or run == limit {
-      prove table.keys[heading + 1..slot + 1] == done_keys + keys[..run]
-      prove table.ends[heading..slot] == done_ends + ends[..run]
+      prove table.keys[heading_slot + 1..slot + 1] == done_keys + keys[..run]
+      prove table.ends[heading_slot..slot] == done_ends + ends[..run]
     }
 
     if token == trailer { break }
@@ -188,15 +189,15 @@ internal inline fn pack_message(
       keys[run + 1] = window.tags[token] | depth_bits(depth)
       slot += 1
       token = window.token_after(end)
-      prove table.keys[heading + 1..slot + 1] == last_keys + [keys[run]] + [keys[run + 1]]
-      prove table.ends[heading..slot] == last_ends + [ends[run]] + [ends[run + 1]]
+      prove table.keys[heading_slot + 1..slot + 1] == last_keys + [keys[run]] + [keys[run + 1]]
+      prove table.ends[heading_slot..slot] == last_ends + [ends[run]] + [ends[run + 1]]
     } else if kind is not :plain {
       return false
     }
 
     if kind is not :raw_count(_) {
-      prove table.keys[heading + 1..slot + 1] == last_keys + [keys[run]]
-      prove table.ends[heading..slot] == last_ends + [ends[run]]
+      prove table.keys[heading_slot + 1..slot + 1] == last_keys + [keys[run]]
+      prove table.ends[heading_slot..slot] == last_ends + [ends[run]]
     }
   }
 
@@ -210,11 +211,8 @@ internal inline fn pack_message(
   }
 
   proof job.ends(last_level, last_outer, fields)
-  prove table.ends[heading..slot + 1] == table.ends[heading..slot] + [job.cut(trailer)]
-  spec done_keys = table.keys[heading + 1..slot + 1]
-  table.keys[heading] = u16(slot - heading)
+  prove table.ends[heading_slot..slot + 1] == table.ends[heading_slot..slot] + [job.cut(trailer)]
   table.size = slot + 1
-  prove table.keys[heading + 1..slot + 1] == done_keys
   true
 }
 

@@ -155,7 +155,7 @@ internal simd fn Scanner.scan(
           @window.move(bytes, dictionary.separator, at, window_end)
         }
 
-        heading = table.size
+        heading_slot = table.size
         is_packed = is_small
           and packing.pack_message(
             dictionary,
@@ -168,13 +168,13 @@ internal simd fn Scanner.scan(
             edit outer,
           )
         proof if is_packed and parsed.content is :message(_, fields) {
-          table.packs_few_fields(heading, bytes[at..at + body_end], fields)
+          table.packs_few_fields(heading_slot, bytes[at..at + body_end], fields)
         }
 
         if not is_packed {
           @add_message(dictionary, bytes[at..], offset, body_start, body_end, end - at, edit table)
-        } else if end > trailer_end {
-          table.mark_line_end(heading)
+        } else {
+          table.finish_packed(heading_slot, has_line_end: end > trailer_end)
         }
 
         if not dictionary.rulebook.is_empty() {
@@ -183,7 +183,7 @@ internal simd fn Scanner.scan(
             bytes[at..end],
             offset,
             body_start,
-            heading,
+            heading_slot,
             edit table,
             proof_only(earlier),
             proof_only(parsed),
@@ -270,24 +270,24 @@ fn Scanner.apply_rules(
   bytes: [u8],
   offset: Int,
   body_start: Size,
-  heading: Size,
+  heading_slot: Size,
   edit table: Table,
   earlier: ProofOnly<Table>,
   parsed: ProofOnly<Item>,
 ) {
-  proved require table.has_added(earlier, parsed), heading == earlier.size
+  proved require table.has_added(earlier, parsed), heading_slot == earlier.size
   proved require is_well_formed(parsed, bytes), parsed.offset == offset == parsed.end - bytes.size
   claim table.has_added(earlier, judged_item(dictionary, parsed, body_start))
 
   proof unfold table.has_item(earlier.size, earlier.others.size, earlier.end(), parsed)
-  (first, end) = table.last_fields(heading) else return
+  (first, end) = table.last_fields(heading_slot) else return
 
   // Either way, those slots are the plain parser's fields.
   proof if parsed.content is :message(_, fields) {
-    if table.is_other(heading) {
+    if table.is_other(heading_slot) {
       table.reads_wide(bytes, first, fields)
     } else {
-      table.unpacks(bytes, heading, fields)
+      table.unpacks(bytes, heading_slot, fields)
     }
 
     prove table.has_fields(bytes, first, end, fields)
@@ -295,7 +295,7 @@ fn Scanner.apply_rules(
 
   message = Parsed { bytes, body_start, table, first, end }
   @checker.check(dictionary.rulebook, message) catch reason {
-    table.remove_last(heading)
+    table.remove_last(heading_slot)
     table.add(:rejected(Rejection { offset, size: bytes.size, reason }))
   }
 }

@@ -10,6 +10,7 @@ import masks
 import ./dictionary { Dictionary }
 import ./digits
 import ./format { Tag, max_stream_size }
+import ./heading { Heading, is_heading, is_other_heading, max_field_count, slots_after }
 import ./reasons { Rejection }
 import ./proofs/guarantees/delivery
 import ./proofs/plain/grammar
@@ -34,13 +35,6 @@ pub const lookahead = 64
 // The table has this much room after a packed message, so that whole vectors can be used.
 pub const spare_slots = 80
 
-// The heading of an item that isn't a packed message.
-pub const not_packed: u16 = 0xffff
-
-// This is added to the heading of a packed message that has a line end. A field takes at least
-// three bytes, so no packed message has this many.
-pub const line_end_mark: u16 = 0x8000
-
 // The value's positions count from the start of its message.
 pub data WideField { tag: u32, depth: u32, value_start: u32, value_end: u32 }
 
@@ -51,10 +45,9 @@ pub spec fn WideField.plain(self) -> grammar.Field {
 // An item that isn't a packed message. A wide one's fields are the slots `first..end`.
 pub type Other = wide(size: Size, first: Size, end: Size) | rejected(Rejection)
 
-// Each item has a heading in `keys`. A packed message's is its number of fields and any
-// `line_end_mark`, and their keys follow. `ends` has where the separator after each is in the
-// message, and beside the heading, where the one before the body is. Past `size`, both have room
-// for whole vectors.
+// Each item has a Heading in `keys`, and the keys of a packed message's fields follow it. `ends`
+// has where the separator after each is in the message, and beside the heading, where the one
+// before the body is. Past `size`, both have room for whole vectors.
 pub data Table {
   // Where the first item starts in the stream, if it's a message.
   offset: Int = 0,
@@ -127,42 +120,48 @@ internal fn Table.take_fitted(edit self) -> Table {
   fitted
 }
 
+internal inline fn Table.heading(self, slot: Size) -> Heading {
+  proved require slot < @size
+
+  Heading { key: @keys[slot] }
+}
+
 internal fn Table.add(edit self, other: Other) {
-  claim @extends(old self) and @size == old @size + 1 and @keys[old @size] == not_packed
+  claim @extends(old self) and @size == old @size + 1 and @is_other(old @size)
   claim @others == old @others + [other] and @wide == old @wide
 
   @others.push(other)
   @make_room(1)
-  @keys[@size] = not_packed
+  @keys[@size] = Heading.other().key
   @size += 1
 }
 
-// Gives the packed message that was just added a line end. Its bytes say which kind.
-internal inline fn Table.mark_line_end(edit self, heading: Size) {
-  proved require heading < @size, @keys[heading] < line_end_mark
+// Gives a heading to the fields that were just packed after `heading_slot`.
+internal inline fn Table.finish_packed(edit self, heading_slot: Size, has_line_end: Bool) {
+  proved require heading_slot < @size <= heading_slot + 1 + max_field_count
 
-  @keys[heading] += line_end_mark
+  @keys[heading_slot] = Heading.packed(@size - heading_slot - 1, has_line_end).key
 }
 
 // Returns the slots of the last item's fields, or none if it's a rejection.
-internal inline fn Table.last_fields(self, heading: Size) -> (Size, Size)? {
-  proved require heading < @size
+internal inline fn Table.last_fields(self, heading_slot: Size) -> (Size, Size)? {
+  proved require heading_slot < @size
 
-  if @keys[heading] != not_packed { return (heading + 1, @size) }
+  if @heading(heading_slot).is_packed() { return (heading_slot + 1, @size) }
   if @others.last() is some(:wide(_, first, end)) { (first, end) } else { none }
 }
 
-internal fn Table.remove_last(edit self, heading: Size) {
-  proved require heading < @size
-  proved require if @is_other(heading) and @others.last() is some(:wide(_, first, _)) {
+internal fn Table.remove_last(edit self, heading_slot: Size) {
+  proved require heading_slot < @size
+  proved require if @is_other(heading_slot) and @others.last() is some(:wide(_, first, _)) {
     first >= first_wide_slot
   }
 
-  if @keys[heading] == not_packed and @others.pop() is some(:wide(_, first, _)) {
+  if not @heading(heading_slot).is_packed() and @others.pop() is some(:wide(_, first, _)) {
     @cut_wide(first - first_wide_slot)
   }
 
-  @size = heading
+  @size = heading_slot
 }
 
 // Returns how far a packed field's value is from the separator before the field.

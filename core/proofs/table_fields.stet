@@ -111,15 +111,15 @@ proof fn cancels_its_depth(key: u16, depth: u32) {
   claim if key >> tag_bits == depth { tag == key & long_tag } else { tag > long_tag } by bits
 }
 
-pub proof fn Table.unpacks(self, bytes: [u8], heading: Int, fields: [grammar.Field]) {
-  spec (text, end) = (grammar.without_trailer(bytes), heading + 1 + fields.size)
+pub proof fn Table.unpacks(self, bytes: [u8], heading_slot: Int, fields: [grammar.Field]) {
+  spec (text, end) = (grammar.without_trailer(bytes), heading_slot + 1 + fields.size)
 
-  require @has_packed(heading, text, fields), grammar.are_within(fields, bytes.size)
+  require @has_packed(heading_slot, text, fields), grammar.are_within(fields, bytes.size)
 
-  claim @has_fields(bytes, heading + 1, end, fields)
+  claim @has_fields(bytes, heading_slot + 1, end, fields)
 
-  prove every slot in heading + 1..end {
-    @field_at(bytes, slot) == fields[slot - heading - 1] and @is_field(bytes, slot)
+  prove every slot in heading_slot + 1..end {
+    @field_at(bytes, slot) == fields[slot - heading_slot - 1] and @is_field(bytes, slot)
   }
 }
 

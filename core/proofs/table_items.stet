@@ -39,10 +39,12 @@ pub spec fn Table.has_items(self, slot: Int, other: Int, at: Int, items: [gramma
     and @has_items(@next_slot(slot), other + Int(@is_other(slot)), items[0].end, items[1..])
 }
 
-pub spec fn Table.is_other(self, slot: Int) -> Bool { @keys.get(slot) == not_packed }
+pub spec fn Table.is_other(self, slot: Int) -> Bool {
+  @keys.get(slot) is some(key) and is_other_heading(key)
+}
 
 pub spec fn Table.next_slot(self, slot: Int) -> Int {
-  slot + 1 + if @is_other(slot) { 0 } else { Int(@keys.get(slot) else 0) % line_end_mark }
+  slot + 1 + slots_after(@keys.get(slot) else 0)
 }
 
 pub spec fn Table.has_item(self, slot: Int, other: Int, at: Int, item: grammar.Item) -> Bool {
@@ -72,13 +74,6 @@ pub spec fn Table.has_item(self, slot: Int, other: Int, at: Int, item: grammar.I
         }
     }
   }
-}
-
-// Says that a packed message's heading gives its number of fields, and the size of its line end.
-pub spec fn is_heading(heading: u16, message: [u8], field_count: Int) -> Bool {
-  end = grammar.frame_size(message)
-  line_end = if heading < line_end_mark { 0 } else if message.get(end) == '\r' { 2 } else { 1 }
-  heading % line_end_mark == field_count and end + line_end == message.size
 }
 
 pub proof fn Table.packs_few_fields(self, slot: Int, text: [u8], fields: [grammar.Field]) {
