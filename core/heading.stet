@@ -20,7 +20,7 @@ const not_packed: u16 = 0xffff
 pub inline fn Heading.packed(field_count: Size, has_line_end: Bool) -> Heading {
   proved require field_count <= max_field_count
 
-  Heading { key: u16(field_count) + if has_line_end { line_end_mark } else { 0 } }
+  Heading { key: u16(field_count) | if has_line_end { line_end_mark } else { 0 } }
 }
 
 // The heading of an item that's in its table's `others`.
@@ -40,8 +40,8 @@ inline fn Heading.has_line_end(self) -> Bool { @key >= line_end_mark }
 //
 // A key has no room for the size. But a message is only marked if the scanner found a whole LF or
 // CR LF there, so that byte exists, and says which it was.
-pub inline fn Heading.line_end_size(self, bytes: [u8], trailer_end: Size) -> LineEndSize {
-  proved require @is_packed(), trailer_end < bytes.size or not @has_line_end()
+pub inline fn Heading.line_end_size(self, bytes: [u8], trailer_end: Int) -> LineEndSize {
+  proved require @is_packed(), 0 <= trailer_end < bytes.size or not @has_line_end()
 
   if not @has_line_end() { return 0 }
   if bytes[trailer_end] == '\r' { 2 } else { 1 }

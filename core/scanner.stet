@@ -24,6 +24,16 @@ type Offset = Int where it >= 0
 // A rejection whose end hasn't been found yet.
 data Damage { offset: Offset, min_end: Offset, run_end: Offset, reason: Reason }
 
+// A call of `scan`. Here and below, `at` is an index of its bytes.
+data Pass {
+  dictionary: read Dictionary,
+  bytes: [u8],
+  base: Int,
+  stop: Size,
+  is_last: Bool,
+  start: ProofOnly<Stage>,
+}
+
 internal type Scanner {
   // The stream's offset of the next byte to look at. Those before it aren't needed again, except
   // for the dictionary's `lookbehind`.
@@ -31,13 +41,21 @@ internal type Scanner {
   damage: Damage?,
 
   // Scratch space for reading a body, which is kept so that it isn't allocated each time.
-  levels: List<Level>,
+  wide_levels: List<Level>,
+  packed_levels: [Level; max_packed_depth],
   window: Window,
   checker: Checker,
 }
 
 internal fn Scanner.new(position: Int = 0) -> Scanner {
-  Scanner { position, damage: none, levels: [], window: Window(), checker: Checker() }
+  Scanner {
+    position,
+    damage: none,
+    wide_levels: [],
+    packed_levels: [nesting.top_level; max_packed_depth],
+    window: Window(),
+    checker: Checker(),
+  }
 }
 
 internal fn Scanner.free_scratch(edit self) { (@window, @checker) = (Window(), Checker()) }
@@ -98,120 +116,37 @@ internal simd fn Scanner.scan(
     }
   }
 
-  spec pass = Pass {
-    dictionary,
-    bytes,
-    base,
-    is_last,
-    start: Stage { items: table.items, position: @position, damage: @damage },
+  spec start = Stage {
+    offset: table.offset,
+    items: table.items,
+    position: @position,
+    damage: @damage,
   }
 
+  pass = Pass { dictionary, bytes, base, stop, is_last, start: proof_only(start) }
   proof pass.begins()
   @window.clear()
-  var at: Size = @position - base, outer = [nesting.top_level; max_packed_depth]
+  var at: Size = @position - base
+
+  // Each `break` waits for more bytes.
   while at < stop {
-    invariant old @position - base <= at <= bytes.size
-    invariant @window.start <= at and @window.holds(bytes, dictionary.separator)
-    invariant table.is_valid() and table.offset == old table.offset
-    invariant @damage is not none or table.end() == base + at
-    invariant pass.gets_to(table.items, at, @damage)
+    invariant @has_reached(pass, at, table)
     decreases (bytes.size - at, steps_in_place(@damage, base + at))
 
-    spec earlier = table
     if @damage is some(damage) {
-      (min_end, run_end) = (damage.min_end - base, damage.run_end - base)
-      max_count = recovery.max_raw_count(dictionary, damage.reason)
-      match recovery.skip_damage(dictionary, bytes, at, min_end, run_end, max_count, is_last) {
-        :ended(end) => {
-          proof pass.ends_damage(table.items, at, damage, end)
-          @end_damage(base + end, edit table)
-          at = end
-          continue
-        }
-        :paused(next, covered) => {
-          @damage = Damage { ..damage, run_end: base + covered }
-          proof pass.pauses(table.items, at, damage, next, Damage {
-            ..damage,
-            run_end: base + covered,
-          })
-
-          at = next
-          break
-        }
-      }
+      at = @follow_damage(pass, at, damage, edit table)
+      if @damage is none { continue } else { break }
     }
 
-    offset = base + at
     match frame.read_frame(dictionary, bytes[at..]) {
-      :sound(body_start, body_end) => {
-        trailer_end = at + body_end + trailer_size
-        end = trailer_end + (line_ends.size_at(dictionary, bytes, trailer_end, is_last) else break)
-        spec parsed = pass.sound_item(at, body_start, body_end)
-        spec item = judged_item(dictionary, parsed, body_start)
-        proof pass.reads_a_sound_frame(table.items, at, body_start, body_end)
-        is_small = trailer_end - at <= max_packed_size
-        if is_small and trailer_end > @window.end {
-          window_end = max(trailer_end, min(at + window.usual_size, stop))
-          @window.move(bytes, dictionary.separator, at, window_end)
-        }
-
-        heading_slot = table.size
-        is_packed = is_small
-          and packing.pack_message(
-            dictionary,
-            bytes,
-            @window,
-            at,
-            at + body_start,
-            at + body_end,
-            edit table,
-            edit outer,
-          )
-        proof if is_packed and parsed.content is :message(_, fields) {
-          table.packs_few_fields(heading_slot, bytes[at..at + body_end], fields)
-        }
-
-        if not is_packed {
-          @add_message(dictionary, bytes[at..], offset, body_start, body_end, end - at, edit table)
-        } else {
-          table.finish_packed(heading_slot, has_line_end: end > trailer_end)
-        }
-
-        if not dictionary.rulebook.is_empty() {
-          @apply_rules(
-            dictionary,
-            bytes[at..end],
-            offset,
-            body_start,
-            heading_slot,
-            edit table,
-            proof_only(earlier),
-            proof_only(parsed),
-          )
-        }
-
-        table.note(proof_only(earlier), proof_only(item))
-        at = end
-      }
-      :broken(reason, min_size) => {
-        lone_size = recovery.lone_trailer_size(dictionary, bytes, at, is_last) else break
-        damage = Damage { offset, min_end: offset + min_size, run_end: offset, reason }
-        @damage = damage
-        if lone_size > 0 {
-          proof pass.reads_a_lone_trailer(table.items, at, damage, lone_size)
-          at += lone_size
-          @end_damage(base + at, edit table)
-          continue
-        }
-
-        proof pass.begins_damage(table.items, at, damage)
-      }
-      :incomplete(length) => {
-        if not is_last { break }
-        reason = unfinished_reason(dictionary, bytes[at..], length)
-        damage = Damage { offset, min_end: offset + 1, run_end: offset, reason }
-        proof pass.begins_damage(table.items, at, damage)
-        @damage = damage
+      :sound(body_start, body_end) =>
+        at = @add_sound_frame(pass, at, body_start, body_end, edit table) else break
+      :broken(reason, min_size) =>
+        at = @reject_broken_frame(pass, at, reason, min_size, edit table) else break
+      :incomplete(length) => if is_last {
+        @reject_incomplete_frame(pass, at, length, proof_only(table))
+      } else {
+        break
       }
     }
   }
@@ -226,8 +161,101 @@ internal simd fn Scanner.scan(
   proof unfold pass.gets_to(table.items, at, @damage)
 }
 
-// Adds a sound message that wasn't packed, or rejects all of it for a fault in its body.
-fn Scanner.add_message(
+// Adds a frame and its line end as one item, which is a rejection if its body has a fault or breaks
+// a rule. Returns where that ends, or none if it takes more bytes to tell.
+inline fn Scanner.add_sound_frame(
+  edit self,
+  pass: Pass,
+  at: Size,
+  body_start: Size,
+  body_end: Size,
+  edit table: Table,
+) -> Size? {
+  proved require @is_at_frame(pass, at, table, :sound(body_start, body_end))
+  claim @has_reached(pass, result else at, table) and @damage is none
+  claim if result is some(end) { end > at } else { not pass.is_last }
+
+  Pass { dictionary, bytes, base, is_last, .. } = pass
+  trailer_end = at + body_end + trailer_size
+  end = trailer_end + try line_ends.size_at(dictionary, bytes, trailer_end, is_last)
+
+  spec earlier = table
+  spec parsed = pass.sound_item(at, body_start, body_end)
+  proof pass.reads_a_sound_frame(table.items, at, body_start, body_end)
+  heading_slot = table.size
+  if @pack_fields(pass, at, body_start, body_end, edit table) {
+    proof if parsed.content is :message(_, fields) {
+      table.packs_few_fields(heading_slot, bytes[at..at + body_end], fields)
+    }
+
+    table.finish_packed(heading_slot, has_line_end: end > trailer_end)
+  } else {
+    @add_wide_or_reject(
+      dictionary,
+      bytes[at..],
+      base + at,
+      body_start,
+      body_end,
+      end - at,
+      edit table,
+    )
+  }
+
+  if not dictionary.rulebook.is_empty() {
+    @apply_rules(
+      dictionary,
+      bytes[at..end],
+      base + at,
+      body_start,
+      heading_slot,
+      edit table,
+      proof_only(earlier),
+      proof_only(parsed),
+    )
+  }
+
+  table.note(proof_only(earlier), proof_only(judged_item(dictionary, parsed, body_start)))
+  end
+}
+
+// Brings a sound frame into the window and packs its fields. Says whether it could.
+inline fn Scanner.pack_fields(
+  edit self,
+  pass: Pass,
+  at: Size,
+  body_start: Size,
+  body_end: Size,
+  edit table: Table,
+) -> Bool {
+  proved require @is_at_frame(pass, at, table, :sound(body_start, body_end))
+
+  spec text = pass.bytes[at..at + body_end]
+
+  claim @has_window_for(pass, at) and @damage is none
+  claim table.extends(old table) and table.others == old table.others
+  claim if result {
+    grammar.body_of(pass.dictionary, text, body_start) is :valid(fields)
+      and table.has_packed(old table.size, text, fields)
+      and table.size == old table.size + 1 + fields.size
+  } else {
+    table.size == old table.size
+  }
+
+  Pass { dictionary, bytes, stop, .. } = pass
+  trailer_end = at + body_end + trailer_size
+  if trailer_end - at > max_packed_size { return false }
+  if trailer_end > @window.end {
+    window_end = max(trailer_end, min(at + window.usual_size, stop))
+    @window.move(bytes, dictionary.separator, at, window_end)
+  }
+
+  (first, end) = (at + body_start, at + body_end)
+  packing.pack_message(dictionary, bytes, @window, at, first, end, edit table, edit @packed_levels)
+}
+
+// Reads a sound frame that wasn't packed. Adds it as a message with wide fields, or rejects all of
+// it for a fault in its body.
+fn Scanner.add_wide_or_reject(
   edit self,
   dictionary: Dictionary,
   bytes: [u8],
@@ -253,7 +281,14 @@ fn Scanner.add_message(
 
   edit fields = table.wide
   first = fields.size
-  body.read_body(dictionary, bytes, body_start, body_end, edit fields, edit @levels) catch reason {
+  body.read_body(
+    dictionary,
+    bytes,
+    body_start,
+    body_end,
+    edit fields,
+    edit @wide_levels,
+  ) catch reason {
     table.cut_wide(first)
     table.add(:rejected(Rejection { offset, size, reason }))
     return
@@ -297,6 +332,92 @@ fn Scanner.apply_rules(
   @checker.check(dictionary.rulebook, message) catch reason {
     table.remove_last(heading_slot)
     table.add(:rejected(Rejection { offset, size: bytes.size, reason }))
+  }
+}
+
+// Begins a rejection. Returns where to go on from, or none if it takes more bytes to tell.
+inline fn Scanner.reject_broken_frame(
+  edit self,
+  pass: Pass,
+  at: Size,
+  reason: Reason,
+  min_size: Size,
+  edit table: Table,
+) -> Size? {
+  proved require @is_at_frame(pass, at, table, :broken(reason, min_size))
+  claim @has_reached(pass, result else at, table)
+  claim if result is some(next) {
+    next > at or next == at and @is_rejecting(pass.base + at)
+  } else {
+    not pass.is_last
+  }
+
+  lone_size = try recovery.lone_trailer_size(pass.dictionary, pass.bytes, at, pass.is_last)
+  offset = pass.base + at
+  damage = Damage { offset, min_end: offset + min_size, run_end: offset, reason }
+  @damage = damage
+  if lone_size == 0 {
+    proof pass.begins_damage(table.items, at, damage)
+    return at
+  }
+
+  // This is the rest of a trailer, whose first byte the last item took as its line end. A search
+  // from here would miss it, and could take its checksum for a raw count, so it's ended at once.
+  proof pass.reads_a_lone_trailer(table.items, at, damage, lone_size)
+  @end_damage(offset + lone_size, edit table)
+  at + lone_size
+}
+
+// Begins the rejection of a frame that the stream ends inside.
+inline fn Scanner.reject_incomplete_frame(
+  edit self,
+  pass: Pass,
+  at: Size,
+  length: Count?,
+  table: ProofOnly<Table>,
+) {
+  proved require @is_at_frame(pass, at, table, :incomplete(length)), pass.is_last
+  claim @has_reached(pass, at, table) and @is_rejecting(pass.base + at)
+
+  reason = unfinished_reason(pass.dictionary, pass.bytes[at..], length)
+  offset = pass.base + at
+  damage = Damage { offset, min_end: offset + 1, run_end: offset, reason }
+  proof pass.begins_damage(table.items, at, damage)
+  @damage = damage
+}
+
+// Searches on for the end of the open rejection, and adds it if that's found. Returns how far the
+// search got.
+inline fn Scanner.follow_damage(
+  edit self,
+  pass: Pass,
+  at: Size,
+  damage: Damage,
+  edit table: Table,
+) -> Size {
+  proved require @has_reached(pass, at, table), @damage == damage
+  claim @has_reached(pass, result, table)
+  claim if @damage is none {
+    result >= max(at, damage.min_end - pass.base)
+  } else {
+    result == pass.bytes.size or not pass.is_last
+  }
+
+  Pass { dictionary, bytes, base, is_last, .. } = pass
+  (min_end, run_end) = (damage.min_end - base, damage.run_end - base)
+  max_count = recovery.max_raw_count(dictionary, damage.reason)
+  match recovery.skip_damage(dictionary, bytes, at, min_end, run_end, max_count, is_last) {
+    :ended(end) => {
+      proof pass.ends_damage(table.items, at, damage, end)
+      @end_damage(base + end, edit table)
+      end
+    }
+    :paused(next, covered) => {
+      later = Damage { ..damage, run_end: base + covered }
+      proof pass.pauses(table.items, at, damage, next, later)
+      @damage = later
+      next
+    }
   }
 }
 

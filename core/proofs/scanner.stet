@@ -2,11 +2,36 @@
 
 part of scanner
 
-// What a scanner has found, and where it is.
-spec data Stage { items: List<Item>, position: Int, damage: Damage? }
+// What a scanner has found in a table that starts at `offset`, and where it is.
+spec data Stage { offset: Int, items: List<Item>, position: Int, damage: Damage? }
 
-// A call of `scan`. Here and below, `at` is an index of its bytes.
-spec data Pass { dictionary: Dictionary, bytes: List<u8>, base: Int, is_last: Bool, start: Stage }
+// Says that a pass has got to `at`, and that the table has the plain parser's items so far.
+spec fn Scanner.has_reached(self, pass: Pass, at: Int, table: Table) -> Bool {
+  0 <= pass.base <= pass.start.position <= pass.base + at
+    and max(at, pass.stop) <= pass.bytes.size <= max_stream_size - pass.base
+    and @has_window_for(pass, at)
+    and table.is_valid()
+    and table.offset == pass.start.offset <= pass.start.position
+    and (@damage is not none or table.end() == pass.base + at)
+    and pass.gets_to(table.items, at, @damage)
+}
+
+spec fn Scanner.has_window_for(self, pass: Pass, at: Int) -> Bool {
+  @window.start <= at and @window.holds(pass.bytes, pass.dictionary.separator)
+}
+
+// Says that it has reached the start of an item, which has this frame.
+spec fn Scanner.is_at_frame(self, pass: Pass, at: Int, table: Table, found: frame.Frame) -> Bool {
+  @has_reached(pass, at, table)
+    and @damage is none
+    and at < pass.bytes.size
+    and grammar.frame_of(pass.dictionary, pass.bytes[at..]) == found
+}
+
+// Says that its open rejection has to take the byte at this offset.
+spec fn Scanner.is_rejecting(self, offset: Int) -> Bool {
+  @damage is some(open) and open.min_end > offset
+}
 
 spec fn Damage.ended_at(self, end: Int) -> Item {
   Item { offset: @offset, end, content: :rejected(@reason) }
