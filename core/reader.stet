@@ -26,8 +26,9 @@ pub type Reader {
   // How much room `buffer` and `found` have needed.
   usage: Usage,
 
-  // Whether the last call succeeded, so that no item can come until more bytes do.
-  internal readonly is_caught_up: Bool,
+  // After a call that succeeded, no item can come until more bytes do. One that failed may have
+  // left a backlog of items in the buffer.
+  internal readonly last_call_succeeded: Bool,
 
   // All of the chunks so far, and all of the items that have been visited.
   stream: ProofOnly<List<u8>>,
@@ -77,7 +78,7 @@ pub fn Reader.new(take dictionary: Dictionary) -> Reader {
     base: 0,
     found: Table {},
     usage: Usage(),
-    is_caught_up: true,
+    last_call_succeeded: true,
     stream: proof_only([]),
     visited: proof_only([]),
     origin: proof_only(0),
@@ -90,13 +91,19 @@ pub fn Reader.new(take dictionary: Dictionary) -> Reader {
 pub fn Reader.feed<E>(edit self, chunk: [u8], visit: fn(Item) fails E) fails E {
   claim @stream == old @stream + chunk and identical(@dictionary, old @dictionary)
   claim if (old self).is_in_step() { @is_in_step() }
-  claim @is_caught_up == succeeds
+  claim @last_call_succeeded == succeeds
 
-  if @is_caught_up and chunk.is_empty() { return }
-  was_caught_up = replace(edit @is_caught_up, false)
-  chunk_base = @make_room(chunk.size)
-  if not was_caught_up {
-    @catch_up(is_last: false, visit) catch failure {
+  if @last_call_succeeded and chunk.is_empty() { return }
+  has_backlog = not @last_call_succeeded
+  @last_call_succeeded = false
+
+  chunk_base = @next_chunk_offset(chunk.size)
+  @drop_finished_bytes()
+  if @usage.has_been_quiet() { @free_spare_room() }
+  @usage.add_call(@buffer.size, chunk.size)
+
+  if has_backlog {
+    @visit_backlog(is_last: false, visit) catch failure {
       @keep(chunk)
       fail failure
     }
@@ -113,7 +120,7 @@ pub fn Reader.feed<E>(edit self, chunk: [u8], visit: fn(Item) fails E) fails E {
     @visit_in_place(chunk, chunk_base, visit)
   }
 
-  @is_caught_up = true
+  @last_call_succeeded = true
 }
 
 // Ends the stream, and visits the items that were waiting for more of it. If `visit` fails, call it
@@ -127,11 +134,11 @@ pub fn Reader.finish<E>(edit self, visit: fn(Item) fails E) fails E {
 
   claim @stream == old @stream and identical(@dictionary, old @dictionary)
   claim if (old self).can_finish() { @can_finish() }
-  claim @is_caught_up == succeeds
+  claim @last_call_succeeded == succeeds
 
-  @is_caught_up = false
-  @catch_up(is_last: true, visit)
-  @is_caught_up = true
+  @last_call_succeeded = false
+  @visit_backlog(is_last: true, visit)
+  @last_call_succeeded = true
 
   // The next stream mustn't look behind into this one.
   @buffer.clear()
@@ -139,24 +146,13 @@ pub fn Reader.finish<E>(edit self, visit: fn(Item) fails E) fails E {
   if not @usage.may_keep(@found) { @free_spare_room() }
 }
 
-// Returns the stream's offset of the next chunk.
-fn Reader.make_room(edit self, chunk_size: Size) -> Int {
+// Returns where a chunk of this size starts in the stream, or panics if its end has no offset.
+fn Reader.next_chunk_offset(self, chunk_size: Size) -> Int {
   claim never panics except [run_out_of_offsets]
   claim terminates
-  claim identical(self, Reader {
-    ..old self,
-    buffer: @buffer,
-    base: @base,
-    found: @found,
-    usage: @usage,
-  })
-
   claim result == @stream.size <= max_stream_size - chunk_size
 
   if @base > max_stream_size - @buffer.size - chunk_size { run_out_of_offsets() }
-  @drop_finished_bytes()
-  if @usage.has_been_quiet() { @free_spare_room() }
-  @usage.add_call(@buffer.size, chunk_size)
   @base + @buffer.size
 }
 
@@ -164,7 +160,7 @@ internal fn run_out_of_offsets() -> never { panic("a Reader can't be fed more th
 
 // Visits the items that need no more bytes than the buffer has. It scans one at a time, so that a
 // visitor which keeps failing doesn't have all of the others scanned again for each.
-fn Reader.catch_up<E>(edit self, is_last: Bool, visit: fn(Item) fails E) fails E {
+fn Reader.visit_backlog<E>(edit self, is_last: Bool, visit: fn(Item) fails E) fails E {
   claim @follows(old self, [], is_last)
   claim if succeeds and is_last { @scanner.is_between_items_at(@stream.size) }
 

@@ -54,10 +54,12 @@ pub data Table {
   size: Size = 0,
   keys: List<u16> = [],
   ends: List<u16> = [],
+
+  // A list keeps its room when it's cut, so `peak_bytes` needs the largest size that each of these
+  // has had. Only cut `wide` by `cut_wide`, and `others` by `start_over`, which record that.
+  // Otherwise a Reader would keep memory that it should free.
   others: List<Other> = [],
   wide: List<WideField> = [],
-
-  // The largest sizes that those two have been cut from, since a list keeps its room.
   most_others: Size = 0,
   most_wide: Size = 0,
 
@@ -91,9 +93,16 @@ fn Table.grow(edit self, size: Size) {
   @ends.grow_to(with_spare, 0)
 }
 
+// The sizes in memory of a key with its end, an Other and a WideField. table.tests measures them.
+const bytes_per_slot = 4
+const bytes_per_other = 56
+const bytes_per_wide_field = 16
+
 // Returns how many bytes of its lists have ever been filled.
 internal fn Table.peak_bytes(self) -> Int {
-  4 * @keys.size + 56 * max(@most_others, @others.size) + 16 * max(@most_wide, @wide.size)
+  bytes_per_slot * @keys.size
+    + bytes_per_other * max(@most_others, @others.size)
+    + bytes_per_wide_field * max(@most_wide, @wide.size)
 }
 
 // Returns the items in a table that has no more room than it needs. This one has to start over.
@@ -151,6 +160,7 @@ internal inline fn Table.last_fields(self, heading_slot: Size) -> (Size, Size)? 
   if @others.last() is some(:wide(_, first, end)) { (first, end) } else { none }
 }
 
+// A rejection is always added in its stead, so `others` ends up no shorter.
 internal fn Table.remove_last(edit self, heading_slot: Size) {
   proved require heading_slot < @size
   proved require if @is_other(heading_slot) and @others.last() is some(:wide(_, first, _)) {

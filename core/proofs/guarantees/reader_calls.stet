@@ -30,7 +30,7 @@ pub fn finishing_ends(edit reader: Reader, edit refusals: List<Bool>) fails Refu
 
 // After a call that succeeded, an empty chunk neither scans nor moves what's waiting.
 pub fn polling_is_cheap(edit reader: Reader, edit refusals: List<Bool>) fails Refused {
-  require reader.is_caught_up
+  require reader.last_call_succeeded
   claim Scanner.scan never called
   claim succeeds and identical(reader, old reader) and refusals == old refusals
 
