@@ -1,5 +1,6 @@
 import ./dictionary { Raw }
 import ./index { Index }
+import ./window
 import ../tests/helpers/messages { framed_bytes }
 
 // Lists a body's fields, or fails with a reason whose positions count from the body's start.
@@ -60,8 +61,9 @@ test "a field is read alike wherever it falls in a block" {
 }
 
 test "a field is read alike wherever it falls in a long message" {
-  // Many short fields come before one that's longer than a usual window.
-  count = each(370..470)
+  // Many short fields come before one that's longer than a usual window. They end on each side of
+  // such a window's size, and at every token of a row of `window.reach`.
+  count = window.usual_size / "1=abc|".size + each(-50..50)
   (filler, listed) = ("1=abc|".repeat(count), "1<abc> ".repeat(count))
   long = "x".repeat(9000)
   expect fields("{filler}95=5|96=|1=a||2={long}|3=|") == "{listed}95<5> 96<|1=a|> 2<{long}> 3<>"
@@ -71,8 +73,10 @@ test "a field is read alike wherever it falls in a long message" {
 }
 
 test "a raw value may be all separators, in any number of blocks" {
-  value = "|".repeat(each(63, 64, 65, 383, 384, 447, 448, 2000))
-  expect fields("95={value.size}|96={value}|1=a|") == "95<{value.size}> 96<{value}> 1<a>"
+  for size in 0..=2000 {
+    value = "|".repeat(size)
+    expect fields("95={size}|96={value}|1=a|") == "95<{size}> 96<{value}> 1<a>"
+  }
 }
 
 test "only digits and then an equals sign make a tag" {

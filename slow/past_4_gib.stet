@@ -1,4 +1,4 @@
-// Indexes one buffer of over 4 GiB, where the tokens' 32-bit positions wrap. It needs 5 GB of
+// Indexes one buffer of over 4 GiB, whose last offsets don't fit in 32 bits. It needs 5 GB of
 // memory, so it isn't run with the other tests.
 
 import tagwire { Dictionary, Index, Raw }
