@@ -57,7 +57,7 @@ pub proof fn nothing_comes_out_of_what_a_length_covers(
   require stated_length(dictionary, stream, at, start) is some(length) and end == start + length
   require end - start <= dictionary.max_body_size
   require end - 2 <= trailer <= end, grammar.has_trailer(stream, trailer, dictionary.separator)
-  claim grammar.item_at(dictionary, stream, at).end > trailer
+  claim grammar.item_at(dictionary, stream, at).end > trailer + 1
 }
 
 // An item begins at `at` without a right length and checksum, and has a raw count that it trusts
@@ -92,6 +92,10 @@ pub proof fn nothing_comes_out_of_what_a_count_covers(
 
 // A message was `sent` with the body `start..end`. It arrives at `at` with any other bytes before
 // the body's last separator, and perhaps one more or fewer. No other item begins among those.
+//
+// It follows from `nothing_comes_out_of_what_a_length_covers`, which only speaks of what arrives.
+// This adds that any sound message meets that one's conditions after such damage, so that a slip
+// in `stated_length` can't leave it true of no stream.
 pub proof fn nothing_comes_out_of_a_damaged_body(
   dictionary: Dictionary,
   sent: [u8],
@@ -110,8 +114,9 @@ pub proof fn nothing_comes_out_of_a_damaged_body(
 
   header_size = dictionary.marker.size
   digits.ignores_later_bytes(sent[header_size..start], sent[header_size..])
-  digits.ignores_later_bytes(sent[header_size..start], stream[at..][header_size..])
-  unfold grammar.frame_of(dictionary, stream[at..])
+  prove stream[at + header_size..at + start - 1] == sent[header_size..start - 1]
+  trailer = at + end - 1 + added
+  nothing_comes_out_of_what_a_length_covers(dictionary, stream, at, at + start, at + end, trailer)
 }
 
 // A message that's valid for its `sender` arrives undamaged at `at`. No other item begins inside
