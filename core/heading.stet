@@ -34,15 +34,18 @@ pub inline fn Heading.field_count(self) -> Size {
   @key % line_end_mark
 }
 
-inline fn Heading.has_line_end(self) -> Bool { @key >= line_end_mark }
+pub inline fn Heading.has_line_end(self) -> Bool {
+  proved require @is_packed()
+
+  @key >= line_end_mark
+}
 
 // The message's trailer ends at `trailer_end` in `bytes`, which have to be those that were scanned.
 //
 // A key has no room for the size. But a message is only marked if the scanner found a whole LF or
 // CR LF there, so that byte exists, and says which it was.
 pub inline fn Heading.line_end_size(self, bytes: [u8], trailer_end: Int) -> LineEndSize {
-  proved require @is_packed(), 0 <= trailer_end < bytes.size or not @has_line_end()
+  proved require @is_packed(), @has_line_end(), 0 <= trailer_end < bytes.size
 
-  if not @has_line_end() { return 0 }
   if bytes[trailer_end] == '\r' { 2 } else { 1 }
 }

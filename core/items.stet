@@ -102,7 +102,7 @@ pub Items is Iterator {
     if heading.is_packed() {
       end += heading.field_count()
       size = @table.ends[end - 1] + 1 + trailer_size
-      size += heading.line_end_size(@bytes, @at + size)
+      if heading.has_line_end() { size += heading.line_end_size(@bytes, @at + size) }
       @slot = end
       @slots_left -= heading.field_count()
     } else {

@@ -128,14 +128,14 @@ internal simd fn Scanner.scan(
   @window.clear()
   var at: Size = @position - base
 
-  // Each `break` waits for more bytes.
+  // It breaks before `stop` if it has to wait for more bytes.
   while at < stop {
     invariant @has_reached(pass, at, table)
     decreases (bytes.size - at, steps_in_place(@damage, base + at))
 
     if @damage is some(damage) {
       at = @follow_damage(pass, at, damage, edit table)
-      if @damage is none { continue } else { break }
+      if @damage is not none or at >= stop { break }
     }
 
     match frame.read_frame(dictionary, bytes[at..]) {
