@@ -11,10 +11,11 @@ import ./bit_positions { bits_before, counts_a_bit }
 import ./dictionary { Dictionary, Role }
 import ./digits
 import ./format { Count, Tag, max_tag_digits }
+import ./heading { is_packed_heading, max_field_count }
 import ./nesting { Level }
 import ./table {
-  has_key, is_after, key_of, may_follow, max_packed_size, packs, Table, depth_bits, long_tag,
-  max_packed_depth, short_tag_limit, spare_slots, value_offset, value_offsets,
+  has_key, is_after, key_of, may_follow, max_packed_size, packs, packs_few_fields, Table,
+  depth_bits, long_tag, max_packed_depth, short_tag_limit, spare_slots, value_offset, value_offsets,
 }
 import ./window { Window, no_tag, reach, reads_a_tag, short_tag }
 import ./proofs/plain/grammar { Field, Reading }
@@ -22,9 +23,8 @@ import ./proofs/plain/grammar { Field, Reading }
 // The top level seldom has a long run, so it's read one vector at a time.
 const top_level_reach = 32
 
-// Adds the fields of the message that's at `start`, and says whether it could. If so, it leaves a
-// slot before them for `Table.finish_packed`. The frame has to be sound, and all of it in the
-// window. `outer` is only scratch space.
+// Adds the message that's at `start`, and says whether it could. Its frame has to be sound, and all
+// of it in the window. `outer` is only scratch space.
 internal inline fn pack_message(
   dictionary: Dictionary,
   bytes: [u8],
@@ -32,6 +32,7 @@ internal inline fn pack_message(
   start: Size,
   body_start: Size,
   body_end: Size,
+  has_line_end: Bool,
   edit table: Table,
   edit outer: [Level; max_packed_depth],
 ) -> Bool {
@@ -42,6 +43,7 @@ internal inline fn pack_message(
   claim if result {
     job.verdict() is :valid(fields)
       and table.has_packed(old table.size, job.text(), fields)
+      and is_packed_heading(table.keys[old table.size], fields.size, has_line_end)
       and table.size == old table.size + 1 + fields.size
   } else {
     table.size == old table.size
@@ -212,7 +214,10 @@ internal inline fn pack_message(
 
   proof job.ends(last_level, last_outer, fields)
   prove table.ends[heading_slot..slot + 1] == table.ends[heading_slot..slot] + [job.cut(trailer)]
-  table.size = slot + 1
+  spec done_keys = table.keys[heading_slot + 1..slot + 1]
+  proof job.has_few_fields(done_keys, table.ends[heading_slot..slot + 1], fields)
+  table.add_packed(slot - heading_slot, has_line_end)
+  prove table.keys[heading_slot + 1..slot + 1] == done_keys
   true
 }
 

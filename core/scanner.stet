@@ -8,6 +8,7 @@ import ./dictionary { Dictionary }
 import ./digits
 import ./format { Count, max_stream_size, trailer_size }
 import ./frame
+import ./heading { is_packed_heading }
 import ./line_ends
 import ./nesting { Level }
 import ./packing
@@ -183,13 +184,7 @@ inline fn Scanner.add_sound_frame(
   spec parsed = pass.sound_item(at, body_start, body_end)
   proof pass.reads_a_sound_frame(table.items, at, body_start, body_end)
   heading_slot = table.size
-  if @pack_fields(pass, at, body_start, body_end, edit table) {
-    proof if parsed.content is :message(_, fields) {
-      table.packs_few_fields(heading_slot, bytes[at..at + body_end], fields)
-    }
-
-    table.finish_packed(heading_slot, has_line_end: end > trailer_end)
-  } else {
+  if not @try_to_pack(pass, at, body_start, body_end, has_line_end: end > trailer_end, edit table) {
     @add_wide_or_reject(
       dictionary,
       bytes[at..],
@@ -218,13 +213,14 @@ inline fn Scanner.add_sound_frame(
   end
 }
 
-// Brings a sound frame into the window and packs its fields. Says whether it could.
-inline fn Scanner.pack_fields(
+// Brings a sound frame into the window and adds it as a packed message. Says whether it could.
+inline fn Scanner.try_to_pack(
   edit self,
   pass: Pass,
   at: Size,
   body_start: Size,
   body_end: Size,
+  has_line_end: Bool,
   edit table: Table,
 ) -> Bool {
   proved require @is_at_frame(pass, at, table, :sound(body_start, body_end))
@@ -236,6 +232,7 @@ inline fn Scanner.pack_fields(
   claim if result {
     grammar.body_of(pass.dictionary, text, body_start) is :valid(fields)
       and table.has_packed(old table.size, text, fields)
+      and is_packed_heading(table.keys[old table.size], fields.size, has_line_end)
       and table.size == old table.size + 1 + fields.size
   } else {
     table.size == old table.size
@@ -250,7 +247,17 @@ inline fn Scanner.pack_fields(
   }
 
   (first, end) = (at + body_start, at + body_end)
-  packing.pack_message(dictionary, bytes, @window, at, first, end, edit table, edit @packed_levels)
+  packing.pack_message(
+    dictionary,
+    bytes,
+    @window,
+    at,
+    first,
+    end,
+    has_line_end,
+    edit table,
+    edit @packed_levels,
+  )
 }
 
 // Reads a sound frame that wasn't packed. Adds it as a message with wide fields, or rejects all of

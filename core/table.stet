@@ -145,11 +145,12 @@ internal fn Table.add(edit self, other: Other) {
   @size += 1
 }
 
-// Gives a heading to the fields that were just packed after `heading_slot`.
-internal inline fn Table.finish_packed(edit self, heading_slot: Size, has_line_end: Bool) {
-  proved require heading_slot < @size <= heading_slot + 1 + max_field_count
+// Adds the message whose fields have just been stored past `size`, after a slot for its heading.
+internal inline fn Table.add_packed(edit self, field_count: Size, has_line_end: Bool) {
+  proved require field_count <= max_field_count, @size + field_count < @keys.size
 
-  @keys[heading_slot] = Heading.packed(@size - heading_slot - 1, has_line_end).key
+  @keys[@size] = Heading.packed(field_count, has_line_end).key
+  @size += 1 + field_count
 }
 
 // Returns the slots of the last item's fields, or none if it's a rejection.

@@ -4,6 +4,10 @@ part of heading
 
 pub spec fn is_other_heading(key: u16) -> Bool { key == not_packed }
 
+pub spec fn is_packed_heading(key: u16, field_count: Int, has_line_end: Bool) -> Bool {
+  0 <= field_count <= max_field_count and key == field_count + Int(has_line_end) * line_end_mark
+}
+
 // How many of its item's slots follow the heading.
 pub spec fn slots_after(key: u16) -> Int {
   if key == not_packed { 0 } else { Int(key) % line_end_mark }

@@ -457,3 +457,12 @@ proof fn Job.ends(self, level: Level, outer: [Level], fields: [Field]) {
 
   @reads_token(@trailer())
 }
+
+proof fn Job.has_few_fields(self, keys: [u16], ends: [u16], fields: [Field]) {
+  require @is_ready(), @verdict() == :valid(fields), packs(@text(), keys, ends, fields)
+  claim fields.size <= max_field_count
+
+  reading = Reading { at: @body_start - @start, level: nesting.top_level, outer: [], fields: [] }
+  grammar.reads_within(@dictionary, @text(), reading)
+  packs_few_fields(@text(), keys, ends, fields)
+}

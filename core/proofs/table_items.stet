@@ -76,11 +76,11 @@ pub spec fn Table.has_item(self, slot: Int, other: Int, at: Int, item: grammar.I
   }
 }
 
-pub proof fn Table.packs_few_fields(self, slot: Int, text: [u8], fields: [grammar.Field]) {
-  require @has_packed(slot, text, fields), every field in fields { field.start <= field.end }
-  claim 3 * fields.size <= text.size
+pub proof fn packs_few_fields(text: [u8], keys: [u16], ends: [u16], fields: [grammar.Field]) {
+  require packs(text, keys, ends, fields), every field in fields { field.start <= field.end }
+  claim ends.last() is some(end) and 3 * fields.size <= end
 
-  are_spread_out(@ends[slot..slot + 1 + fields.size])
+  are_spread_out(ends)
 }
 
 proof fn are_spread_out(ends: [u16]) {
