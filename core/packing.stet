@@ -216,7 +216,9 @@ internal inline fn pack_message(
   prove table.ends[heading_slot..slot + 1] == table.ends[heading_slot..slot] + [job.cut(trailer)]
   spec done_keys = table.keys[heading_slot + 1..slot + 1]
   proof job.has_few_fields(done_keys, table.ends[heading_slot..slot + 1], fields)
+  spec stored = table.keys
   table.add_packed(slot - heading_slot, has_line_end)
+  prove every at in heading_slot + 1..slot + 1 { table.keys[at] == stored[at] }
   prove table.keys[heading_slot + 1..slot + 1] == done_keys
   true
 }
