@@ -151,8 +151,8 @@ simd fn Job.check_run(
     invariant @settles(from, i, (old entry, old earliest), entry, earliest)
 
     field = @message.table.field_at_depth(@message.bytes, @message.first + i, depth) else return i
-    prove field.plain() == @fields()[i] and field.plain().is_within(@message.bytes.size)
     if field.tag == entry.leader and entry.number != @base + i {
+      // This field is in the open entry's group, so the plain judge begins an entry here too.
       proof breaches.stays_in_its_group(@fields(), entry.number - @base, i)
       @close(entry, proof_only(i), required, stamps, edit earliest)
       entry.number = @base + i

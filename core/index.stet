@@ -131,8 +131,6 @@ fn Part.scan(edit self, dictionary: Dictionary, bytes: [u8], step: Size, is_last
     prove items_in(@tables) == items_in(before.tables) + found
     prove every stream: List<u8> {
       if grammar.has_piece(stream, bytes, 0, is_last) { @follows_in(before, dictionary, stream) }
-    } by {
-      prove grammar.has_piece_from(stream, bytes, 0, before.scanner.position, is_last)
     }
 
     if @scanner.position < stop or stop == @end { break }

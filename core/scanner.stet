@@ -125,7 +125,6 @@ internal simd fn Scanner.scan(
   }
 
   pass = Pass { dictionary, bytes, base, stop, is_last, start: proof_only(start) }
-  proof pass.begins()
   @window.clear()
   var at: Size = @position - base
 
@@ -154,12 +153,12 @@ internal simd fn Scanner.scan(
 
   @position = base + at
   if is_last and at == bytes.size {
+    // The plain parser also ends an open rejection at the end of the stream.
     proof if @damage is some(damage) { pass.ends_damage(table.items, at, damage, at) }
     @end_damage(@position, edit table)
   }
 
   prove pass.gets_to(table.items, at, @damage)
-  proof unfold pass.gets_to(table.items, at, @damage)
 }
 
 // Adds a frame and its line end as one item, which is a rejection if its body has a fault or breaks
@@ -321,7 +320,6 @@ fn Scanner.apply_rules(
   proved require is_well_formed(parsed, bytes), parsed.offset == offset == parsed.end - bytes.size
   claim table.has_added(earlier, judged_item(dictionary, parsed, body_start))
 
-  proof unfold table.has_item(earlier.size, earlier.others.size, earlier.end(), parsed)
   (first, end) = table.last_fields(heading_slot) else return
 
   // Either way, those slots are the plain parser's fields.

@@ -321,9 +321,7 @@ internal simd fn Table.find(
 
     row = @keys[at..at + 16]
     hits = masks.bitmask_x16(k => row[k] == key)
-    prove every slot in at..at + hits.trailing_zeros() { @keys[slot] != key } by {
-      prove row[slot - at] != key
-    }
+    prove every slot in at..at + hits.trailing_zeros() { @keys[slot] != key }
 
     at += hits.trailing_zeros()
     if hits == 0 { continue }

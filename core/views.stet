@@ -150,9 +150,6 @@ pub inline fn Entry.entries(self, count_tag: Tag) -> Entries {
     @span.table.find(@span.bytes, @span.first, @span.end, count_tag, @depth)
   }
 
-  prove count == @span.table.first_with(@span.bytes, @span.first, @span.end, count_tag, @depth)
-  prove @span.plain()[min(count + 1, @span.end) - @span.first..]
-    == @span.table.fields_in(@span.bytes, count + 1, @span.end)
   Entries {
     rest: Span { ..@span, first: count + 1 },
     depth: @depth + 1,

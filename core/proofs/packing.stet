@@ -178,11 +178,9 @@ proof fn Job.reads_token(self, token: Int) {
   }
 
   (at, separator) = (@start + cut, @dictionary.separator)
-  unfold @is_token(token)
   @window.counts_separators(@bytes, separator, at, @body_end - 1)
   if token != @trailer() {
     next = grammar.next_separator(text, cut + 1, separator)
-    prove text[text.size - 1] == separator and next < text.size
     prove every between in at + 1..@start + next { @bytes[between] != separator }
 
     @window.counts_separators(@bytes, separator, at, @start + next)

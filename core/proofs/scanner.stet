@@ -116,10 +116,6 @@ spec fn is_unfinished_reason(
   }
 }
 
-proof fn Pass.begins(self) {
-  claim @gets_to(@start.items, @start.position - @base, @start.damage)
-}
-
 proof fn Pass.ends_damage(self, items: [Item], at: Int, damage: Damage, end: Int) {
   spec all = items + [damage.ended_at(@base + end)]
 

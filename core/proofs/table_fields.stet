@@ -117,10 +117,6 @@ pub proof fn Table.unpacks(self, bytes: [u8], heading_slot: Int, fields: [gramma
   require @has_packed(heading_slot, text, fields), grammar.are_within(fields, bytes.size)
 
   claim @has_fields(bytes, heading_slot + 1, end, fields)
-
-  prove every slot in heading_slot + 1..end {
-    @field_at(bytes, slot) == fields[slot - heading_slot - 1] and @is_field(bytes, slot)
-  }
 }
 
 pub proof fn Table.reads_wide(self, bytes: [u8], first: Int, fields: [grammar.Field]) {

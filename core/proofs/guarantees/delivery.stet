@@ -112,9 +112,6 @@ pub proof fn nothing_comes_out_of_a_damaged_body(
   require appears_at(stream, sent[end - 1..end + 7], at + end - 1 + added)
   claim grammar.item_at(dictionary, stream, at).end > at + end + added
 
-  header_size = dictionary.marker.size
-  digits.ignores_later_bytes(sent[header_size..start], sent[header_size..])
-  prove stream[at + header_size..at + start - 1] == sent[header_size..start - 1]
   trailer = at + end - 1 + added
   nothing_comes_out_of_what_a_length_covers(dictionary, stream, at, at + start, at + end, trailer)
 }

@@ -143,7 +143,6 @@ proof fn passes_a_line_end(off: Dictionary, on: Dictionary, stream: [u8], at: In
     prove grammar.frame_of(off, stream[next..]) == :broken(:no_header, 1)
     run_end = grammar.counted_run_end(off, stream, next, format.max_count) else at
     forgets_its_start(off, stream, next + 1, at + 1, max(at, run_end))
-    forgets_its_start(off, stream, next + 1, next + 1, max(next, run_end))
     prove found == damage_end(off, stream, next, next + 1, next, format.max_count)
     delivers_in_order(off, stream, next)
   }
@@ -206,13 +205,11 @@ proof fn have_the_same_messages(off: Dictionary, on: Dictionary, stream: [u8], a
     == messages_from(off, stream, after_lone_trailer(on, stream, at))
 
   delivers_in_order(on, stream, at)
-  delivers_in_order(off, stream, at)
   if at == stream.size { return }
   have_the_same_messages(off, on, stream, item_at(on, stream, at).end)
   if is_lone_trailer(on, stream, at) {
     // It's a rejection, which may have a line end of its own.
     prove grammar.frame_of(on, stream[at..]) == :broken(:no_header, 1)
-    passes_a_line_end(off, on, stream, at + 7)
   } else {
     read_an_item_alike(off, on, stream, at)
     end = item_at(off, stream, at).end

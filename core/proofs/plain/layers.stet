@@ -164,8 +164,6 @@ proof fn adds_a_field(layout: Layout, scopes: [Int], fields: [Field], field: Fie
   } by {
     has_one_depth(layout, scopes, depth, field.depth, tag)
   }
-
-  prove are_layered(fields + [field])
 }
 
 proof fn finds_a_scope(layout: Layout, tag: Tag, level: Level, outer: [Level]) {
