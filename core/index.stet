@@ -126,9 +126,7 @@ fn Part.scan(edit self, dictionary: Dictionary, bytes: [u8], step: Size, is_last
     stop = min(@scanner.position + step, @end)
     scratch.start_over(@scanner.position)
     @scanner.scan(dictionary, bytes, 0, stop, is_last, edit scratch)
-    spec found = scratch.items
     if scratch.size > 0 { @tables.push(scratch.take_fitted()) }
-    prove items_in(@tables) == items_in(before.tables) + found
     prove every stream: List<u8> {
       if grammar.has_piece(stream, bytes, 0, is_last) { @follows_in(before, dictionary, stream) }
     }

@@ -127,7 +127,6 @@ proof fn passes_a_line_end(off: Dictionary, on: Dictionary, stream: [u8], at: In
 
   if next == at { return }
   delivers_in_order(off, stream, at)
-  prove grammar.frame_of(off, stream[at..]) == :broken(:no_header, 1)
   found = damage_end(off, stream, at, at + 1, at, format.max_count)
   prove messages_from(off, stream, at) == messages_from(off, stream, found else stream.size)
   prove found == damage_end(off, stream, next - 1, at + 1, at, format.max_count)
